@@ -1,0 +1,48 @@
+# Notes
+
+## Open questions
+The brief is silent on these. Each says what the app does today.
+
+- **Is a sequence still a known method once one of its holds has moved?** We say no. If someone
+  climbs it again on the changed wall, the fix has failed, so that raises one new alert. Moving a
+  hold that the method doesn't use changes nothing about it.
+- **Has someone who fell skipped the holds above them?** We say no. A required hold is skipped only
+  if the climber got past it, by using a hold that comes later in the plan or by ending on the top.
+  So someone who pulls on above the hard section is shown as a shortcut, which a setter can allow.
+- **Should an attempt from an old screen be refused, or kept?** We keep it in the log with its
+  comment, mark it out of date, and tell the tester why it doesn't count.
+- **May testers see the plan?** Not until they've posted an attempt on that route, so that their
+  first try isn't led by it.
+
+## Rules that must always hold
+
+### Who may see and do what
+Anyone can create an account and start a competition. Each competition has its own crew.
+
+| Who | May see | May do |
+|-|-|-|
+| Someone with the crew's link | The competition's name and date | Ask to join, and take that back |
+| A tester | The crew's names, and each route's holds, start, top and changes. Once they've posted an attempt on a route, its plan, methods and everyone's attempts too | Post attempts, withdraw their own, and leave |
+| A setter | All of every route, and the alerts | That, and set routes, change any route's plan or holds, answer alerts, and delete routes that they set |
+| A head setter | That, and who is waiting, with the crew's email addresses | That, and let people in, give roles, remove people, delete any route, and edit or delete the competition. They can't leave or change their own role |
+| The site's staff and admins | Every account's name and email address | Invite and disable accounts. They have no say in a competition |
+
+- Nobody outside a competition's crew learns anything about its routes.
+- Only a head setter lets someone in or changes a role, and a competition always has one.
+- Only a setter sets or changes a route, or answers an alert.
+- Nobody posts in someone else's name, and a posted attempt is never edited. Only its tester can
+  withdraw it, unless its route is deleted.
+
+### Methods and shortcuts
+- Attempts with the same holds in the same order are one method, and no others are.
+- A shortcut names exactly the required holds that were skipped.
+- Nobody reaches the top without a required hold and goes unnoticed.
+- Repeating a known method never raises a second alert, whether or not the first was answered.
+- Shortcuts come before every other method on a setter's page.
+
+### Moved holds
+- An attempt that used a hold since moved never counts for the current route, even if it's sent
+  from an old screen, and even if the hold is moved back.
+- An attempt that used none of the moved holds still counts.
+- No hold changes without a record, and that record is never rewritten.
+- A plan uses only holds that are on the wall, and its hard section only holds that are in it.
