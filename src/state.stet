@@ -5,6 +5,7 @@ import server/members
 import server/saved_state { Tx }
 import server/store
 import ./roles { Role }
+import ./rules
 
 // A form shows the message that follows each `where`.
 pub type UserName = Text
@@ -79,39 +80,22 @@ pub State is saved_state.Stored {
       only_own_name or tx.role >= Role.staff.rank(),
     )
 
-    crew_rules(before, after, edit tx)
+    kept_competitions = tx.keeps_rule(
+      "only a head setter edits or deletes a competition",
+      rules.heads_change_competitions(before, after, tx.user_id),
+    )
+    proved require kept_competitions
+
+    kept_roles = tx.keeps_rule(
+      "only a head setter lets someone in or changes a role",
+      rules.heads_give_roles(before, after, tx.user_id),
+    )
+    proved require kept_roles
+
+    kept_head = tx.keeps_rule(
+      "a competition always has a head setter",
+      rules.a_head_remains(before, after, tx.user_id),
+    )
+    proved require kept_head
   }
-}
-
-fn crew_rules(before: State, after: State, edit tx: Tx) {
-  is_by_head = after.competitions.all_changes(before.competitions, (id, previous, _) => {
-    previous is none or before.role_in(id, tx.user_id) == :head_setter
-  })
-
-  kept_by_head = tx.keeps_rule("only a head setter edits or deletes a competition", is_by_head)
-  proved require kept_by_head
-
-  // By themselves, someone can only ask to join, leave, or start a new competition.
-  is_let_in = after.crew.all_changes(before.crew, ((id, person_id), _, member) => {
-    needs_nobody = member is none or member?.role == :waiting or not before.competitions.has(id)
-    before.role_in(id, tx.user_id) == :head_setter or (person_id == tx.user_id and needs_nobody)
-  })
-
-  kept_let_in = tx.keeps_rule("only a head setter lets someone in or changes a role", is_let_in)
-  proved require kept_let_in
-
-  // Whoever starts a competition, or removes one of its head setters, is its head setter afterward.
-  starts_with_head = after.competitions.all_changes(before.competitions, (id, previous, _) => {
-    previous is not none or after.role_in(id, tx.user_id) == :head_setter
-  })
-
-  stays_with_head = after.crew.all_changes(before.crew, ((id, _), previous, _) => {
-    previous?.role != :head_setter
-      or not after.competitions.has(id)
-      or after.role_in(id, tx.user_id) == :head_setter
-  })
-
-  kept_head =
-    tx.keeps_rule("a competition always has a head setter", starts_with_head and stays_with_head)
-  proved require kept_head
 }
