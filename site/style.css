@@ -5,6 +5,9 @@
 
 :root { --radius: 0.625rem }
 
+.back { display: inline-flex; align-items: center; gap: 0.375rem; width: fit-content; color: var(--muted-foreground); text-decoration: none }
+.back:hover { color: var(--foreground) }
+main.flow > .back + * { margin-top: 0.5rem }
 .short-form { max-width: 28rem }
 .cards { display: grid; grid-template-columns: repeat(auto-fill, minmax(min(17rem, 100%), 1fr)); gap: 1rem; padding: 0; list-style: none }
 .cards a { height: 100%; color: inherit; text-decoration: none }
@@ -18,3 +21,4 @@ h1, h2, h3 { overflow-wrap: anywhere }
 .sign-in-again > .row { order: -1 }
 .sign-in-again::backdrop { background: var(--background) }
 fieldset[name=code] { display: contents }
+.grow { flex: 1; min-width: 0 }

@@ -1,7 +1,46 @@
 // Who may see and do what. Queries and mutations get their rows from these functions, and don't
 // test the user themselves.
+import calls
 import server/backend { User }
-import ./state { Competition, CrewRole, State }
+import ./state { Competition, CrewMember, CrewRole, State }
+
+// Someone who has been let into a competition's crew. Only `viewer` makes one, so an export can't
+// skip that check, or ask as someone else.
+pub check Viewer { pub readonly competition_id: Text, pub readonly id: Text, role: CrewRole }
+
+const no_competition = "There's no such competition, or you aren't on its crew."
+
+pub fn viewer(db: State, user: User, competition_id: Str) -> Viewer {
+  claim succeeds == (db.role_in(competition_id, user.id) is some(saved) and saved != :waiting)
+  claim if succeeds {
+    result.competition_id == competition_id
+      and result.id == user.id
+      and db.role_in(competition_id, user.id) == result.role
+  }
+
+  role = db.role_in(competition_id, user.id) else fail calls.not_found(no_competition)
+  if role == :waiting { fail calls.forbidden("A head setter hasn't let you in yet.") }
+  Viewer { competition_id, id: user.id, role }
+}
+
+pub table Action | refusal: Str {
+  manage         | "Only a head setter can do that."
+  leave          | "A head setter can't leave. Ask another to change your role first."
+}
+
+table may(role: CrewRole, action: Action) -> Bool {
+  :head_setter       | :manage => true
+  :tester or :setter | :leave  => true
+  _                  | _       => false
+}
+
+pub fn Viewer.may(self, action: Action) -> Bool { may(@role, action) }
+
+pub fn Viewer.permit(self, action: Action) {
+  if not @may(action) { fail calls.forbidden(action.refusal) }
+}
+
+// ## Competitions
 
 // The competitions that the user is on the crew of, or is waiting to join, by id.
 pub fn competitions_of(db: State, user: User) -> List<(Text, Competition, CrewRole)> {
@@ -9,4 +48,43 @@ pub fn competitions_of(db: State, user: User) -> List<(Text, Competition, CrewRo
     .all_with_key(it => it.person, user.id)
     .to_list()
     .filter_map((((id, _), member)) => { (id, try db.competitions.get(id), member.role) })
+}
+
+pub fn competition(db: State, viewer: Viewer) -> Competition {
+  db.competitions.get(viewer.competition_id) else fail calls.not_found(no_competition)
+}
+
+// Its id can't be guessed, so whoever has that has been given the crew's link. Returns the user's
+// own role too.
+pub fn linked_competition(db: State, user: User, id: Str) -> (Competition, CrewRole?) {
+  linked = db.competitions.get(id) else fail calls.not_found("That link leads to no competition.")
+  (linked, db.role_in(id, user.id))
+}
+
+// ## The crew
+
+// The crew, by user id. Only a head setter gets their addresses, and those who are waiting.
+pub fn crew(db: State, viewer: Viewer) -> List<(Text, CrewRole, Text?)> {
+  is_head = viewer.may(:manage)
+  db.crew.all().under(viewer.competition_id).to_list().filter_map((((_, id), member)) => {
+    if member.role == :waiting and not is_head { return none }
+    (id, member.role, if is_head { some(member.email) } else { none })
+  })
+}
+
+// Head setters can't change themselves, so one is always left.
+pub fn Viewer.may_change(self, person_id: Str) -> Bool { @may(:manage) and person_id != @id }
+
+pub fn member_to_change(db: State, viewer: Viewer, person_id: Str) -> CrewMember {
+  viewer.permit(:manage)
+  if not viewer.may_change(person_id) { fail calls.forbidden("You can't change your own role.") }
+  db.crew.get((viewer.competition_id, person_id))
+    else fail calls.not_found("That person has left the crew.")
+}
+
+// Someone who is still waiting isn't a Viewer, but may give up.
+pub fn permit_leaving(db: State, user: User, competition_id: Str) {
+  if db.role_in(competition_id, user.id) != :waiting {
+    viewer(db, user, competition_id).permit(:leave)
+  }
 }

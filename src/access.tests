@@ -2,21 +2,37 @@ import server/access_test { Customer }
 import server/scenarios { anonymous }
 import server/two_worlds
 import ./account { joined, signed_in }
+import ./competitions { CompetitionDetails }
+import ./crew { let_in, position_of }
 import ./main { play }
 import ./people { invited }
 
-// This fails if a user can see or change what's another's, or use what's only for staff. It finds
-// each export by itself. What the app is meant to share is listed here.
-test "each route keeps users apart" with scenarios {
+// This fails if someone can see or change what's another crew's, or do what their role may not. It
+// finds each export by itself. What the app is meant to share is listed here.
+test "each call keeps crews apart" with scenarios {
+  set_time_limit(5m)
+  access_test.run(play, set_up_crew, [
+    :shared("/_calls/account/join"),
+    :shared("/_calls/reset/*"),
+    // Whoever has the crew's link sees the competition's name, and may ask to join.
+    :shared("/_calls/crew/invitation /_calls/crew/ask_to_join"),
+    :untested("/_calls/people/*"),
+  ])
+}
+
+// The site's staff have a test of their own, since the one above would have them disable the
+// accounts that it needs.
+test "each call about accounts keeps users apart" with scenarios {
   set_time_limit(5m)
   access_test.run(play, set_up_users, [
     :shared("/_calls/account/join"),
     :shared("/_calls/reset/*"),
+    :untested(beyond_accounts),
   ])
 }
 
-// The test above lets a `:shared` route send anything. This one plays a scene twice, changing only
-// a secret, and fails if any route then sends an outsider something different.
+// The tests above let a `:shared` call send anything. This one plays a scene twice, changing only
+// a secret, and fails if any call then sends an outsider something different.
 test "only staff can tell what a member's email address is" with scenarios {
   set_time_limit(5m)
   two_worlds.run(play, worlds => {
@@ -29,6 +45,11 @@ test "only staff can tell what a member's email address is" with scenarios {
     )
   })
 }
+
+const beyond_accounts = """
+  /_calls/* except /_calls/account/* /_calls/people/* /_calls/reset/* /_calls/session
+  /_calls/sign_out
+  """
 
 // List what a lower role may use after `except`, so that a route that's added later is refused too.
 const only_for_admins = """
@@ -49,5 +70,24 @@ fn set_up_users(name: Str) -> Customer {
     staff_only: ["/_calls/people/*"],
     refused: [(signed_out, "/_calls/account/my_name"), (clerk, only_for_admins)],
     leavers: [(leaver, admin.new_call(Server.people.set_disabled(leaver_id, true)))],
+  }
+}
+
+const not_for_testers = "/_calls/crew/set_role /_calls/crew/remove"
+
+// This is called for each of two crews, on one server. Its calls are the test's examples.
+fn set_up_crew(name: Str) -> Customer {
+  head = joined(name)
+  id = head.send(Server.competitions.start(CompetitionDetails { name: "{name} cup", date: none }))
+  tester = let_in(head, id, "tester-{name}", :tester)
+  leaver = let_in(head, id, "left-{name}", :setter)
+  _ = let_in(head, id, "spare-{name}", :tester)
+  head.send(Server.crew.set_role(id, position_of(head, id, "spare-{name}"), :setter))
+  head.send(Server.crew.remove(id, position_of(head, id, "spare-{name}")))
+  removal = head.new_call(Server.crew.remove(id, position_of(head, id, "left-{name}")))
+  Customer {
+    people: [head, copy tester],
+    refused: [(tester, not_for_testers)],
+    leavers: [(leaver, removal)],
   }
 }

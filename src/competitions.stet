@@ -1,4 +1,4 @@
-// Starting a competition, and listing your own.
+// Starting a competition, and finding your own.
 import time
 import server/backend { Tx, User }
 import ./access
@@ -9,7 +9,9 @@ pub data CompetitionDetails { name: Title, date: time.Date? }
 
 pub data ListedCompetition { key id: Text, details: CompetitionDetails, role: CrewRole }
 
-fn CompetitionDetails.new(saved: Competition) -> CompetitionDetails {
+pub data Overview { details: CompetitionDetails, waiting_count: Int }
+
+pub fn CompetitionDetails.new(saved: Competition) -> CompetitionDetails {
   CompetitionDetails { name: saved.name, date: saved.date }
 }
 
@@ -18,6 +20,14 @@ export query mine(user: User, db: State) -> List<ListedCompetition> {
   access.competitions_of(db, user)
     .reversed()
     .map(((id, saved, role)) => ListedCompetition { id, details: CompetitionDetails(saved), role })
+}
+
+export query overview(user: User, db: State, id: Text) -> Overview {
+  viewer = access.viewer(db, user, id)
+  Overview {
+    details: CompetitionDetails(access.competition(db, viewer)),
+    waiting_count: access.crew(db, viewer).count(((_, role, _)) => role == :waiting),
+  }
 }
 
 // Makes the user the new competition's head setter, and returns its id.

@@ -4,7 +4,10 @@ import calls { CallError }
 import site
 import ./layout { Layout }
 import ./account_screen
+import ./competition_screen
+import ./crew_screen
 import ./home_screen
+import ./join_screen
 import ./people_screen
 import ./reset_screens
 import ./sign_in { SignInForm }

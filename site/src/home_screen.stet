@@ -1,9 +1,10 @@
 // The first screen lists the user's competitions.
 import icons { Icon }
-import locale
+import router
 import widgets/dialog
 import ../../src/competitions { ListedCompetition }
 import ./layout { Field }
+import ./wording
 import ./shell { Shell }
 
 view HomeScreen() at "/" in Shell {
@@ -29,19 +30,21 @@ view HomeScreen() at "/" in Shell {
 }
 
 view CompetitionCard(competition: ListedCompetition) {
+  live is_waiting = competition.role == :waiting
+
   <li>
     <a
       class="card stack"
-      href="/competitions/{competition.id}"
+      href={if @is_waiting { "/join/{competition.id}" } else { "/competitions/{competition.id}" }}
       aria-label={competition.details.name}
     >
       <hgroup>
         <h2>{competition.details.name}</h2>
-        <p>
-          if competition.details.date is some(date) { {locale.date(date)} } else { "No date yet" }
-        </p>
+        <p>{wording.day(competition.details.date)}</p>
       </hgroup>
-      <p class="row"><span class="badge">{competition.role.label}</span></p>
+      <p class="row">
+        <span class="badge" class.warning={@is_waiting}>{competition.role.label}</span>
+      </p>
     </a>
   </li>
 }
@@ -51,8 +54,8 @@ view NewCompetitionDialog(on.close) {
     <h2>"New competition"</h2>
     <form
       on.submit={
-        _ = await Server.competitions.start(form)
-        on.close()
+        id = await Server.competitions.start(form)
+        router.push("/competitions/{id}")
       }
     >
       <Field label="Name" name="name" required autofocus autocomplete="off"/>

@@ -1,4 +1,5 @@
 // What the screens share, whether or not someone is signed in.
+import icons { Icon }
 import ./sign_in { SignInAgain }
 
 // Goes around every screen.
@@ -19,3 +20,8 @@ pub view VisitorLayout(children: view()) in Layout { <main class="flow narrow">c
 // An input and its label. If what's typed is refused, Stet puts the reason after the label, inside
 // the div.
 pub view Field(label: Str, ...input) {<div><label>{label} <input .../></label></div>}
+
+// The way up from a screen.
+pub view BackLink(children: view(), ...a) {
+  <a class="back" ...><Icon name={icons.arrow_left}/>children()</a>
+}
