@@ -1,0 +1,41 @@
+// Holds' numbers, and how a sequence of them is typed and written.
+
+pub const max_holds = 99
+const max_moves = 150
+
+pub type HoldNumber = Int where 1 <= it <= max_holds, "Holds are numbered from 1 to 99."
+
+// The holds that someone uses, in order. A hold may come more than once.
+pub type Sequence = List<HoldNumber> where 1 <= it.size <= max_moves
+
+pub data Unreadable { message: Text }
+
+// Reads numbers that have spaces, commas, dots or arrows between them. A dash isn't accepted, since
+// "3-6" might mean two holds or four.
+pub fn parse(text: Str) -> Sequence {
+  var holds = List<HoldNumber>()
+  for word in spaced(text).words() {
+    holds.push(hold_number(word) else fail Unreadable { message: not_a_hold(word) })
+  }
+
+  if holds.is_empty() { fail Unreadable { message: "Enter at least one hold." } }
+  Sequence.of(holds) else fail Unreadable { message: "Enter up to {max_moves} holds." }
+}
+
+// The numbers in text that's still being typed, without whatever can't be read.
+pub fn holds_in(text: Str) -> List<HoldNumber> {
+  spaced(text).words().list().filter_map(hold_number)
+}
+
+pub fn write(holds: [HoldNumber]) -> Text { holds.map(hold => "{hold}").join(" ") }
+
+// A phone's number pad has a comma or a dot, and often no space.
+fn spaced(text: Str) -> Text {
+  text.replace("->", " ").replace("→", " ").replace(">", " ").replace(",", " ").replace(".", " ")
+}
+
+fn hold_number(word: Str) -> HoldNumber? { HoldNumber.of(try word.parse_digits(10)) }
+
+fn not_a_hold(word: Str) -> Text {
+  "“{word.first_bytes(12)}” isn't a hold's number. List each hold, as in 1 2 5 6."
+}
