@@ -1,0 +1,113 @@
+// A route, and what its attempts come to: methods, shortcuts and alerts. None of those is saved, so
+// they can't disagree with the wall or the plan, whatever order the changes arrive in.
+import ../share/colors { Color }
+import ../share/sequences { Sequence }
+import ./plan { Plan }
+import ./wall { Note, Version, Wall }
+
+pub type RouteName = Text
+  where not it.is_blank() and it.char_count() <= 60, "Enter a name of up to 60 characters."
+
+pub type Grade = Text where it.char_count() <= 12, "Keep the grade to 12 characters."
+
+pub data Route {
+  name: RouteName,
+  grade: Grade,
+  color: Color,
+  setter_id: Text,
+  wall: Wall,
+  plan: Plan,
+  answers: List<Answer> = [],
+} where wall.first_missing(wall.version(), plan.sequence) is none
+
+// `version` is the wall that the tester climbed, which may be older than the one they posted to.
+pub data Attempt {
+  tester_id: Text,
+  sequence: Sequence,
+  version: Version,
+  comment: Note,
+  at: Moment,
+}
+
+// One way of climbing a route. `since` is the version in which its holds took their places, so the
+// same numbers are a new method once one of those holds has moved.
+pub data Method { sequence: Sequence, since: Version }
+
+pub type Verdict = to_fix | allowed
+
+// What a setter decided about a shortcut.
+pub data Answer { method: Method, verdict: Verdict, setter_id: Text }
+
+pub fn Route.counts(self, attempt: Attempt) -> Bool {
+  @wall.still_counts(attempt.version, attempt.sequence)
+}
+
+pub fn Route.method_of(self, sequence: Sequence) -> Method {
+  Method { sequence, since: @wall.settled_since(sequence) }
+}
+
+// The different sequences among the attempts that count, in the order that they were found.
+pub fn Route.sequences(self, attempts: [Attempt]) -> List<Sequence> {
+  claim every sequence: Sequence { result.has(sequence) == is_known(self, attempts, sequence) }
+  claim has_no_repeats(result)
+
+  var found = List<Sequence>()
+  for attempt in attempts {
+    if @counts(attempt) and not found.has(attempt.sequence) { found.push(attempt.sequence) }
+  }
+
+  found
+}
+
+pub fn Route.is_shortcut(self, sequence: Sequence) -> Bool {
+  not @plan.skipped(sequence).is_empty()
+}
+
+pub fn Route.answer_to(self, method: Method) -> Answer? {
+  claim (result is none) == (every answer in @answers { answer.method != method })
+
+  @answers.first_where(answer => answer.method == method)
+}
+
+// The shortcuts that no setter has answered.
+pub fn Route.alerts(self, attempts: [Attempt]) -> List<Sequence> {
+  claim every sequence: Sequence {
+    result.has(sequence)
+      == (is_known(self, attempts, sequence)
+        and @is_shortcut(sequence)
+        and @answer_to(@method_of(sequence)) is none)
+  }
+
+  claim has_no_repeats(result)
+
+  @sequences(attempts)
+    .filter(sequence => @is_shortcut(sequence) and @answer_to(@method_of(sequence)) is none)
+}
+
+// Whoever posts a known method again, and from whichever screen, the alerts stay as they were.
+pub proof fn repeat_raises_no_alert(
+  route: Route,
+  log: [Attempt],
+  longer: [Attempt],
+  repeat: Attempt,
+) {
+  require longer == log + [repeat] and is_known(route, log, repeat.sequence)
+  claim every sequence: Sequence {
+    route.alerts(longer).has(sequence) == route.alerts(log).has(sequence)
+  }
+}
+
+// Someone has climbed this sequence, and none of its holds has changed since.
+spec fn is_known(route: Route, attempts: [Attempt], sequence: Sequence) -> Bool {
+  changes = route.wall.changes
+  any attempt in attempts {
+    attempt.sequence == sequence
+      and every i in attempt.version..changes.size { not sequence.has(changes[i].hold) }
+  }
+}
+
+spec fn has_no_repeats(sequences: [Sequence]) -> Bool {
+  every i in 0..sequences.size {
+    every j in 0..i { sequences[i] != sequences[j] }
+  }
+}
