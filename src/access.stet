@@ -2,6 +2,11 @@
 // test the user themselves.
 import calls
 import server/backend { User }
+import server/private_rows { Private }
+import ../share/colors { Color }
+import ../share/sequences { HoldNumber }
+import ./route { Route }
+import ./wall { Wall }
 import ./state { Competition, CrewMember, CrewRole, State }
 
 // Someone who has been let into a competition's crew. Only `viewer` makes one, so an export can't
@@ -24,14 +29,16 @@ pub fn viewer(db: State, user: User, competition_id: Str) -> Viewer {
 }
 
 pub table Action | refusal: Str {
+  set_routes     | "Only a setter can do that."
   manage         | "Only a head setter can do that."
   leave          | "A head setter can't leave. Ask another to change your role first."
 }
 
 table may(role: CrewRole, action: Action) -> Bool {
-  :head_setter       | :manage => true
-  :tester or :setter | :leave  => true
-  _                  | _       => false
+  :setter or :head_setter | :set_routes => true
+  :head_setter            | :manage     => true
+  :tester or :setter      | :leave      => true
+  _                       | _           => false
 }
 
 pub fn Viewer.may(self, action: Action) -> Bool { may(@role, action) }
@@ -87,4 +94,48 @@ pub fn permit_leaving(db: State, user: User, competition_id: Str) {
   if db.role_in(competition_id, user.id) != :waiting {
     viewer(db, user, competition_id).permit(:leave)
   }
+}
+
+// ## Routes
+
+const no_route = "There's no such route. It may have been deleted."
+
+// Returns none if the row belongs to another competition.
+fn open<T>(viewer: Viewer, stored: Private<T>) -> read T? {
+  from stored
+  claim if result is not none { stored.owner == viewer.competition_id }
+
+  stored.read(private_rows.read_as(viewer.competition_id))
+}
+
+// Someone outside the crew gets the same answer as if there were no such route.
+pub fn route_viewer(db: State, user: User, route_id: Str) -> Viewer {
+  stored = db.routes.get(route_id) else fail calls.not_found(no_route)
+  viewer(db, user, stored.owner) catch _ { fail calls.not_found(no_route) }
+}
+
+fn saved_route(db: State, viewer: Viewer, id: Str) -> Route {
+  stored = db.routes.get(id) else fail calls.not_found(no_route)
+  open(viewer, stored) else fail calls.not_found(no_route)
+}
+
+// The part of a route that all of its crew may see, as they could by standing in front of it.
+pub data Outline {
+  name: Text,
+  grade: Text,
+  color: Color,
+  setter_id: Text,
+  wall: Wall,
+  start: HoldNumber,
+  top: HoldNumber,
+}
+
+pub fn outline(db: State, viewer: Viewer, id: Str) -> Outline {
+  Route { name, grade, color, setter_id, wall, plan, .. } = saved_route(db, viewer, id)
+  Outline { name, grade, color, setter_id, wall, start: plan.start(), top: plan.top() }
+}
+
+// Returns none if the viewer may not see the plan.
+pub fn whole_route(db: State, viewer: Viewer, id: Str) -> Route? {
+  if viewer.may(:set_routes) { saved_route(db, viewer, id) } else { none }
 }

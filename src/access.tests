@@ -6,6 +6,7 @@ import ./competitions { CompetitionDetails }
 import ./crew { let_in, position_of }
 import ./main { play }
 import ./people { invited }
+import ./setting { set_route }
 
 // This fails if someone can see or change what's another crew's, or do what their role may not. It
 // finds each export by itself. What the app is meant to share is listed here.
@@ -73,7 +74,7 @@ fn set_up_users(name: Str) -> Customer {
   }
 }
 
-const not_for_testers = "/_calls/crew/set_role /_calls/crew/remove"
+const not_for_testers = "/_calls/crew/set_role /_calls/crew/remove /_calls/setting/*"
 
 // This is called for each of two crews, on one server. Its calls are the test's examples.
 fn set_up_crew(name: Str) -> Customer {
@@ -84,6 +85,7 @@ fn set_up_crew(name: Str) -> Customer {
   _ = let_in(head, id, "spare-{name}", :tester)
   head.send(Server.crew.set_role(id, position_of(head, id, "spare-{name}"), :setter))
   head.send(Server.crew.remove(id, position_of(head, id, "spare-{name}")))
+  _ = set_route(head, id, "{name} slab")
   removal = head.new_call(Server.crew.remove(id, position_of(head, id, "left-{name}")))
   Customer {
     people: [head, copy tester],

@@ -7,6 +7,8 @@ import ./competitions
 import ./crew
 import ./people
 import ./reset
+import ./route_page
+import ./setting
 import ./state { database }
 
 // To keep one user from filling the server, add `calls_per_tenant` (`stet doc OVERLOAD`).
@@ -23,6 +25,8 @@ pub fn add(edit router: backend.Router) {
   crew.add_routes(edit router)
   people.add_routes(edit router)
   reset.add_routes(edit router)
+  route_page.add_routes(edit router)
+  setting.add_routes(edit router)
   backend.add_sign_out(edit router, database)
   router.background(() => account_mail.send_codes(database))
   router.background(() => account_mail.send_links(database))

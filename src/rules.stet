@@ -1,5 +1,6 @@
 // The tests behind `State.rules`. Each compares the State before and after one change, which
 // `user_id` made, and looks only at the rows that differ.
+import server/private_rows { Private }
 import ./state { State }
 
 // ## Competitions and their crews
@@ -31,4 +32,31 @@ pub fn a_head_remains(before: State, after: State, user_id: Str) -> Bool {
   })
 
   starts_with_one and keeps_one
+}
+
+// ## Routes
+
+pub fn setters_change_routes(before: State, after: State, user_id: Str) -> Bool {
+  after.routes.all_changes(before.routes, (_, previous, next) => {
+    if previous is some(was) and not is_setter(before, was.owner, user_id) { return false }
+    if next is some(now) { is_setter(before, now.owner, user_id) } else { true }
+  })
+}
+
+fn is_setter(db: State, competition_id: Str, user_id: Str) -> Bool {
+  db.role_in(competition_id, user_id) is some(:setter | :head_setter)
+}
+
+pub fn walls_keep_their_record(before: State, after: State) -> Bool {
+  after.routes.all_changes(before.routes, (_, previous, next) => {
+    (some(was), some(now)) = (previous, next) else return true
+    now.owner == was.owner and inside(now).wall.continues(inside(was).wall)
+  })
+}
+
+// The rules judge every competition's rows, and show them to nobody.
+fn inside<T>(stored: Private<T>) -> read T {
+  from stored
+
+  stored.read(private_rows.read_as(stored.owner)) else panic("an owner can read its own row")
 }

@@ -2,9 +2,11 @@
 // synced to a log on disk before the reply is sent.
 import time
 import server/members
+import server/private_rows { Private }
 import server/saved_state { Tx }
 import server/store
 import ./roles { Role }
+import ./route { Route }
 import ./rules
 
 // A form shows the message that follows each `where`.
@@ -33,6 +35,13 @@ pub CrewIndexes is store.Indexes<(Text, Text), CrewMember> {
   fn add_keys(edit self, key: (Text, Text), _member: CrewMember) { @person.add(key.1) }
 }
 
+pub data RouteIndexes { competition: store.Index<Text> }
+
+pub RouteIndexes is store.Indexes<Text, Private<Route>> {
+  fn add_keys(edit self, _id: Text, stored: Private<Route>) { @competition.add(stored.owner) }
+}
+
+// A private row's owner is its competition. access.stet opens it only for that competition's crew.
 pub type State {
   // By user id. Show these to others, and not email addresses.
   pub names: store.Table<Text, UserName> = store.Table(),
@@ -40,6 +49,9 @@ pub type State {
 
   // By competition id and user id.
   pub crew: store.Table<(Text, Text), CrewMember, store.InMemory, CrewIndexes> = store.Table(),
+
+  // By id.
+  pub routes: store.Table<Text, Private<Route>, store.InMemory, RouteIndexes> = store.Table(),
 }
 
 pub State is store.Tables
@@ -72,7 +84,7 @@ pub State is saved_state.Stored {
   // nothing is saved. state.tests breaks each one on purpose.
   fn rules(before: State, after: State, edit tx: Tx) {
     // A new table won't compile until it's listed here.
-    State { names, competitions: _, crew: _ } = after
+    State { names, competitions: _, crew: _, routes: _ } = after
 
     only_own_name = names.all_changes(before.names, (member_id, _, _) => member_id == tx.user_id)
     tx.guard_rule(
@@ -97,5 +109,17 @@ pub State is saved_state.Stored {
       rules.a_head_remains(before, after, tx.user_id),
     )
     proved require kept_head
+
+    kept_routes = tx.keeps_rule(
+      "only its competition's setters set, change or delete a route",
+      rules.setters_change_routes(before, after, tx.user_id),
+    )
+    proved require kept_routes
+
+    kept_history = tx.keeps_rule(
+      "a route's record of changed holds is never rewritten",
+      rules.walls_keep_their_record(before, after),
+    )
+    proved require kept_history
   }
 }

@@ -1,5 +1,6 @@
 // These tests break each rule in `State.rules` on purpose. The mutations never do, so nothing else
 // would notice if a rule were weakened or removed.
+import ./route { sample_route, with_moved }
 
 // At the Open, Ann is the head setter, Bo sets, Cy tests and Di is waiting. Ed is a stranger.
 fn sample_state() -> State {
@@ -9,7 +10,12 @@ fn sample_state() -> State {
   set_role(edit sample, "bo", :setter)
   set_role(edit sample, "cy", :tester)
   set_role(edit sample, "di", :waiting)
+  put_route(edit sample, with_moved(sample_route(), 9))
   sample
+}
+
+fn put_route(edit db: State, take route: Route, id: Str = "slab") {
+  db.routes.put(id, Private("open", route))
 }
 
 fn set_role(edit db: State, user_id: Str, role: CrewRole, competition_id: Str = "open") {
@@ -56,4 +62,17 @@ test "a competition always has a head setter" {
     db.competitions.put("cup", cup)
     set_role(edit db, "ed", :head_setter, "cup")
   })
+}
+
+test "only its competition's setters set, change or delete a route" {
+  moved = with_moved(with_moved(sample_route(), 9), 2)
+  user_id = each("ann", "bo", "cy", "di", "ed")
+  is_setter = user_id == "ann" or user_id == "bo"
+  expect is_allowed(user_id, db => put_route(edit db, moved, each("slab", "roof"))) == is_setter
+  expect is_allowed(user_id, db => db.routes.remove("slab")) == is_setter
+}
+
+test "a route's record of changed holds is never rewritten" {
+  expect not is_allowed("ann", db => put_route(edit db, sample_route()))
+  expect not is_allowed("ann", db => put_route(edit db, with_moved(sample_route(), 2)))
 }

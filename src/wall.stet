@@ -1,7 +1,7 @@
 // A route's holds, and all that has happened to them. A hold's place is worked out from the record
 // of changes, so none can move without one.
 import ../share/sequences { HoldNumber, max_holds }
-import ../share/spots { Spot }
+import ../share/spots { PlacedHold, Spot }
 
 pub type Note = Text where it.char_count() <= 1_000, "Keep this to 1,000 characters."
 
@@ -27,6 +27,16 @@ pub fn Wall.spot_in(self, version: Version, hold: HoldNumber) -> Spot? {
 }
 
 pub fn Wall.spot(self, hold: HoldNumber) -> Spot? { @spot_in(@version(), hold) }
+
+// The holds that are on the wall now.
+pub fn Wall.holds(self) -> List<PlacedHold> {
+  var placed = List<PlacedHold>()
+  for number in 1..=max_holds {
+    if @spot(number) is some(spot) { placed.push(PlacedHold { number, spot }) }
+  }
+
+  placed
+}
 
 // The first of these holds that wasn't on the wall in some version.
 pub fn Wall.first_missing(self, version: Version, holds: [HoldNumber]) -> HoldNumber? {
