@@ -29,6 +29,9 @@ pub fn holds_in(text: Str) -> List<HoldNumber> {
 
 pub fn write(holds: [HoldNumber]) -> Text { holds.map(hold => "{hold}").join(" ") }
 
+// Adds a hold that was tapped to what has been typed.
+pub fn followed_by(text: Str, hold: HoldNumber) -> Text { "{text.trim()} {hold}".trim() }
+
 // A phone's number pad has a comma or a dot, and often no space.
 fn spaced(text: Str) -> Text {
   text.replace("->", " ").replace("→", " ").replace(">", " ").replace(",", " ").replace(".", " ")

@@ -22,3 +22,35 @@ h1, h2, h3 { overflow-wrap: anywhere }
 .sign-in-again::backdrop { background: var(--background) }
 fieldset[name=code] { display: contents }
 .grow { flex: 1; min-width: 0 }
+
+/* A wall, which stays in view, with whatever is said about it at its side. */
+.beside-wall { display: grid; grid-template-columns: minmax(0, clamp(18rem, (100dvh - 19rem) / 1.3, 28rem)) minmax(0, 1fr); gap: 2rem; align-items: start }
+.beside-wall > aside { position: sticky; top: 4.5rem; display: grid; gap: 0.625rem }
+.beside-wall > aside > p { margin: 0 }
+@media (max-width: 50rem) {
+  .beside-wall { grid-template-columns: minmax(0, 1fr); gap: 1.25rem }
+  .beside-wall > aside { position: static; width: min(100%, 26rem); margin-inline: auto }
+}
+
+.holds-yellow { --hold: #f5cb14; --on-hold: #2a2200 }
+.holds-orange { --hold: #f57c1f; --on-hold: #2b1200 }
+.holds-pink { --hold: #f472b6; --on-hold: #33061d }
+.holds-red { --hold: #cf2a2a; --on-hold: #fff }
+.holds-purple { --hold: #7c3fd1; --on-hold: #fff }
+.holds-blue { --hold: #1f6fd0; --on-hold: #fff }
+.holds-green { --hold: #17803f; --on-hold: #fff }
+.holds-black { --hold: #27272a; --on-hold: #fff }
+.holds-white { --hold: #fafafa; --on-hold: #27272a }
+
+.route-fields { display: grid; grid-template-columns: 2fr 1fr 1fr; gap: 1rem }
+.hold-choices { display: flex; flex-wrap: wrap; gap: 0.5rem }
+.hold-choices label { display: flex; align-items: center; gap: 0.375rem; padding: 0.375rem 0.75rem; border: 1px solid var(--border); border-radius: 2rem; font-weight: 600 }
+.hold-choices label:has(:checked) { background: var(--warning-soft); border-color: var(--warning-mark) }
+label.inline { display: flex; align-items: center; gap: 0.5rem }
+label.inline input { width: 3.5rem }
+@media (max-width: 34rem) {
+  .route-fields { grid-template-columns: 1fr 1fr }
+  .route-fields > :first-child { grid-column: 1 / -1 }
+}
+
+.crew > li { align-items: center; gap: 0.5rem 0.75rem }

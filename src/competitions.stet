@@ -9,7 +9,7 @@ pub data CompetitionDetails { name: Title, date: time.Date? }
 
 pub data ListedCompetition { key id: Text, details: CompetitionDetails, role: CrewRole }
 
-pub data Overview { details: CompetitionDetails, waiting_count: Int }
+pub data Overview { details: CompetitionDetails, waiting_count: Int, may_set_routes: Bool }
 
 pub fn CompetitionDetails.new(saved: Competition) -> CompetitionDetails {
   CompetitionDetails { name: saved.name, date: saved.date }
@@ -27,6 +27,7 @@ export query overview(user: User, db: State, id: Text) -> Overview {
   Overview {
     details: CompetitionDetails(access.competition(db, viewer)),
     waiting_count: access.crew(db, viewer).count(((_, role, _)) => role == :waiting),
+    may_set_routes: viewer.may(:set_routes),
   }
 }
 

@@ -1,3 +1,4 @@
+import test_tabs { BrowserTab, css }
 import server/scenarios { TestClient }
 import ./account { joined }
 import ./crew { let_in, spring_open }
@@ -55,5 +56,52 @@ test "a plan that can't be climbed, or has no hard section, is refused with a re
     crowded = List.filled(100, spots[0])
     expect event.ann.send(Server.setting.add(event.id, crowded, usual_details())) fails e
       and e.message == "A route can have up to 99 holds."
+  })
+}
+
+// ## Through the page
+
+// Taps the wall at a spot.
+pub fn tap_wall(tab: BrowserTab, x: Int, y: Int) {
+  scale = tab.bounding_box("The wall").width / 100.0
+  tab.point_at("The wall", F64(x) * scale, F64(y) * scale)
+  tab.pointer_down()
+  tab.pointer_up()
+}
+
+test "a setter places holds, marks the hard ones, and sees that drawn" with test_tabs {
+  play(() => {
+    event = spring_open()
+    tab = event.ann.open_tab("/competitions/{event.id}")
+    tab.click("New route")
+    for (x, y) in [(30, 120), (60, 90), (40, 50), (98, 2), (20, 20)] { tap_wall(tab, x, y) }
+    tab.click("Require hold 5")
+    tab.click("Take off hold 5")
+    expect tab.value("Intended sequence") == "1 2 3 4"
+    tab.type("Intended sequence", "1 3")
+    tab.click("Hold 4")
+    tab.type("Name", "Roof")
+    tab.type("Grade", "7a")
+    tab.type("Color", "pink")
+    tab.click("Open for testing")
+    expect tab.is_visible("Mark at least one hold as part of the hard section.")
+    tab.click("Require hold 3")
+    tab.click("Open for testing")
+
+    expect tab.is_visible("Roof") and tab.is_visible("7a · Pink holds · Set by Ann")
+    expect tab.texts(css(".grip")) == ["1", "2", "3", "4"]
+    expect tab.texts(css(".required .grip")) == ["3"]
+    expect tab.attribute(css("polyline.plan"), "points") == "30,120 40,50 93,7"
+  })
+}
+
+test "a setter lays out a number of holds without placing each" with test_tabs {
+  play(() => {
+    event = spring_open()
+    tab = event.ann.open_tab("/competitions/{event.id}/new-route")
+    tab.type("Number of holds", "6")
+    tab.click("Lay them out")
+    expect tab.value("Intended sequence") == "1 2 3 4 5 6" and tab.count(css(".grip")) == 6
+    expect not event.bo.open_tab("/competitions/{event.id}").is_visible("New route")
   })
 }

@@ -8,8 +8,10 @@ import ./competition_screen
 import ./crew_screen
 import ./home_screen
 import ./join_screen
+import ./new_route_screen
 import ./people_screen
 import ./reset_screens
+import ./route_screen
 import ./sign_in { SignInForm }
 
 // The page's settings, which an ordinary app leaves as they are.

@@ -22,5 +22,8 @@ view CompetitionScreen(id: Text) at "/competitions/{id}" in Shell {
         <span class="badge warning">"{@overview.waiting_count} waiting"</span>
       }
     </a>
+    if @overview.may_set_routes {
+      <a class="button primary" href="/competitions/{id}/new-route"><Icon name={icons.plus}/>"New route"</a>
+    }
   </header>
 }

@@ -62,7 +62,7 @@ view CrewLink(competition_id: Text) {
 }
 
 view People(competition_id: Text, people: [Colleague], ...ul) {
-  <ul class="list" tabindex="-1" ...>
+  <ul class="list crew" tabindex="-1" ...>
     for person in people key person.position.person_id {
       <PersonRow competition_id={competition_id} person={person}/>
     }

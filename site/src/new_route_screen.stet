@@ -1,0 +1,84 @@
+// A setter places a route's holds on the wall, and enters its plan.
+import editing { Draft }
+import icons { Icon }
+import router
+import ../../share/sequences { HoldNumber, max_holds }
+import ../../share/spots { PlacedHold, Spot }
+import ../../src/competitions
+import ../../src/setting { RouteDetails }
+import ./layout { BackLink }
+import ./route_fields { RouteFields }
+import ./shell { Shell }
+import ./wall_drawing { WallDrawing }
+
+view NewRouteScreen(id: Text) at "/competitions/{id}/new-route" in Shell {
+  live overview = await Server.competitions.overview(id)
+  var draft = Draft<RouteDetails>.blank()
+  var placed: List<PlacedHold> = []
+
+  fn place(spot: Spot) {
+    number = HoldNumber.of(@placed.size + 1) else return
+    @placed.push(PlacedHold { number, spot })
+    route_fields.add_to_plan(edit @draft, number)
+  }
+
+  fn take_off_last() {
+    last = @placed.pop() else return
+    kept = route_fields.planned(@draft).filter(hold => hold != last.number)
+    @draft.sequence.set(sequences.write(kept))
+    @draft.required.set((@draft.required.value() else []).filter(hold => hold != last.number))
+  }
+
+  fn lay_out(count: HoldCount) {
+    @draft.sequence.set("")
+    for spot in spots.zigzag(count) { place(spot) }
+  }
+
+  <title>"New route"</title>
+  <BackLink href="/competitions/{id}">{@overview.details.name}</BackLink>
+  <h1>"New route"</h1>
+  <div class="beside-wall">
+    <aside>
+      <WallDrawing
+        holds={@placed}
+        color={@draft.color.value() else :blue}
+        marks={route_fields.marks_of(@draft)}
+        is_tappable={true}
+        on.tap_wall={place(value)}
+        on.tap_hold={route_fields.add_to_plan(edit @draft, value)}
+      />
+      <p class="muted">"Tap the wall to place each hold, in the order that it's climbed."</p>
+      if @placed.is_empty() {
+        <LayOutForm on.lay_out={lay_out(value)}/>
+      } else {
+        <button on.click={take_off_last()}><Icon name={icons.undo_2}/>"Take off hold {@placed.size}"</button>
+      }
+    </aside>
+
+    // The holds don't outlast a reload, so the plan mustn't come back without them.
+    <form
+      class="card"
+      edits={edit @draft}
+      key={id}
+      data-never-store=""
+      on.submit={
+        route_id = await Server.setting.add(id, @placed.map(hold => hold.spot), form)
+        router.push("/routes/{route_id}")
+      }
+    >
+      <RouteFields draft={edit @draft}/>
+      <footer><button class="primary">"Open for testing"</button></footer>
+    </form>
+  </div>
+}
+
+type HoldCount = Int where 1 <= it <= max_holds, "Enter a number from 1 to 99."
+
+view LayOutForm(on.lay_out: HoldCount) {
+  fn send(count: HoldCount) { on.lay_out(count) }
+
+  <form class="row" on.submit={send(form)}>
+    <label class="inline">"Or start with" <input name="count" aria-label="Number of holds" inputmode="numeric" value="10"/> "holds"</label>
+    <button>"Lay them out"</button>
+  </form>
+}
