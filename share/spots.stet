@@ -23,6 +23,14 @@ pub fn nearest(across: F64, down: F64) -> Spot {
 
 // Spots that wind from the bottom of the wall to the top, for a setter who'd rather not place each.
 pub fn zigzag(count: Int) -> List<Spot> {
-  lanes = if count <= 16 { [0.34, 0.58, 0.4, 0.68][..] } else { [0.14, 0.38, 0.62, 0.86, 0.74, 0.5, 0.26][..] }
-  List.filled_by(count, i => nearest(lanes[i % lanes.size], 0.92 - 0.84 * F64(i) / F64(max(count - 1, 1))))
+  lanes = if count <= 16 {
+    [0.34, 0.58, 0.4, 0.68][..]
+  } else {
+    [0.14, 0.38, 0.62, 0.86, 0.74, 0.5, 0.26][..]
+  }
+
+  List.filled_by(
+    count,
+    i => nearest(lanes[i % lanes.size], 0.92 - 0.84 * F64(i) / F64(max(count - 1, 1))),
+  )
 }

@@ -5,7 +5,7 @@ import server/backend { User }
 import server/private_rows { Private }
 import ../share/colors { Color }
 import ../share/sequences { HoldNumber }
-import ./route { Route }
+import ./route { Attempt, Route }
 import ./wall { Wall }
 import ./state { Competition, CrewMember, CrewRole, State }
 
@@ -135,7 +135,37 @@ pub fn outline(db: State, viewer: Viewer, id: Str) -> Outline {
   Outline { name, grade, color, setter_id, wall, start: plan.start(), top: plan.top() }
 }
 
-// Returns none if the viewer may not see the plan.
-pub fn whole_route(db: State, viewer: Viewer, id: Str) -> Route? {
-  if viewer.may(:set_routes) { saved_route(db, viewer, id) } else { none }
+// ## Attempts
+
+// A whole route, with all of its attempts by id, oldest first.
+pub data Log { route: Route, attempts: Map<Text, Attempt> }
+
+// Returns none for a tester who has no attempt on this route, so that their first isn't led by the
+// plan or by anyone else's.
+pub fn log(db: State, viewer: Viewer, route_id: Str) -> Log? {
+  claim if succeeds and result is some(shown) {
+    viewer.role is :setter | :head_setter
+      or any _, attempt in shown.attempts { attempt.tester_id == viewer.id }
+  }
+
+  route = saved_route(db, viewer, route_id)
+  var attempts = Map<Text, Attempt>()
+  for row in db.attempts.all().under(route_id) {
+    stored = row.value()
+    if open(viewer, stored) is some(attempt) { attempts[row.key().1] = attempt }
+  }
+
+  has_posted = attempts.any((_, attempt) => viewer.has_posted(attempt))
+  if has_posted or viewer.may(:set_routes) { Log { route, attempts } } else { none }
+}
+
+pub fn Viewer.has_posted(self, attempt: Attempt) -> Bool { attempt.tester_id == @id }
+
+pub fn permit_withdrawing(db: State, viewer: Viewer, route_id: Str, id: Str) {
+  gone = "That attempt has already been withdrawn."
+  stored = db.attempts.get((route_id, id)) else fail calls.not_found(gone)
+  attempt = open(viewer, stored) else fail calls.not_found(gone)
+  if not viewer.has_posted(attempt) {
+    fail calls.forbidden("Only the tester who posted an attempt can withdraw it.")
+  }
 }

@@ -7,6 +7,7 @@ import ./crew { let_in, position_of }
 import ./main { play }
 import ./people { invited }
 import ./setting { set_route }
+import ./attempts
 
 // This fails if someone can see or change what's another crew's, or do what their role may not. It
 // finds each export by itself. What the app is meant to share is listed here.
@@ -17,6 +18,9 @@ test "each call keeps crews apart" with scenarios {
     :shared("/_calls/reset/*"),
     // Whoever has the crew's link sees the competition's name, and may ask to join.
     :shared("/_calls/crew/invitation /_calls/crew/ask_to_join"),
+    // The test has its leaver start a competition of their own, whose routes they rightly keep.
+    // `refused` checks that someone who has been removed can't read the old crew's.
+    :outlives_removal("/_calls/route_page/get"),
     :untested("/_calls/people/*"),
   ])
 }
@@ -82,14 +86,18 @@ fn set_up_crew(name: Str) -> Customer {
   id = head.send(Server.competitions.start(CompetitionDetails { name: "{name} cup", date: none }))
   tester = let_in(head, id, "tester-{name}", :tester)
   leaver = let_in(head, id, "left-{name}", :setter)
-  _ = let_in(head, id, "spare-{name}", :tester)
+  spare = let_in(head, id, "spare-{name}", :tester)
   head.send(Server.crew.set_role(id, position_of(head, id, "spare-{name}"), :setter))
   head.send(Server.crew.remove(id, position_of(head, id, "spare-{name}")))
-  _ = set_route(head, id, "{name} slab")
+  route_id = set_route(head, id, "{name} slab")
+  for climber in [copy head, copy tester, copy leaver] {
+    _ = climber.send(Server.attempts.post(route_id, 0, "1 9 8", "{name} went left"))
+  }
+
   removal = head.new_call(Server.crew.remove(id, position_of(head, id, "left-{name}")))
   Customer {
     people: [head, copy tester],
-    refused: [(tester, not_for_testers)],
+    refused: [(tester, not_for_testers), (spare, "/_calls/route_page/*")],
     leavers: [(leaver, removal)],
   }
 }

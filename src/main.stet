@@ -17,7 +17,7 @@ import ./people
 import ./routes
 import ./state { database }
 
-// A query or a mutation can only look inside a saved route through access.open.
+// A query or a mutation can only look inside a saved route or attempt through access.open.
 claim never uses private_rows.read_as except [access.open, state.State.rules]
 
 fn main() {

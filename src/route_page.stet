@@ -5,6 +5,7 @@ import ../share/sequences { HoldNumber }
 import ../share/spots { PlacedHold }
 import ./access
 import ./account
+import ./findings { Findings }
 import ./state { State }
 
 pub data RoutePage {
@@ -18,11 +19,9 @@ pub data RoutePage {
   holds: List<PlacedHold>,
   start: HoldNumber,
   top: HoldNumber,
+  version: Size,
   findings: Findings?,
 }
-
-// What a tester sees only once they've posted an attempt.
-pub data Findings { sequence: List<HoldNumber>, required: List<HoldNumber> }
 
 export query get(user: User, db: State, id: Text) -> RoutePage {
   viewer = access.route_viewer(db, user, id)
@@ -38,9 +37,7 @@ export query get(user: User, db: State, id: Text) -> RoutePage {
     holds: outline.wall.holds(),
     start: outline.start,
     top: outline.top,
-    findings: access.whole_route(db, viewer, id).map(route => Findings {
-      sequence: route.plan.sequence,
-      required: route.plan.holds().filter(hold => route.plan.required.has(hold)),
-    }),
+    version: outline.wall.version(),
+    findings: access.log(db, viewer, id).map(log => findings.of(db, viewer, log)),
   }
 }

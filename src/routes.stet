@@ -3,6 +3,7 @@ import server/backend
 import server/http
 import ./account
 import ./account_mail
+import ./attempts
 import ./competitions
 import ./crew
 import ./people
@@ -21,6 +22,7 @@ pub fn config() -> http.Config {
 // A file's add_routes serves its queries and mutations.
 pub fn add(edit router: backend.Router) {
   account.add_routes(edit router)
+  attempts.add_routes(edit router)
   competitions.add_routes(edit router)
   crew.add_routes(edit router)
   people.add_routes(edit router)

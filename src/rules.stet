@@ -54,6 +54,27 @@ pub fn walls_keep_their_record(before: State, after: State) -> Bool {
   })
 }
 
+// ## Attempts
+
+pub fn crew_post_own_attempts(before: State, after: State, user_id: Str) -> Bool {
+  after.attempts.all_changes(before.attempts, ((route_id, _), _, next) => {
+    posted = next else return true
+    route = before.routes.get(route_id) else return false
+    posted.owner == route.owner
+      and before.role_in(route.owner, user_id) is some(:tester | :setter | :head_setter)
+      and inside(posted).tester_id == user_id
+      and inside(posted).version <= inside(route).wall.version()
+  })
+}
+
+// An attempt also goes when its route is deleted.
+pub fn attempts_stay_as_posted(before: State, after: State, user_id: Str) -> Bool {
+  after.attempts.all_changes(before.attempts, ((route_id, _), previous, next) => {
+    posted = previous else return true
+    next is none and (inside(posted).tester_id == user_id or not after.routes.has(route_id))
+  })
+}
+
 // The rules judge every competition's rows, and show them to nobody.
 fn inside<T>(stored: Private<T>) -> read T {
   from stored

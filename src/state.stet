@@ -6,7 +6,7 @@ import server/private_rows { Private }
 import server/saved_state { Tx }
 import server/store
 import ./roles { Role }
-import ./route { Route }
+import ./route { Attempt, Route }
 import ./rules
 
 // A form shows the message that follows each `where`.
@@ -52,6 +52,9 @@ pub type State {
 
   // By id.
   pub routes: store.Table<Text, Private<Route>, store.InMemory, RouteIndexes> = store.Table(),
+
+  // By route id and id, so a route's attempts are together, oldest first.
+  pub attempts: store.Table<(Text, Text), Private<Attempt>> = store.Table(),
 }
 
 pub State is store.Tables
@@ -84,7 +87,7 @@ pub State is saved_state.Stored {
   // nothing is saved. state.tests breaks each one on purpose.
   fn rules(before: State, after: State, edit tx: Tx) {
     // A new table won't compile until it's listed here.
-    State { names, competitions: _, crew: _, routes: _ } = after
+    State { names, competitions: _, crew: _, routes: _, attempts: _ } = after
 
     only_own_name = names.all_changes(before.names, (member_id, _, _) => member_id == tx.user_id)
     tx.guard_rule(
@@ -121,5 +124,17 @@ pub State is saved_state.Stored {
       rules.walls_keep_their_record(before, after),
     )
     proved require kept_history
+
+    kept_authors = tx.keeps_rule(
+      "only the crew post attempts, in their own names, on a wall that there has been",
+      rules.crew_post_own_attempts(before, after, tx.user_id),
+    )
+    proved require kept_authors
+
+    kept_attempts = tx.keeps_rule(
+      "an attempt is never edited, and only its tester withdraws it",
+      rules.attempts_stay_as_posted(before, after, tx.user_id),
+    )
+    proved require kept_attempts
   }
 }

@@ -1,6 +1,6 @@
 // These tests break each rule in `State.rules` on purpose. The mutations never do, so nothing else
 // would notice if a rule were weakened or removed.
-import ./route { sample_route, with_moved }
+import ./route { climbed, sample_route, with_moved }
 
 // At the Open, Ann is the head setter, Bo sets, Cy tests and Di is waiting. Ed is a stranger.
 fn sample_state() -> State {
@@ -11,7 +11,12 @@ fn sample_state() -> State {
   set_role(edit sample, "cy", :tester)
   set_role(edit sample, "di", :waiting)
   put_route(edit sample, with_moved(sample_route(), 9))
+  put_attempt(edit sample, "first", climbed([1, 9, 8], tester_id: "cy"))
   sample
+}
+
+fn put_attempt(edit db: State, id: Str, take attempt: Attempt, route_id: Str = "slab") {
+  db.attempts.put((route_id, id), Private("open", attempt))
 }
 
 fn put_route(edit db: State, take route: Route, id: Str = "slab") {
@@ -75,4 +80,22 @@ test "only its competition's setters set, change or delete a route" {
 test "a route's record of changed holds is never rewritten" {
   expect not is_allowed("ann", db => put_route(edit db, sample_route()))
   expect not is_allowed("ann", db => put_route(edit db, with_moved(sample_route(), 2)))
+}
+
+test "only the crew post attempts, in their own names, on a wall that there has been" {
+  expect is_allowed("cy", db => put_attempt(edit db, "new", climbed([1], version: each(0, 1))))
+  expect not is_allowed("cy", db => put_attempt(edit db, "new", climbed([1], version: 2)))
+  expect not is_allowed("cy", db => put_attempt(edit db, "new", climbed([1]), "no-route"))
+  expect not is_allowed("ann", db => put_attempt(edit db, "new", climbed([1], tester_id: "cy")))
+  outsider = each("di", "ed")
+  expect not is_allowed(
+    outsider,
+    db => put_attempt(edit db, "new", climbed([1], tester_id: outsider)),
+  )
+}
+
+test "an attempt is never edited, and only its tester withdraws it" {
+  expect is_allowed("cy", db => db.attempts.remove(("slab", "first")))
+  expect not is_allowed("ann", db => db.attempts.remove(("slab", "first")))
+  expect not is_allowed("cy", db => put_attempt(edit db, "first", climbed([1, 9, 8], version: 1)))
 }

@@ -58,6 +58,11 @@ pub fn Wall.still_counts(self, version: Version, holds: [HoldNumber]) -> Bool {
   version >= @settled_since(holds)
 }
 
+// Which of these holds have changed since some version, in the order of their numbers.
+pub fn Wall.changed_since(self, version: Version, holds: [HoldNumber]) -> List<HoldNumber> {
+  Set.of(holds).keys().filter(hold => not @still_counts(version, [hold])).sorted()
+}
+
 // Nobody is told that a climb still works when one of its holds is somewhere else now.
 pub proof fn counted_holds_are_in_place(wall: Wall, version: Version, holds: [HoldNumber]) {
   require version <= wall.version()

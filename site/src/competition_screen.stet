@@ -23,7 +23,9 @@ view CompetitionScreen(id: Text) at "/competitions/{id}" in Shell {
       }
     </a>
     if @overview.may_set_routes {
-      <a class="button primary" href="/competitions/{id}/new-route"><Icon name={icons.plus}/>"New route"</a>
+      <a class="button primary" href="/competitions/{id}/new-route">
+        <Icon name={icons.plus}/>"New route"
+      </a>
     }
   </header>
 }

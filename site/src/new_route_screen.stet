@@ -51,7 +51,9 @@ view NewRouteScreen(id: Text) at "/competitions/{id}/new-route" in Shell {
       if @placed.is_empty() {
         <LayOutForm on.lay_out={lay_out(value)}/>
       } else {
-        <button on.click={take_off_last()}><Icon name={icons.undo_2}/>"Take off hold {@placed.size}"</button>
+        <button on.click={take_off_last()}>
+          <Icon name={icons.undo_2}/>"Take off hold {@placed.size}"
+        </button>
       }
     </aside>
 
@@ -78,7 +80,11 @@ view LayOutForm(on.lay_out: HoldCount) {
   fn send(count: HoldCount) { on.lay_out(count) }
 
   <form class="row" on.submit={send(form)}>
-    <label class="inline">"Or start with" <input name="count" aria-label="Number of holds" inputmode="numeric" value="10"/> "holds"</label>
+    <label class="inline">
+      "Or start with"
+      <input name="count" aria-label="Number of holds" inputmode="numeric" value="10"/>
+      "holds"
+    </label>
     <button>"Lay them out"</button>
   </form>
 }

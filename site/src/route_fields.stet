@@ -22,14 +22,27 @@ pub view RouteFields(edit draft: Draft<RouteDetails>) {
       </label>
     </div>
   </div>
-  <Field label="Intended sequence" value={edit @draft.sequence} placeholder="1 2 3 4 5" inputmode="decimal" autocomplete="off"/>
+  <Field
+    label="Intended sequence"
+    value={edit @draft.sequence}
+    placeholder="1 2 3 4 5"
+    inputmode="decimal"
+    autocomplete="off"
+  />
   <fieldset>
     <legend>"Hard section"</legend>
-    <p class="muted">"Tick the holds that a climber has to use. You're alerted if anyone gets past one without it."</p>
+    <p class="muted">
+      "Tick the holds that a climber has to use. You're alerted if anyone gets past one without it."
+    </p>
     <div class="hold-choices">
       for hold in @choices key hold {
         <label>
-          <input type="checkbox" aria-label="Require hold {hold}" value={hold} checked={edit @draft.required}/>
+          <input
+            type="checkbox"
+            aria-label="Require hold {hold}"
+            value={hold}
+            checked={edit @draft.required}
+          />
           "{hold}"
         </label>
       }
@@ -37,7 +50,9 @@ pub view RouteFields(edit draft: Draft<RouteDetails>) {
   </fieldset>
 }
 
-pub fn planned(draft: Draft<RouteDetails>) -> List<HoldNumber> { sequences.holds_in(draft.sequence.text()) }
+pub fn planned(draft: Draft<RouteDetails>) -> List<HoldNumber> {
+  sequences.holds_in(draft.sequence.text())
+}
 
 // The plan as it has been typed so far.
 pub fn marks_of(draft: Draft<RouteDetails>) -> Marks {

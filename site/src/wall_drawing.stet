@@ -71,7 +71,9 @@ view Hold(hold: PlacedHold, marks: Marks, is_tappable: Bool, on.tap) {
     style.top="{F64(hold.spot.y) * 100.0 / F64(wall_height)}%"
   >
     if is_tappable {
-      <button type="button" class="plain grip" aria-label="Hold {@number}" on.click={on.tap()}>"{@number}"</button>
+      <button type="button" class="plain grip" aria-label="Hold {@number}" on.click={on.tap()}>
+        "{@number}"
+      </button>
     } else {
       <span class="grip">"{@number}"</span>
     }
@@ -106,6 +108,10 @@ fn arrow(from: Spot, to: Spot) -> Text {
   scale = 1.6 / (dx * dx + dy * dy).sqrt()
   (x, y) = (F64(from.x) + dx / 2.0, F64(from.y) + dy / 2.0)
   (along, up) = (dx * scale, dy * scale)
-  corners = [(x + along, y + up), (x - along - up, y - up + along), (x - along + up, y - up - along)]
+  corners = [
+    (x + along, y + up),
+    (x - along - up, y - up + along),
+    (x - along + up, y - up - along),
+  ]
   corners.map(corner => "{corner.0.to_fixed(1)},{corner.1.to_fixed(1)}").join(" ")
 }

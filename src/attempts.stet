@@ -1,0 +1,68 @@
+// Posting an attempt, and withdrawing one.
+import calls
+import server/backend { Tx, User }
+import server/private_rows { Private }
+import ../share/sequences { HoldNumber, Sequence }
+import ./access
+import ./route { Attempt }
+import ./state { State }
+import ./wall { Note, Version, Wall }
+
+// A route's page shows all of its attempts at once.
+const max_attempts = 1_000
+
+// What a tester is told about the attempt that they've posted. One that's `out_of_date` names the
+// holds that have changed since it was climbed.
+pub type Outcome = new_method | known_method | out_of_date(holds: List<HoldNumber>)
+
+// `version` is the wall that the tester climbed. If that's an old one, the attempt is still kept,
+// and counts only if none of its holds has changed since.
+export mutation post(
+  user: User,
+  edit db: State,
+  edit tx: Tx,
+  route_id: Text,
+  version: Version,
+  sequence: Text,
+  comment: Note,
+) -> Outcome {
+  viewer = access.route_viewer(db, user, route_id)
+  wall = access.outline(db, viewer, route_id).wall
+  if db.attempts.count_under(route_id) >= max_attempts {
+    fail calls.invalid("This route's log is full, with {max_attempts.with_commas()} attempts.")
+  }
+
+  used = climbed_on(wall, version, sequence)
+  attempt = Attempt { tester_id: user.id, sequence: used, version, comment, at: tx.now }
+  db.attempts.insert((route_id, tx.new_id()), Private(viewer.competition_id, attempt))
+  if not wall.still_counts(version, used) { return :out_of_date(wall.changed_since(version, used)) }
+
+  // They've posted now, so they may see the log.
+  log = access.log(db, viewer, route_id)?.attempts.values() else []
+  alike = log.count(other => other.sequence == used and wall.still_counts(other.version, used))
+  if alike > 1 { :known_method } else { :new_method }
+}
+
+fn climbed_on(wall: Wall, version: Version, typed: Str) -> Sequence {
+  // An attempt on a version that's still to come would outlast the changes before it.
+  if version > wall.version() {
+    fail calls.invalid("This page is mixed up. Reload it and try again.")
+  }
+
+  used = sequences.parse(typed) catch unreadable {
+    fail calls.invalid(unreadable.message, field: "sequence")
+  }
+
+  if wall.first_missing(version, used) is some(hold) {
+    reason = if version == wall.version() { "isn't on the wall" } else { "wasn't on the wall then" }
+    fail calls.invalid("Hold {hold} {reason}.", field: "sequence")
+  }
+
+  used
+}
+
+// An attempt is never edited, so its id says exactly what the tester saw.
+export mutation withdraw(user: User, edit db: State, route_id: Text, id: Text) {
+  access.permit_withdrawing(db, access.route_viewer(db, user, route_id), route_id, id)
+  db.attempts.remove((route_id, id))
+}

@@ -1,0 +1,89 @@
+import server/scenarios { TestClient, anonymous, kill, start }
+import ./account { joined }
+import ./crew { Event, position_of, spring_open }
+import ./findings { Findings }
+import ./main { play }
+import ./route_page
+import ./setting { set_route }
+
+with scenarios
+
+// The Spring Open, and the id of its route with the usual plan.
+pub fn open_route() -> (Event, Text) {
+  event = spring_open()
+  id = set_route(event.ann, event.id)
+  (event, id)
+}
+
+// Posts an attempt on the wall as it is now.
+pub fn climb(tester: TestClient, route_id: Str, sequence: Str, comment: Str = "") -> Outcome {
+  version = tester.send(Server.route_page.get(route_id)).version
+  tester.send(Server.attempts.post(route_id, version, sequence, comment))
+}
+
+pub fn findings_for(reader: TestClient, route_id: Str) -> Findings {
+  reader.send(Server.route_page.get(route_id)).findings else panic("they're hidden")
+}
+
+test "the same holds in the same order are one method, however they're typed" {
+  play(() => {
+    (Event { ann, bo, .. }, id) = open_route()
+    expect climb(bo, id, "1 2 3 4 5 6 7 8") is :new_method
+    expect climb(ann, id, "1,2,3,4,5,6,7,08") is :known_method
+    expect climb(bo, id, "1 3 2 4 5 6 7 8") is :new_method
+    testers = findings_for(ann, id).methods.map(method => method.attempts.map(it => it.tester))
+    expect testers == [["Bo", "Ann"], ["Bo"]]
+  })
+}
+
+test "a tester sees the plan and the other attempts only while they have one of their own" {
+  play(() => {
+    (Event { ann, bo, .. }, id) = open_route()
+    _ = climb(ann, id, "1 9 8")
+    expect bo.send(Server.route_page.get(id)).findings is none
+    _ = climb(bo, id, "1 2")
+    [theirs, own] = findings_for(bo, id).methods.map(it => it.attempts[0]) else panic("not two")
+    expect own.is_mine and not theirs.is_mine
+    expect bo.send(Server.attempts.withdraw(id, theirs.id)) fails e and e.kind is :forbidden
+    expect ann.send(Server.attempts.withdraw(id, own.id)) fails e and e.kind is :forbidden
+    bo.send(Server.attempts.withdraw(id, own.id))
+    expect bo.send(Server.attempts.withdraw(id, own.id)) fails e and e.message.contains("already")
+    expect bo.send(Server.route_page.get(id)).findings is none
+  })
+}
+
+test "an attempt is refused if it's from outside the crew, or from a wall that there hasn't been" {
+  play(() => {
+    (Event { ann, bo, .. }, id) = open_route()
+    posting = Server.attempts.post(id, 0, "1 8", "")
+    expect joined("Mal").send(posting) fails e and e.kind is :not_found
+    expect anonymous().send(posting) fails e and e.kind is :signed_out
+    expect climb(bo, id, "1 10") fails e and e.message == "Hold 10 isn't on the wall."
+    expect bo.send(Server.attempts.post(id, 1, "1 8", "")) fails e and e.kind is :invalid
+    expect findings_for(ann, id).methods.is_empty()
+  })
+}
+
+test "an attempt is saved once, even if the server crashes or its disk fails" {
+  play(() => {
+    (Event { ann, bo, .. }, id) = open_route()
+    (same_call, posting) =
+      (bo.with_header("idempotency-key", "k1"), Server.attempts.post(id, 0, "1 9 8", ""))
+    _ = simulate(() => same_call.post_call(posting))
+    kill()
+    start([])
+    expect same_call.send(posting) is :new_method
+    expect findings_for(ann, id).methods.map(method => method.attempts.size) == [1]
+  })
+}
+
+test "someone who is removed from the crew loses the route, and their attempts stay" {
+  play(() => {
+    (event, id) = open_route()
+    _ = climb(event.bo, id, "1 9 8")
+    event.ann.send(Server.crew.remove(event.id, position_of(event.ann, event.id, "Bo")))
+    expect event.bo.send(Server.route_page.get(id)) fails e and e.kind is :not_found
+    expect event.bo.send(Server.attempts.post(id, 0, "1", "")) fails e and e.kind is :not_found
+    expect findings_for(event.ann, id).methods[0].attempts[0].tester == "Bo"
+  })
+}
