@@ -54,3 +54,12 @@ label.inline input { width: 3.5rem }
 }
 
 .crew > li { align-items: center; gap: 0.5rem 0.75rem }
+
+.findings { --gap: 1.75rem }
+.beside-wall section.stack { --gap: 0.75rem; outline: none }
+.beside-wall section > h2 { margin: 0 }
+#wall { scroll-margin-block: 4.5rem }
+@media (min-width: 50.01rem) {
+  .beside-wall.with-lead { grid-template-rows: auto 1fr; row-gap: 1.75rem }
+  .with-lead > aside { grid-area: 1 / 1 / 3 }
+}

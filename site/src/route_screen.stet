@@ -1,12 +1,29 @@
 // One route: its wall, and what its testers have found.
+import icons { Icon }
+import ../../share/sequences { HoldNumber }
+import ../../src/findings { ShownMethod }
 import ../../src/route_page { RoutePage }
 import ./layout { BackLink }
+import ./method_card { MethodCard }
 import ./shell { Shell }
+import ./steps { PlainSteps }
 import ./wall_drawing { Marks, WallDrawing, WallKey }
 
 view RouteScreen(id: Text) at "/routes/{id}" in Shell {
   live route = await Server.route_page.get(id)
-  live marks = plan_marks(@route)
+  live methods = @route.findings?.methods else []
+  live shortcuts = @methods.filter(method => not method.skipped.is_empty())
+  live others = @methods.filter(method => method.skipped.is_empty())
+
+  // The wall shows the first method until the person picks another, or the plan by itself.
+  var picked: List<HoldNumber>? = none
+  live drawn = @methods.first_where(method => @picked is none or @picked == method.sequence)
+  live marks = Marks { ..plan_marks(@route), climbed: @drawn?.sequence else [], skipped: @drawn?.skipped else [] }
+
+  fn draw(sequence: List<HoldNumber>) {
+    @picked = sequence
+    Window.scroll_into_view("wall")
+  }
 
   <title>{@route.name}</title>
   <BackLink href="/competitions/{@route.competition_id}">{@route.competition_name}</BackLink>
@@ -15,13 +32,46 @@ view RouteScreen(id: Text) at "/routes/{id}" in Shell {
       <h1>{@route.name}</h1>
       <p>{description(@route)}</p>
     </hgroup>
+    <a class="button primary" href="/routes/{id}/attempt"><Icon name={icons.plus}/>"Post an attempt"</a>
   </header>
-  <div class="beside-wall">
-    <aside>
+
+  // On a phone, the shortcuts come before even the wall.
+  <div class="beside-wall" class.with-lead={not @shortcuts.is_empty()}>
+    if not @shortcuts.is_empty() {
+      <Methods id="shortcuts" title="Shortcuts" route_id={id} methods={@shortcuts} drawn={@marks.climbed} on.draw={draw(value)}/>
+    }
+    <aside id="wall">
       <WallDrawing holds={@route.holds} color={@route.color} marks={@marks}/>
       <WallKey marks={@marks}/>
     </aside>
+    <div class="stack findings">
+      if @route.findings is some(findings) {
+        <section id="plan" class="stack">
+          <h2>"The plan"</h2>
+          <PlainSteps sequence={findings.sequence} required={findings.required}/>
+        </section>
+        if not @others.is_empty() {
+          title = if @shortcuts.is_empty() { "Methods" } else { "Other methods" }
+          <Methods id="methods" title={title} route_id={id} methods={@others} drawn={@marks.climbed} on.draw={draw(value)}/>
+        }
+        if @methods.is_empty() { <p class="empty">"Nobody has tried this route as it is now."</p> }
+      } else {
+        <p class="empty">
+          "Climb it your own way first. Once you've posted an attempt, you'll see the plan and what the others found."
+        </p>
+      }
+    </div>
   </div>
+}
+
+view Methods(title: Str, route_id: Text, methods: [ShownMethod], drawn: [HoldNumber], on.draw: List<HoldNumber>, ...section) {
+  <section class="stack" tabindex="-1" ...>
+    <h2>{title} " " <span class="badge">"{methods.size}"</span></h2>
+    for method in methods key sequences.write(method.sequence) {
+      is_drawn = method.sequence == drawn
+      <MethodCard route_id={route_id} method={method} is_drawn={is_drawn} on.draw={on.draw(if is_drawn { [] } else { method.sequence })}/>
+    }
+  </section>
 }
 
 // As much of the plan as this person may see.

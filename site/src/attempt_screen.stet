@@ -1,0 +1,67 @@
+// A tester taps or types the holds that they used, and posts them with a comment.
+import icons { Icon }
+import router
+import widgets/toasts
+import ../../share/sequences
+import ../../src/attempts { Outcome }
+import ../../src/route_page
+import ../../src/wall { Note }
+import ./layout { BackLink, Field }
+import ./shell { Shell }
+import ./wall_drawing { Marks, WallDrawing }
+import ./wording
+
+view AttemptScreen(id: Text) at "/routes/{id}/attempt" in Shell {
+  live route = await Server.route_page.get(id)
+  var typed = ""
+  live used = sequences.holds_in(@typed)
+
+  fn post(comment: Note) {
+    outcome = await Server.attempts.post(id, @route.version, @typed, comment)
+    announce(outcome)
+    router.push("/routes/{id}")
+  }
+
+  <title>"Your attempt on {@route.name}"</title>
+  <BackLink href="/routes/{id}">{@route.name}</BackLink>
+  <h1>"Which holds did you use?"</h1>
+  <div class="beside-wall">
+    <aside>
+      // The plan is left off, so that it doesn't steer the tester's memory.
+      <WallDrawing
+        holds={@route.holds}
+        color={@route.color}
+        marks={Marks { start: @route.start, top: @route.top, climbed: @used }}
+        is_tappable={true}
+        on.tap_hold={@typed = sequences.followed_by(@typed, value)}
+      />
+      <button disabled={@used.is_empty()} on.click={@typed = sequences.write(@used[..max(@used.size - 1, 0)])}>
+        <Icon name={icons.undo_2}/>
+        "Undo the last hold"
+      </button>
+    </aside>
+    <form class="card" on.submit={await post(form)}>
+      <p class="muted">"Tap them on the wall in order, or type their numbers. If you fell, stop at the last one that you held."</p>
+      <Field label="Holds, in order" name="sequence" value={edit @typed} placeholder="1 2 4 5" inputmode="decimal" autocomplete="off" required/>
+      <div>
+        <label>
+          "Comment"
+          <textarea name="comment" placeholder="How did it feel? What made it work?"></textarea>
+        </label>
+      </div>
+      <footer><button class="primary">"Post attempt"</button></footer>
+    </form>
+  </div>
+}
+
+fn announce(outcome: Outcome) {
+  match outcome {
+    :new_method => toasts.show("Posted. That's a new method.", kind: :success)
+    :known_method => toasts.show("Posted. That method was already known.", kind: :success)
+    :out_of_date(holds) => toasts.show(
+      "Your attempt is in the log, but doesn't count, because {wording.holds(holds)} changed after you climbed.",
+      kind: :warning,
+      duration: 0s,
+    )
+  }
+}

@@ -1,0 +1,66 @@
+// One method: how it differs from the plan, and who climbed it.
+import avatar { Avatar }
+import icons { Icon }
+import widgets/dialog
+import widgets/relative_time { RelativeTime }
+import ../../share/sequences
+import ../../src/attempts
+import ../../src/findings { ShownAttempt, ShownMethod }
+import ./steps { Steps }
+import ./wording
+
+pub view MethodCard(route_id: Text, method: ShownMethod, is_drawn: Bool, on.draw) {
+  live summary = steps.summary(method.steps)
+
+  <article class="card stack method" class.shortcut={not method.skipped.is_empty()} class.drawn={is_drawn}>
+    <div class="row">
+      <h3>{title(method)}</h3>
+      <span class="muted tally">{tally(method)}</span>
+      <button
+        class="ghost small end"
+        aria-label="Draw {sequences.write(method.sequence)} on the wall"
+        aria-pressed={is_drawn}
+        on.click={on.draw()}
+      >
+        <Icon name={icons.route}/>
+        if is_drawn { "Drawn" } else { "Draw" }
+      </button>
+    </div>
+    <Steps steps={method.steps}/>
+    if not @summary.is_empty() { <p class="muted summary">{@summary}</p> }
+    <ul class="attempts">
+      for attempt in method.attempts { <li><AttemptLine route_id={route_id} attempt={attempt}/></li> }
+    </ul>
+  </article>
+}
+
+fn title(method: ShownMethod) -> Text {
+  if not method.skipped.is_empty() { return "Skips {wording.holds(method.skipped)}" }
+  if method.steps.any(step => steps.departs(step.kind)) { return "Variation" }
+  if method.is_topped { "As planned" } else { "On the plan, with no top" }
+}
+
+fn tally(method: ShownMethod) -> Text {
+  last = method.sequence[method.sequence.size - 1]
+  ending = if method.is_topped { "Topped" } else { "Ended on hold {last}" }
+  "{ending} · {method.attempts.size.with_noun("attempt", "attempts")}"
+}
+
+pub view AttemptLine(route_id: Text, attempt: ShownAttempt) {
+  fn withdraw() {
+    detail = "It will be taken out of the log, with its comment."
+    if await dialog.confirm("Withdraw this attempt?", detail: detail, accept: "Yes, withdraw it", is_destructive: true) {
+      await Server.attempts.withdraw(route_id, attempt.id)
+    }
+  }
+
+  <div class="attempt">
+    <Avatar name={attempt.tester}/>
+    <div>
+      <strong class="tester">{attempt.tester}</strong>
+      <small class="muted">" · " <RelativeTime at={attempt.at} is_past={true}/></small>
+      if not attempt.comment.is_blank() { <p class="comment">{attempt.comment}</p> }
+    </div>
+    if attempt.is_mine { <button class="ghost small" on.click={await withdraw()}>"Withdraw"</button> }
+  </div>
+}
