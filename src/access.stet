@@ -119,6 +119,13 @@ fn saved_route(db: State, viewer: Viewer, id: Str) -> Route {
   open(viewer, stored) else fail calls.not_found(no_route)
 }
 
+pub fn route_to_change(db: State, viewer: Viewer, id: Str) -> Route {
+  claim if succeeds { viewer.role is :setter | :head_setter }
+
+  viewer.permit(:set_routes)
+  saved_route(db, viewer, id)
+}
+
 // The part of a route that all of its crew may see, as they could by standing in front of it.
 pub data Outline {
   name: Text,

@@ -4,6 +4,7 @@ import server/two_worlds
 import ./account { joined, signed_in }
 import ./competitions { CompetitionDetails }
 import ./crew { let_in, position_of }
+import ./holds { move_hold }
 import ./main { play }
 import ./people { invited }
 import ./setting { set_route }
@@ -78,7 +79,8 @@ fn set_up_users(name: Str) -> Customer {
   }
 }
 
-const not_for_testers = "/_calls/crew/set_role /_calls/crew/remove /_calls/setting/*"
+const not_for_testers =
+  "/_calls/crew/set_role /_calls/crew/remove /_calls/holds/* /_calls/setting/*"
 
 // This is called for each of two crews, on one server. Its calls are the test's examples.
 fn set_up_crew(name: Str) -> Customer {
@@ -94,6 +96,7 @@ fn set_up_crew(name: Str) -> Customer {
     _ = climber.send(Server.attempts.post(route_id, 0, "1 9 8", "{name} went left"))
   }
 
+  move_hold(head, route_id, 2, note: "{name} moved it")
   removal = head.new_call(Server.crew.remove(id, position_of(head, id, "left-{name}")))
   Customer {
     people: [head, copy tester],

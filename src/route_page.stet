@@ -7,6 +7,7 @@ import ./access
 import ./account
 import ./findings { Findings }
 import ./state { State }
+import ./wall { Change, Version, Wall }
 
 pub data RoutePage {
   id: Text,
@@ -19,8 +20,23 @@ pub data RoutePage {
   holds: List<PlacedHold>,
   start: HoldNumber,
   top: HoldNumber,
+  next_hold: HoldNumber?,
   version: Size,
+  changes: List<ShownChange>,
+  may_set: Bool,
   findings: Findings?,
+}
+
+pub type ChangeKind = added | moved | adjusted | removed
+
+// `version` is the wall just before this change.
+pub data ShownChange {
+  key version: Size,
+  hold: HoldNumber,
+  kind: ChangeKind,
+  note: Text,
+  setter: Text,
+  at: Moment,
 }
 
 export query get(user: User, db: State, id: Text) -> RoutePage {
@@ -37,7 +53,24 @@ export query get(user: User, db: State, id: Text) -> RoutePage {
     holds: outline.wall.holds(),
     start: outline.start,
     top: outline.top,
+    next_hold: outline.wall.next_number(),
     version: outline.wall.version(),
+    changes: List.filled_by(
+      outline.wall.version(),
+      version => shown_change(db, outline.wall, version),
+    ),
+    may_set: viewer.may(:set_routes),
     findings: access.log(db, viewer, id).map(log => findings.of(db, viewer, log)),
   }
+}
+
+fn shown_change(db: State, wall: Wall, version: Version) -> ShownChange {
+  Change { hold, to, note, setter_id, at } = wall.changes[version]
+  kind: ChangeKind = match (wall.spot_in(version, hold), to) {
+    (none, _) => :added
+    (_, none) => :removed
+    (from, _) => if from == to { :adjusted } else { :moved }
+  }
+
+  ShownChange { version, hold, kind, note, setter: account.name_of(db, setter_id), at }
 }

@@ -6,6 +6,7 @@ import ./account_mail
 import ./attempts
 import ./competitions
 import ./crew
+import ./holds
 import ./people
 import ./reset
 import ./route_page
@@ -25,6 +26,7 @@ pub fn add(edit router: backend.Router) {
   attempts.add_routes(edit router)
   competitions.add_routes(edit router)
   crew.add_routes(edit router)
+  holds.add_routes(edit router)
   people.add_routes(edit router)
   reset.add_routes(edit router)
   route_page.add_routes(edit router)

@@ -38,6 +38,13 @@ pub fn Wall.holds(self) -> List<PlacedHold> {
   placed
 }
 
+// The number for a hold that's added, or none if they've run out. One that was taken off keeps its
+// number, so that a number always means the same hold.
+pub fn Wall.next_number(self) -> HoldNumber? {
+  highest = @changes.map(change => Int(change.hold)).max() else 0
+  HoldNumber.of(max(highest, @first_spots.size) + 1)
+}
+
 // The first of these holds that wasn't on the wall in some version.
 pub fn Wall.first_missing(self, version: Version, holds: [HoldNumber]) -> HoldNumber? {
   require version <= @version()

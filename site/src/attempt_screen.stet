@@ -35,14 +35,27 @@ view AttemptScreen(id: Text) at "/routes/{id}/attempt" in Shell {
         is_tappable={true}
         on.tap_hold={@typed = sequences.followed_by(@typed, value)}
       />
-      <button disabled={@used.is_empty()} on.click={@typed = sequences.write(@used[..max(@used.size - 1, 0)])}>
+      <button
+        disabled={@used.is_empty()}
+        on.click={@typed = sequences.write(@used[..max(@used.size - 1, 0)])}
+      >
         <Icon name={icons.undo_2}/>
         "Undo the last hold"
       </button>
     </aside>
     <form class="card" on.submit={await post(form)}>
-      <p class="muted">"Tap them on the wall in order, or type their numbers. If you fell, stop at the last one that you held."</p>
-      <Field label="Holds, in order" name="sequence" value={edit @typed} placeholder="1 2 4 5" inputmode="decimal" autocomplete="off" required/>
+      <p class="muted">
+        "Tap them on the wall in order, or type their numbers. If you fell, stop at the last one that you held."
+      </p>
+      <Field
+        label="Holds, in order"
+        name="sequence"
+        value={edit @typed}
+        placeholder="1 2 4 5"
+        inputmode="decimal"
+        autocomplete="off"
+        required
+      />
       <div>
         <label>
           "Comment"

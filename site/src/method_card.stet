@@ -12,7 +12,11 @@ import ./wording
 pub view MethodCard(route_id: Text, method: ShownMethod, is_drawn: Bool, on.draw) {
   live summary = steps.summary(method.steps)
 
-  <article class="card stack method" class.shortcut={not method.skipped.is_empty()} class.drawn={is_drawn}>
+  <article
+    class="card stack method"
+    class.shortcut={not method.skipped.is_empty()}
+    class.drawn={is_drawn}
+  >
     <div class="row">
       <h3>{title(method)}</h3>
       <span class="muted tally">{tally(method)}</span>
@@ -29,7 +33,9 @@ pub view MethodCard(route_id: Text, method: ShownMethod, is_drawn: Bool, on.draw
     <Steps steps={method.steps}/>
     if not @summary.is_empty() { <p class="muted summary">{@summary}</p> }
     <ul class="attempts">
-      for attempt in method.attempts { <li><AttemptLine route_id={route_id} attempt={attempt}/></li> }
+      for attempt in method.attempts {
+        <li><AttemptLine route_id={route_id} attempt={attempt}/></li>
+      }
     </ul>
   </article>
 }
@@ -49,7 +55,12 @@ fn tally(method: ShownMethod) -> Text {
 pub view AttemptLine(route_id: Text, attempt: ShownAttempt) {
   fn withdraw() {
     detail = "It will be taken out of the log, with its comment."
-    if await dialog.confirm("Withdraw this attempt?", detail: detail, accept: "Yes, withdraw it", is_destructive: true) {
+    if await dialog.confirm(
+      "Withdraw this attempt?",
+      detail: detail,
+      accept: "Yes, withdraw it",
+      is_destructive: true,
+    ) {
       await Server.attempts.withdraw(route_id, attempt.id)
     }
   }
@@ -61,6 +72,8 @@ pub view AttemptLine(route_id: Text, attempt: ShownAttempt) {
       <small class="muted">" · " <RelativeTime at={attempt.at} is_past={true}/></small>
       if not attempt.comment.is_blank() { <p class="comment">{attempt.comment}</p> }
     </div>
-    if attempt.is_mine { <button class="ghost small" on.click={await withdraw()}>"Withdraw"</button> }
+    if attempt.is_mine {
+      <button class="ghost small" on.click={await withdraw()}>"Withdraw"</button>
+    }
   </div>
 }

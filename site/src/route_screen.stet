@@ -18,7 +18,11 @@ view RouteScreen(id: Text) at "/routes/{id}" in Shell {
   // The wall shows the first method until the person picks another, or the plan by itself.
   var picked: List<HoldNumber>? = none
   live drawn = @methods.first_where(method => @picked is none or @picked == method.sequence)
-  live marks = Marks { ..plan_marks(@route), climbed: @drawn?.sequence else [], skipped: @drawn?.skipped else [] }
+  live marks = Marks {
+    ..plan_marks(@route),
+    climbed: @drawn?.sequence else [],
+    skipped: @drawn?.skipped else [],
+  }
 
   fn draw(sequence: List<HoldNumber>) {
     @picked = sequence
@@ -32,13 +36,22 @@ view RouteScreen(id: Text) at "/routes/{id}" in Shell {
       <h1>{@route.name}</h1>
       <p>{description(@route)}</p>
     </hgroup>
-    <a class="button primary" href="/routes/{id}/attempt"><Icon name={icons.plus}/>"Post an attempt"</a>
+    <a class="button primary" href="/routes/{id}/attempt">
+      <Icon name={icons.plus}/>"Post an attempt"
+    </a>
   </header>
 
   // On a phone, the shortcuts come before even the wall.
   <div class="beside-wall" class.with-lead={not @shortcuts.is_empty()}>
     if not @shortcuts.is_empty() {
-      <Methods id="shortcuts" title="Shortcuts" route_id={id} methods={@shortcuts} drawn={@marks.climbed} on.draw={draw(value)}/>
+      <Methods
+        id="shortcuts"
+        title="Shortcuts"
+        route_id={id}
+        methods={@shortcuts}
+        drawn={@marks.climbed}
+        on.draw={draw(value)}
+      />
     }
     <aside id="wall">
       <WallDrawing holds={@route.holds} color={@route.color} marks={@marks}/>
@@ -52,9 +65,18 @@ view RouteScreen(id: Text) at "/routes/{id}" in Shell {
         </section>
         if not @others.is_empty() {
           title = if @shortcuts.is_empty() { "Methods" } else { "Other methods" }
-          <Methods id="methods" title={title} route_id={id} methods={@others} drawn={@marks.climbed} on.draw={draw(value)}/>
+          <Methods
+            id="methods"
+            title={title}
+            route_id={id}
+            methods={@others}
+            drawn={@marks.climbed}
+            on.draw={draw(value)}
+          />
         }
-        if @methods.is_empty() { <p class="empty">"Nobody has tried this route as it is now."</p> }
+        if @methods.is_empty() {
+          <p class="empty">"Nobody has tried this route as it is now."</p>
+        }
       } else {
         <p class="empty">
           "Climb it your own way first. Once you've posted an attempt, you'll see the plan and what the others found."
@@ -64,12 +86,24 @@ view RouteScreen(id: Text) at "/routes/{id}" in Shell {
   </div>
 }
 
-view Methods(title: Str, route_id: Text, methods: [ShownMethod], drawn: [HoldNumber], on.draw: List<HoldNumber>, ...section) {
+view Methods(
+  title: Str,
+  route_id: Text,
+  methods: [ShownMethod],
+  drawn: [HoldNumber],
+  on.draw: List<HoldNumber>,
+  ...section,
+) {
   <section class="stack" tabindex="-1" ...>
     <h2>{title} " " <span class="badge">"{methods.size}"</span></h2>
     for method in methods key sequences.write(method.sequence) {
       is_drawn = method.sequence == drawn
-      <MethodCard route_id={route_id} method={method} is_drawn={is_drawn} on.draw={on.draw(if is_drawn { [] } else { method.sequence })}/>
+      <MethodCard
+        route_id={route_id}
+        method={method}
+        is_drawn={is_drawn}
+        on.draw={on.draw(if is_drawn { [] } else { method.sequence })}
+      />
     }
   </section>
 }

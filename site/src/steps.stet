@@ -6,7 +6,11 @@ import ./wording
 pub view Steps(steps: [Step]) {
   <ol class="steps">
     for i, step in steps key i {
-      <li class="step-{step.kind.name}" data-tip={meaning(step.kind)} aria-label="{step.hold}, {meaning(step.kind)}">
+      <li
+        class="step-{step.kind.name}"
+        data-tip={meaning(step.kind)}
+        aria-label="{step.hold}, {meaning(step.kind)}"
+      >
         "{step.hold}"
       </li>
     }
@@ -14,10 +18,16 @@ pub view Steps(steps: [Step]) {
 }
 
 // A sequence that isn't compared with anything, in which some holds stand out.
-pub view PlainSteps(sequence: [HoldNumber], required: [HoldNumber] = [], changed: [HoldNumber] = []) {
+pub view PlainSteps(
+  sequence: [HoldNumber],
+  required: [HoldNumber] = [],
+  changed: [HoldNumber] = [],
+) {
   <ol class="steps">
     for i, hold in sequence key i {
-      <li class.step-required={required.has(hold)} class.step-changed={changed.has(hold)}>"{hold}"</li>
+      <li class.step-required={required.has(hold)} class.step-changed={changed.has(hold)}>
+        "{hold}"
+      </li>
     }
   </ol>
 }
