@@ -63,3 +63,6 @@ label.inline input { width: 3.5rem }
   .beside-wall.with-lead { grid-template-rows: auto 1fr; row-gap: 1.75rem }
   .with-lead > aside { grid-area: 1 / 1 / 3 }
 }
+
+.when-climbed { padding: 0.75rem 1rem 1rem; border: 1px solid var(--warning-mark); border-radius: var(--radius); background: var(--warning-soft) }
+.when-climbed legend { float: inline-start; width: 100%; font-weight: 600 }

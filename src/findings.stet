@@ -11,6 +11,7 @@ pub data Findings {
   required: List<HoldNumber>,
   methods: List<ShownMethod>,
   out_of_date: List<OldAttempt>,
+  own_version: Size?,  // The newest wall that the viewer has posted an attempt on.
 }
 
 // A method is a shortcut if `skipped` isn't empty.
@@ -53,6 +54,7 @@ pub fn of(db: State, viewer: Viewer, log: Log) -> Findings {
     required: route.plan.holds().filter(hold => route.plan.required.has(hold)),
     methods: methods.sorted_by(prominence),
     out_of_date: out_of_date.reversed(),
+    own_version: attempts.values().filter(it => viewer.has_posted(it)).map(it => it.version).max(),
   }
 }
 

@@ -1,9 +1,10 @@
 import tasks
-import server/scenarios { TestClient, kill, start }
+import test_tabs { css }
+import server/scenarios { TestClient, becomes_true, kill, start }
 import ./attempts { climb, findings_for, open_route }
 import ./crew { Event }
 import ./main { play }
-import ./route_page
+import ./route_page { post_by_form }
 
 with scenarios
 
@@ -97,5 +98,106 @@ test "an added hold gets a number that no other has had, and wasn't there before
     page = bo.send(Server.route_page.get(id))
     expect page.holds.map(hold => hold.number) == [1, 2, 3, 4, 5, 6, 7, 8, 10]
     expect page.changes.map(change => change.kind) == [:removed, :added]
+  })
+}
+
+// ## Through the page
+
+const before_the_move = "Before hold 9 was moved, on Mar 1, 2027, 9:00 AM"
+
+test "a setter is told what a move will end, records it, and sees it in the history"
+    with test_tabs {
+  play(() => {
+    (Event { ann, bo, .. }, id) = open_route()
+    for sequence in ["1 9 8", "1 9 8", "1 2 9", "1 2 3"] { _ = climb(bo, id, sequence) }
+    tab = ann.open_tab("/routes/{id}")
+    tab.click("Change a hold")
+    tab.click("Hold 9")
+    expect tab.has_text(css(".alert"), "3 attempts used this hold")
+    tab.type("Across", "80")
+    tab.type("Height", "100")
+    tab.type("A note for the testers", "Out of reach now")
+    tab.click("Record the change")
+
+    expect tab.texts(css("h3")) == ["On the plan, with no top"]
+    expect tab.texts(css("#changes strong, #changes .note"))
+      == ["Hold 9 was moved", "Out of reach now"]
+    expect bo.send(Server.route_page.get(id)).holds[8].spot == Spot { x: 80, y: 30 }
+    tab.click("3 attempts no longer count")
+    expect tab.texts(css(".step-changed")) == ["9", "9", "9"]
+  })
+}
+
+test "a setter turns a hold, takes one off and adds one, and a tester can't" with test_tabs {
+  play(() => {
+    (Event { ann, bo, .. }, id) = open_route()
+    tab = ann.open_tab("/routes/{id}")
+    for clicks in [
+      ["Hold 4"][..],
+      ["Hold 9", "It's been taken off the wall"][..],
+      ["Add hold 10"][..],
+    ] {
+      tab.click("Change a hold")
+      for target in clicks { tab.click(target) }
+      tab.click("Record the change")
+    }
+
+    expect tab.texts(css("#changes strong"))
+      == ["Hold 10 was added", "Hold 9 was taken off", "Hold 4 was adjusted"]
+    expect not bo.open_tab("/routes/{id}").is_visible("Change a hold")
+    expect bo.open_tab("/routes/{id}/holds").is_visible("Only a setter can change a route's holds.")
+  })
+}
+
+test "a tester whose screen hasn't heard of a move is told that the attempt doesn't count"
+    with test_tabs {
+  play(() => {
+    (Event { ann, bo, .. }, id) = open_route()
+    tab = bo.open_tab("/routes/{id}/attempt")
+    tab.set_network(:offline)
+    move_hold(ann, id, 9)
+    post_by_form(tab, "1 9 8")
+    tab.set_network(:ok)
+    told =
+      "Your attempt is in the log, but doesn't count, because hold 9 changed after you climbed."
+    expect becomes_true(30s, () => tab.is_visible(told))
+    expect counted(ann, id).is_empty()
+  })
+}
+
+test "a tester whose screen has caught up with a move has to say when they climbed" with test_tabs {
+  play(() => {
+    (Event { ann, bo, .. }, id) = open_route()
+    tab = bo.open_tab("/routes/{id}/attempt")
+    tab.type("Holds, in order", "1 9 8")
+    move_hold(ann, id, 9)
+    expect becomes_true(15s, () => tab.is_visible("On the wall as it is now"))
+    if each(true, false) { tab.reload() }
+    post_by_form(tab, "1 9 8")
+    expect tab.is_visible("Say when you climbed it.")
+    was_before = each(true, false)
+    tab.click(if was_before { before_the_move } else { "On the wall as it is now" })
+    tab.click("Post attempt")
+    expect tab.address() == "/routes/{id}" and counted(ann, id).is_empty() == was_before
+  })
+}
+
+test "a tester's answer doesn't carry over a later move" with test_tabs {
+  play(() => {
+    (Event { ann, bo, .. }, id) = open_route()
+    move_hold(ann, id, 9)
+    _ = climb(bo, id, "1 2")
+    tab = bo.open_tab("/routes/{id}/attempt")
+    tab.type("Holds, in order", "1 9 8")
+    expect tab.is_checked("On the wall as it is now")
+    if each(true, false) {
+      tab.click(before_the_move)
+      tab.click("On the wall as it is now")
+    }
+
+    for hold in each([8][..], [5, 8][..]) { move_hold(ann, id, hold) }
+    expect becomes_true(15s, () => not tab.is_checked("On the wall as it is now"))
+    tab.click("Post attempt")
+    expect counted(ann, id) == [[1, 2]]
   })
 }

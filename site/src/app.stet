@@ -7,6 +7,7 @@ import ./account_screen
 import ./attempt_screen
 import ./competition_screen
 import ./crew_screen
+import ./holds_screen
 import ./home_screen
 import ./join_screen
 import ./new_route_screen

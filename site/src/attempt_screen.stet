@@ -1,4 +1,5 @@
 // A tester taps or types the holds that they used, and posts them with a comment.
+import calls
 import icons { Icon }
 import router
 import widgets/toasts
@@ -9,15 +10,19 @@ import ../../src/wall { Note }
 import ./layout { BackLink, Field }
 import ./shell { Shell }
 import ./wall_drawing { Marks, WallDrawing }
+import ./when_climbed { WhenClimbed }
 import ./wording
 
 view AttemptScreen(id: Text) at "/routes/{id}/attempt" in Shell {
   live route = await Server.route_page.get(id)
   var typed = ""
+  var chosen: Size? = none
   live used = sequences.holds_in(@typed)
 
   fn post(comment: Note) {
-    outcome = await Server.attempts.post(id, @route.version, @typed, comment)
+    version = when_climbed.version(@route, @used, @chosen)
+      else fail calls.invalid("Say when you climbed it.", field: "when")
+    outcome = await Server.attempts.post(id, version, @typed, comment)
     announce(outcome)
     router.push("/routes/{id}")
   }
@@ -56,6 +61,7 @@ view AttemptScreen(id: Text) at "/routes/{id}/attempt" in Shell {
         autocomplete="off"
         required
       />
+      <WhenClimbed route={@route} used={@used} chosen={edit @chosen}/>
       <div>
         <label>
           "Comment"

@@ -3,6 +3,7 @@ import icons { Icon }
 import ../../share/sequences { HoldNumber }
 import ../../src/findings { ShownMethod }
 import ../../src/route_page { RoutePage }
+import ./history { Changes, OutOfDate }
 import ./layout { BackLink }
 import ./method_card { MethodCard }
 import ./shell { Shell }
@@ -36,6 +37,9 @@ view RouteScreen(id: Text) at "/routes/{id}" in Shell {
       <h1>{@route.name}</h1>
       <p>{description(@route)}</p>
     </hgroup>
+    if @route.may_set {
+      <a class="button" href="/routes/{id}/holds"><Icon name={icons.wrench}/>"Change a hold"</a>
+    }
     <a class="button primary" href="/routes/{id}/attempt">
       <Icon name={icons.plus}/>"Post an attempt"
     </a>
@@ -77,11 +81,13 @@ view RouteScreen(id: Text) at "/routes/{id}" in Shell {
         if @methods.is_empty() {
           <p class="empty">"Nobody has tried this route as it is now."</p>
         }
+        if not findings.out_of_date.is_empty() { <OutOfDate route_id={id} attempts={findings.out_of_date}/> }
       } else {
         <p class="empty">
           "Climb it your own way first. Once you've posted an attempt, you'll see the plan and what the others found."
         </p>
       }
+      if not @route.changes.is_empty() { <Changes changes={@route.changes}/> }
     </div>
   </div>
 }

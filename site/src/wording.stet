@@ -2,6 +2,7 @@
 import locale
 import time
 import ../../share/sequences { HoldNumber }
+import ../../src/route_page { ChangeKind }
 
 pub fn day(date: time.Date?) -> Text {
   if date is some(known) { locale.date(known) } else { "No date yet" }
@@ -13,4 +14,11 @@ pub fn holds(numbers: [HoldNumber]) -> Text {
   if numbers.size == 1 { return "hold {last}" }
   others = numbers[..numbers.size - 1].map(number => "{number}").join(", ")
   "holds {others} and {last}"
+}
+
+pub table change(kind: ChangeKind) -> Str {
+  :added    => "added"
+  :moved    => "moved"
+  :adjusted => "adjusted"
+  :removed  => "taken off"
 }
