@@ -108,6 +108,17 @@ fn open<T>(viewer: Viewer, stored: Private<T>) -> read T? {
   stored.read(private_rows.read_as(viewer.competition_id))
 }
 
+// One for each competition in which the user is a setter.
+pub fn setter_viewers(db: State, user: User) -> List<Viewer> {
+  setting = competitions_of(db, user).filter(((_, _, role)) => may(role, :set_routes))
+  setting.map(((id, _, _)) => viewer(db, user, id))
+}
+
+// Oldest first.
+pub fn route_ids(db: State, viewer: Viewer) -> List<Text> {
+  db.routes.all_with_key(it => it.competition, viewer.competition_id).keys()
+}
+
 // Someone outside the crew gets the same answer as if there were no such route.
 pub fn route_viewer(db: State, user: User, route_id: Str) -> Viewer {
   stored = db.routes.get(route_id) else fail calls.not_found(no_route)

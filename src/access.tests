@@ -8,7 +8,8 @@ import ./holds { move_hold }
 import ./main { play }
 import ./people { invited }
 import ./setting { set_route }
-import ./attempts
+import ./shortcuts { answer_first }
+import ./attempts { climb }
 
 // This fails if someone can see or change what's another crew's, or do what their role may not. It
 // finds each export by itself. What the app is meant to share is listed here.
@@ -21,7 +22,7 @@ test "each call keeps crews apart" with scenarios {
     :shared("/_calls/crew/invitation /_calls/crew/ask_to_join"),
     // The test has its leaver start a competition of their own, whose routes they rightly keep.
     // `refused` checks that someone who has been removed can't read the old crew's.
-    :outlives_removal("/_calls/route_page/get"),
+    :outlives_removal("/_calls/route_page/get /_calls/shortcuts/alerts"),
     :untested("/_calls/people/*"),
   ])
 }
@@ -79,8 +80,10 @@ fn set_up_users(name: Str) -> Customer {
   }
 }
 
-const not_for_testers =
-  "/_calls/crew/set_role /_calls/crew/remove /_calls/holds/* /_calls/setting/*"
+const not_for_testers = """
+  /_calls/crew/set_role /_calls/crew/remove /_calls/holds/* /_calls/setting/*
+  /_calls/shortcuts/answer
+  """
 
 // This is called for each of two crews, on one server. Its calls are the test's examples.
 fn set_up_crew(name: Str) -> Customer {
@@ -97,6 +100,8 @@ fn set_up_crew(name: Str) -> Customer {
   }
 
   move_hold(head, route_id, 2, note: "{name} moved it")
+  _ = climb(tester, route_id, "1 3 8", "{name} went right")
+  answer_first(head, route_id, :to_fix)
   removal = head.new_call(Server.crew.remove(id, position_of(head, id, "left-{name}")))
   Customer {
     people: [head, copy tester],

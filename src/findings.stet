@@ -1,9 +1,9 @@
 // What a route's attempts show, in the form that its page draws.
-import ../share/sequences { HoldNumber }
+import ../share/sequences { HoldNumber, Sequence }
 import ./access { Log, Viewer }
 import ./account
 import ./departures { Step }
-import ./route { Attempt }
+import ./route { Attempt, Route, Verdict }
 import ./state { State }
 
 pub data Findings {
@@ -14,13 +14,22 @@ pub data Findings {
   own_version: Size?,  // The newest wall that the viewer has posted an attempt on.
 }
 
-// A method is a shortcut if `skipped` isn't empty.
 pub data ShownMethod {
   sequence: List<HoldNumber>,
   steps: List<Step>,
-  skipped: List<HoldNumber>,
   is_topped: Bool,
   attempts: List<ShownAttempt>,
+  shortcut: Shortcut?,
+  answered_by: Text?,
+}
+
+// All that a setter's answer depends on, which they pass back with it. A repeat changes none of it.
+pub data Shortcut { sequence: Sequence, since: Size, skipped: List<HoldNumber>, verdict: Verdict? }
+
+pub fn Shortcut.new(route: Route, sequence: Sequence) -> Shortcut {
+  method = route.method_of(sequence)
+  skipped = route.plan.skipped(sequence)
+  Shortcut { sequence, since: method.since, skipped, verdict: route.answer_to(method)?.verdict }
 }
 
 pub data ShownAttempt { key id: Text, tester: Text, comment: Text, at: Moment, is_mine: Bool }
@@ -29,38 +38,62 @@ pub data ShownAttempt { key id: Text, tester: Text, comment: Text, at: Moment, i
 pub data OldAttempt { attempt: ShownAttempt, sequence: List<HoldNumber>, changed: List<HoldNumber> }
 
 pub fn of(db: State, viewer: Viewer, log: Log) -> Findings {
-  Log { route, attempts } = log
-  var counted = Map<List<HoldNumber>, List<ShownAttempt>>(), out_of_date = List<OldAttempt>()
-  for id, attempt in attempts {
-    shown = shown_attempt(db, viewer, id, attempt)
-    if route.counts(attempt) {
-      counted.get_or_insert(attempt.sequence, []).push(shown)
-    } else {
-      changed = route.wall.changed_since(attempt.version, attempt.sequence)
-      out_of_date.push(OldAttempt { attempt: shown, sequence: attempt.sequence, changed })
-    }
-  }
-
-  methods = route.sequences(attempts.values()).map(sequence => ShownMethod {
-    sequence,
-    steps: departures.compare(route.plan, sequence),
-    skipped: route.plan.skipped(sequence),
-    is_topped: route.plan.is_topped_by(sequence),
-    attempts: counted.get(sequence) else panic("each method has an attempt that counts"),
-  })
-
+  (route, attempts) = (log.route, log.attempts.values())
+  methods = route.sequences(attempts).map(sequence => shown_method(db, viewer, log, sequence))
   Findings {
     sequence: route.plan.sequence,
     required: route.plan.holds().filter(hold => route.plan.required.has(hold)),
     methods: methods.sorted_by(prominence),
-    out_of_date: out_of_date.reversed(),
-    own_version: attempts.values().filter(it => viewer.has_posted(it)).map(it => it.version).max(),
+    out_of_date: old_attempts(db, viewer, log).reversed(),
+    own_version: attempts.filter(it => viewer.has_posted(it)).map(it => it.version).max(),
   }
 }
 
-// Shortcuts come first, then what got someone to the top, and then what was climbed most often.
-fn prominence(method: ShownMethod) -> (Bool, Bool, Int) {
-  (method.skipped.is_empty(), not method.is_topped, -method.attempts.size)
+// Shortcuts come first, led by those that still need a setter. Then comes what got someone to the
+// top, and then what was climbed most often.
+fn prominence(method: ShownMethod) -> (Int, Bool, Int) {
+  urgency = match method.shortcut {
+    some(Shortcut { verdict: none, .. }) => 0
+    some(Shortcut { verdict: some(:to_fix), .. }) => 1
+    some(_) => 2
+    none => 3
+  }
+
+  (urgency, not method.is_topped, -method.attempts.size)
+}
+
+pub fn shown_method(db: State, viewer: Viewer, log: Log, sequence: Sequence) -> ShownMethod {
+  route = log.route
+  var attempts = List<ShownAttempt>()
+  for id, attempt in log.attempts {
+    if attempt.sequence == sequence and route.counts(attempt) {
+      attempts.push(shown_attempt(db, viewer, id, attempt))
+    }
+  }
+
+  ShownMethod {
+    sequence,
+    steps: departures.compare(route.plan, sequence),
+    is_topped: route.plan.is_topped_by(sequence),
+    attempts,
+    shortcut: if route.is_shortcut(sequence) { Shortcut(route, sequence) } else { none },
+    answered_by: route.answer_to(route.method_of(sequence))
+      .map(it => account.name_of(db, it.setter_id)),
+  }
+}
+
+fn old_attempts(db: State, viewer: Viewer, log: Log) -> List<OldAttempt> {
+  var ended = List<OldAttempt>()
+  for id, attempt in log.attempts {
+    if log.route.counts(attempt) { continue }
+    ended.push(OldAttempt {
+      attempt: shown_attempt(db, viewer, id, attempt),
+      sequence: attempt.sequence,
+      changed: log.route.wall.changed_since(attempt.version, attempt.sequence),
+    })
+  }
+
+  ended
 }
 
 fn shown_attempt(db: State, viewer: Viewer, id: Str, attempt: Attempt) -> ShownAttempt {

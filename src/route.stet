@@ -69,6 +69,11 @@ pub fn Route.answer_to(self, method: Method) -> Answer? {
   @answers.first_where(answer => answer.method == method)
 }
 
+pub fn Route.with_answer(self, answer: Answer) -> Route {
+  others = @answers.filter(other => other.method != answer.method)
+  Route { ..self, answers: others + [answer] }
+}
+
 // The shortcuts that no setter has answered.
 pub fn Route.alerts(self, attempts: [Attempt]) -> List<Sequence> {
   claim every sequence: Sequence {

@@ -23,9 +23,9 @@ pub fn with_moved(take route: Route, hold: HoldNumber) -> Route {
   Route { ..route, wall: Wall { ..route.wall, changes: route.wall.changes + [change] } }
 }
 
-fn with_allowed(route: Route, sequence: Sequence) -> Route {
+pub fn with_allowed(route: Route, sequence: Sequence) -> Route {
   answer = Answer { method: route.method_of(sequence), verdict: :allowed, setter_id: "bo" }
-  Route { ..route, answers: [answer] }
+  route.with_answer(answer)
 }
 
 test "attempts are one method only if they have the same holds in the same order" {

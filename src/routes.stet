@@ -11,6 +11,7 @@ import ./people
 import ./reset
 import ./route_page
 import ./setting
+import ./shortcuts
 import ./state { database }
 
 // To keep one user from filling the server, add `calls_per_tenant` (`stet doc OVERLOAD`).
@@ -31,6 +32,7 @@ pub fn add(edit router: backend.Router) {
   reset.add_routes(edit router)
   route_page.add_routes(edit router)
   setting.add_routes(edit router)
+  shortcuts.add_routes(edit router)
   backend.add_sign_out(edit router, database)
   router.background(() => account_mail.send_codes(database))
   router.background(() => account_mail.send_links(database))

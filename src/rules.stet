@@ -54,6 +54,14 @@ pub fn walls_keep_their_record(before: State, after: State) -> Bool {
   })
 }
 
+// If an answer were lost, its shortcut would raise a second alert.
+pub fn answers_are_kept(before: State, after: State) -> Bool {
+  after.routes.all_changes(before.routes, (_, previous, next) => {
+    (some(was), some(now)) = (previous, next) else return true
+    inside(was).answers.all(answer => inside(now).answer_to(answer.method) is not none)
+  })
+}
+
 // ## Attempts
 
 pub fn crew_post_own_attempts(before: State, after: State, user_id: Str) -> Bool {

@@ -125,6 +125,12 @@ pub State is saved_state.Stored {
     )
     proved require kept_history
 
+    kept_answers = tx.keeps_rule(
+      "a shortcut that has been answered stays answered",
+      rules.answers_are_kept(before, after),
+    )
+    proved require kept_answers
+
     kept_authors = tx.keeps_rule(
       "only the crew post attempts, in their own names, on a wall that there has been",
       rules.crew_post_own_attempts(before, after, tx.user_id),

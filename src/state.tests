@@ -1,6 +1,6 @@
 // These tests break each rule in `State.rules` on purpose. The mutations never do, so nothing else
 // would notice if a rule were weakened or removed.
-import ./route { climbed, sample_route, with_moved }
+import ./route { Answer, climbed, sample_route, with_allowed, with_moved }
 
 // At the Open, Ann is the head setter, Bo sets, Cy tests and Di is waiting. Ed is a stranger.
 fn sample_state() -> State {
@@ -10,7 +10,7 @@ fn sample_state() -> State {
   set_role(edit sample, "bo", :setter)
   set_role(edit sample, "cy", :tester)
   set_role(edit sample, "di", :waiting)
-  put_route(edit sample, with_moved(sample_route(), 9))
+  put_route(edit sample, saved_route())
   put_attempt(edit sample, "first", climbed([1, 9, 8], tester_id: "cy"))
   sample
 }
@@ -18,6 +18,9 @@ fn sample_state() -> State {
 fn put_attempt(edit db: State, id: Str, take attempt: Attempt, route_id: Str = "slab") {
   db.attempts.put((route_id, id), Private("open", attempt))
 }
+
+// Hold 9 has been moved, and one shortcut has been allowed.
+fn saved_route() -> Route { with_allowed(with_moved(sample_route(), 9), [1, 8]) }
 
 fn put_route(edit db: State, take route: Route, id: Str = "slab") {
   db.routes.put(id, Private("open", route))
@@ -70,7 +73,7 @@ test "a competition always has a head setter" {
 }
 
 test "only its competition's setters set, change or delete a route" {
-  moved = with_moved(with_moved(sample_route(), 9), 2)
+  moved = with_moved(saved_route(), 2)
   user_id = each("ann", "bo", "cy", "di", "ed")
   is_setter = user_id == "ann" or user_id == "bo"
   expect is_allowed(user_id, db => put_route(edit db, moved, each("slab", "roof"))) == is_setter
@@ -78,8 +81,14 @@ test "only its competition's setters set, change or delete a route" {
 }
 
 test "a route's record of changed holds is never rewritten" {
-  expect not is_allowed("ann", db => put_route(edit db, sample_route()))
-  expect not is_allowed("ann", db => put_route(edit db, with_moved(sample_route(), 2)))
+  wall = each(sample_route(), with_moved(sample_route(), 2)).wall
+  expect not is_allowed("ann", db => put_route(edit db, Route { ..saved_route(), wall }))
+}
+
+test "a shortcut that has been answered stays answered" {
+  changed = saved_route().with_answer(Answer { ..saved_route().answers[0], verdict: :to_fix })
+  expect is_allowed("ann", db => put_route(edit db, changed))
+  expect not is_allowed("ann", db => put_route(edit db, Route { ..saved_route(), answers: [] }))
 }
 
 test "only the crew post attempts, in their own names, on a wall that there has been" {

@@ -25,7 +25,9 @@ pub view Changes(changes: [ShownChange]) {
 
 pub view OutOfDate(route_id: Text, attempts: [OldAttempt]) {
   <details id="out-of-date">
-    <summary>"{attempts.size.with_noun("attempt no longer counts", "attempts no longer count")}"</summary>
+    <summary>
+      "{attempts.size.with_noun("attempt no longer counts", "attempts no longer count")}"
+    </summary>
     <ul class="list" tabindex="-1">
       for entry in attempts key entry.attempt.id {
         <li>

@@ -3,7 +3,6 @@ import calls
 import icons { Icon }
 import router
 import widgets/toasts
-import ../../share/sequences { HoldNumber }
 import ../../share/spots { Across, Down, PlacedHold, Spot, margin, wall_height, wall_width }
 import ../../src/holds { SeenHold }
 import ../../src/route_page { RoutePage }
@@ -38,12 +37,22 @@ view HoldsScreen(id: Text) at "/routes/{id}/holds" in Shell {
         color={@route.color}
         marks={Marks { ..route_screen.plan_marks(@route), chosen: @moving?.number }}
         is_tappable={true}
-        on.tap_hold={if value != @moving?.number { @moving = @route.holds.first_where(hold => hold.number == value) }}
+        on.tap_hold={
+          if value != @moving?.number {
+            @moving = @route.holds.first_where(hold => hold.number == value)
+          }
+        }
         on.tap_wall={put_at(value)}
       />
     </aside>
     if @moving is some(hold) {
-      <ChangeForm key={hold.number} route={@route} hold={hold} on.put={put_at(value)} on.cancel={@moving = none}/>
+      <ChangeForm
+        key={hold.number}
+        route={@route}
+        hold={hold}
+        on.put={put_at(value)}
+        on.cancel={@moving = none}
+      />
     } else {
       <div class="card stack">
         <p>"Tap the hold that you've moved, turned or taken off."</p>
@@ -66,20 +75,30 @@ view ChangeForm(route: RoutePage, hold: PlacedHold, on.put: Spot, on.cancel) {
     number: @number,
     times_changed: route.changes.count(change => change.hold == @number),
   })
+
   live is_new = route.next_hold == @number
   live is_planned = route.findings?.sequence.has(@number) == true
-  live ended = (route.findings?.methods else []).filter(method => method.sequence.has(@number)).sum(method => method.attempts.size)
+  live ended = (route.findings?.methods else [])
+    .filter(method => method.sequence.has(@number))
+    .sum(method => method.attempts.size)
   var is_taken_off = false
 
   fn record(note: Note) {
-    await Server.holds.change(route.id, @decision.seen, if @is_taken_off { none } else { hold.spot }, note)
+    await Server.holds.change(
+      route.id,
+      @decision.seen,
+      if @is_taken_off { none } else { hold.spot },
+      note,
+    )
     toasts.show("The change to hold {@number} is recorded.", kind: :success)
     router.push("/routes/{route.id}")
   }
 
   <form class="card" data-never-store="" on.submit={await record(form)}>
     <hgroup>
-      <h2>if @is_new { "New hold {@number}" } else { "Hold {@number}" }</h2>
+      <h2>
+        if @is_new { "New hold {@number}" } else { "Hold {@number}" }
+      </h2>
       <p>
         "Tap the wall where it is now."
         if not @is_new { " If you only turned or swapped it, leave it where it is." }
@@ -87,9 +106,16 @@ view ChangeForm(route: RoutePage, hold: PlacedHold, on.put: Spot, on.cancel) {
     </hgroup>
     if not @is_taken_off { <SpotSliders spot={hold.spot} on.put={on.put(value)}/> }
     if not @is_new and not @is_planned {
-      <label><input type="checkbox" checked={edit @is_taken_off}/> "It's been taken off the wall"</label>
+      <label>
+        <input type="checkbox" checked={edit @is_taken_off}/> "It's been taken off the wall"
+      </label>
     }
-    <Field label="A note for the testers" name="note" placeholder="Moved 20 cm left" autocomplete="off"/>
+    <Field
+      label="A note for the testers"
+      name="note"
+      placeholder="Moved 20 cm left"
+      autocomplete="off"
+    />
     if @ended > 0 {
       <p class="alert warning">
         "{@ended.with_noun("attempt", "attempts")} used this hold, and will stop counting. That can't be undone."
@@ -107,11 +133,23 @@ view SpotSliders(spot: Spot, on.put: Spot) {
   <div class="columns">
     <label>
       "Across"
-      <input type="range" min={margin} max={wall_width - margin} value={spot.x} on.input={on.put(Spot { ..spot, x: value })}/>
+      <input
+        type="range"
+        min={margin}
+        max={wall_width - margin}
+        value={spot.x}
+        on.input={on.put(Spot { ..spot, x: value })}
+      />
     </label>
     <label>
       "Height"
-      <input type="range" min={margin} max={wall_height - margin} value={Down(wall_height - spot.y)} on.input={on.put(Spot { ..spot, y: wall_height - value })}/>
+      <input
+        type="range"
+        min={margin}
+        max={wall_height - margin}
+        value={Down(wall_height - spot.y)}
+        on.input={on.put(Spot { ..spot, y: wall_height - value })}
+      />
     </label>
   </div>
 }

@@ -11,3 +11,4 @@ h3 { font-size: 1.0625rem }
 .attempt { display: flex; align-items: start; gap: 0.625rem }
 .attempt > div { flex: 1; min-width: 0; align-self: center }
 .comment { white-space: pre-line; overflow-wrap: anywhere }
+.decision { padding-top: 0.75rem; border-top: 1px solid var(--border); outline: none }

@@ -1,20 +1,29 @@
 // One method: how it differs from the plan, and who climbed it.
 import avatar { Avatar }
+import calls
 import icons { Icon }
 import widgets/dialog
 import widgets/relative_time { RelativeTime }
 import ../../share/sequences
 import ../../src/attempts
-import ../../src/findings { ShownAttempt, ShownMethod }
+import ../../src/findings { Shortcut, ShownAttempt, ShownMethod }
+import ../../src/route { Verdict }
+import ../../src/shortcuts
 import ./steps { Steps }
 import ./wording
 
-pub view MethodCard(route_id: Text, method: ShownMethod, is_drawn: Bool, on.draw) {
+pub view MethodCard(
+  route_id: Text,
+  may_answer: Bool,
+  method: ShownMethod,
+  is_drawn: Bool,
+  on.draw,
+) {
   live summary = steps.summary(method.steps)
 
   <article
     class="card stack method"
-    class.shortcut={not method.skipped.is_empty()}
+    class.shortcut={method.shortcut is not none}
     class.drawn={is_drawn}
   >
     <div class="row">
@@ -37,11 +46,50 @@ pub view MethodCard(route_id: Text, method: ShownMethod, is_drawn: Bool, on.draw
         <li><AttemptLine route_id={route_id} attempt={attempt}/></li>
       }
     </ul>
+    if method.shortcut is some(shortcut) {
+      <Decision
+        route_id={route_id}
+        shortcut={shortcut}
+        answered_by={method.answered_by else ""}
+        may_answer={may_answer}
+      />
+    }
   </article>
 }
 
+view Decision(route_id: Text, shortcut: Shortcut, answered_by: Str, may_answer: Bool) {
+  live decision = calls.deciding_on(shortcut)
+
+  fn answer(verdict: Verdict) {
+    await Server.shortcuts.answer(route_id, @decision.seen, verdict)
+  }
+
+  <div class="row decision" tabindex="-1">
+    match shortcut.verdict {
+      none => <span class="status danger">"Not answered yet"</span>
+      some(:to_fix) => <span class="status warning">"{answered_by} marked it to fix"</span>
+      some(:allowed) => <span class="status success">"{answered_by} allowed it"</span>
+    }
+    if may_answer {
+      holds = sequences.write(shortcut.sequence)
+      <div class="row end">
+        if shortcut.verdict != :to_fix {
+          <button class="small" aria-label="Mark {holds} to fix" on.click={await answer(:to_fix)}>
+            "Mark to fix"
+          </button>
+        }
+        if shortcut.verdict != :allowed {
+          <button class="small" aria-label="Allow {holds}" on.click={await answer(:allowed)}>
+            "Allow it"
+          </button>
+        }
+      </div>
+    }
+  </div>
+}
+
 fn title(method: ShownMethod) -> Text {
-  if not method.skipped.is_empty() { return "Skips {wording.holds(method.skipped)}" }
+  if method.shortcut is some(shortcut) { return "Skips {wording.holds(shortcut.skipped)}" }
   if method.steps.any(step => steps.departs(step.kind)) { return "Variation" }
   if method.is_topped { "As planned" } else { "On the plan, with no top" }
 }

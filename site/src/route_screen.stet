@@ -13,8 +13,8 @@ import ./wall_drawing { Marks, WallDrawing, WallKey }
 view RouteScreen(id: Text) at "/routes/{id}" in Shell {
   live route = await Server.route_page.get(id)
   live methods = @route.findings?.methods else []
-  live shortcuts = @methods.filter(method => not method.skipped.is_empty())
-  live others = @methods.filter(method => method.skipped.is_empty())
+  live shortcuts = @methods.filter(method => method.shortcut is not none)
+  live others = @methods.filter(method => method.shortcut is none)
 
   // The wall shows the first method until the person picks another, or the plan by itself.
   var picked: List<HoldNumber>? = none
@@ -22,7 +22,7 @@ view RouteScreen(id: Text) at "/routes/{id}" in Shell {
   live marks = Marks {
     ..plan_marks(@route),
     climbed: @drawn?.sequence else [],
-    skipped: @drawn?.skipped else [],
+    skipped: @drawn?.shortcut?.skipped else [],
   }
 
   fn draw(sequence: List<HoldNumber>) {
@@ -51,7 +51,7 @@ view RouteScreen(id: Text) at "/routes/{id}" in Shell {
       <Methods
         id="shortcuts"
         title="Shortcuts"
-        route_id={id}
+        route={@route}
         methods={@shortcuts}
         drawn={@marks.climbed}
         on.draw={draw(value)}
@@ -72,7 +72,7 @@ view RouteScreen(id: Text) at "/routes/{id}" in Shell {
           <Methods
             id="methods"
             title={title}
-            route_id={id}
+            route={@route}
             methods={@others}
             drawn={@marks.climbed}
             on.draw={draw(value)}
@@ -81,7 +81,9 @@ view RouteScreen(id: Text) at "/routes/{id}" in Shell {
         if @methods.is_empty() {
           <p class="empty">"Nobody has tried this route as it is now."</p>
         }
-        if not findings.out_of_date.is_empty() { <OutOfDate route_id={id} attempts={findings.out_of_date}/> }
+        if not findings.out_of_date.is_empty() {
+          <OutOfDate route_id={id} attempts={findings.out_of_date}/>
+        }
       } else {
         <p class="empty">
           "Climb it your own way first. Once you've posted an attempt, you'll see the plan and what the others found."
@@ -94,7 +96,7 @@ view RouteScreen(id: Text) at "/routes/{id}" in Shell {
 
 view Methods(
   title: Str,
-  route_id: Text,
+  route: RoutePage,
   methods: [ShownMethod],
   drawn: [HoldNumber],
   on.draw: List<HoldNumber>,
@@ -105,7 +107,8 @@ view Methods(
     for method in methods key sequences.write(method.sequence) {
       is_drawn = method.sequence == drawn
       <MethodCard
-        route_id={route_id}
+        route_id={route.id}
+        may_answer={route.may_set}
         method={method}
         is_drawn={is_drawn}
         on.draw={on.draw(if is_drawn { [] } else { method.sequence })}

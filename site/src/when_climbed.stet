@@ -1,5 +1,6 @@
-// Which version of the wall an attempt was climbed on. A page follows changes as they happen, so what
-// it shows when Post is pressed may be newer than the climb. Only the tester knows, so they're asked.
+// Which version of the wall an attempt was climbed on. A page follows changes as they happen, so
+// what it shows when Post is pressed may be newer than the climb. Only the tester knows, so they're
+// asked.
 import locale
 import ../../share/sequences { HoldNumber }
 import ../../src/route_page { RoutePage, ShownChange }
@@ -29,17 +30,31 @@ pub view WhenClimbed(route: RoutePage, used: [HoldNumber], edit chosen: Size?) {
     <fieldset name="when" class="when-climbed">
       <legend>"You used a hold that has changed. When did you climb?"</legend>
       <label>
-        <input type="radio" name="when" data-never-store="" checked={@answer == route.version} on.change={@chosen = route.version}/>
+        <input
+          type="radio"
+          name="when"
+          data-never-store=""
+          checked={@answer == route.version}
+          on.change={@chosen = route.version}
+        />
         "On the wall as it is now"
       </label>
       for change in @changes {
         <label>
-          <input type="radio" name="when" data-never-store="" checked={@answer == change.version} on.change={@chosen = change.version}/>
+          <input
+            type="radio"
+            name="when"
+            data-never-store=""
+            checked={@answer == change.version}
+            on.change={@chosen = change.version}
+          />
           "Before hold {change.hold} was {wording.change(change.kind)}, on {locale.date_time(change.at)}"
         </label>
       }
       if @answer is some(climbed) and climbed < route.version {
-        <p role="status">"It will be kept in the log, but won't count for the route as it is now."</p>
+        <p role="status">
+          "It will be kept in the log, but won't count for the route as it is now."
+        </p>
       }
     </fieldset>
   }

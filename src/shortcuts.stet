@@ -1,0 +1,67 @@
+// The alerts that shortcuts raise, and setters' answers to them.
+import calls { Seen }
+import server/backend { User }
+import server/private_rows { Private }
+import ../share/colors { Color }
+import ../share/sequences
+import ./access { Viewer }
+import ./findings { Shortcut, ShownMethod }
+import ./route { Answer, Verdict }
+import ./state { State }
+
+// `id` stays the same for as long as the method does, however many attempts it gets.
+pub data Alert {
+  key id: Text,
+  competition_id: Text,
+  competition_name: Text,
+  route_id: Text,
+  route_name: Text,
+  color: Color,
+  method: ShownMethod,
+}
+
+// The unanswered shortcuts in every competition that the user sets for, newest first.
+export query alerts(user: User, db: State) -> List<Alert> {
+  var found = List<Alert>()
+  for viewer in access.setter_viewers(db, user) {
+    for route_id in access.route_ids(db, viewer) { found.append(alerts_on(db, viewer, route_id)) }
+  }
+
+  found.sorted_by(alert => alert.method.attempts[0].id[..]).reversed()
+}
+
+fn alerts_on(db: State, viewer: Viewer, route_id: Str) -> List<Alert> {
+  log = access.log(db, viewer, route_id) else return []
+  log.route.alerts(log.attempts.values()).map(sequence => Alert {
+    id: "{route_id} {log.route.method_of(sequence).since}: {sequences.write(sequence)}",
+    competition_id: viewer.competition_id,
+    competition_name: access.competition(db, viewer).name,
+    route_id,
+    route_name: log.route.name,
+    color: log.route.color,
+    method: findings.shown_method(db, viewer, log, sequence),
+  })
+}
+
+// Ends a shortcut's alert for every setter, or changes what was decided about it.
+export mutation answer(
+  user: User,
+  edit db: State,
+  route_id: Text,
+  seen: Seen<Shortcut>,
+  verdict: Verdict,
+) {
+  viewer = access.route_viewer(db, user, route_id)
+  route = access.route_to_change(db, viewer, route_id)
+  sequence = seen.value.sequence
+  attempts = access.log(db, viewer, route_id)?.attempts.values() else []
+  if not route.sequences(attempts).has(sequence) or not route.is_shortcut(sequence) {
+    fail calls.invalid(
+      "That's no longer a shortcut. The route has changed, or its attempts were withdrawn."
+    )
+  }
+
+  seen.check_unchanged(Shortcut(route, sequence))
+  decided = Answer { method: route.method_of(sequence), verdict, setter_id: user.id }
+  db.routes.put(route_id, Private(viewer.competition_id, route.with_answer(decided)))
+}

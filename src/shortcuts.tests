@@ -1,0 +1,106 @@
+import tasks
+import test_tabs { css }
+import server/scenarios { TestClient, kill, start }
+import ../share/sequences { HoldNumber }
+import ./attempts { climb, findings_for, open_route }
+import ./crew { Event, let_in }
+import ./holds { move_hold }
+import ./main { play }
+
+with scenarios
+
+fn first_shortcut(setter: TestClient, route_id: Str) -> Seen<Shortcut> {
+  Seen.of(findings_for(setter, route_id).methods[0].shortcut else panic("there's no shortcut"))
+}
+
+pub fn answer_first(setter: TestClient, route_id: Str, verdict: Verdict) {
+  setter.send(Server.shortcuts.answer(route_id, first_shortcut(setter, route_id), verdict))
+}
+
+// The holds that each of someone's alerts names.
+pub fn alerted(reader: TestClient) -> List<List<HoldNumber>> {
+  reader.send(Server.shortcuts.alerts()).map(alert => alert.method.shortcut?.skipped else [])
+}
+
+test "each shortcut alerts every setter once, newest first, and alerts no tester" {
+  play(() => {
+    (event, id) = open_route()
+    cy = let_in(event.ann, event.id, "Cy", :setter)
+    for sequence in ["1 9 8", "1 2 3", "1 4 5 6 8", "1 4 6 8", "1 9 8"] {
+      _ = climb(event.bo, id, sequence)
+    }
+
+    expect alerted(event.ann) == [[5], [4, 5, 6]] and alerted(cy) == alerted(event.ann)
+    expect alerted(event.bo).is_empty()
+  })
+}
+
+test "testers who find the same shortcut at the same time raise one alert" {
+  play(() => {
+    simulate(only: [], () => {
+      (event, id) = open_route()
+      testers = ["Cy", "Di", "Ed"].map(name => let_in(event.ann, event.id, name, :tester))
+      outcomes = tasks.map_index(3, i => testers[i].send(Server.attempts.post(id, 0, "1 9 8", "")))
+      expect outcomes.count(outcome => outcome is :new_method) == 1
+      expect event.ann.send(Server.shortcuts.alerts()).map(it => it.method.attempts.size) == [3]
+    })
+  })
+}
+
+test "an answered shortcut stays quiet through a repeat, a withdrawal, another move and a restart" {
+  play(() => {
+    (Event { ann, bo, .. }, id) = open_route()
+    _ = climb(bo, id, "1 9 8")
+    answer_first(ann, id, each(Verdict.to_fix, Verdict.allowed))
+    bo.send(Server.attempts.withdraw(id, findings_for(bo, id).methods[0].attempts[0].id))
+    move_hold(ann, id, 4)
+    kill()
+    start([])
+    for tester in [copy bo, copy ann] { _ = climb(tester, id, "1 9 8") }
+    expect alerted(ann).is_empty()
+  })
+}
+
+test "a shortcut that still works after its hold has moved raises one new alert" {
+  play(() => {
+    (Event { ann, bo, .. }, id) = open_route()
+    _ = climb(bo, id, "1 9 8")
+    before_the_move = first_shortcut(ann, id)
+    move_hold(ann, id, 9)
+    _ = bo.send(Server.attempts.post(id, 0, "1 9 8", "From an old screen"))
+    expect alerted(ann).is_empty()
+    allowing = Server.shortcuts.answer(id, before_the_move, :allowed)
+    expect ann.send(allowing) fails e and e.message.starts_with("That's no longer a shortcut.")
+
+    for _ in 0..2 { _ = climb(bo, id, "1 9 8") }
+    expect ann.send(allowing) fails e and e.code == "changed_elsewhere"
+    expect ann.send(Server.shortcuts.alerts()).map(it => it.method.attempts.size) == [2]
+  })
+}
+
+test "only a setter answers, and not over another's answer that they haven't seen" {
+  play(() => {
+    (event, id) = open_route()
+    cy = let_in(event.ann, event.id, "Cy", :setter)
+    _ = climb(event.bo, id, "1 9 8")
+    allowing = Server.shortcuts.answer(id, first_shortcut(cy, id), :allowed)
+    expect event.bo.send(allowing) fails e and e.kind is :forbidden
+    answer_first(event.ann, id, :to_fix)
+    expect cy.send(allowing) fails e and e.code == "changed_elsewhere"
+  })
+}
+
+test "a setter answers shortcuts, and those that still need work stay on top" with test_tabs {
+  play(() => {
+    (Event { ann, bo, .. }, id) = open_route()
+    for sequence in ["1 5 6 8", "1 4 6 8", "1 4 5 8"] { _ = climb(bo, id, sequence) }
+    tab = ann.open_tab("/routes/{id}")
+    tab.click("Allow 1 5 6 8")
+    tab.click("Mark 1 4 6 8 to fix")
+    expect tab.texts(css("h3")) == ["Skips hold 6", "Skips hold 5", "Skips hold 4"]
+    verdicts: List<Text> = ["Not answered yet", "Ann marked it to fix", "Ann allowed it"]
+    tester = bo.open_tab("/routes/{id}")
+    expect tab.texts(css(".status")) == verdicts and tester.texts(css(".status")) == verdicts
+    expect tester.count(css(".decision button")) == 0
+  })
+}
