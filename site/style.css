@@ -66,3 +66,7 @@ label.inline input { width: 3.5rem }
 
 .when-climbed { padding: 0.75rem 1rem 1rem; border: 1px solid var(--warning-mark); border-radius: var(--radius); background: var(--warning-soft) }
 .when-climbed legend { float: inline-start; width: 100%; font-weight: 600 }
+
+/* A route's name, after a hold in its color. */
+.route-name { font-weight: 600; overflow-wrap: anywhere }
+.route-name::before { content: ""; display: inline-block; width: 1em; height: 0.9em; margin-inline-end: 0.5em; vertical-align: -0.1em; border-radius: 38% 62% 46% 54% / 56% 44% 56% 44%; background: var(--hold); box-shadow: 0 0 0 1px #8886 }

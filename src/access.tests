@@ -22,7 +22,7 @@ test "each call keeps crews apart" with scenarios {
     :shared("/_calls/crew/invitation /_calls/crew/ask_to_join"),
     // The test has its leaver start a competition of their own, whose routes they rightly keep.
     // `refused` checks that someone who has been removed can't read the old crew's.
-    :outlives_removal("/_calls/route_page/get /_calls/shortcuts/alerts"),
+    :outlives_removal("/_calls/board/routes /_calls/route_page/get /_calls/shortcuts/alerts"),
     :untested("/_calls/people/*"),
   ])
 }
@@ -105,7 +105,7 @@ fn set_up_crew(name: Str) -> Customer {
   removal = head.new_call(Server.crew.remove(id, position_of(head, id, "left-{name}")))
   Customer {
     people: [head, copy tester],
-    refused: [(tester, not_for_testers), (spare, "/_calls/route_page/*")],
+    refused: [(tester, not_for_testers), (spare, "/_calls/board/* /_calls/route_page/*")],
     leavers: [(leaver, removal)],
   }
 }

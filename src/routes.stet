@@ -4,6 +4,7 @@ import server/http
 import ./account
 import ./account_mail
 import ./attempts
+import ./board
 import ./competitions
 import ./crew
 import ./holds
@@ -25,6 +26,7 @@ pub fn config() -> http.Config {
 pub fn add(edit router: backend.Router) {
   account.add_routes(edit router)
   attempts.add_routes(edit router)
+  board.add_routes(edit router)
   competitions.add_routes(edit router)
   crew.add_routes(edit router)
   holds.add_routes(edit router)

@@ -1,12 +1,18 @@
-// One competition.
+// One competition. For its setters, new shortcuts come before everything else.
 import icons { Icon }
+import ../../src/board
 import ../../src/competitions
+import ../../src/shortcuts
+import ./alerts { AlertList }
 import ./layout { BackLink }
+import ./route_table { RouteTable }
 import ./shell { Shell }
 import ./wording
 
 view CompetitionScreen(id: Text) at "/competitions/{id}" in Shell {
   live overview = await Server.competitions.overview(id)
+  live routes = await Server.board.routes(id)
+  live alerts = await Server.shortcuts.alerts()
 
   <title>{@overview.details.name}</title>
   <BackLink href="/">"All competitions"</BackLink>
@@ -28,4 +34,14 @@ view CompetitionScreen(id: Text) at "/competitions/{id}" in Shell {
       </a>
     }
   </header>
+  <AlertList alerts={@alerts.filter(alert => alert.competition_id == id)}/>
+  if not @routes.is_empty() {
+    <RouteTable rows={@routes} is_setter={@overview.may_set_routes}/>
+  } else if @overview.may_set_routes {
+    <p class="empty">
+      "There are no routes yet. Add the first, and then bring in your testers from the Crew page."
+    </p>
+  } else {
+    <p class="empty">"There are no routes to test yet. They'll appear here as they're set."</p>
+  }
 }

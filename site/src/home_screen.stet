@@ -1,16 +1,21 @@
-// The first screen lists the user's competitions.
+// The first screen lists the user's competitions, below any new shortcuts in those that they set
+// for.
 import icons { Icon }
 import router
 import widgets/dialog
 import ../../src/competitions { ListedCompetition }
+import ../../src/shortcuts
+import ./alerts { AlertList }
 import ./layout { Field }
 import ./wording
 import ./shell { Shell }
 
 view HomeScreen() at "/" in Shell {
   live mine = await Server.competitions.mine()
+  live alerts = await Server.shortcuts.alerts()
   var is_starting = false
 
+  <AlertList alerts={@alerts} names_competition={true}/>
   <header>
     <h1>"Your competitions"</h1>
     <button class="primary" on.click={@is_starting = true}>

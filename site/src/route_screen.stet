@@ -10,23 +10,23 @@ import ./shell { Shell }
 import ./steps { PlainSteps }
 import ./wall_drawing { Marks, WallDrawing, WallKey }
 
-view RouteScreen(id: Text) at "/routes/{id}" in Shell {
+// The wall shows the first method, until `draw` names another. If it names none, that's just the
+// plan.
+view RouteScreen(id: Text, edit draw: Text? = none) at "/routes/{id}" in Shell {
   live route = await Server.route_page.get(id)
   live methods = @route.findings?.methods else []
   live shortcuts = @methods.filter(method => method.shortcut is not none)
   live others = @methods.filter(method => method.shortcut is none)
-
-  // The wall shows the first method until the person picks another, or the plan by itself.
-  var picked: List<HoldNumber>? = none
-  live drawn = @methods.first_where(method => @picked is none or @picked == method.sequence)
+  live drawn =
+    @methods.first_where(method => @draw is none or @draw == sequences.write(method.sequence))
   live marks = Marks {
     ..plan_marks(@route),
     climbed: @drawn?.sequence else [],
     skipped: @drawn?.shortcut?.skipped else [],
   }
 
-  fn draw(sequence: List<HoldNumber>) {
-    @picked = sequence
+  fn pick(sequence: List<HoldNumber>) {
+    @draw = if sequence.is_empty() { "plan" } else { sequences.write(sequence) }
     Window.scroll_into_view("wall")
   }
 
@@ -54,7 +54,7 @@ view RouteScreen(id: Text) at "/routes/{id}" in Shell {
         route={@route}
         methods={@shortcuts}
         drawn={@marks.climbed}
-        on.draw={draw(value)}
+        on.draw={pick(value)}
       />
     }
     <aside id="wall">
@@ -75,7 +75,7 @@ view RouteScreen(id: Text) at "/routes/{id}" in Shell {
             route={@route}
             methods={@others}
             drawn={@marks.climbed}
-            on.draw={draw(value)}
+            on.draw={pick(value)}
           />
         }
         if @methods.is_empty() {

@@ -7,11 +7,14 @@ import widgets/menus
 import widgets/toasts
 import widgets/tooltips
 import ../../src/account
+import ../../src/shortcuts
+import ./alerts { AlertToasts }
 import ./layout { Layout }
 
 pub view Shell(children: view()) in Layout {
   live name = await Server.account.my_name()
   live is_staff = await Server.account.is_staff()
+  live alerts = await Server.shortcuts.alerts()
   live section = router.segments().first() else ""
 
   // Shows what the rest of the crew has done meanwhile.
@@ -24,6 +27,14 @@ pub view Shell(children: view()) in Layout {
         <a href="/" aria-current={if @section == "" { "page" }}>
           <Icon name={icons.trophy}/>
           "Competitions"
+          if not @alerts.is_empty() {
+            <span
+              class="badge danger"
+              aria-label={@alerts.size.with_noun("new shortcut", "new shortcuts")}
+            >
+              "{@alerts.size}"
+            </span>
+          }
         </a>
         if @is_staff {
           <a href="/people" aria-current={if @section == "people" { "page" }}>
@@ -38,6 +49,7 @@ pub view Shell(children: view()) in Layout {
   </div>
   <dialog.ConfirmDialog/>
   <toasts.ToastList/>
+  <AlertToasts alerts={@alerts}/>
   <tooltips.Tooltips/>
 }
 

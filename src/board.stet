@@ -1,0 +1,97 @@
+// A competition's routes, and how far the testing of each has got.
+import fields
+import server/backend { User }
+import ../share/colors { Color }
+import ./access { Log, Viewer }
+import ./account
+import ./state { State }
+
+// A setter gets the first five, about everyone's attempts. A tester gets the rest, about their own.
+// Those that most need attention come first.
+pub table Status | label: Str {
+  new_shortcut   | "New shortcut"
+  to_fix         | "Shortcut to fix"
+  untested       | "Needs testing"
+  not_topped     | "No top yet"
+  clear          | "Topped, nothing to fix"
+  try_again      | "Changed, try it again"
+  not_tried      | "Not tried yet"
+  tried          | "Tried"
+}
+
+// `attempts` and `methods` are those that count. For a tester, they're just their own.
+pub data RouteRow {
+  id: Text,
+  name: Text,
+  grade: Text,
+  color: Color,
+  setter: Text,
+  attempts: Int,
+  methods: Int,
+  status: Status,
+}
+
+pub RouteRow is fields.Fields
+
+export query routes(user: User, db: State, competition_id: Text) -> List<RouteRow> {
+  viewer = access.viewer(db, user, competition_id)
+  access.route_ids(db, viewer).map(id => row(db, viewer, id))
+}
+
+data Progress { attempts: Int, methods: Int, status: Status }
+
+fn row(db: State, viewer: Viewer, id: Str) -> RouteRow {
+  access.Outline { name, grade, color, setter_id, .. } = access.outline(db, viewer, id)
+  Progress { attempts, methods, status } = match access.log(db, viewer, id) {
+    none => Progress { attempts: 0, methods: 0, status: :not_tried }
+    some(log) => if viewer.may(:set_routes) {
+      crew_progress(log)
+    } else {
+      own_progress(viewer, log)
+    }
+  }
+
+  RouteRow {
+    id,
+    name,
+    grade,
+    color,
+    setter: account.name_of(db, setter_id),
+    attempts,
+    methods,
+    status,
+  }
+}
+
+fn crew_progress(log: Log) -> Progress {
+  (route, attempts) = (log.route, log.attempts.values())
+  methods = route.sequences(attempts)
+  shortcuts = methods.filter(sequence => route.is_shortcut(sequence))
+  Progress {
+    attempts: attempts.count(attempt => route.counts(attempt)),
+    methods: methods.size,
+    status: route_status(
+      has_alert: not route.alerts(attempts).is_empty(),
+      needs_fix: shortcuts.any(it => route.answer_to(route.method_of(it))?.verdict == :to_fix),
+      is_tried: not methods.is_empty(),
+      is_topped: methods.any(sequence => route.plan.is_topped_by(sequence)),
+    ),
+  }
+}
+
+table route_status(has_alert: Bool, needs_fix: Bool, is_tried: Bool, is_topped: Bool) -> Status {
+  true | _    | _     | _     => :new_shortcut
+  _    | true | _     | _     => :to_fix
+  _    | _    | false | _     => :untested
+  _    | _    | _     | false => :not_topped
+  _    | _    | _     | _     => :clear
+}
+
+fn own_progress(viewer: Viewer, log: Log) -> Progress {
+  counted = log.attempts.values().filter(it => viewer.has_posted(it) and log.route.counts(it))
+  Progress {
+    attempts: counted.size,
+    methods: log.route.sequences(counted).size,
+    status: if counted.is_empty() { :try_again } else { :tried },
+  }
+}
