@@ -137,6 +137,19 @@ pub fn route_to_change(db: State, viewer: Viewer, id: Str) -> Route {
   saved_route(db, viewer, id)
 }
 
+pub fn Viewer.may_delete(self, route: Route) -> Bool {
+  @may(:manage) or (@may(:set_routes) and route.setter_id == @id)
+}
+
+pub fn route_to_delete(db: State, viewer: Viewer, id: Str) -> Route {
+  route = route_to_change(db, viewer, id)
+  if not viewer.may_delete(route) {
+    fail calls.forbidden("Only whoever set a route, or a head setter, can delete it.")
+  }
+
+  route
+}
+
 // The part of a route that all of its crew may see, as they could by standing in front of it.
 pub data Outline {
   name: Text,

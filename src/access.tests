@@ -7,6 +7,7 @@ import ./crew { let_in, position_of }
 import ./holds { move_hold }
 import ./main { play }
 import ./people { invited }
+import ./route { Verdict }
 import ./setting { set_route }
 import ./shortcuts { answer_first }
 import ./attempts { climb }
@@ -22,7 +23,7 @@ test "each call keeps crews apart" with scenarios {
     :shared("/_calls/crew/invitation /_calls/crew/ask_to_join"),
     // The test has its leaver start a competition of their own, whose routes they rightly keep.
     // `refused` checks that someone who has been removed can't read the old crew's.
-    :outlives_removal("/_calls/board/routes /_calls/route_page/get /_calls/shortcuts/alerts"),
+    :outlives_removal(reads_of_routes),
     :untested("/_calls/people/*"),
   ])
 }
@@ -80,9 +81,13 @@ fn set_up_users(name: Str) -> Customer {
   }
 }
 
+const reads_of_routes = """
+  /_calls/board/routes /_calls/route_page/get /_calls/setting/editable /_calls/shortcuts/alerts
+  """
+
 const not_for_testers = """
   /_calls/crew/set_role /_calls/crew/remove /_calls/holds/* /_calls/setting/*
-  /_calls/shortcuts/answer
+  /_calls/shortcuts/answer /_calls/competitions/update /_calls/competitions/delete
   """
 
 // This is called for each of two crews, on one server. Its calls are the test's examples.
@@ -101,11 +106,14 @@ fn set_up_crew(name: Str) -> Customer {
 
   move_hold(head, route_id, 2, note: "{name} moved it")
   _ = climb(tester, route_id, "1 3 8", "{name} went right")
-  answer_first(head, route_id, :to_fix)
+  for verdict in Verdict.all { answer_first(head, route_id, verdict) }
   removal = head.new_call(Server.crew.remove(id, position_of(head, id, "left-{name}")))
   Customer {
     people: [head, copy tester],
-    refused: [(tester, not_for_testers), (spare, "/_calls/board/* /_calls/route_page/*")],
+    refused: [
+      (tester, not_for_testers),
+      (spare, "/_calls/board/* /_calls/route_page/* /_calls/setting/*"),
+    ],
     leavers: [(leaver, removal)],
   }
 }

@@ -1,15 +1,26 @@
-// Starting a competition, and finding your own.
+// Starting, editing and deleting a competition, and finding your own.
+import calls { Edit, Seen }
 import time
 import server/backend { Tx, User }
 import ./access
 import ./account
+import ./setting
 import ./state { Competition, CrewMember, CrewRole, State, Title }
 
 pub data CompetitionDetails { name: Title, date: time.Date? }
 
 pub data ListedCompetition { key id: Text, details: CompetitionDetails, role: CrewRole }
 
-pub data Overview { details: CompetitionDetails, waiting_count: Int, may_set_routes: Bool }
+// What a head setter would lose by deleting a competition, as they saw it.
+pub data SeenCompetition { id: Text, route_count: Int }
+
+pub data Overview {
+  details: CompetitionDetails,
+  summary: SeenCompetition,
+  waiting_count: Int,
+  may_set_routes: Bool,
+  may_manage: Bool,
+}
 
 pub fn CompetitionDetails.new(saved: Competition) -> CompetitionDetails {
   CompetitionDetails { name: saved.name, date: saved.date }
@@ -26,8 +37,10 @@ export query overview(user: User, db: State, id: Text) -> Overview {
   viewer = access.viewer(db, user, id)
   Overview {
     details: CompetitionDetails(access.competition(db, viewer)),
+    summary: SeenCompetition { id, route_count: access.route_ids(db, viewer).size },
     waiting_count: access.crew(db, viewer).count(((_, role, _)) => role == :waiting),
     may_set_routes: viewer.may(:set_routes),
+    may_manage: viewer.may(:manage),
   }
 }
 
@@ -42,4 +55,28 @@ export mutation start(
   db.competitions.insert(id, Competition { name: details.name, date: details.date })
   db.crew.insert((id, user.id), CrewMember { role: :head_setter, email: account.own_email(tx) })
   id
+}
+
+export mutation update(
+  user: User,
+  edit db: State,
+  id: Text,
+  change: Edit<CompetitionDetails>,
+) -> CompetitionDetails {
+  viewer = access.viewer(db, user, id)
+  viewer.permit(:manage)
+  details = change.over(CompetitionDetails(access.competition(db, viewer)))
+  db.competitions.put(id, Competition { name: details.name, date: details.date })
+  details
+}
+
+export mutation delete(user: User, edit db: State, seen: Seen<SeenCompetition>) {
+  id = seen.value.id
+  viewer = access.viewer(db, user, id)
+  viewer.permit(:manage)
+  route_ids = access.route_ids(db, viewer)
+  seen.check_unchanged(SeenCompetition { id, route_count: route_ids.size })
+  for route_id in route_ids { setting.remove_with_attempts(edit db, route_id) }
+  for key in db.crew.all().under(id).keys() { db.crew.remove(key) }
+  db.competitions.remove(id)
 }

@@ -1,7 +1,10 @@
 import test_tabs { css, open_tab }
 import server/scenarios { anonymous }
 import ./account { join_by_form, joined }
+import ./attempts { climb, open_route }
+import ./crew { let_in }
 import ./main { play }
+import ./route_page
 
 with scenarios
 
@@ -45,5 +48,38 @@ test "signing out clears every tab" with test_tabs {
     other.click("Account of Ann")
     other.click("Sign out")
     expect tab.is_visible("Sign in") and not tab.is_visible("Your competitions")
+  })
+}
+
+test "a head setter renames a competition, and deletes it for everyone" with test_tabs {
+  play(() => {
+    (event, route_id) = open_route()
+    _ = climb(event.bo, route_id, "1 9 8")
+    tab = event.ann.open_tab("/competitions/{event.id}")
+    tab.click("Edit")
+    tab.type("Name", "Spring Final")
+    tab.click("Save")
+    expect tab.texts(css("h1")) == ["Spring Final"]
+    tab.click("Edit")
+    tab.click("Delete competition")
+    expect tab.is_visible("Its 1 route and all attempts will go too. That can't be undone.")
+    tab.click("Delete")
+    expect tab.address() == "/" and tab.count(css("#alerts")) == 0
+    expect event.bo.send(Server.competitions.mine()).is_empty()
+    expect event.bo.send(Server.route_page.get(route_id)) fails e and e.kind is :not_found
+  })
+}
+
+test "only a head setter edits or deletes a competition, and not past a route they haven't seen" {
+  play(() => {
+    (event, _) = open_route()
+    cy = let_in(event.ann, event.id, "Cy", :setter)
+    Overview { details, summary, .. } = cy.send(Server.competitions.overview(event.id))
+    renaming = Edit.of(details, CompetitionDetails { ..details, name: "Mine" })
+    expect cy.send(Server.competitions.update(event.id, renaming)) fails e and e.kind is :forbidden
+    deleting = Server.competitions.delete(Seen.of(summary))
+    expect cy.send(deleting) fails e and e.kind is :forbidden
+    _ = setting.set_route(cy, event.id)
+    expect event.ann.send(deleting) fails e and e.code == "changed_elsewhere"
   })
 }

@@ -1,5 +1,5 @@
 // What setters do to routes.
-import calls
+import calls { Edit, Seen }
 import server/backend { Tx, User }
 import server/private_rows { Private }
 import ../share/colors { Color }
@@ -18,6 +18,36 @@ pub data RouteDetails {
   color: Color = :blue,
   sequence: Text,
   required: List<HoldNumber> = [],
+}
+
+// What a setter would lose by deleting a route, as they saw it.
+pub data SeenRoute { id: Text, name: Text, attempt_count: Int }
+
+pub data EditableRoute { details: RouteDetails, summary: SeenRoute, may_delete: Bool }
+
+fn RouteDetails.new(route: Route) -> RouteDetails {
+  Route { name, grade, color, plan, .. } = route
+  RouteDetails {
+    name,
+    grade,
+    color,
+    sequence: sequences.write(plan.sequence),
+    required: plan.required,
+  }
+}
+
+fn SeenRoute.new(db: State, id: Str, route: Route) -> SeenRoute {
+  SeenRoute { id, name: route.name, attempt_count: db.attempts.count_under(id) }
+}
+
+export query editable(user: User, db: State, id: Text) -> EditableRoute {
+  viewer = access.route_viewer(db, user, id)
+  route = access.route_to_change(db, viewer, id)
+  EditableRoute {
+    details: RouteDetails(route),
+    summary: SeenRoute(db, id, route),
+    may_delete: viewer.may_delete(route),
+  }
 }
 
 // Hold 1 is at the first of `spots`. Returns the route's id.
@@ -40,6 +70,34 @@ export mutation add(
   id = tx.new_id()
   db.routes.insert(id, Private(competition_id, route))
   id
+}
+
+// No hold changes, so every attempt still counts, and is judged by the new plan.
+export mutation update(
+  user: User,
+  edit db: State,
+  id: Text,
+  change: Edit<RouteDetails>,
+) -> RouteDetails {
+  viewer = access.route_viewer(db, user, id)
+  saved = access.route_to_change(db, viewer, id)
+  details = change.over(RouteDetails(saved))
+  RouteDetails { name, grade, color, .. } = details
+  route = Route { ..saved, name, grade, color, plan: plan_on(saved.wall, details) }
+  db.routes.put(id, Private(viewer.competition_id, route))
+  RouteDetails(route)
+}
+
+export mutation delete(user: User, edit db: State, seen: Seen<SeenRoute>) {
+  id = seen.value.id
+  route = access.route_to_delete(db, access.route_viewer(db, user, id), id)
+  seen.check_unchanged(SeenRoute(db, id, route))
+  remove_with_attempts(edit db, id)
+}
+
+pub fn remove_with_attempts(edit db: State, route_id: Str) {
+  for key in db.attempts.all().under(route_id).keys() { db.attempts.remove(key) }
+  db.routes.remove(route_id)
 }
 
 fn plan_on(wall: Wall, details: RouteDetails) -> Plan {

@@ -1,8 +1,11 @@
 import test_tabs { BrowserTab, css }
 import server/scenarios { TestClient }
 import ./account { joined }
-import ./crew { let_in, spring_open }
+import ./attempts { climb, open_route }
+import ./crew { Event, let_in, spring_open }
+import ./holds { move_hold }
 import ./main { play }
+import ./shortcuts { alerted }
 import ./wall { ladder }
 import ./route_page
 
@@ -59,6 +62,41 @@ test "a plan that can't be climbed, or has no hard section, is refused with a re
   })
 }
 
+test "a plan from an old form can't undo another setter's edit, or use a hold that has gone" {
+  play(() => {
+    (Event { ann, .. }, id) = open_route()
+    with_spare =
+      Edit.of(usual_details(), RouteDetails { ..usual_details(), sequence: "1 9 4 5 6 8" })
+    move_hold(ann, id, 9, to: none)
+    expect ann.send(Server.setting.update(id, with_spare)) fails e
+      and e.message == "Hold 9 isn't on the wall."
+    _ = ann.send(Server.setting.update(id, Edit.of(usual_details(), usual_details("Roof"))))
+    expect ann.send(Server.setting.update(id, with_spare)) fails e and e.code == "changed_elsewhere"
+  })
+}
+
+test "only its setter or a head setter deletes a route, and not past an attempt they haven't seen" {
+  play(() => {
+    event = spring_open()
+    (cy, di) =
+      (let_in(event.ann, event.id, "Cy", :setter), let_in(event.ann, event.id, "Di", :setter))
+    id = set_route(cy, event.id)
+    deleting = Server.setting.delete(Seen.of(cy.send(Server.setting.editable(id)).summary))
+    expect not di.send(Server.setting.editable(id)).may_delete
+    for other in [di, copy event.bo] {
+      expect other.send(deleting) fails e and e.kind is :forbidden
+    }
+
+    _ = climb(event.bo, id, "1 9 8")
+    expect cy.send(deleting) fails e and e.code == "changed_elsewhere"
+    each(cy, event.ann)
+      .send(Server.setting.delete(Seen.of(SeenRoute { id, name: "Slab", attempt_count: 1 })))
+    expect event.bo.send(Server.attempts.post(id, 0, "1", "")) fails e
+      and e.message.contains("deleted")
+    expect alerted(event.ann).is_empty()
+  })
+}
+
 // ## Through the page
 
 // Taps the wall at a spot.
@@ -103,5 +141,27 @@ test "a setter lays out a number of holds without placing each" with test_tabs {
     tab.click("Lay them out")
     expect tab.value("Intended sequence") == "1 2 3 4 5 6" and tab.count(css(".grip")) == 6
     expect not event.bo.open_tab("/competitions/{event.id}").is_visible("New route")
+  })
+}
+
+test "a setter changes the hard section, which judges the attempts afresh, then deletes the route"
+    with test_tabs {
+  play(() => {
+    (event, id) = open_route()
+    for sequence in ["1 2 4 5 6 7 8", "1 2 3 4 5 7 8"] { _ = climb(event.bo, id, sequence) }
+    tab = event.ann.open_tab("/routes/{id}")
+    expect tab.texts(css("h3")) == ["Skips hold 6", "Variation"]
+    tab.click("Edit")
+    for hold in [6, 3] { tab.click("Require hold {hold}") }
+    tab.click("Save")
+    expect tab.texts(css("h3")) == ["Skips hold 3", "Variation"] and alerted(event.ann) == [[3]]
+    expect event.bo.open_tab("/routes/{id}/edit").is_visible("Only a setter can do that.")
+
+    tab.click("Edit")
+    tab.click("Delete route")
+    expect tab.is_visible("Its 2 attempts will go too. That can't be undone.")
+    tab.click("Delete")
+    expect tab.address() == "/competitions/{event.id}"
+    expect tab.has_text(css(".empty"), "There are no routes yet.")
   })
 }

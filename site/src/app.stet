@@ -7,6 +7,8 @@ import ./account_screen
 import ./attempt_screen
 import ./competition_screen
 import ./crew_screen
+import ./edit_competition_screen
+import ./edit_route_screen
 import ./holds_screen
 import ./home_screen
 import ./join_screen

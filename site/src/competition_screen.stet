@@ -21,6 +21,9 @@ view CompetitionScreen(id: Text) at "/competitions/{id}" in Shell {
       <h1>{@overview.details.name}</h1>
       <p>{wording.day(@overview.details.date)}</p>
     </hgroup>
+    if @overview.may_manage {
+      <a class="button ghost" href="/competitions/{id}/edit"><Icon name={icons.pencil}/>"Edit"</a>
+    }
     <a class="button" href="/competitions/{id}/crew" aria-label="Crew">
       <Icon name={icons.users}/>
       "Crew"

@@ -38,6 +38,7 @@ view RouteScreen(id: Text, edit draw: Text? = none) at "/routes/{id}" in Shell {
       <p>{description(@route)}</p>
     </hgroup>
     if @route.may_set {
+      <a class="button ghost" href="/routes/{id}/edit"><Icon name={icons.pencil}/>"Edit"</a>
       <a class="button" href="/routes/{id}/holds"><Icon name={icons.wrench}/>"Change a hold"</a>
     }
     <a class="button primary" href="/routes/{id}/attempt">
