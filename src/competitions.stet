@@ -4,7 +4,6 @@ import time
 import server/backend { Tx, User }
 import ./access
 import ./account
-import ./setting
 import ./state { Competition, CrewMember, CrewRole, State, Title }
 
 pub data CompetitionDetails { name: Title, date: time.Date? }
@@ -76,7 +75,7 @@ export mutation delete(user: User, edit db: State, seen: Seen<SeenCompetition>) 
   viewer.permit(:manage)
   route_ids = access.route_ids(db, viewer)
   seen.check_unchanged(SeenCompetition { id, route_count: route_ids.size })
-  for route_id in route_ids { setting.remove_with_attempts(edit db, route_id) }
-  for key in db.crew.all().under(id).keys() { db.crew.remove(key) }
+  db.remove_routes(route_ids)
+  _ = db.crew.remove_range(:under(id))
   db.competitions.remove(id)
 }

@@ -5,6 +5,7 @@ import ./attempts { climb, open_route }
 import ./crew { let_in }
 import ./main { play }
 import ./route_page
+import ./setting
 
 with scenarios
 

@@ -92,12 +92,7 @@ export mutation delete(user: User, edit db: State, seen: Seen<SeenRoute>) {
   id = seen.value.id
   route = access.route_to_delete(db, access.route_viewer(db, user, id), id)
   seen.check_unchanged(SeenRoute(db, id, route))
-  remove_with_attempts(edit db, id)
-}
-
-pub fn remove_with_attempts(edit db: State, route_id: Str) {
-  for key in db.attempts.all().under(route_id).keys() { db.attempts.remove(key) }
-  db.routes.remove(route_id)
+  db.remove_routes([id])
 }
 
 fn plan_on(wall: Wall, details: RouteDetails) -> Plan {

@@ -101,8 +101,8 @@ test "only its setter or a head setter deletes a route, and not past an attempt 
 
 // Taps the wall at a spot.
 pub fn tap_wall(tab: BrowserTab, x: Int, y: Int) {
-  scale = tab.bounding_box("The wall").width / 100.0
-  tab.point_at("The wall", F64(x) * scale, F64(y) * scale)
+  scale = tab.bounding_box(css(".surface")).width / 100.0
+  tab.point_at(css(".surface"), F64(x) * scale, F64(y) * scale)
   tab.pointer_down()
   tab.pointer_up()
 }

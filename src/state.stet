@@ -66,6 +66,28 @@ pub fn State.role_in(self, competition_id: Str, user_id: Str) -> CrewRole? {
   @crew.get((competition_id, user_id))?.role
 }
 
+// Their attempts go with them.
+pub fn State.remove_routes(edit self, ids: [Text]) {
+  for done, id in ids {
+    // Only the routes so far have gone, and only their attempts.
+    invariant every other: Text {
+      if ids[..done].has(other) {
+        @routes.row(other) is none
+      } else {
+        identical(@routes.row(other), (old self).routes.row(other))
+      }
+    }
+
+    invariant every key: (Text, Text) {
+      identical(@attempts.row(key), (old self).attempts.row(key))
+        or (@attempts.row(key) is none and ids[..done].has(key.0))
+    }
+
+    _ = @attempts.remove_range(:under(id))
+    @routes.remove(id)
+  }
+}
+
 pub const database = saved_state.Database<State>.new()
 
 // Users sign in with an email address that they've shown is theirs. Their session is in a cookie.

@@ -48,6 +48,7 @@ view AttemptScreen(id: Text) at "/routes/{id}/attempt" in Shell {
         "Undo the last hold"
       </button>
     </aside>
+    // allow(unchecked-edit): An attempt is only ever added, so this replaces nothing.
     <form class="card" on.submit={await post(form)}>
       <p class="muted">
         "Tap them on the wall in order, or type their numbers. If you fell, stop at the last one that you held."

@@ -43,7 +43,10 @@ view CrewScreen(id: Text) at "/competitions/{id}/crew" in Shell {
 }
 
 view CrewLink(competition_id: Text) {
-  var link = "{window.origin}/join/{competition_id}"
+  var link = ""
+
+  // Only a browser knows the site's address.
+  task find_link { @link = "{window.origin}/join/{competition_id}" }
 
   <div class="card stack">
     <p>

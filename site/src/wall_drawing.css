@@ -17,7 +17,8 @@
 .wall.crowded { --hold-size: 7cqw }
 .wall.tappable { touch-action: manipulation }
 
-svg { position: absolute; inset: 0; width: 100%; height: 100%; pointer-events: none }
+.surface, svg { position: absolute; inset: 0; width: 100%; height: 100% }
+svg { pointer-events: none }
 polyline { fill: none; stroke-linecap: round; stroke-linejoin: round }
 .plan { stroke: #6b5636; stroke-width: 0.55; stroke-dasharray: 1.2 1.5 }
 .climb { color: var(--climb); fill: currentColor }

@@ -31,12 +31,15 @@ pub view WallDrawing(
     class.tappable={is_tappable}
     role="group"
     aria-label="The wall"
-    on.click={
-      if event.target_is_self and event.width > 0.0 and event.height > 0.0 {
-        on.tap_wall(spots.nearest(event.x / event.width, event.y / event.height))
-      }
-    }
   >
+    // Each screen that takes a tap here has another way to place a hold, for the keyboard.
+    <div
+      class="surface"
+      role="presentation"
+      on.click={on.tap_wall(
+        spots.nearest(event.x / max(event.width, 1.0), event.y / max(event.height, 1.0))
+      )}
+    ></div>
     <svg viewBox="0 0 {wall_width} {wall_height}" aria-hidden="true">
       <polyline class="plan" points={points(spots_of(marks.plan, holds))}/>
       <Climb path={spots_of(marks.climbed, holds)} is_shortcut={not marks.skipped.is_empty()}/>
