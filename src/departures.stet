@@ -28,6 +28,13 @@ pub fn compare(plan: Plan, used: Sequence) -> List<Step> {
   steps.sorted_by(step => step.kind == :not_reached)
 }
 
+// How many holds the climber took as planned before they departed, or none if they never did. The
+// steps can't say, since they may line 1 3 2 up as if the 3 were in its place.
+pub fn departs_after(plan: Plan, used: Sequence) -> Size? {
+  shared = used.common_prefix(plan.sequence).size
+  if shared < used.size { shared } else { none }
+}
+
 fn unplanned_kind(plan: Plan, used: Sequence, hold: HoldNumber) -> StepKind {
   if not plan.sequence.has(hold) { return :added }
   if uses(used, hold) > uses(plan.sequence, hold) { :repeated } else { :reordered }

@@ -25,6 +25,11 @@ expect described(straight_up, [1, 2, 3, 4, 5, 6, 9])
 expect described(Plan { sequence: [1, 2, 3, 2, 4], required: [3] }, [1, 2, 3, 4])
   == "1 2 3 2:not_repeated 4"
 
+expect departs_after(straight_up, [1, 3, 2, 4]) == 1
+expect departs_after(straight_up, [2, 3]) == 0
+expect departs_after(straight_up, [1, 2, 3]) is none
+expect departs_after(straight_up, [1, 2, 3, 4, 5, 6, 7, 8, 9]) == 8
+
 // So few holds make repeats and overlaps likely.
 type FewHolds = Int where 1 <= it <= 6
 

@@ -17,6 +17,7 @@ pub data Findings {
 pub data ShownMethod {
   sequence: List<HoldNumber>,
   steps: List<Step>,
+  departs_after: Size?,  // The number of holds, from the start, that were as planned.
   is_topped: Bool,
   attempts: List<ShownAttempt>,
   shortcut: Shortcut?,
@@ -74,6 +75,7 @@ pub fn shown_method(db: State, viewer: Viewer, log: Log, sequence: Sequence) -> 
   ShownMethod {
     sequence,
     steps: departures.compare(route.plan, sequence),
+    departs_after: departures.departs_after(route.plan, sequence),
     is_topped: route.plan.is_topped_by(sequence),
     attempts,
     shortcut: if route.is_shortcut(sequence) { Shortcut(route, sequence) } else { none },

@@ -101,3 +101,12 @@ test "an attempt is posted once, whatever the network does" {
     expect tab.value("Holds, in order") == ""
   })
 }
+
+test "swapping two holds departs from the plan before either of them" {
+  play(() => {
+    (Event { ann, bo, .. }, id) = open_route()
+    _ = climb(bo, id, "1 3 2 4 5 6 8")
+    summary = "Leaves the plan after hold 1. Takes hold 2 out of order. Leaves out hold 7."
+    expect ann.open_tab("/routes/{id}").texts(css(".summary")) == [summary]
+  })
+}

@@ -19,7 +19,7 @@ pub view MethodCard(
   is_drawn: Bool,
   on.draw,
 ) {
-  live summary = steps.summary(method.steps)
+  live summary = steps.summary(method)
 
   <article
     class="card stack method"
@@ -90,7 +90,7 @@ view Decision(route_id: Text, shortcut: Shortcut, answered_by: Str, may_answer: 
 
 fn title(method: ShownMethod) -> Text {
   if method.shortcut is some(shortcut) { return "Skips {wording.holds(shortcut.skipped)}" }
-  if method.steps.any(step => steps.departs(step.kind)) { return "Variation" }
+  if method.departs_after is some(_) { return "Variation" }
   if method.is_topped { "As planned" } else { "On the plan, with no top" }
 }
 

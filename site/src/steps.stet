@@ -1,6 +1,7 @@
 // A sequence as a row of numbers, marked where it departs from the plan.
 import ../../share/sequences { HoldNumber }
 import ../../src/departures { Step, StepKind }
+import ../../src/findings { ShownMethod }
 import ./wording
 
 pub view Steps(steps: [Step]) {
@@ -44,9 +45,10 @@ table meaning(kind: StepKind) -> Str {
 }
 
 // Says in words what the marks show, apart from a shortcut's skipped holds, which are its title.
-pub fn summary(steps: [Step]) -> Text {
-  first = steps.find_where(step => departs(step.kind)) else return ""
-  place = if first == 0 { "at the start" } else { "after hold {steps[first - 1].hold}" }
+pub fn summary(method: ShownMethod) -> Text {
+  planned = method.departs_after else return ""
+  place = if planned == 0 { "at the start" } else { "after hold {method.sequence[planned - 1]}" }
+  steps = method.steps
   sentences = StepKind.all.filter_map(kind => {
     numbers = Set.of(steps.filter(step => step.kind == kind).map(step => step.hold)).keys()
     if numbers.is_empty() { none } else { sentence(kind, wording.holds(numbers)) }
@@ -54,9 +56,6 @@ pub fn summary(steps: [Step]) -> Text {
 
   (["Leaves the plan {place}."] + sentences).join(" ")
 }
-
-// Falling off isn't a departure from the plan.
-pub fn departs(kind: StepKind) -> Bool { kind is not :as_planned | :not_reached }
 
 fn sentence(kind: StepKind, holds: Str) -> Text? {
   match kind {
