@@ -29,7 +29,12 @@ view AttemptScreen(id: Text) at "/routes/{id}/attempt" in Shell {
 
   <title>"Your attempt on {@route.name}"</title>
   <BackLink href="/routes/{id}">{@route.name}</BackLink>
-  <h1>"Which holds did you use?"</h1>
+  <hgroup>
+    <h1>"Which holds did you use?"</h1>
+    <p>
+      "Tap them in order, or type their numbers. If you fell, stop at the last one that you held."
+    </p>
+  </hgroup>
   <div class="beside-wall">
     <aside>
       // The plan is left off, so that it doesn't steer the tester's memory.
@@ -50,9 +55,6 @@ view AttemptScreen(id: Text) at "/routes/{id}/attempt" in Shell {
     </aside>
     // allow(unchecked-edit): An attempt is only ever added, so this replaces nothing.
     <form class="card" on.submit={await post(form)}>
-      <p class="muted">
-        "Tap them on the wall in order, or type their numbers. If you fell, stop at the last one that you held."
-      </p>
       <Field
         label="Holds, in order"
         name="sequence"

@@ -89,15 +89,17 @@ view PersonRow(competition_id: Text, person: Colleague) {
       if person.email is some(email) { <small>{email}</small> }
     </div>
     if @role == :waiting {
-      <button aria-label="Let {person.name} in as a tester" on.click={await give(:tester)}>
-        "Let in as tester"
-      </button>
-      <button aria-label="Let {person.name} in as a setter" on.click={await give(:setter)}>
-        "Let in as setter"
-      </button>
-      <button class="ghost" aria-label="Decline {person.name}" on.click={await remove()}>
-        "Decline"
-      </button>
+      <span class="row">
+        <button aria-label="Let {person.name} in as a tester" on.click={await give(:tester)}>
+          "Let in as tester"
+        </button>
+        <button aria-label="Let {person.name} in as a setter" on.click={await give(:setter)}>
+          "Let in as setter"
+        </button>
+        <button class="ghost" aria-label="Decline {person.name}" on.click={await remove()}>
+          "Decline"
+        </button>
+      </span>
     } else if person.may_change {
       <menus.Menu aria-label="Role of {person.name}">
         view label() { {@role.label} <Icon name={icons.chevron_down}/> }

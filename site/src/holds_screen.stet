@@ -25,7 +25,10 @@ view HoldsScreen(id: Text) at "/routes/{id}/holds" in Shell {
 
   <title>"Change a hold on {@route.name}"</title>
   <BackLink href="/routes/{id}">{@route.name}</BackLink>
-  <h1>"Change a hold"</h1>
+  <hgroup>
+    <h1>"Change a hold"</h1>
+    <p>"Tap the hold that you've changed, and then tap where it is now."</p>
+  </hgroup>
   if not @route.may_set {
     <p class="empty">"Only a setter can change a route's holds."</p>
     return
@@ -55,7 +58,9 @@ view HoldsScreen(id: Text) at "/routes/{id}/holds" in Shell {
       />
     } else {
       <div class="card stack">
-        <p>"Tap the hold that you've moved, turned or taken off."</p>
+        <p>
+          "Record every hold that you move, turn, swap or take off. Attempts that used it stop counting, and the rest stay as they are."
+        </p>
         if @route.next_hold is some(number) {
           <div>
             <button on.click={@moving = PlacedHold { number, spot: spots.nearest(0.12, 0.5) }}>
@@ -99,10 +104,9 @@ view ChangeForm(route: RoutePage, hold: PlacedHold, on.put: Spot, on.cancel) {
       <h2>
         if @is_new { "New hold {@number}" } else { "Hold {@number}" }
       </h2>
-      <p>
-        "Tap the wall where it is now."
-        if not @is_new { " If you only turned or swapped it, leave it where it is." }
-      </p>
+      if not @is_new {
+        <p>"If you only turned or swapped it, leave it where it is."</p>
+      }
     </hgroup>
     if not @is_taken_off { <SpotSliders spot={hold.spot} on.put={on.put(value)}/> }
     if not @is_new and not @is_planned {

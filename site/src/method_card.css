@@ -12,3 +12,6 @@ h3 { font-size: 1.0625rem }
 .attempt > div { flex: 1; min-width: 0; align-self: center }
 .comment { white-space: pre-line; overflow-wrap: anywhere }
 .decision { padding-top: 0.75rem; border-top: 1px solid var(--border); outline: none }
+.heading { display: flex; align-items: start; justify-content: space-between; gap: 0.5rem }
+.heading > .row { gap: 0 0.5rem; align-items: baseline }
+.attempt small { display: inline }

@@ -26,11 +26,13 @@ pub view MethodCard(
     class.shortcut={method.shortcut is not none}
     class.drawn={is_drawn}
   >
-    <div class="row">
-      <h3>{title(method)}</h3>
-      <span class="muted tally">{tally(method)}</span>
+    <div class="heading">
+      <div class="row">
+        <h3>{title(method)}</h3>
+        <span class="muted tally">{tally(method)}</span>
+      </div>
       <button
-        class="ghost small end"
+        class="ghost small"
         aria-label="Draw {sequences.write(method.sequence)} on the wall"
         aria-pressed={is_drawn}
         on.click={on.draw()}
@@ -90,7 +92,7 @@ view Decision(route_id: Text, shortcut: Shortcut, answered_by: Str, may_answer: 
 
 fn title(method: ShownMethod) -> Text {
   if method.shortcut is some(shortcut) { return "Skips {wording.holds(shortcut.skipped)}" }
-  if method.departs_after is some(_) { return "Variation" }
+  if method.departs_after is not none { return "Variation" }
   if method.is_topped { "As planned" } else { "On the plan, with no top" }
 }
 

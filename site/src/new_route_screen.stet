@@ -36,7 +36,10 @@ view NewRouteScreen(id: Text) at "/competitions/{id}/new-route" in Shell {
 
   <title>"New route"</title>
   <BackLink href="/competitions/{id}">{@overview.details.name}</BackLink>
-  <h1>"New route"</h1>
+  <hgroup>
+    <h1>"New route"</h1>
+    <p>"Tap the wall to place each hold, in the order that it's climbed."</p>
+  </hgroup>
   <div class="beside-wall">
     <aside>
       <WallDrawing
@@ -47,7 +50,6 @@ view NewRouteScreen(id: Text) at "/competitions/{id}/new-route" in Shell {
         on.tap_wall={place(value)}
         on.tap_hold={route_fields.add_to_plan(edit @draft, value)}
       />
-      <p class="muted">"Tap the wall to place each hold, in the order that it's climbed."</p>
       if @placed.is_empty() {
         <LayOutForm on.lay_out={lay_out(value)}/>
       } else {

@@ -23,7 +23,7 @@ pub view RouteTable(rows: List<RouteRow>, is_setter: Bool) {
 
   <header>
     <h2>"Routes"</h2>
-    <data_table.Search table={@table} label="Find a route"/>
+    <div><data_table.Search table={@table} label="Find a route"/></div>
   </header>
   <data_table.Table table={@table} label="Routes">
     view cell(row, field) {

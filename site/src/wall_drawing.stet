@@ -81,7 +81,7 @@ view Hold(hold: PlacedHold, marks: Marks, is_tappable: Bool, on.tap) {
       <span class="grip">"{@number}"</span>
     }
     if marks.start == @number or marks.top == @number {
-      <span class="tape" class.on-left={hold.spot.x > wall_width * 3 / 4}>
+      <span class="tape" class.on-left={has_tape_on_left(hold.spot)}>
         if marks.start == @number { "Start" } else { "Top" }
       </span>
     }
@@ -98,6 +98,9 @@ pub view WallKey(marks: Marks) {
     if not marks.skipped.is_empty() { <li><i class="key-skipped"></i>"Skipped"</li> }
   </ul>
 }
+
+// Tape goes on the side that's away from the middle of the wall, if there's room.
+fn has_tape_on_left(spot: Spot) -> Bool { 22 < spot.x < 50 or spot.x > 78 }
 
 // A number that's still being typed may not be on the wall, and is passed over.
 fn spots_of(numbers: [HoldNumber], holds: [PlacedHold]) -> List<Spot> {
