@@ -1,6 +1,6 @@
 import tasks
 import test_tabs { css }
-import server/scenarios { TestClient, becomes_true, kill, start }
+import server/scenarios { TestClient, becomes_true, kill, start, wait }
 import ./attempts { climb, findings_for, open_route }
 import ./crew { Event }
 import ./main { play }
@@ -199,5 +199,19 @@ test "a tester's answer doesn't carry over a later move" with test_tabs {
     expect becomes_true(15s, () => not tab.is_checked("On the wall as it is now"))
     tab.click("Post attempt")
     expect counted(ann, id) == [[1, 2]]
+  })
+}
+
+test "an attempt from another device doesn't answer for a form that was already open"
+    with test_tabs {
+  play(() => {
+    (Event { ann, bo, .. }, id) = open_route()
+    tab = bo.open_tab("/routes/{id}/attempt")
+    tab.type("Holds, in order", "1 9 8")
+    move_hold(ann, id, 9)
+    _ = climb(bo, id, "1 2")
+    wait(15s)
+    tab.click("Post attempt")
+    expect tab.is_visible("Say when you climbed it.") and counted(ann, id) == [[1, 2]]
   })
 }
