@@ -1,16 +1,20 @@
+import calls { Edit, ExportCall, Seen }
 import server/access_test { Customer }
-import server/scenarios { anonymous }
+import server/scenarios { TestClient, anonymous }
 import server/two_worlds
+import ../share/sequences { HoldNumber }
 import ./account { joined, signed_in }
 import ./competitions { CompetitionDetails }
-import ./crew { let_in, position_of }
-import ./holds { move_hold }
+import ./crew { Position, let_in, position_of, spring_open }
+import ./findings { Shortcut }
+import ./holds { SeenHold, move_hold }
 import ./main { play }
 import ./people { invited }
 import ./route { Verdict }
-import ./setting { set_route }
-import ./shortcuts { answer_first }
-import ./attempts { climb }
+import ./setting { RouteDetails, set_route, usual_details }
+import ./wall { ladder }
+import ./shortcuts { answer_first, first_shortcut }
+import ./attempts { climb, open_route }
 
 // This fails if someone can see or change what's another crew's, or do what their role may not. It
 // finds each export by itself. What the app is meant to share is listed here.
@@ -39,6 +43,21 @@ test "each call about accounts keeps users apart" with scenarios {
   ])
 }
 
+// The first test can't try these, since each works only once.
+test "a head setter of another crew, or a former one, can't give roles or answer here"
+    with scenarios {
+  play(() => {
+    (event, id) = open_route()
+    _ = climb(event.bo, id, "1 9 8")
+    former = let_in(event.ann, event.id, "Cy", :head_setter)
+    _ = former.send(Server.competitions.start(CompetitionDetails { name: "Cup", date: none }))
+    answering = Server.shortcuts.answer(id, first_shortcut(former, id), :allowed)
+    promoting = Server.crew.set_role(event.id, position_of(former, event.id, "Bo"), :setter)
+    event.ann.send(Server.crew.remove(event.id, position_of(former, event.id, "Cy")))
+    for call in [answering, promoting] { expect former.send(call) fails e and e.kind is :not_found }
+  })
+}
+
 // The tests above let a `:shared` call send anything. This one plays a scene twice, changing only
 // a secret, and fails if any call then sends an outsider something different.
 test "only staff can tell what a member's email address is" with scenarios {
@@ -52,6 +71,53 @@ test "only staff can tell what a member's email address is" with scenarios {
       () => admin.post_call(Server.people.invite("Ann", "amy@example.com", :member)),
     )
   })
+}
+
+test "nobody outside the crew, even the site's admin, can tell that a route was set"
+    with scenarios {
+  set_time_limit(5m)
+  two_worlds.run(play, worlds => {
+    (event, waiting) = (spring_open(), joined("Cy"))
+    waiting.send(Server.crew.ask_to_join(event.id))
+    outsiders = [waiting, joined("Di"), signed_in("admin"), anonymous()]
+    adding = Server.setting.add(event.id, ladder(9).first_spots, usual_details())
+    _ = worlds.secretly(owner: event.ann, outsiders: outsiders, () => event.ann.post_call(adding))
+  })
+}
+
+test "a tester who hasn't posted can't tell which holds are the hard section" with scenarios {
+  set_time_limit(5m)
+  two_worlds.run(
+    play,
+    worlds => {
+      (event, id) = open_route()
+      _ = climb(event.ann, id, "1 2 3 7 8")
+      _ = worlds.secretly_either(
+        owner: event.ann,
+        outsiders: [event.bo],
+        () => event.ann.post_call(replanning(id, "1 2 3 4 5 8", [2])),
+        () => event.ann.post_call(replanning(id, "1 3 5 7 8", [5, 7])),
+      )
+
+      // A setter would be refused these in only one of the worlds.
+      taking_off =
+        Server.holds.change(id, Seen.of(SeenHold { number: 2, times_changed: 0 }), none, "")
+      guess = Shortcut { sequence: [1, 2, 3, 7, 8], since: 0, skipped: [5], verdict: none }
+      for probe in [taking_off, Server.shortcuts.answer(id, Seen.of(guess), :allowed)] {
+        expect event.bo.send(probe) fails e and e.kind is :forbidden
+      }
+    },
+    except: ["POST /_calls/attempts/post"],
+  )
+}
+
+fn replanning(
+  route_id: Str,
+  sequence: Str,
+  required: List<HoldNumber>,
+) -> ExportCall<RouteDetails> {
+  planned = RouteDetails { ..usual_details(), sequence, required }
+  Server.setting.update(route_id, Edit.of(usual_details(), planned))
 }
 
 const beyond_accounts = """

@@ -9,7 +9,7 @@ import ./main { play }
 
 with scenarios
 
-fn first_shortcut(setter: TestClient, route_id: Str) -> Seen<Shortcut> {
+pub fn first_shortcut(setter: TestClient, route_id: Str) -> Seen<Shortcut> {
   Seen.of(findings_for(setter, route_id).methods[0].shortcut else panic("there's no shortcut"))
 }
 
@@ -102,5 +102,72 @@ test "a setter answers shortcuts, and those that still need work stay on top" wi
     tester = bo.open_tab("/routes/{id}")
     expect tab.texts(css(".status")) == verdicts and tester.texts(css(".status")) == verdicts
     expect tester.count(css(".decision button")) == 0
+  })
+}
+
+// ## Against a plain model
+// The model has no versions. It counts how often each hold has moved, and an attempt remembers
+// those counts as its tester's screen had them.
+
+const beta: List<List<HoldNumber>> = [
+  [1, 9, 8],
+  [1, 2, 8],
+  [1, 2, 4, 5, 8],
+  [1, 2, 3],
+  [1, 4, 5, 6, 8],
+]
+
+const skipped_by_beta: List<List<HoldNumber>> = [[4, 5, 6], [4, 5, 6], [6], [], []]
+const movable: List<HoldNumber> = [2, 4, 9]
+
+type BetaIndex = Int where 0 <= it <= 4
+type MovableIndex = Int where 0 <= it <= 2
+type Happening = post(BetaIndex) | move(MovableIndex) | refresh_screen | answer_newest
+
+// A sequence, and how often each of its holds had moved.
+type Climb = (BetaIndex, List<Int>)
+
+fn climb_with(moves: Map<HoldNumber, Int>, index: BetaIndex) -> Climb {
+  (index, beta[index].map(hold => moves.get(hold) else 0))
+}
+
+test "alerts and counts match a plain model, whatever order things happen in" (
+  story: [Happening; 14],
+) {
+  set_time_limit(3m)
+  play(() => {
+    (Event { ann, bo, .. }, id) = open_route()
+    var moves = Map<HoldNumber, Int>(), on_screen = Map<HoldNumber, Int>()
+    var posted = List<Climb>(), answered = Set<Climb>(), open = List<Climb>()
+    for happening in story {
+      match happening {
+        :post(index) => {
+          version = on_screen.values().sum()
+          _ = bo.send(Server.attempts.post(id, version, sequences.write(beta[index]), ""))
+          posted.push(climb_with(on_screen, index))
+        }
+        :move(index) => {
+          move_hold(ann, id, movable[index])
+          moves.get_or_insert(movable[index], 0) += 1
+        }
+        :refresh_screen => on_screen = copy moves
+        :answer_newest => {
+          shortcut = ann.send(Server.shortcuts.alerts()).first()?.method.shortcut else continue
+          ann.send(Server.shortcuts.answer(id, Seen.of(shortcut), :to_fix))
+          answered.add(open[0])
+        }
+      }
+
+      current = posted.filter(it => it == climb_with(moves, it.0))
+      open = Set.of(current)
+        .keys()
+        .reversed()
+        .filter(it => not skipped_by_beta[it.0].is_empty() and not answered.has(it))
+      shown =
+        ann.send(Server.shortcuts.alerts()).map(it => (it.method.sequence, it.method.attempts.size))
+      expect shown == open.map(it => (beta[it.0], current.count(other => other == it)))
+      expect alerted(ann) == open.map(it => skipped_by_beta[it.0])
+      expect findings_for(ann, id).out_of_date.size == posted.size - current.size
+    }
   })
 }
