@@ -1,0 +1,94 @@
+#!/usr/bin/env python3
+"""Fills one route to every limit on the built server, and checks that its pages still load."""
+import http.cookiejar
+import json
+import os
+import random
+import subprocess
+import time
+import urllib.error
+import urllib.request
+
+HOLDS, MOVES, CHANGES, ATTEMPTS = 99, 150, 500, 1000
+ADMIN = {"email": "admin@example.com", "password": "a-password"}
+browser = urllib.request.build_opener(urllib.request.HTTPCookieProcessor(http.cookiejar.CookieJar()))
+
+
+def call(export, **arguments):
+    url = f"{os.environ['URL']}/_calls/{export}"
+    request = urllib.request.Request(url, json.dumps(arguments).encode(), {"content-type": "application/json"})
+    with browser.open(request, timeout=60) as reply:
+        return json.load(reply)
+
+
+def expect_refusal(words, export, **arguments):
+    try:
+        call(export, **arguments)
+    except urllib.error.HTTPError as refusal:
+        assert words in refusal.read().decode(), f"{export} was refused for another reason"
+    else:
+        raise AssertionError(f"{export} wasn't refused")
+
+
+def timed(export, **arguments):
+    started = time.monotonic()
+    result = call(export, **arguments)
+    print(f"{export}: {time.monotonic() - started:.2f} s")
+    return result
+
+
+def written(holds):
+    return " ".join(map(str, holds))
+
+
+def set_route(competition):
+    spots = [{"x": hold, "y": hold} for hold in range(HOLDS)]
+    details = {"name": "Marathon", "grade": "", "color": "blue", "required": [50, 51]}
+    details["sequence"] = written(range(1, HOLDS + 1))
+    return call("setting/add", competition_id=competition, spots=spots, details=details)
+
+
+def fill_with_changes(route):
+    def turning(times):
+        seen = {"number": 51, "times_changed": times}
+        return {"route_id": route, "seen": seen, "to": {"x": 5, "y": 5}, "note": "n" * 1000}
+
+    for times in range(CHANGES):
+        call("holds/change", **turning(times))
+    expect_refusal("500 changes", "holds/change", **turning(CHANGES))
+
+
+def fill_with_shortcuts(route):
+    """Each attempt is a different way to the top without hold 50 or 51."""
+    chance = random.Random(1)
+    others = [hold for hold in range(1, HOLDS) if hold not in (50, 51)]
+
+    def attempt():
+        holds = chance.choices(others, k=MOVES - 1) + [HOLDS]
+        return {"route_id": route, "version": 0, "sequence": written(holds), "comment": "c" * 1000}
+
+    for _ in range(ATTEMPTS):
+        assert call("attempts/post", **attempt()) == "new_method"
+    expect_refusal("log is full", "attempts/post", **attempt())
+
+
+def check():
+    call("account/sign_in", **ADMIN)
+    competition = call("competitions/start", details={"name": "Open"})
+    route = set_route(competition)
+    fill_with_changes(route)
+    fill_with_shortcuts(route)
+
+    methods = timed("route_page/get", id=route)["findings"]["methods"]
+    assert [method["shortcut"]["skipped"] for method in methods] == [[50, 51]] * ATTEMPTS
+    assert len(timed("shortcuts/alerts")) == ATTEMPTS
+    assert timed("board/routes", competition_id=competition)[0]["methods"] == ATTEMPTS
+
+
+settings = {**os.environ, "ADMIN_EMAIL": ADMIN["email"], "ADMIN_PASSWORD": ADMIN["password"]}
+with subprocess.Popen([os.environ["PROGRAM"]], env=settings, stdout=subprocess.PIPE, stderr=subprocess.DEVNULL) as server:
+    try:
+        assert server.stdout.readline().startswith(b"ready")
+        check()
+    finally:
+        server.terminate()
