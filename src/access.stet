@@ -6,8 +6,8 @@ import server/private_rows { Private }
 import ../share/colors { Color }
 import ../share/sequences { HoldNumber }
 import ./route { Attempt, Route }
-import ./wall { Wall }
 import ./state { Competition, CrewMember, CrewRole, State }
+import ./wall { Wall }
 
 // Someone who has been let into a competition's crew. Only `viewer` makes one, so an export can't
 // skip that check, or ask as someone else.

@@ -1,20 +1,20 @@
 import calls { Edit, ExportCall, Seen }
 import server/access_test { Customer }
-import server/scenarios { TestClient, anonymous }
+import server/scenarios { anonymous }
 import server/two_worlds
 import ../share/sequences { HoldNumber }
 import ./account { joined, signed_in }
+import ./attempts { climb, open_route }
 import ./competitions { CompetitionDetails }
-import ./crew { Position, let_in, position_of, spring_open }
+import ./crew { let_in, position_of, spring_open }
 import ./findings { Shortcut }
 import ./holds { SeenHold, move_hold }
 import ./main { play }
 import ./people { invited }
 import ./route { Verdict }
 import ./setting { RouteDetails, set_route, usual_details }
-import ./wall { ladder }
 import ./shortcuts { answer_first, first_shortcut }
-import ./attempts { climb, open_route }
+import ./wall { ladder }
 
 // This fails if someone can see or change what's another crew's, or do what their role may not. It
 // finds each export by itself. What the app is meant to share is listed here.
@@ -49,7 +49,7 @@ test "a head setter of another crew, or a former one, can't give roles or answer
   play(() => {
     (event, id) = open_route()
     _ = climb(event.bo, id, "1 9 8")
-    former = let_in(event.ann, event.id, "Cy", :head_setter)
+    former = event.add("Cy", :head_setter)
     _ = former.send(Server.competitions.start(CompetitionDetails { name: "Cup", date: none }))
     answering = Server.shortcuts.answer(id, first_shortcut(former, id), :allowed)
     promoting = Server.crew.set_role(event.id, position_of(former, event.id, "Bo"), :setter)

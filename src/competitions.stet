@@ -4,9 +4,9 @@ import time
 import server/backend { Tx, User }
 import ./access
 import ./account
-import ./state { Competition, CrewMember, CrewRole, State, Title }
+import ./state { Competition, CompetitionName, CrewMember, CrewRole, State }
 
-pub data CompetitionDetails { name: Title, date: time.Date? }
+pub data CompetitionDetails { name: CompetitionName, date: time.Date? }
 
 pub data ListedCompetition { key id: Text, details: CompetitionDetails, role: CrewRole }
 

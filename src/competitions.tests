@@ -2,7 +2,6 @@ import test_tabs { css, open_tab }
 import server/scenarios { anonymous }
 import ./account { join_by_form, joined }
 import ./attempts { climb, open_route }
-import ./crew { let_in }
 import ./main { play }
 import ./route_page
 import ./setting
@@ -74,7 +73,7 @@ test "a head setter renames a competition, and deletes it for everyone" with tes
 test "only a head setter edits or deletes a competition, and not past a route they haven't seen" {
   play(() => {
     (event, _) = open_route()
-    cy = let_in(event.ann, event.id, "Cy", :setter)
+    cy = event.add("Cy", :setter)
     Overview { details, summary, .. } = cy.send(Server.competitions.overview(event.id))
     renaming = Edit.of(details, CompetitionDetails { ..details, name: "Mine" })
     expect cy.send(Server.competitions.update(event.id, renaming)) fails e and e.kind is :forbidden

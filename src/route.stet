@@ -2,7 +2,7 @@
 // they can't disagree with the wall or the plan, whatever order the changes arrive in.
 import ../share/colors { Color }
 import ../share/sequences { Sequence }
-import ./plan { Plan }
+import ./plan { Plan, got_past }
 import ./wall { Note, Version, Wall }
 
 pub type RouteName = Text
@@ -60,6 +60,9 @@ pub fn Route.sequences(self, attempts: [Attempt]) -> List<Sequence> {
 }
 
 pub fn Route.is_shortcut(self, sequence: Sequence) -> Bool {
+  claim result
+    == (any hold in @plan.required { not sequence.has(hold) and got_past(@plan, sequence, hold) })
+
   not @plan.skipped(sequence).is_empty()
 }
 
@@ -100,6 +103,13 @@ pub proof fn repeat_raises_no_alert(
   claim every sequence: Sequence {
     route.alerts(longer).has(sequence) == route.alerts(log).has(sequence)
   }
+}
+
+// Moving holds that a method doesn't use leaves it the same method, so its answer still applies.
+pub proof fn other_moves_keep_the_method(route: Route, later: Route, sequence: Sequence) {
+  require later.wall.continues(route.wall)
+    and later.wall.still_counts(route.wall.version(), sequence)
+  claim later.method_of(sequence) == route.method_of(sequence)
 }
 
 // Someone has climbed this sequence, and none of its holds has changed since.

@@ -38,7 +38,7 @@ test "a tester taps their holds, posts them, and only then sees the plan" {
 test "a setter's page has shortcuts first, and says where each method departs" {
   play(() => {
     (event, id) = open_route()
-    cy = let_in(event.ann, event.id, "Cy", :tester)
+    cy = event.add("Cy", :tester)
     for sequence in ["1 2 3 4", "1 6 2 3 4 5 7 8", "1 2 3 4 5 6 7 8", "1 2 3 4"] {
       _ = climb(event.bo, id, sequence)
     }

@@ -5,9 +5,9 @@ import ./attempts { climb, open_route }
 import ./crew { Event, let_in, spring_open }
 import ./holds { move_hold }
 import ./main { play }
+import ./route_page
 import ./shortcuts { alerted }
 import ./wall { ladder }
-import ./route_page
 
 with scenarios
 
@@ -24,7 +24,7 @@ pub fn set_route(setter: TestClient, competition_id: Str, name: Str = "Slab") ->
 test "a setter sees a route's plan, a tester only its holds, and an outsider nothing" {
   play(() => {
     event = spring_open()
-    id = set_route(let_in(event.ann, event.id, "Cy", :setter), event.id)
+    id = set_route(event.add("Cy", :setter), event.id)
     expect event.ann.send(Server.route_page.get(id)).findings?.required == [4, 5, 6]
     page = event.bo.send(Server.route_page.get(id))
     expect page.findings is none and page.setter == "Cy"
@@ -78,8 +78,7 @@ test "a plan from an old form can't undo another setter's edit, or use a hold th
 test "only its setter or a head setter deletes a route, and not past an attempt they haven't seen" {
   play(() => {
     event = spring_open()
-    (cy, di) =
-      (let_in(event.ann, event.id, "Cy", :setter), let_in(event.ann, event.id, "Di", :setter))
+    (cy, di) = (event.add("Cy", :setter), event.add("Di", :setter))
     id = set_route(cy, event.id)
     deleting = Server.setting.delete(Seen.of(cy.send(Server.setting.editable(id)).summary))
     expect not di.send(Server.setting.editable(id)).may_delete

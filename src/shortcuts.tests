@@ -25,7 +25,7 @@ pub fn alerted(reader: TestClient) -> List<List<HoldNumber>> {
 test "each shortcut alerts every setter once, newest first, and alerts no tester" {
   play(() => {
     (event, id) = open_route()
-    cy = let_in(event.ann, event.id, "Cy", :setter)
+    cy = event.add("Cy", :setter)
     for sequence in ["1 9 8", "1 2 3", "1 4 5 6 8", "1 4 6 8", "1 9 8"] {
       _ = climb(event.bo, id, sequence)
     }
@@ -39,7 +39,7 @@ test "testers who find the same shortcut at the same time raise one alert" {
   play(() => {
     simulate(only: [], () => {
       (event, id) = open_route()
-      testers = ["Cy", "Di", "Ed"].map(name => let_in(event.ann, event.id, name, :tester))
+      testers = ["Cy", "Di", "Ed"].map(name => event.add(name, :tester))
       outcomes = tasks.map_index(3, i => testers[i].send(Server.attempts.post(id, 0, "1 9 8", "")))
       expect outcomes.count(outcome => outcome is :new_method) == 1
       expect event.ann.send(Server.shortcuts.alerts()).map(it => it.method.attempts.size) == [3]
@@ -81,7 +81,7 @@ test "a shortcut that still works after its hold has moved raises one new alert"
 test "only a setter answers, and not over another's answer that they haven't seen" {
   play(() => {
     (event, id) = open_route()
-    cy = let_in(event.ann, event.id, "Cy", :setter)
+    cy = event.add("Cy", :setter)
     _ = climb(event.bo, id, "1 9 8")
     allowing = Server.shortcuts.answer(id, first_shortcut(cy, id), :allowed)
     expect event.bo.send(allowing) fails e and e.kind is :forbidden

@@ -13,10 +13,10 @@ import ./rules
 pub type UserName = Text
   where not it.is_blank() and it.char_count() <= 100, "Enter a name of up to 100 characters."
 
-pub type Title = Text
+pub type CompetitionName = Text
   where not it.is_blank() and it.char_count() <= 60, "Enter a name of up to 60 characters."
 
-pub data Competition { name: Title, date: time.Date? }
+pub data Competition { name: CompetitionName, date: time.Date? }
 
 // Someone's role in one competition. Whoever asks to join waits until a head setter lets them in.
 pub table CrewRole | label: Str    | is_setter: Bool {
