@@ -12,7 +12,7 @@ The brief is silent on these. Each says what the app does today.
 - **Should an attempt from an old screen be refused, or kept?** We keep it in the log with its
   comment, mark it out of date, and tell the tester why it doesn't count.
 - **May testers see the plan?** Not until they've posted an attempt on that route, so that their
-  first try isn't led by it.
+  first try isn't led by it. That's a help to them and not a lock, since any attempt will do.
 
 ## Rules that must always hold
 
@@ -21,7 +21,7 @@ Anyone can create an account and start a competition. Each competition has its o
 
 | Who | May see | May do |
 |-|-|-|
-| Someone with the crew's link | The competition's name and date | Ask to join, and take that back |
+| Someone signed in, with the crew's link | The competition's name and date | Ask to join, and take that back |
 | A tester | The crew's names, and each route's holds, start, top and changes. Once they've posted an attempt on a route, its plan, methods and everyone's attempts too | Post attempts, withdraw their own, and leave |
 | A setter | All of every route, and the alerts | That, and set routes, change any route's plan or holds, answer alerts, and delete routes that they set |
 | A head setter | That, and who is waiting, with the crew's email addresses | That, and let people in, give roles, remove people, delete any route, and edit or delete the competition. They can't leave or change their own role |
@@ -46,3 +46,26 @@ Anyone can create an account and start a competition. Each competition has its o
 - An attempt that used none of the moved holds still counts.
 - No hold changes without a record, and that record is never rewritten.
 - A plan uses only holds that are on the wall, and its hard section only holds that are in it.
+
+## Other rules
+- A route's top is the last hold of its plan, and an attempt has topped if it ends there.
+- A sequence may use a hold more than once. It's typed with spaces, commas, dots or arrows between
+  the numbers. "3-6" is refused, since it might mean two holds or four.
+- Taking the hard section's holds in another order is a variation, and not a shortcut.
+- Turning a hold in place, or taking it off, ends attempts as moving it does. A change can't be undone.
+- A hold that's in the plan can't be taken off. One that's taken off keeps its number, and an added
+  hold gets the next.
+- A tester who used a hold that has changed is asked whether they climbed before or after. They have
+  to answer, unless they'd already posted from the changed wall when they opened the form.
+- Everyone on the crew can read the note on a changed hold.
+- Editing the plan or the hard section judges every attempt afresh. A shortcut that was answered
+  keeps its answer, even if it now skips other holds.
+- An alert is shared by a competition's setters, and ends when any of them allows the shortcut or
+  marks it to fix. It also goes if none of its attempts is left or counts. Alerts aren't mailed.
+- A shortcut that's marked to fix stays on the route until one of its holds changes, the plan no
+  longer makes it one, or a setter allows it.
+- A route's shortcuts are listed with the unanswered first, then those to fix, then the allowed.
+  Within each, and among the other methods, tops come first, and then the most climbed.
+- The attempts of someone who leaves or is removed stay in the log.
+- A competition's date is only a label. Nothing closes when it has passed.
+- A route has up to 99 holds, 500 changes and 1,000 attempts, and a sequence up to 150 holds.
