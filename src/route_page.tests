@@ -74,6 +74,7 @@ test "the wall draws the first method, until another is picked" {
     expect tab.attribute(css(".climb polyline"), "points") == "50,120 50,80 50,50"
     tab.click("Draw 1 2 on the wall")
     expect tab.attribute(css(".climb polyline"), "points") == "50,120 50,110"
+    expect tab.attribute(css(".climb polygon"), "points") == "50.0,113.4 51.6,116.6 48.4,116.6"
     expect tab.count(css(".skipped")) == 0
   })
 }

@@ -129,6 +129,11 @@ test "a setter places holds, marks the hard ones, and sees that drawn" with test
     expect tab.texts(css(".grip")) == ["1", "2", "3", "4"]
     expect tab.texts(css(".required .grip")) == ["3"]
     expect tab.attribute(css("polyline.plan"), "points") == "30,120 40,50 93,7"
+    expect tab.texts(css(".hold:has(.tape) span")) == ["1", "Start", "4", "Top"]
+    (wall, hold) = (tab.bounding_box(css(".surface")), tab.bounding_box(css(".required")))
+    scale = 100.0 / wall.width
+    expect ((hold.x + hold.width / 2.0 - wall.x) * scale).round() == 40.0
+    expect ((hold.y + hold.height / 2.0 - wall.y) * scale).round() == 50.0
   })
 }
 

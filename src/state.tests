@@ -108,3 +108,11 @@ test "an attempt is never edited, and only its tester withdraws it" {
   expect not is_allowed("ann", db => db.attempts.remove(("slab", "first")))
   expect not is_allowed("cy", db => put_attempt(edit db, "first", climbed([1, 9, 8], version: 1)))
 }
+
+test "a route that's removed takes its own attempts with it, and no others" {
+  var db = sample_state()
+  put_route(edit db, sample_route(), "slab2")
+  put_attempt(edit db, "other", climbed([1]), "slab2")
+  db.remove_routes(["slab"])
+  expect db.routes.all().keys() == ["slab2"] and db.attempts.all().keys() == [("slab2", "other")]
+}
