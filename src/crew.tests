@@ -1,7 +1,7 @@
 import tasks
-import test_tabs { css }
+import test_tabs { css, open_tab }
 import server/scenarios { TestClient, becomes_true }
-import ./account { joined }
+import ./account { join_by_form, joined }
 import ./main { play }
 
 with scenarios
@@ -45,6 +45,17 @@ test "someone follows the crew's link, asks to join, and is let in" with test_ta
     expect becomes_true(15s, () => newcomer.is_visible("You're on the crew, as a setter."))
     newcomer.click("See the routes")
     expect newcomer.texts(css("h1")) == ["Spring Open"]
+  })
+}
+
+test "a visitor who follows the link creates an account, and is still at the link" with test_tabs {
+  play(() => {
+    tab = open_tab("/join/{spring_open().id}")
+    expect not tab.is_visible("Spring Open")
+    join_by_form(tab, "Cy")
+    tab.click("Ask to join")
+    tab.visit("/")
+    expect tab.texts(css(".cards h2, .cards .badge")) == ["Spring Open", "Waiting"]
   })
 }
 
@@ -114,10 +125,10 @@ test "only a head setter changes roles, and never their own" {
 
 test "of two head setters who remove each other at once, one stays" {
   play(() => {
+    event = spring_open()
+    heads = [copy event.ann, event.add("Cy", :head_setter)]
+    rivals = ["Cy", "Ann"].map(name => position_of(event.ann, event.id, name))
     simulate(only: [], () => {
-      event = spring_open()
-      heads = [copy event.ann, event.add("Cy", :head_setter)]
-      rivals = ["Cy", "Ann"].map(name => position_of(event.ann, event.id, name))
       replies = tasks.map_index(2, i => heads[i].post_call(Server.crew.remove(event.id, rivals[i])))
       expect replies.count(reply => reply.status() == 200) == 1
       expect event.bo.send(Server.crew.list(event.id)).people.size == 2

@@ -58,8 +58,8 @@ test "an attempt from an old screen counts only if it avoided the moved holds" {
 
 test "an attempt that races the move of its hold never counts, whichever arrives first" {
   play(() => {
+    (Event { ann, bo, .. }, id) = open_route()
     simulate(only: [], () => {
-      (Event { ann, bo, .. }, id) = open_route()
       replies = tasks.map_index(2, i => if i == 0 {
         bo.post_call(Server.attempts.post(id, 0, "1 9 8", ""))
       } else {

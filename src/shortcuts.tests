@@ -37,9 +37,9 @@ test "each shortcut alerts every setter once, newest first, and alerts no tester
 
 test "testers who find the same shortcut at the same time raise one alert" {
   play(() => {
+    (event, id) = open_route()
+    testers = ["Cy", "Di", "Ed"].map(name => event.add(name, :tester))
     simulate(only: [], () => {
-      (event, id) = open_route()
-      testers = ["Cy", "Di", "Ed"].map(name => event.add(name, :tester))
       outcomes = tasks.map_index(3, i => testers[i].send(Server.attempts.post(id, 0, "1 9 8", "")))
       expect outcomes.count(outcome => outcome is :new_method) == 1
       expect event.ann.send(Server.shortcuts.alerts()).map(it => it.method.attempts.size) == [3]
