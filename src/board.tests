@@ -108,3 +108,16 @@ test "a competition's page has only its own alerts, which go with the setter's r
     expect alerted(cy) == [[5, 6]]
   })
 }
+
+test "a long list of routes comes in pages, and a search looks through them all" {
+  play(() => {
+    event = spring_open()
+    for number in 1..=30 { _ = set_route(event.ann, event.id, "Boulder {number}") }
+    tab = event.bo.open_tab("/competitions/{event.id}")
+    expect tab.count(css("tbody tr")) == 25
+    tab.click("Next page")
+    expect tab.count(css("tbody tr")) == 5
+    tab.type("Find a route", "17")
+    expect becomes_true(5s, () => tab.texts(css(".route-name")) == ["Boulder 17"])
+  })
+}

@@ -18,8 +18,7 @@ pub view RouteTable(rows: List<RouteRow>, is_setter: Bool) {
       label: it.label,
     })),
   ]
-  live table =
-    data_table.table(rows, row => row.id, @columns, default_sort: "status", is_paged: false)
+  live table = data_table.table(rows, row => row.id, @columns, default_sort: "status")
 
   <header>
     <h2>"Routes"</h2>
@@ -36,6 +35,7 @@ pub view RouteTable(rows: List<RouteRow>, is_setter: Bool) {
       }
     }
   </data_table.Table>
+  if @table.page_count > 1 { <data_table.Footer table={@table}/> }
 }
 
 table tone(status: Status) -> Literal {
