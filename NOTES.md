@@ -1,18 +1,7 @@
 # Notes
 
 ## Open questions
-The brief is silent on these. Each says what the app does today.
-
-- **Is a sequence still a known method once one of its holds has moved?** We say no. If someone
-  climbs it again on the changed wall, the fix has failed, so that raises one new alert. Moving a
-  hold that the method doesn't use changes nothing about it.
-- **Has someone who fell skipped the holds above them?** We say no. A required hold is skipped only
-  if the climber got past it, by using a hold that comes later in the plan or by ending on the top.
-  So someone who pulls on above the hard section is shown as a shortcut, which a setter can allow.
-- **Should an attempt from an old screen be refused, or kept?** We keep it in the log with its
-  comment, mark it out of date, and tell the tester why it doesn't count.
-- **May testers see the plan?** Not until they've posted an attempt on that route, so that their
-  first try isn't led by it. That's a help to them and not a lock, since any attempt will do.
+There are none.
 
 ## Rules that must always hold
 
@@ -48,13 +37,23 @@ Anyone can create an account and start a competition. Each competition has its o
 - A plan uses only holds that are on the wall, and its hard section only holds that are in it.
 
 ## Other rules
+- A tester sees the plan only once they've posted an attempt on that route, so that their first try
+  isn't led by it. That's a help to them and not a lock, since any attempt will do.
 - A route's top is the last hold of its plan, and an attempt has topped if it ends there.
+- A required hold is skipped only if the climber got past it, by using a hold that comes later in
+  the plan or by ending on the top. So a fall skips none of the holds above it, and someone who
+  pulls on above the hard section is shown as a shortcut, which a setter can allow.
 - A sequence may use a hold more than once. It's typed with spaces, commas, dots or arrows between
   the numbers. "3-6" is refused, since it might mean two holds or four.
 - Taking the hard section's holds in another order is a variation, and not a shortcut.
 - Turning a hold in place, or taking it off, ends attempts as moving it does. A change can't be undone.
 - A hold that's in the plan can't be taken off. One that's taken off keeps its number, and an added
   hold gets the next.
+- A sequence is no longer a known method once one of its holds has moved. If someone climbs the
+  shortcut again on the changed wall, the fix has failed, so that raises one new alert. Moving a
+  hold that the method doesn't use changes nothing about it.
+- An attempt from an old screen isn't refused. If one of its holds has changed, it's kept in the log
+  with its comment and marked out of date, and the tester is told why it doesn't count.
 - A tester who used a hold that has changed is asked whether they climbed before or after. They have
   to answer, unless they'd already posted from the changed wall when they opened the form.
 - Everyone on the crew can read the note on a changed hold.
