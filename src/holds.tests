@@ -1,10 +1,11 @@
 import tasks
-import test_tabs { css }
+import test_tabs { BrowserTab, css }
 import server/scenarios { TestClient, becomes_true, kill, start, wait }
 import ./attempts { climb, findings_for, open_route }
 import ./crew { Event }
 import ./main { play }
 import ./route_page { post_by_form }
+import ./shortcuts { alerted }
 
 with scenarios
 
@@ -213,5 +214,52 @@ test "an attempt from another device doesn't answer for a form that was already 
     wait(15s)
     tab.click("Post attempt")
     expect tab.is_visible("Say when you climbed it.") and counted(ann, id) == [[1, 2]]
+  })
+}
+
+// The answers to "When did you climb?" that are ticked.
+fn ticked(tab: BrowserTab) -> List<Text> {
+  tab.texts(css(".when-climbed label")).filter(choice => tab.is_checked(choice))
+}
+
+test "an attempt on unchanged holds doesn't say when the next one was climbed" with test_tabs {
+  play(() => {
+    (Event { ann, bo, .. }, id) = open_route()
+    move_hold(ann, id, 9)
+    tab = bo.open_tab("/routes/{id}/attempt")
+    post_by_form(tab, "1 2 3")
+    tab.click("Post an attempt")
+    tab.type("Holds, in order", "1 2 3 9 7 8")
+    tab.type("Comment", "Long reach")
+    expect ticked(tab).is_empty()
+    tab.click("Post attempt")
+    expect tab.is_visible("Say when you climbed it.")
+    expect tab.value("Holds, in order") == "1 2 3 9 7 8" and tab.value("Comment") == "Long reach"
+    expect counted(ann, id) == [[1, 2, 3]] and findings_for(ann, id).out_of_date.is_empty()
+    expect alerted(ann).is_empty()
+
+    tab.click(before_the_move)
+    tab.click("Post attempt")
+    expect findings_for(ann, id).out_of_date.map(it => (it.sequence, it.changed))
+      == [([1, 2, 3, 9, 7, 8], [9])]
+    expect counted(ann, id) == [[1, 2, 3]] and alerted(ann).is_empty()
+  })
+}
+
+test "a tester says when they climbed each attempt, even a repeat" with test_tabs {
+  play(() => {
+    (Event { ann, bo, .. }, id) = open_route()
+    move_hold(ann, id, 9)
+    tab = bo.open_tab("/routes/{id}/attempt")
+    goes_back = each(true, false)
+    for posted in 1..=2 {
+      tab.type("Holds, in order", "1 2 3 9 7 8")
+      expect ticked(tab).is_empty()
+      tab.click("On the wall as it is now")
+      tab.click("Post attempt")
+      expect findings_for(ann, id).methods.map(method => method.attempts.size) == [posted]
+      expect alerted(ann) == [[4, 5, 6]]
+      if goes_back { tab.back() } else { tab.click("Post an attempt") }
+    }
   })
 }
