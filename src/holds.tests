@@ -263,3 +263,60 @@ test "a tester says when they climbed each attempt, even a repeat" with test_tab
     }
   })
 }
+
+// ## Against what really happened
+// A tester has a few goes while the setter moves holds, and logs them all afterward. They answer
+// truly, and only when they're asked. The test knows when each go was, which the form never does.
+
+type Middle = two | five | nine
+
+table number_of(hold: Middle) -> HoldNumber {
+  :two  => 2
+  :five => 5
+  :nine => 9
+}
+
+data Go { middle: [Middle; 2], then_moved: Middle? }
+
+fn through(middle: [Middle]) -> List<HoldNumber> { [1] + middle.map(number_of) + [8] }
+
+// The choices are the wall as it is, and then each move of one of the holds, newest first.
+fn choice_before(moves_since: Int) -> Text {
+  css(".when-climbed label:nth-of-type({moves_since + 1}) input")
+}
+
+test "the log has what really happened, for a tester who answers truly" (goes: [Go; 4])
+    with test_tabs {
+  set_time_limit(3m)
+  play(() => {
+    (Event { ann, bo, .. }, id) = open_route()
+    var moved = List<HoldNumber>(), moves_before_go = List<Size>()
+    for go in goes {
+      moves_before_go.push(moved.size)
+      if go.then_moved is some(hold) {
+        move_hold(ann, id, number_of(hold))
+        moved.push(number_of(hold))
+      }
+    }
+
+    tab = bo.open_tab("/routes/{id}")
+    var ended = List<(List<HoldNumber>, List<HoldNumber>)>()
+    for i, go in goes {
+      holds = through(go.middle)
+      moved_since = moved[moves_before_go[i]..].filter(hold => holds.has(hold))
+      tab.click("Post an attempt")
+      post_by_form(tab, sequences.write(holds))
+      is_asked = tab.is_visible("Say when you climbed it.")
+      expect is_asked == moved.any(hold => holds.has(hold))
+      if is_asked {
+        tab.click(choice_before(moved_since.size))
+        tab.click("Post attempt")
+      }
+
+      if not moved_since.is_empty() { ended.push((holds, Set.of(moved_since).keys().sorted())) }
+      findings = findings_for(ann, id)
+      expect findings.out_of_date.reversed().map(it => (it.sequence, it.changed)) == ended
+      expect findings.methods.sum(method => method.attempts.size) == i + 1 - ended.size
+    }
+  })
+}

@@ -18,6 +18,11 @@ pub data Timing { posted_on: Size?, chosen: Size? = none }
 // The version to post, or none if the tester has to say. They needn't if none of the holds has
 // changed, or if they'd already posted from the wall as it is now.
 pub fn version(route: RoutePage, used: [HoldNumber], timing: Timing) -> Size? {
+  // Until the tester answers, an attempt is held back exactly if one of its holds has changed.
+  claim if timing.chosen is none {
+    (result is none) == (any change in route.changes { would_end(change, used) })
+  }
+
   Timing { posted_on, chosen } = timing
   changes = changes_to(route, used)
   latest = changes.first() else return route.version
@@ -63,4 +68,9 @@ pub view WhenClimbed(route: RoutePage, used: [HoldNumber], edit timing: Timing) 
       }
     </fieldset>
   }
+}
+
+// Whether a climb on these holds no longer counts, if it came before this change.
+spec fn would_end(change: ShownChange, used: [HoldNumber]) -> Bool {
+  used.has(change.hold) and change.kind is :moved | :adjusted | :removed
 }
