@@ -33,6 +33,7 @@ Anyone can create an account and start a competition. Each competition has its o
 - An attempt that used a hold since moved never counts for the current route, even if it's sent
   from an old screen, and even if the hold is moved back.
 - An attempt that used none of the moved holds still counts.
+- The form never says, on a tester's behalf, that they climbed after a change.
 - No hold changes without a record, and that record is never rewritten.
 - A plan uses only holds that are on the wall, and its hard section only holds that are in it.
 
@@ -54,8 +55,9 @@ Anyone can create an account and start a competition. Each competition has its o
   hold that the method doesn't use changes nothing about it.
 - An attempt from an old screen isn't refused. If one of its holds has changed, it's kept in the log
   with its comment and marked out of date, and the tester is told why it doesn't count.
-- A tester who used a hold that has changed is asked whether they climbed before or after. They have
-  to answer, unless they'd already posted from the changed wall when they opened the form.
+- Whenever an attempt uses a hold that has been moved, turned or taken off, the tester says when they
+  climbed, for that attempt. Nothing that they posted before answers for them. An attempt on
+  unchanged holds is posted with no question.
 - Everyone on the crew can read the note on a changed hold.
 - Editing the plan or the hard section judges every attempt afresh. A shortcut that was answered
   keeps its answer, even if it now skips other holds.

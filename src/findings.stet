@@ -11,7 +11,6 @@ pub data Findings {
   required: List<HoldNumber>,
   methods: List<ShownMethod>,
   out_of_date: List<OldAttempt>,
-  own_version: Size?,  // The newest wall that the viewer has posted an attempt on.
 }
 
 pub data ShownMethod {
@@ -46,7 +45,6 @@ pub fn of(db: State, viewer: Viewer, log: Log) -> Findings {
     required: route.plan.holds().filter(hold => route.plan.required.has(hold)),
     methods: methods.sorted_by(prominence),
     out_of_date: old_attempts(db, viewer, log).reversed(),
-    own_version: attempts.filter(it => viewer.has_posted(it)).map(it => it.version).max(),
   }
 }
 

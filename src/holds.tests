@@ -190,11 +190,9 @@ test "a tester's answer doesn't carry over a later move" with test_tabs {
     _ = climb(bo, id, "1 2")
     tab = bo.open_tab("/routes/{id}/attempt")
     tab.type("Holds, in order", "1 9 8")
+    if each(true, false) { tab.click(before_the_move) }
+    tab.click("On the wall as it is now")
     expect tab.is_checked("On the wall as it is now")
-    if each(true, false) {
-      tab.click(before_the_move)
-      tab.click("On the wall as it is now")
-    }
 
     for hold in each([8][..], [5, 8][..]) { move_hold(ann, id, hold) }
     expect becomes_true(15s, () => not tab.is_checked("On the wall as it is now"))

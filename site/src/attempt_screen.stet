@@ -10,17 +10,17 @@ import ../../src/wall { Note }
 import ./layout { BackLink, Field }
 import ./shell { Shell }
 import ./wall_drawing { Marks, WallDrawing }
-import ./when_climbed { Timing, WhenClimbed }
+import ./when_climbed { WhenClimbed }
 import ./wording
 
 view AttemptScreen(id: Text) at "/routes/{id}/attempt" in Shell {
   live route = await Server.route_page.get(id)
   var typed = ""
-  var timing = Timing { posted_on: @route.findings?.own_version }
+  var chosen: Size? = none
   live used = sequences.holds_in(@typed)
 
   fn post(comment: Note) {
-    version = when_climbed.version(@route, @used, @timing)
+    version = when_climbed.version(@route, @used, @chosen)
       else fail calls.invalid("Say when you climbed it.", field: "when")
     outcome = await Server.attempts.post(id, version, @typed, comment)
     announce(outcome)
@@ -64,7 +64,7 @@ view AttemptScreen(id: Text) at "/routes/{id}/attempt" in Shell {
         autocomplete="off"
         required
       />
-      <WhenClimbed route={@route} used={@used} timing={edit @timing}/>
+      <WhenClimbed route={@route} used={@used} chosen={edit @chosen}/>
       <div>
         <label>
           "Comment"

@@ -11,29 +11,23 @@ pub fn changes_to(route: RoutePage, used: [HoldNumber]) -> List<ShownChange> {
   route.changes.filter(change => change.kind != :added and used.has(change.hold)).reversed()
 }
 
-// What's known of when the tester climbed. `posted_on` is the newest version that they'd posted an
-// attempt on when this form opened, and `chosen` is the one that they've picked since.
-pub data Timing { posted_on: Size?, chosen: Size? = none }
-
-// The version to post, or none if the tester has to say. They needn't if none of the holds has
-// changed, or if they'd already posted from the wall as it is now.
-pub fn version(route: RoutePage, used: [HoldNumber], timing: Timing) -> Size? {
+// The version to post, or none if the tester has to say. `chosen` is the one that they've picked
+// for this attempt.
+pub fn version(route: RoutePage, used: [HoldNumber], chosen: Size?) -> Size? {
   // Until the tester answers, an attempt is held back exactly if one of its holds has changed.
-  claim if timing.chosen is none {
+  claim if chosen is none {
     (result is none) == (any change in route.changes { would_end(change, used) })
   }
 
-  Timing { posted_on, chosen } = timing
   changes = changes_to(route, used)
   latest = changes.first() else return route.version
   if changes.any(change => change.version == chosen) { return chosen }
-  known = chosen else posted_on else 0
-  if known > latest.version { route.version } else { none }
+  if (try chosen) > latest.version { route.version } else { none }
 }
 
-pub view WhenClimbed(route: RoutePage, used: [HoldNumber], edit timing: Timing) {
+pub view WhenClimbed(route: RoutePage, used: [HoldNumber], edit chosen: Size?) {
   live changes = changes_to(route, used)
-  live answer = version(route, used, @timing)
+  live answer = version(route, used, @chosen)
 
   if not @changes.is_empty() {
     // An answer that came back after a reload could be about a different change.
@@ -45,7 +39,7 @@ pub view WhenClimbed(route: RoutePage, used: [HoldNumber], edit timing: Timing) 
           name="when"
           data-never-store=""
           checked={@answer == route.version}
-          on.change={@timing.chosen = route.version}
+          on.change={@chosen = route.version}
         />
         "On the wall as it is now"
       </label>
@@ -56,7 +50,7 @@ pub view WhenClimbed(route: RoutePage, used: [HoldNumber], edit timing: Timing) 
             name="when"
             data-never-store=""
             checked={@answer == change.version}
-            on.change={@timing.chosen = change.version}
+            on.change={@chosen = change.version}
           />
           "Before hold {change.hold} was {wording.change(change.kind)}, on {locale.date_time(change.at)}"
         </label>
