@@ -262,6 +262,38 @@ test "a tester says when they climbed each attempt, even a repeat" with test_tab
   })
 }
 
+test "before one move says nothing of an earlier move of another hold" with test_tabs {
+  play(() => {
+    (Event { ann, bo, .. }, id) = open_route()
+    for hold in [2, 9] { move_hold(ann, id, hold) }
+    tab = bo.open_tab("/routes/{id}/attempt")
+    tab.type("Holds, in order", "1 9 8")
+    tab.click(before_the_move)
+    tab.type("Holds, in order", each("1 2 8", "1 2 9 8"))
+    expect ticked(tab).is_empty()
+    tab.click("Post attempt")
+    expect tab.is_visible("Say when you climbed it.")
+    expect counted(ann, id).is_empty() and findings_for(ann, id).out_of_date.is_empty()
+  })
+}
+
+test "the wall as it is now stays ticked through a correction, and a move of another hold"
+    with test_tabs {
+  play(() => {
+    (Event { ann, bo, .. }, id) = open_route()
+    for hold in [2, 9] { move_hold(ann, id, hold) }
+    tab = bo.open_tab("/routes/{id}/attempt")
+    tab.type("Holds, in order", "1 9 8")
+    tab.click("On the wall as it is now")
+    tab.type("Holds, in order", "1 2 9 8")
+    move_hold(ann, id, 5)
+    wait(15s)
+    expect ticked(tab) == ["On the wall as it is now"]
+    tab.click("Post attempt")
+    expect counted(ann, id) == [[1, 2, 9, 8]]
+  })
+}
+
 // ## Against what really happened
 // A tester has a few goes while the setter moves holds, and logs them all afterward. They answer
 // truly, and only when they're asked. The test knows when each go was, which the form never does.
