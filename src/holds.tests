@@ -306,13 +306,30 @@ table number_of(hold: Middle) -> HoldNumber {
   :nine => 9
 }
 
-data Go { middle: [Middle; 2], then_moved: Middle? }
+// The tester may type the wrong holds at first, and the setter may move one before they're
+// corrected.
+data Go {
+  middle: [Middle; 2],
+  then_moved: Middle?,
+  mistyped: [Middle; 2]?,
+  moved_while_typing: Middle?,
+}
 
 fn through(middle: [Middle]) -> List<HoldNumber> { [1] + middle.map(number_of) + [8] }
 
 // The choices are the wall as it is, and then each move of one of the holds, newest first.
-fn choice_before(moves_since: Int) -> Text {
-  css(".when-climbed label:nth-of-type({moves_since + 1}) input")
+fn true_choice(holds: [HoldNumber], moved_since: [HoldNumber]) -> Text {
+  position = moved_since.count(hold => holds.has(hold)) + 1
+  css(".when-climbed label:nth-of-type({position}) input")
+}
+
+// Answers unless there's no question, or no choice is true. "On the wall as it is now" isn't, if
+// any hold has moved since.
+fn answer_if_able(tab: BrowserTab, holds: [HoldNumber], moved_since: [HoldNumber]) -> Bool {
+  has_true_choice = moved_since.is_empty() or moved_since.any(hold => holds.has(hold))
+  if not has_true_choice or not tab.is_visible(css(".when-climbed")) { return false }
+  tab.click(true_choice(holds, moved_since))
+  true
 }
 
 test "the log has what really happened, for a tester who answers truly" (goes: [Go; 4])
@@ -330,20 +347,36 @@ test "the log has what really happened, for a tester who answers truly" (goes: [
     }
 
     tab = bo.open_tab("/routes/{id}")
-    var ended = List<(List<HoldNumber>, List<HoldNumber>)>()
     for i, go in goes {
-      holds = through(go.middle)
-      moved_since = moved[moves_before_go[i]..].filter(hold => holds.has(hold))
       tab.click("Post an attempt")
+      var has_answered = false
+      if go.mistyped is some(middle) {
+        tab.type("Holds, in order", sequences.write(through(middle)))
+        has_answered = answer_if_able(tab, through(middle), moved[moves_before_go[i]..])
+      }
+
+      if go.moved_while_typing is some(hold) {
+        move_hold(ann, id, number_of(hold))
+        moved.push(number_of(hold))
+        wait(15s)
+      }
+
+      holds = through(go.middle)
       post_by_form(tab, sequences.write(holds))
       is_asked = tab.is_visible("Say when you climbed it.")
-      expect is_asked == moved.any(hold => holds.has(hold))
+      if is_asked or not has_answered { expect is_asked == moved.any(hold => holds.has(hold)) }
       if is_asked {
-        tab.click(choice_before(moved_since.size))
+        tab.click(true_choice(holds, moved[moves_before_go[i]..]))
         tab.click("Post attempt")
       }
 
-      if not moved_since.is_empty() { ended.push((holds, Set.of(moved_since).keys().sorted())) }
+      var ended = List<(List<HoldNumber>, List<HoldNumber>)>()
+      for posted in 0..=i {
+        used = through(goes[posted].middle)
+        changed = Set.of(moved[moves_before_go[posted]..].filter(hold => used.has(hold)))
+        if not changed.is_empty() { ended.push((used, changed.keys().sorted())) }
+      }
+
       findings = findings_for(ann, id)
       expect findings.out_of_date.reversed().map(it => (it.sequence, it.changed)) == ended
       expect findings.methods.sum(method => method.attempts.size) == i + 1 - ended.size
