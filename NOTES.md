@@ -58,6 +58,11 @@ Anyone can create an account and start a competition. Each competition has its o
 - Whenever an attempt uses a hold that has been moved, turned or taken off, the tester says when they
   climbed, for that attempt. Nothing that they posted before answers for them. An attempt on
   unchanged holds is posted with no question.
+- That answer lasts while it still settles the question, even if the holds are corrected.
+  - "On the wall as it is now" lasts until one of the attempt's holds changes again.
+  - "Before hold 9 was moved" is also before every later change, but says nothing of an earlier move
+    of another hold. So the tester is asked again if a correction brings in such a hold, whether or
+    not it keeps the 9, or if it drops the 9 and keeps such a hold.
 - Everyone on the crew can read the note on a changed hold.
 - Editing the plan or the hard section judges every attempt afresh. A shortcut that was answered
   keeps its answer, even if it now skips other holds.

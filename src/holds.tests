@@ -196,8 +196,10 @@ test "a tester's answer doesn't carry over a later move" with test_tabs {
 
     for hold in each([8][..], [5, 8][..]) { move_hold(ann, id, hold) }
     expect becomes_true(15s, () => not tab.is_checked("On the wall as it is now"))
+    expect ticked(tab).is_empty()
     tab.click("Post attempt")
-    expect counted(ann, id) == [[1, 2]]
+    expect tab.is_visible("Say when you climbed it.")
+    expect counted(ann, id) == [[1, 2]] and alerted(ann).is_empty()
   })
 }
 
@@ -274,6 +276,25 @@ test "before one move says nothing of an earlier move of another hold" with test
     tab.click("Post attempt")
     expect tab.is_visible("Say when you climbed it.")
     expect counted(ann, id).is_empty() and findings_for(ann, id).out_of_date.is_empty()
+
+    // A correction that leaves no changed hold needs no answer.
+    post_by_form(tab, "1 3 8")
+    expect counted(ann, id) == [[1, 3, 8]]
+  })
+}
+
+test "before one move is before a later one too" with test_tabs {
+  play(() => {
+    (Event { ann, bo, .. }, id) = open_route()
+    for hold in [5, 9] { move_hold(ann, id, hold) }
+    tab = bo.open_tab("/routes/{id}/attempt")
+    tab.type("Holds, in order", "1 5 8")
+    tab.click("Before hold 5 was moved, on Mar 1, 2027, 9:00 AM")
+    tab.type("Holds, in order", "1 9 8")
+    expect ticked(tab) == [before_the_move]
+    tab.click("Post attempt")
+    expect findings_for(ann, id).out_of_date.map(it => (it.sequence, it.changed))
+      == [([1, 9, 8], [9])]
   })
 }
 

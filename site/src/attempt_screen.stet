@@ -10,17 +10,17 @@ import ../../src/wall { Note }
 import ./layout { BackLink, Field }
 import ./shell { Shell }
 import ./wall_drawing { Marks, WallDrawing }
-import ./when_climbed { WhenClimbed }
+import ./when_climbed { Answer, WhenClimbed }
 import ./wording
 
 view AttemptScreen(id: Text) at "/routes/{id}/attempt" in Shell {
   live route = await Server.route_page.get(id)
   var typed = ""
-  var chosen: Size? = none
+  var answer: Answer? = none
   live used = sequences.holds_in(@typed)
 
   fn post(comment: Note) {
-    version = when_climbed.version(@route, @used, @chosen)
+    version = when_climbed.version(@route, @used, @answer)
       else fail calls.invalid("Say when you climbed it.", field: "when")
     outcome = await Server.attempts.post(id, version, @typed, comment)
     announce(outcome)
@@ -64,7 +64,7 @@ view AttemptScreen(id: Text) at "/routes/{id}/attempt" in Shell {
         autocomplete="off"
         required
       />
-      <WhenClimbed route={@route} used={@used} chosen={edit @chosen}/>
+      <WhenClimbed route={@route} used={@used} answer={edit @answer}/>
       <div>
         <label>
           "Comment"
