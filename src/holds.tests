@@ -246,6 +246,24 @@ test "an attempt on unchanged holds doesn't say when the next one was climbed" w
   })
 }
 
+test "a tester is asked about a hold that was turned or taken off, but not one that was added"
+    with test_tabs {
+  play(() => {
+    (Event { ann, bo, .. }, id) = open_route()
+    (to, word) = each((some(Spot { x: 50, y: 40 }), "adjusted"), (none, "taken off"))
+    move_hold(ann, id, 9, to: to)
+    move_hold(ann, id, 10)
+    tab = bo.open_tab("/routes/{id}/attempt")
+    post_by_form(tab, "1 10 8")
+    tab.click("Post an attempt")
+    post_by_form(tab, "1 9 8")
+    expect tab.is_visible("Say when you climbed it.")
+    tab.click("Before hold 9 was {word}, on Mar 1, 2027, 9:00 AM")
+    tab.click("Post attempt")
+    expect counted(ann, id) == [[1, 10, 8]] and findings_for(ann, id).out_of_date.size == 1
+  })
+}
+
 test "a tester says when they climbed each attempt, even a repeat" with test_tabs {
   play(() => {
     (Event { ann, bo, .. }, id) = open_route()
@@ -390,6 +408,8 @@ test "the log has what really happened, for a tester who answers truly" (goes: [
         tab.click(true_choice(holds, moved[moves_before_go[i]..]))
         tab.click("Post attempt")
       }
+
+      tab.click("Dismiss")  // In a real browser, a pile of toasts would cover the form's button.
 
       var ended = List<(List<HoldNumber>, List<HoldNumber>)>()
       for posted in 0..=i {
