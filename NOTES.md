@@ -1,7 +1,9 @@
 # Notes
 
 ## Open questions
-There are none.
+- **Should "On the wall as it is now" cover a hold that the tester wasn't asked about?** Say that 9
+  moves, they climb, and then 2 moves. They type 1 9 8, pick that answer with hold 9 in mind, and
+  then add the 2. Today we take them at their word, so it stays ticked and the attempt counts.
 
 ## Rules that must always hold
 
