@@ -39,7 +39,9 @@ pub fn version(route: RoutePage, used: [HoldNumber], answer: Answer?) -> Size? {
 
   // "On the wall as it is now" lasts until one of the holds changes.
   claim if answer is some(:on_wall(shown))
-      and (every change in route.changes { if would_end(change, used) { change.version < shown } }) {
+      and (every change in route.changes {
+        if would_end(change, used) { change.version < shown }
+      }) {
     result == route.version
   }
 
