@@ -68,11 +68,14 @@ pub fn Route.is_shortcut(self, sequence: Sequence) -> Bool {
 
 pub fn Route.answer_to(self, method: Method) -> Answer? {
   claim (result is none) == (every answer in @answers { answer.method != method })
+  claim if result is some(answer) { answer.method == method and @answers.has(answer) }
 
   @answers.first_where(answer => answer.method == method)
 }
 
 pub fn Route.with_answer(self, answer: Answer) -> Route {
+  claim is_answered_with(self, result, answer)
+
   others = @answers.filter(other => other.method != answer.method)
   Route { ..self, answers: others + [answer] }
 }
@@ -110,6 +113,16 @@ pub proof fn other_moves_keep_the_method(route: Route, later: Route, sequence: S
   require later.wall.continues(route.wall)
     and later.wall.still_counts(route.wall.version(), sequence)
   claim later.method_of(sequence) == route.method_of(sequence)
+}
+
+// `now` has this answer in place of any that its method had, and is otherwise as it was.
+pub spec fn is_answered_with(was: Route, now: Route, answer: Answer) -> Bool {
+  now == Route { ..was, answers: now.answers }
+    and now.answer_to(answer.method) == answer
+    and (every kept in now.answers { kept.method != answer.method or kept == answer })
+    and every method: Method {
+      method == answer.method or now.answer_to(method) == was.answer_to(method)
+    }
 }
 
 // Someone has climbed this sequence, and none of its holds has changed since.

@@ -1,6 +1,7 @@
 // The tests behind `State.rules`. Each compares the State before and after one change, which
 // `user_id` made, and looks only at the rows that differ.
 import server/private_rows { Private }
+import ./route { Route }
 import ./state { State }
 
 // ## Competitions and their crews
@@ -60,6 +61,29 @@ pub fn answers_are_kept(before: State, after: State) -> Bool {
     (some(was), some(now)) = (previous, next) else return true
     inside(was).answers.all(answer => inside(now).answer_to(answer.method) is not none)
   })
+}
+
+// If the answers change, nothing else about the route does.
+pub fn edits_leave_answers_alone(before: State, after: State) -> Bool {
+  after.routes.all_changes(before.routes, (_, previous, next) => {
+    (some(was), some(now)) = (previous, next) else return true
+    answers = inside(now).answers
+    answers == inside(was).answers or inside(now) == Route { ..inside(was), answers }
+  })
+}
+
+pub fn setters_give_own_answers(before: State, after: State, user_id: Str) -> Bool {
+  after.routes.all_changes(before.routes, (_, previous, next) => {
+    now = next else return true
+    was = previous else return inside(now).answers.is_empty()
+    has_one_new_answer_at_most(inside(was), inside(now), user_id)
+  })
+}
+
+fn has_one_new_answer_at_most(was: Route, now: Route, user_id: Str) -> Bool {
+  if now.answers == was.answers { return true }
+  changed = now.answers.filter(it => now.answer_to(it.method) != was.answer_to(it.method))
+  changed.all(it => it.method == changed[0].method and it.setter_id == user_id)
 }
 
 // ## Attempts

@@ -79,6 +79,14 @@ export mutation update(
   id: Text,
   change: Edit<RouteDetails>,
 ) -> RouteDetails {
+  // Every shortcut keeps its answer, even if it now skips other holds, or none.
+  claim if succeeds {
+    (old db).saved_route(id) is some(was)
+      and db.saved_route(id) is some(now)
+      and (now.answers, now.wall, now.setter_id) == (was.answers, was.wall, was.setter_id)
+      and db.routes.differs_only_at((old db).routes, id)
+  }
+
   viewer = access.route_viewer(db, user, id)
   saved = access.route_to_change(db, viewer, id)
   details = change.over(RouteDetails(saved))

@@ -21,6 +21,12 @@ pub fn set_route(setter: TestClient, competition_id: Str, name: Str = "Slab") ->
   setter.send(Server.setting.add(competition_id, ladder(9).first_spots, usual_details(name)))
 }
 
+pub fn replan(setter: TestClient, route_id: Str, sequence: Str, required: List<HoldNumber>) {
+  was = setter.send(Server.setting.editable(route_id)).details
+  now = RouteDetails { ..was, sequence, required }
+  _ = setter.send(Server.setting.update(route_id, Edit.of(was, now)))
+}
+
 test "a setter sees a route's plan, a tester only its holds, and an outsider nothing" {
   play(() => {
     event = spring_open()

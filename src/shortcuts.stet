@@ -6,7 +6,7 @@ import ../share/colors { Color }
 import ../share/sequences
 import ./access { Viewer }
 import ./findings { Shortcut, ShownMethod }
-import ./route { Answer, Verdict }
+import ./route { Answer, Method, Verdict, is_answered_with }
 import ./state { State }
 
 // `id` stays the same for as long as the method does, however many attempts it gets.
@@ -51,6 +51,15 @@ export mutation answer(
   seen: Seen<Shortcut>,
   verdict: Verdict,
 ) {
+  // It saves this verdict for the shortcut that the setter saw, and changes no other answer.
+  spec method = Method { sequence: seen.value.sequence, since: seen.value.since }
+  claim if succeeds {
+    (old db).saved_route(route_id) is some(was)
+      and db.saved_route(route_id) is some(now)
+      and is_answered_with(was, now, Answer { method, verdict, setter_id: user.id })
+      and db.routes.differs_only_at((old db).routes, route_id)
+  }
+
   viewer = access.route_viewer(db, user, route_id)
   route = access.route_to_change(db, viewer, route_id)
   sequence = seen.value.sequence

@@ -6,6 +6,7 @@ import ./attempts { climb, findings_for, open_route }
 import ./crew { Event, let_in }
 import ./holds { move_hold }
 import ./main { play }
+import ./setting { replan }
 
 with scenarios
 
@@ -58,6 +59,30 @@ test "an answered shortcut stays quiet through a repeat, a withdrawal, another m
     start([])
     for tester in [copy bo, copy ann] { _ = climb(tester, id, "1 9 8") }
     expect alerted(ann).is_empty()
+  })
+}
+
+test "editing the plan leaves each shortcut its own answer, even while it isn't a shortcut" {
+  play(() => {
+    (event, id) = open_route()
+    (ann, cy) = (event.ann, event.add("Cy", :setter))
+    for sequence in ["1 4 8", "1 5 8", "1 6 8"] { _ = climb(event.bo, id, sequence) }
+    answer_first(ann, id, :to_fix)
+    answer_first(cy, id, :allowed)
+    replan(ann, id, "1 2 3 4 5 6 7 8", [4])
+    expect decisions(ann, id) == ["1 6 8 skips 4: none", "1 5 8 skips 4: allowed by Cy"]
+    replan(cy, id, "1 9 8", [9])
+    expect decisions(ann, id)
+      == ["1 6 8 skips 9: none", "1 4 8 skips 9: to_fix by Ann", "1 5 8 skips 9: allowed by Cy"]
+    expect alerted(ann) == [[9]]
+  })
+}
+
+fn decisions(reader: TestClient, route_id: Str) -> List<Text> {
+  findings_for(reader, route_id).methods.filter_map(method => {
+    Shortcut { sequence, skipped, verdict, .. } = try method.shortcut
+    decision = verdict.map(it => "{it.name} by {method.answered_by else "nobody"}") else "none"
+    "{sequences.write(sequence)} skips {sequences.write(skipped)}: {decision}"
   })
 }
 

@@ -66,6 +66,12 @@ pub fn State.role_in(self, competition_id: Str, user_id: Str) -> CrewRole? {
   @crew.get((competition_id, user_id))?.role
 }
 
+// What's saved, whoever is asking. Only a claim can call this.
+pub spec fn State.saved_route(self, id: Str) -> Route? {
+  stored = try @routes.row(id)
+  stored.read(private_rows.read_as(stored.owner))
+}
+
 // Their attempts go with them.
 pub fn State.remove_routes(edit self, ids: [Text]) {
   for done, id in ids {
@@ -152,6 +158,18 @@ pub State is saved_state.Stored {
       rules.answers_are_kept(before, after),
     )
     proved require kept_answers
+
+    kept_verdicts = tx.keeps_rule(
+      "editing a route or changing a hold leaves every answer as it was",
+      rules.edits_leave_answers_alone(before, after),
+    )
+    proved require kept_verdicts
+
+    kept_answerers = tx.keeps_rule(
+      "a setter answers one shortcut at a time, in their own name",
+      rules.setters_give_own_answers(before, after, tx.user_id),
+    )
+    proved require kept_answerers
 
     kept_authors = tx.keeps_rule(
       "only the crew post attempts, in their own names, on a wall that there has been",

@@ -1,6 +1,8 @@
 // These tests break each rule in `State.rules` on purpose. The mutations never do, so nothing else
 // would notice if a rule were weakened or removed.
-import ./route { Answer, climbed, sample_route, with_allowed, with_moved }
+import ../share/sequences { Sequence }
+import ./plan { Plan }
+import ./route { Answer, Verdict, climbed, sample_route, with_allowed, with_moved }
 
 // At the Open, Ann is the head setter, Bo sets, Cy tests and Di is waiting. Ed is a stranger.
 fn sample_state() -> State {
@@ -73,10 +75,10 @@ test "a competition always has a head setter" {
 }
 
 test "only its competition's setters set, change or delete a route" {
-  moved = with_moved(saved_route(), 2)
+  (id, route) = each(("slab", with_moved(saved_route(), 2)), ("roof", sample_route()))
   user_id = each("ann", "bo", "cy", "di", "ed")
   is_setter = user_id == "ann" or user_id == "bo"
-  expect is_allowed(user_id, db => put_route(edit db, moved, each("slab", "roof"))) == is_setter
+  expect is_allowed(user_id, db => put_route(edit db, route, id)) == is_setter
   expect is_allowed(user_id, db => db.routes.remove("slab")) == is_setter
 }
 
@@ -86,9 +88,32 @@ test "a route's record of changed holds is never rewritten" {
 }
 
 test "a shortcut that has been answered stays answered" {
-  changed = saved_route().with_answer(Answer { ..saved_route().answers[0], verdict: :to_fix })
+  changed = with_verdict(saved_route(), [1, 8], :to_fix, "ann")
   expect is_allowed("ann", db => put_route(edit db, changed))
   expect not is_allowed("ann", db => put_route(edit db, Route { ..saved_route(), answers: [] }))
+}
+
+fn with_verdict(route: Route, sequence: Sequence, verdict: Verdict, setter_id: Str) -> Route {
+  route.with_answer(Answer { method: route.method_of(sequence), verdict, setter_id })
+}
+
+test "editing a route or changing a hold leaves every answer as it was" {
+  edited = each(
+    Route { ..saved_route(), name: "Roof" },
+    Route { ..saved_route(), plan: Plan { sequence: [1, 2, 8], required: [2] } },
+    with_moved(saved_route(), 2),
+  )
+  expect is_allowed("bo", db => put_route(edit db, edited))
+  expect not is_allowed("bo", db => put_route(edit db, with_verdict(edited, [1, 8], :to_fix, "bo")))
+  expect not is_allowed("bo", db => put_route(edit db, with_allowed(edited, [1, 3, 8])))
+}
+
+test "a setter answers one shortcut at a time, in their own name" {
+  answered = with_verdict(saved_route(), [1, each(8, 7)], :to_fix, "bo")
+  expect is_allowed("bo", db => put_route(edit db, answered))
+  expect not is_allowed("ann", db => put_route(edit db, answered))
+  expect not is_allowed("bo", db => put_route(edit db, with_allowed(answered, [1, 7, 8])))
+  expect not is_allowed("bo", db => put_route(edit db, saved_route(), "roof"))
 }
 
 test "only the crew post attempts, in their own names, on a wall that there has been" {
