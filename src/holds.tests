@@ -264,6 +264,29 @@ test "a tester is asked about a hold that was turned or taken off, but not one t
   })
 }
 
+test "a tester is asked about an added hold once it has been moved, turned or taken off"
+    with test_tabs {
+  play(() => {
+    (Event { ann, bo, .. }, id) = open_route()
+    (to, word) = each(
+      (some(Spot { x: 80, y: 20 }), "moved"),
+      (some(far_left), "adjusted"),
+      (none, "taken off"),
+    )
+    move_hold(ann, id, 10)
+    move_hold(ann, id, 10, to: to)
+    tab = bo.open_tab("/routes/{id}/attempt")
+    post_by_form(tab, "1 10 8")
+    expect tab.is_visible("Say when you climbed it.")
+    before = "Before hold 10 was {word}, on Mar 1, 2027, 9:00 AM"
+    expect tab.texts(css(".when-climbed label")) == ["On the wall as it is now", before]
+    tab.click(before)
+    tab.click("Post attempt")
+    expect counted(ann, id).is_empty()
+    expect findings_for(ann, id).out_of_date.map(it => it.changed) == [[10]]
+  })
+}
+
 test "a tester says when they climbed each attempt, even a repeat" with test_tabs {
   play(() => {
     (Event { ann, bo, .. }, id) = open_route()

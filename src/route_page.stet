@@ -40,6 +40,13 @@ pub data ShownChange {
 }
 
 export query get(user: User, db: State, id: Text) -> RoutePage {
+  // The form for an attempt relies on getting the saved wall's version, and all of its changes.
+  claim if succeeds {
+    db.saved_route(id) is some(route)
+      and result.version == route.wall.version()
+      and lists_changes(result.changes, route.wall)
+  }
+
   viewer = access.route_viewer(db, user, id)
   outline = access.outline(db, viewer, id)
   RoutePage {
@@ -55,13 +62,16 @@ export query get(user: User, db: State, id: Text) -> RoutePage {
     top: outline.top,
     next_hold: outline.wall.next_number(),
     version: outline.wall.version(),
-    changes: List.filled_by(
-      outline.wall.version(),
-      version => shown_change(db, outline.wall, version),
-    ),
+    changes: shown_changes(db, outline.wall),
     may_set: viewer.may(:set_routes),
     findings: access.log(db, viewer, id).map(log => findings.of(db, viewer, log)),
   }
+}
+
+fn shown_changes(db: State, wall: Wall) -> List<ShownChange> {
+  claim lists_changes(result, wall)
+
+  List.filled_by(wall.version(), version => shown_change(db, wall, version))
 }
 
 fn shown_change(db: State, wall: Wall, version: Version) -> ShownChange {
@@ -73,4 +83,19 @@ fn shown_change(db: State, wall: Wall, version: Version) -> ShownChange {
   }
 
   ShownChange { version, hold, kind, note, setter: account.name_of(db, setter_id), at }
+}
+
+// Each of the wall's changes is listed in its place, as what it was. So a hold is only "added" if
+// it wasn't on the wall just before.
+pub spec fn lists_changes(listed: [ShownChange], wall: Wall) -> Bool {
+  listed.size == wall.changes.size and every version in 0..listed.size {
+    (shown, change) = (listed[version], wall.changes[version])
+    from = wall.spot_in(version, change.hold)
+    shown.version == version and shown.hold == change.hold and match shown.kind {
+      :added => from is none
+      :removed => from is not none and change.to is none
+      :adjusted => from is not none and change.to == from
+      :moved => from is not none and change.to is not none and change.to != from
+    }
+  }
 }

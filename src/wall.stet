@@ -22,6 +22,17 @@ pub fn Wall.version(self) -> Version { @changes.size }
 pub fn Wall.spot_in(self, version: Version, hold: HoldNumber) -> Spot? {
   require version <= @version()
 
+  // A hold is where it began until it's changed, and then where its latest change put it.
+  claim if every i in 0..version { @changes[i].hold != hold } {
+    result == @first_spots.get(hold - 1)
+  }
+
+  claim every i in 0..version {
+    if @changes[i].hold == hold and (every j in i + 1..version { @changes[j].hold != hold }) {
+      result == @changes[i].to
+    }
+  }
+
   latest = @changes[..version].find_last_where(change => change.hold == hold)
   if latest is some(at) { @changes[at].to } else { @first_spots.get(hold - 1) }
 }
@@ -48,6 +59,7 @@ pub fn Wall.next_number(self) -> HoldNumber? {
 // The first of these holds that wasn't on the wall in some version.
 pub fn Wall.first_missing(self, version: Version, holds: [HoldNumber]) -> HoldNumber? {
   require version <= @version()
+  claim (result is none) == (every hold in holds { @spot_in(version, hold) is not none })
 
   holds.first_where(hold => @spot_in(version, hold) is none)
 }
