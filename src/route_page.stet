@@ -1,5 +1,6 @@
 // All that a route's screens show.
 import server/backend { User }
+import ../share/changes { Answer, ChangeKind, ShownChange, says_after, version_to_post }
 import ../share/colors { Color }
 import ../share/sequences { HoldNumber }
 import ../share/spots { PlacedHold }
@@ -25,18 +26,6 @@ pub data RoutePage {
   changes: List<ShownChange>,
   may_set: Bool,
   findings: Findings?,
-}
-
-pub type ChangeKind = added | moved | adjusted | removed
-
-// `version` is the wall just before this change.
-pub data ShownChange {
-  key version: Size,
-  hold: HoldNumber,
-  kind: ChangeKind,
-  note: Text,
-  setter: Text,
-  at: Moment,
 }
 
 export query get(user: User, db: State, id: Text) -> RoutePage {
@@ -97,5 +86,30 @@ pub spec fn lists_changes(listed: [ShownChange], wall: Wall) -> Bool {
       :adjusted => from is not none and change.to == from
       :moved => from is not none and change.to is not none and change.to != from
     }
+  }
+}
+
+// The form never makes a climb count if one of its holds has changed since, unless the tester says
+// that they climbed after a change when they didn't. `climbed` is the version that they really
+// climbed, `shown` is the wall that their screen has, and `later` is the wall at any time after.
+pub proof fn old_climb_never_counts(
+  used: [HoldNumber],
+  climbed: Version,
+  shown: Wall,
+  listed: [ShownChange],
+  answer: Answer?,
+  later: Wall,
+) {
+  require lists_changes(listed, shown) and later.continues(shown)
+  require climbed <= later.version() and later.first_missing(climbed, used) is none
+  require if answer is some(given) {
+    every change in listed {
+      if used.has(change.hold) and says_after(given, change) { change.version < climbed }
+    }
+  }
+
+  claim if version_to_post(listed, shown.version(), used, answer) is some(posted)
+      and later.still_counts(posted, used) {
+    later.still_counts(climbed, used)
   }
 }

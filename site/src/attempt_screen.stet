@@ -3,6 +3,7 @@ import calls
 import icons { Icon }
 import router
 import widgets/toasts
+import ../../share/changes { Answer }
 import ../../share/sequences
 import ../../src/attempts { Outcome }
 import ../../src/route_page
@@ -10,7 +11,7 @@ import ../../src/wall { Note }
 import ./layout { BackLink, Field }
 import ./shell { Shell }
 import ./wall_drawing { Marks, WallDrawing }
-import ./when_climbed { Answer, WhenClimbed }
+import ./when_climbed { WhenClimbed }
 import ./wording
 
 view AttemptScreen(id: Text) at "/routes/{id}/attempt" in Shell {
@@ -20,7 +21,7 @@ view AttemptScreen(id: Text) at "/routes/{id}/attempt" in Shell {
   live used = sequences.holds_in(@typed)
 
   fn post(comment: Note) {
-    version = when_climbed.version(@route, @used, @answer)
+    version = changes.version_to_post(@route.changes, @route.version, @used, @answer)
       else fail calls.invalid("Say when you climbed it.", field: "when")
     outcome = await Server.attempts.post(id, version, @typed, comment)
     announce(outcome)

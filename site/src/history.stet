@@ -1,7 +1,7 @@
 // What has happened to a route's holds, and the attempts that ended with them.
 import widgets/relative_time { RelativeTime }
+import ../../share/changes { ShownChange }
 import ../../src/findings { OldAttempt }
-import ../../src/route_page { ShownChange }
 import ./method_card { AttemptLine }
 import ./steps { PlainSteps }
 import ./wording

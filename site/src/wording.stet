@@ -1,8 +1,8 @@
 // Phrases that several screens use.
 import locale
 import time
+import ../../share/changes { ChangeKind }
 import ../../share/sequences { HoldNumber }
-import ../../src/route_page { ChangeKind }
 
 pub fn day(date: time.Date?) -> Text {
   if date is some(known) { locale.date(known) } else { "No date yet" }

@@ -1,0 +1,93 @@
+// A wall's changes as a page lists them, and which version of the wall an attempt is posted for.
+// Only the page works that out. It's here so that src/route_page.stet can prove it against the real
+// wall.
+import ./sequences { HoldNumber }
+
+pub type ChangeKind = added | moved | adjusted | removed
+
+// `version` is the wall just before this change.
+pub data ShownChange {
+  key version: Size,
+  hold: HoldNumber,
+  kind: ChangeKind,
+  note: Text,
+  setter: Text,
+  at: Moment,
+}
+
+// The changes that could end an attempt on these holds, newest first.
+pub fn to_holds(listed: [ShownChange], used: [HoldNumber]) -> List<ShownChange> {
+  listed.filter(change => change.kind != :added and used.has(change.hold)).reversed()
+}
+
+// What a tester has said of one attempt. `on_wall` has the version that they were shown. `before`
+// has the version of the change that they picked, and the holds whose changes they were offered.
+pub type Answer = on_wall(shown: Size) | before(picked: Size, offered: List<HoldNumber>)
+
+// The version to post, or none if the tester has to say. The holds and the wall may both have
+// changed since they answered.
+pub fn version_to_post(
+  listed: [ShownChange],
+  latest: Size,
+  used: [HoldNumber],
+  answer: Answer?,
+) -> Size? {
+  // Until the tester answers, an attempt is held back exactly if one of its holds has changed.
+  claim if answer is none {
+    (result is none) == (any change in listed { would_end(change, used) })
+  }
+
+  // It's posted for the wall that the screen has, or for one from before a listed change.
+  claim if result is some(posted) {
+    posted == latest or any change in listed { change.version == posted }
+  }
+
+  // It's never posted as coming after a change to one of its holds, unless they said that it did.
+  claim every change in listed {
+    if would_end(change, used) and result is some(posted) and posted > change.version {
+      answer is some(given) and says_after(given, change)
+    }
+  }
+
+  // "Before" never lets an attempt on a changed hold count, however the holds are corrected.
+  claim if answer is some(:before(_, _))
+      and result is some(posted)
+      and (any change in listed { would_end(change, used) }) {
+    any change in listed { would_end(change, used) and change.version >= posted }
+  }
+
+  // "On the wall as it is now" lasts until one of the holds changes.
+  claim if answer is some(:on_wall(shown))
+      and (every change in listed {
+        if would_end(change, used) { change.version < shown }
+      }) {
+    result == latest
+  }
+
+  changes = to_holds(listed, used)
+  oldest = changes.map(change => change.version).min() else return latest
+  match try answer {
+    :on_wall(shown) => if changes.all(it => it.version < shown) { latest } else { none }
+    :before(picked, offered) => {
+      // A climb from before one change is from before every later one. That says nothing of an
+      // earlier one, unless the tester passed it over for a choice that's still there.
+      earlier = changes.filter(it => it.version < picked)
+      if earlier.is_empty() { return oldest }
+      is_still_a_choice = changes.any(it => it.version == picked)
+      if is_still_a_choice and earlier.all(it => offered.has(it.hold)) { picked } else { none }
+    }
+  }
+}
+
+// Whether a climb on these holds no longer counts, if it came before this change.
+spec fn would_end(change: ShownChange, used: [HoldNumber]) -> Bool {
+  used.has(change.hold) and change.kind is :moved | :adjusted | :removed
+}
+
+// Picking a change is saying that the climb came after the earlier ones that were offered with it.
+pub spec fn says_after(answer: Answer, change: ShownChange) -> Bool {
+  match answer {
+    :on_wall(shown) => change.version < shown
+    :before(picked, offered) => change.version < picked and offered.has(change.hold)
+  }
+}
