@@ -13,6 +13,10 @@ pub data Unreadable { message: Text }
 // Reads numbers that have spaces, commas, dots or arrows between them. A dash isn't accepted, since
 // "3-6" might mean two holds or four.
 pub fn parse(text: Str) -> Sequence {
+  // The form asks about the holds that `holds_in` finds, so those have to be the ones that are
+  // saved.
+  claim if succeeds { result == holds_in(text) }
+
   var holds = List<HoldNumber>()
   for word in spaced(text).words() {
     holds.push(hold_number(word) else fail Unreadable { message: not_a_hold(word) })

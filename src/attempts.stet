@@ -26,6 +26,28 @@ export mutation post(
   sequence: Text,
   comment: Note,
 ) -> Outcome {
+  // It saves one attempt, with the holds and the version that were sent.
+  claim if succeeds {
+    any id: Text {
+      db.saved_attempt(route_id, id) is some(saved)
+        and saved.sequence == sequences.holds_in(sequence)
+        and (saved.version, saved.comment) == (version, comment)
+        and db.attempts.differs_only_at((old db).attempts, (route_id, id))
+    }
+  }
+
+  // Its holds were on the wall then, and the tester is told exactly if it doesn't count.
+  claim if succeeds {
+    holds = sequences.holds_in(sequence)
+    db.saved_route(route_id) is some(route)
+      and version <= route.wall.version()
+      and route.wall.first_missing(version, holds) is none
+      and (result is :out_of_date(_)) == not route.wall.still_counts(version, holds)
+  }
+
+  // An attempt isn't refused for being from an old screen.
+  claim if may_post(old db, user.id, route_id, version, sequence) { succeeds }
+
   viewer = access.route_viewer(db, user, route_id)
   wall = access.outline(db, viewer, route_id).wall
   if db.attempts.count_under(route_id) >= max_attempts {
@@ -41,6 +63,16 @@ export mutation post(
   log = access.log(db, viewer, route_id)?.attempts.values() else []
   alike = log.count(other => other.sequence == used and wall.still_counts(other.version, used))
   if alike > 1 { :known_method } else { :new_method }
+}
+
+spec fn may_post(db: State, user_id: Str, route_id: Str, version: Version, typed: Str) -> Bool {
+  stored = db.routes.row(route_id) else return false
+  route = db.saved_route(route_id) else return false
+  db.role_in(stored.owner, user_id) is some(:tester | :setter | :head_setter)
+    and db.attempts.count_under(route_id) < 1_000
+    and version <= route.wall.version()
+    and sequences.parse(typed) returns used
+    and route.wall.first_missing(version, used) is none
 }
 
 fn climbed_on(wall: Wall, version: Version, typed: Str) -> Sequence {

@@ -26,6 +26,19 @@ export mutation change(
   to: Spot?,
   note: Note,
 ) {
+  // It adds this change to the end of the record, which ends every climb so far on that hold.
+  claim if succeeds {
+    (old db).saved_route(route_id) is some(was)
+      and db.saved_route(route_id) is some(now)
+      and now.wall.changes
+        == was.wall.changes
+          + [Change { hold: seen.value.number, to, note, setter_id: user.id, at: tx.now }]
+      and not now.wall.still_counts(was.wall.version(), [seen.value.number])
+      and now.wall.spot(seen.value.number) == to
+      and now == Route { ..was, wall: now.wall }
+      and db.routes.differs_only_at((old db).routes, route_id)
+  }
+
   viewer = access.route_viewer(db, user, route_id)
   route = access.route_to_change(db, viewer, route_id)
   hold = seen.value.number

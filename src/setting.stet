@@ -87,6 +87,11 @@ export mutation update(
       and db.routes.differs_only_at((old db).routes, id)
   }
 
+  // It saves the plan that it tells the form it has saved.
+  claim if succeeds {
+    db.saved_route(id) is some(now) and result == RouteDetails(now)
+  }
+
   viewer = access.route_viewer(db, user, id)
   saved = access.route_to_change(db, viewer, id)
   details = change.over(RouteDetails(saved))
@@ -104,6 +109,17 @@ export mutation delete(user: User, edit db: State, seen: Seen<SeenRoute>) {
 }
 
 fn plan_on(wall: Wall, details: RouteDetails) -> Plan {
+  // The plan has the holds that were typed, and its hard section those that were marked.
+  claim if succeeds {
+    result.sequence == sequences.holds_in(details.sequence)
+      and every hold: HoldNumber { result.required.has(hold) == details.required.has(hold) }
+  }
+
+  // It uses only holds that are on the wall.
+  claim if succeeds {
+    every hold in result.sequence { wall.spot(hold) is not none }
+  }
+
   sequence = sequences.parse(details.sequence) catch unreadable {
     fail calls.invalid(unreadable.message, field: "sequence")
   }

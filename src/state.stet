@@ -66,9 +66,14 @@ pub fn State.role_in(self, competition_id: Str, user_id: Str) -> CrewRole? {
   @crew.get((competition_id, user_id))?.role
 }
 
-// What's saved, whoever is asking. Only a claim can call this.
+// What's saved, whoever is asking. Only a claim can call these two.
 pub spec fn State.saved_route(self, id: Str) -> Route? {
   stored = try @routes.row(id)
+  stored.read(private_rows.read_as(stored.owner))
+}
+
+pub spec fn State.saved_attempt(self, route_id: Str, id: Str) -> Attempt? {
+  stored = try @attempts.row((route_id, id))
   stored.read(private_rows.read_as(stored.owner))
 }
 

@@ -2,6 +2,9 @@
 // import that file here.
 import calls { CallError }
 import site
+import ../../share/changes
+import ../../share/sequences
+import ../../src/attempts
 import ./layout { Layout }
 import ./account_screen
 import ./attempt_screen
@@ -17,6 +20,14 @@ import ./people_screen
 import ./reset_screens
 import ./route_screen
 import ./welcome { Welcome }
+
+// No screen posts an attempt except for the version that was just worked out from the tester's
+// answer.
+claim before Server.attempts.post(version: posted, sequence: typed) {
+  any changes.version_to_post(used: holds) returned picked {
+    picked == posted and holds == sequences.holds_in(typed)
+  }
+}
 
 // The page's settings, which an ordinary app leaves as they are.
 const config = site.Config {}
