@@ -48,3 +48,26 @@ test "the steps spell out the climb, and mark just the holds that an alert names
   expect Set.of(marked) == Set.of(plan.skipped(used))
   expect steps.all(step => step.kind == :as_planned) == (used == plan.sequence)
 }
+
+// The most holds that two sequences can have lined up with each other.
+fn most_in_common(first: [HoldNumber], second: [HoldNumber]) -> Int {
+  if first.is_empty() or second.is_empty() { return 0 }
+  if first[0] == second[0] { return 1 + most_in_common(first[1..], second[1..]) }
+  max(most_in_common(first[1..], second), most_in_common(first, second[1..]))
+}
+
+type ShortSequence = List<FewHolds> where 1 <= it.size <= 8
+
+// The claims would let every hold be drawn as out of order, or a skipped one be drawn anywhere.
+test "as many holds as can be are lined up, and the plan's keep its order" (
+  planned: ShortSequence,
+  climbed: ShortSequence,
+) {
+  sequence: Sequence = planned.map(hold => HoldNumber(hold))
+  used: Sequence = climbed.map(hold => HoldNumber(hold))
+  steps = compare(Plan { sequence, required: [sequence[0]] }, used)
+  expect steps.count(step => step.kind == :as_planned) == most_in_common(sequence, used)
+  passed = steps.filter(step => step.kind is :as_planned | :skipped | :left_out | :not_repeated)
+  expect most_in_common(passed.map(step => step.hold), sequence) == passed.size
+  expect steps.sorted_by(step => step.kind == :not_reached) == steps
+}
