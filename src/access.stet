@@ -179,15 +179,35 @@ pub fn log(db: State, viewer: Viewer, route_id: Str) -> Log? {
       or any _, attempt in shown.attempts { attempt.tester_id == viewer.id }
   }
 
+  // It has the route and its competition's attempts on it, just as they're saved.
+  claim if succeeds and result is some(shown) {
+    db.saved_route(route_id) == shown.route and every id: Text {
+      shown.attempts.get(id) == crews_attempt(db, viewer, route_id, id)
+    }
+  }
+
+  // A setter is never left without it.
+  claim if succeeds and viewer.role is :setter | :head_setter { result is not none }
+
   route = saved_route(db, viewer, route_id)
   var attempts = Map<Text, Attempt>()
   for row in db.attempts.all().under(route_id) {
+    invariant every id: Text {
+      is_to_come = _rest.rows_left().has((route_id, id))
+      attempts.get(id) == if is_to_come { none } else { crews_attempt(db, viewer, route_id, id) }
+    }
+
     stored = row.value()
     if open(viewer, stored) is some(attempt) { attempts[row.key().1] = attempt }
   }
 
   has_posted = attempts.any((_, attempt) => viewer.has_posted(attempt))
   if has_posted or viewer.may(:set_routes) { Log { route, attempts } } else { none }
+}
+
+spec fn crews_attempt(db: State, viewer: Viewer, route_id: Str, id: Str) -> Attempt? {
+  is_ours = db.attempts.row((route_id, id))?.owner == viewer.competition_id
+  if is_ours { db.saved_attempt(route_id, id) } else { none }
 }
 
 pub fn Viewer.has_posted(self, attempt: Attempt) -> Bool { attempt.tester_id == @id }

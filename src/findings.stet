@@ -3,7 +3,7 @@ import ../share/sequences { HoldNumber, Sequence }
 import ./access { Log, Viewer }
 import ./account
 import ./departures { Step }
-import ./route { Attempt, Route, Verdict }
+import ./route { Attempt, Method, Route, Verdict }
 import ./state { State }
 
 pub data Findings {
@@ -38,6 +38,22 @@ pub data ShownAttempt { key id: Text, tester: Text, comment: Text, at: Moment, i
 pub data OldAttempt { attempt: ShownAttempt, sequence: List<HoldNumber>, changed: List<HoldNumber> }
 
 pub fn of(db: State, viewer: Viewer, log: Log) -> Findings {
+  claim has_shortcuts_first(result.methods)
+  claim every method in result.methods { is_judged_by(method, log.route) }
+
+  // A method has only attempts that count, on its own sequence, and none of those is missing.
+  claim every method in result.methods { has_its_attempts(method, log) }
+  claim every _, attempt in log.attempts {
+    if log.route.counts(attempt) {
+      any method in result.methods { method.sequence == attempt.sequence }
+    }
+  }
+
+  // The others are listed as out of date.
+  claim every id, attempt in log.attempts {
+    log.route.counts(attempt) != (any ended in result.out_of_date { ended.attempt.id == id })
+  }
+
   (route, attempts) = (log.route, log.attempts.values())
   methods = route.sequences(attempts).map(sequence => shown_method(db, viewer, log, sequence))
   Findings {
@@ -62,6 +78,9 @@ fn prominence(method: ShownMethod) -> (Int, Bool, Int) {
 }
 
 pub fn shown_method(db: State, viewer: Viewer, log: Log, sequence: Sequence) -> ShownMethod {
+  claim result.sequence == sequence
+  claim is_judged_by(result, log.route) and has_its_attempts(result, log)
+
   route = log.route
   var attempts = List<ShownAttempt>()
   for id, attempt in log.attempts {
@@ -83,6 +102,10 @@ pub fn shown_method(db: State, viewer: Viewer, log: Log, sequence: Sequence) -> 
 }
 
 fn old_attempts(db: State, viewer: Viewer, log: Log) -> List<OldAttempt> {
+  claim every id, attempt in log.attempts {
+    log.route.counts(attempt) != (any ended in result { ended.attempt.id == id })
+  }
+
   var ended = List<OldAttempt>()
   for id, attempt in log.attempts {
     if log.route.counts(attempt) { continue }
@@ -103,5 +126,37 @@ fn shown_attempt(db: State, viewer: Viewer, id: Str, attempt: Attempt) -> ShownA
     comment: attempt.comment,
     at: attempt.at,
     is_mine: viewer.has_posted(attempt),
+  }
+}
+
+pub spec fn has_shortcuts_first(methods: [ShownMethod]) -> Bool {
+  every later in 0..methods.size {
+    every earlier in 0..later {
+      methods[later].shortcut is none or methods[earlier].shortcut is not none
+    }
+  }
+}
+
+// What's shown of a method comes from this route's plan and answers.
+pub spec fn is_judged_by(method: ShownMethod, route: Route) -> Bool {
+  sequence = Sequence.of(method.sequence) else return false
+  method.steps == departures.compare(route.plan, sequence)
+    and method.departs_after == departures.departs_after(route.plan, sequence)
+    and match method.shortcut {
+      none => not route.is_shortcut(sequence)
+      some(shortcut) => route.is_shortcut(sequence)
+        and Method { sequence: shortcut.sequence, since: shortcut.since }
+          == route.method_of(sequence)
+        and shortcut.skipped == route.plan.skipped(sequence)
+        and shortcut.verdict == route.answer_to(route.method_of(sequence))?.verdict
+    }
+}
+
+spec fn has_its_attempts(method: ShownMethod, log: Log) -> Bool {
+  every id: Text {
+    (any shown in method.attempts { shown.id == id })
+      == (log.attempts.get(id) is some(attempt)
+        and attempt.sequence == method.sequence
+        and log.route.counts(attempt))
   }
 }

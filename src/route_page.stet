@@ -6,7 +6,7 @@ import ../share/sequences { HoldNumber }
 import ../share/spots { PlacedHold }
 import ./access
 import ./account
-import ./findings { Findings }
+import ./findings { Findings, has_shortcuts_first, is_judged_by }
 import ./state { State }
 import ./wall { Change, Version, Wall }
 
@@ -34,6 +34,12 @@ export query get(user: User, db: State, id: Text) -> RoutePage {
     db.saved_route(id) is some(route)
       and result.version == route.wall.version()
       and lists_changes(result.changes, route.wall)
+  }
+
+  claim if succeeds and result.findings is some(found) {
+    db.saved_route(id) is some(route)
+      and has_shortcuts_first(found.methods)
+      and every method in found.methods { is_judged_by(method, route) }
   }
 
   viewer = access.route_viewer(db, user, id)
