@@ -1,20 +1,22 @@
 import calls { Edit, ExportCall, Seen }
 import server/access_test { Customer }
-import server/scenarios { anonymous }
+import server/scenarios { TestClient, anonymous }
 import server/two_worlds
 import ../share/sequences { HoldNumber }
 import ./account { joined, signed_in }
 import ./attempts { climb, open_route }
 import ./competitions { CompetitionDetails }
-import ./crew { let_in, position_of, spring_open }
+import ./crew { Event, let_in, position_of, spring_open }
 import ./findings { Shortcut }
 import ./holds { SeenHold, move_hold }
 import ./main { play }
 import ./people { invited }
 import ./route { Verdict }
 import ./setting { RouteDetails, set_route, usual_details }
-import ./shortcuts { answer_first, first_shortcut }
+import ./shortcuts { alerted, answer_first, first_shortcut }
 import ./wall { ladder }
+import ./route_page
+import ./board
 
 // This fails if someone can see or change what's another crew's, or do what their role may not. It
 // finds each export by itself. What the app is meant to share is listed here.
@@ -26,7 +28,7 @@ test "each call keeps crews apart" with scenarios {
     // Whoever has the crew's link sees the competition's name, and may ask to join.
     :shared("/_calls/crew/invitation /_calls/crew/ask_to_join"),
     // The test has its leaver start a competition of their own, whose routes they rightly keep.
-    // `refused` checks that someone who has been removed can't read the old crew's.
+    // `refused`, and the two tests of a former setter, check that they can't read the old crew's.
     :outlives_removal(reads_of_routes),
     :untested("/_calls/people/*"),
   ])
@@ -82,6 +84,53 @@ test "nobody outside the crew, even the site's admin, can tell that a route was 
     outsiders = [waiting, joined("Di"), signed_in("admin"), anonymous()]
     adding = Server.setting.add(event.id, ladder(9).first_spots, usual_details())
     _ = worlds.secretly(owner: event.ann, outsiders: outsiders, () => event.ann.post_call(adding))
+  })
+}
+
+type Parting = removed | left | made_to_wait
+
+// Cy sets a route for the event and finds a shortcut on it, and then stops being on its crew. They
+// keep a competition of their own, with an alert for holds 5 and 6. Returns them and the first
+// route.
+fn former_setter(event: Event, parting: Parting) -> (TestClient, Text) {
+  cy = event.add("Cy", :setter)
+  cup = cy.send(Server.competitions.start(CompetitionDetails { name: "Cup", date: none }))
+  _ = climb(cy, set_route(cy, cup, "Roof"), "1 4 8")
+  id = set_route(cy, event.id)
+  _ = climb(cy, id, "1 9 8")
+  expect alerted(cy) == [[4, 5, 6], [5, 6]]
+  position = position_of(event.ann, event.id, "Cy")
+  match parting {
+    :removed => event.ann.send(Server.crew.remove(event.id, position))
+    :left => cy.send(Server.crew.leave(event.id))
+    :made_to_wait => event.ann.send(Server.crew.set_role(event.id, position, :waiting))
+  }
+
+  (cy, id)
+}
+
+test "a former setter loses all four reads of the crew's routes, even of one that they set"
+    with scenarios {
+  play(() => {
+    (event, parting) = (spring_open(), each(Parting.removed, Parting.left, Parting.made_to_wait))
+    (cy, id) = former_setter(event, parting)
+    _ = climb(event.bo, id, "1 6 8")
+    expect alerted(cy) == [[5, 6]] and alerted(event.ann) == [[4, 5], [4, 5, 6]]
+    expect cy.send(Server.route_page.get(id)) fails e and e.kind is :not_found
+    expect cy.send(Server.setting.editable(id)) fails e and e.kind is :not_found
+    expect cy.send(Server.board.routes(event.id)) fails e
+      and e.kind == if parting == :made_to_wait { :forbidden } else { :not_found }
+  })
+}
+
+test "a former setter can't tell that a new shortcut was found on their route" with scenarios {
+  set_time_limit(5m)
+  parting = each(Parting.removed, Parting.made_to_wait)
+  two_worlds.run(play, worlds => {
+    event = spring_open()
+    (cy, id) = former_setter(event, parting)
+    posting = Server.attempts.post(id, 0, "1 6 8", "")
+    _ = worlds.secretly(owner: event.ann, outsiders: [cy], () => event.ann.post_call(posting))
   })
 }
 
@@ -151,9 +200,17 @@ const reads_of_routes = """
   /_calls/board/routes /_calls/route_page/get /_calls/setting/editable /_calls/shortcuts/alerts
   """
 
+// These two list what may be used, so that an export that's added later is refused too. The alerts
+// are from all of someone's competitions, so they refuse nobody, and have tests of their own above.
+const not_for_outsiders = """
+  /_calls/* except /_calls/account/* /_calls/reset/* /_calls/session /_calls/sign_out
+  /_calls/competitions/mine /_calls/competitions/start /_calls/crew/invitation
+  /_calls/crew/ask_to_join /_calls/shortcuts/alerts
+  """
+
 const not_for_testers = """
-  /_calls/crew/set_role /_calls/crew/remove /_calls/holds/* /_calls/setting/*
-  /_calls/shortcuts/answer /_calls/competitions/update /_calls/competitions/delete
+  {not_for_outsiders} /_calls/competitions/overview /_calls/crew/list /_calls/crew/leave
+  /_calls/board/routes /_calls/route_page/get /_calls/attempts/post /_calls/attempts/withdraw
   """
 
 // This is called for each of two crews, on one server. Its calls are the test's examples.
@@ -176,10 +233,7 @@ fn set_up_crew(name: Str) -> Customer {
   removal = head.new_call(Server.crew.remove(id, position_of(head, id, "left-{name}")))
   Customer {
     people: [head, copy tester],
-    refused: [
-      (tester, not_for_testers),
-      (spare, "/_calls/board/* /_calls/route_page/* /_calls/setting/*"),
-    ],
+    refused: [(tester, not_for_testers), (spare, not_for_outsiders)],
     leavers: [(leaver, removal)],
   }
 }
