@@ -28,6 +28,11 @@ pub fn viewer(db: State, user: User, competition_id: Str) -> Viewer {
   Viewer { competition_id, id: user.id, role }
 }
 
+// This is the user, with the role that they have now.
+pub spec fn is_current(viewer: Viewer, db: State, user: User) -> Bool {
+  viewer.id == user.id and db.role_in(viewer.competition_id, user.id) == viewer.role
+}
+
 pub table Action | refusal: Str {
   set_routes     | "Only a setter can do that."
   manage         | "Only a head setter can do that."
@@ -51,6 +56,8 @@ pub fn Viewer.permit(self, action: Action) {
 
 // The competitions that the user is on the crew of, or is waiting to join, by id.
 pub fn competitions_of(db: State, user: User) -> List<(Text, Competition, CrewRole)> {
+  claim every (id, _, role) in result { db.role_in(id, user.id) == role }
+
   db.crew
     .all_with_key(it => it.person, user.id)
     .to_list()
@@ -98,7 +105,7 @@ pub fn permit_leaving(db: State, user: User, competition_id: Str) {
 
 // ## Routes
 
-const no_route = "There's no such route. It may have been deleted."
+pub const no_route = "There's no such route. It may have been deleted."
 
 // Returns none if the row belongs to another competition.
 fn open<T>(viewer: Viewer, stored: Private<T>) -> read T? {
@@ -110,6 +117,12 @@ fn open<T>(viewer: Viewer, stored: Private<T>) -> read T? {
 
 // One for each competition in which the user is a setter.
 pub fn setter_viewers(db: State, user: User) -> List<Viewer> {
+  claim if succeeds {
+    every setter in result {
+      db.role_in(setter.competition_id, user.id) is some(:setter | :head_setter)
+    }
+  }
+
   setting = competitions_of(db, user).filter(((_, _, role)) => may(role, :set_routes))
   setting.map(((id, _, _)) => viewer(db, user, id))
 }
@@ -121,6 +134,15 @@ pub fn route_ids(db: State, viewer: Viewer) -> List<Text> {
 
 // Someone outside the crew gets the same answer as if there were no such route.
 pub fn route_viewer(db: State, user: User, route_id: Str) -> Viewer {
+  spec owner = db.routes.row(route_id)?.owner
+  claim succeeds
+    == (owner is some(id) and db.role_in(id, user.id) is some(saved) and saved != :waiting)
+  claim if succeeds {
+    owner == result.competition_id and is_current(result, db, user)
+  }
+
+  claim if fails refusal { identical(refusal, calls.not_found(no_route)) }
+
   stored = db.routes.get(route_id) else fail calls.not_found(no_route)
   viewer(db, user, stored.owner) catch _ { fail calls.not_found(no_route) }
 }

@@ -34,6 +34,12 @@ pub data RouteRow {
 pub RouteRow is fields.Fields
 
 export query routes(user: User, db: State, competition_id: Text) -> List<RouteRow> {
+  // Only its crew get a competition's routes, and they get no other competition's.
+  claim if succeeds {
+    db.role_in(competition_id, user.id) is some(:tester | :setter | :head_setter)
+      and every listed in result { db.routes.row(listed.id)?.owner == competition_id }
+  }
+
   viewer = access.viewer(db, user, competition_id)
   access.route_ids(db, viewer).map(id => row(db, viewer, id))
 }

@@ -35,6 +35,11 @@ export mutation leave(user: User, edit db: State, competition_id: Text) {
 
 // Gives head setters first, then setters, testers and those who are waiting.
 export query list(user: User, db: State, competition_id: Text) -> Crew {
+  // Only a head setter sees addresses, or who is waiting.
+  claim if succeeds and db.role_in(competition_id, user.id) != :head_setter {
+    every person in result.people { person.email is none and person.position.role != :waiting }
+  }
+
   viewer = access.viewer(db, user, competition_id)
   people = access.crew(db, viewer).map(((person_id, role, email)) => Colleague {
     position: Position { person_id, role },

@@ -33,6 +33,7 @@ export mutation change(
       and now.wall.changes
         == was.wall.changes
           + [Change { hold: seen.value.number, to, note, setter_id: user.id, at: tx.now }]
+      and now.wall.continues(was.wall)
       and not now.wall.still_counts(was.wall.version(), [seen.value.number])
       and now.wall.spot(seen.value.number) == to
       and now == Route { ..was, wall: now.wall }

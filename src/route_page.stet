@@ -42,6 +42,13 @@ export query get(user: User, db: State, id: Text) -> RoutePage {
       and every method in found.methods { is_judged_by(method, route) }
   }
 
+  // A tester gets the plan and the others' attempts only while they have an attempt of their own.
+  claim if succeeds and result.findings is not none {
+    (db.routes.row(id) is some(stored)
+        and db.role_in(stored.owner, user.id) is some(:setter | :head_setter))
+      or any attempt_id: Text { db.saved_attempt(id, attempt_id)?.tester_id == user.id }
+  }
+
   viewer = access.route_viewer(db, user, id)
   outline = access.outline(db, viewer, id)
   RoutePage {

@@ -41,6 +41,11 @@ fn SeenRoute.new(db: State, id: Str, route: Route) -> SeenRoute {
 }
 
 export query editable(user: User, db: State, id: Text) -> EditableRoute {
+  claim if succeeds {
+    db.routes.row(id) is some(stored)
+      and db.role_in(stored.owner, user.id) is some(:setter | :head_setter)
+  }
+
   viewer = access.route_viewer(db, user, id)
   route = access.route_to_change(db, viewer, id)
   EditableRoute {

@@ -22,15 +22,32 @@ pub data Alert {
 
 // The unanswered shortcuts in every competition that the user sets for, newest first.
 export query alerts(user: User, db: State) -> List<Alert> {
+  // Nobody is alerted about a route unless they're one of its competition's setters now.
+  claim if succeeds {
+    every alert in result { is_for(alert, db, user) }
+  }
+
   var found = List<Alert>()
   for viewer in access.setter_viewers(db, user) {
-    for route_id in access.route_ids(db, viewer) { found.append(alerts_on(db, viewer, route_id)) }
+    invariant every alert in found { is_for(alert, db, user) }
+
+    for route_id in access.route_ids(db, viewer) {
+      invariant every alert in found { is_for(alert, db, user) }
+
+      found.append(alerts_on(db, viewer, route_id))
+    }
   }
 
   found.sorted_by(alert => alert.method.attempts[0].id[..]).reversed()
 }
 
 fn alerts_on(db: State, viewer: Viewer, route_id: Str) -> List<Alert> {
+  claim if succeeds {
+    every alert in result {
+      alert.competition_id == viewer.competition_id and is_about_its_route(alert, db)
+    }
+  }
+
   log = access.log(db, viewer, route_id) else return []
   log.route.alerts(log.attempts.values()).map(sequence => Alert {
     id: "{route_id} {log.route.method_of(sequence).since}: {sequences.write(sequence)}",
@@ -73,4 +90,18 @@ export mutation answer(
   seen.check_unchanged(Shortcut(route, sequence))
   decided = Answer { method: route.method_of(sequence), verdict, setter_id: user.id }
   db.routes.put(route_id, Private(viewer.competition_id, route.with_answer(decided)))
+}
+
+spec fn is_for(alert: Alert, db: State, user: User) -> Bool {
+  db.role_in(alert.competition_id, user.id) is some(:setter | :head_setter)
+    and is_about_its_route(alert, db)
+}
+
+// It shows a shortcut that nobody has answered, on one of its competition's routes.
+spec fn is_about_its_route(alert: Alert, db: State) -> Bool {
+  db.routes.row(alert.route_id)?.owner == alert.competition_id
+    and db.saved_route(alert.route_id) is some(route)
+    and findings.is_judged_by(alert.method, route)
+    and alert.method.shortcut is some(shortcut)
+    and shortcut.verdict is none
 }
