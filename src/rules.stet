@@ -48,6 +48,21 @@ fn is_setter(db: State, competition_id: Str, user_id: Str) -> Bool {
   db.role_in(competition_id, user_id) is some(:setter | :head_setter)
 }
 
+pub fn routes_stay_their_setters(before: State, after: State, user_id: Str) -> Bool {
+  after.routes.all_changes(before.routes, (_, previous, next) => match (previous, next) {
+    (none, some(now)) => inside(now).setter_id == user_id
+    (some(was), some(now)) => inside(now).setter_id == inside(was).setter_id
+    (some(was), none) => inside(was).setter_id == user_id or before.role_in(was.owner, user_id) == :head_setter
+    (none, none) => true
+  })
+}
+
+pub fn attempts_go_with_their_route(before: State, after: State) -> Bool {
+  after.routes.all_changes(before.routes, (id, _, next) => {
+    next is not none or after.attempts.count_under(id) == 0
+  })
+}
+
 pub fn walls_keep_their_record(before: State, after: State) -> Bool {
   after.routes.all_changes(before.routes, (_, previous, next) => {
     (some(was), some(now)) = (previous, next) else return true

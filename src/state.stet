@@ -94,6 +94,10 @@ pub fn State.remove_routes(edit self, ids: [Text]) {
         or (@attempts.row(key) is none and ids[..done].has(key.0))
     }
 
+    invariant every key: (Text, Text) {
+      if ids[..done].has(key.0) { @attempts.row(key) is none }
+    }
+
     _ = @attempts.remove_range(:under(id))
     @routes.remove(id)
   }
@@ -151,6 +155,18 @@ pub State is saved_state.Stored {
       rules.setters_change_routes(before, after, tx.user_id),
     )
     proved require kept_routes
+
+    kept_owners = tx.keeps_rule(
+      "a route is set in its setter's name, and only they or a head setter delete it",
+      rules.routes_stay_their_setters(before, after, tx.user_id),
+    )
+    proved require kept_owners
+
+    kept_tidy = tx.keeps_rule(
+      "a route that's deleted leaves no attempts",
+      rules.attempts_go_with_their_route(before, after),
+    )
+    proved require kept_tidy
 
     kept_history = tx.keeps_rule(
       "a route's record of changed holds is never rewritten",

@@ -4,15 +4,18 @@ import ../share/sequences { Sequence }
 import ./plan { Plan }
 import ./route { Answer, Verdict, climbed, sample_route, with_allowed, with_moved }
 
-// At the Open, Ann is the head setter, Bo sets, Cy tests and Di is waiting. Ed is a stranger.
+// At the Open, Ann is the head setter, Bo and Flo set, Cy tests and Di is waiting. Ed is a
+// stranger.
 fn sample_state() -> State {
   var sample = State {}
   sample.competitions.insert("open", Competition { name: "Open", date: none })
   set_role(edit sample, "ann", :head_setter)
   set_role(edit sample, "bo", :setter)
+  set_role(edit sample, "flo", :setter)
   set_role(edit sample, "cy", :tester)
   set_role(edit sample, "di", :waiting)
   put_route(edit sample, saved_route())
+  put_route(edit sample, Route { ..sample_route(), setter_id: "cy" }, "arete")  // Cy used to set.
   put_attempt(edit sample, "first", climbed([1, 9, 8], tester_id: "cy"))
   sample
 }
@@ -75,11 +78,28 @@ test "a competition always has a head setter" {
 }
 
 test "only its competition's setters set, change or delete a route" {
-  (id, route) = each(("slab", with_moved(saved_route(), 2)), ("roof", sample_route()))
   user_id = each("ann", "bo", "cy", "di", "ed")
+  own = Route { ..sample_route(), setter_id: user_id }
+  (id, route) = each(("slab", with_moved(saved_route(), 2)), ("roof", own))
   is_setter = user_id == "ann" or user_id == "bo"
   expect is_allowed(user_id, db => put_route(edit db, route, id)) == is_setter
-  expect is_allowed(user_id, db => db.routes.remove("slab")) == is_setter
+  expect is_allowed(user_id, db => db.remove_routes(["slab"])) == is_setter
+  expect not is_allowed("cy", db => db.remove_routes(["arete"]))
+}
+
+test "a route is set in its setter's name, and only they or a head setter delete it" {
+  expect not is_allowed("ann", db => put_route(edit db, sample_route(), "roof"))
+  expect not is_allowed("ann", db => put_route(edit db, Route {
+    ..saved_route(),
+    setter_id: "ann",
+  }))
+
+  expect is_allowed("flo", db => put_route(edit db, with_moved(saved_route(), 2)))
+  expect not is_allowed("flo", db => db.remove_routes(["slab"]))
+}
+
+test "a route that's deleted leaves no attempts" {
+  expect not is_allowed("ann", db => db.routes.remove("slab"))
 }
 
 test "a route's record of changed holds is never rewritten" {
@@ -139,5 +159,6 @@ test "a route that's removed takes its own attempts with it, and no others" {
   put_route(edit db, sample_route(), "slab2")
   put_attempt(edit db, "other", climbed([1]), "slab2")
   db.remove_routes(["slab"])
-  expect db.routes.all().keys() == ["slab2"] and db.attempts.all().keys() == [("slab2", "other")]
+  expect db.routes.all().keys() == ["arete", "slab2"]
+    and db.attempts.all().keys() == [("slab2", "other")]
 }
