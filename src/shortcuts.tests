@@ -132,7 +132,8 @@ test "a setter answers shortcuts, and those that still need work stay on top" wi
 
 // ## Against a plain model
 // The model has no versions. It counts how often each hold has moved, and an attempt remembers
-// those counts as its tester's screen had them.
+// those counts as its tester's screen had them. These stories dwell on moves and repeats, and those
+// in model.tests have every other kind of step too.
 
 const beta: List<List<HoldNumber>> = [
   [1, 9, 8],

@@ -1,0 +1,346 @@
+// Plays stories on the server and on a plain model of one route, and compares the two after each
+// step. The model is written from the spec and the notes, and calls none of the server's code.
+import calls { Edit, Seen }
+import server/scenarios { TestClient, kill, start }
+import ../share/sequences { HoldNumber }
+import ../share/spots { Spot }
+import ./attempts { Outcome, findings_for, open_route }
+import ./board { Status }
+import ./crew { let_in }
+import ./holds { move_hold }
+import ./main { play }
+import ./route { Verdict }
+import ./route_page
+import ./setting { replan }
+import ./shortcuts
+import ./findings
+
+with scenarios
+
+// ## The model
+// It has no versions. It counts how often each hold has changed, and an attempt remembers those
+// counts as its tester's screen had them.
+
+type Holds = List<HoldNumber>
+
+data ModelWall { spots: Map<HoldNumber, Spot>, changes: List<(HoldNumber, Text)> = [] }
+
+// A sequence, and how often each of its holds had changed.
+data Climb { holds: Holds, times_changed: List<Int> }
+
+fn ModelWall.climb(self, holds: Holds) -> Climb {
+  Climb { holds, times_changed: holds.map(hold => @changes.count(change => change.0 == hold)) }
+}
+
+// Each attempt has a comment of its own.
+data Posted { comment: Text, tester: Text, climb: Climb }
+
+data Model {
+  wall: ModelWall,
+  on_screen: ModelWall,
+  next_hold: HoldNumber = 10,
+  plan: Holds = [1, 2, 3, 4, 5, 6, 7, 8],
+  hard: Holds = [4, 5, 6],
+  log: List<Posted> = [],
+  answers: Map<Climb, (Verdict, Text)> = Map(),
+}
+
+fn new_model() -> Model {
+  spots =
+    Map.of(List.filled_by(9, i => i), i => (HoldNumber(i + 1), Spot { x: 50, y: 120 - 10 * i }))
+  Model { wall: ModelWall { spots }, on_screen: ModelWall { spots } }
+}
+
+fn Model.changed(self, climb: Climb) -> Holds {
+  now = @wall.climb(climb.holds).times_changed
+  var changed = Set<HoldNumber>()
+  for i, hold in climb.holds {
+    if now[i] != climb.times_changed[i] { changed.add(hold) }
+  }
+
+  changed.keys().sorted()
+}
+
+fn Model.counted(self) -> List<Posted> { @log.filter(it => @changed(it.climb).is_empty()) }
+
+fn Model.skipped(self, holds: Holds) -> Holds {
+  order = Set.of(@plan).keys()
+  furthest = order.find_last_where(hold => holds.has(hold)) else 0
+  passed = if holds.last() == @plan.last() { order[..] } else { order[..furthest] }
+  passed.filter(hold => @hard.has(hold) and not holds.has(hold))
+}
+
+// What a setter is told of one method.
+data Card {
+  holds: Holds,
+  skipped: Holds,
+  answer: (Verdict, Text)?,
+  is_topped: Bool,
+  attempts: List<(Text, Text)>,
+}
+
+// In the order that they were found.
+fn Model.cards(self) -> List<Card> {
+  counted = @counted()
+  Set.of(counted.map(it => it.climb)).keys().map(climb => Card {
+    holds: climb.holds,
+    skipped: @skipped(climb.holds),
+    answer: if @skipped(climb.holds).is_empty() { none } else { @answers.get(climb) },
+    is_topped: climb.holds.last() == @plan.last(),
+    attempts: counted.filter(it => it.climb == climb).map(it => (it.tester, it.comment)),
+  })
+}
+
+fn Card.is_alert(self) -> Bool { not @skipped.is_empty() and @answer is none }
+fn Card.is_marked(self, verdict: Verdict) -> Bool { @answer.map(it => it.0) == verdict }
+
+fn as_on_the_page(cards: [Card]) -> List<Card> {
+  ranked = cards.sorted_by(card => (not card.is_topped, -card.attempts.size))
+  ranked.filter(card => card.is_alert())
+    + ranked.filter(card => card.is_marked(:to_fix))
+    + ranked.filter(card => card.is_marked(:allowed))
+    + ranked.filter(card => card.skipped.is_empty())
+}
+
+fn status_of(cards: [Card]) -> Status {
+  if cards.any(card => card.is_alert()) { return :new_shortcut }
+  if cards.any(card => card.is_marked(:to_fix)) { return :to_fix }
+  if cards.is_empty() { return :untested }
+  if cards.any(card => card.is_topped) { :clear } else { :not_topped }
+}
+
+// ## What can happen
+// There are few choices of each kind, so that steps often meet. Hold 10 has to be added first.
+
+const betas: List<Holds> = [
+  [1, 9, 8],
+  [1, 10, 8],
+  [1, 2, 8],
+  [1, 2, 4, 5, 8],
+  [1, 2, 3],
+  [1, 4, 5, 6, 8],
+  [1, 5, 9, 5],
+]
+
+const plans: List<Holds> = [
+  [1, 2, 3, 4, 5, 6, 7, 8],
+  [1, 9, 5, 8],
+  [1, 4, 2, 4, 10, 8],
+  [1, 4, 2, 3],
+]
+
+const hard_sections: List<Holds> = [[4, 5, 6], [2, 9], [5, 10], [4]]
+const changeable: Holds = [9, 10, 2, 4]
+
+type BetaIndex = Int where 0 <= it <= 6
+type Choice = Int where 0 <= it <= 3
+
+table Person | label: Str {
+  bo         | "Bo"  // The only one who isn't a setter.
+  ann        | "Ann"
+  cy         | "Cy"
+}
+
+type Setter = Person where it != :bo
+
+type Happening =
+  | answer(Setter, shortcut: Choice, Verdict)
+  | move(hold: Choice)
+  | turn(hold: Choice)
+  | take_off(hold: Choice)
+  | add_hold
+  | edit_plan(plan: Choice, hard: Choice)
+  | edit_hard_section(Choice)
+  | withdraw(Person, attempt: Choice)
+  | restart
+
+// Each turn has a post, or most stories would have too few attempts to tell anything.
+data Turn { tester: Person, beta: BetaIndex, is_screen_old: Bool, then: Happening }
+
+data Story { competition_id: Text, id: Text, crew: List<TestClient>, model: Model }
+
+fn Story.client(self, person: Person) -> read TestClient { @crew[Int(person)] }
+
+fn Story.post(edit self, turn: Turn, comment: Text) {
+  if not turn.is_screen_old { @model.on_screen = @model.wall }
+  (screen, holds) = (@model.on_screen, betas[turn.beta])
+  posting = Server.attempts.post(@id, screen.changes.size, sequences.write(holds), comment)
+  if holds.any(hold => not screen.spots.has(hold)) {
+    expect @client(turn.tester).send(posting) fails e and e.kind is :invalid
+    return
+  }
+
+  climb = screen.climb(holds)
+  outcome: Outcome = if not @model.changed(climb).is_empty() {
+    :out_of_date(@model.changed(climb))
+  } else if @model.log.any(it => it.climb == climb) {
+    :known_method
+  } else {
+    :new_method
+  }
+
+  expect @client(turn.tester).send(posting) == outcome
+  @model.log.push(Posted { comment, tester: turn.tester.label, climb })
+}
+
+fn Story.answer(edit self, setter: Person, choice: Choice, verdict: Verdict) {
+  shown = findings_for(@client(setter), @id).methods.filter_map(method => method.shortcut)
+  if shown.is_empty() { return }
+  shortcut = shown[choice % shown.size]
+  @client(setter).send(Server.shortcuts.answer(@id, Seen.of(shortcut), verdict))
+  @model.answers[@model.wall.climb(shortcut.sequence)] = (verdict, setter.label)
+}
+
+fn Story.change(edit self, hold: HoldNumber, to: Spot?, kind: Str) {
+  is_refused = (kind != "added" and not @model.wall.spots.has(hold))
+    or (kind == "removed" and @model.plan.has(hold))
+  if is_refused {
+    // Putting the wall's next number somewhere is how a hold is added.
+    if hold == @model.next_hold and to is not none { return }
+    expect move_hold(@client(:ann), @id, hold, to: to) fails e and e.kind is :invalid
+    return
+  }
+
+  move_hold(@client(:ann), @id, hold, to: to)
+  @model.wall.changes.push((hold, kind))
+  if to is some(spot) {
+    @model.wall.spots[hold] = spot
+  } else {
+    _ = @model.wall.spots.swap_remove(hold)
+  }
+}
+
+fn Story.edit_plan(edit self, plan: Holds, choice: Choice) {
+  hard = hard_sections[choice].filter(hold => plan.has(hold))
+  if hard.is_empty() or plan.any(hold => not @model.wall.spots.has(hold)) {
+    expect replan(@client(:cy), @id, sequences.write(plan), hard) fails e and e.kind is :invalid
+    return
+  }
+
+  replan(@client(:cy), @id, sequences.write(plan), hard)
+  @model.plan = plan
+  @model.hard = hard
+}
+
+fn Story.withdraw(edit self, person: Person, choice: Choice) {
+  if @model.log.is_empty() { return }
+  at = @model.log.size - 1 - choice % @model.log.size
+  posted = copy @model.log[at]
+  found = findings_for(@client(:ann), @id)
+  shown = found.methods.flat_map(it => it.attempts) + found.out_of_date.map(it => it.attempt)
+  attempt = shown.first_where(it => it.comment == posted.comment) else panic("it isn't shown")
+  withdrawing = Server.attempts.withdraw(@id, attempt.id)
+  if person.label != posted.tester {
+    expect @client(person).send(withdrawing) fails e and e.kind is :forbidden
+  }
+
+  @client(Person.all.first_where(it => it.label == posted.tester) else panic("nobody"))
+    .send(withdrawing)
+  @model.log.remove(at)
+}
+
+fn Story.take_step(edit self, happening: Happening) {
+  unused_spot = Spot { x: 10 + @model.wall.changes.size, y: 5 }
+  match happening {
+    :answer(setter, choice, verdict) => @answer(setter, choice, verdict)
+    :move(choice) => @change(changeable[choice], unused_spot, "moved")
+    :turn(choice) => {
+      hold = changeable[choice]
+      @change(hold, @model.wall.spots.get(hold) else unused_spot, "adjusted")
+    }
+    :take_off(choice) => @change(changeable[choice], none, "removed")
+    :add_hold => {
+      @change(@model.next_hold, unused_spot, "added")
+      @model.next_hold += 1
+    }
+    :edit_plan(plan, hard) => @edit_plan(plans[plan], hard)
+    :edit_hard_section(hard) => @edit_plan(copy @model.plan, hard)
+    :withdraw(person, choice) => @withdraw(person, choice)
+    :restart => {
+      kill()
+      start([])
+    }
+  }
+}
+
+// ## Comparing them
+
+fn card_of(method: findings.ShownMethod) -> Card {
+  Card {
+    holds: method.sequence,
+    skipped: method.shortcut?.skipped else [],
+    answer: method.shortcut?.verdict.map(verdict => (verdict, method.answered_by else "nobody")),
+    is_topped: method.is_topped,
+    attempts: method.attempts.map(it => (it.tester, it.comment)),
+  }
+}
+
+fn Story.compare(self) {
+  (model, cards) = (@model, @model.cards())
+  page = @client(:ann).send(Server.route_page.get(@id))
+  expect Map.of(page.holds, hold => (hold.number, hold.spot)) == model.wall.spots
+  expect page.changes.map(it => (it.hold, "{it.kind.name}")) == model.wall.changes
+  expect page.next_hold == model.next_hold and page.top == model.plan.last()
+
+  found = page.findings else panic("a setter sees everything")
+  expect found.sequence == model.plan and Set.of(found.required) == Set.of(model.hard)
+  expect found.methods.map(card_of) == as_on_the_page(cards)
+  ended =
+    model.log.map(it => (it.comment, model.changed(it.climb))).filter(it => not it.1.is_empty())
+  expect found.out_of_date.map(it => (it.attempt.comment, it.changed)) == ended.reversed()
+
+  alerts = @client(:cy).send(Server.shortcuts.alerts())
+  expect alerts.map(alert => card_of(alert.method))
+    == cards.filter(card => card.is_alert()).reversed()
+  row = @client(:cy).send(Server.board.routes(@competition_id))[0]
+  expect (row.attempts, row.methods, row.status)
+    == (model.counted().size, cards.size, status_of(cards))
+
+  has_posted = model.log.any(it => it.tester == "Bo")
+  expect (@client(:bo).send(Server.route_page.get(@id)).findings is not none) == has_posted
+}
+
+fn play_story(turns: [Turn]) {
+  play(() => {
+    (event, id) = open_route()
+    crew: List<TestClient> = [copy event.bo, copy event.ann, event.add("Cy", :setter)]
+    var story = Story { competition_id: event.id, id, crew, model: new_model() }
+    for i, turn in turns {
+      story.post(turn, "Go {i}")
+      story.compare()
+      story.take_step(turn.then)
+      story.compare()
+    }
+  })
+}
+
+test "a route matches a plain model, whatever order things happen in" (turns: [Turn; 14]) {
+  set_time_limit(3m)
+  play_story(turns)
+}
+
+// A quick run draws only a few stories, so this one has every kind of step.
+test "a route matches a plain model through a day of testing" {
+  steps: List<(BetaIndex, Bool, Happening)> = [
+    (0, false, :answer(:ann, 0, :to_fix)),
+    (2, false, :answer(:cy, 0, :allowed)),
+    (1, false, :add_hold),
+    (1, false, :edit_hard_section(1)),
+    (3, false, :edit_plan(2, 2)),
+    (0, false, :move(1)),
+    (1, true, :take_off(1)),
+    (1, false, :take_off(0)),
+    (0, true, :edit_plan(1, 0)),
+    (4, false, :edit_plan(0, 0)),
+    (2, false, :withdraw(:ann, 0)),
+    (6, false, :turn(2)),
+    (2, false, :restart),
+  ]
+
+  play_story(steps.map(((beta, is_screen_old, then)) => Turn {
+    tester: :bo,
+    beta,
+    is_screen_old,
+    then,
+  }))
+}
