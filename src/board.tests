@@ -5,7 +5,7 @@ import ./competitions { CompetitionDetails }
 import ./crew { Event, let_in, position_of, spring_open }
 import ./holds { move_hold }
 import ./main { play }
-import ./setting { set_route }
+import ./setting { replan, set_route }
 import ./shortcuts { alerted, answer_first }
 
 with scenarios, test_tabs
@@ -46,6 +46,17 @@ test "a setter's table counts what counts, and has the routes that need work fir
     expect tab.texts(css("h2")) == ["1 new shortcut", "Routes"]
     expect tab.texts(css("#alerts :is(strong, h3, .finder, .repeats)"))
       == ["Edge", "Skips hold 6", "Found by Bo", "· 1 repeat"]
+  })
+}
+
+test "a shortcut to fix leaves the table once the plan no longer makes it one" {
+  play(() => {
+    (event, id) = open_route()
+    _ = climb(event.bo, id, "1 4 8")
+    answer_first(event.ann, id, :to_fix)
+    (required, status) = each((5, Status.to_fix), (4, Status.clear))
+    replan(event.ann, id, "1 2 3 4 5 6 7 8", [required])
+    expect event.ann.send(Server.board.routes(event.id)).map(row => row.status) == [status]
   })
 }
 

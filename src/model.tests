@@ -6,7 +6,6 @@ import ../share/sequences { HoldNumber }
 import ../share/spots { Spot }
 import ./attempts { Outcome, findings_for, open_route }
 import ./board { Status }
-import ./crew { let_in }
 import ./holds { move_hold }
 import ./main { play }
 import ./route { Verdict }
@@ -335,6 +334,11 @@ test "a route matches a plain model through a day of testing" {
     (2, false, :withdraw(:ann, 0)),
     (6, false, :turn(2)),
     (2, false, :restart),
+    (1, false, :take_off(1)),
+    (1, true, :add_hold),
+    (3, false, :answer(:ann, 0, :allowed)),
+    (6, false, :answer(:cy, 0, :to_fix)),
+    (4, false, :edit_hard_section(1)),
   ]
 
   play_story(steps.map(((beta, is_screen_old, then)) => Turn {

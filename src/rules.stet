@@ -52,7 +52,8 @@ pub fn routes_stay_their_setters(before: State, after: State, user_id: Str) -> B
   after.routes.all_changes(before.routes, (_, previous, next) => match (previous, next) {
     (none, some(now)) => inside(now).setter_id == user_id
     (some(was), some(now)) => inside(now).setter_id == inside(was).setter_id
-    (some(was), none) => inside(was).setter_id == user_id or before.role_in(was.owner, user_id) == :head_setter
+    (some(was), none) =>
+      inside(was).setter_id == user_id or before.role_in(was.owner, user_id) == :head_setter
     (none, none) => true
   })
 }

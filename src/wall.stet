@@ -41,8 +41,14 @@ pub fn Wall.spot(self, hold: HoldNumber) -> Spot? { @spot_in(@version(), hold) }
 
 // The holds that are on the wall now.
 pub fn Wall.holds(self) -> List<PlacedHold> {
+  claim every hold: PlacedHold { result.has(hold) == (@spot(hold.number) == hold.spot) }
+
   var placed = List<PlacedHold>()
   for number in 1..=max_holds {
+    invariant every hold: PlacedHold {
+      placed.has(hold) == (hold.number < number and @spot(hold.number) == hold.spot)
+    }
+
     if @spot(number) is some(spot) { placed.push(PlacedHold { number, spot }) }
   }
 
@@ -52,6 +58,10 @@ pub fn Wall.holds(self) -> List<PlacedHold> {
 // The number for a hold that's added, or none if they've run out. One that was taken off keeps its
 // number, so that a number always means the same hold.
 pub fn Wall.next_number(self) -> HoldNumber? {
+  claim if result is some(number) {
+    number > @first_spots.size and every change in @changes { number > change.hold }
+  }
+
   highest = @changes.map(change => Int(change.hold)).max() else 0
   HoldNumber.of(max(highest, @first_spots.size) + 1)
 }
@@ -79,6 +89,11 @@ pub fn Wall.still_counts(self, version: Version, holds: [HoldNumber]) -> Bool {
 
 // Which of these holds have changed since some version, in the order of their numbers.
 pub fn Wall.changed_since(self, version: Version, holds: [HoldNumber]) -> List<HoldNumber> {
+  claim every hold: HoldNumber {
+    result.has(hold)
+      == (holds.has(hold) and any i in version..@changes.size { @changes[i].hold == hold })
+  }
+
   Set.of(holds).keys().filter(hold => not @still_counts(version, [hold])).sorted()
 }
 

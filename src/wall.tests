@@ -35,3 +35,9 @@ test "a wall continues another only if it keeps that one's holds and record" {
   expect wall.continues(wall) and wall.after(1).continues(wall)
   expect not each(ladder(3), ladder(3).after(1), ladder(4).after(2)).continues(wall)
 }
+
+test "a hold that was added and then taken off keeps its number" {
+  expect ladder(3).next_number() == 4
+  expect ladder(3).after(4).after(4, to: none).next_number() == 5
+  expect ladder(3).after(max_holds).next_number() is none
+}
