@@ -208,6 +208,8 @@ pub fn log(db: State, viewer: Viewer, route_id: Str) -> Log? {
     }
   }
 
+  claim succeeds == (db.routes.row(route_id)?.owner == viewer.competition_id)
+
   // A setter is never left without it.
   claim if succeeds and viewer.role is :setter | :head_setter { result is not none }
 

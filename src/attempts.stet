@@ -70,12 +70,19 @@ spec fn may_post(db: State, user_id: Str, route_id: Str, version: Version, typed
   route = db.saved_route(route_id) else return false
   db.role_in(stored.owner, user_id) is some(:tester | :setter | :head_setter)
     and db.attempts.count_under(route_id) < 1_000
-    and version <= route.wall.version()
+    and is_possible(route.wall, version, typed)
+}
+
+// There has been such a wall, and these holds were all on it.
+spec fn is_possible(wall: Wall, version: Version, typed: Str) -> Bool {
+  version <= wall.version()
     and sequences.parse(typed) returns used
-    and route.wall.first_missing(version, used) is none
+    and wall.first_missing(version, used) is none
 }
 
 fn climbed_on(wall: Wall, version: Version, typed: Str) -> Sequence {
+  claim succeeds == is_possible(wall, version, typed)
+
   // An attempt on a version that's still to come would outlast the changes before it.
   if version > wall.version() {
     fail calls.invalid("This page is mixed up. Reload it and try again.")

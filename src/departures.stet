@@ -46,9 +46,7 @@ fn with_unreached_last(steps: [Step]) -> List<Step> {
   claim every step: Step { result.has(step) == steps.has(step) }
 
   var reached = List<Step>(), unreached = List<Step>()
-  for done, step in steps {
-    invariant climb_in(reached) == climb_in(steps[..done]) and climb_in(unreached).is_empty()
-
+  for step in steps {
     if step.kind == :not_reached { unreached.push(step) } else { reached.push(step) }
   }
 

@@ -3,8 +3,8 @@ import calls { Seen }
 import server/backend { User }
 import server/private_rows { Private }
 import ../share/colors { Color }
-import ../share/sequences
-import ./access { Viewer }
+import ../share/sequences { Sequence }
+import ./access { Log, Viewer }
 import ./findings { Shortcut, ShownMethod }
 import ./route { Answer, Method, Verdict, is_answered_with }
 import ./state { State }
@@ -31,11 +31,7 @@ export query alerts(user: User, db: State) -> List<Alert> {
   for viewer in access.setter_viewers(db, user) {
     invariant every alert in found { is_for(alert, db, user) }
 
-    for route_id in access.route_ids(db, viewer) {
-      invariant every alert in found { is_for(alert, db, user) }
-
-      found.append(alerts_on(db, viewer, route_id))
-    }
+    for route_id in access.route_ids(db, viewer) { found.append(alerts_on(db, viewer, route_id)) }
   }
 
   found.sorted_by(alert => alert.method.attempts[0].id[..]).reversed()
@@ -49,7 +45,20 @@ fn alerts_on(db: State, viewer: Viewer, route_id: Str) -> List<Alert> {
   }
 
   log = access.log(db, viewer, route_id) else return []
-  log.route.alerts(log.attempts.values()).map(sequence => Alert {
+  log.route.alerts(log.attempts.values()).map(it => alert_for(db, viewer, route_id, log, it))
+}
+
+fn alert_for(db: State, viewer: Viewer, route_id: Str, log: Log, sequence: Sequence) -> Alert {
+  claim if succeeds {
+    (result.competition_id, result.route_id) == (viewer.competition_id, route_id)
+      and findings.is_judged_by(result.method, log.route)
+      and if log.route.is_shortcut(sequence)
+          and log.route.answer_to(log.route.method_of(sequence)) is none {
+            result.method.shortcut is some(shortcut) and shortcut.verdict is none
+          }
+  }
+
+  Alert {
     id: "{route_id} {log.route.method_of(sequence).since}: {sequences.write(sequence)}",
     competition_id: viewer.competition_id,
     competition_name: access.competition(db, viewer).name,
@@ -57,7 +66,7 @@ fn alerts_on(db: State, viewer: Viewer, route_id: Str) -> List<Alert> {
     route_name: log.route.name,
     color: log.route.color,
     method: findings.shown_method(db, viewer, log, sequence),
-  })
+  }
 }
 
 // Ends a shortcut's alert for every setter, or changes what was decided about it.
