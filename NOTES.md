@@ -29,6 +29,8 @@ Anyone can create an account and start a competition. Each competition has its o
 - A shortcut names exactly the required holds that were skipped.
 - Nobody reaches the top without a required hold and goes unnoticed.
 - Repeating a known method never raises a second alert, whether or not the first was answered.
+- A shortcut's answer changes only when a setter answers it again, and never when the route is edited.
+- The holds that are drawn as skipped are exactly those that the shortcut names.
 - Shortcuts come before every other method on a setter's page.
 
 ### Moved holds
