@@ -356,6 +356,27 @@ test "the wall as it is now stays ticked through a correction, and a move of ano
   })
 }
 
+test "the wall as it is now says nothing of a later move that the tester wasn't asked about"
+    with test_tabs {
+  play(() => {
+    (Event { ann, bo, .. }, id) = open_route()
+    for hold in [9, 7] { move_hold(ann, id, hold) }  // Bo climbs between the two.
+    tab = bo.open_tab("/routes/{id}/attempt")
+    for hold in [1, 9] { tab.click("Hold {hold}") }
+    tab.click("On the wall as it is now")
+    for hold in [7, 8] { tab.click("Hold {hold}") }
+    expect ticked(tab).is_empty()
+    tab.click("Post attempt")
+    expect tab.is_visible("Say when you climbed it.") and alerted(ann).is_empty()
+
+    was_before = each(true, false)
+    before = "Before hold 7 was moved, on Mar 1, 2027, 9:00 AM"
+    tab.click(if was_before { before } else { "On the wall as it is now" })
+    tab.click("Post attempt")
+    expect tab.address() == "/routes/{id}" and counted(ann, id).is_empty() == was_before
+  })
+}
+
 // ## Against what really happened
 // A tester has a few goes while the setter moves holds, and logs them all afterward. They answer
 // truly, and only when they're asked. The test knows when each go was, which the form never does.
