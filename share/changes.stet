@@ -20,9 +20,12 @@ pub fn to_holds(listed: [ShownChange], used: [HoldNumber]) -> List<ShownChange> 
   listed.filter(change => change.kind != :added and used.has(change.hold)).reversed()
 }
 
-// What a tester has said of one attempt. `on_wall` has the version that they were shown. `before`
-// has the version of the change that they picked, and the holds whose changes they were offered.
-pub type Answer = on_wall(shown: Size) | before(picked: Size, offered: List<HoldNumber>)
+// What a tester has said of one attempt. `on_wall` has the version that they were shown, and
+// `before` that of the change that they picked. Both have the holds whose changes they were
+// offered.
+pub type Answer =
+  | on_wall(shown: Size, offered: List<HoldNumber>)
+  | before(picked: Size, offered: List<HoldNumber>)
 
 // The version to post, or none if the tester has to say. The holds and the wall may both have
 // changed since they answered.
@@ -45,7 +48,7 @@ pub fn version_to_post(
   // It's never posted as coming after a change to one of its holds, unless they said that it did.
   claim every change in listed {
     if would_end(change, used) and result is some(posted) and posted > change.version {
-      answer is some(given) and says_after(given, change)
+      answer is some(given) and says_after(listed, given, change)
     }
   }
 
@@ -56,10 +59,11 @@ pub fn version_to_post(
     any change in listed { would_end(change, used) and change.version >= posted }
   }
 
-  // "On the wall as it is now" lasts until one of the holds changes.
-  claim if answer is some(:on_wall(shown))
+  // "On the wall as it is now" lasts while it answers for every change to the holds.
+  claim if answer is some(given)
+      and given is :on_wall(_, _)
       and (every change in listed {
-        if would_end(change, used) { change.version < shown }
+        if would_end(change, used) { says_after(listed, given, change) }
       }) {
     result == latest
   }
@@ -67,7 +71,7 @@ pub fn version_to_post(
   changes = to_holds(listed, used)
   oldest = changes.map(change => change.version).min() else return latest
   match try answer {
-    :on_wall(shown) => if changes.all(it => it.version < shown) { latest } else { none }
+    :on_wall(shown, _) => if changes.all(it => it.version < shown) { latest } else { none }
     :before(picked, offered) => {
       // A climb from before one change is from before every later one. That says nothing of an
       // earlier one, unless the tester passed it over for a choice that's still there.
@@ -84,10 +88,14 @@ spec fn would_end(change: ShownChange, used: [HoldNumber]) -> Bool {
   used.has(change.hold) and change.kind is :moved | :adjusted | :removed
 }
 
-// Picking a change is saying that the climb came after the earlier ones that were offered with it.
-pub spec fn says_after(answer: Answer, change: ShownChange) -> Bool {
+// "On the wall as it is now" says that the climb came after the changes that were offered, and so
+// after any before those. Picking a change says that it came after the earlier ones offered with
+// it.
+pub spec fn says_after(listed: [ShownChange], answer: Answer, change: ShownChange) -> Bool {
   match answer {
-    :on_wall(shown) => change.version < shown
+    :on_wall(shown, offered) => any asked in listed {
+      would_end(asked, offered) and change.version <= asked.version < shown
+    }
     :before(picked, offered) => change.version < picked and offered.has(change.hold)
   }
 }

@@ -406,11 +406,9 @@ fn true_choice(holds: [HoldNumber], moved_since: [HoldNumber]) -> Text {
   css(".when-climbed label:nth-of-type({position}) input")
 }
 
-// Answers unless there's no question, or no choice is true. "On the wall as it is now" isn't, if
-// any hold has moved since.
-fn answer_if_able(tab: BrowserTab, holds: [HoldNumber], moved_since: [HoldNumber]) -> Bool {
-  has_true_choice = moved_since.is_empty() or moved_since.any(hold => holds.has(hold))
-  if not has_true_choice or not tab.is_visible(css(".when-climbed")) { return false }
+// The tester answers for the holds in the question, and may not know that others have moved.
+fn answer_if_asked(tab: BrowserTab, holds: [HoldNumber], moved_since: [HoldNumber]) -> Bool {
+  if not tab.is_visible(css(".when-climbed")) { return false }
   tab.click(true_choice(holds, moved_since))
   true
 }
@@ -435,7 +433,7 @@ test "the log has what really happened, for a tester who answers truly" (goes: [
       var has_answered = false
       if go.mistyped is some(middle) {
         tab.type("Holds, in order", sequences.write(through(middle)))
-        has_answered = answer_if_able(tab, through(middle), moved[moves_before_go[i]..])
+        has_answered = answer_if_asked(tab, through(middle), moved[moves_before_go[i]..])
       }
 
       if go.moved_while_typing is some(hold) {

@@ -117,7 +117,7 @@ pub proof fn old_climb_never_counts(
   require climbed <= later.version() and later.first_missing(climbed, used) is none
   require if answer is some(given) {
     every change in listed {
-      if used.has(change.hold) and says_after(given, change) { change.version < climbed }
+      if used.has(change.hold) and says_after(listed, given, change) { change.version < climbed }
     }
   }
 

@@ -21,7 +21,7 @@ pub view WhenClimbed(route: RoutePage, used: [HoldNumber], edit answer: Answer?)
           name="when"
           data-never-store=""
           checked={@ticked == route.version}
-          on.change={@answer = :on_wall(route.version)}
+          on.change={@answer = :on_wall(route.version, used)}
         />
         "On the wall as it is now"
       </label>
