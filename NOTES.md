@@ -1,9 +1,7 @@
 # Notes
 
 ## Open questions
-- **Should "On the wall as it is now" cover a hold that the tester wasn't asked about?** Say that 9
-  moves, they climb, and then 2 moves. They type 1 9 8, pick that answer with hold 9 in mind, and
-  then add the 2. Today we take them at their word, so it stays ticked and the attempt counts.
+There are none.
 
 ## Rules that must always hold
 
@@ -63,7 +61,9 @@ Anyone can create an account and start a competition. Each competition has its o
   climbed, for that attempt. Nothing that they posted before answers for them. An attempt on
   unchanged holds is posted with no question.
 - That answer lasts while it still settles the question, even if the holds are corrected.
-  - "On the wall as it is now" lasts until one of the attempt's holds changes again.
+  - "On the wall as it is now" covers the changes that the tester was asked about, and any before
+    those. So they're asked again if one of the attempt's holds changes again, or if a correction
+    brings in a hold that changed later.
   - "Before hold 9 was moved" is also before every later change, but says nothing of an earlier move
     of another hold. So the tester is asked again if a correction brings in such a hold, whether or
     not it keeps the 9, or if it drops the 9 and keeps such a hold.

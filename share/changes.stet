@@ -71,7 +71,12 @@ pub fn version_to_post(
   changes = to_holds(listed, used)
   oldest = changes.map(change => change.version).min() else return latest
   match try answer {
-    :on_wall(shown, _) => if changes.all(it => it.version < shown) { latest } else { none }
+    :on_wall(shown, offered) => {
+      // A climb from after one change is from after every earlier one, but not every later one.
+      asked = to_holds(listed, offered).filter(it => it.version < shown)
+      is_settled = changes.all(change => asked.any(it => change.version <= it.version))
+      if is_settled { latest } else { none }
+    }
     :before(picked, offered) => {
       // A climb from before one change is from before every later one. That says nothing of an
       // earlier one, unless the tester passed it over for a choice that's still there.
