@@ -7,6 +7,7 @@ import ./crew { Event, let_in }
 import ./holds { move_hold }
 import ./main { play }
 import ./setting { replan }
+import ./board
 
 with scenarios
 
@@ -127,6 +128,25 @@ test "a setter answers shortcuts, and those that still need work stay on top" wi
     tester = bo.open_tab("/routes/{id}")
     expect tab.texts(css(".status")) == verdicts and tester.texts(css(".status")) == verdicts
     expect tester.count(css(".decision button")) == 0
+  })
+}
+
+test "a shortcut to fix stays when its attempt is withdrawn, until it's fixed or allowed"
+    with test_tabs {
+  play(() => {
+    (Event { id: competition_id, ann, bo }, id) = open_route()
+    for sequence in ["1 2 3 4 5 6 7 8", "1 9 8"] { _ = climb(bo, id, sequence) }
+    answer_first(ann, id, :to_fix)
+    bo.send(Server.attempts.withdraw(id, findings_for(bo, id).methods[0].attempts[0].id))
+    expect ann.send(Server.board.routes(competition_id))[0].status == :to_fix
+    tab = ann.open_tab("/routes/{id}")
+    expect tab.texts(css("h3")) == ["Skips holds 4, 5 and 6", "As planned"]
+    expect tab.texts(css(".tally"))
+      == ["Topped · Its attempts were withdrawn", "Topped · 1 attempt"]
+
+    if each(true, false) { move_hold(ann, id, 9) } else { tab.click("Allow 1 9 8") }
+    expect findings_for(ann, id).methods.size == 1 and alerted(ann).is_empty()
+    expect ann.send(Server.board.routes(competition_id))[0].status == :clear
   })
 }
 
