@@ -3,7 +3,7 @@ import ../share/sequences { HoldNumber, Sequence }
 import ./access { Log, Viewer }
 import ./account
 import ./departures { Step }
-import ./route { Attempt, Method, Route, Verdict }
+import ./route { Attempt, Method, Route, Verdict, awaits_fix }
 import ./state { State }
 
 pub data Findings {
@@ -49,7 +49,14 @@ pub fn of(db: State, viewer: Viewer, log: Log) -> Findings {
     }
   }
 
-  // The others are listed as out of date.
+  // Nothing that a tester does takes a shortcut to fix off the page.
+  claim every sequence: Sequence {
+    if awaits_fix(log.route, sequence) {
+      any method in result.methods { method.sequence == sequence }
+    }
+  }
+
+  // The other attempts are listed as out of date.
   claim every id, attempt in log.attempts {
     log.route.counts(attempt) != (any ended in result.out_of_date { ended.attempt.id == id })
   }

@@ -78,10 +78,20 @@ data Card {
   attempts: List<(Text, Text)>,
 }
 
+// A shortcut that's marked to fix stays while its holds do, whoever withdraws. The oldest answer
+// is first.
+fn Model.still_to_fix(self) -> List<Climb> {
+  @answers.keys().filter(climb => {
+    @answers.get(climb)?.0 == :to_fix
+      and @changed(climb).is_empty()
+      and not @skipped(climb.holds).is_empty()
+  })
+}
+
 // In the order that they were found.
 fn Model.cards(self) -> List<Card> {
   counted = @counted()
-  Set.of(counted.map(it => it.climb)).keys().map(climb => Card {
+  Set.of(counted.map(it => it.climb) + @still_to_fix()).keys().map(climb => Card {
     holds: climb.holds,
     skipped: @skipped(climb.holds),
     answer: if @skipped(climb.holds).is_empty() { none } else { @answers.get(climb) },
@@ -187,7 +197,9 @@ fn Story.answer(edit self, setter: Person, choice: Choice, verdict: Verdict) {
   if shown.is_empty() { return }
   shortcut = shown[choice % shown.size]
   @client(setter).send(Server.shortcuts.answer(@id, Seen.of(shortcut), verdict))
-  @model.answers[@model.wall.climb(shortcut.sequence)] = (verdict, setter.label)
+  climb = @model.wall.climb(shortcut.sequence)
+  @model.answers.retain((other, _) => other != climb)
+  @model.answers[climb] = (verdict, setter.label)
 }
 
 fn Story.change(edit self, hold: HoldNumber, to: Spot?, kind: Str) {
@@ -293,7 +305,7 @@ fn Story.compare(self) {
     == cards.filter(card => card.is_alert()).reversed()
   row = @client(:cy).send(Server.board.routes(@competition_id))[0]
   expect (row.attempts, row.methods, row.status)
-    == (model.counted().size, cards.size, status_of(cards))
+    == (model.counted().size, cards.count(it => not it.attempts.is_empty()), status_of(cards))
 
   has_posted = model.log.any(it => it.tester == "Bo")
   expect (@client(:bo).send(Server.route_page.get(@id)).findings is not none) == has_posted
@@ -339,6 +351,11 @@ test "a route matches a plain model through a day of testing" {
     (3, false, :answer(:ann, 0, :allowed)),
     (6, false, :answer(:cy, 0, :to_fix)),
     (4, false, :edit_hard_section(1)),
+    (5, false, :answer(:cy, 0, :to_fix)),
+    (4, false, :withdraw(:bo, 1)),
+    (4, false, :edit_hard_section(0)),
+    (4, false, :edit_hard_section(1)),
+    (4, false, :move(3)),
   ]
 
   play_story(steps.map(((beta, is_screen_old, then)) => Turn {

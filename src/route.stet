@@ -115,6 +115,11 @@ pub proof fn other_moves_keep_the_method(route: Route, later: Route, sequence: S
   claim later.method_of(sequence) == route.method_of(sequence)
 }
 
+// A setter has marked this shortcut to fix, and none of its holds has changed since.
+pub spec fn awaits_fix(route: Route, sequence: Sequence) -> Bool {
+  route.is_shortcut(sequence) and route.answer_to(route.method_of(sequence))?.verdict == :to_fix
+}
+
 // `now` has this answer in place of any that its method had, and is otherwise as it was.
 pub spec fn is_answered_with(was: Route, now: Route, answer: Answer) -> Bool {
   now == Route { ..was, answers: now.answers }
