@@ -73,7 +73,7 @@ Anyone can create an account and start a competition. Each competition has its o
 - An alert is shared by a competition's setters, and ends when any of them allows the shortcut or
   marks it to fix. It also goes if none of its attempts is left or counts. Alerts aren't mailed.
 - A shortcut that's marked to fix stays on the route until one of its holds changes, the plan no
-  longer makes it one, or a setter allows it.
+  longer makes it one, or a setter allows it. It stays even if all of its attempts are withdrawn.
 - A route's shortcuts are listed with the unanswered first, then those to fix, then the allowed.
   Within each, and among the other methods, tops come first, and then the most climbed.
 - The attempts of someone who leaves or is removed stay in the log.

@@ -72,13 +72,12 @@ fn row(db: State, viewer: Viewer, id: Str) -> RouteRow {
 fn crew_progress(log: Log) -> Progress {
   (route, attempts) = (log.route, log.attempts.values())
   methods = route.sequences(attempts)
-  shortcuts = methods.filter(sequence => route.is_shortcut(sequence))
   Progress {
     attempts: attempts.count(attempt => route.counts(attempt)),
     methods: methods.size,
     status: route_status(
       has_alert: not route.alerts(attempts).is_empty(),
-      needs_fix: shortcuts.any(it => route.answer_to(route.method_of(it))?.verdict == :to_fix),
+      needs_fix: not route.to_fix().is_empty(),
       is_tried: not methods.is_empty(),
       is_topped: methods.any(sequence => route.plan.is_topped_by(sequence)),
     ),

@@ -62,7 +62,7 @@ pub fn of(db: State, viewer: Viewer, log: Log) -> Findings {
   }
 
   (route, attempts) = (log.route, log.attempts.values())
-  methods = route.sequences(attempts).map(sequence => shown_method(db, viewer, log, sequence))
+  methods = route.listed(attempts).map(sequence => shown_method(db, viewer, log, sequence))
   Findings {
     sequence: route.plan.sequence,
     required: route.plan.holds().filter(hold => route.plan.required.has(hold)),

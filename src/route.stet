@@ -80,6 +80,33 @@ pub fn Route.with_answer(self, answer: Answer) -> Route {
   Route { ..self, answers: others + [answer] }
 }
 
+// The shortcuts that a setter has marked to fix. Withdrawing an attempt doesn't change the wall, so
+// these don't depend on the attempts.
+pub fn Route.to_fix(self) -> List<Sequence> {
+  claim every sequence: Sequence { result.has(sequence) == awaits_fix(self, sequence) }
+
+  @answers
+    .filter(answer => answer.method == @method_of(answer.method.sequence))
+    .map(answer => answer.method.sequence)
+    .filter(it => @answer_to(@method_of(it))?.verdict == :to_fix and @is_shortcut(it))
+}
+
+// What the route's page lists: its methods, and then any shortcut to fix that has no attempt left.
+pub fn Route.listed(self, attempts: [Attempt]) -> List<Sequence> {
+  claim every sequence: Sequence {
+    result.has(sequence) == (is_known(self, attempts, sequence) or awaits_fix(self, sequence))
+  }
+
+  claim has_no_repeats(result)
+
+  var listed = @sequences(attempts)
+  for sequence in @to_fix() {
+    if not listed.has(sequence) { listed.push(sequence) }
+  }
+
+  listed
+}
+
 // The shortcuts that no setter has answered.
 pub fn Route.alerts(self, attempts: [Attempt]) -> List<Sequence> {
   claim every sequence: Sequence {

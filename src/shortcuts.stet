@@ -90,7 +90,7 @@ export mutation answer(
   route = access.route_to_change(db, viewer, route_id)
   sequence = seen.value.sequence
   attempts = access.log(db, viewer, route_id)?.attempts.values() else []
-  if not route.sequences(attempts).has(sequence) or not route.is_shortcut(sequence) {
+  if not route.listed(attempts).has(sequence) or not route.is_shortcut(sequence) {
     fail calls.invalid(
       "That's no longer a shortcut. The route has changed, or its attempts were withdrawn."
     )

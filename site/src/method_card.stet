@@ -99,6 +99,7 @@ fn title(method: ShownMethod) -> Text {
 fn tally(method: ShownMethod) -> Text {
   last = method.sequence[method.sequence.size - 1]
   ending = if method.is_topped { "Topped" } else { "Ended on hold {last}" }
+  if method.attempts.is_empty() { return "{ending} · Its attempts were withdrawn" }
   "{ending} · {method.attempts.size.with_noun("attempt", "attempts")}"
 }
 
