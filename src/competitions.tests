@@ -1,5 +1,5 @@
 import test_tabs { css, open_tab }
-import server/scenarios { anonymous }
+import server/scenarios { anonymous, server_log }
 import ./account { join_by_form, joined }
 import ./attempts { climb, open_route }
 import ./main { play }
@@ -81,5 +81,15 @@ test "only a head setter edits or deletes a competition, and not past a route th
     expect cy.send(deleting) fails e and e.kind is :forbidden
     _ = setting.set_route(cy, event.id)
     expect event.ann.send(deleting) fails e and e.code == "changed_elsewhere"
+  })
+}
+
+test "renaming a competition doesn't put its crew's link in the log" {
+  play(() => {
+    (event, _) = open_route()
+    details = event.ann.send(Server.competitions.overview(event.id)).details
+    renaming = Edit.of(details, CompetitionDetails { ..details, name: "Spring Final" })
+    _ = event.ann.send(Server.competitions.update(event.id, renaming))
+    expect server_log().filter(line => line.contains(event.id)) == []
   })
 }
