@@ -12,5 +12,14 @@ pub fn play(scene: fn()) {
     "SITE_URL=https://app.example",
   ]
 
-  scenarios.run(main, settings: settings, scene)
+  scenarios.run(main, settings: settings, () => {
+    scene()
+    expect logged_links() == []
+  })
+}
+
+// A competition's id is the secret in its crew's link, so no scene may leave one in the log.
+fn logged_links() -> List<Text> {
+  ids = scenarios.stored_rows("competitions").map(row => row.key.replace("\"", ""))
+  scenarios.server_log().filter(line => ids.any(id => line.contains(id)))
 }
