@@ -9,7 +9,7 @@ import ./competitions { CompetitionDetails }
 import ./crew { Event, let_in, position_of, spring_open }
 import ./findings { Shortcut }
 import ./holds { SeenHold, move_hold }
-import ./main { play }
+import ./main { play, play_with_stray_ids }
 import ./people { invited }
 import ./route { Verdict }
 import ./setting { RouteDetails, set_route, usual_details }
@@ -64,7 +64,7 @@ test "a head setter of another crew, or a former one, can't give roles or answer
 // a secret, and fails if any call then sends an outsider something different.
 test "only staff can tell what a member's email address is" with scenarios {
   set_time_limit(5m)
-  two_worlds.run(play, worlds => {
+  two_worlds.run(play_with_stray_ids, worlds => {
     (admin, (bo, _)) = (signed_in("admin"), invited("bo"))
     _ = worlds.secretly_either(
       owner: admin,
@@ -78,7 +78,7 @@ test "only staff can tell what a member's email address is" with scenarios {
 test "nobody outside the crew, even the site's admin, can tell that a route was set"
     with scenarios {
   set_time_limit(5m)
-  two_worlds.run(play, worlds => {
+  two_worlds.run(play_with_stray_ids, worlds => {
     (event, waiting) = (spring_open(), joined("Cy"))
     waiting.send(Server.crew.ask_to_join(event.id))
     outsiders = [waiting, joined("Di"), signed_in("admin"), anonymous()]
@@ -126,7 +126,7 @@ test "a former setter loses all four reads of the crew's routes, even of one tha
 test "a former setter can't tell that a new shortcut was found on their route" with scenarios {
   set_time_limit(5m)
   parting = each(Parting.removed, Parting.made_to_wait)
-  two_worlds.run(play, worlds => {
+  two_worlds.run(play_with_stray_ids, worlds => {
     event = spring_open()
     (cy, id) = former_setter(event, parting)
     posting = Server.attempts.post(id, 0, "1 6 8", "")
@@ -137,7 +137,7 @@ test "a former setter can't tell that a new shortcut was found on their route" w
 test "a tester who hasn't posted can't tell which holds are the hard section" with scenarios {
   set_time_limit(5m)
   two_worlds.run(
-    play,
+    play_with_stray_ids,
     worlds => {
       (event, id) = open_route()
       _ = climb(event.ann, id, "1 2 3 7 8")
@@ -230,6 +230,7 @@ fn set_up_crew(name: Str) -> Customer {
   move_hold(head, route_id, 2, note: "{name} moved it")
   _ = climb(tester, route_id, "1 3 8", "{name} went right")
   for verdict in Verdict.all { answer_first(head, route_id, verdict) }
+  _ = climb(head, route_id, "1 4 8", "{name} went straight up")  // This one is left to answer.
   removal = head.new_call(Server.crew.remove(id, position_of(head, id, "left-{name}")))
   Customer {
     people: [head, copy tester],

@@ -11,7 +11,7 @@ pub data CompetitionDetails { name: CompetitionName, date: time.Date? }
 pub data ListedCompetition { key id: Text, details: CompetitionDetails, role: CrewRole }
 
 // What a head setter would lose by deleting a competition, as they saw it.
-pub data SeenCompetition { id: Text, route_count: Int }
+pub data SeenCompetition { competition_id: Text, route_count: Int }
 
 pub data Overview {
   details: CompetitionDetails,
@@ -36,7 +36,7 @@ export query overview(user: User, db: State, id: Text) -> Overview {
   viewer = access.viewer(db, user, id)
   Overview {
     details: CompetitionDetails(access.competition(db, viewer)),
-    summary: SeenCompetition { id, route_count: access.route_ids(db, viewer).size },
+    summary: SeenCompetition { competition_id: id, route_count: access.route_ids(db, viewer).size },
     waiting_count: access.crew(db, viewer).count(((_, role, _)) => role == :waiting),
     may_set_routes: viewer.may(:set_routes),
     may_manage: viewer.may(:manage),
@@ -59,22 +59,22 @@ export mutation start(
 export mutation update(
   user: User,
   edit db: State,
-  id: Text,
+  competition_id: Text,
   change: Edit<CompetitionDetails>,
 ) -> CompetitionDetails {
-  viewer = access.viewer(db, user, id)
+  viewer = access.viewer(db, user, competition_id)
   viewer.permit(:manage)
   details = change.over(CompetitionDetails(access.competition(db, viewer)))
-  db.competitions.put(id, Competition { name: details.name, date: details.date })
+  db.competitions.put(competition_id, Competition { name: details.name, date: details.date })
   details
 }
 
 export mutation delete(user: User, edit db: State, seen: Seen<SeenCompetition>) {
-  id = seen.value.id
+  id = seen.value.competition_id
   viewer = access.viewer(db, user, id)
   viewer.permit(:manage)
   route_ids = access.route_ids(db, viewer)
-  seen.check_unchanged(SeenCompetition { id, route_count: route_ids.size })
+  seen.check_unchanged(SeenCompetition { competition_id: id, route_count: route_ids.size })
   db.remove_routes(route_ids)
   _ = db.crew.remove_range(:under(id))
   db.competitions.remove(id)

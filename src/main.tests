@@ -4,6 +4,15 @@ import ./account { joined }  // so that stet eval has it
 
 // Starts the server and runs a scene.
 pub fn play(scene: fn()) {
+  play_with_stray_ids(() => {
+    scene()
+    expect logged_links() == []
+  })
+}
+
+// For a test that makes up its own calls. It passes a competition's id as a route's or an
+// attempt's, and those are meant to be logged.
+pub fn play_with_stray_ids(scene: fn()) {
   settings: [Str] = [
     "ADMIN_EMAIL=admin@example.com",
     "ADMIN_PASSWORD=a-password",
@@ -12,10 +21,7 @@ pub fn play(scene: fn()) {
     "SITE_URL=https://app.example",
   ]
 
-  scenarios.run(main, settings: settings, () => {
-    scene()
-    expect logged_links() == []
-  })
+  scenarios.run(main, settings: settings, scene)
 }
 
 // A competition's id is the secret in its crew's link, so no scene may leave one in the log.

@@ -18,7 +18,8 @@ import ./state { database }
 // To keep one user from filling the server, add `calls_per_tenant` (`stet doc OVERLOAD`).
 pub fn config() -> http.Config {
   http.Config {
-    logged_params: ["id"],  // The log shows each mutation's id, so it mustn't be a secret.
+    // A competition's id is the secret in its crew's link, so a mutation calls it `competition_id`.
+    logged_params: ["id"],
   }
 }
 
