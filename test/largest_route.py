@@ -72,6 +72,11 @@ def fill_with_shortcuts(route):
     expect_refusal("log is full", "attempts/post", **attempt())
 
 
+def fill_with_repeats(route):
+    for _ in range(ATTEMPTS):
+        call("attempts/post", route_id=route, version=0, sequence=f"1 {HOLDS}", comment="c" * 1000)
+
+
 def check():
     call("account/sign_in", **ADMIN)
     competition = call("competitions/start", details={"name": "Open"})
@@ -83,6 +88,11 @@ def check():
     assert [method["shortcut"]["skipped"] for method in methods] == [[50, 51]] * ATTEMPTS
     assert len(timed("shortcuts/alerts")) == ATTEMPTS
     assert timed("board/routes", competition_id=competition)[0]["methods"] == ATTEMPTS
+
+    # Each of a setter's screens waits for the alerts, so a tester mustn't be able to make them large.
+    fill_with_repeats(set_route(competition))
+    size = len(json.dumps(timed("shortcuts/alerts")))
+    assert size < 1_000_000, f"the alerts take {size} bytes"
 
 
 settings = {**os.environ, "ADMIN_EMAIL": ADMIN["email"], "ADMIN_PASSWORD": ADMIN["password"]}
