@@ -20,12 +20,18 @@ pub data Alert {
   method: ShownMethod,
 }
 
+// Each of a setter's screens waits for the alerts, so their size mustn't depend on what testers
+// post. A route's own page has all of its shortcuts.
+const max_listed = 50
+
 // The unanswered shortcuts in every competition that the user sets for, newest first.
 export query alerts(user: User, db: State) -> List<Alert> {
   // Nobody is alerted about a route unless they're one of its competition's setters now.
   claim if succeeds {
     every alert in result { is_for(alert, db, user) }
   }
+
+  claim if succeeds { result.size <= 50 }
 
   var found = List<Alert>()
   for viewer in access.setter_viewers(db, user) {
