@@ -72,6 +72,7 @@ Anyone can create an account and start a competition. Each competition has its o
   keeps its answer, even if it now skips other holds.
 - An alert is shared by a competition's setters, and ends when any of them allows the shortcut or
   marks it to fix. It also goes if none of its attempts is left or counts. Alerts aren't mailed.
+- A list of alerts shows the newest 50, and says how many there are in all.
 - A shortcut that's marked to fix stays on the route until one of its holds changes, the plan no
   longer makes it one, or a setter allows it. It stays even if all of its attempts are withdrawn.
 - A route's shortcuts are listed with the unanswered first, then those to fix, then the allowed.

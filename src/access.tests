@@ -215,7 +215,8 @@ const not_for_testers = """
 
 // This is called for each of two crews, on one server. Its calls are the test's examples.
 fn set_up_crew(name: Str) -> Customer {
-  head = joined(name)
+  (newcomer, changing) = (joined(name), Server.account.change_password("a-password", "a-password"))
+  head = newcomer.with_login(newcomer.post_call(changing))
   id = head.send(Server.competitions.start(CompetitionDetails { name: "{name} cup", date: none }))
   tester = let_in(head, id, "tester-{name}", :tester)
   leaver = let_in(head, id, "left-{name}", :setter)

@@ -1,3 +1,4 @@
+import calls { Seen }
 import test_tabs { BrowserTab, css }
 import server/scenarios { becomes_true, wait }
 import ./attempts { climb, findings_for, open_route }
@@ -117,6 +118,32 @@ test "a competition's page has only its own alerts, which go with the setter's r
       )
     )
     expect alerted(cy) == [[5, 6]]
+  })
+}
+
+test "a setter is shown the newest 50 alerts, and an old one that moves up isn't announced" {
+  play(() => {
+    (event, slab) = open_route()
+    (ann, roof) = (event.ann, set_route(event.ann, event.id, "Roof"))
+    for nines in 1..=53 {
+      _ = climb(event.bo, if nines == 2 { roof } else { slab }, "1 {"9 ".repeat(nines)}8")
+    }
+
+    listed = ann.send(Server.shortcuts.alerts(event.id)).newest
+    expect listed.map(alert => alert.shortcut.sequence.size - 2) == List.filled_by(50, i => 53 - i)
+    tab = ann.open_tab("/competitions/{event.id}")
+    expect tab.texts(css("#alerts h2")) == ["53 new shortcuts"]
+      and tab.count(css("#alerts h3")) == 50
+    expect tab.is_visible("These are the newest 50. A route's page has all of its own.")
+
+    for alert in listed[..2] {
+      ann.send(Server.shortcuts.answer(slab, Seen.of(alert.shortcut), :allowed))
+    }
+
+    expect becomes_true(15s, () => tab.texts(css("nav .badge")) == ["51"])
+    expect tab.texts(css("#alerts strong")).last() == "Roof" and tab.count(css(".toast")) == 0
+    _ = climb(event.bo, roof, "1 4 8")
+    expect becomes_true(15s, () => tab.count(css(".toast")) == 1)
   })
 }
 

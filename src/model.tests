@@ -11,7 +11,7 @@ import ./main { play }
 import ./route { Verdict }
 import ./route_page
 import ./setting { replan }
-import ./shortcuts
+import ./shortcuts { Alert, alerts_for }
 import ./findings
 
 with scenarios
@@ -102,6 +102,13 @@ fn Model.cards(self) -> List<Card> {
 
 fn Card.is_alert(self) -> Bool { not @skipped.is_empty() and @answer is none }
 fn Card.is_marked(self, verdict: Verdict) -> Bool { @answer.map(it => it.0) == verdict }
+
+// What an alert tells them.
+data Notice { holds: Holds, skipped: Holds, first: (Text, Text), attempt_count: Int }
+
+fn Card.notice(self) -> Notice {
+  Notice { holds: @holds, skipped: @skipped, first: @attempts[0], attempt_count: @attempts.size }
+}
 
 fn as_on_the_page(cards: [Card]) -> List<Card> {
   ranked = cards.sorted_by(card => (not card.is_topped, -card.attempts.size))
@@ -286,6 +293,15 @@ fn card_of(method: findings.ShownMethod) -> Card {
   }
 }
 
+fn notice_of(alert: Alert) -> Notice {
+  Notice {
+    holds: alert.shortcut.sequence,
+    skipped: alert.shortcut.skipped,
+    first: (alert.first.tester, alert.first.comment),
+    attempt_count: alert.attempt_count,
+  }
+}
+
 fn Story.compare(self) {
   (model, cards) = (@model, @model.cards())
   page = @client(:ann).send(Server.route_page.get(@id))
@@ -300,9 +316,8 @@ fn Story.compare(self) {
     model.log.map(it => (it.comment, model.changed(it.climb))).filter(it => not it.1.is_empty())
   expect found.out_of_date.map(it => (it.attempt.comment, it.changed)) == ended.reversed()
 
-  alerts = @client(:cy).send(Server.shortcuts.alerts())
-  expect alerts.map(alert => card_of(alert.method))
-    == cards.filter(card => card.is_alert()).reversed()
+  expect alerts_for(@client(:cy)).map(notice_of)
+    == cards.filter(card => card.is_alert()).reversed().map(card => card.notice())
   row = @client(:cy).send(Server.board.routes(@competition_id))[0]
   expect (row.attempts, row.methods, row.status)
     == (model.counted().size, cards.count(it => not it.attempts.is_empty()), status_of(cards))

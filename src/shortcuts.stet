@@ -5,9 +5,14 @@ import server/private_rows { Private }
 import ../share/colors { Color }
 import ../share/sequences { Sequence }
 import ./access { Log, Viewer }
-import ./findings { Shortcut, ShownMethod }
-import ./route { Answer, Method, Verdict, is_answered_with }
+import ./departures { Step }
+import ./findings { Shortcut, ShownAttempt }
+import ./route { Answer, Method, Route, Verdict, is_answered_with }
 import ./state { State }
+
+// Each of a setter's screens waits for the alerts, so testers mustn't be able to make them large.
+// A route's own page has all of its shortcuts, and all of their attempts.
+const max_listed = 50
 
 // `id` stays the same for as long as the method does, however many attempts it gets.
 pub data Alert {
@@ -17,61 +22,83 @@ pub data Alert {
   route_id: Text,
   route_name: Text,
   color: Color,
-  method: ShownMethod,
+  shortcut: Shortcut,
+  steps: List<Step>,
+  first: ShownAttempt,
+  attempt_count: Int,
 }
 
-// Each of a setter's screens waits for the alerts, so their size mustn't depend on what testers
-// post. A route's own page has all of its shortcuts.
-const max_listed = 50
+// `count` includes those that are too old to be among the `newest`.
+pub data Alerts { count: Int, newest: List<Alert> }
 
-// The unanswered shortcuts in every competition that the user sets for, newest first.
-export query alerts(user: User, db: State) -> List<Alert> {
+// The unanswered shortcuts, newest first, in every competition that the user sets for or in one.
+export query alerts(user: User, db: State, competition_id: Text?) -> Alerts {
   // Nobody is alerted about a route unless they're one of its competition's setters now.
   claim if succeeds {
-    every alert in result { is_for(alert, db, user) }
+    every alert in result.newest { is_for(alert, db, user) }
   }
 
-  claim if succeeds { result.size <= 50 }
+  claim if succeeds { result.newest.size <= 50 }
 
-  var found = List<Alert>()
+  var count = 0, found = List<Alert>()
   for viewer in access.setter_viewers(db, user) {
-    invariant every alert in found { is_for(alert, db, user) }
+    invariant found.size <= 50 and every alert in found { is_for(alert, db, user) }
 
-    for route_id in access.route_ids(db, viewer) { found.append(alerts_on(db, viewer, route_id)) }
+    if competition_id is some(only) and viewer.competition_id != only { continue }
+    for route_id in access.route_ids(db, viewer) {
+      on_route = alerts_on(db, viewer, route_id)
+      count += on_route.count
+      found = newest_of(found + on_route.newest)
+    }
   }
 
-  found.sorted_by(alert => alert.method.attempts[0].id[..]).reversed()
+  Alerts { count, newest: found }
 }
 
-fn alerts_on(db: State, viewer: Viewer, route_id: Str) -> List<Alert> {
+fn newest_of(alerts: [Alert]) -> List<Alert> {
+  claim result.size <= 50 and every alert in result { alerts.has(alert) }
+
+  var newest = alerts.sorted_by(alert => alert.first.id[..]).reversed()
+  newest.truncate(max_listed)
+  newest
+}
+
+fn alerts_on(db: State, viewer: Viewer, route_id: Str) -> Alerts {
   claim if succeeds {
-    every alert in result {
+    every alert in result.newest {
       alert.competition_id == viewer.competition_id and is_about_its_route(alert, db)
     }
   }
 
-  log = access.log(db, viewer, route_id) else return []
-  log.route.alerts(log.attempts.values()).map(it => alert_for(db, viewer, route_id, log, it))
+  log = access.log(db, viewer, route_id) else panic("a setter sees every route's log")
+  unanswered = log.route.alerts(log.attempts.values())
+  latest = unanswered[max(unanswered.size - max_listed, 0)..]
+  Alerts {
+    count: unanswered.size,
+    newest: latest.map(sequence => alert_for(db, viewer, route_id, log, sequence)).reversed(),
+  }
 }
 
 fn alert_for(db: State, viewer: Viewer, route_id: Str, log: Log, sequence: Sequence) -> Alert {
   claim if succeeds {
     (result.competition_id, result.route_id) == (viewer.competition_id, route_id)
-      and findings.is_judged_by(result.method, log.route)
-      and if log.route.is_shortcut(sequence)
-          and log.route.answer_to(log.route.method_of(sequence)) is none {
-            result.method.shortcut is some(shortcut) and shortcut.verdict is none
-          }
+      and result.shortcut.sequence == sequence
+      and shows_shortcut(result, log.route)
   }
 
+  (method, shortcut) =
+    (findings.shown_method(db, viewer, log, sequence), Shortcut(log.route, sequence))
   Alert {
-    id: "{route_id} {log.route.method_of(sequence).since}: {sequences.write(sequence)}",
+    id: "{route_id} {shortcut.since}: {sequences.write(sequence)}",
     competition_id: viewer.competition_id,
     competition_name: access.competition(db, viewer).name,
     route_id,
     route_name: log.route.name,
     color: log.route.color,
-    method: findings.shown_method(db, viewer, log, sequence),
+    shortcut,
+    steps: method.steps,
+    first: method.attempts[0],
+    attempt_count: method.attempts.size,
   }
 }
 
@@ -116,7 +143,16 @@ spec fn is_for(alert: Alert, db: State, user: User) -> Bool {
 spec fn is_about_its_route(alert: Alert, db: State) -> Bool {
   db.routes.row(alert.route_id)?.owner == alert.competition_id
     and db.saved_route(alert.route_id) is some(route)
-    and findings.is_judged_by(alert.method, route)
-    and alert.method.shortcut is some(shortcut)
-    and shortcut.verdict is none
+    and route.is_shortcut(alert.shortcut.sequence)
+    and route.answer_to(route.method_of(alert.shortcut.sequence)) is none
+    and shows_shortcut(alert, route)
+}
+
+// What the alert says comes from this route's plan and answers.
+spec fn shows_shortcut(alert: Alert, route: Route) -> Bool {
+  Shortcut { sequence, since, skipped, verdict } = alert.shortcut
+  Method { sequence, since } == route.method_of(sequence)
+    and skipped == route.plan.skipped(sequence)
+    and verdict == route.answer_to(route.method_of(sequence))?.verdict
+    and alert.steps == departures.compare(route.plan, sequence)
 }

@@ -19,9 +19,16 @@ pub fn answer_first(setter: TestClient, route_id: Str, verdict: Verdict) {
   setter.send(Server.shortcuts.answer(route_id, first_shortcut(setter, route_id), verdict))
 }
 
+// For a scene with few enough alerts that they're all listed.
+pub fn alerts_for(reader: TestClient) -> List<Alert> {
+  Alerts { count, newest } = reader.send(Server.shortcuts.alerts(none))
+  expect count == newest.size
+  newest
+}
+
 // The holds that each of someone's alerts names.
 pub fn alerted(reader: TestClient) -> List<List<HoldNumber>> {
-  reader.send(Server.shortcuts.alerts()).map(alert => alert.method.shortcut?.skipped else [])
+  alerts_for(reader).map(alert => alert.shortcut.skipped)
 }
 
 test "each shortcut alerts every setter once, newest first, and alerts no tester" {
@@ -44,7 +51,7 @@ test "testers who find the same shortcut at the same time raise one alert" {
     simulate(only: [], () => {
       outcomes = tasks.map_index(3, i => testers[i].send(Server.attempts.post(id, 0, "1 9 8", "")))
       expect outcomes.count(outcome => outcome is :new_method) == 1
-      expect event.ann.send(Server.shortcuts.alerts()).map(it => it.method.attempts.size) == [3]
+      expect alerts_for(event.ann).map(it => it.attempt_count) == [3]
     })
   })
 }
@@ -100,7 +107,7 @@ test "a shortcut that still works after its hold has moved raises one new alert"
 
     for _ in 0..2 { _ = climb(bo, id, "1 9 8") }
     expect ann.send(allowing) fails e and e.code == "changed_elsewhere"
-    expect ann.send(Server.shortcuts.alerts()).map(it => it.method.attempts.size) == [2]
+    expect alerts_for(ann).map(it => it.attempt_count) == [2]
   })
 }
 
@@ -198,7 +205,7 @@ test "alerts and counts match a plain model, whatever order things happen in" (
         }
         :refresh_screen => on_screen = copy moves
         :answer_newest => {
-          shortcut = ann.send(Server.shortcuts.alerts()).first()?.method.shortcut else continue
+          shortcut = alerts_for(ann).first()?.shortcut else continue
           ann.send(Server.shortcuts.answer(id, Seen.of(shortcut), :to_fix))
           answered.add(open[0])
         }
@@ -209,9 +216,9 @@ test "alerts and counts match a plain model, whatever order things happen in" (
         .keys()
         .reversed()
         .filter(it => not skipped_by_beta[it.0].is_empty() and not answered.has(it))
-      shown =
-        ann.send(Server.shortcuts.alerts()).map(it => (it.method.sequence, it.method.attempts.size))
-      expect shown == open.map(it => (beta[it.0], current.count(other => other == it)))
+      shown = alerts_for(ann).map(it => (sequences.write(it.shortcut.sequence), it.attempt_count))
+      expect shown
+        == open.map(it => (sequences.write(beta[it.0]), current.count(other => other == it)))
       expect alerted(ann) == open.map(it => skipped_by_beta[it.0])
       expect findings_for(ann, id).out_of_date.size == posted.size - current.size
     }

@@ -86,7 +86,7 @@ def check():
 
     methods = timed("route_page/get", id=route)["findings"]["methods"]
     assert [method["shortcut"]["skipped"] for method in methods] == [[50, 51]] * ATTEMPTS
-    assert len(timed("shortcuts/alerts")) == ATTEMPTS
+    assert timed("shortcuts/alerts")["count"] == ATTEMPTS
     assert timed("board/routes", competition_id=competition)[0]["methods"] == ATTEMPTS
 
     # Each of a setter's screens waits for the alerts, so a tester mustn't be able to make them large.

@@ -4,26 +4,28 @@ import router
 import widgets/relative_time { RelativeTime }
 import widgets/toasts
 import ../../share/sequences
-import ../../src/shortcuts { Alert }
+import ../../src/shortcuts { Alert, Alerts }
 import ./steps { Steps }
 import ./wording
 
-pub view AlertList(alerts: [Alert], names_competition: Bool = false) {
-  if not alerts.is_empty() {
+pub view AlertList(alerts: Alerts, names_competition: Bool = false) {
+  if alerts.count > 0 {
     <div id="alerts" class="stack">
-      <h2><Icon name={icons.zap}/>{alerts.size.with_noun("new shortcut", "new shortcuts")}</h2>
+      <h2><Icon name={icons.zap}/>{alerts.count.with_noun("new shortcut", "new shortcuts")}</h2>
       <ul class="cards">
-        for alert in alerts {
+        for alert in alerts.newest {
           <AlertCard alert={alert} names_competition={names_competition}/>
         }
       </ul>
+      if is_cut_short(alerts) {
+        <p>"These are the newest {alerts.newest.size}. A route's page has all of its own."</p>
+      }
     </div>
   }
 }
 
 view AlertCard(alert: Alert, names_competition: Bool) {
-  live first = alert.method.attempts[0]
-  live repeats = alert.method.attempts.size - 1
+  live repeats = alert.attempt_count - 1
 
   <li>
     <a
@@ -36,12 +38,12 @@ view AlertCard(alert: Alert, names_competition: Bool) {
         if names_competition { <small class="muted">{alert.competition_name}</small> }
       </p>
       <h3>"Skips {skipped(alert)}"</h3>
-      <Steps steps={alert.method.steps}/>
-      if not @first.comment.is_blank() { <q>{@first.comment}</q> }
+      <Steps steps={alert.steps}/>
+      if not alert.first.comment.is_blank() { <q>{alert.first.comment}</q> }
       <small class="muted">
-        <span class="finder">"Found by {@first.tester}"</span>
+        <span class="finder">"Found by {alert.first.tester}"</span>
         " "
-        <RelativeTime at={@first.at} is_past={true}/>
+        <RelativeTime at={alert.first.at} is_past={true}/>
         if @repeats > 0 {
           <span class="repeats">" · {@repeats.with_noun("repeat", "repeats")}"</span>
         }
@@ -52,18 +54,26 @@ view AlertCard(alert: Alert, names_competition: Bool) {
 
 // Shows a toast for each alert that's raised while the page is open, and never for the same one
 // twice.
-pub view AlertToasts(alerts: List<Alert>) {
-  var known = Set.of(alerts.map(alert => alert.id))
+pub view AlertToasts(alerts: Alerts) {
+  var known = Set.of(alerts.newest.map(alert => alert.id))
+  var was_cut_short = is_cut_short(alerts)
 
   task announce_new_alerts {
     restart on alerts
 
-    for alert in alerts {
-      if not @known.has(alert.id) { announce(alert) }
+    // When an alert is answered, an old one that didn't fit takes the last place.
+    last_known = alerts.newest.find_last_where(alert => @known.has(alert.id)) else 0
+    for i, alert in alerts.newest {
+      is_old = @was_cut_short and i > last_known
+      if not @known.has(alert.id) and not is_old { announce(alert) }
       @known.add(alert.id)
     }
+
+    @was_cut_short = is_cut_short(alerts)
   }
 }
+
+fn is_cut_short(alerts: Alerts) -> Bool { alerts.count > alerts.newest.size }
 
 action announce(alert: Alert) {
   overlap if running
@@ -72,8 +82,8 @@ action announce(alert: Alert) {
   if await toasts.show_with_button(text, "Show", kind: :warning) { router.push(address(alert)) }
 }
 
-fn skipped(alert: Alert) -> Text { wording.holds(alert.method.shortcut?.skipped else []) }
+fn skipped(alert: Alert) -> Text { wording.holds(alert.shortcut.skipped) }
 
 fn address(alert: Alert) -> Href {
-  "/routes/{alert.route_id}?draw={sequences.write(alert.method.sequence)}"
+  "/routes/{alert.route_id}?draw={sequences.write(alert.shortcut.sequence)}"
 }

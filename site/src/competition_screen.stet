@@ -12,7 +12,7 @@ import ./wording
 view CompetitionScreen(id: Text) at "/competitions/{id}" in Shell {
   live overview = await Server.competitions.overview(id)
   live routes = await Server.board.routes(id)
-  live alerts = await Server.shortcuts.alerts()
+  live alerts = await Server.shortcuts.alerts(id)
 
   <title>{@overview.details.name}</title>
   <BackLink href="/">"All competitions"</BackLink>
@@ -37,7 +37,7 @@ view CompetitionScreen(id: Text) at "/competitions/{id}" in Shell {
       </a>
     }
   </header>
-  <AlertList alerts={@alerts.filter(alert => alert.competition_id == id)}/>
+  <AlertList alerts={@alerts}/>
   if not @routes.is_empty() {
     <RouteTable rows={@routes} is_setter={@overview.may_set_routes}/>
   } else if @overview.may_set_routes {

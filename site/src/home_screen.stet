@@ -12,7 +12,7 @@ import ./shell { Shell }
 
 view HomeScreen() at "/" in Shell {
   live mine = await Server.competitions.mine()
-  live alerts = await Server.shortcuts.alerts()
+  live alerts = await Server.shortcuts.alerts(none)
   var is_starting = false
 
   <AlertList alerts={@alerts} names_competition={true}/>

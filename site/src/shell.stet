@@ -14,7 +14,7 @@ import ./layout { Layout }
 pub view Shell(children: view()) in Layout {
   live name = await Server.account.my_name()
   live is_staff = await Server.account.is_staff()
-  live alerts = await Server.shortcuts.alerts()
+  live alerts = await Server.shortcuts.alerts(none)
   live section = router.segments().first() else ""
 
   // Shows what the rest of the crew has done meanwhile.
@@ -27,12 +27,12 @@ pub view Shell(children: view()) in Layout {
         <a href="/" aria-current={if @section == "" { "page" }}>
           <Icon name={icons.trophy}/>
           "Competitions"
-          if not @alerts.is_empty() {
+          if @alerts.count > 0 {
             <span
               class="badge danger"
-              aria-label={@alerts.size.with_noun("new shortcut", "new shortcuts")}
+              aria-label={@alerts.count.with_noun("new shortcut", "new shortcuts")}
             >
-              "{@alerts.size}"
+              "{@alerts.count}"
             </span>
           }
         </a>
