@@ -9,7 +9,7 @@ import time
 import urllib.error
 import urllib.request
 
-HOLDS, MOVES, CHANGES, ATTEMPTS = 99, 150, 500, 1000
+HOLDS, MOVES, CHANGES, ATTEMPTS, ANSWERS = 99, 150, 500, 1000, 1000
 ADMIN = {"email": "admin@example.com", "password": "a-password"}
 browser = urllib.request.build_opener(urllib.request.HTTPCookieProcessor(http.cookiejar.CookieJar()))
 
@@ -77,6 +77,24 @@ def fill_with_repeats(route):
         call("attempts/post", route_id=route, version=0, sequence=f"1 {HOLDS}", comment="c" * 1000)
 
 
+def fill_with_answers(route):
+    """An answer outlasts its attempt, so withdrawing one makes room in the log for another."""
+
+    def post(number):
+        holds = [number // 40 + 1, number % 40 + 1, HOLDS]
+        call("attempts/post", route_id=route, version=0, sequence=written(holds), comment="")
+        return {"sequence": holds, "since": 0, "skipped": [50, 51]}
+
+    for number in range(ANSWERS):
+        last = post(number)
+        call("shortcuts/answer", route_id=route, seen=last, verdict="allowed")
+
+    oldest = call("route_page/get", id=route)["findings"]["methods"][0]["attempts"][0]
+    call("attempts/withdraw", route_id=route, id=oldest["id"])
+    expect_refusal("1,000 shortcuts", "shortcuts/answer", route_id=route, seen=post(ANSWERS), verdict="allowed")
+    timed("shortcuts/answer", route_id=route, seen={**last, "verdict": "allowed"}, verdict="to_fix")
+
+
 def check():
     call("account/sign_in", **ADMIN)
     competition = call("competitions/start", details={"name": "Open"})
@@ -93,6 +111,8 @@ def check():
     fill_with_repeats(set_route(competition))
     size = len(json.dumps(timed("shortcuts/alerts")))
     assert size < 1_000_000, f"the alerts take {size} bytes"
+
+    fill_with_answers(set_route(competition))
 
 
 settings = {**os.environ, "ADMIN_EMAIL": ADMIN["email"], "ADMIN_PASSWORD": ADMIN["password"]}
