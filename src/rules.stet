@@ -71,6 +71,15 @@ pub fn walls_keep_their_record(before: State, after: State) -> Bool {
   })
 }
 
+// Nothing is removed from these two lists, and everyone's saves wait while the rules read them.
+pub fn routes_stay_small(before: State, after: State) -> Bool {
+  after.routes.all_changes(before.routes, (_, previous, next) => {
+    (some(was), some(now)) = (previous, next) else return true
+    inside(now).wall.changes.size <= max(inside(was).wall.changes.size, 500)
+      and inside(now).answers.size <= max(inside(was).answers.size, 1_000)
+  })
+}
+
 // If an answer were lost, its shortcut would raise a second alert.
 pub fn answers_are_kept(before: State, after: State) -> Bool {
   after.routes.all_changes(before.routes, (_, previous, next) => {

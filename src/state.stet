@@ -174,6 +174,12 @@ pub State is saved_state.Stored {
     )
     proved require kept_history
 
+    kept_small = tx.keeps_rule(
+      "a route never grows past 500 changes or 1,000 answers",
+      rules.routes_stay_small(before, after),
+    )
+    proved require kept_small
+
     kept_answers = tx.keeps_rule(
       "a shortcut that has been answered stays answered",
       rules.answers_are_kept(before, after),

@@ -107,6 +107,14 @@ test "a route's record of changed holds is never rewritten" {
   expect not is_allowed("ann", db => put_route(edit db, Route { ..saved_route(), wall }))
 }
 
+test "a route never grows past 500 changes or 1,000 answers" {
+  extra = each(0, 1)
+  var moved = saved_route(), answered = saved_route()
+  for _ in 1..500 + extra { moved = with_moved(moved, 2) }
+  answered.answers.grow_by(999 + extra, copy answered.answers[0])
+  expect is_allowed("bo", db => put_route(edit db, each(moved, answered))) == (extra == 0)
+}
+
 test "a shortcut that has been answered stays answered" {
   changed = with_verdict(saved_route(), [1, 8], :to_fix, "ann")
   expect is_allowed("ann", db => put_route(edit db, changed))
