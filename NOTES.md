@@ -79,4 +79,5 @@ Anyone can create an account and start a competition. Each competition has its o
   Within each, and among the other methods, tops come first, and then the most climbed.
 - The attempts of someone who leaves or is removed stay in the log.
 - A competition's date is only a label. Nothing closes when it has passed.
-- A route has up to 99 holds, 500 changes and 1,000 attempts, and a sequence up to 150 holds.
+- A route has up to 99 holds, 500 changes, 1,000 attempts and 1,000 answered shortcuts, and a
+  sequence up to 150 holds.

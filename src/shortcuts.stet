@@ -102,6 +102,9 @@ fn alert_for(db: State, viewer: Viewer, route_id: Str, log: Log, sequence: Seque
   }
 }
 
+// That's one for each attempt in a full log. An answer is kept when its attempts have gone.
+const max_answers = 1_000
+
 // Ends a shortcut's alert for every setter, or changes what was decided about it.
 export mutation answer(
   user: User,
@@ -116,6 +119,7 @@ export mutation answer(
     (old db).saved_route(route_id) is some(was)
       and db.saved_route(route_id) is some(now)
       and is_answered_with(was, now, Answer { method, verdict, setter_id: user.id })
+      and now.answers.size <= max(was.answers.size, 1_000)
       and db.routes.differs_only_at((old db).routes, route_id)
   }
 
@@ -131,7 +135,15 @@ export mutation answer(
 
   seen.check_unchanged(Shortcut(route, sequence))
   decided = Answer { method: route.method_of(sequence), verdict, setter_id: user.id }
-  db.routes.put(route_id, Private(viewer.competition_id, route.with_answer(decided)))
+  answered = route.with_answer(decided)
+  if answered.answers.size > max(route.answers.size, max_answers) {
+    limit = max_answers.with_commas()
+    fail calls.invalid(
+      "This route has had {limit} shortcuts answered. Set it again as a new route."
+    )
+  }
+
+  db.routes.put(route_id, Private(viewer.competition_id, answered))
 }
 
 spec fn is_for(alert: Alert, db: State, user: User) -> Bool {
