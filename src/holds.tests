@@ -150,6 +150,29 @@ test "a setter turns a hold, takes one off and adds one, and a tester can't" wit
   })
 }
 
+// Someone else's change stops the first press, and the setter presses again.
+fn record_anyway(tab: BrowserTab) {
+  tab.click("Record the change")
+  if tab.is_visible("Record the change") { tab.click("Record the change") }
+}
+
+test "two setters who each add a hold get two holds" with test_tabs {
+  play(() => {
+    (event, id) = open_route()
+    tab = event.ann.open_tab("/routes/{id}/holds")
+    tab.click("Add hold 10")
+    tab.type("A note for the testers", "A foothold")
+    move_hold(event.add("Cy", :setter), id, 10)
+    _ = climb(event.bo, id, "1 10 8")
+    wait(15s)
+    record_anyway(tab)
+    expect tab.texts(css("#changes strong, #changes .note"))
+      == ["Hold 11 was added", "A foothold", "Hold 10 was added"]
+    expect tab.is_visible("The change to hold 11 is recorded.")
+    expect counted(event.ann, id) == [[1, 10, 8]]
+  })
+}
+
 test "a tester whose screen hasn't heard of a move is told that the attempt doesn't count"
     with test_tabs {
   play(() => {
