@@ -173,6 +173,33 @@ test "two setters who each add a hold get two holds" with test_tabs {
   })
 }
 
+type Work = turn | move | add
+
+test "a setter's change is recorded as what they did, whatever another records meanwhile"
+    with test_tabs {
+  play(() => {
+    (event, id) = open_route()
+    (cy, tab) = (event.add("Cy", :setter), event.ann.open_tab("/routes/{id}/holds"))
+    work = each(Work.turn, Work.move, Work.add)
+    tab.click(if work == :add { "Add hold 10" } else { "Hold 9" })
+    if work != :turn {
+      tab.type("Across", "80")
+      tab.type("Height", "100")
+    }
+
+    move_hold(cy, id, each(9, 5, 10))
+    var expected = Map.of(cy.send(Server.route_page.get(id)).holds, it => (it.number, it.spot))
+    if each(true, false) { wait(15s) }
+    record_anyway(tab)
+
+    number = if work == :add { HoldNumber(expected.size + 1) } else { 9 }
+    if work != :turn { expected[number] = Spot { x: 80, y: 30 } }
+    page = cy.send(Server.route_page.get(id))
+    expect Map.of(page.holds, it => (it.number, it.spot)) == expected
+    expect page.changes[1..].map(change => change.hold) == [number]
+  })
+}
+
 test "a tester whose screen hasn't heard of a move is told that the attempt doesn't count"
     with test_tabs {
   play(() => {
