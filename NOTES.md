@@ -51,7 +51,7 @@ Anyone can create an account and start a competition. Each competition has its o
 - Taking the hard section's holds in another order is a variation, and not a shortcut.
 - Turning a hold in place, or taking it off, ends attempts as moving it does. A change can't be undone.
 - A hold that's in the plan can't be taken off. One that's taken off keeps its number, and an added
-  hold gets the next.
+  hold gets the next. If another setter takes that number first, the form moves on to the one after.
 - A sequence is no longer a known method once one of its holds has moved. If someone climbs the
   shortcut again on the changed wall, the fix has failed, so that raises one new alert. Moving a
   hold that the method doesn't use changes nothing about it.

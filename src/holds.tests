@@ -145,6 +145,7 @@ test "a setter turns a hold, takes one off and adds one, and a tester can't" wit
 
     expect tab.texts(css("#changes strong"))
       == ["Hold 10 was added", "Hold 9 was taken off", "Hold 4 was adjusted"]
+    expect tab.is_visible("The change to hold 9 is recorded.")
     expect not bo.open_tab("/routes/{id}").is_visible("Change a hold")
     expect bo.open_tab("/routes/{id}/holds").is_visible("Only a setter can change a route's holds.")
   })

@@ -3,6 +3,7 @@ import calls
 import icons { Icon }
 import router
 import widgets/toasts
+import ../../share/sequences { HoldNumber }
 import ../../share/spots { Across, Down, PlacedHold, Spot, margin, wall_height, wall_width }
 import ../../src/holds { SeenHold }
 import ../../src/route_page { RoutePage }
@@ -12,15 +13,33 @@ import ./route_screen
 import ./shell { Shell }
 import ./wall_drawing { Marks, WallDrawing }
 
+// Only what the setter has said. The rest is read from the wall, which another setter may change
+// meanwhile. A hold that they haven't moved has no `to`.
+type Pick = on_wall(number: HoldNumber, to: Spot?) | new_hold(Spot)
+
+// The hold that's being changed, where it would go.
+fn Pick.on(self, route: RoutePage) -> PlacedHold? {
+  match self {
+    :new_hold(spot) => PlacedHold { number: try route.next_hold, spot }
+    :on_wall(number, to) => {
+      saved = try route.holds.first_where(hold => hold.number == number)
+      PlacedHold { number, spot: to else saved.spot }
+    }
+  }
+}
+
 view HoldsScreen(id: Text) at "/routes/{id}/holds" in Shell {
   live route = await Server.route_page.get(id)
-
-  // The hold that's being changed, where it would go.
-  var moving: PlacedHold? = none
+  var pick: Pick? = none
+  live moving = @pick?.on(@route)
   live others = @route.holds.filter(hold => hold.number != @moving?.number)
 
   fn put_at(spot: Spot) {
-    if @moving is some(hold) { @moving = PlacedHold { ..hold, spot } }
+    picked = @pick else return
+    match picked {
+      :on_wall(number, _) => @pick = :on_wall(number, spot)
+      :new_hold(_) => @pick = :new_hold(spot)
+    }
   }
 
   <title>"Change a hold on {@route.name}"</title>
@@ -40,21 +59,17 @@ view HoldsScreen(id: Text) at "/routes/{id}/holds" in Shell {
         color={@route.color}
         marks={Marks { ..route_screen.plan_marks(@route), chosen: @moving?.number }}
         is_tappable={true}
-        on.tap_hold={
-          if value != @moving?.number {
-            @moving = @route.holds.first_where(hold => hold.number == value)
-          }
-        }
+        on.tap_hold={if value != @moving?.number { @pick = :on_wall(value, none) }}
         on.tap_wall={put_at(value)}
       />
     </aside>
     if @moving is some(hold) {
       <ChangeForm
-        key={hold.number}
+        key={if @pick is some(:new_hold(_)) { 0 } else { Int(hold.number) }}
         route={@route}
         hold={hold}
         on.put={put_at(value)}
-        on.cancel={@moving = none}
+        on.cancel={@pick = none}
       />
     } else {
       <div class="card stack">
@@ -63,7 +78,7 @@ view HoldsScreen(id: Text) at "/routes/{id}/holds" in Shell {
         </p>
         if @route.next_hold is some(number) {
           <div>
-            <button on.click={@moving = PlacedHold { number, spot: spots.nearest(0.12, 0.5) }}>
+            <button on.click={@pick = :new_hold(spots.nearest(0.12, 0.5))}>
               <Icon name={icons.plus}/>
               "Add hold {number}"
             </button>
@@ -89,13 +104,15 @@ view ChangeForm(route: RoutePage, hold: PlacedHold, on.put: Spot, on.cancel) {
   var is_taken_off = false
 
   fn record(note: Note) {
+    // Once a new hold has been saved, the form has the next number.
+    done: Text = "The change to hold {@number} is recorded."
     await Server.holds.change(
       route.id,
       @decision.seen,
       if @is_taken_off { none } else { hold.spot },
       note,
     )
-    toasts.show("The change to hold {@number} is recorded.", kind: :success)
+    toasts.show(done, kind: :success)
     router.push("/routes/{route.id}")
   }
 
