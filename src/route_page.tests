@@ -90,6 +90,18 @@ test "a mistake in the holds is explained, and what was typed stays" {
   })
 }
 
+test "undoing the last hold leaves a mistake before it to be explained" {
+  play(() => {
+    (Event { ann, bo, .. }, id) = open_route()
+    tab = bo.open_tab("/routes/{id}/attempt")
+    tab.type("Holds, in order", "1 2 3 4-6 7 8 9")
+    tab.click("Undo the last hold")
+    tab.click("Post attempt")
+    expect findings_for(ann, id).methods.map(method => method.sequence) == []
+    expect tab.is_visible("“4-6” isn't a hold's number. List each hold, as in 1 2 5 6.")
+  })
+}
+
 test "an attempt is posted once, whatever the network does" {
   play(() => {
     (Event { ann, bo, .. }, id) = open_route()

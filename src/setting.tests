@@ -154,6 +154,16 @@ test "a setter lays out a number of holds without placing each" with test_tabs {
   })
 }
 
+test "laying out holds keeps a sequence that was typed first" with test_tabs {
+  play(() => {
+    event = spring_open()
+    tab = event.ann.open_tab("/competitions/{event.id}/new-route")
+    tab.type("Intended sequence", "1 2 4 7 10")
+    tab.click("Lay them out")
+    expect tab.value("Intended sequence") == "1 2 4 7 10" and tab.count(css(".grip")) == 10
+  })
+}
+
 test "a setter changes the hard section, which judges the attempts afresh, then deletes the route"
     with test_tabs {
   play(() => {
