@@ -164,6 +164,30 @@ test "laying out holds keeps a sequence that was typed first" with test_tabs {
   })
 }
 
+type Word = Int where 0 <= it <= 5
+
+const words: List<Text> = ["1", "2", "3", "12", "1-3", "100"]
+
+test "a button changes only the holds that it names, whatever else was typed" (picks: [Word; 5])
+    with test_tabs {
+  set_time_limit(2m)
+  play(() => {
+    (event, id) = open_route()
+    typed = picks.map(pick => words[pick])
+    tab = event.ann.open_tab("/routes/{id}/attempt")
+    tab.type("Holds, in order", "1 {typed.join(" ")}")
+    tab.click("Undo the last hold")
+    tab.click("Hold 9")
+    expect tab.value("Holds, in order") == "1 {typed[..4].join(" ")} 9"
+
+    tab.visit("/competitions/{event.id}/new-route")
+    tab.type("Intended sequence", typed.join(" "))
+    tab.type("Number of holds", "3")
+    for button in ["Lay them out", "Take off hold 3", "Hold 2"] { tab.click(button) }
+    expect tab.value("Intended sequence") == (typed.filter(word => word != "3") + ["2"]).join(" ")
+  })
+}
+
 test "a setter changes the hard section, which judges the attempts afresh, then deletes the route"
     with test_tabs {
   play(() => {
