@@ -36,6 +36,18 @@ pub fn write(holds: [HoldNumber]) -> Text { holds.map(hold => "{hold}").join(" "
 // Adds a hold that was tapped to what has been typed.
 pub fn followed_by(text: Str, hold: HoldNumber) -> Text { "{text.trim()} {hold}".trim() }
 
+// These two keep what can't be read, so that it's still refused, and isn't taken for a skipped
+// hold.
+pub fn without_last(text: Str) -> Text {
+  var words = spaced(text).words().list().map(word => Text(word))
+  _ = words.pop()
+  words.join(" ")
+}
+
+pub fn without(text: Str, hold: HoldNumber) -> Text {
+  spaced(text).words().list().filter(word => hold_number(word) != hold).join(" ")
+}
+
 // A phone's number pad has a comma or a dot, and often no space.
 fn spaced(text: Str) -> Text {
   text.replace("->", " ").replace("→", " ").replace(">", " ").replace(",", " ").replace(".", " ")

@@ -46,10 +46,7 @@ view AttemptScreen(id: Text) at "/routes/{id}/attempt" in Shell {
         is_tappable={true}
         on.tap_hold={@typed = sequences.followed_by(@typed, value)}
       />
-      <button
-        disabled={@used.is_empty()}
-        on.click={@typed = sequences.write(@used[..max(@used.size - 1, 0)])}
-      >
+      <button disabled={@used.is_empty()} on.click={@typed = sequences.without_last(@typed)}>
         <Icon name={icons.undo_2}/>
         "Undo the last hold"
       </button>

@@ -24,14 +24,14 @@ view NewRouteScreen(id: Text) at "/competitions/{id}/new-route" in Shell {
 
   fn take_off_last() {
     last = @placed.pop() else return
-    kept = route_fields.planned(@draft).filter(hold => hold != last.number)
-    @draft.sequence.set(sequences.write(kept))
+    @draft.sequence.set(sequences.without(@draft.sequence.text(), last.number))
     @draft.required.set((@draft.required.value() else []).filter(hold => hold != last.number))
   }
 
   fn lay_out(count: HoldCount) {
-    @draft.sequence.set("")
+    typed: Text = @draft.sequence.text()
     for spot in spots.zigzag(count) { place(spot) }
+    if not typed.is_blank() { @draft.sequence.set(typed) }
   }
 
   <title>"New route"</title>

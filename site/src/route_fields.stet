@@ -50,7 +50,7 @@ pub view RouteFields(edit draft: Draft<RouteDetails>) {
   </fieldset>
 }
 
-pub fn planned(draft: Draft<RouteDetails>) -> List<HoldNumber> {
+fn planned(draft: Draft<RouteDetails>) -> List<HoldNumber> {
   sequences.holds_in(draft.sequence.text())
 }
 
