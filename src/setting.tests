@@ -164,6 +164,21 @@ test "laying out holds keeps a sequence that was typed first" with test_tabs {
   })
 }
 
+test "a route that's being set is still there after a look at the competition" with test_tabs {
+  play(() => {
+    event = spring_open()
+    tab = event.ann.open_tab("/competitions/{event.id}/new-route")
+    tab.click("Lay them out")
+    tab.type("Name", "Roof")
+    tab.click("Require hold 4")
+    tab.click("Spring Open")
+    tab.back()
+    expect tab.count(css(".grip")) == 10
+    tab.click("Open for testing")
+    expect tab.texts(css("h1")) == ["Roof"] and tab.texts(css(".required .grip")) == ["4"]
+  })
+}
+
 type Word = Int where 0 <= it <= 5
 
 const words: List<Text> = ["1", "2", "3", "12", "1-3", "100"]
