@@ -179,6 +179,46 @@ test "a route that's being set is still there after a look at the competition" w
   })
 }
 
+test "each form keeps what was tapped and typed through a reload or Back, until it's sent"
+    with test_tabs {
+  play(() => {
+    (event, id) = open_route()
+    (path, clicks, field, send) = each(
+      ("/routes/{id}/attempt", ["Hold 1", "Hold 9", "Hold 8"][..], "Comment", "Post attempt"),
+      ("/routes/{id}/edit", ["Hold 9", "Require hold 3"][..], "Name", "Save"),
+      (
+        "/competitions/{event.id}/new-route",
+        ["Lay them out", "Take off hold 10", "Hold 2", "Require hold 3"][..],
+        "Name",
+        "Open for testing",
+      ),
+    )
+
+    tab = event.ann.open_tab(path)
+    for target in clicks { tab.click(target) }
+    tab.type(field, "Long reach")
+    entered = entries(tab, field)
+    if each(true, false) {
+      tab.reload()
+    } else {
+      tab.click("Competitions")
+      tab.back()
+    }
+
+    expect entries(tab, field) == entered
+    tab.click(send)
+    expect tab.address() != path
+    tab.visit(path)
+    expect (entries(tab, field) == entered) == (send == "Save")
+  })
+}
+
+// A field, the sequence, the holds on the wall and those of them that are required.
+fn entries(tab: BrowserTab, field: Str) -> (Text, Text, List<Text>, List<Text>) {
+  sequence = tab.value(css("input[inputmode=decimal]"))
+  (tab.value(field), sequence, tab.texts(css(".grip")), tab.texts(css(".required .grip")))
+}
+
 type Word = Int where 0 <= it <= 5
 
 const words: List<Text> = ["1", "2", "3", "12", "1-3", "100"]
