@@ -67,6 +67,8 @@ Anyone can create an account and start a competition. Each competition has its o
   - "Before hold 9 was moved" is also before every later change, but says nothing of an earlier move
     of another hold. So the tester is asked again if a correction brings in such a hold, whether or
     not it keeps the 9, or if it drops the 9 and keeps such a hold.
+- An attempt, a new route or an edit of one is kept on the device until it's sent, discarded or
+  its author signs out. When an attempt comes back, the tester says again when they climbed.
 - Everyone on the crew can read the note on a changed hold.
 - Editing the plan or the hard section judges every attempt afresh. A shortcut that was answered
   keeps its answer, even if it now skips other holds.

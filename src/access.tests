@@ -12,7 +12,7 @@ import ./holds { SeenHold, move_hold }
 import ./main { play, play_with_stray_ids }
 import ./people { invited }
 import ./route { Verdict }
-import ./setting { RouteDetails, set_route, usual_details }
+import ./setting { NewRoute, RouteDetails, set_route, usual_details }
 import ./shortcuts { alerted, answer_first, first_shortcut }
 import ./wall { ladder }
 import ./route_page
@@ -82,7 +82,11 @@ test "nobody outside the crew, even the site's admin, can tell that a route was 
     (event, waiting) = (spring_open(), joined("Cy"))
     waiting.send(Server.crew.ask_to_join(event.id))
     outsiders = [waiting, joined("Di"), signed_in("admin"), anonymous()]
-    adding = Server.setting.add(event.id, ladder(9).first_spots, usual_details())
+    adding = Server.setting.add(event.id, NewRoute {
+      spots: ladder(9).first_spots,
+      details: usual_details(),
+    })
+
     _ = worlds.secretly(owner: event.ann, outsiders: outsiders, () => event.ann.post_call(adding))
   })
 }

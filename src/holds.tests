@@ -428,6 +428,22 @@ test "the wall as it is now says nothing of a later move that the tester wasn't 
   })
 }
 
+test "an answer doesn't come back with a draft, or outlast one that's discarded" with test_tabs {
+  play(() => {
+    (Event { ann, bo, .. }, id) = open_route()
+    move_hold(ann, id, 9)
+    tab = bo.open_tab("/routes/{id}/attempt")
+    tab.type("Holds, in order", "1 9 8")
+    tab.click("On the wall as it is now")
+    tab.reload()
+    expect tab.value("Holds, in order") == "1 9 8" and ticked(tab).is_empty()
+    tab.click("On the wall as it is now")
+    tab.click("Discard")
+    tab.type("Holds, in order", "1 9 7")
+    expect ticked(tab).is_empty()
+  })
+}
+
 // ## Against what really happened
 // A tester has a few goes while the setter moves holds, and logs them all afterward. They answer
 // truly, and only when they're asked. The test knows when each go was, which the form never does.

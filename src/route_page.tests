@@ -1,5 +1,6 @@
-import test_tabs { BrowserTab, css }
+import test_tabs { BrowserTab, css, open_tab }
 import server/scenarios { becomes_true, wait }
+import ./account { sign_in_by_form }
 import ./attempts { climb, findings_for, open_route }
 import ./crew { Event, let_in }
 import ./main { play }
@@ -111,6 +112,31 @@ test "an attempt is posted once, whatever the network does" {
     wait(45s)
     expect findings_for(ann, id).methods.map(method => method.attempts.size) == [1]
     tab.click("Post an attempt")
+    expect tab.value("Holds, in order") == ""
+  })
+}
+
+test "an attempt whose reply was lost doesn't come back ready to post again" {
+  play(() => {
+    (Event { bo, .. }, id) = open_route()
+    tab = bo.open_tab("/routes/{id}/attempt")
+    tab.set_network(:lost_reply(50))
+    post_by_form(tab, "1 9 8")
+    tab.set_network(:ok)
+    tab.reload()
+    expect tab.value("Holds, in order") == "" and tab.is_visible("It was saved")
+  })
+}
+
+test "signing out takes a draft off the device" {
+  play(() => {
+    (_, id) = open_route()
+    tab = open_tab("/routes/{id}/attempt")
+    sign_in_by_form(tab, "Bo", "a-password")
+    tab.click("Hold 1")
+    for target in ["Account of Bo", "Sign out"] { tab.click(target) }
+    sign_in_by_form(tab, "Bo", "a-password")
+    tab.visit("/routes/{id}/attempt")
     expect tab.value("Holds, in order") == ""
   })
 }

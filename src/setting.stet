@@ -20,6 +20,9 @@ pub data RouteDetails {
   required: List<HoldNumber> = [],
 }
 
+// Hold 1 is at the first of `spots`.
+pub data NewRoute { spots: List<Spot>, details: RouteDetails }
+
 // What a setter would lose by deleting a route, as they saw it.
 pub data SeenRoute { id: Text, name: Text, attempt_count: Int }
 
@@ -55,16 +58,16 @@ export query editable(user: User, db: State, id: Text) -> EditableRoute {
   }
 }
 
-// Hold 1 is at the first of `spots`. Returns the route's id.
+// Returns the route's id.
 export mutation add(
   user: User,
   edit db: State,
   edit tx: Tx,
   competition_id: Text,
-  spots: List<Spot>,
-  details: RouteDetails,
+  new: NewRoute,
 ) -> Text {
   access.viewer(db, user, competition_id).permit(:set_routes)
+  NewRoute { spots, details } = new
   if spots.size > max_holds {
     fail calls.invalid("A route can have up to {max_holds} holds.")
   }

@@ -18,7 +18,8 @@ pub fn usual_details(name: Str = "Slab") -> RouteDetails {
 
 // Sets a route with the usual plan and a spare hold 9, and returns its id.
 pub fn set_route(setter: TestClient, competition_id: Str, name: Str = "Slab") -> Text {
-  setter.send(Server.setting.add(competition_id, ladder(9).first_spots, usual_details(name)))
+  new = NewRoute { spots: ladder(9).first_spots, details: usual_details(name) }
+  setter.send(Server.setting.add(competition_id, new))
 }
 
 pub fn replan(setter: TestClient, route_id: Str, sequence: Str, required: List<HoldNumber>) {
@@ -58,12 +59,12 @@ test "a plan that can't be climbed, or has no hard section, is refused with a re
 
     for (sequence, required, reason) in mistakes {
       details = RouteDetails { ..usual_details(), sequence, required }
-      expect event.ann.send(Server.setting.add(event.id, spots, details)) fails e
+      expect event.ann.send(Server.setting.add(event.id, NewRoute { spots, details })) fails e
         and e.message == reason
     }
 
-    crowded = List.filled(100, spots[0])
-    expect event.ann.send(Server.setting.add(event.id, crowded, usual_details())) fails e
+    crowded = NewRoute { spots: List.filled(100, spots[0]), details: usual_details() }
+    expect event.ann.send(Server.setting.add(event.id, crowded)) fails e
       and e.message == "A route can have up to 99 holds."
   })
 }
@@ -210,6 +211,15 @@ test "each form keeps what was tapped and typed through a reload or Back, until 
     expect tab.address() != path
     tab.visit(path)
     expect (entries(tab, field) == entered) == (send == "Save")
+  })
+}
+
+test "an edit that's canceled doesn't come back" with test_tabs {
+  play(() => {
+    (event, id) = open_route()
+    tab = event.ann.open_tab("/routes/{id}/edit")
+    for target in ["Hold 9", "Cancel", "Edit"] { tab.click(target) }
+    expect tab.value("Intended sequence") == "1 2 3 4 5 6 7 8"
   })
 }
 

@@ -45,7 +45,7 @@ def set_route(competition):
     spots = [{"x": hold, "y": hold} for hold in range(HOLDS)]
     details = {"name": "Marathon", "grade": "", "color": "blue", "required": [50, 51]}
     details["sequence"] = written(range(1, HOLDS + 1))
-    return call("setting/add", competition_id=competition, spots=spots, details=details)
+    return call("setting/add", competition_id=competition, new={"spots": spots, "details": details})
 
 
 def fill_with_changes(route):

@@ -29,8 +29,8 @@ claim before Server.attempts.post(version: posted, sequence: typed) {
   }
 }
 
-// The page's settings, which an ordinary app leaves as they are.
-const config = site.Config {}
+// Routes are secret, and a gym's tablet is shared, so a draft doesn't outlast a sign-out.
+const config = site.Config { erase_unsent_at_sign_out: true }
 
 // This takes a screen's place if there's no such address, or if a query that the screen awaits is
 // refused.

@@ -1,5 +1,7 @@
 // A tester taps or types the holds that they used, and posts them with a comment.
 import calls
+import drafts
+import editing { Draft }
 import icons { Icon }
 import router
 import widgets/toasts
@@ -14,18 +16,19 @@ import ./wall_drawing { Marks, WallDrawing }
 import ./when_climbed { WhenClimbed }
 import ./wording
 
+// The answer is part of the draft, so that it can't be left over for another attempt.
+data Entry { sequence: Text, answer: Answer?, comment: Note }
+
 view AttemptScreen(id: Text) at "/routes/{id}/attempt" in Shell {
   live route = await Server.route_page.get(id)
-  var typed = ""
-  var answer: Answer? = none
-  live used = sequences.holds_in(@typed)
+  var draft = Draft<Entry>.blank()
+  live used = sequences.holds_in(@draft.sequence.text())
 
-  fn post(comment: Note) {
-    version = changes.version_to_post(@route.changes, @route.version, @used, @answer)
+  fn post(entry: Entry) -> Outcome {
+    holds = sequences.holds_in(entry.sequence)
+    version = changes.version_to_post(@route.changes, @route.version, holds, entry.answer)
       else fail calls.invalid("Say when you climbed it.", field: "when")
-    outcome = await Server.attempts.post(id, version, @typed, comment)
-    announce(outcome)
-    router.push("/routes/{id}")
+    await Server.attempts.post(id, version, entry.sequence, entry.comment)
   }
 
   <title>"Your attempt on {@route.name}"</title>
@@ -44,31 +47,51 @@ view AttemptScreen(id: Text) at "/routes/{id}/attempt" in Shell {
         color={@route.color}
         marks={Marks { start: @route.start, top: @route.top, climbed: @used }}
         is_tappable={true}
-        on.tap_hold={@typed = sequences.followed_by(@typed, value)}
+        on.tap_hold={@draft.sequence.set(sequences.followed_by(@draft.sequence.text(), value))}
       />
-      <button disabled={@used.is_empty()} on.click={@typed = sequences.without_last(@typed)}>
+      <button
+        disabled={@used.is_empty()}
+        on.click={@draft.sequence.set(sequences.without_last(@draft.sequence.text()))}
+      >
         <Icon name={icons.undo_2}/>
         "Undo the last hold"
       </button>
     </aside>
-    // allow(unchecked-edit): An attempt is only ever added, so this replaces nothing.
-    <form class="card" on.submit={await post(form)}>
+    <form
+      class="card"
+      edits={edit @draft}
+      key={id}
+      on.submit={
+        outcome = await post(form)
+        form.reset()
+        announce(outcome)
+        router.push("/routes/{id}")
+      }
+    >
       <Field
         label="Holds, in order"
-        name="sequence"
-        value={edit @typed}
+        value={edit @draft.sequence}
         placeholder="1 2 4 5"
         inputmode="decimal"
         autocomplete="off"
         required
       />
-      <WhenClimbed route={@route} used={@used} answer={edit @answer}/>
+      <WhenClimbed
+        route={@route}
+        used={@used}
+        answer={@draft.answer.value()}
+        on.answer={@draft.answer.set(value)}
+      />
       <div>
         <label>
           "Comment"
-          <textarea name="comment" placeholder="How did it feel? What made it work?"></textarea>
+          <textarea
+            value={edit @draft.comment}
+            placeholder="How did it feel? What made it work?"
+          ></textarea>
         </label>
       </div>
+      <drafts.Autosave name="attempt"/>
       <footer><button class="primary">"Post attempt"</button></footer>
     </form>
   </div>

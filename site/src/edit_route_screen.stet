@@ -1,5 +1,6 @@
 // A setter edits a route's name, plan and hard section, or deletes it.
 import calls
+import drafts
 import editing { Draft }
 import router
 import widgets/dialog
@@ -62,8 +63,17 @@ view EditRouteScreen(id: Text) at "/routes/{id}/edit" in Shell {
       }
     >
       <RouteFields draft={edit @draft}/>
+      <drafts.Autosave name="route"/>
       <footer>
-        <button type="button" on.click={router.push("/routes/{id}")}>"Cancel"</button>
+        <button
+          type="button"
+          on.click={
+            form.reset()
+            router.push("/routes/{id}")
+          }
+        >
+          "Cancel"
+        </button>
         <button class="primary">"Save"</button>
       </footer>
     </form>

@@ -1,5 +1,6 @@
 // The frame around the screens that need an account.
 import avatar { Avatar }
+import drafts
 import icons { Icon }
 import router
 import widgets/dialog
@@ -45,7 +46,10 @@ pub view Shell(children: view()) in Layout {
       </nav>
       <AccountMenu name={@name}/>
     </header>
-    <main class="flow">children()</main>
+    <main class="flow">
+      children()
+      <drafts.UnsavedDrafts/>
+    </main>
   </div>
   <dialog.ConfirmDialog/>
   <toasts.ToastList/>

@@ -7,9 +7,9 @@ import ../../share/sequences { HoldNumber }
 import ../../src/route_page { RoutePage }
 import ./wording
 
-pub view WhenClimbed(route: RoutePage, used: [HoldNumber], edit answer: Answer?) {
+pub view WhenClimbed(route: RoutePage, used: [HoldNumber], answer: Answer?, on.answer: Answer) {
   live choices = changes.to_holds(route.changes, used)
-  live ticked = changes.version_to_post(route.changes, route.version, used, @answer)
+  live ticked = changes.version_to_post(route.changes, route.version, used, answer)
 
   if not @choices.is_empty() {
     // An answer that came back after a reload could be about a different change.
@@ -21,7 +21,7 @@ pub view WhenClimbed(route: RoutePage, used: [HoldNumber], edit answer: Answer?)
           name="when"
           data-never-store=""
           checked={@ticked == route.version}
-          on.change={@answer = :on_wall(route.version, used)}
+          on.change={on.answer(:on_wall(route.version, used))}
         />
         "On the wall as it is now"
       </label>
@@ -32,7 +32,7 @@ pub view WhenClimbed(route: RoutePage, used: [HoldNumber], edit answer: Answer?)
             name="when"
             data-never-store=""
             checked={@ticked == change.version}
-            on.change={@answer = :before(change.version, used)}
+            on.change={on.answer(:before(change.version, used))}
           />
           "Before hold {change.hold} was {wording.change(change.kind)}, on {locale.date_time(change.at)}"
         </label>
