@@ -59,9 +59,8 @@ export mutation post(
   db.attempts.insert((route_id, tx.new_id()), Private(viewer.competition_id, attempt))
   if not wall.still_counts(version, used) { return :out_of_date(wall.changed_since(version, used)) }
 
-  // They've posted now, so they may see the log.
-  log = access.log(db, viewer, route_id)?.attempts.values() else []
-  alike = log.count(other => other.sequence == used and wall.still_counts(other.version, used))
+  log = access.log(db, viewer, route_id) else panic("they've posted, so they may see the log")
+  alike = log.attempts.count((_, other) => other.sequence == used and log.route.counts(other))
   if alike > 1 { :known_method } else { :new_method }
 }
 

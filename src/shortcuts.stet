@@ -126,8 +126,8 @@ export mutation answer(
   viewer = access.route_viewer(db, user, route_id)
   route = access.route_to_change(db, viewer, route_id)
   sequence = seen.value.sequence
-  attempts = access.log(db, viewer, route_id)?.attempts.values() else []
-  if not route.listed(attempts).has(sequence) or not route.is_shortcut(sequence) {
+  log = access.log(db, viewer, route_id) else panic("a setter sees every route's log")
+  if not route.listed(log.attempts.values()).has(sequence) or not route.is_shortcut(sequence) {
     fail calls.invalid(
       "That's no longer a shortcut. The route has changed, or its attempts were withdrawn."
     )
