@@ -1,7 +1,20 @@
 # Notes
 
 ## Open questions
-There are none.
+The spec is silent on these. Each says what the app does today.
+
+- **Should an allowed shortcut alert again if an edit makes it skip other holds?** Today it keeps
+  its answer. So if Ann allows a way round hold 3, and Cy then marks hold 5, which it misses too,
+  the page says that Ann allowed skipping both, and nobody is alerted.
+- **Has someone topped if the plan visits its top earlier too?** Today, ending on that hold always
+  counts. With the plan 1 2 3 1, falling off hold 1 is shown as a top that skips the hard section.
+  The other choice, to call it a fall, would miss a climber who really went straight there.
+- **Should a head setter be able to remove someone's attempts?** Today only their tester can, even
+  once they've left the crew. So one tester can fill a route's log for good, and the only way out
+  is to set the route again.
+- **Should an account have a quota?** Today anyone can join, and start any number of competitions
+  and routes. A script could fill the server's memory, after which nobody could save. Setting
+  `anyone_may_join` to false limits that to those who are invited.
 
 ## Rules that must always hold
 
