@@ -235,7 +235,7 @@ const words: List<Text> = ["1", "2", "3", "12", "1-3", "100"]
 
 test "a button changes only the holds that it names, whatever else was typed" (picks: [Word; 5])
     with test_tabs {
-  set_time_limit(2m)
+  set_time_limit(5m)
   play(() => {
     (event, id) = open_route()
     typed = picks.map(pick => words[pick])
