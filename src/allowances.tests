@@ -1,0 +1,178 @@
+// An allowance covers only the holds that its shortcut skipped when it was given.
+import calls { Edit }
+import test_tabs { BrowserTab, css }
+import server/scenarios { TestClient, kill, start, wait }
+import ../share/sequences { HoldNumber }
+import ./attempts { climb, findings_for, open_route }
+import ./board
+import ./crew { Event }
+import ./holds { move_hold }
+import ./main { play }
+import ./setting { RouteDetails, replan }
+import ./shortcuts { alerted, answer_first, first_shortcut }
+
+with scenarios, test_tabs
+
+// A route whose plan is 1 to 8, with Ann's page open on it. Cy is another setter.
+data Scene { event: Event, id: Text, cy: TestClient, tab: BrowserTab }
+
+// Ann watches as Bo posts a shortcut, and allows it.
+fn allowed(sequence: Str = "1 2 3 5 7 8", hard: List<HoldNumber> = [4]) -> Scene {
+  (event, id) = open_route()
+  (cy, tab) = (event.add("Cy", :setter), event.ann.open_tab("/routes/{id}"))
+  scene = Scene { event, id, cy, tab }
+  scene.make_hard(hard)
+  _ = climb(scene.event.bo, scene.id, sequence)
+  expect scene.told() == ["New shortcut on Slab: it skips hold 4."]
+  scene.tab.click("Allow {sequence}")
+  scene
+}
+
+fn Scene.make_hard(self, holds: List<HoldNumber>) { replan(@cy, @id, "1 2 3 4 5 6 7 8", holds) }
+
+// The toasts that Ann gets, once her page has caught up.
+fn Scene.told(self) -> List<Text> {
+  var told = List<Text>()
+  for _ in 0..6 {
+    wait(5s)
+    for text in @tab.texts(css(".toast")) {
+      told.push(text.replace("Show", "").replace("×", "").trim())
+    }
+
+    while @tab.count(css(".toast")) > 0 {
+      @tab.click(css(".toast:first-of-type [aria-label=Dismiss]"))
+    }
+  }
+
+  told
+}
+
+// What the route's page, the alerts and the table each say.
+fn Scene.shown(self) -> Text {
+  @tab.reload()
+  card = @tab.texts(css("#shortcuts :is(h3, .status)")).join(" | ")
+  alerts = alerted(@event.ann).size.with_noun("alert", "alerts")
+  "{card} | {alerts} | {@cy.send(Server.board.routes(@event.id))[0].status.label}"
+}
+
+const as_ann_allowed = "Skips hold 4 | Ann allowed it | 0 alerts | Topped, nothing to fix"
+const skips_4_and_6 = "Skips holds 4 and 6 | Not answered yet | 1 alert | New shortcut"
+
+test "a shortcut that skips another hold is unanswered, until it skips only allowed ones again" {
+  play(() => {
+    scene = allowed()
+    scene.make_hard([4, 6])
+    expect scene.shown() == skips_4_and_6
+    _ = climb(scene.event.bo, scene.id, "1 2 3 5 7 8")
+    expect scene.shown() == skips_4_and_6
+    scene.make_hard([4])
+    expect scene.shown() == as_ann_allowed
+  })
+}
+
+test "allowing a shortcut again replaces the earlier allowance" {
+  play(() => {
+    scene = allowed()
+    scene.make_hard([6])
+    expect scene.shown() == "Skips hold 6 | Not answered yet | 1 alert | New shortcut"
+    answer_first(scene.cy, scene.id, :allowed)
+    scene.make_hard([4, 6])
+    expect scene.shown() == skips_4_and_6
+    answer_first(scene.cy, scene.id, :allowed)
+    scene.make_hard([4])
+    expect scene.shown() == "Skips hold 4 | Cy allowed it | 0 alerts | Topped, nothing to fix"
+  })
+}
+
+test "an allowance outlasts a restart, and changes that leave its shortcut skipping the same hold" {
+  play(() => {
+    scene = allowed()
+    was = scene.cy.send(Server.setting.editable(scene.id)).details
+    renaming = Edit.of(was, RouteDetails { ..was, name: "Roof" })
+    _ = scene.cy.send(Server.setting.update(scene.id, renaming))
+    scene.make_hard([4, 7])
+    move_hold(scene.cy, scene.id, 9)
+    kill()
+    start([])
+    expect scene.shown() == as_ann_allowed
+  })
+}
+
+test "a shortcut that's marked to fix stays marked, whichever holds it skips" {
+  play(() => {
+    scene = allowed()
+    scene.tab.click("Mark 1 2 3 5 7 8 to fix")
+    scene.make_hard([6])
+    expect scene.shown() == "Skips hold 6 | Ann marked it to fix | 0 alerts | Shortcut to fix"
+  })
+}
+
+test "an allowance isn't for a hard hold that its shortcut hadn't got past" {
+  play(() => {
+    scene = allowed(sequence: "1 2 3 5", hard: [4, 6])
+    replan(scene.cy, scene.id, "1 2 3 4 6 5 7 8", [4, 6])
+    expect scene.shown() == skips_4_and_6
+  })
+}
+
+test "a setter can't allow holds that an edit has added since they looked" {
+  play(() => {
+    scene = allowed()
+    scene.make_hard([6])
+    allowing = Server.shortcuts.answer(scene.id, first_shortcut(scene.cy, scene.id), :allowed)
+    scene.make_hard([4, 6])
+    expect scene.event.ann.send(allowing) fails e and e.code == "changed_elsewhere"
+    expect scene.shown() == skips_4_and_6
+  })
+}
+
+// ## Telling a setter who is watching
+
+const told_of_4_and_6: List<Text> = ["New shortcut on Slab: it skips holds 4 and 6."]
+
+test "a setter is told once that an allowed shortcut skips another hold" {
+  play(() => {
+    scene = allowed()
+    (bo, id) = (scene.event.bo, scene.id)
+    scene.make_hard([4, 6])
+    expect scene.told() == told_of_4_and_6
+    _ = climb(bo, id, "1 2 3 5 7 8")
+    expect scene.told() == []
+
+    // It's the same alert if it skips other holds still, or is withdrawn and posted again.
+    scene.make_hard([6])
+    expect scene.told() == []
+    for attempt in findings_for(bo, id).methods[0].attempts {
+      bo.send(Server.attempts.withdraw(id, attempt.id))
+    }
+
+    expect scene.told() == [] and alerted(scene.cy) == []
+    _ = climb(bo, id, "1 2 3 5 7 8")
+    expect scene.told() == [] and alerted(scene.cy) == [[6]]
+  })
+}
+
+test "a setter is told each time that an allowance stops applying" {
+  play(() => {
+    scene = allowed()
+    for _ in 0..2 {
+      scene.make_hard([4, 6])
+      expect scene.told() == told_of_4_and_6
+      scene.make_hard([4])
+      expect scene.told() == []
+    }
+  })
+}
+
+test "a setter is told of it even if their page never heard that it was allowed" {
+  play(() => {
+    scene = allowed()
+    scene.make_hard([6])
+    expect scene.told() == ["New shortcut on Slab: it skips hold 6."]
+    scene.tab.set_network(:offline)
+    answer_first(scene.cy, scene.id, :allowed)
+    scene.make_hard([4, 6])
+    scene.tab.set_network(:ok)
+    expect scene.told() == told_of_4_and_6
+  })
+}
