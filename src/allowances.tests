@@ -176,3 +176,64 @@ test "a setter is told of it even if their page never heard that it was allowed"
     expect scene.told() == told_of_4_and_6
   })
 }
+
+// ## Whatever order things happen in
+// Bo's shortcut skips whichever of holds 4 and 6 are hard. Each turn ends with an edit.
+
+type Deed = allow | mark_to_fix | repeat | withdraw_all | nothing
+data Turn { deed: Deed, is_4_hard: Bool, is_6_hard: Bool }
+
+// `is_news` is whether the shortcut has become unanswered since Ann was last told of it.
+data Watch { skipped: List<HoldNumber>, allowed: List<HoldNumber>?, attempts: Int, is_news: Bool }
+
+fn Watch.is_unanswered(self) -> Bool {
+  @allowed is some(holds) and @skipped.any(hold => not holds.has(hold))
+}
+
+fn Watch.compare(edit self, scene: Scene) {
+  has_alert = @is_unanswered() and @attempts > 0
+  expect alerted(scene.cy) == if has_alert { [@skipped] } else { [] }
+  expect scene.told().size == if has_alert and @is_news { 1 } else { 0 }
+  if has_alert { @is_news = false }
+}
+
+test "a setter is told once each time that a shortcut outgrows its allowance, and at no other" (
+  turns: [Turn; 8],
+) {
+  set_time_limit(3m)
+  play(() => {
+    scene = allowed()
+    (bo, id) = (scene.event.bo, scene.id)
+    var watch = Watch { skipped: [4], allowed: some([4]), attempts: 1, is_news: false }
+    for turn in turns {
+      method = findings_for(scene.cy, id).methods.first()
+      match turn.deed {
+        :allow | :mark_to_fix => if method?.shortcut is not none {
+          answer_first(scene.cy, id, if turn.deed == :allow { :allowed } else { :to_fix })
+          watch.allowed = if turn.deed == :allow { some(watch.skipped) } else { none }
+        }
+        :repeat => {
+          _ = climb(bo, id, "1 2 3 5 7 8")
+          watch.attempts += 1
+        }
+        :withdraw_all => {
+          for attempt in method?.attempts else [] {
+            bo.send(Server.attempts.withdraw(id, attempt.id))
+          }
+
+          watch.attempts = 0
+        }
+        :nothing => {}
+      }
+
+      watch.compare(scene)
+      was_unanswered = watch.is_unanswered()
+      watch.skipped = []
+      if turn.is_4_hard { watch.skipped.push(4) }
+      if turn.is_6_hard { watch.skipped.push(6) }
+      scene.make_hard(watch.skipped + [5])
+      if watch.is_unanswered() and not was_unanswered { watch.is_news = true }
+      watch.compare(scene)
+    }
+  })
+}

@@ -3,7 +3,7 @@ import ../share/sequences { HoldNumber, Sequence }
 import ./access { Log, Viewer }
 import ./account
 import ./departures { Step }
-import ./route { Attempt, Method, Route, Verdict, awaits_fix }
+import ./route { Answer, Attempt, Method, Route, Verdict, awaits_fix }
 import ./state { State }
 
 pub data Findings {
@@ -30,6 +30,21 @@ pub fn Shortcut.new(route: Route, sequence: Sequence) -> Shortcut {
   method = route.method_of(sequence)
   skipped = route.plan.skipped(sequence)
   Shortcut { sequence, since: method.since, skipped, verdict: route.answer_to(method)?.verdict }
+}
+
+// Whatever the plan is changed to, a shortcut is only shown as allowed while every hold that it
+// skips is one that it skipped when it was allowed.
+pub proof fn allowance_covers_no_other_hold(
+  route: Route,
+  sequence: Sequence,
+  answer: Answer,
+  later: Route,
+) {
+  require answer.method == route.method_of(sequence) and answer.verdict == :allowed
+  require later.answers == route.with_answer(answer).answers and later.wall == route.wall
+  claim if Shortcut(later, sequence).verdict == :allowed {
+    every hold in later.plan.skipped(sequence) { route.plan.skipped(sequence).has(hold) }
+  }
 }
 
 pub data ShownAttempt { key id: Text, tester: Text, comment: Text, at: Moment, is_mine: Bool }

@@ -34,6 +34,9 @@ fn ModelWall.climb(self, holds: Holds) -> Climb {
 // Each attempt has a comment of its own.
 data Posted { comment: Text, tester: Text, climb: Climb }
 
+// `skipped` is what the shortcut skipped when the setter answered.
+data Decision { verdict: Verdict, setter: Text, skipped: Holds }
+
 data Model {
   wall: ModelWall,
   on_screen: ModelWall,
@@ -41,7 +44,7 @@ data Model {
   plan: Holds = [1, 2, 3, 4, 5, 6, 7, 8],
   hard: Holds = [4, 5, 6],
   log: List<Posted> = [],
-  answers: Map<Climb, (Verdict, Text)> = Map(),
+  answers: Map<Climb, Decision> = Map(),
 }
 
 fn new_model() -> Model {
@@ -82,10 +85,17 @@ data Card {
 // is first.
 fn Model.still_to_fix(self) -> List<Climb> {
   @answers.keys().filter(climb => {
-    @answers.get(climb)?.0 == :to_fix
+    @answers.get(climb)?.verdict == :to_fix
       and @changed(climb).is_empty()
       and not @skipped(climb.holds).is_empty()
   })
+}
+
+// An allowance says nothing while its shortcut skips a hold that it wasn't for.
+fn Model.answer(self, climb: Climb) -> (Verdict, Text)? {
+  Decision { verdict, setter, skipped } = try @answers.get(climb)
+  others = @skipped(climb.holds).count(hold => not skipped.has(hold))
+  if verdict == :allowed and others > 0 { none } else { (verdict, setter) }
 }
 
 // In the order that they were found.
@@ -94,7 +104,7 @@ fn Model.cards(self) -> List<Card> {
   Set.of(counted.map(it => it.climb) + @still_to_fix()).keys().map(climb => Card {
     holds: climb.holds,
     skipped: @skipped(climb.holds),
-    answer: if @skipped(climb.holds).is_empty() { none } else { @answers.get(climb) },
+    answer: if @skipped(climb.holds).is_empty() { none } else { @answer(climb) },
     is_topped: climb.holds.last() == @plan.last(),
     attempts: counted.filter(it => it.climb == climb).map(it => (it.tester, it.comment)),
   })
@@ -206,7 +216,8 @@ fn Story.answer(edit self, setter: Person, choice: Choice, verdict: Verdict) {
   @client(setter).send(Server.shortcuts.answer(@id, Seen.of(shortcut), verdict))
   climb = @model.wall.climb(shortcut.sequence)
   @model.answers.retain((other, _) => other != climb)
-  @model.answers[climb] = (verdict, setter.label)
+  skipped = @model.skipped(climb.holds)
+  @model.answers[climb] = Decision { verdict, setter: setter.label, skipped }
 }
 
 fn Story.change(edit self, hold: HoldNumber, to: Spot?, kind: Str) {
