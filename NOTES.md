@@ -3,9 +3,10 @@
 ## Open questions
 The spec is silent on these. Each says what the app does today.
 
-- **Should an allowed shortcut alert again if an edit makes it skip other holds?** Today it keeps
-  its answer. So if Ann allows a way round hold 3, and Cy then marks hold 5, which it misses too,
-  the page says that Ann allowed skipping both, and nobody is alerted.
+- **Should a shortcut that outgrows its allowance go to the top of the alerts?** Today it takes its
+  place by when it was first found, like any that an edit makes a shortcut. So a setter who has 50
+  or more newer alerts sees the count rise, and the table and the route's page change, but gets no
+  toast for it.
 - **Has someone topped if the plan visits its top earlier too?** Today, ending on that hold always
   counts. With the plan 1 2 3 1, falling off hold 1 is shown as a top that skips the hard section.
   The other choice, to call it a fall, would miss a climber who really went straight there.
@@ -39,8 +40,9 @@ Anyone can create an account and start a competition. Each competition has its o
 - Attempts with the same holds in the same order are one method, and no others are.
 - A shortcut names exactly the required holds that were skipped.
 - Nobody reaches the top without a required hold and goes unnoticed.
+- A shortcut is never shown as allowed while it skips a hold that its allowance wasn't for.
 - Repeating a known method never raises a second alert, whether or not the first was answered.
-- A shortcut's answer changes only when a setter answers it again, and never when the route is edited.
+- A saved answer changes only when a setter answers again, and never when the route is edited.
 - The holds that are drawn as skipped are exactly those that the shortcut names.
 - Shortcuts come before every other method on a setter's page.
 
@@ -83,13 +85,24 @@ Anyone can create an account and start a competition. Each competition has its o
 - An attempt, a new route or an edit of one is kept on the device until it's sent, discarded or
   its author signs out. When an attempt comes back, the tester says again when they climbed.
 - Everyone on the crew can read the note on a changed hold.
-- Editing the plan or the hard section judges every attempt afresh. A shortcut that was answered
-  keeps its answer, even if it now skips other holds.
+- Editing the plan or the hard section judges every attempt afresh.
+- An allowance is for the holds that the shortcut skipped when the setter gave it, and applies while
+  every hold that it now skips is among those.
+  - While it skips any other, it's unanswered on the route's page, in the table and in the alerts.
+    Like any unanswered shortcut, it's only listed while it has an attempt that counts.
+  - A setter who is watching is told once each time that an allowance stops applying, and not again
+    for a repeat, or for an edit that leaves the shortcut unanswered.
+  - If a later edit leaves it skipping only allowed holds, the allowance applies again, in the same
+    name, and the alert goes.
+  - Answering again replaces the earlier answer. Allowances don't add up.
+  - One that was saved without its holds is for those that its shortcut skipped when this version
+    first opened the data, which may be none.
 - An alert is shared by a competition's setters, and ends when any of them allows the shortcut or
   marks it to fix. It also goes if none of its attempts is left or counts. Alerts aren't mailed.
 - A list of alerts shows the newest 50, and says how many there are in all.
 - A shortcut that's marked to fix stays on the route until one of its holds changes, the plan no
-  longer makes it one, or a setter allows it. It stays even if all of its attempts are withdrawn.
+  longer makes it one, or a setter allows it. It stays whichever holds it skips, and even if all of
+  its attempts are withdrawn.
 - A route's shortcuts are listed with the unanswered first, then those to fix, then the allowed.
   Within each, and among the other methods, tops come first, and then the most climbed.
 - The attempts of someone who leaves or is removed stay in the log.

@@ -29,7 +29,12 @@ pub data Shortcut { sequence: Sequence, since: Size, skipped: List<HoldNumber>, 
 pub fn Shortcut.new(route: Route, sequence: Sequence) -> Shortcut {
   method = route.method_of(sequence)
   skipped = route.plan.skipped(sequence)
-  Shortcut { sequence, since: method.since, skipped, verdict: route.answer_to(method)?.verdict }
+  Shortcut {
+    sequence,
+    since: method.since,
+    skipped,
+    verdict: route.standing_answer(sequence)?.verdict,
+  }
 }
 
 // Whatever the plan is changed to, a shortcut is only shown as allowed while every hold that it
@@ -41,6 +46,7 @@ pub proof fn allowance_covers_no_other_hold(
   later: Route,
 ) {
   require answer.method == route.method_of(sequence) and answer.verdict == :allowed
+  require answer.skipped == route.plan.skipped(sequence)
   require later.answers == route.with_answer(answer).answers and later.wall == route.wall
   claim if Shortcut(later, sequence).verdict == :allowed {
     every hold in later.plan.skipped(sequence) { route.plan.skipped(sequence).has(hold) }
@@ -118,8 +124,7 @@ pub fn shown_method(db: State, viewer: Viewer, log: Log, sequence: Sequence) -> 
     is_topped: route.plan.is_topped_by(sequence),
     attempts,
     shortcut: if route.is_shortcut(sequence) { Shortcut(route, sequence) } else { none },
-    answered_by: route.answer_to(route.method_of(sequence))
-      .map(it => account.name_of(db, it.setter_id)),
+    answered_by: route.standing_answer(sequence).map(it => account.name_of(db, it.setter_id)),
   }
 }
 
@@ -170,7 +175,7 @@ pub spec fn is_judged_by(method: ShownMethod, route: Route) -> Bool {
         and Method { sequence: shortcut.sequence, since: shortcut.since }
           == route.method_of(sequence)
         and shortcut.skipped == route.plan.skipped(sequence)
-        and shortcut.verdict == route.answer_to(route.method_of(sequence))?.verdict
+        and shortcut.verdict == route.standing_answer(sequence)?.verdict
     }
 }
 

@@ -1,7 +1,8 @@
 // A route, and what its attempts come to: methods, shortcuts and alerts. None of those is saved, so
 // they can't disagree with the wall or the plan, whatever order the changes arrive in.
+import server/store
 import ../share/colors { Color }
-import ../share/sequences { Sequence }
+import ../share/sequences { HoldNumber, Sequence }
 import ./plan { Plan, got_past }
 import ./wall { Note, Version, Wall }
 
@@ -18,6 +19,10 @@ pub data Route {
   wall: Wall,
   plan: Plan,
   answers: List<Answer> = [],
+
+  // How often an edit has stopped each method's allowance from applying, which is a new alert each
+  // time. It only tells those alerts apart, and has no say in whether there is one.
+  lapses: Map<Method, Int> = Map(),
 } where wall.first_missing(wall.version(), plan.sequence) is none
 
 // `version` is the wall that the tester climbed, which may be older than the one they posted to.
@@ -35,8 +40,13 @@ pub data Method { sequence: Sequence, since: Version }
 
 pub type Verdict = to_fix | allowed
 
-// What a setter decided about a shortcut.
-pub data Answer { method: Method, verdict: Verdict, setter_id: Text }
+// What a setter decided about a shortcut, and the holds that it skipped then.
+pub data Answer { method: Method, skipped: List<HoldNumber>, verdict: Verdict, setter_id: Text }
+
+// An allowance is only for the holds that were skipped when it was given.
+fn Answer.applies_under(self, plan: Plan) -> Bool {
+  @verdict == :to_fix or plan.skipped(@method.sequence).all(hold => @skipped.has(hold))
+}
 
 pub fn Route.counts(self, attempt: Attempt) -> Bool {
   @wall.still_counts(attempt.version, attempt.sequence)
@@ -66,6 +76,7 @@ pub fn Route.is_shortcut(self, sequence: Sequence) -> Bool {
   not @plan.skipped(sequence).is_empty()
 }
 
+// What's saved, whether or not it applies under today's plan. To show one, use `standing_answer`.
 pub fn Route.answer_to(self, method: Method) -> Answer? {
   claim (result is none) == (every answer in @answers { answer.method != method })
   claim if result is some(answer) { answer.method == method and @answers.has(answer) }
@@ -73,11 +84,38 @@ pub fn Route.answer_to(self, method: Method) -> Answer? {
   @answers.first_where(answer => answer.method == method)
 }
 
+// The answer that a sequence has as the route is now. With none, a shortcut is unanswered.
+pub fn Route.standing_answer(self, sequence: Sequence) -> Answer? {
+  spec saved = @answer_to(@method_of(sequence))
+  claim result is none or result == saved
+
+  // A mark to fix always stands, and an allowance while it's for every hold that's skipped.
+  claim (result is not none)
+    == (saved is some(answer)
+      and (answer.verdict == :to_fix or skips_only(@plan, sequence, answer.skipped)))
+
+  answer = try @answer_to(@method_of(sequence))
+  if answer.applies_under(@plan) { answer } else { none }
+}
+
 pub fn Route.with_answer(self, answer: Answer) -> Route {
   claim is_answered_with(self, result, answer)
 
   others = @answers.filter(other => other.method != answer.method)
   Route { ..self, answers: others + [answer] }
+}
+
+pub fn Route.with_plan(self, plan: Plan) -> Route {
+  claim result == Route { ..self, plan, lapses: result.lapses }
+
+  var lapses = copy @lapses
+  for answer in @answers {
+    if not answer.applies_under(plan) and answer.applies_under(@plan) {
+      lapses.get_or_insert(answer.method, 0) += 1
+    }
+  }
+
+  Route { ..self, plan, lapses }
 }
 
 // The shortcuts that a setter has marked to fix. Withdrawing an attempt doesn't change the wall, so
@@ -107,19 +145,19 @@ pub fn Route.listed(self, attempts: [Attempt]) -> List<Sequence> {
   listed
 }
 
-// The shortcuts that no setter has answered.
+// The shortcuts that have no answer that stands.
 pub fn Route.alerts(self, attempts: [Attempt]) -> List<Sequence> {
   claim every sequence: Sequence {
     result.has(sequence)
       == (is_known(self, attempts, sequence)
         and @is_shortcut(sequence)
-        and @answer_to(@method_of(sequence)) is none)
+        and @standing_answer(sequence) is none)
   }
 
   claim has_no_repeats(result)
 
   @sequences(attempts)
-    .filter(sequence => @is_shortcut(sequence) and @answer_to(@method_of(sequence)) is none)
+    .filter(sequence => @is_shortcut(sequence) and @standing_answer(sequence) is none)
 }
 
 // Whoever posts a known method again, and from whichever screen, the alerts stay as they were.
@@ -147,6 +185,13 @@ pub spec fn awaits_fix(route: Route, sequence: Sequence) -> Bool {
   route.is_shortcut(sequence) and route.answer_to(route.method_of(sequence))?.verdict == :to_fix
 }
 
+// Every hold of the hard section that the climber got past without using is one of `holds`.
+pub spec fn skips_only(plan: Plan, used: Sequence, holds: [HoldNumber]) -> Bool {
+  every hold in plan.required {
+    used.has(hold) or not got_past(plan, used, hold) or holds.has(hold)
+  }
+}
+
 // `now` has this answer in place of any that its method had, and is otherwise as it was.
 pub spec fn is_answered_with(was: Route, now: Route, answer: Answer) -> Bool {
   now == Route { ..was, answers: now.answers }
@@ -171,3 +216,36 @@ spec fn has_no_repeats(sequences: [Sequence]) -> Bool {
     every j in 0..i { sequences[i] != sequences[j] }
   }
 }
+
+// ## Routes that an earlier release saved
+
+pub Route is store.Row {
+  version = 2
+
+  // Its answers didn't say which holds they were for, so each is for those that are skipped now.
+  fn upgrade(take old: RouteV1) -> Route {
+    RouteV1 { name, grade, color, setter_id, wall, plan, answers } = take old
+    upgraded = answers.map(answer => Answer {
+      method: answer.method,
+      skipped: plan.skipped(answer.method.sequence),
+      verdict: answer.verdict,
+      setter_id: answer.setter_id,
+    })
+
+    Route { name, grade, color, setter_id, wall, plan, answers: upgraded }
+  }
+}
+
+data RouteV1 {
+  name: RouteName,
+  grade: Grade,
+  color: Color,
+  setter_id: Text,
+  wall: Wall,
+  plan: Plan,
+  answers: List<AnswerV1> = [],
+} where wall.first_missing(wall.version(), plan.sequence) is none
+
+pub RouteV1 is store.Row
+
+data AnswerV1 { method: Method, verdict: Verdict, setter_id: Text }

@@ -1,4 +1,6 @@
-import ../share/sequences { HoldNumber }
+import bytes
+import codec
+import server/private_rows { Private }
 import ./plan { straight_up }
 import ./wall { Change, ladder }
 
@@ -23,9 +25,13 @@ pub fn with_moved(take route: Route, hold: HoldNumber) -> Route {
   Route { ..route, wall: Wall { ..route.wall, changes: route.wall.changes + [change] } }
 }
 
+pub fn with_verdict(route: Route, sequence: Sequence, verdict: Verdict, setter_id: Str) -> Route {
+  skipped = route.plan.skipped(sequence)
+  route.with_answer(Answer { method: route.method_of(sequence), skipped, verdict, setter_id })
+}
+
 pub fn with_allowed(route: Route, sequence: Sequence) -> Route {
-  answer = Answer { method: route.method_of(sequence), verdict: :allowed, setter_id: "bo" }
-  route.with_answer(answer)
+  with_verdict(route, sequence, :allowed, "bo")
 }
 
 test "attempts are one method only if they have the same holds in the same order" {
@@ -55,4 +61,38 @@ test "an answer lasts until one of the shortcut's own holds moves" {
   log = [climbed([1, 9, 8]), climbed([1, 9, 8], version: 1)]
   expect with_moved(answered, 4).alerts(log).is_empty()
   expect with_moved(answered, 9).alerts(log) == [[1, 9, 8]]
+}
+
+// A row as the first release wrote it. The hard section was 4, 5 and 6 when Bo allowed 1 2 3 5 7 8
+// and 1 6 8, and Cy marked 1 9 8 to fix. Then it was changed to 6.
+const first_release_row = """
+  827559b3b9876c28df30265fd970ae84338a72d2a303755cae84d68b82ab1c2bd3004601020305070842626fc087c382
+  ab1c2bd3004301060842626fc087c382ab1c2bd30043010908426379c0e04144536c6162c0367782ac022bd341064801
+  0203040506070842626f82d11563eca9028badf8b2183218781832186e183218641832185a1832185018321846183218
+  3c18321832183218286040446f70656e
+  """
+
+fn read_route(row: [u8]) -> Route {
+  stored = bytes.read_row<Private<Route>>(row) else panic("the row can't be read")
+  stored.read(private_rows.read_as("open")) else panic("it's another competition's")
+}
+
+fn saved_and_read(route: Route) -> Route {
+  var row = List<u8>()
+  bytes.write_row(Private("open", route), edit row)
+  read_route(row)
+}
+
+test "an allowance from the first release is for the holds that it skips at the upgrade, if any" {
+  route = read_route(codec.from_hex(first_release_row.replace("\n", "")) else panic("not hex"))
+  expect Route { ..route, answers: [], plan: straight_up } == sample_route()
+  expect route.answers.map(it => (it.skipped, it.verdict, it.setter_id))
+    == [([6], :allowed, "bo"), ([], :allowed, "bo"), ([6], :to_fix, "cy")]
+  log = [climbed([1, 2, 3, 5, 7, 8]), climbed([1, 6, 8]), climbed([1, 9, 8])]
+  expect route.alerts(log).is_empty()
+
+  // It's only upgraded once, so a restart after an edit doesn't stretch an allowance.
+  edited = route.with_plan(Plan { ..route.plan, required: [4, 6] })
+  expect saved_and_read(edited) == edited
+  expect edited.alerts(log) == [[1, 2, 3, 5, 7, 8], [1, 6, 8]]
 }

@@ -87,7 +87,7 @@ export mutation update(
   id: Text,
   change: Edit<RouteDetails>,
 ) -> RouteDetails {
-  // Every shortcut keeps its answer, even if it now skips other holds, or none.
+  // Every saved answer stays as it was, whether or not it applies under the new plan.
   claim if succeeds {
     (old db).saved_route(id) is some(was)
       and db.saved_route(id) is some(now)
@@ -104,7 +104,7 @@ export mutation update(
   saved = access.route_to_change(db, viewer, id)
   details = change.over(RouteDetails(saved))
   RouteDetails { name, grade, color, .. } = details
-  route = Route { ..saved, name, grade, color, plan: plan_on(saved.wall, details) }
+  route = Route { ..saved.with_plan(plan_on(saved.wall, details)), name, grade, color }
   db.routes.put(id, Private(viewer.competition_id, route))
   RouteDetails(route)
 }

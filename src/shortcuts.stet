@@ -14,7 +14,8 @@ import ./state { State }
 // A route's own page has all of its shortcuts, and all of their attempts.
 const max_listed = 50
 
-// `id` stays the same for as long as the method does, however many attempts it gets.
+// `id` stays the same however many attempts the method gets or loses. It changes when an allowance
+// stops applying, so that a setter who was told of the shortcut before is told again.
 pub data Alert {
   key id: Text,
   competition_id: Text,
@@ -88,8 +89,9 @@ fn alert_for(db: State, viewer: Viewer, route_id: Str, log: Log, sequence: Seque
 
   (method, shortcut) =
     (findings.shown_method(db, viewer, log, sequence), Shortcut(log.route, sequence))
+  lapses = log.route.lapses.get(log.route.method_of(sequence)) else 0
   Alert {
-    id: "{route_id} {shortcut.since}: {sequences.write(sequence)}",
+    id: "{route_id} {shortcut.since} {lapses}: {sequences.write(sequence)}",
     competition_id: viewer.competition_id,
     competition_name: access.competition(db, viewer).name,
     route_id,
@@ -113,12 +115,14 @@ export mutation answer(
   seen: Seen<Shortcut>,
   verdict: Verdict,
 ) {
-  // It saves this verdict for the shortcut that the setter saw, and changes no other answer.
+  // It saves this verdict for the shortcut and the skipped holds that the setter saw, and changes
+  // no other answer.
   spec method = Method { sequence: seen.value.sequence, since: seen.value.since }
+  spec given = Answer { method, skipped: seen.value.skipped, verdict, setter_id: user.id }
   claim if succeeds {
     (old db).saved_route(route_id) is some(was)
       and db.saved_route(route_id) is some(now)
-      and is_answered_with(was, now, Answer { method, verdict, setter_id: user.id })
+      and is_answered_with(was, now, given)
       and now.answers.size <= max(was.answers.size, 1_000)
       and db.routes.differs_only_at((old db).routes, route_id)
   }
@@ -134,7 +138,8 @@ export mutation answer(
   }
 
   seen.check_unchanged(Shortcut(route, sequence))
-  decided = Answer { method: route.method_of(sequence), verdict, setter_id: user.id }
+  skipped = route.plan.skipped(sequence)
+  decided = Answer { method: route.method_of(sequence), skipped, verdict, setter_id: user.id }
   answered = route.with_answer(decided)
   if answered.answers.size > max(route.answers.size, max_answers) {
     limit = max_answers.with_commas()
@@ -151,12 +156,12 @@ spec fn is_for(alert: Alert, db: State, user: User) -> Bool {
     and is_about_its_route(alert, db)
 }
 
-// It shows a shortcut that nobody has answered, on one of its competition's routes.
+// It shows a shortcut that has no answer that stands, on one of its competition's routes.
 spec fn is_about_its_route(alert: Alert, db: State) -> Bool {
   db.routes.row(alert.route_id)?.owner == alert.competition_id
     and db.saved_route(alert.route_id) is some(route)
     and route.is_shortcut(alert.shortcut.sequence)
-    and route.answer_to(route.method_of(alert.shortcut.sequence)) is none
+    and route.standing_answer(alert.shortcut.sequence) is none
     and shows_shortcut(alert, route)
 }
 
@@ -165,6 +170,6 @@ spec fn shows_shortcut(alert: Alert, route: Route) -> Bool {
   Shortcut { sequence, since, skipped, verdict } = alert.shortcut
   Method { sequence, since } == route.method_of(sequence)
     and skipped == route.plan.skipped(sequence)
-    and verdict == route.answer_to(route.method_of(sequence))?.verdict
+    and verdict == route.standing_answer(sequence)?.verdict
     and alert.steps == departures.compare(route.plan, sequence)
 }

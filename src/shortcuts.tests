@@ -81,8 +81,10 @@ test "editing the plan leaves each shortcut its own answer, even while it isn't 
     expect decisions(ann, id) == ["1 6 8 skips 4: none", "1 5 8 skips 4: allowed by Cy"]
     replan(cy, id, "1 9 8", [9])
     expect decisions(ann, id)
-      == ["1 6 8 skips 9: none", "1 4 8 skips 9: to_fix by Ann", "1 5 8 skips 9: allowed by Cy"]
-    expect alerted(ann) == [[9]]
+      == ["1 5 8 skips 9: none", "1 6 8 skips 9: none", "1 4 8 skips 9: to_fix by Ann"]
+    expect alerted(ann) == [[9], [9]]
+    replan(ann, id, "1 2 3 4 5 6 7 8", [6])
+    expect decisions(ann, id) == ["1 4 8 skips 6: to_fix by Ann", "1 5 8 skips 6: allowed by Cy"]
   })
 }
 

@@ -1,8 +1,7 @@
 // These tests break each rule in `State.rules` on purpose. The mutations never do, so nothing else
 // would notice if a rule were weakened or removed.
-import ../share/sequences { Sequence }
 import ./plan { Plan }
-import ./route { Answer, Verdict, climbed, sample_route, with_allowed, with_moved }
+import ./route { climbed, sample_route, with_allowed, with_moved, with_verdict }
 
 // At the Open, Ann is the head setter, Bo and Flo set, Cy tests and Di is waiting. Ed is a
 // stranger.
@@ -119,10 +118,6 @@ test "a shortcut that has been answered stays answered" {
   changed = with_verdict(saved_route(), [1, 8], :to_fix, "ann")
   expect is_allowed("ann", db => put_route(edit db, changed))
   expect not is_allowed("ann", db => put_route(edit db, Route { ..saved_route(), answers: [] }))
-}
-
-fn with_verdict(route: Route, sequence: Sequence, verdict: Verdict, setter_id: Str) -> Route {
-  route.with_answer(Answer { method: route.method_of(sequence), verdict, setter_id })
 }
 
 test "editing a route or changing a hold leaves every answer as it was" {
