@@ -4,6 +4,7 @@ import server/backend { User }
 import ../share/colors { Color }
 import ./access { Log, Viewer }
 import ./account
+import ./route { is_allowed }
 import ./state { State }
 
 // A setter gets the first five, about everyone's attempts. A tester gets the rest, about their own.
@@ -70,6 +71,15 @@ fn row(db: State, viewer: Viewer, id: Str) -> RouteRow {
 }
 
 fn crew_progress(log: Log) -> Progress {
+  // A route is never called clear while a climb that counts skips a hold that nobody allowed it to.
+  claim if result.status == :clear {
+    every _, attempt in log.attempts {
+      if log.route.counts(attempt) and log.route.is_shortcut(attempt.sequence) {
+        is_allowed(log.route, attempt.sequence)
+      }
+    }
+  }
+
   (route, attempts) = (log.route, log.attempts.values())
   methods = route.sequences(attempts)
   Progress {

@@ -185,8 +185,16 @@ pub spec fn awaits_fix(route: Route, sequence: Sequence) -> Bool {
   route.is_shortcut(sequence) and route.answer_to(route.method_of(sequence))?.verdict == :to_fix
 }
 
+// A setter has allowed this method to skip every hold that it skips now.
+pub spec fn is_allowed(route: Route, sequence: Sequence) -> Bool {
+  any answer in route.answers {
+    (answer.method, answer.verdict) == (route.method_of(sequence), :allowed)
+      and skips_only(route.plan, sequence, answer.skipped)
+  }
+}
+
 // Every hold of the hard section that the climber got past without using is one of `holds`.
-pub spec fn skips_only(plan: Plan, used: Sequence, holds: [HoldNumber]) -> Bool {
+spec fn skips_only(plan: Plan, used: Sequence, holds: [HoldNumber]) -> Bool {
   every hold in plan.required {
     used.has(hold) or not got_past(plan, used, hold) or holds.has(hold)
   }
@@ -196,7 +204,9 @@ pub spec fn skips_only(plan: Plan, used: Sequence, holds: [HoldNumber]) -> Bool 
 pub spec fn is_answered_with(was: Route, now: Route, answer: Answer) -> Bool {
   now == Route { ..was, answers: now.answers }
     and now.answer_to(answer.method) == answer
-    and (every kept in now.answers { kept.method != answer.method or kept == answer })
+    and (every kept in now.answers {
+      kept == answer or (kept.method != answer.method and was.answers.has(kept))
+    })
     and every method: Method {
       method == answer.method or now.answer_to(method) == was.answer_to(method)
     }

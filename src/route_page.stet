@@ -7,6 +7,7 @@ import ../share/spots { PlacedHold }
 import ./access
 import ./account
 import ./findings { Findings, has_shortcuts_first, is_judged_by }
+import ./route { is_allowed }
 import ./state { State }
 import ./wall { Change, Version, Wall }
 
@@ -40,6 +41,15 @@ export query get(user: User, db: State, id: Text) -> RoutePage {
     db.saved_route(id) is some(route)
       and has_shortcuts_first(found.methods)
       and every method in found.methods { is_judged_by(method, route) }
+  }
+
+  // No shortcut is sent as allowed while it skips a hold that its saved allowance isn't for.
+  claim if succeeds and result.findings is some(found) {
+    db.saved_route(id) is some(route) and every method in found.methods {
+      if method.shortcut is some(shortcut) and shortcut.verdict == :allowed {
+        is_allowed(route, shortcut.sequence)
+      }
+    }
   }
 
   // A tester gets the plan and the others' attempts only while they have an attempt of their own.

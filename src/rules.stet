@@ -111,6 +111,20 @@ fn has_one_new_answer_at_most(was: Route, now: Route, user_id: Str) -> Bool {
   changed.all(it => it.method == changed[0].method and it.setter_id == user_id)
 }
 
+// An allowance can't be saved for a hold that its shortcut doesn't skip yet.
+pub fn answers_are_for_skipped_holds(before: State, after: State) -> Bool {
+  after.routes.all_changes(before.routes, (_, previous, next) => {
+    (some(was), some(now)) = (previous, next) else return true
+    has_new_answers_as_skipped(inside(was), inside(now))
+  })
+}
+
+fn has_new_answers_as_skipped(was: Route, now: Route) -> Bool {
+  now.answers == was.answers or now.answers.all(answer => {
+    was.answers.has(answer) or answer.skipped == was.plan.skipped(answer.method.sequence)
+  })
+}
+
 // ## Attempts
 
 pub fn crew_post_own_attempts(before: State, after: State, user_id: Str) -> Bool {

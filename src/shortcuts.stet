@@ -123,6 +123,7 @@ export mutation answer(
     (old db).saved_route(route_id) is some(was)
       and db.saved_route(route_id) is some(now)
       and is_answered_with(was, now, given)
+      and given.skipped == was.plan.skipped(method.sequence)
       and now.answers.size <= max(was.answers.size, 1_000)
       and db.routes.differs_only_at((old db).routes, route_id)
   }

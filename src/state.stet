@@ -198,6 +198,12 @@ pub State is saved_state.Stored {
     )
     proved require kept_answerers
 
+    kept_skipped = tx.keeps_rule(
+      "an answer is for exactly the holds that its shortcut skips when it's given",
+      rules.answers_are_for_skipped_holds(before, after),
+    )
+    proved require kept_skipped
+
     kept_authors = tx.keeps_rule(
       "only the crew post attempts, in their own names, on a wall that there has been",
       rules.crew_post_own_attempts(before, after, tx.user_id),

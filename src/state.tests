@@ -1,7 +1,8 @@
 // These tests break each rule in `State.rules` on purpose. The mutations never do, so nothing else
 // would notice if a rule were weakened or removed.
+import ../share/sequences { HoldNumber }
 import ./plan { Plan }
-import ./route { climbed, sample_route, with_allowed, with_moved, with_verdict }
+import ./route { Answer, climbed, sample_route, with_allowed, with_moved, with_verdict }
 
 // At the Open, Ann is the head setter, Bo and Flo set, Cy tests and Di is waiting. Ed is a
 // stranger.
@@ -137,6 +138,16 @@ test "a setter answers one shortcut at a time, in their own name" {
   expect not is_allowed("ann", db => put_route(edit db, answered))
   expect not is_allowed("bo", db => put_route(edit db, with_allowed(answered, [1, 7, 8])))
   expect not is_allowed("bo", db => put_route(edit db, saved_route(), "roof"))
+}
+
+test "an answer is for exactly the holds that its shortcut skips when it's given" {
+  skipped: List<HoldNumber> = each([4], [4, 6], [4, 5, 6], [4, 5, 6, 7])
+  route = saved_route()
+  is_new = each(true, false)
+  method = route.method_of(if is_new { [1, 5, 8] } else { [1, 8] })
+  skips: List<HoldNumber> = if is_new { [4, 6] } else { [4, 5, 6] }
+  answered = route.with_answer(Answer { method, skipped, verdict: :allowed, setter_id: "ann" })
+  expect is_allowed("ann", db => put_route(edit db, answered)) == (skipped == skips)
 }
 
 test "only the crew post attempts, in their own names, on a wall that there has been" {
