@@ -104,7 +104,7 @@ test "an added hold gets a number that no other has had, and wasn't there before
 
 // ## Through the page
 
-const before_the_move = "Before hold 9 was moved, on Mar 1, 2027, 9:00 AM"
+pub const before_the_move = "Before hold 9 was moved, on Mar 1, 2027, 9:00 AM"
 
 test "a setter is told what a move will end, records it, and sees it in the history"
     with test_tabs {
