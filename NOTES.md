@@ -50,6 +50,7 @@ Anyone can create an account and start a competition. Each competition has its o
 - An attempt that used a hold since moved never counts for the current route, even if it's sent
   from an old screen, and even if the hold is moved back.
 - An attempt that used none of the moved holds still counts.
+- A tester whose attempt doesn't count is always told why.
 - The form never says, on a tester's behalf, that they climbed after a change.
 - No hold changes without a record, and that record is never rewritten.
 - A plan uses only holds that are on the wall, and its hard section only holds that are in it.
@@ -71,7 +72,12 @@ Anyone can create an account and start a competition. Each competition has its o
   shortcut again on the changed wall, the fix has failed, so that raises one new alert. Moving a
   hold that the method doesn't use changes nothing about it.
 - An attempt from an old screen isn't refused. If one of its holds has changed, it's kept in the log
-  with its comment and marked out of date, and the tester is told why it doesn't count.
+  with its comment and marked out of date, and a notice tells the tester why it doesn't count.
+  - The notice stays until they dismiss it or leave the route's page, and no longer. So there's never
+    more than one, and none over a form.
+  - If they had set off for another screen before the reply came, they're taken to the route's page
+    all the same. If the reply never comes, there's no notice, and that page's list of attempts that
+    no longer count says why.
 - Whenever an attempt uses a hold that has been moved, turned or taken off, the tester says when they
   climbed, for that attempt. Nothing that they posted before answers for them. An attempt on
   unchanged holds is posted with no question.

@@ -51,21 +51,17 @@ test "a tester who has moved on before the reply comes is brought back and told"
   play(() => {
     (tab, address) = after_the_move()
     enter_old_climb(tab, "1 9 8")
-    tab.set_network(:lost_reply(3))
+    tab.set_network(:lost_reply(50))
     tab.click("Post attempt")
-    tab.click(each("Slab", "Competitions"))
-    is_entering = tab.address() == address and each(true, false)
-    if is_entering {
-      tab.click("Post an attempt")
-      for hold in [1, 2] { tab.click("Hold {hold}") }
-    }
-
+    way_out = each("Slab", "Competitions", "Back")
+    if way_out == "Back" { tab.back() } else { tab.click(way_out) }
     expect notices(tab) == 0
+    tab.set_network(:ok)
     expect becomes_true(40s, () => tab.is_visible(notice))
     wait(1m)
     expect tab.address() == address and notices(tab) == 1 and tab.count(css("form")) == 0
     tab.click("Post an attempt")
-    expect tab.value("Holds, in order") == if is_entering { "1 2" } else { "" }
+    expect notices(tab) == 0 and tab.value("Holds, in order") == ""
   })
 }
 

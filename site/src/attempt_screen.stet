@@ -6,7 +6,7 @@ import icons { Icon }
 import router
 import widgets/toasts
 import ../../share/changes { Answer }
-import ../../share/sequences
+import ../../share/sequences { HoldNumber }
 import ../../src/attempts { Outcome }
 import ../../src/route_page
 import ../../src/wall { Note }
@@ -33,6 +33,9 @@ view AttemptScreen(id: Text) at "/routes/{id}/attempt" in Shell {
 
   <title>"Your attempt on {@route.name}"</title>
   <BackLink href="/routes/{id}">{@route.name}</BackLink>
+
+  // This screen stays until the route's page has come, and the notice mustn't be over a form.
+  if @notice is not none { return }
   <hgroup>
     <h1>"Which holds did you use?"</h1>
     <p>
@@ -64,7 +67,7 @@ view AttemptScreen(id: Text) at "/routes/{id}/attempt" in Shell {
       on.submit={
         outcome = await post(form)
         form.reset()
-        announce(outcome)
+        announce(id, outcome)
         router.push("/routes/{id}")
       }
     >
@@ -97,14 +100,36 @@ view AttemptScreen(id: Text) at "/routes/{id}/attempt" in Shell {
   </div>
 }
 
-fn announce(outcome: Outcome) {
+fn announce(route_id: Text, outcome: Outcome) {
   match outcome {
     :new_method => toasts.show("Posted. That's a new method.", kind: :success)
     :known_method => toasts.show("Posted. That method was already known.", kind: :success)
-    :out_of_date(holds) => toasts.show(
-      "Your attempt is in the log, but doesn't count, because {wording.holds(holds)} changed after you climbed.",
-      kind: :warning,
-      duration: 0s,
-    )
+    :out_of_date(holds) => @notice = Notice { route_id, holds }
   }
 }
+
+// An attempt on this route doesn't count, because these holds have changed.
+data Notice { route_id: Text, holds: List<HoldNumber> }
+
+var notice: Notice? = none
+
+// Shows the notice until it's dismissed or its route's page is left. A toast with a button goes
+// when the code that waits for it is stopped, which a plain one doesn't.
+task show_notice {
+  restart on @notice
+
+  Notice { route_id, holds } = @notice else return
+
+  // A form's own push is ignored if the tester has moved on, perhaps to another form.
+  if not is_at_route(route_id) { router.push("/routes/{route_id}") }
+  text = "Your attempt is in the log, but doesn't count, because {wording.holds(holds)} changed after you climbed."
+  await race(
+    () => {
+      _ = await toasts.show_with_button(text, "OK", kind: :warning, duration: 0s)
+    },
+    () => { await until not is_at_route(route_id) },
+  )
+  @notice = none
+}
+
+fn is_at_route(id: Str) -> Bool { router.segments() == ["routes", id] }
