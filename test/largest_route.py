@@ -95,6 +95,20 @@ def fill_with_answers(route):
     timed("shortcuts/answer", route_id=route, seen={**last, "verdict": "allowed"}, verdict="to_fix")
 
 
+def allow_all_and_edit(route, methods):
+    """An edit judges every allowance, and this one makes each shortcut skip another hold."""
+    for method in methods:
+        call("shortcuts/answer", route_id=route, seen=method["shortcut"], verdict="allowed")
+
+    def make_hard(required):
+        was = call("setting/editable", id=route)["details"]
+        timed("setting/update", id=route, change={"was": was, "now": {**was, "required": required}})
+        return timed("shortcuts/alerts")["count"]
+
+    assert make_hard(list(range(1, HOLDS + 1))) == ATTEMPTS
+    assert make_hard([51]) == 0
+
+
 def check():
     call("account/sign_in", **ADMIN)
     competition = call("competitions/start", details={"name": "Open"})
@@ -106,6 +120,7 @@ def check():
     assert [method["shortcut"]["skipped"] for method in methods] == [[50, 51]] * ATTEMPTS
     assert timed("shortcuts/alerts")["count"] == ATTEMPTS
     assert timed("board/routes", competition_id=competition)[0]["methods"] == ATTEMPTS
+    allow_all_and_edit(route, methods)
 
     # Each of a setter's screens waits for the alerts, so a tester mustn't be able to make them large.
     fill_with_repeats(set_route(competition))
