@@ -89,9 +89,9 @@ fn alert_for(db: State, viewer: Viewer, route_id: Str, log: Log, sequence: Seque
 
   (method, shortcut) =
     (findings.shown_method(db, viewer, log, sequence), Shortcut(log.route, sequence))
-  lapses = log.route.lapses.get(log.route.method_of(sequence)) else 0
+  again = log.route.lapses.get(log.route.method_of(sequence)).map(count => " #{count}") else ""
   Alert {
-    id: "{route_id} {shortcut.since} {lapses}: {sequences.write(sequence)}",
+    id: "{route_id} {shortcut.since}: {sequences.write(sequence)}{again}",
     competition_id: viewer.competition_id,
     competition_name: access.competition(db, viewer).name,
     route_id,

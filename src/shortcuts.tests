@@ -44,6 +44,15 @@ test "each shortcut alerts every setter once, newest first, and alerts no tester
   })
 }
 
+// A page that's open through an upgrade would announce any alert whose id had changed.
+test "an alert has the id that the first release gave it" {
+  play(() => {
+    (event, id) = open_route()
+    _ = climb(event.bo, id, "1 9 8")
+    expect alerts_for(event.ann).map(alert => alert.id) == ["{id} 0: 1 9 8"]
+  })
+}
+
 test "testers who find the same shortcut at the same time raise one alert" {
   play(() => {
     (event, id) = open_route()
