@@ -1,21 +1,10 @@
 # Notes
 
 ## Open questions
-The spec is silent on these. Each says what the app does today.
-
 - **Should a shortcut that outgrows its allowance go to the top of the alerts?** Today it takes its
   place by when it was first found, like any that an edit makes a shortcut. So a setter who has 50
   or more newer alerts sees the count rise, and the table and the route's page change, but gets no
   toast for it.
-- **Has someone topped if the plan visits its top earlier too?** Today, ending on that hold always
-  counts. With the plan 1 2 3 1, falling off hold 1 is shown as a top that skips the hard section.
-  The other choice, to call it a fall, would miss a climber who really went straight there.
-- **Should a head setter be able to remove someone's attempts?** Today only their tester can, even
-  once they've left the crew. So one tester can fill a route's log for good, and the only way out
-  is to set the route again.
-- **Should an account have a quota?** Today anyone can join, and start any number of competitions
-  and routes. A script could fill the server's memory, after which nobody could save. Setting
-  `anyone_may_join` to false limits that to those who are invited.
 
 ## Rules that must always hold
 

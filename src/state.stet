@@ -180,10 +180,8 @@ pub State is saved_state.Stored {
     )
     proved require kept_small
 
-    kept_answers = tx.keeps_rule(
-      "a shortcut that has been answered stays answered",
-      rules.answers_are_kept(before, after),
-    )
+    kept_answers =
+      tx.keeps_rule("a saved answer is never removed", rules.answers_are_kept(before, after))
     proved require kept_answers
 
     kept_verdicts = tx.keeps_rule(

@@ -115,7 +115,7 @@ test "a route never grows past 500 changes or 1,000 answers" {
   expect is_allowed("bo", db => put_route(edit db, each(moved, answered))) == (extra == 0)
 }
 
-test "a shortcut that has been answered stays answered" {
+test "a saved answer is never removed" {
   changed = with_verdict(saved_route(), [1, 8], :to_fix, "ann")
   expect is_allowed("ann", db => put_route(edit db, changed))
   expect not is_allowed("ann", db => put_route(edit db, Route { ..saved_route(), answers: [] }))
