@@ -1,10 +1,9 @@
 # Notes
 
 ## Open questions
-- **Should a shortcut that outgrows its allowance go to the top of the alerts?** Today it takes its
-  place by when it was first found, like any that an edit makes a shortcut. So a setter who has 50
-  or more newer alerts sees the count rise, and the table and the route's page change, but gets no
-  toast for it.
+- **Should the limit of 1,000 answered shortcuts count bypasses?** It still counts methods, since an
+  answer is saved with each method that it follows. So one answer to 30 methods uses 30. Only a
+  route whose attempts have been withdrawn to make room for others can reach it.
 
 ## Rules that must always hold
 
@@ -29,8 +28,11 @@ Anyone can create an account and start a competition. Each competition has its o
 - Attempts with the same holds in the same order are one method, and no others are.
 - A shortcut names exactly the required holds that were skipped.
 - Nobody reaches the top without a required hold and goes unnoticed.
-- A shortcut is never shown as allowed while it skips a hold that its allowance wasn't for.
-- Repeating a known method never raises a second alert, whether or not the first was answered.
+- Every shortcut is in exactly one bypass.
+- A bypass is never shown as allowed unless a setter allowed a method that now has its crossing to
+  skip all of its skipped holds, and no hold in that crossing has changed since.
+- Repeating a known method, or posting another by a known bypass, never raises a second alert,
+  whether or not the first was answered.
 - A saved answer changes only when a setter answers again, and never when the route is edited.
 - The holds that are drawn as skipped are exactly those that the shortcut names.
 - Shortcuts come before every other method on a setter's page.
@@ -57,9 +59,8 @@ Anyone can create an account and start a competition. Each competition has its o
 - Turning a hold in place, or taking it off, ends attempts as moving it does. A change can't be undone.
 - A hold that's in the plan can't be taken off. One that's taken off keeps its number, and an added
   hold gets the next. If another setter takes that number first, the form moves on to the one after.
-- A sequence is no longer a known method once one of its holds has moved. If someone climbs the
-  shortcut again on the changed wall, the fix has failed, so that raises one new alert. Moving a
-  hold that the method doesn't use changes nothing about it.
+- A sequence is no longer a known method once one of its holds has moved. Moving a hold that the
+  method doesn't use changes nothing about it.
 - An attempt from an old screen isn't refused. If one of its holds has changed, it's kept in the log
   with its comment and marked out of date, and a notice tells the tester why it doesn't count.
   - The notice stays until they dismiss it or leave the route's page, and no longer. So there's never
@@ -80,27 +81,58 @@ Anyone can create an account and start a competition. Each competition has its o
 - An attempt, a new route or an edit of one is kept on the device until it's sent, discarded or
   its author signs out. When an attempt comes back, the tester says again when they climbed.
 - Everyone on the crew can read the note on a changed hold.
-- Editing the plan or the hard section judges every attempt afresh.
-- An allowance is for the holds that the shortcut skipped when the setter gave it, and applies while
-  every hold that it now skips is among those.
-  - While it skips any other, it's unanswered on the route's page, in the table and in the alerts.
-    Like any unanswered shortcut, it's only listed while it has an attempt that counts.
-  - A setter who is watching is told once each time that an allowance stops applying, and not again
-    for a repeat, or for an edit that leaves the shortcut unanswered.
-  - If a later edit leaves it skipping only allowed holds, the allowance applies again, in the same
-    name, and the alert goes.
-  - Answering again replaces the earlier answer. Allowances don't add up.
-  - One that was saved without its holds is for those that its shortcut skipped when this version
-    first opened the data, which may be none.
-- An alert is shared by a competition's setters, and ends when any of them allows the shortcut or
-  marks it to fix. It also goes if none of its attempts is left or counts. Alerts aren't mailed.
-- A list of alerts shows the newest 50, and says how many there are in all.
-- A shortcut that's marked to fix stays on the route until one of its holds changes, the plan no
-  longer makes it one, or a setter allows it. It stays whichever holds it skips, and even if all of
-  its attempts are withdrawn.
-- A route's shortcuts are listed with the unanswered first, then those to fix, then the allowed.
-  Within each, and among the other methods, tops come first, and then the most climbed.
+- Editing the plan or the hard section judges every attempt afresh, and gathers the bypasses afresh.
 - The attempts of someone who leaves or is removed stay in the log.
 - A competition's date is only a label. Nothing closes when it has passed.
 - A route has up to 99 holds, 500 changes, 1,000 attempts and 1,000 answered shortcuts, and a
   sequence up to 150 holds.
+
+### Bypasses
+- Shortcuts with the same skipped holds and the same crossing are one bypass. A crossing is the
+  stretch of the climb that gets past the skipped holds. A hold's place in the plan is where the plan
+  first comes to it.
+  - It ends at the climb's first hold that's later in the plan than all the skipped ones, or else at
+    the climb's last hold.
+  - It begins at the nearest hold before that which is earlier in the plan than all the skipped ones,
+    or else at the climb's first hold. It takes in any holds outside the plan straight before that.
+- A route's page has a card for each bypass that has an attempt that counts, or is to fix. It has
+  the skipped holds, the crossing, the numbers of methods and attempts, the answer and the first
+  method, and opens to show the rest.
+  - Its methods are those with an attempt that counts. A bypass to fix that has none shows those
+    that were marked, and says that no attempt on it counts now.
+  - Cards are listed with the unanswered first, then those to fix, then the allowed. Within each, in
+    a card, and among the other methods, tops come first, and then the most climbed. A card is a top
+    if any of its methods is.
+
+### Answers
+- A setter answers a whole bypass, even if a method has just joined it, and methods that join later
+  share the answer. It's refused if the bypass has gone since they looked, its verdict has changed,
+  or a hold in its crossing has.
+- An answer ends for good when a hold changes in the crossing that it was given for. If someone then
+  climbs that way again, the fix has failed, so that raises one new alert. Changing any other hold
+  ends the attempts that used it, but not the answer.
+- After an edit, an answer follows the methods that its bypass had when it was given, into whichever
+  bypass each now belongs to. It doesn't apply there if a hold in that crossing has changed since.
+  - Those methods include any with no attempt left that an earlier answer had followed into it.
+  - Answering again replaces the earlier answers for those methods, and leaves them for methods that
+    are now in other bypasses. Allowances don't add up.
+- An allowance is for the holds that its bypass skipped when the setter gave it, and applies while
+  every hold that's now skipped is among those. If an edit stops it applying and a later one undoes
+  that, it applies again, in the same name.
+- A mark to fix applies whichever holds are skipped. Its bypass stays on the page and in the table
+  even with no attempt that counts.
+- Where answers that apply meet in one bypass, "to fix" wins, and the latest answer with the winning
+  verdict gives the name.
+- An answer that was saved before there were bypasses works the same way, but ends when any of its
+  method's holds changes. An allowance that was saved without its holds is for those that its
+  shortcut skipped when a later release first opened the data, which may be none.
+
+### Alerts
+- A bypass has one alert while it has an attempt that counts and no answer that applies. That shows
+  its crossing and its earliest such attempt, and every count of new shortcuts counts these.
+- An alert is shared by a competition's setters. Alerts aren't mailed.
+- A setter who is watching is told of an alert once. It's the same alert when a method joins or
+  leaves it, even if it had none for a while.
+  - It's a new one if an edit changes its crossing or skipped holds, even back to what they were, or
+    if the bypass was answered and no longer is.
+- A list of alerts shows the newest 50, and says how many there are in all.
