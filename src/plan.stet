@@ -1,4 +1,5 @@
-// The way that a route is meant to be climbed, and which of its required holds a climber skipped.
+// The way that a route is meant to be climbed, which of its required holds a climber skipped, and
+// how they got past those.
 import ../share/sequences { HoldNumber, Sequence }
 
 // `required` has the holds of the hard section.
@@ -54,6 +55,27 @@ pub fn Plan.skipped(self, used: Sequence) -> List<HoldNumber> {
   }
 
   @holds().filter(hold => @required.has(hold) and @is_left_out(hold, used))
+}
+
+// One way round some required holds, which any number of methods may take. `crossing` is the
+// stretch of the climb that gets past them.
+pub data Bypass { crossing: List<HoldNumber>, skipped: List<HoldNumber> }
+
+// Returns none if the sequence isn't a shortcut.
+pub fn Plan.bypass_of(self, used: Sequence) -> Bypass? {
+  skipped = @skipped(used)
+  places = skipped.filter_map(hold => @sequence.find(hold))
+  Bypass { crossing: @crossing(used, try places.min(), try places.max()), skipped }
+}
+
+// The stretch of a climb that gets past the plan's places from `first` to `last`.
+fn Plan.crossing(self, used: Sequence, first: Int, last: Int) -> List<HoldNumber> {
+  end = used.find_where(hold => @sequence.find(hold) is some(at) and at > last) else used.size - 1
+  launch =
+    used[..end].find_last_where(hold => @sequence.find(hold) is some(at) and at < first) else 0
+  planned = used[..launch].find_last_where(hold => @sequence.has(hold))
+  start = if planned is some(at) { at + 1 } else { 0 }
+  used[start..end + 1]
 }
 
 // The climber ended on the top, or used a hold that the plan first comes to after this one.
