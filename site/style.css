@@ -71,6 +71,7 @@ label.inline input { width: 3.5rem }
 .route-name { font-weight: 600; overflow-wrap: anywhere }
 .route-name::before { content: ""; display: inline-block; width: 1em; height: 0.9em; margin-inline-end: 0.5em; vertical-align: -0.1em; border-radius: 38% 62% 46% 54% / 56% 44% 56% 44%; background: var(--hold); box-shadow: 0 0 0 1px #8886 }
 
+.crossing { font-weight: 600 }
 .shell nav .badge.danger { background: var(--destructive-fill); color: var(--destructive-foreground) }
 main.flow > #alerts + * { margin-top: 2rem }
 .alert { max-width: none }

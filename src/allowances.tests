@@ -14,24 +14,29 @@ import ./shortcuts { alerted, answer_first, first_shortcut }
 with scenarios, test_tabs
 
 // A route whose plan is 1 to 8, with Ann's page open on it. Cy is another setter.
-data Scene { event: Event, id: Text, cy: TestClient, tab: BrowserTab }
+pub data Scene { event: Event, id: Text, cy: TestClient, tab: BrowserTab }
 
-// Ann watches as Bo posts a shortcut, and allows it.
-fn allowed(sequence: Str = "1 2 3 5 7 8", hard: List<HoldNumber> = [4]) -> Scene {
+pub fn watched(hard: List<HoldNumber> = [4, 5, 6]) -> Scene {
   (event, id) = open_route()
   (cy, tab) = (event.add("Cy", :setter), event.ann.open_tab("/routes/{id}"))
   scene = Scene { event, id, cy, tab }
   scene.make_hard(hard)
+  scene
+}
+
+// Ann watches as Bo posts a shortcut, and allows it.
+fn allowed(sequence: Str = "1 2 3 5 7 8", hard: List<HoldNumber> = [4]) -> Scene {
+  scene = watched(hard: hard)
   _ = climb(scene.event.bo, scene.id, sequence)
   expect scene.told() == ["New shortcut on Slab: it skips hold 4."]
   scene.tab.click("Allow {sequence}")
   scene
 }
 
-fn Scene.make_hard(self, holds: List<HoldNumber>) { replan(@cy, @id, "1 2 3 4 5 6 7 8", holds) }
+pub fn Scene.make_hard(self, holds: List<HoldNumber>) { replan(@cy, @id, "1 2 3 4 5 6 7 8", holds) }
 
 // The toasts that Ann gets, once her page has caught up.
-fn Scene.told(self) -> List<Text> {
+pub fn Scene.told(self) -> List<Text> {
   var told = List<Text>()
   for _ in 0..6 {
     wait(5s)
@@ -139,9 +144,9 @@ test "a setter is told once that an allowed shortcut skips another hold" {
     _ = climb(bo, id, "1 2 3 5 7 8")
     expect scene.told() == []
 
-    // It's the same alert if it skips other holds still, or is withdrawn and posted again.
+    // It's a new alert if it skips other holds, but not if it's withdrawn and posted again.
     scene.make_hard([6])
-    expect scene.told() == []
+    expect scene.told() == ["New shortcut on Slab: it skips hold 6."]
     for attempt in findings_for(bo, id).methods[0].attempts {
       bo.send(Server.attempts.withdraw(id, attempt.id))
     }
@@ -183,7 +188,8 @@ test "a setter is told of it even if their page never heard that it was allowed"
 type Deed = allow | mark_to_fix | repeat | withdraw_all | nothing
 data Turn { deed: Deed, is_4_hard: Bool, is_6_hard: Bool }
 
-// `is_news` is whether the shortcut has become unanswered since Ann was last told of it.
+// `is_news` is whether the shortcut has become unanswered, or skips other holds, since Ann was last
+// told of it.
 data Watch { skipped: List<HoldNumber>, allowed: List<HoldNumber>?, attempts: Int, is_news: Bool }
 
 fn Watch.is_unanswered(self) -> Bool {
@@ -197,7 +203,7 @@ fn Watch.compare(edit self, scene: Scene) {
   if has_alert { @is_news = false }
 }
 
-test "a setter is told once each time that a shortcut outgrows its allowance, and at no other" (
+test "a setter is told once each time that a shortcut outgrows its allowance or changes, and at no other" (
   turns: [Turn; 8],
 ) {
   set_time_limit(3m)
@@ -227,12 +233,12 @@ test "a setter is told once each time that a shortcut outgrows its allowance, an
       }
 
       watch.compare(scene)
-      was_unanswered = watch.is_unanswered()
+      was_skipped = copy watch.skipped
       watch.skipped = []
       if turn.is_4_hard { watch.skipped.push(4) }
       if turn.is_6_hard { watch.skipped.push(6) }
       scene.make_hard(watch.skipped + [5])
-      if watch.is_unanswered() and not was_unanswered { watch.is_news = true }
+      if watch.is_unanswered() and watch.skipped != was_skipped { watch.is_news = true }
       watch.compare(scene)
     }
   })

@@ -96,7 +96,7 @@ test "a setter who is watching is told of a shortcut once, and not when it's rep
     expect becomes_true(15s, () => tab.is_visible("· 1 repeat"))
     expect tab.count(css(".toast")) == 0 and tab.texts(css("nav .badge")) == ["2"]
 
-    tab.click("Slab: skips holds 5 and 6")
+    tab.click("Slab: skips holds 5 and 6, by 4 8")
     expect tab.texts(css(".skipped .grip")) == ["5", "6"]
   })
 }

@@ -72,6 +72,20 @@ fn Model.skipped(self, holds: Holds) -> Holds {
   passed.filter(hold => @hard.has(hold) and not holds.has(hold))
 }
 
+// Walks up the climb to the first hold above the skipped ones, and then back down.
+fn Model.crossing(self, holds: Holds) -> Holds {
+  (order, skipped) = (Set.of(@plan).keys(), @skipped(holds))
+  if skipped.is_empty() { return [] }
+  below = order[..order.find_where(hold => skipped.has(hold)) else panic("it's planned")]
+  above = order[(order.find_last_where(hold => skipped.has(hold)) else panic("it's planned")) + 1..]
+  var end = 0
+  while end < holds.size - 1 and not above.has(holds[end]) { end += 1 }
+  var start = max(end - 1, 0)
+  while start > 0 and not below.has(holds[start]) { start -= 1 }
+  while start > 0 and not order.has(holds[start - 1]) { start -= 1 }
+  holds[start..end + 1]
+}
+
 // What a setter is told of one method.
 data Card {
   holds: Holds,
@@ -114,10 +128,24 @@ fn Card.is_alert(self) -> Bool { not @skipped.is_empty() and @answer is none }
 fn Card.is_marked(self, verdict: Verdict) -> Bool { @answer.map(it => it.0) == verdict }
 
 // What an alert tells them.
-data Notice { holds: Holds, skipped: Holds, first: (Text, Text), attempt_count: Int }
+data Notice { crossing: Holds, skipped: Holds, holds: Holds, first: Text, attempt_count: Int }
 
-fn Card.notice(self) -> Notice {
-  Notice { holds: @holds, skipped: @skipped, first: @attempts[0], attempt_count: @attempts.size }
+// In the order that they were found.
+fn Model.notices(self) -> List<Notice> {
+  var notices = List<Notice>()
+  for posted in @counted() {
+    holds = posted.climb.holds
+    (crossing, skipped) = (@crossing(holds), @skipped(holds))
+    if skipped.is_empty() or @answer(posted.climb) is not none { continue }
+    if notices.find_where(it => it.crossing == crossing and it.skipped == skipped) is some(at) {
+      notices[at].attempt_count += 1
+    } else {
+      first = "{posted.tester}: {posted.comment}"
+      notices.push(Notice { crossing, skipped, holds, first, attempt_count: 1 })
+    }
+  }
+
+  notices
 }
 
 fn as_on_the_page(cards: [Card]) -> List<Card> {
@@ -146,6 +174,10 @@ const betas: List<Holds> = [
   [1, 2, 3],
   [1, 4, 5, 6, 8],
   [1, 5, 9, 5],
+  [2, 1, 9, 8],
+  [4, 5, 8],
+  [1, 9, 2, 8],
+  [1, 2, 4, 5, 7],
 ]
 
 const plans: List<Holds> = [
@@ -158,7 +190,7 @@ const plans: List<Holds> = [
 const hard_sections: List<Holds> = [[4, 5, 6], [2, 9], [5, 10], [4]]
 const changeable: Holds = [9, 10, 2, 4]
 
-type BetaIndex = Int where 0 <= it <= 6
+type BetaIndex = Int where 0 <= it <= 10
 type Choice = Int where 0 <= it <= 3
 
 table Person | label: Str {
@@ -308,7 +340,8 @@ fn notice_of(alert: Alert) -> Notice {
   Notice {
     holds: alert.shortcut.sequence,
     skipped: alert.shortcut.skipped,
-    first: (alert.first.tester, alert.first.comment),
+    crossing: alert.crossing,
+    first: "{alert.first.tester}: {alert.first.comment}",
     attempt_count: alert.attempt_count,
   }
 }
@@ -327,8 +360,7 @@ fn Story.compare(self) {
     model.log.map(it => (it.comment, model.changed(it.climb))).filter(it => not it.1.is_empty())
   expect found.out_of_date.map(it => (it.attempt.comment, it.changed)) == ended.reversed()
 
-  expect alerts_for(@client(:cy)).map(notice_of)
-    == cards.filter(card => card.is_alert()).reversed().map(card => card.notice())
+  expect alerts_for(@client(:cy)).map(notice_of) == model.notices().reversed()
   row = @client(:cy).send(Server.board.routes(@competition_id))[0]
   expect (row.attempts, row.methods, row.status)
     == (model.counted().size, cards.count(it => not it.attempts.is_empty()), status_of(cards))

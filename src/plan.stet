@@ -61,6 +61,21 @@ pub fn Plan.skipped(self, used: Sequence) -> List<HoldNumber> {
 // stretch of the climb that gets past them.
 pub data Bypass { crossing: List<HoldNumber>, skipped: List<HoldNumber> }
 
+// Such as "4 5 6 by 3 9 7". It stays the same if an edit only reorders the skipped holds.
+pub fn Bypass.name(self) -> Text {
+  "{sequences.write(@skipped.sorted())} by {sequences.write(@crossing)}"
+}
+
+// The shortcuts among these methods, under their bypasses, all in the order that they came.
+pub fn Plan.gather(self, methods: [Sequence]) -> Map<Bypass, List<Sequence>> {
+  var gathered = Map<Bypass, List<Sequence>>()
+  for method in methods {
+    if @bypass_of(method) is some(bypass) { gathered.get_or_insert(bypass, []).push(method) }
+  }
+
+  gathered
+}
+
 // Returns none if the sequence isn't a shortcut.
 pub fn Plan.bypass_of(self, used: Sequence) -> Bypass? {
   skipped = @skipped(used)

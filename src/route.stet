@@ -3,7 +3,7 @@
 import server/store
 import ../share/colors { Color }
 import ../share/sequences { HoldNumber, Sequence }
-import ./plan { Plan, got_past }
+import ./plan { Bypass, Plan, got_past }
 import ./wall { Note, Version, Wall }
 
 pub type RouteName = Text
@@ -20,9 +20,9 @@ pub data Route {
   plan: Plan,
   answers: List<Answer> = [],
 
-  // How often an edit has stopped each method's allowance from applying, which is a new alert each
-  // time. It only tells those alerts apart, and has no say in whether there is one.
-  lapses: Map<Method, Int> = Map(),
+  // How often an edit has made each bypass's next alert a new one, by the bypass's name. It only
+  // tells those alerts apart, and has no say in whether there is one.
+  renewals: Map<Text, Int> = Map(),
 } where wall.first_missing(wall.version(), plan.sequence) is none
 
 // `version` is the wall that the tester climbed, which may be older than the one they posted to.
@@ -105,17 +105,33 @@ pub fn Route.with_answer(self, answer: Answer) -> Route {
   Route { ..self, answers: others + [answer] }
 }
 
-pub fn Route.with_plan(self, plan: Plan) -> Route {
-  claim result == Route { ..self, plan, lapses: result.lapses }
+// That's enough for every attempt in a full log to have left one bypass for another.
+const max_renewals = 2_000
 
-  var lapses = copy @lapses
-  for answer in @answers {
-    if not answer.applies_under(plan) and answer.applies_under(@plan) {
-      lapses.get_or_insert(answer.method, 0) += 1
-    }
+// If the edit moves a method into or out of a bypass, that one's next alert is a new one, unless it
+// has an alert both before and after.
+pub fn Route.with_plan(self, plan: Plan, attempts: [Attempt]) -> Route {
+  claim result == Route { ..self, plan, renewals: result.renewals }
+
+  var edited = Route { ..self, plan }, touched = Set<Text>(), current = Set<Text>()
+  for sequence in Set.of(@sequences(attempts) + @answers.map(it => it.method.sequence)) {
+    (was, now) = (@plan.bypass_of(sequence)?.name(), plan.bypass_of(sequence)?.name())
+    if was != now { touched.extend([was, now].filter_map(name => name)) }
+    if now is some(name) { current.add(name) }
   }
 
-  Route { ..self, plan, lapses }
+  ongoing = @alert_names(attempts).intersection(edited.alert_names(attempts))
+  for name in touched {
+    if not ongoing.has(name) { edited.renewals.increment(name) }
+  }
+
+  // Forgetting a bypass that has gone only matters to a page that's still open when it comes back.
+  if edited.renewals.size > max_renewals { edited.renewals.retain((name, _) => current.has(name)) }
+  edited
+}
+
+fn Route.alert_names(self, attempts: [Attempt]) -> Set<Text> {
+  Set.of(@alerts(attempts).map((bypass, _) => bypass.name()))
 }
 
 // The shortcuts that a setter has marked to fix. Withdrawing an attempt doesn't change the wall, so
@@ -145,19 +161,16 @@ pub fn Route.listed(self, attempts: [Attempt]) -> List<Sequence> {
   listed
 }
 
-// The shortcuts that have no answer that stands.
-pub fn Route.alerts(self, attempts: [Attempt]) -> List<Sequence> {
+// The shortcuts that have no answer that stands, under their bypasses.
+pub fn Route.alerts(self, attempts: [Attempt]) -> Map<Bypass, List<Sequence>> {
   claim every sequence: Sequence {
-    result.has(sequence)
+    (any _, methods in result { methods.has(sequence) })
       == (is_known(self, attempts, sequence)
         and @is_shortcut(sequence)
         and @standing_answer(sequence) is none)
   }
 
-  claim has_no_repeats(result)
-
-  @sequences(attempts)
-    .filter(sequence => @is_shortcut(sequence) and @standing_answer(sequence) is none)
+  @plan.gather(@sequences(attempts).filter(sequence => @standing_answer(sequence) is none))
 }
 
 // Whoever posts a known method again, and from whichever screen, the alerts stay as they were.
@@ -168,8 +181,8 @@ pub proof fn repeat_raises_no_alert(
   repeat: Attempt,
 ) {
   require longer == log + [repeat] and is_known(route, log, repeat.sequence)
-  claim every sequence: Sequence {
-    route.alerts(longer).has(sequence) == route.alerts(log).has(sequence)
+  claim every bypass: Bypass {
+    route.alerts(longer).has(bypass) == route.alerts(log).has(bypass)
   }
 }
 
@@ -231,6 +244,7 @@ spec fn has_no_repeats(sequences: [Sequence]) -> Bool {
 
 pub Route is store.Row {
   version = 2
+  removed = ["lapses"]
 
   // Its answers didn't say which holds they were for, so each is for those that are skipped now.
   fn upgrade(take old: RouteV1) -> Route {

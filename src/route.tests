@@ -30,6 +30,11 @@ pub fn with_verdict(route: Route, sequence: Sequence, verdict: Verdict, setter_i
   route.with_answer(Answer { method: route.method_of(sequence), skipped, verdict, setter_id })
 }
 
+// The crossing of each alert.
+fn Route.alerted(self, log: [Attempt]) -> List<List<HoldNumber>> {
+  @alerts(log).map((bypass, _) => bypass.crossing)
+}
+
 pub fn with_allowed(route: Route, sequence: Sequence) -> Route {
   with_verdict(route, sequence, :allowed, "bo")
 }
@@ -47,20 +52,30 @@ test "attempts are one method only if they have the same holds in the same order
 
 test "a shortcut raises one alert, however often it's repeated, and none once it's answered" {
   log = [climbed([1, 9, 8]), climbed([1, 2, 3]), climbed([1, 9, 8], tester_id: "di")]
-  expect sample_route().alerts(log) == [[1, 9, 8]]
+  expect sample_route().alerted(log) == [[1, 9, 8]]
   expect with_allowed(sample_route(), [1, 9, 8]).alerts(log).is_empty()
+}
+
+test "edits keep no more than 2,000 counts, and never forget one for a bypass that's still there" {
+  log = [climbed([1, 2, 3, 5, 7, 8])]
+  extra = each(0, 1)
+  gone = Map.of(List.filled_by(1_998 + extra, i => "{i}"), name => (name, 1))
+  edited =
+    Route { ..sample_route(), renewals: gone }.with_plan(Plan { ..straight_up, required: [4] }, log)
+  expect edited.renewals.get("4 by 3 5") == 1
+  expect edited.renewals.size == if extra == 0 { 2_000 } else { 1 }
 }
 
 test "moving a hold ends the methods that used it, and leaves the others" {
   log = [climbed([1, 9, 8]), climbed([1, 3, 8])]
-  expect with_moved(sample_route(), 9).alerts(log) == [[1, 3, 8]]
+  expect with_moved(sample_route(), 9).alerted(log) == [[3, 8]]
 }
 
 test "an answer lasts until one of the shortcut's own holds moves" {
   answered = with_allowed(sample_route(), [1, 9, 8])
   log = [climbed([1, 9, 8]), climbed([1, 9, 8], version: 1)]
   expect with_moved(answered, 4).alerts(log).is_empty()
-  expect with_moved(answered, 9).alerts(log) == [[1, 9, 8]]
+  expect with_moved(answered, 9).alerted(log) == [[1, 9, 8]]
 }
 
 // A row as the first release wrote it. The hard section was 4, 5 and 6 when Bo allowed 1 2 3 5 7 8
@@ -92,7 +107,7 @@ test "an allowance from the first release is for the holds that it skips at the 
   expect route.alerts(log).is_empty()
 
   // It's only upgraded once, so a restart after an edit doesn't stretch an allowance.
-  edited = route.with_plan(Plan { ..route.plan, required: [4, 6] })
+  edited = route.with_plan(Plan { ..route.plan, required: [4, 6] }, log)
   expect saved_and_read(edited) == edited
-  expect edited.alerts(log) == [[1, 2, 3, 5, 7, 8], [1, 6, 8]]
+  expect edited.alerted(log) == [[3, 5, 7], [1, 6]]
 }

@@ -3,10 +3,11 @@ import calls { Seen }
 import server/backend { User }
 import server/private_rows { Private }
 import ../share/colors { Color }
-import ../share/sequences { Sequence }
+import ../share/sequences { HoldNumber, Sequence }
 import ./access { Log, Viewer }
 import ./departures { Step }
 import ./findings { Shortcut, ShownAttempt }
+import ./plan { Bypass }
 import ./route { Answer, Method, Route, Verdict, is_answered_with }
 import ./state { State }
 
@@ -14,8 +15,9 @@ import ./state { State }
 // A route's own page has all of its shortcuts, and all of their attempts.
 const max_listed = 50
 
-// `id` stays the same however many attempts the method gets or loses. It changes when an allowance
-// stops applying, so that a setter who was told of the shortcut before is told again.
+// `id` stays the same whichever methods and attempts the bypass gets or loses. It changes when the
+// alert is a new one, so that a setter who was told of the bypass before is told again. `steps` are
+// those of the `first` attempt.
 pub data Alert {
   key id: Text,
   competition_id: Text,
@@ -23,6 +25,7 @@ pub data Alert {
   route_id: Text,
   route_name: Text,
   color: Color,
+  crossing: List<HoldNumber>,
   shortcut: Shortcut,
   steps: List<Step>,
   first: ShownAttempt,
@@ -32,7 +35,7 @@ pub data Alert {
 // `count` includes those that are too old to be among the `newest`.
 pub data Alerts { count: Int, newest: List<Alert> }
 
-// The unanswered shortcuts, newest first, in every competition that the user sets for or in one.
+// The unanswered bypasses, newest first, in every competition that the user sets for or in one.
 export query alerts(user: User, db: State, competition_id: Text?) -> Alerts {
   // Nobody is alerted about a route unless they're one of its competition's setters now.
   claim if succeeds {
@@ -72,35 +75,45 @@ fn alerts_on(db: State, viewer: Viewer, route_id: Str) -> Alerts {
   }
 
   log = access.log(db, viewer, route_id) else panic("a setter sees every route's log")
-  unanswered = log.route.alerts(log.attempts.values())
+  unanswered = log.route.alerts(log.attempts.values()).into_list()
   latest = unanswered[max(unanswered.size - max_listed, 0)..]
   Alerts {
     count: unanswered.size,
-    newest: latest.map(sequence => alert_for(db, viewer, route_id, log, sequence)).reversed(),
+    newest: latest
+      .map(((bypass, methods)) => alert_for(db, viewer, route_id, log, bypass, methods))
+      .reversed(),
   }
 }
 
-fn alert_for(db: State, viewer: Viewer, route_id: Str, log: Log, sequence: Sequence) -> Alert {
+fn alert_for(
+  db: State,
+  viewer: Viewer,
+  route_id: Str,
+  log: Log,
+  bypass: Bypass,
+  methods: [Sequence],
+) -> Alert {
   claim if succeeds {
     (result.competition_id, result.route_id) == (viewer.competition_id, route_id)
-      and result.shortcut.sequence == sequence
+      and result.shortcut.sequence == methods[0]
       and shows_shortcut(result, log.route)
   }
 
-  (method, shortcut) =
-    (findings.shown_method(db, viewer, log, sequence), Shortcut(log.route, sequence))
-  again = log.route.lapses.get(log.route.method_of(sequence)).map(count => " #{count}") else ""
+  route = log.route
+  earliest = findings.shown_method(db, viewer, log, methods[0])
+  (name, since) = (bypass.name(), route.wall.settled_since(bypass.crossing))
   Alert {
-    id: "{route_id} {shortcut.since}: {sequences.write(sequence)}{again}",
+    id: "{route_id} {since}: {name} #{route.renewals.get(name) else 0}",
     competition_id: viewer.competition_id,
     competition_name: access.competition(db, viewer).name,
     route_id,
-    route_name: log.route.name,
-    color: log.route.color,
-    shortcut,
-    steps: method.steps,
-    first: method.attempts[0],
-    attempt_count: method.attempts.size,
+    route_name: route.name,
+    color: route.color,
+    crossing: bypass.crossing,
+    shortcut: Shortcut(route, methods[0]),
+    steps: earliest.steps,
+    first: earliest.attempts[0],
+    attempt_count: log.attempts.count((_, it) => methods.has(it.sequence) and route.counts(it)),
   }
 }
 

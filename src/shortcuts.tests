@@ -44,23 +44,16 @@ test "each shortcut alerts every setter once, newest first, and alerts no tester
   })
 }
 
-// A page that's open through an upgrade would announce any alert whose id had changed.
-test "an alert has the id that the first release gave it" {
+test "testers who find the same bypass at the same time raise one alert" {
   play(() => {
     (event, id) = open_route()
-    _ = climb(event.bo, id, "1 9 8")
-    expect alerts_for(event.ann).map(alert => alert.id) == ["{id} 0: 1 9 8"]
-  })
-}
-
-test "testers who find the same shortcut at the same time raise one alert" {
-  play(() => {
-    (event, id) = open_route()
-    testers = ["Cy", "Di", "Ed"].map(name => event.add(name, :tester))
+    testers = ["Cy", "Di", "Ed", "Flo"].map(name => event.add(name, :tester))
+    climbs = ["1 9 8", "1 9 8", "1 9 8", "2 1 9 8"]
     simulate(only: [], () => {
-      outcomes = tasks.map_index(3, i => testers[i].send(Server.attempts.post(id, 0, "1 9 8", "")))
-      expect outcomes.count(outcome => outcome is :new_method) == 1
-      expect alerts_for(event.ann).map(it => it.attempt_count) == [3]
+      outcomes =
+        tasks.map_index(4, i => testers[i].send(Server.attempts.post(id, 0, climbs[i], "")))
+      expect outcomes.count(outcome => outcome is :new_method) == 2
+      expect alerts_for(event.ann).map(it => it.attempt_count) == [4]
     })
   })
 }

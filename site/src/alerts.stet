@@ -1,4 +1,4 @@
-// The shortcuts that no setter has answered.
+// The bypasses that no setter has answered.
 import icons { Icon }
 import router
 import widgets/relative_time { RelativeTime }
@@ -25,19 +25,21 @@ pub view AlertList(alerts: Alerts, names_competition: Bool = false) {
 }
 
 view AlertCard(alert: Alert, names_competition: Bool) {
+  live crossing = sequences.write(alert.crossing)
   live repeats = alert.attempt_count - 1
 
   <li>
     <a
       class="card stack"
       href={address(alert)}
-      aria-label="{alert.route_name}: skips {skipped(alert)}"
+      aria-label="{alert.route_name}: skips {skipped(alert)}, by {@crossing}"
     >
       <p class="row">
         <strong class="route-name holds-{alert.color.name}">{alert.route_name}</strong>
         if names_competition { <small class="muted">{alert.competition_name}</small> }
       </p>
       <h3>"Skips {skipped(alert)}"</h3>
+      <p class="crossing">"By {@crossing}"</p>
       <Steps steps={alert.steps}/>
       if not alert.first.comment.is_blank() { <q>{alert.first.comment}</q> }
       <small class="muted">
