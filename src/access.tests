@@ -7,13 +7,13 @@ import ./account { joined, signed_in }
 import ./attempts { climb, open_route }
 import ./competitions { CompetitionDetails }
 import ./crew { Event, let_in, position_of, spring_open }
-import ./findings { Shortcut }
+import ./findings { SeenBypass }
 import ./holds { SeenHold, move_hold }
 import ./main { play, play_with_stray_ids }
 import ./people { invited }
 import ./route { Verdict }
 import ./setting { NewRoute, RouteDetails, set_route, usual_details }
-import ./shortcuts { alerted, answer_first, first_shortcut }
+import ./shortcuts { alerted, answer_first, first_bypass }
 import ./wall { ladder }
 import ./route_page
 import ./board
@@ -53,7 +53,7 @@ test "a head setter of another crew, or a former one, can't give roles or answer
     _ = climb(event.bo, id, "1 9 8")
     former = event.add("Cy", :head_setter)
     _ = former.send(Server.competitions.start(CompetitionDetails { name: "Cup", date: none }))
-    answering = Server.shortcuts.answer(id, first_shortcut(former, id), :allowed)
+    answering = Server.shortcuts.answer(id, first_bypass(former, id), :allowed)
     promoting = Server.crew.set_role(event.id, position_of(former, event.id, "Bo"), :setter)
     event.ann.send(Server.crew.remove(event.id, position_of(former, event.id, "Cy")))
     for call in [answering, promoting] { expect former.send(call) fails e and e.kind is :not_found }
@@ -155,7 +155,7 @@ test "a tester who hasn't posted can't tell which holds are the hard section" wi
       // A setter would be refused these in only one of the worlds.
       taking_off =
         Server.holds.change(id, Seen.of(SeenHold { number: 2, times_changed: 0 }), none, "")
-      guess = Shortcut { sequence: [1, 2, 3, 7, 8], since: 0, skipped: [5], verdict: none }
+      guess = SeenBypass { crossing: [3, 7], skipped: [5], since: 0, verdict: none }
       for probe in [taking_off, Server.shortcuts.answer(id, Seen.of(guess), :allowed)] {
         expect event.bo.send(probe) fails e and e.kind is :forbidden
       }

@@ -9,7 +9,7 @@ import ./crew { Event }
 import ./holds { move_hold }
 import ./main { play }
 import ./setting { RouteDetails, replan }
-import ./shortcuts { alerted, answer_first, first_shortcut }
+import ./shortcuts { alerted, answer_first, first_bypass }
 
 with scenarios, test_tabs
 
@@ -29,7 +29,7 @@ fn allowed(sequence: Str = "1 2 3 5 7 8", hard: List<HoldNumber> = [4]) -> Scene
   scene = watched(hard: hard)
   _ = climb(scene.event.bo, scene.id, sequence)
   expect scene.told() == ["New shortcut on Slab: it skips hold 4."]
-  scene.tab.click("Allow {sequence}")
+  scene.tab.click("Allow it: skips hold 4, by 3 5")
   scene
 }
 
@@ -106,7 +106,7 @@ test "an allowance outlasts a restart, and changes that leave its shortcut skipp
 test "a shortcut that's marked to fix stays marked, whichever holds it skips" {
   play(() => {
     scene = allowed()
-    scene.tab.click("Mark 1 2 3 5 7 8 to fix")
+    scene.tab.click("Mark to fix: skips hold 4, by 3 5")
     scene.make_hard([6])
     expect scene.shown() == "Skips hold 6 | Ann marked it to fix | 0 alerts | Shortcut to fix"
   })
@@ -124,7 +124,7 @@ test "a setter can't allow holds that an edit has added since they looked" {
   play(() => {
     scene = allowed()
     scene.make_hard([6])
-    allowing = Server.shortcuts.answer(scene.id, first_shortcut(scene.cy, scene.id), :allowed)
+    allowing = Server.shortcuts.answer(scene.id, first_bypass(scene.cy, scene.id), :allowed)
     scene.make_hard([4, 6])
     expect scene.event.ann.send(allowing) fails e and e.code == "changed_elsewhere"
     expect scene.shown() == skips_4_and_6
@@ -214,7 +214,7 @@ test "a setter is told once each time that a shortcut outgrows its allowance or 
     for turn in turns {
       method = findings_for(scene.cy, id).methods.first()
       match turn.deed {
-        :allow | :mark_to_fix => if method?.shortcut is not none {
+        :allow | :mark_to_fix => if method?.bypass is not none {
           answer_first(scene.cy, id, if turn.deed == :allow { :allowed } else { :to_fix })
           watch.allowed = if turn.deed == :allow { some(watch.skipped) } else { none }
         }

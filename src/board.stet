@@ -74,8 +74,8 @@ fn crew_progress(log: Log) -> Progress {
   // A route is never called clear while a climb that counts skips a hold that nobody allowed it to.
   claim if result.status == :clear {
     every _, attempt in log.attempts {
-      if log.route.counts(attempt) and log.route.is_shortcut(attempt.sequence) {
-        is_allowed(log.route, attempt.sequence)
+      if log.route.counts(attempt) and log.route.plan.bypass_of(attempt.sequence) is some(bypass) {
+        is_allowed(log.route, bypass)
       }
     }
   }

@@ -130,14 +130,14 @@ test "a setter is shown the newest 50 alerts, and an old one that moves up isn't
     }
 
     listed = ann.send(Server.shortcuts.alerts(event.id)).newest
-    expect listed.map(alert => alert.shortcut.sequence.size - 2) == List.filled_by(50, i => 53 - i)
+    expect listed.map(alert => alert.sequence.size - 2) == List.filled_by(50, i => 53 - i)
     tab = ann.open_tab("/competitions/{event.id}")
     expect tab.texts(css("#alerts h2")) == ["53 new shortcuts"]
       and tab.count(css("#alerts h3")) == 50
     expect tab.is_visible("These are the newest 50. A route's page has all of its own.")
 
     for alert in listed[..2] {
-      ann.send(Server.shortcuts.answer(slab, Seen.of(alert.shortcut), :allowed))
+      ann.send(Server.shortcuts.answer(slab, Seen.of(alert.bypass), :allowed))
     }
 
     expect becomes_true(15s, () => tab.texts(css("nav .badge")) == ["51"])

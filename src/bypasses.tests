@@ -6,8 +6,10 @@ import ./attempts { climb, findings_for }
 import ./holds { move_hold }
 import ./main { play }
 import ./setting { replan }
+import ./shortcuts { answer_first, first_bypass }
 import ../share/sequences
 import ./board
+import ./route
 
 with scenarios, test_tabs
 
@@ -88,5 +90,48 @@ test "a setter is told of a bypass that an edit had emptied, but not when an edi
     expect scene.told() == told_of_4
     scene.make_hard([4])
     expect scene.told() == [] and scene.alerts() == ["hold 4 By 3 5 1 2 3 5 7 8"]
+  })
+}
+
+// ## Answering from a screen that's behind
+
+fn Scene.verdicts(self) -> List<route.Verdict?> {
+  findings_for(@cy, @id).methods.map(method => method.bypass?.verdict)
+}
+
+test "an answer is for the whole bypass, even if a method has just joined it" {
+  play(() => {
+    scene = watched()
+    scene.climb(["1 2 3 9 7 8"])
+    allowing = Server.shortcuts.answer(scene.id, first_bypass(scene.cy, scene.id), :allowed)
+    scene.climb(["1 3 9 7 8"])
+    scene.event.ann.send(allowing)
+    expect scene.verdicts() == [:allowed, :allowed]
+
+    // The answer follows both of them, even once this edit has parted them.
+    replan(scene.cy, scene.id, "1 2 4 5 6 3 7 8", [4, 5, 6])
+    expect scene.verdicts() == [:allowed, :allowed] and scene.alerts() == []
+  })
+}
+
+type Meanwhile = marked_to_fix | hard_section_edited | crossing_moved
+
+test "an answer is refused if its bypass has been answered, edited or moved since it was shown" {
+  play(() => {
+    scene = watched()
+    scene.climb(["1 2 3 9 7 8"])
+    allowing = Server.shortcuts.answer(scene.id, first_bypass(scene.cy, scene.id), :allowed)
+    match each(Meanwhile.all) {
+      :marked_to_fix => answer_first(scene.cy, scene.id, :to_fix)
+      :hard_section_edited => scene.make_hard([4, 5])
+      :crossing_moved => {
+        move_hold(scene.cy, scene.id, 9)
+        scene.climb(["1 2 3 9 7 8"])
+      }
+    }
+
+    saved = scenarios.stored_rows("routes")
+    expect scene.event.ann.send(allowing) fails e and e.code == "changed_elsewhere"
+    expect scenarios.stored_rows("routes") == saved
   })
 }

@@ -3,7 +3,8 @@ import ../share/sequences { HoldNumber, Sequence }
 import ./access { Log, Viewer }
 import ./account
 import ./departures { Step }
-import ./route { Answer, Attempt, Method, Route, Verdict, awaits_fix }
+import ./plan { Bypass }
+import ./route { Answer, Attempt, Route, Verdict }
 import ./state { State }
 
 pub data Findings {
@@ -19,37 +20,26 @@ pub data ShownMethod {
   departs_after: Size?,  // The number of holds, from the start, that were as planned.
   is_topped: Bool,
   attempts: List<ShownAttempt>,
-  shortcut: Shortcut?,
+  bypass: SeenBypass?,
   answered_by: Text?,
 }
 
-// All that a setter's answer depends on, which they pass back with it. A repeat changes none of it.
-pub data Shortcut { sequence: Sequence, since: Size, skipped: List<HoldNumber>, verdict: Verdict? }
-
-pub fn Shortcut.new(route: Route, sequence: Sequence) -> Shortcut {
-  method = route.method_of(sequence)
-  skipped = route.plan.skipped(sequence)
-  Shortcut {
-    sequence,
-    since: method.since,
-    skipped,
-    verdict: route.standing_answer(sequence)?.verdict,
-  }
+// All that a setter's answer depends on, which they pass back with it. A method that joins changes
+// none of it. `since` is the version in which the crossing's holds took their places.
+pub data SeenBypass {
+  crossing: List<HoldNumber>,
+  skipped: List<HoldNumber>,
+  since: Size,
+  verdict: Verdict?,
 }
 
-// Whatever the plan is changed to, a shortcut is only shown as allowed while every hold that it
-// skips is one that it skipped when it was allowed.
-pub proof fn allowance_covers_no_other_hold(
-  route: Route,
-  sequence: Sequence,
-  answer: Answer,
-  later: Route,
-) {
-  require answer.method == route.method_of(sequence) and answer.verdict == :allowed
-  require answer.skipped == route.plan.skipped(sequence)
-  require later.answers == route.with_answer(answer).answers and later.wall == route.wall
-  claim if Shortcut(later, sequence).verdict == :allowed {
-    every hold in later.plan.skipped(sequence) { route.plan.skipped(sequence).has(hold) }
+pub fn SeenBypass.new(route: Route, bypass: Bypass, answer: Answer?) -> SeenBypass {
+  Bypass { crossing, skipped } = bypass
+  SeenBypass {
+    crossing,
+    skipped,
+    since: route.wall.settled_since(crossing),
+    verdict: answer?.verdict,
   }
 }
 
@@ -70,10 +60,10 @@ pub fn of(db: State, viewer: Viewer, log: Log) -> Findings {
     }
   }
 
-  // Nothing that a tester does takes a shortcut to fix off the page.
-  claim every sequence: Sequence {
-    if awaits_fix(log.route, sequence) {
-      any method in result.methods { method.sequence == sequence }
+  // Nothing that a tester does takes a bypass to fix off the page.
+  claim every bypass, answer in log.route.standing_answers() {
+    if answer.verdict == :to_fix {
+      any method in result.methods { method.bypass == SeenBypass(log.route, bypass, answer) }
     }
   }
 
@@ -83,7 +73,9 @@ pub fn of(db: State, viewer: Viewer, log: Log) -> Findings {
   }
 
   (route, attempts) = (log.route, log.attempts.values())
-  methods = route.listed(attempts).map(sequence => shown_method(db, viewer, log, sequence))
+  standing = route.standing_answers()
+  listed = Set.of(route.sequences(attempts) + route.listed(attempts).values().flat_map(it => it))
+  methods = listed.keys().map(sequence => shown_method(db, viewer, log, standing, sequence))
   Findings {
     sequence: route.plan.sequence,
     required: route.plan.holds().filter(hold => route.plan.required.has(hold)),
@@ -95,9 +87,9 @@ pub fn of(db: State, viewer: Viewer, log: Log) -> Findings {
 // Shortcuts come first, led by those that still need a setter. Then comes what got someone to the
 // top, and then what was climbed most often.
 fn prominence(method: ShownMethod) -> (Int, Bool, Int) {
-  urgency = match method.shortcut {
-    some(Shortcut { verdict: none, .. }) => 0
-    some(Shortcut { verdict: some(:to_fix), .. }) => 1
+  urgency = match method.bypass {
+    some(SeenBypass { verdict: none, .. }) => 0
+    some(SeenBypass { verdict: some(:to_fix), .. }) => 1
     some(_) => 2
     none => 3
   }
@@ -105,7 +97,13 @@ fn prominence(method: ShownMethod) -> (Int, Bool, Int) {
   (urgency, not method.is_topped, -method.attempts.size)
 }
 
-pub fn shown_method(db: State, viewer: Viewer, log: Log, sequence: Sequence) -> ShownMethod {
+fn shown_method(
+  db: State,
+  viewer: Viewer,
+  log: Log,
+  standing: Map<Bypass, Answer>,
+  sequence: Sequence,
+) -> ShownMethod {
   claim result.sequence == sequence
   claim is_judged_by(result, log.route) and has_its_attempts(result, log)
 
@@ -117,14 +115,16 @@ pub fn shown_method(db: State, viewer: Viewer, log: Log, sequence: Sequence) -> 
     }
   }
 
+  bypass = route.plan.bypass_of(sequence)
+  answer = if bypass is some(taken) { standing.get(taken) } else { none }
   ShownMethod {
     sequence,
     steps: departures.compare(route.plan, sequence),
     departs_after: departures.departs_after(route.plan, sequence),
     is_topped: route.plan.is_topped_by(sequence),
     attempts,
-    shortcut: if route.is_shortcut(sequence) { Shortcut(route, sequence) } else { none },
-    answered_by: route.standing_answer(sequence).map(it => account.name_of(db, it.setter_id)),
+    bypass: bypass.map(taken => SeenBypass(route, taken, answer)),
+    answered_by: answer.map(it => account.name_of(db, it.setter_id)),
   }
 }
 
@@ -146,7 +146,7 @@ fn old_attempts(db: State, viewer: Viewer, log: Log) -> List<OldAttempt> {
   ended
 }
 
-fn shown_attempt(db: State, viewer: Viewer, id: Str, attempt: Attempt) -> ShownAttempt {
+pub fn shown_attempt(db: State, viewer: Viewer, id: Str, attempt: Attempt) -> ShownAttempt {
   ShownAttempt {
     id,
     tester: account.name_of(db, attempt.tester_id),
@@ -159,7 +159,7 @@ fn shown_attempt(db: State, viewer: Viewer, id: Str, attempt: Attempt) -> ShownA
 pub spec fn has_shortcuts_first(methods: [ShownMethod]) -> Bool {
   every later in 0..methods.size {
     every earlier in 0..later {
-      methods[later].shortcut is none or methods[earlier].shortcut is not none
+      methods[later].bypass is none or methods[earlier].bypass is not none
     }
   }
 }
@@ -169,14 +169,8 @@ pub spec fn is_judged_by(method: ShownMethod, route: Route) -> Bool {
   sequence = Sequence.of(method.sequence) else return false
   method.steps == departures.compare(route.plan, sequence)
     and method.departs_after == departures.departs_after(route.plan, sequence)
-    and match method.shortcut {
-      none => not route.is_shortcut(sequence)
-      some(shortcut) => route.is_shortcut(sequence)
-        and Method { sequence: shortcut.sequence, since: shortcut.since }
-          == route.method_of(sequence)
-        and shortcut.skipped == route.plan.skipped(sequence)
-        and shortcut.verdict == route.standing_answer(sequence)?.verdict
-    }
+    and method.bypass == route.plan.bypass_of(sequence)
+      .map(it => SeenBypass(route, it, route.standing_answers().get(it)))
 }
 
 spec fn has_its_attempts(method: ShownMethod, log: Log) -> Bool {

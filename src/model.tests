@@ -34,8 +34,11 @@ fn ModelWall.climb(self, holds: Holds) -> Climb {
 // Each attempt has a comment of its own.
 data Posted { comment: Text, tester: Text, climb: Climb }
 
-// `skipped` is what the shortcut skipped when the setter answered.
-data Decision { verdict: Verdict, setter: Text, skipped: Holds }
+data Way { crossing: Holds, skipped: Holds }
+
+// `way` and `wall` are as they were when the setter answered, and `methods` are those that the
+// answer still follows.
+data Decision { verdict: Verdict, setter: Text, way: Way, wall: ModelWall, methods: List<Holds> }
 
 data Model {
   wall: ModelWall,
@@ -44,7 +47,7 @@ data Model {
   plan: Holds = [1, 2, 3, 4, 5, 6, 7, 8],
   hard: Holds = [4, 5, 6],
   log: List<Posted> = [],
-  answers: Map<Climb, Decision> = Map(),
+  answers: List<Decision> = [],
 }
 
 fn new_model() -> Model {
@@ -86,6 +89,10 @@ fn Model.crossing(self, holds: Holds) -> Holds {
   holds[start..end + 1]
 }
 
+fn Model.way(self, holds: Holds) -> Way {
+  Way { crossing: @crossing(holds), skipped: @skipped(holds) }
+}
+
 // What a setter is told of one method.
 data Card {
   holds: Holds,
@@ -95,32 +102,45 @@ data Card {
   attempts: List<(Text, Text)>,
 }
 
-// A shortcut that's marked to fix stays while its holds do, whoever withdraws. The oldest answer
-// is first.
-fn Model.still_to_fix(self) -> List<Climb> {
-  @answers.keys().filter(climb => {
-    @answers.get(climb)?.verdict == :to_fix
-      and @changed(climb).is_empty()
-      and not @skipped(climb.holds).is_empty()
-  })
+// The methods by which an answer has come to this bypass.
+fn Model.followed(self, decision: Decision, way: Way) -> List<Holds> {
+  watched = decision.wall.climb(decision.way.crossing + way.crossing)
+  if way.skipped.is_empty() or not @changed(watched).is_empty() { return [] }
+  decision.methods.filter(holds => @way(holds) == way)
 }
 
-// An allowance says nothing while its shortcut skips a hold that it wasn't for.
-fn Model.answer(self, climb: Climb) -> (Verdict, Text)? {
-  Decision { verdict, setter, skipped } = try @answers.get(climb)
-  others = @skipped(climb.holds).count(hold => not skipped.has(hold))
-  if verdict == :allowed and others > 0 { none } else { (verdict, setter) }
+// An allowance says nothing where a hold is skipped that it wasn't for.
+fn Model.answer(self, way: Way) -> (Verdict, Text)? {
+  here = @answers.filter(it => not @followed(it, way).is_empty())
+  if here.last_where(it => it.verdict == :to_fix) is some(mark) { return (:to_fix, mark.setter) }
+  allowance = try here.last_where(it => way.skipped.all(hold => it.way.skipped.has(hold)))
+  (:allowed, allowance.setter)
+}
+
+fn Model.decide(edit self, way: Way, verdict: Verdict, setter: Text) {
+  climbed = @counted().map(it => it.climb.holds).filter(holds => @way(holds) == way)
+  methods = Set.of(climbed + @answers.flat_map(it => @followed(it, way))).keys()
+  for edit earlier in @answers { earlier.methods.retain(holds => not methods.has(holds)) }
+  @answers.push(Decision { verdict, setter, way, wall: @wall, methods })
+}
+
+// A bypass to fix that has no attempt left shows the methods that were marked, oldest answer first.
+fn Model.still_to_fix(self) -> List<Holds> {
+  climbed = @counted().map(it => @way(it.climb.holds))
+  @answers.filter(it => it.verdict == :to_fix).flat_map(mark => {
+    mark.methods.filter(it => not climbed.has(@way(it)) and @followed(mark, @way(it)).has(it))
+  })
 }
 
 // In the order that they were found.
 fn Model.cards(self) -> List<Card> {
   counted = @counted()
-  Set.of(counted.map(it => it.climb) + @still_to_fix()).keys().map(climb => Card {
-    holds: climb.holds,
-    skipped: @skipped(climb.holds),
-    answer: if @skipped(climb.holds).is_empty() { none } else { @answer(climb) },
-    is_topped: climb.holds.last() == @plan.last(),
-    attempts: counted.filter(it => it.climb == climb).map(it => (it.tester, it.comment)),
+  Set.of(counted.map(it => it.climb.holds) + @still_to_fix()).keys().map(holds => Card {
+    holds,
+    skipped: @skipped(holds),
+    answer: @answer(@way(holds)),
+    is_topped: holds.last() == @plan.last(),
+    attempts: counted.filter(it => it.climb.holds == holds).map(it => (it.tester, it.comment)),
   })
 }
 
@@ -136,7 +156,7 @@ fn Model.notices(self) -> List<Notice> {
   for posted in @counted() {
     holds = posted.climb.holds
     (crossing, skipped) = (@crossing(holds), @skipped(holds))
-    if skipped.is_empty() or @answer(posted.climb) is not none { continue }
+    if skipped.is_empty() or @answer(@way(holds)) is not none { continue }
     if notices.find_where(it => it.crossing == crossing and it.skipped == skipped) is some(at) {
       notices[at].attempt_count += 1
     } else {
@@ -242,14 +262,11 @@ fn Story.post(edit self, turn: Turn, comment: Text) {
 }
 
 fn Story.answer(edit self, setter: Person, choice: Choice, verdict: Verdict) {
-  shown = findings_for(@client(setter), @id).methods.filter_map(method => method.shortcut)
+  shown = findings_for(@client(setter), @id).methods.filter_map(method => method.bypass)
   if shown.is_empty() { return }
-  shortcut = shown[choice % shown.size]
-  @client(setter).send(Server.shortcuts.answer(@id, Seen.of(shortcut), verdict))
-  climb = @model.wall.climb(shortcut.sequence)
-  @model.answers.retain((other, _) => other != climb)
-  skipped = @model.skipped(climb.holds)
-  @model.answers[climb] = Decision { verdict, setter: setter.label, skipped }
+  seen = shown[choice % shown.size]
+  @client(setter).send(Server.shortcuts.answer(@id, Seen.of(seen), verdict))
+  @model.decide(Way { crossing: seen.crossing, skipped: seen.skipped }, verdict, setter.label)
 }
 
 fn Story.change(edit self, hold: HoldNumber, to: Spot?, kind: Str) {
@@ -329,8 +346,8 @@ fn Story.take_step(edit self, happening: Happening) {
 fn card_of(method: findings.ShownMethod) -> Card {
   Card {
     holds: method.sequence,
-    skipped: method.shortcut?.skipped else [],
-    answer: method.shortcut?.verdict.map(verdict => (verdict, method.answered_by else "nobody")),
+    skipped: method.bypass?.skipped else [],
+    answer: method.bypass?.verdict.map(verdict => (verdict, method.answered_by else "nobody")),
     is_topped: method.is_topped,
     attempts: method.attempts.map(it => (it.tester, it.comment)),
   }
@@ -338,9 +355,9 @@ fn card_of(method: findings.ShownMethod) -> Card {
 
 fn notice_of(alert: Alert) -> Notice {
   Notice {
-    holds: alert.shortcut.sequence,
-    skipped: alert.shortcut.skipped,
-    crossing: alert.crossing,
+    holds: alert.sequence,
+    skipped: alert.bypass.skipped,
+    crossing: alert.bypass.crossing,
     first: "{alert.first.tester}: {alert.first.comment}",
     attempt_count: alert.attempt_count,
   }

@@ -4,7 +4,7 @@ import server/backend { Tx, User }
 import ../share/spots { Spot }
 import ./access { no_route }
 import ./attempts
-import ./findings { Shortcut }
+import ./findings { SeenBypass }
 import ./holds { SeenHold }
 import ./route { Verdict }
 import ./route_page
@@ -22,7 +22,7 @@ pub type RouteCall =
   | change(Text, Seen<SeenHold>, Spot?, Note)
   | post(Text, Version, Text, Note)
   | withdraw(Text, Text)
-  | answer(Text, Seen<Shortcut>, Verdict)
+  | answer(Text, Seen<SeenBypass>, Verdict)
 
 // Someone who isn't on a route's crew gets the very refusal that they'd get if there were no such
 // route. So these calls don't tell them that it exists, or anything about it.

@@ -1,4 +1,4 @@
-// A route, and what its attempts come to: methods, shortcuts and alerts. None of those is saved, so
+// A route, and what its attempts come to: methods, bypasses and alerts. None of those is saved, so
 // they can't disagree with the wall or the plan, whatever order the changes arrive in.
 import server/store
 import ../share/colors { Color }
@@ -18,7 +18,7 @@ pub data Route {
   setter_id: Text,
   wall: Wall,
   plan: Plan,
-  answers: List<Answer> = [],
+  answers: List<Answer> = [],  // The latest is last.
 
   // How often an edit has made each bypass's next alert a new one, by the bypass's name. It only
   // tells those alerts apart, and has no say in whether there is one.
@@ -34,26 +34,22 @@ pub data Attempt {
   at: Moment,
 }
 
-// One way of climbing a route. `since` is the version in which its holds took their places, so the
-// same numbers are a new method once one of those holds has moved.
-pub data Method { sequence: Sequence, since: Version }
-
 pub type Verdict = to_fix | allowed
 
-// What a setter decided about a shortcut, and the holds that it skipped then.
-pub data Answer { method: Method, skipped: List<HoldNumber>, verdict: Verdict, setter_id: Text }
-
-// An allowance is only for the holds that were skipped when it was given.
-fn Answer.applies_under(self, plan: Plan) -> Bool {
-  @verdict == :to_fix or plan.skipped(@method.sequence).all(hold => @skipped.has(hold))
+// What a setter decided about a bypass, on some version of the wall. It's saved once for each of
+// the bypass's methods, since an edit may part them. `crossing` and `skipped` are as they were
+// then.
+pub data Answer {
+  sequence: Sequence,
+  version: Version,
+  crossing: List<HoldNumber>,
+  skipped: List<HoldNumber>,
+  verdict: Verdict,
+  setter_id: Text,
 }
 
 pub fn Route.counts(self, attempt: Attempt) -> Bool {
   @wall.still_counts(attempt.version, attempt.sequence)
-}
-
-pub fn Route.method_of(self, sequence: Sequence) -> Method {
-  Method { sequence, since: @wall.settled_since(sequence) }
 }
 
 // The different sequences among the attempts that count, in the order that they were found.
@@ -76,33 +72,85 @@ pub fn Route.is_shortcut(self, sequence: Sequence) -> Bool {
   not @plan.skipped(sequence).is_empty()
 }
 
-// What's saved, whether or not it applies under today's plan. To show one, use `standing_answer`.
-pub fn Route.answer_to(self, method: Method) -> Answer? {
-  claim (result is none) == (every answer in @answers { answer.method != method })
-  claim if result is some(answer) { answer.method == method and @answers.has(answer) }
+// ## Answers
 
-  @answers.first_where(answer => answer.method == method)
+fn Route.has_ended(self, answer: Answer) -> Bool {
+  not @wall.still_counts(answer.version, answer.crossing)
 }
 
-// The answer that a sequence has as the route is now. With none, a shortcut is unanswered.
-pub fn Route.standing_answer(self, sequence: Sequence) -> Answer? {
-  spec saved = @answer_to(@method_of(sequence))
-  claim result is none or result == saved
-
-  // A mark to fix always stands, and an allowance while it's for every hold that's skipped.
-  claim (result is not none)
-    == (saved is some(answer)
-      and (answer.verdict == :to_fix or skips_only(@plan, sequence, answer.skipped)))
-
-  answer = try @answer_to(@method_of(sequence))
-  if answer.applies_under(@plan) { answer } else { none }
+// The bypass that an answer has followed its method into. There's none if the answer has ended, or
+// a hold in that bypass's crossing has changed since it was given.
+fn Route.followed_by(self, answer: Answer) -> Bypass? {
+  if @has_ended(answer) { return none }
+  bypass = try @plan.bypass_of(answer.sequence)
+  if @wall.still_counts(answer.version, bypass.crossing) { bypass } else { none }
 }
 
-pub fn Route.with_answer(self, answer: Answer) -> Route {
-  claim is_answered_with(self, result, answer)
+// The answer that each bypass has as the route is now. With none, a bypass is unanswered.
+pub fn Route.standing_answers(self) -> Map<Bypass, Answer> {
+  var standing = Map<Bypass, Answer>()
+  for answer in @answers {
+    bypass = @followed_by(answer) else continue
+    wins = match answer.verdict {
+      :to_fix => true
+      :allowed => bypass.skipped.all(hold => answer.skipped.has(hold))
+        and standing.get(bypass)?.verdict != :to_fix
+    }
 
-  others = @answers.filter(other => other.method != answer.method)
-  Route { ..self, answers: others + [answer] }
+    if wins { standing[bypass] = answer }
+  }
+
+  standing
+}
+
+// Answers a bypass for these of its methods, and for any that an earlier answer has followed there.
+pub fn Route.with_answer(
+  self,
+  bypass: Bypass,
+  methods: [Sequence],
+  verdict: Verdict,
+  setter_id: Str,
+) -> Route {
+  earlier = @answers.filter(answer => @followed_by(answer) == bypass)
+  answered = Set.of(methods + earlier.map(answer => answer.sequence))
+  Bypass { crossing, skipped } = bypass
+  given = answered.keys().map(sequence => Answer {
+    sequence,
+    version: @wall.version(),
+    crossing,
+    skipped,
+    verdict,
+    setter_id,
+  })
+
+  Route { ..self, answers: @answers.filter(other => not answered.has(other.sequence)) + given }
+}
+
+// The shortcuts that a setter has marked to fix. Withdrawing an attempt doesn't change the wall, so
+// these don't depend on the attempts.
+pub fn Route.to_fix(self) -> List<Sequence> {
+  @answers
+    .filter(answer => answer.verdict == :to_fix and @followed_by(answer) is not none)
+    .map(answer => answer.sequence)
+}
+
+// ## Bypasses and their alerts
+
+// The bypasses that the route's page lists, each with its methods. One to fix that has no attempt
+// left has the methods that were marked.
+pub fn Route.listed(self, attempts: [Attempt]) -> Map<Bypass, List<Sequence>> {
+  var listed = @plan.gather(@sequences(attempts))
+  for bypass, marked in @plan.gather(@to_fix()) {
+    if not listed.has(bypass) { listed[bypass] = marked }
+  }
+
+  listed
+}
+
+// The bypasses that have an attempt that counts and no answer that stands, with their methods.
+pub fn Route.alerts(self, attempts: [Attempt]) -> Map<Bypass, List<Sequence>> {
+  standing = @standing_answers()
+  @plan.gather(@sequences(attempts)).filter((bypass, _) => not standing.has(bypass))
 }
 
 // That's enough for every attempt in a full log to have left one bypass for another.
@@ -114,7 +162,8 @@ pub fn Route.with_plan(self, plan: Plan, attempts: [Attempt]) -> Route {
   claim result == Route { ..self, plan, renewals: result.renewals }
 
   var edited = Route { ..self, plan }, touched = Set<Text>(), current = Set<Text>()
-  for sequence in Set.of(@sequences(attempts) + @answers.map(it => it.method.sequence)) {
+  answered = @answers.filter(answer => not @has_ended(answer)).map(answer => answer.sequence)
+  for sequence in Set.of(@sequences(attempts) + answered) {
     (was, now) = (@plan.bypass_of(sequence)?.name(), plan.bypass_of(sequence)?.name())
     if was != now { touched.extend([was, now].filter_map(name => name)) }
     if now is some(name) { current.add(name) }
@@ -134,45 +183,6 @@ fn Route.alert_names(self, attempts: [Attempt]) -> Set<Text> {
   Set.of(@alerts(attempts).map((bypass, _) => bypass.name()))
 }
 
-// The shortcuts that a setter has marked to fix. Withdrawing an attempt doesn't change the wall, so
-// these don't depend on the attempts.
-pub fn Route.to_fix(self) -> List<Sequence> {
-  claim every sequence: Sequence { result.has(sequence) == awaits_fix(self, sequence) }
-
-  @answers
-    .filter(answer => answer.method == @method_of(answer.method.sequence))
-    .map(answer => answer.method.sequence)
-    .filter(it => @answer_to(@method_of(it))?.verdict == :to_fix and @is_shortcut(it))
-}
-
-// What the route's page lists: its methods, and then any shortcut to fix that has no attempt left.
-pub fn Route.listed(self, attempts: [Attempt]) -> List<Sequence> {
-  claim every sequence: Sequence {
-    result.has(sequence) == (is_known(self, attempts, sequence) or awaits_fix(self, sequence))
-  }
-
-  claim has_no_repeats(result)
-
-  var listed = @sequences(attempts)
-  for sequence in @to_fix() {
-    if not listed.has(sequence) { listed.push(sequence) }
-  }
-
-  listed
-}
-
-// The shortcuts that have no answer that stands, under their bypasses.
-pub fn Route.alerts(self, attempts: [Attempt]) -> Map<Bypass, List<Sequence>> {
-  claim every sequence: Sequence {
-    (any _, methods in result { methods.has(sequence) })
-      == (is_known(self, attempts, sequence)
-        and @is_shortcut(sequence)
-        and @standing_answer(sequence) is none)
-  }
-
-  @plan.gather(@sequences(attempts).filter(sequence => @standing_answer(sequence) is none))
-}
-
 // Whoever posts a known method again, and from whichever screen, the alerts stay as they were.
 pub proof fn repeat_raises_no_alert(
   route: Route,
@@ -186,43 +196,50 @@ pub proof fn repeat_raises_no_alert(
   }
 }
 
-// Moving holds that a method doesn't use leaves it the same method, so its answer still applies.
-pub proof fn other_moves_keep_the_method(route: Route, later: Route, sequence: Sequence) {
-  require later.wall.continues(route.wall)
-    and later.wall.still_counts(route.wall.version(), sequence)
-  claim later.method_of(sequence) == route.method_of(sequence)
-}
-
-// A setter has marked this shortcut to fix, and none of its holds has changed since.
-pub spec fn awaits_fix(route: Route, sequence: Sequence) -> Bool {
-  route.is_shortcut(sequence) and route.answer_to(route.method_of(sequence))?.verdict == :to_fix
-}
-
-// A setter has allowed this method to skip every hold that it skips now.
-pub spec fn is_allowed(route: Route, sequence: Sequence) -> Bool {
+// A setter has allowed a method that now has this crossing to skip all of these holds, and no hold
+// in the crossing has changed since.
+pub spec fn is_allowed(route: Route, bypass: Bypass) -> Bool {
+  changes = route.wall.changes
   any answer in route.answers {
-    (answer.method, answer.verdict) == (route.method_of(sequence), :allowed)
-      and skips_only(route.plan, sequence, answer.skipped)
+    answer.verdict == :allowed
+      and route.plan.bypass_of(answer.sequence)?.crossing == bypass.crossing
+      and (every hold in bypass.skipped { answer.skipped.has(hold) })
+      and every i in answer.version..changes.size { not bypass.crossing.has(changes[i].hold) }
   }
 }
 
-// Every hold of the hard section that the climber got past without using is one of `holds`.
-spec fn skips_only(plan: Plan, used: Sequence, holds: [HoldNumber]) -> Bool {
-  every hold in plan.required {
-    used.has(hold) or not got_past(plan, used, hold) or holds.has(hold)
-  }
-}
-
-// `now` has this answer in place of any that its method had, and is otherwise as it was.
-pub spec fn is_answered_with(was: Route, now: Route, answer: Answer) -> Bool {
+// `now` has this answer to a bypass, in place of any that those of its methods had. It's otherwise
+// as it was.
+pub spec fn is_answered_with(
+  was: Route,
+  now: Route,
+  bypass: Bypass,
+  verdict: Verdict,
+  setter_id: Str,
+) -> Bool {
   now == Route { ..was, answers: now.answers }
-    and now.answer_to(answer.method) == answer
-    and (every kept in now.answers {
-      kept == answer or (kept.method != answer.method and was.answers.has(kept))
+    and (every answer in now.answers {
+      was.answers.has(answer) or is_new_answer(was, answer, bypass, verdict, setter_id)
     })
-    and every method: Method {
-      method == answer.method or now.answer_to(method) == was.answer_to(method)
+    and every answer in was.answers {
+      now.answers.has(answer) or any later in now.answers {
+        later.sequence == answer.sequence and is_new_answer(was, later, bypass, verdict, setter_id)
+      }
     }
+}
+
+spec fn is_new_answer(
+  route: Route,
+  answer: Answer,
+  bypass: Bypass,
+  verdict: Verdict,
+  setter_id: Str,
+) -> Bool {
+  route.plan.bypass_of(answer.sequence) == bypass
+    and Bypass { crossing: answer.crossing, skipped: answer.skipped } == bypass
+    and answer.version == route.wall.version()
+    and answer.verdict == verdict
+    and answer.setter_id == setter_id
 }
 
 // Someone has climbed this sequence, and none of its holds has changed since.
@@ -243,20 +260,55 @@ spec fn has_no_repeats(sequences: [Sequence]) -> Bool {
 // ## Routes that an earlier release saved
 
 pub Route is store.Row {
+  version = 3
+
+  // Its answers were each for one method, and end when any of that one's holds changes. So the
+  // whole climb stands for the crossing.
+  fn upgrade(take old: RouteV2) -> Route {
+    RouteV2 { name, grade, color, setter_id, wall, plan, answers, lapses: _ } = take old
+    upgraded = answers.map(answer => Answer {
+      sequence: answer.method.sequence,
+      version: answer.method.since,
+      crossing: answer.method.sequence,
+      skipped: answer.skipped,
+      verdict: answer.verdict,
+      setter_id: answer.setter_id,
+    })
+
+    Route { name, grade, color, setter_id, wall, plan, answers: upgraded }
+  }
+}
+
+data RouteV2 {
+  name: RouteName,
+  grade: Grade,
+  color: Color,
+  setter_id: Text,
+  wall: Wall,
+  plan: Plan,
+  answers: List<AnswerV2> = [],
+  lapses: Map<Method, Int> = Map(),
+} where wall.first_missing(wall.version(), plan.sequence) is none
+
+data AnswerV2 { method: Method, skipped: List<HoldNumber>, verdict: Verdict, setter_id: Text }
+
+// `since` is the version in which the sequence's holds took their places.
+data Method { sequence: Sequence, since: Version }
+
+pub RouteV2 is store.Row {
   version = 2
-  removed = ["lapses"]
 
   // Its answers didn't say which holds they were for, so each is for those that are skipped now.
-  fn upgrade(take old: RouteV1) -> Route {
+  fn upgrade(take old: RouteV1) -> RouteV2 {
     RouteV1 { name, grade, color, setter_id, wall, plan, answers } = take old
-    upgraded = answers.map(answer => Answer {
+    upgraded = answers.map(answer => AnswerV2 {
       method: answer.method,
       skipped: plan.skipped(answer.method.sequence),
       verdict: answer.verdict,
       setter_id: answer.setter_id,
     })
 
-    Route { name, grade, color, setter_id, wall, plan, answers: upgraded }
+    RouteV2 { name, grade, color, setter_id, wall, plan, answers: upgraded }
   }
 }
 

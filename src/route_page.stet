@@ -7,6 +7,7 @@ import ../share/spots { PlacedHold }
 import ./access
 import ./account
 import ./findings { Findings, has_shortcuts_first, is_judged_by }
+import ./plan { Bypass }
 import ./route { is_allowed }
 import ./state { State }
 import ./wall { Change, Version, Wall }
@@ -43,11 +44,11 @@ export query get(user: User, db: State, id: Text) -> RoutePage {
       and every method in found.methods { is_judged_by(method, route) }
   }
 
-  // No shortcut is sent as allowed while it skips a hold that its saved allowance isn't for.
+  // No bypass is sent as allowed without a saved allowance that covers it.
   claim if succeeds and result.findings is some(found) {
     db.saved_route(id) is some(route) and every method in found.methods {
-      if method.shortcut is some(shortcut) and shortcut.verdict == :allowed {
-        is_allowed(route, shortcut.sequence)
+      if method.bypass is some(seen) and seen.verdict == :allowed {
+        is_allowed(route, Bypass { crossing: seen.crossing, skipped: seen.skipped })
       }
     }
   }

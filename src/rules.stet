@@ -1,7 +1,8 @@
 // The tests behind `State.rules`. Each compares the State before and after one change, which
 // `user_id` made, and looks only at the rows that differ.
 import server/private_rows { Private }
-import ./route { Route }
+import ./plan { Bypass }
+import ./route { Answer, Route }
 import ./state { State }
 
 // ## Competitions and their crews
@@ -80,11 +81,18 @@ pub fn routes_stay_small(before: State, after: State) -> Bool {
   })
 }
 
-// If an answer were lost, its shortcut would raise a second alert.
+// If an answer were lost, its bypass would raise a second alert.
 pub fn answers_are_kept(before: State, after: State) -> Bool {
   after.routes.all_changes(before.routes, (_, previous, next) => {
     (some(was), some(now)) = (previous, next) else return true
-    inside(was).answers.all(answer => inside(now).answer_to(answer.method) is not none)
+    keeps_or_replaces_answers(inside(was), inside(now))
+  })
+}
+
+fn keeps_or_replaces_answers(was: Route, now: Route) -> Bool {
+  now.answers == was.answers or was.answers.all(answer => {
+    now.answers.has(answer)
+      or now.answers.any(it => it.sequence == answer.sequence and it.version == was.wall.version())
   })
 }
 
@@ -106,23 +114,30 @@ pub fn setters_give_own_answers(before: State, after: State, user_id: Str) -> Bo
 }
 
 fn has_one_new_answer_at_most(was: Route, now: Route, user_id: Str) -> Bool {
-  if now.answers == was.answers { return true }
-  changed = now.answers.filter(it => now.answer_to(it.method) != was.answer_to(it.method))
-  changed.all(it => it.method == changed[0].method and it.setter_id == user_id)
+  given = new_answers(was, now)
+  given.all(it => it.setter_id == user_id and is_alike(it, given[0]))
 }
 
-// An allowance can't be saved for a hold that its shortcut doesn't skip yet.
-pub fn answers_are_for_skipped_holds(before: State, after: State) -> Bool {
+fn is_alike(one: Answer, other: Answer) -> Bool {
+  one.crossing == other.crossing and one.skipped == other.skipped and one.verdict == other.verdict
+}
+
+fn new_answers(was: Route, now: Route) -> List<Answer> {
+  if now.answers == was.answers { [] } else { now.answers.filter(it => not was.answers.has(it)) }
+}
+
+// An allowance can't be saved for a hold that its bypass doesn't skip yet, or for a wall that's
+// still to come.
+pub fn answers_are_for_their_bypass(before: State, after: State) -> Bool {
   after.routes.all_changes(before.routes, (_, previous, next) => {
     (some(was), some(now)) = (previous, next) else return true
-    has_new_answers_as_skipped(inside(was), inside(now))
+    new_answers(inside(was), inside(now)).all(answer => is_as_it_stands(inside(was), answer))
   })
 }
 
-fn has_new_answers_as_skipped(was: Route, now: Route) -> Bool {
-  now.answers == was.answers or now.answers.all(answer => {
-    was.answers.has(answer) or answer.skipped == was.plan.skipped(answer.method.sequence)
-  })
+fn is_as_it_stands(route: Route, answer: Answer) -> Bool {
+  Answer { sequence, version, crossing, skipped, .. } = answer
+  route.plan.bypass_of(sequence) == Bypass { crossing, skipped } and version == route.wall.version()
 }
 
 // ## Attempts

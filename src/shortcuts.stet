@@ -1,14 +1,14 @@
-// The alerts that shortcuts raise, and setters' answers to them.
-import calls { Seen }
+// The alerts that bypasses raise, and setters' answers to them.
+import calls { CallError, Seen }
 import server/backend { User }
 import server/private_rows { Private }
 import ../share/colors { Color }
-import ../share/sequences { HoldNumber, Sequence }
+import ../share/sequences { Sequence }
 import ./access { Log, Viewer }
 import ./departures { Step }
-import ./findings { Shortcut, ShownAttempt }
+import ./findings { SeenBypass, ShownAttempt }
 import ./plan { Bypass }
-import ./route { Answer, Method, Route, Verdict, is_answered_with }
+import ./route { Verdict, is_answered_with }
 import ./state { State }
 
 // Each of a setter's screens waits for the alerts, so testers mustn't be able to make them large.
@@ -16,8 +16,8 @@ import ./state { State }
 const max_listed = 50
 
 // `id` stays the same whichever methods and attempts the bypass gets or loses. It changes when the
-// alert is a new one, so that a setter who was told of the bypass before is told again. `steps` are
-// those of the `first` attempt.
+// alert is a new one, so that a setter who was told of the bypass before is told again. `sequence`
+// and `steps` are those of the `first` attempt.
 pub data Alert {
   key id: Text,
   competition_id: Text,
@@ -25,8 +25,8 @@ pub data Alert {
   route_id: Text,
   route_name: Text,
   color: Color,
-  crossing: List<HoldNumber>,
-  shortcut: Shortcut,
+  bypass: SeenBypass,
+  sequence: Sequence,
   steps: List<Step>,
   first: ShownAttempt,
   attempt_count: Int,
@@ -95,66 +95,60 @@ fn alert_for(
 ) -> Alert {
   claim if succeeds {
     (result.competition_id, result.route_id) == (viewer.competition_id, route_id)
-      and result.shortcut.sequence == methods[0]
-      and shows_shortcut(result, log.route)
+      and result.sequence == methods[0]
+      and result.bypass == SeenBypass(log.route, bypass, none)
+      and result.steps == departures.compare(log.route.plan, result.sequence)
   }
 
   route = log.route
-  earliest = findings.shown_method(db, viewer, log, methods[0])
-  (name, since) = (bypass.name(), route.wall.settled_since(bypass.crossing))
+  counted = log.attempts.filter((_, it) => methods.has(it.sequence) and route.counts(it))
+  (name, seen) = (bypass.name(), SeenBypass(route, bypass, none))
   Alert {
-    id: "{route_id} {since}: {name} #{route.renewals.get(name) else 0}",
+    id: "{route_id} {seen.since}: {name} #{route.renewals.get(name) else 0}",
     competition_id: viewer.competition_id,
     competition_name: access.competition(db, viewer).name,
     route_id,
     route_name: route.name,
     color: route.color,
-    crossing: bypass.crossing,
-    shortcut: Shortcut(route, methods[0]),
-    steps: earliest.steps,
-    first: earliest.attempts[0],
-    attempt_count: log.attempts.count((_, it) => methods.has(it.sequence) and route.counts(it)),
+    bypass: seen,
+    sequence: methods[0],
+    steps: departures.compare(route.plan, methods[0]),
+    first: findings.shown_attempt(db, viewer, counted.key_at(0), counted.value_at(0)),
+    attempt_count: counted.size,
   }
 }
 
-// That's one for each attempt in a full log. An answer is kept when its attempts have gone.
+// That's one for each attempt in a full log. An answer is saved with each of its bypass's methods,
+// and is kept when their attempts have gone.
 const max_answers = 1_000
 
-// Ends a shortcut's alert for every setter, or changes what was decided about it.
+// Ends a bypass's alert for every setter, or changes what was decided about it.
 export mutation answer(
   user: User,
   edit db: State,
   route_id: Text,
-  seen: Seen<Shortcut>,
+  seen: Seen<SeenBypass>,
   verdict: Verdict,
 ) {
-  // It saves this verdict for the shortcut and the skipped holds that the setter saw, and changes
-  // no other answer.
-  spec method = Method { sequence: seen.value.sequence, since: seen.value.since }
-  spec given = Answer { method, skipped: seen.value.skipped, verdict, setter_id: user.id }
+  // It saves this verdict for the bypass that the setter saw, and changes no other's answers.
+  spec saw = Bypass { crossing: seen.value.crossing, skipped: seen.value.skipped }
   claim if succeeds {
     (old db).saved_route(route_id) is some(was)
       and db.saved_route(route_id) is some(now)
-      and is_answered_with(was, now, given)
-      and given.skipped == was.plan.skipped(method.sequence)
+      and is_answered_with(was, now, saw, verdict, user.id)
+      and seen.value.since == was.wall.settled_since(saw.crossing)
       and now.answers.size <= max(was.answers.size, 1_000)
       and db.routes.differs_only_at((old db).routes, route_id)
   }
 
   viewer = access.route_viewer(db, user, route_id)
   route = access.route_to_change(db, viewer, route_id)
-  sequence = seen.value.sequence
+  bypass = Bypass { crossing: seen.value.crossing, skipped: seen.value.skipped }
   log = access.log(db, viewer, route_id) else panic("a setter sees every route's log")
-  if not route.listed(log.attempts.values()).has(sequence) or not route.is_shortcut(sequence) {
-    fail calls.invalid(
-      "That's no longer a shortcut. The route has changed, or its attempts were withdrawn."
-    )
-  }
-
-  seen.check_unchanged(Shortcut(route, sequence))
-  skipped = route.plan.skipped(sequence)
-  decided = Answer { method: route.method_of(sequence), skipped, verdict, setter_id: user.id }
-  answered = route.with_answer(decided)
+  listed = route.listed(log.attempts.values())
+  methods = listed.get(bypass) else fail not_listed(bypass, listed)
+  seen.check_unchanged(SeenBypass(route, bypass, route.standing_answers().get(bypass)))
+  answered = route.with_answer(bypass, methods, verdict, user.id)
   if answered.answers.size > max(route.answers.size, max_answers) {
     limit = max_answers.with_commas()
     fail calls.invalid(
@@ -165,25 +159,30 @@ export mutation answer(
   db.routes.put(route_id, Private(viewer.competition_id, answered))
 }
 
+// A climb on its holds may still be a shortcut, which an edit has put in another bypass.
+fn not_listed(gone: Bypass, listed: Map<Bypass, List<Sequence>>) -> CallError {
+  if listed.any((_, methods) => methods.any(it => gone.crossing.all(hold => it.has(hold)))) {
+    return calls.invalid("That shortcut has just changed. Check it, and answer again.")
+      .with_code("changed_elsewhere")
+  }
+
+  calls.invalid(
+    "That's no longer a shortcut. The route has changed, or its attempts were withdrawn."
+  )
+}
+
 spec fn is_for(alert: Alert, db: State, user: User) -> Bool {
   db.role_in(alert.competition_id, user.id) is some(:setter | :head_setter)
     and is_about_its_route(alert, db)
 }
 
-// It shows a shortcut that has no answer that stands, on one of its competition's routes.
+// It shows a bypass that has no answer that stands, on one of its competition's routes. What it
+// says comes from that route's plan.
 spec fn is_about_its_route(alert: Alert, db: State) -> Bool {
   db.routes.row(alert.route_id)?.owner == alert.competition_id
     and db.saved_route(alert.route_id) is some(route)
-    and route.is_shortcut(alert.shortcut.sequence)
-    and route.standing_answer(alert.shortcut.sequence) is none
-    and shows_shortcut(alert, route)
-}
-
-// What the alert says comes from this route's plan and answers.
-spec fn shows_shortcut(alert: Alert, route: Route) -> Bool {
-  Shortcut { sequence, since, skipped, verdict } = alert.shortcut
-  Method { sequence, since } == route.method_of(sequence)
-    and skipped == route.plan.skipped(sequence)
-    and verdict == route.standing_answer(sequence)?.verdict
-    and alert.steps == departures.compare(route.plan, sequence)
+    and route.plan.bypass_of(alert.sequence) is some(bypass)
+    and not route.standing_answers().has(bypass)
+    and alert.bypass == SeenBypass(route, bypass, none)
+    and alert.steps == departures.compare(route.plan, alert.sequence)
 }

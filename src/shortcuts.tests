@@ -11,12 +11,12 @@ import ./board
 
 with scenarios
 
-pub fn first_shortcut(setter: TestClient, route_id: Str) -> Seen<Shortcut> {
-  Seen.of(findings_for(setter, route_id).methods[0].shortcut else panic("there's no shortcut"))
+pub fn first_bypass(setter: TestClient, route_id: Str) -> Seen<SeenBypass> {
+  Seen.of(findings_for(setter, route_id).methods[0].bypass else panic("there's no shortcut"))
 }
 
 pub fn answer_first(setter: TestClient, route_id: Str, verdict: Verdict) {
-  setter.send(Server.shortcuts.answer(route_id, first_shortcut(setter, route_id), verdict))
+  setter.send(Server.shortcuts.answer(route_id, first_bypass(setter, route_id), verdict))
 }
 
 // For a scene with few enough alerts that they're all listed.
@@ -28,7 +28,7 @@ pub fn alerts_for(reader: TestClient) -> List<Alert> {
 
 // The holds that each of someone's alerts names.
 pub fn alerted(reader: TestClient) -> List<List<HoldNumber>> {
-  alerts_for(reader).map(alert => alert.shortcut.skipped)
+  alerts_for(reader).map(alert => alert.bypass.skipped)
 }
 
 test "each shortcut alerts every setter once, newest first, and alerts no tester" {
@@ -92,9 +92,9 @@ test "editing the plan leaves each shortcut its own answer, even while it isn't 
 
 fn decisions(reader: TestClient, route_id: Str) -> List<Text> {
   findings_for(reader, route_id).methods.filter_map(method => {
-    Shortcut { sequence, skipped, verdict, .. } = try method.shortcut
+    SeenBypass { skipped, verdict, .. } = try method.bypass
     decision = verdict.map(it => "{it.name} by {method.answered_by else "nobody"}") else "none"
-    "{sequences.write(sequence)} skips {sequences.write(skipped)}: {decision}"
+    "{sequences.write(method.sequence)} skips {sequences.write(skipped)}: {decision}"
   })
 }
 
@@ -102,7 +102,7 @@ test "a shortcut that still works after its hold has moved raises one new alert"
   play(() => {
     (Event { ann, bo, .. }, id) = open_route()
     _ = climb(bo, id, "1 9 8")
-    before_the_move = first_shortcut(ann, id)
+    before_the_move = first_bypass(ann, id)
     move_hold(ann, id, 9)
     _ = bo.send(Server.attempts.post(id, 0, "1 9 8", "From an old screen"))
     expect alerted(ann).is_empty()
@@ -120,7 +120,7 @@ test "only a setter answers, and not over another's answer that they haven't see
     (event, id) = open_route()
     cy = event.add("Cy", :setter)
     _ = climb(event.bo, id, "1 9 8")
-    allowing = Server.shortcuts.answer(id, first_shortcut(cy, id), :allowed)
+    allowing = Server.shortcuts.answer(id, first_bypass(cy, id), :allowed)
     expect event.bo.send(allowing) fails e and e.kind is :forbidden
     answer_first(event.ann, id, :to_fix)
     expect cy.send(allowing) fails e and e.code == "changed_elsewhere"
@@ -132,8 +132,8 @@ test "a setter answers shortcuts, and those that still need work stay on top" wi
     (Event { ann, bo, .. }, id) = open_route()
     for sequence in ["1 5 6 8", "1 4 6 8", "1 4 5 8"] { _ = climb(bo, id, sequence) }
     tab = ann.open_tab("/routes/{id}")
-    tab.click("Allow 1 5 6 8")
-    tab.click("Mark 1 4 6 8 to fix")
+    tab.click("Allow it: skips hold 4, by 1 5")
+    tab.click("Mark to fix: skips hold 5, by 4 6")
     expect tab.texts(css("h3")) == ["Skips hold 6", "Skips hold 5", "Skips hold 4"]
     verdicts: List<Text> = ["Not answered yet", "Ann marked it to fix", "Ann allowed it"]
     tester = bo.open_tab("/routes/{id}")
@@ -153,9 +153,14 @@ test "a shortcut to fix stays when its attempt is withdrawn, until it's fixed or
     tab = ann.open_tab("/routes/{id}")
     expect tab.texts(css("h3")) == ["Skips holds 4, 5 and 6", "As planned"]
     expect tab.texts(css(".tally"))
-      == ["Topped · Its attempts were withdrawn", "Topped · 1 attempt"]
+      == ["Topped · No attempt on it counts now", "Topped · 1 attempt"]
 
-    if each(true, false) { move_hold(ann, id, 9) } else { tab.click("Allow 1 9 8") }
+    if each(true, false) {
+      move_hold(ann, id, 9)
+    } else {
+      tab.click("Allow it: skips holds 4, 5 and 6, by 1 9 8")
+    }
+
     expect findings_for(ann, id).methods.size == 1 and alerted(ann).is_empty()
     expect ann.send(Server.board.routes(competition_id))[0].status == :clear
   })
@@ -175,6 +180,7 @@ const beta: List<List<HoldNumber>> = [
 ]
 
 const skipped_by_beta: List<List<HoldNumber>> = [[4, 5, 6], [4, 5, 6], [6], [], []]
+const crossing_of_beta: List<List<HoldNumber>> = [[1, 9, 8], [2, 8], [5, 8], [], []]
 const movable: List<HoldNumber> = [2, 4, 9]
 
 type BetaIndex = Int where 0 <= it <= 4
@@ -186,6 +192,11 @@ type Climb = (BetaIndex, List<Int>)
 
 fn climb_with(moves: Map<HoldNumber, Int>, index: BetaIndex) -> Climb {
   (index, beta[index].map(hold => moves.get(hold) else 0))
+}
+
+// The same, for just the holds of its crossing, which are all that an answer depends on.
+fn crossing_with(moves: Map<HoldNumber, Int>, index: BetaIndex) -> Climb {
+  (index, crossing_of_beta[index].map(hold => moves.get(hold) else 0))
 }
 
 test "alerts and counts match a plain model, whatever order things happen in" (
@@ -209,9 +220,9 @@ test "alerts and counts match a plain model, whatever order things happen in" (
         }
         :refresh_screen => on_screen = copy moves
         :answer_newest => {
-          shortcut = alerts_for(ann).first()?.shortcut else continue
-          ann.send(Server.shortcuts.answer(id, Seen.of(shortcut), :to_fix))
-          answered.add(open[0])
+          bypass = alerts_for(ann).first()?.bypass else continue
+          ann.send(Server.shortcuts.answer(id, Seen.of(bypass), :to_fix))
+          answered.add(crossing_with(moves, open[0].0))
         }
       }
 
@@ -219,8 +230,11 @@ test "alerts and counts match a plain model, whatever order things happen in" (
       open = Set.of(current)
         .keys()
         .reversed()
-        .filter(it => not skipped_by_beta[it.0].is_empty() and not answered.has(it))
-      shown = alerts_for(ann).map(it => (sequences.write(it.shortcut.sequence), it.attempt_count))
+        .filter(
+          it => not skipped_by_beta[it.0].is_empty()
+            and not answered.has(crossing_with(moves, it.0))
+        )
+      shown = alerts_for(ann).map(it => (sequences.write(it.sequence), it.attempt_count))
       expect shown
         == open.map(it => (sequences.write(beta[it.0]), current.count(other => other == it)))
       expect alerted(ann) == open.map(it => skipped_by_beta[it.0])

@@ -191,16 +191,16 @@ pub State is saved_state.Stored {
     proved require kept_verdicts
 
     kept_answerers = tx.keeps_rule(
-      "a setter answers one shortcut at a time, in their own name",
+      "a setter answers one bypass at a time, in their own name",
       rules.setters_give_own_answers(before, after, tx.user_id),
     )
     proved require kept_answerers
 
-    kept_skipped = tx.keeps_rule(
-      "an answer is for exactly the holds that its shortcut skips when it's given",
-      rules.answers_are_for_skipped_holds(before, after),
+    kept_bypasses = tx.keeps_rule(
+      "an answer is for the skipped holds, the crossing and the wall as they are when it's given",
+      rules.answers_are_for_their_bypass(before, after),
     )
-    proved require kept_skipped
+    proved require kept_bypasses
 
     kept_authors = tx.keeps_rule(
       "only the crew post attempts, in their own names, on a wall that there has been",

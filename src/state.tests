@@ -1,8 +1,7 @@
 // These tests break each rule in `State.rules` on purpose. The mutations never do, so nothing else
 // would notice if a rule were weakened or removed.
-import ../share/sequences { HoldNumber }
 import ./plan { Plan }
-import ./route { Answer, climbed, sample_route, with_allowed, with_moved, with_verdict }
+import ./route { Answer, Verdict, climbed, sample_route, with_allowed, with_moved, with_verdict }
 
 // At the Open, Ann is the head setter, Bo and Flo set, Cy tests and Di is waiting. Ed is a
 // stranger.
@@ -132,22 +131,31 @@ test "editing a route or changing a hold leaves every answer as it was" {
   expect not is_allowed("bo", db => put_route(edit db, with_allowed(edited, [1, 3, 8])))
 }
 
-test "a setter answers one shortcut at a time, in their own name" {
+test "a setter answers one bypass at a time, in their own name" {
   answered = with_verdict(saved_route(), [1, each(8, 7)], :to_fix, "bo")
   expect is_allowed("bo", db => put_route(edit db, answered))
   expect not is_allowed("ann", db => put_route(edit db, answered))
-  expect not is_allowed("bo", db => put_route(edit db, with_allowed(answered, [1, 7, 8])))
+  expect not is_allowed("bo", db => put_route(edit db, with_allowed(answered, [1, 3, 8])))
   expect not is_allowed("bo", db => put_route(edit db, saved_route(), "roof"))
 }
 
-test "an answer is for exactly the holds that its shortcut skips when it's given" {
-  skipped: List<HoldNumber> = each([4], [4, 6], [4, 5, 6], [4, 5, 6, 7])
-  route = saved_route()
+test "a bypass's methods are given the same answer" {
+  verdict = each(Verdict.to_fix, Verdict.allowed)
+  marked = with_verdict(saved_route(), [1, 3, 8], :to_fix, "bo")
+  other = Answer { ..marked.answers[1], sequence: [2, 3, 8], verdict }
+  answered = Route { ..marked, answers: marked.answers + [other] }
+  expect is_allowed("bo", db => put_route(edit db, answered)) == (verdict == :to_fix)
+}
+
+test "an answer is for the skipped holds, the crossing and the wall as they are when it's given" {
   is_new = each(true, false)
-  method = route.method_of(if is_new { [1, 5, 8] } else { [1, 8] })
-  skips: List<HoldNumber> = if is_new { [4, 6] } else { [4, 5, 6] }
-  answered = route.with_answer(Answer { method, skipped, verdict: :allowed, setter_id: "ann" })
-  expect is_allowed("ann", db => put_route(edit db, answered)) == (skipped == skips)
+  fair = with_verdict(saved_route(), if is_new { [1, 5, 8] } else { [1, 8] }, :allowed, "ann")
+  var answered = copy fair
+  edit answer = answered.answers[fair.answers.size - 1]
+  answer.skipped = each([4], [4, 6], [4, 5, 6], [4, 5, 6, 7])
+  answer.crossing = each([1], [1, 8], [1, 5, 8])
+  answer.version = each(0, 1, 2)
+  expect is_allowed("ann", db => put_route(edit db, answered)) == (answered == fair)
 }
 
 test "only the crew post attempts, in their own names, on a wall that there has been" {

@@ -25,7 +25,7 @@ pub view AlertList(alerts: Alerts, names_competition: Bool = false) {
 }
 
 view AlertCard(alert: Alert, names_competition: Bool) {
-  live crossing = sequences.write(alert.crossing)
+  live crossing = sequences.write(alert.bypass.crossing)
   live repeats = alert.attempt_count - 1
 
   <li>
@@ -84,8 +84,8 @@ action announce(alert: Alert) {
   if await toasts.show_with_button(text, "Show", kind: :warning) { router.push(address(alert)) }
 }
 
-fn skipped(alert: Alert) -> Text { wording.holds(alert.shortcut.skipped) }
+fn skipped(alert: Alert) -> Text { wording.holds(alert.bypass.skipped) }
 
 fn address(alert: Alert) -> Href {
-  "/routes/{alert.route_id}?draw={sequences.write(alert.shortcut.sequence)}"
+  "/routes/{alert.route_id}?draw={sequences.write(alert.sequence)}"
 }

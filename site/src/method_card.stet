@@ -6,7 +6,7 @@ import widgets/dialog
 import widgets/relative_time { RelativeTime }
 import ../../share/sequences
 import ../../src/attempts
-import ../../src/findings { Shortcut, ShownAttempt, ShownMethod }
+import ../../src/findings { SeenBypass, ShownAttempt, ShownMethod }
 import ../../src/route { Verdict }
 import ../../src/shortcuts
 import ./steps { Steps }
@@ -23,7 +23,7 @@ pub view MethodCard(
 
   <article
     class="card stack method"
-    class.shortcut={method.shortcut is not none}
+    class.shortcut={method.bypass is not none}
     class.drawn={is_drawn}
   >
     <div class="heading">
@@ -48,10 +48,10 @@ pub view MethodCard(
         <li><AttemptLine route_id={route_id} attempt={attempt}/></li>
       }
     </ul>
-    if method.shortcut is some(shortcut) {
+    if method.bypass is some(bypass) {
       <Decision
         route_id={route_id}
-        shortcut={shortcut}
+        bypass={bypass}
         answered_by={method.answered_by else ""}
         may_answer={may_answer}
       />
@@ -59,29 +59,29 @@ pub view MethodCard(
   </article>
 }
 
-view Decision(route_id: Text, shortcut: Shortcut, answered_by: Str, may_answer: Bool) {
-  live decision = calls.deciding_on(shortcut)
+view Decision(route_id: Text, bypass: SeenBypass, answered_by: Str, may_answer: Bool) {
+  live decision = calls.deciding_on(bypass)
 
   fn answer(verdict: Verdict) {
     await Server.shortcuts.answer(route_id, @decision.seen, verdict)
   }
 
   <div class="row decision" tabindex="-1">
-    match shortcut.verdict {
+    match bypass.verdict {
       none => <span class="status danger">"Not answered yet"</span>
       some(:to_fix) => <span class="status warning">"{answered_by} marked it to fix"</span>
       some(:allowed) => <span class="status success">"{answered_by} allowed it"</span>
     }
     if may_answer {
-      holds = sequences.write(shortcut.sequence)
+      which = "skips {wording.holds(bypass.skipped)}, by {sequences.write(bypass.crossing)}"
       <div class="row end">
-        if shortcut.verdict != :to_fix {
-          <button class="small" aria-label="Mark {holds} to fix" on.click={await answer(:to_fix)}>
+        if bypass.verdict != :to_fix {
+          <button class="small" aria-label="Mark to fix: {which}" on.click={await answer(:to_fix)}>
             "Mark to fix"
           </button>
         }
-        if shortcut.verdict != :allowed {
-          <button class="small" aria-label="Allow {holds}" on.click={await answer(:allowed)}>
+        if bypass.verdict != :allowed {
+          <button class="small" aria-label="Allow it: {which}" on.click={await answer(:allowed)}>
             "Allow it"
           </button>
         }
@@ -91,7 +91,7 @@ view Decision(route_id: Text, shortcut: Shortcut, answered_by: Str, may_answer: 
 }
 
 fn title(method: ShownMethod) -> Text {
-  if method.shortcut is some(shortcut) { return "Skips {wording.holds(shortcut.skipped)}" }
+  if method.bypass is some(bypass) { return "Skips {wording.holds(bypass.skipped)}" }
   if method.departs_after is not none { return "Variation" }
   if method.is_topped { "As planned" } else { "On the plan, with no top" }
 }
@@ -99,7 +99,7 @@ fn title(method: ShownMethod) -> Text {
 fn tally(method: ShownMethod) -> Text {
   last = method.sequence[method.sequence.size - 1]
   ending = if method.is_topped { "Topped" } else { "Ended on hold {last}" }
-  if method.attempts.is_empty() { return "{ending} · Its attempts were withdrawn" }
+  if method.attempts.is_empty() { return "{ending} · No attempt on it counts now" }
   "{ending} · {method.attempts.size.with_noun("attempt", "attempts")}"
 }
 

@@ -15,14 +15,14 @@ import ./wall_drawing { Marks, WallDrawing, WallKey }
 view RouteScreen(id: Text, edit draw: Text? = none) at "/routes/{id}" in Shell {
   live route = await Server.route_page.get(id)
   live methods = @route.findings?.methods else []
-  live shortcuts = @methods.filter(method => method.shortcut is not none)
-  live others = @methods.filter(method => method.shortcut is none)
+  live shortcuts = @methods.filter(method => method.bypass is not none)
+  live others = @methods.filter(method => method.bypass is none)
   live drawn =
     @methods.first_where(method => @draw is none or @draw == sequences.write(method.sequence))
   live marks = Marks {
     ..plan_marks(@route),
     climbed: @drawn?.sequence else [],
-    skipped: @drawn?.shortcut?.skipped else [],
+    skipped: @drawn?.bypass?.skipped else [],
   }
 
   fn pick(sequence: List<HoldNumber>) {
