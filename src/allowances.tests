@@ -3,7 +3,7 @@ import calls { Edit }
 import test_tabs { BrowserTab, css }
 import server/scenarios { TestClient, kill, start, wait }
 import ../share/sequences { HoldNumber }
-import ./attempts { climb, findings_for, open_route }
+import ./attempts { climb, findings_for, methods_for, open_route }
 import ./board
 import ./crew { Event }
 import ./holds { move_hold }
@@ -147,7 +147,7 @@ test "a setter is told once that an allowed shortcut skips another hold" {
     // It's a new alert if it skips other holds, but not if it's withdrawn and posted again.
     scene.make_hard([6])
     expect scene.told() == ["New shortcut on Slab: it skips hold 6."]
-    for attempt in findings_for(bo, id).methods[0].attempts {
+    for attempt in methods_for(bo, id)[0].attempts {
       bo.send(Server.attempts.withdraw(id, attempt.id))
     }
 
@@ -212,9 +212,8 @@ test "a setter is told once each time that a shortcut outgrows its allowance or 
     (bo, id) = (scene.event.bo, scene.id)
     var watch = Watch { skipped: [4], allowed: some([4]), attempts: 1, is_news: false }
     for turn in turns {
-      method = findings_for(scene.cy, id).methods.first()
       match turn.deed {
-        :allow | :mark_to_fix => if method?.bypass is not none {
+        :allow | :mark_to_fix => if not findings_for(scene.cy, id).bypasses.is_empty() {
           answer_first(scene.cy, id, if turn.deed == :allow { :allowed } else { :to_fix })
           watch.allowed = if turn.deed == :allow { some(watch.skipped) } else { none }
         }
@@ -223,7 +222,7 @@ test "a setter is told once each time that a shortcut outgrows its allowance or 
           watch.attempts += 1
         }
         :withdraw_all => {
-          for attempt in method?.attempts else [] {
+          for attempt in methods_for(scene.cy, id).flat_map(method => method.attempts) {
             bo.send(Server.attempts.withdraw(id, attempt.id))
           }
 

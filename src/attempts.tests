@@ -1,7 +1,7 @@
 import server/scenarios { TestClient, anonymous, kill, start }
 import ./account { joined }
 import ./crew { Event, position_of, spring_open }
-import ./findings { Findings }
+import ./findings { Findings, ShownMethod }
 import ./main { play }
 import ./route_page
 import ./setting { set_route }
@@ -25,13 +25,19 @@ pub fn findings_for(reader: TestClient, route_id: Str) -> Findings {
   reader.send(Server.route_page.get(route_id)).findings else panic("they're hidden")
 }
 
+// In the order of the page.
+pub fn methods_for(reader: TestClient, route_id: Str) -> List<ShownMethod> {
+  found = findings_for(reader, route_id)
+  found.bypasses.flat_map(card => card.methods) + found.other_methods
+}
+
 test "the same holds in the same order are one method, however they're typed" {
   play(() => {
     (Event { ann, bo, .. }, id) = open_route()
     expect climb(bo, id, "1 2 3 4 5 6 7 8") is :new_method
     expect climb(ann, id, "1,2,3,4,5,6,7,08") is :known_method
     expect climb(bo, id, "1 3 2 4 5 6 7 8") is :new_method
-    testers = findings_for(ann, id).methods.map(method => method.attempts.map(it => it.tester))
+    testers = methods_for(ann, id).map(method => method.attempts.map(it => it.tester))
     expect testers == [["Bo", "Ann"], ["Bo"]]
   })
 }
@@ -42,7 +48,7 @@ test "a tester sees the plan and the other attempts only while they have one of 
     _ = climb(ann, id, "1 9 8")
     expect bo.send(Server.route_page.get(id)).findings is none
     _ = climb(bo, id, "1 2")
-    [theirs, own] = findings_for(bo, id).methods.map(it => it.attempts[0]) else panic("not two")
+    [theirs, own] = methods_for(bo, id).map(it => it.attempts[0]) else panic("not two")
     expect own.is_mine and not theirs.is_mine
     expect bo.send(Server.attempts.withdraw(id, theirs.id)) fails e and e.kind is :forbidden
     expect ann.send(Server.attempts.withdraw(id, own.id)) fails e and e.kind is :forbidden
@@ -60,7 +66,7 @@ test "an attempt is refused if it's from outside the crew, or from a wall that t
     expect anonymous().send(posting) fails e and e.kind is :signed_out
     expect climb(bo, id, "1 10") fails e and e.message == "Hold 10 isn't on the wall."
     expect bo.send(Server.attempts.post(id, 1, "1 8", "")) fails e and e.kind is :invalid
-    expect findings_for(ann, id).methods.is_empty()
+    expect methods_for(ann, id).is_empty()
   })
 }
 
@@ -73,7 +79,7 @@ test "an attempt is saved once, even if the server crashes or its disk fails" {
     kill()
     start([])
     expect same_call.send(posting) is :new_method
-    expect findings_for(ann, id).methods.map(method => method.attempts.size) == [1]
+    expect methods_for(ann, id).map(method => method.attempts.size) == [1]
   })
 }
 
@@ -84,6 +90,6 @@ test "someone who is removed from the crew loses the route, and their attempts s
     event.ann.send(Server.crew.remove(event.id, position_of(event.ann, event.id, "Bo")))
     expect event.bo.send(Server.route_page.get(id)) fails e and e.kind is :not_found
     expect event.bo.send(Server.attempts.post(id, 0, "1", "")) fails e and e.kind is :not_found
-    expect findings_for(event.ann, id).methods[0].attempts[0].tester == "Bo"
+    expect methods_for(event.ann, id)[0].attempts[0].tester == "Bo"
   })
 }

@@ -1,7 +1,7 @@
 import calls { Seen }
 import test_tabs { BrowserTab, css }
 import server/scenarios { becomes_true, wait }
-import ./attempts { climb, findings_for, open_route }
+import ./attempts { climb, findings_for, methods_for, open_route }
 import ./competitions { CompetitionDetails }
 import ./crew { Event, let_in, position_of, spring_open }
 import ./holds { move_hold }
@@ -90,7 +90,7 @@ test "a setter who is watching is told of a shortcut once, and not when it's rep
       and tab.has_text(css(".toast"), "New shortcut on Slab: it skips holds 5 and 6.")
     wait(1m)
 
-    bo.send(Server.attempts.withdraw(id, findings_for(bo, id).methods[1].attempts[0].id))
+    bo.send(Server.attempts.withdraw(id, methods_for(bo, id)[1].attempts[0].id))
     expect becomes_true(15s, () => tab.texts(css("nav .badge")) == ["1"])
     for _ in 0..2 { _ = climb(bo, id, "1 4 8") }
     expect becomes_true(15s, () => tab.is_visible("· 1 repeat"))

@@ -1,8 +1,8 @@
 // Shortcuts that take the same way round are gathered, and answered once.
-import test_tabs { css }
+import test_tabs { BrowserTab, css }
 import server/scenarios
 import ./allowances { Scene, watched }
-import ./attempts { climb, findings_for }
+import ./attempts { climb, findings_for, methods_for }
 import ./holds { move_hold }
 import ./main { play }
 import ./setting { replan }
@@ -10,6 +10,7 @@ import ./shortcuts { answer_first, first_bypass }
 import ../share/sequences
 import ./board
 import ./route
+import ./route_page
 
 with scenarios, test_tabs
 
@@ -18,7 +19,7 @@ fn Scene.climb(self, sequences: [Str]) {
 }
 
 fn Scene.withdraw(self, sequence: Str) {
-  for method in findings_for(@event.bo, @id).methods {
+  for method in methods_for(@event.bo, @id) {
     if sequences.write(method.sequence) != sequence { continue }
     for attempt in method.attempts { @event.bo.send(Server.attempts.withdraw(@id, attempt.id)) }
   }
@@ -31,7 +32,109 @@ fn Scene.alerts(self) -> List<Text> {
   tab.texts(climbs).join(" ").split_text("Skips ").list()[1..].map(alert => alert.trim())
 }
 
+// The cards on Ann's page, once it has caught up.
+fn Scene.cards(self) -> List<Text> {
+  @tab.reload()
+  @tab.texts(css(".bypass :is(h3, .crossing, .totals, .status)"))
+    .chunks(4)
+    .map(it => it.join(" | "))
+}
+
+// The holds that were climbed, of each method that a tab's cards show.
+fn climbs_shown(tab: BrowserTab) -> Text {
+  tab.texts(css(".bypass :is(.step-as_planned, .step-added)")).join(" ")
+}
+
 const told_of_4_5_and_6: List<Text> = ["New shortcut on Slab: it skips holds 4, 5 and 6."]
+
+// ## Cards
+
+test "methods by the same crossing share a card, which shows the first and opens to show the rest" {
+  play(() => {
+    scene = watched()
+    scene.climb(["1 2 3 9 7", "1 3 9 7 8", "1 2 3 9 7 8", "1 2 3 9 7 8"])
+    expect scene.cards()
+      == ["Skips holds 4, 5 and 6 | By 3 9 7 | 3 methods · 4 attempts | Not answered yet"]
+    expect climbs_shown(scene.tab) == "1 2 3 9 7 8"
+    scene.tab.click("Show 2 more methods")
+    expect climbs_shown(scene.tab) == ["1 2 3 9 7 8", "1 3 9 7 8", "1 2 3 9 7"].join(" ")
+    scene.tab.click("Show only the first method")
+    expect climbs_shown(scene.tab) == "1 2 3 9 7 8"
+
+    // The alert shows the earliest attempt, so its link opens the card.
+    tab = scene.cy.open_tab("/")
+    tab.click("Slab: skips holds 4, 5 and 6, by 3 9 7")
+    expect tab.attribute(css("[aria-pressed=true]"), "aria-label") == "Draw 1 2 3 9 7 on the wall"
+  })
+}
+
+test "cards are ordered by their totals, with those that someone topped first" {
+  play(() => {
+    scene = watched()
+    scene.climb(["2 7", "2 7", "2 7", "2 7", "3 7 8", "3 7 8", "3 9 7", "1 3 9 7", "2 3 9 7 8"])
+    scene.tab.reload()
+    expect scene.tab.texts(css(".crossing")) == ["By 3 9 7", "By 3 7", "By 2 7"]
+  })
+}
+
+test "a card with 30 methods fits on a phone, and opens to show each of them" {
+  play(() => {
+    scene = watched()
+    (bo, tab) = (scene.event.bo, scene.tab)
+    starts = ["", "1", "2", "1 2", "2 1", "1 2 1"]
+    ends = ["8", "7 8", "8 7 8", "9 8", "8 8"]
+    methods = starts.flat_map(start => ends.map(end => Text("{start} 3 9 7 {end}".trim())))
+    for method in methods {
+      _ = climb(bo, scene.id, method, "{method}: {"so easy ".repeat(120)}")
+    }
+
+    tab.resize(360, 640)
+    expect scene.cards()
+      == ["Skips holds 4, 5 and 6 | By 3 9 7 | 30 methods · 30 attempts | Not answered yet"]
+    expect tab.bounding_box(css(".bypass")).height < 500.0  // The bars take the rest.
+    expect tab.count(css(".bypass .decision button")) == 2
+
+    tab.click("Show 29 more methods")
+    expect tab.texts(css(".summary")).count(it => it.starts_with("Leaves the plan")) == 30
+    expect tab.texts(css(".tester")) == List.filled(30, Text("Bo"))
+    expect tab.texts(css(".comment")).map(comment => Text(comment.cut(':').0)) == methods
+    tab.click("Draw 2 3 9 7 8 on the wall")
+    expect tab.attribute(css(".climb polyline"), "points") == "50,110 50,100 50,40 50,60 50,50"
+    expect tab.texts(css(".skipped .grip")) == ["4", "5", "6"]
+  })
+}
+
+test "a tester sees the same card once they've posted, and can withdraw from it but not answer" {
+  play(() => {
+    scene = watched()
+    scene.climb(["1 2 3 9 7 8", "1 3 9 7 8", "2 3 9 7 8"])
+    expect scene.event.add("Di", :tester).send(Server.route_page.get(scene.id)).findings is none
+    tab = scene.event.bo.open_tab("/routes/{scene.id}")
+    expect tab.count(css(".decision button")) == 0
+    tab.click("Show 2 more methods")
+    for position in ["first", "last"] {
+      tab.click(css(".methods > li:{position}-child button", text: "Withdraw"))
+      tab.click("Yes, withdraw it")
+    }
+
+    expect climbs_shown(tab) == "1 3 9 7 8"
+      and tab.texts(css(".totals")) == ["1 method · 1 attempt"]
+  })
+}
+
+test "a press is stopped if an edit has just changed what the card skips" {
+  play(() => {
+    scene = watched(hard: [4])
+    scene.climb(["1 2 3 5 7 8"])
+    _ = scene.told()
+    scene.make_hard([4, 6])
+    _ = scene.told()
+    scene.tab.click("Allow it: skips holds 4 and 6, by 3 5 7")
+    expect scene.verdicts() == [none]
+    scene.tab.click("Allow it: skips holds 4 and 6, by 3 5 7")
+    expect scene.verdicts() == [:allowed]
+  })
+}
 
 // ## Alerts
 
@@ -96,7 +199,7 @@ test "a setter is told of a bypass that an edit had emptied, but not when an edi
 // ## Answering from a screen that's behind
 
 fn Scene.verdicts(self) -> List<route.Verdict?> {
-  findings_for(@cy, @id).methods.map(method => method.bypass?.verdict)
+  findings_for(@cy, @id).bypasses.flat_map(card => card.methods.map(_ => card.seen.verdict))
 }
 
 test "an answer is for the whole bypass, even if a method has just joined it" {

@@ -3,25 +3,26 @@ import ../share/sequences { HoldNumber, Sequence }
 import ./access { Log, Viewer }
 import ./account
 import ./departures { Step }
-import ./plan { Bypass }
+import ./plan { Bypass, Plan }
 import ./route { Answer, Attempt, Route, Verdict }
 import ./state { State }
 
 pub data Findings {
   sequence: List<HoldNumber>,
   required: List<HoldNumber>,
-  methods: List<ShownMethod>,
+  bypasses: List<ShownBypass>,
+  other_methods: List<ShownMethod>,
   out_of_date: List<OldAttempt>,
 }
 
+pub data ShownBypass { seen: SeenBypass, answered_by: Text?, methods: List<ShownMethod> }
+
 pub data ShownMethod {
-  sequence: List<HoldNumber>,
+  sequence: Sequence,
   steps: List<Step>,
   departs_after: Size?,  // The number of holds, from the start, that were as planned.
   is_topped: Bool,
   attempts: List<ShownAttempt>,
-  bypass: SeenBypass?,
-  answered_by: Text?,
 }
 
 // All that a setter's answer depends on, which they pass back with it. A method that joins changes
@@ -43,27 +44,33 @@ pub fn SeenBypass.new(route: Route, bypass: Bypass, answer: Answer?) -> SeenBypa
   }
 }
 
+pub fn SeenBypass.bypass(self) -> Bypass { Bypass { crossing: @crossing, skipped: @skipped } }
+
 pub data ShownAttempt { key id: Text, tester: Text, comment: Text, at: Moment, is_mine: Bool }
 
 // An attempt that no longer counts, because these of its holds have changed.
 pub data OldAttempt { attempt: ShownAttempt, sequence: List<HoldNumber>, changed: List<HoldNumber> }
 
 pub fn of(db: State, viewer: Viewer, log: Log) -> Findings {
-  claim has_shortcuts_first(result.methods)
-  claim every method in result.methods { is_judged_by(method, log.route) }
+  claim is_judged_by(result, log.route)
 
   // A method has only attempts that count, on its own sequence, and none of those is missing.
-  claim every method in result.methods { has_its_attempts(method, log) }
+  claim every method in result.other_methods { has_its_attempts(method, log) }
+  claim every card in result.bypasses {
+    every method in card.methods { has_its_attempts(method, log) }
+  }
+
   claim every _, attempt in log.attempts {
     if log.route.counts(attempt) {
-      any method in result.methods { method.sequence == attempt.sequence }
+      has_method(result.other_methods, attempt.sequence)
+        or any card in result.bypasses { has_method(card.methods, attempt.sequence) }
     }
   }
 
   // Nothing that a tester does takes a bypass to fix off the page.
   claim every bypass, answer in log.route.standing_answers() {
     if answer.verdict == :to_fix {
-      any method in result.methods { method.bypass == SeenBypass(log.route, bypass, answer) }
+      any card in result.bypasses { card.seen == SeenBypass(log.route, bypass, answer) }
     }
   }
 
@@ -74,38 +81,43 @@ pub fn of(db: State, viewer: Viewer, log: Log) -> Findings {
 
   (route, attempts) = (log.route, log.attempts.values())
   standing = route.standing_answers()
-  listed = Set.of(route.sequences(attempts) + route.listed(attempts).values().flat_map(it => it))
-  methods = listed.keys().map(sequence => shown_method(db, viewer, log, standing, sequence))
+  bypasses = route.listed(attempts).map((bypass, methods) => ShownBypass {
+    seen: SeenBypass(route, bypass, standing.get(bypass)),
+    answered_by: standing.get(bypass).map(answer => account.name_of(db, answer.setter_id)),
+    methods: shown_methods(db, viewer, log, methods),
+  })
+
+  others = route.sequences(attempts).filter(sequence => not route.is_shortcut(sequence))
   Findings {
     sequence: route.plan.sequence,
     required: route.plan.holds().filter(hold => route.plan.required.has(hold)),
-    methods: methods.sorted_by(prominence),
+    bypasses: bypasses.sorted_by(prominence),
+    other_methods: shown_methods(db, viewer, log, others),
     out_of_date: old_attempts(db, viewer, log).reversed(),
   }
 }
 
-// Shortcuts come first, led by those that still need a setter. Then comes what got someone to the
-// top, and then what was climbed most often.
-fn prominence(method: ShownMethod) -> (Int, Bool, Int) {
-  urgency = match method.bypass {
-    some(SeenBypass { verdict: none, .. }) => 0
-    some(SeenBypass { verdict: some(:to_fix), .. }) => 1
-    some(_) => 2
-    none => 3
+// Those that still need a setter come first. After that they're ordered as methods are.
+fn prominence(card: ShownBypass) -> (Int, Bool, Int) {
+  urgency = match card.seen.verdict {
+    none => 0
+    some(:to_fix) => 1
+    some(:allowed) => 2
   }
 
-  (urgency, not method.is_topped, -method.attempts.size)
+  (urgency, not card.methods.any(it => it.is_topped), -card.methods.sum(it => it.attempts.size))
 }
 
-fn shown_method(
-  db: State,
-  viewer: Viewer,
-  log: Log,
-  standing: Map<Bypass, Answer>,
-  sequence: Sequence,
-) -> ShownMethod {
+// What got someone to the top comes first, and then what was climbed most often.
+fn shown_methods(db: State, viewer: Viewer, log: Log, methods: [Sequence]) -> List<ShownMethod> {
+  methods
+    .map(sequence => shown_method(db, viewer, log, sequence))
+    .sorted_by(method => (not method.is_topped, -method.attempts.size))
+}
+
+fn shown_method(db: State, viewer: Viewer, log: Log, sequence: Sequence) -> ShownMethod {
   claim result.sequence == sequence
-  claim is_judged_by(result, log.route) and has_its_attempts(result, log)
+  claim is_lined_up(result, log.route.plan) and has_its_attempts(result, log)
 
   route = log.route
   var attempts = List<ShownAttempt>()
@@ -115,16 +127,12 @@ fn shown_method(
     }
   }
 
-  bypass = route.plan.bypass_of(sequence)
-  answer = if bypass is some(taken) { standing.get(taken) } else { none }
   ShownMethod {
     sequence,
     steps: departures.compare(route.plan, sequence),
     departs_after: departures.departs_after(route.plan, sequence),
     is_topped: route.plan.is_topped_by(sequence),
     attempts,
-    bypass: bypass.map(taken => SeenBypass(route, taken, answer)),
-    answered_by: answer.map(it => account.name_of(db, it.setter_id)),
   }
 }
 
@@ -156,21 +164,30 @@ pub fn shown_attempt(db: State, viewer: Viewer, id: Str, attempt: Attempt) -> Sh
   }
 }
 
-pub spec fn has_shortcuts_first(methods: [ShownMethod]) -> Bool {
-  every later in 0..methods.size {
-    every earlier in 0..later {
-      methods[later].bypass is none or methods[earlier].bypass is not none
+// What's shown of each bypass and each other method comes from this route's plan and answers.
+pub spec fn is_judged_by(found: Findings, route: Route) -> Bool {
+  (every card in found.bypasses { is_card_of(card, route) })
+    and every method in found.other_methods {
+      is_lined_up(method, route.plan) and not route.is_shortcut(method.sequence)
     }
-  }
 }
 
-// What's shown of a method comes from this route's plan and answers.
-pub spec fn is_judged_by(method: ShownMethod, route: Route) -> Bool {
-  sequence = Sequence.of(method.sequence) else return false
-  method.steps == departures.compare(route.plan, sequence)
-    and method.departs_after == departures.departs_after(route.plan, sequence)
-    and method.bypass == route.plan.bypass_of(sequence)
-      .map(it => SeenBypass(route, it, route.standing_answers().get(it)))
+// A card has only the methods of its own bypass, and that one's answer.
+spec fn is_card_of(card: ShownBypass, route: Route) -> Bool {
+  bypass = card.seen.bypass()
+  card.seen == SeenBypass(route, bypass, route.standing_answers().get(bypass))
+    and every method in card.methods {
+      is_lined_up(method, route.plan) and route.plan.bypass_of(method.sequence) == bypass
+    }
+}
+
+spec fn is_lined_up(method: ShownMethod, plan: Plan) -> Bool {
+  method.steps == departures.compare(plan, method.sequence)
+    and method.departs_after == departures.departs_after(plan, method.sequence)
+}
+
+spec fn has_method(methods: [ShownMethod], sequence: Sequence) -> Bool {
+  any method in methods { method.sequence == sequence }
 }
 
 spec fn has_its_attempts(method: ShownMethod, log: Log) -> Bool {

@@ -1,7 +1,7 @@
 import tasks
 import test_tabs { BrowserTab, css }
 import server/scenarios { TestClient, becomes_true, kill, start, wait }
-import ./attempts { climb, findings_for, open_route }
+import ./attempts { climb, findings_for, methods_for, open_route }
 import ./crew { Event }
 import ./main { play }
 import ./route_page { post_by_form }
@@ -28,7 +28,7 @@ fn as_first_set(number: HoldNumber) -> Seen<SeenHold> {
 }
 
 fn counted(reader: TestClient, route_id: Str) -> List<List<HoldNumber>> {
-  findings_for(reader, route_id).methods.map(method => method.sequence)
+  methods_for(reader, route_id).map(method => method.sequence)
 }
 
 test "moving a hold ends the attempts that used it, and no others, even after a restart" {
@@ -349,7 +349,7 @@ test "a tester says when they climbed each attempt, even a repeat" with test_tab
       expect ticked(tab).is_empty()
       tab.click("On the wall as it is now")
       tab.click("Post attempt")
-      expect findings_for(ann, id).methods.map(method => method.attempts.size) == [posted]
+      expect methods_for(ann, id).map(method => method.attempts.size) == [posted]
       expect alerted(ann) == [[4, 5, 6]]
       if goes_back { tab.back() } else { tab.click("Post an attempt") }
     }
@@ -529,7 +529,7 @@ test "the log has what really happened, for a tester who answers truly" (goes: [
 
       findings = findings_for(ann, id)
       expect findings.out_of_date.reversed().map(it => (it.sequence, it.changed)) == ended
-      expect findings.methods.sum(method => method.attempts.size) == i + 1 - ended.size
+      expect methods_for(ann, id).sum(method => method.attempts.size) == i + 1 - ended.size
     }
   })
 }

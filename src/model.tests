@@ -4,7 +4,7 @@ import calls { Edit, Seen }
 import server/scenarios { TestClient, kill, start }
 import ../share/sequences { HoldNumber }
 import ../share/spots { Spot }
-import ./attempts { Outcome, findings_for, open_route }
+import ./attempts { Outcome, findings_for, methods_for, open_route }
 import ./board { Status }
 import ./holds { move_hold }
 import ./main { play }
@@ -94,13 +94,10 @@ fn Model.way(self, holds: Holds) -> Way {
 }
 
 // What a setter is told of one method.
-data Card {
-  holds: Holds,
-  skipped: Holds,
-  answer: (Verdict, Text)?,
-  is_topped: Bool,
-  attempts: List<(Text, Text)>,
-}
+data Line { holds: Holds, is_topped: Bool, attempts: List<(Text, Text)> }
+
+// A bypass, or else one method that isn't a shortcut.
+data Card { way: Way, answer: (Verdict, Text)?, lines: List<Line> }
 
 // The methods by which an answer has come to this bypass.
 fn Model.followed(self, decision: Decision, way: Way) -> List<Holds> {
@@ -135,16 +132,28 @@ fn Model.still_to_fix(self) -> List<Holds> {
 // In the order that they were found.
 fn Model.cards(self) -> List<Card> {
   counted = @counted()
-  Set.of(counted.map(it => it.climb.holds) + @still_to_fix()).keys().map(holds => Card {
-    holds,
-    skipped: @skipped(holds),
-    answer: @answer(@way(holds)),
-    is_topped: holds.last() == @plan.last(),
-    attempts: counted.filter(it => it.climb.holds == holds).map(it => (it.tester, it.comment)),
-  })
+  var cards = List<Card>()
+  for holds in Set.of(counted.map(it => it.climb.holds) + @still_to_fix()) {
+    way = @way(holds)
+    line = Line {
+      holds,
+      is_topped: holds.last() == @plan.last(),
+      attempts: counted.filter(it => it.climb.holds == holds).map(it => (it.tester, it.comment)),
+    }
+
+    if cards.find_where(card => card.is_bypass() and card.way == way) is some(at) {
+      cards[at].lines.push(line)
+    } else {
+      cards.push(Card { way, answer: @answer(way), lines: [line] })
+    }
+  }
+
+  cards
 }
 
-fn Card.is_alert(self) -> Bool { not @skipped.is_empty() and @answer is none }
+fn Card.is_bypass(self) -> Bool { not @way.skipped.is_empty() }
+fn Card.is_topped(self) -> Bool { @lines.any(line => line.is_topped) }
+fn Card.is_alert(self) -> Bool { @is_bypass() and @answer is none }
 fn Card.is_marked(self, verdict: Verdict) -> Bool { @answer.map(it => it.0) == verdict }
 
 // What an alert tells them.
@@ -169,18 +178,23 @@ fn Model.notices(self) -> List<Notice> {
 }
 
 fn as_on_the_page(cards: [Card]) -> List<Card> {
-  ranked = cards.sorted_by(card => (not card.is_topped, -card.attempts.size))
+  var ranked =
+    cards.sorted_by(it => (not it.is_topped(), -it.lines.sum(line => line.attempts.size)))
+  for edit card in ranked {
+    card.lines.sort_by(line => (not line.is_topped, -line.attempts.size))
+  }
+
   ranked.filter(card => card.is_alert())
     + ranked.filter(card => card.is_marked(:to_fix))
     + ranked.filter(card => card.is_marked(:allowed))
-    + ranked.filter(card => card.skipped.is_empty())
+    + ranked.filter(card => not card.is_bypass())
 }
 
 fn status_of(cards: [Card]) -> Status {
   if cards.any(card => card.is_alert()) { return :new_shortcut }
   if cards.any(card => card.is_marked(:to_fix)) { return :to_fix }
   if cards.is_empty() { return :untested }
-  if cards.any(card => card.is_topped) { :clear } else { :not_topped }
+  if cards.any(card => card.is_topped()) { :clear } else { :not_topped }
 }
 
 // ## What can happen
@@ -262,7 +276,7 @@ fn Story.post(edit self, turn: Turn, comment: Text) {
 }
 
 fn Story.answer(edit self, setter: Person, choice: Choice, verdict: Verdict) {
-  shown = findings_for(@client(setter), @id).methods.filter_map(method => method.bypass)
+  shown = findings_for(@client(setter), @id).bypasses.map(card => card.seen)
   if shown.is_empty() { return }
   seen = shown[choice % shown.size]
   @client(setter).send(Server.shortcuts.answer(@id, Seen.of(seen), verdict))
@@ -305,7 +319,8 @@ fn Story.withdraw(edit self, person: Person, choice: Choice) {
   at = @model.log.size - 1 - choice % @model.log.size
   posted = copy @model.log[at]
   found = findings_for(@client(:ann), @id)
-  shown = found.methods.flat_map(it => it.attempts) + found.out_of_date.map(it => it.attempt)
+  shown = methods_for(@client(:ann), @id).flat_map(it => it.attempts)
+    + found.out_of_date.map(it => it.attempt)
   attempt = shown.first_where(it => it.comment == posted.comment) else panic("it isn't shown")
   withdrawing = Server.attempts.withdraw(@id, attempt.id)
   if person.label != posted.tester {
@@ -343,11 +358,23 @@ fn Story.take_step(edit self, happening: Happening) {
 
 // ## Comparing them
 
-fn card_of(method: findings.ShownMethod) -> Card {
-  Card {
+fn cards_in(found: findings.Findings) -> List<Card> {
+  bypasses = found.bypasses.map(card => Card {
+    way: Way { crossing: card.seen.crossing, skipped: card.seen.skipped },
+    answer: card.seen.verdict.map(verdict => (verdict, card.answered_by else "nobody")),
+    lines: card.methods.map(line_of),
+  })
+
+  bypasses + found.other_methods.map(method => Card {
+    way: Way { crossing: [], skipped: [] },
+    answer: none,
+    lines: [line_of(method)],
+  })
+}
+
+fn line_of(method: findings.ShownMethod) -> Line {
+  Line {
     holds: method.sequence,
-    skipped: method.bypass?.skipped else [],
-    answer: method.bypass?.verdict.map(verdict => (verdict, method.answered_by else "nobody")),
     is_topped: method.is_topped,
     attempts: method.attempts.map(it => (it.tester, it.comment)),
   }
@@ -372,7 +399,7 @@ fn Story.compare(self) {
 
   found = page.findings else panic("a setter sees everything")
   expect found.sequence == model.plan and Set.of(found.required) == Set.of(model.hard)
-  expect found.methods.map(card_of) == as_on_the_page(cards)
+  expect cards_in(found) == as_on_the_page(cards)
   ended =
     model.log.map(it => (it.comment, model.changed(it.climb))).filter(it => not it.1.is_empty())
   expect found.out_of_date.map(it => (it.attempt.comment, it.changed)) == ended.reversed()
@@ -380,7 +407,7 @@ fn Story.compare(self) {
   expect alerts_for(@client(:cy)).map(notice_of) == model.notices().reversed()
   row = @client(:cy).send(Server.board.routes(@competition_id))[0]
   expect (row.attempts, row.methods, row.status)
-    == (model.counted().size, cards.count(it => not it.attempts.is_empty()), status_of(cards))
+    == (model.counted().size, Set.of(model.counted().map(it => it.climb)).size, status_of(cards))
 
   has_posted = model.log.any(it => it.tester == "Bo")
   expect (@client(:bo).send(Server.route_page.get(@id)).findings is not none) == has_posted

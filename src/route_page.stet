@@ -6,8 +6,7 @@ import ../share/sequences { HoldNumber }
 import ../share/spots { PlacedHold }
 import ./access
 import ./account
-import ./findings { Findings, has_shortcuts_first, is_judged_by }
-import ./plan { Bypass }
+import ./findings { Findings, is_judged_by }
 import ./route { is_allowed }
 import ./state { State }
 import ./wall { Change, Version, Wall }
@@ -39,17 +38,13 @@ export query get(user: User, db: State, id: Text) -> RoutePage {
   }
 
   claim if succeeds and result.findings is some(found) {
-    db.saved_route(id) is some(route)
-      and has_shortcuts_first(found.methods)
-      and every method in found.methods { is_judged_by(method, route) }
+    db.saved_route(id) is some(route) and is_judged_by(found, route)
   }
 
   // No bypass is sent as allowed without a saved allowance that covers it.
   claim if succeeds and result.findings is some(found) {
-    db.saved_route(id) is some(route) and every method in found.methods {
-      if method.bypass is some(seen) and seen.verdict == :allowed {
-        is_allowed(route, Bypass { crossing: seen.crossing, skipped: seen.skipped })
-      }
+    db.saved_route(id) is some(route) and every card in found.bypasses {
+      if card.seen.verdict == :allowed { is_allowed(route, card.seen.bypass()) }
     }
   }
 

@@ -1,7 +1,7 @@
 import test_tabs { BrowserTab, css, open_tab }
 import server/scenarios { becomes_true, wait }
 import ./account { sign_in_by_form }
-import ./attempts { climb, findings_for, open_route }
+import ./attempts { climb, findings_for, methods_for, open_route }
 import ./crew { Event, let_in }
 import ./main { play }
 
@@ -98,7 +98,7 @@ test "undoing the last hold leaves a mistake before it to be explained" {
     tab.type("Holds, in order", "1 2 3 4-6 7 8 9")
     tab.click("Undo the last hold")
     tab.click("Post attempt")
-    expect findings_for(ann, id).methods.map(method => method.sequence) == []
+    expect methods_for(ann, id).map(method => method.sequence) == []
     expect tab.is_visible("“4-6” isn't a hold's number. List each hold, as in 1 2 5 6.")
   })
 }
@@ -110,7 +110,7 @@ test "an attempt is posted once, whatever the network does" {
     tab.set_network(each(:lost_request(1), :lost_reply(1), :repeat(5s)))
     post_by_form(tab, "1 9 8")
     wait(45s)
-    expect findings_for(ann, id).methods.map(method => method.attempts.size) == [1]
+    expect methods_for(ann, id).map(method => method.attempts.size) == [1]
     tab.click("Post an attempt")
     expect tab.value("Holds, in order") == ""
   })

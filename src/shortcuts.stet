@@ -131,7 +131,7 @@ export mutation answer(
   verdict: Verdict,
 ) {
   // It saves this verdict for the bypass that the setter saw, and changes no other's answers.
-  spec saw = Bypass { crossing: seen.value.crossing, skipped: seen.value.skipped }
+  spec saw = seen.value.bypass()
   claim if succeeds {
     (old db).saved_route(route_id) is some(was)
       and db.saved_route(route_id) is some(now)
@@ -143,7 +143,7 @@ export mutation answer(
 
   viewer = access.route_viewer(db, user, route_id)
   route = access.route_to_change(db, viewer, route_id)
-  bypass = Bypass { crossing: seen.value.crossing, skipped: seen.value.skipped }
+  bypass = seen.value.bypass()
   log = access.log(db, viewer, route_id) else panic("a setter sees every route's log")
   listed = route.listed(log.attempts.values())
   methods = listed.get(bypass) else fail not_listed(bypass, listed)

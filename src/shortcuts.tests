@@ -2,7 +2,7 @@ import tasks
 import test_tabs { css }
 import server/scenarios { TestClient, kill, start }
 import ../share/sequences { HoldNumber }
-import ./attempts { climb, findings_for, open_route }
+import ./attempts { climb, findings_for, methods_for, open_route }
 import ./crew { Event, let_in }
 import ./holds { move_hold }
 import ./main { play }
@@ -12,7 +12,7 @@ import ./board
 with scenarios
 
 pub fn first_bypass(setter: TestClient, route_id: Str) -> Seen<SeenBypass> {
-  Seen.of(findings_for(setter, route_id).methods[0].bypass else panic("there's no shortcut"))
+  Seen.of(findings_for(setter, route_id).bypasses[0].seen)
 }
 
 pub fn answer_first(setter: TestClient, route_id: Str, verdict: Verdict) {
@@ -63,7 +63,7 @@ test "an answered shortcut stays quiet through a repeat, a withdrawal, another m
     (Event { ann, bo, .. }, id) = open_route()
     _ = climb(bo, id, "1 9 8")
     answer_first(ann, id, each(Verdict.to_fix, Verdict.allowed))
-    bo.send(Server.attempts.withdraw(id, findings_for(bo, id).methods[0].attempts[0].id))
+    bo.send(Server.attempts.withdraw(id, methods_for(bo, id)[0].attempts[0].id))
     move_hold(ann, id, 4)
     kill()
     start([])
@@ -91,10 +91,10 @@ test "editing the plan leaves each shortcut its own answer, even while it isn't 
 }
 
 fn decisions(reader: TestClient, route_id: Str) -> List<Text> {
-  findings_for(reader, route_id).methods.filter_map(method => {
-    SeenBypass { skipped, verdict, .. } = try method.bypass
-    decision = verdict.map(it => "{it.name} by {method.answered_by else "nobody"}") else "none"
-    "{sequences.write(method.sequence)} skips {sequences.write(skipped)}: {decision}"
+  findings_for(reader, route_id).bypasses.map(card => {
+    SeenBypass { skipped, verdict, .. } = card.seen
+    decision = verdict.map(it => "{it.name} by {card.answered_by else "nobody"}") else "none"
+    "{sequences.write(card.methods[0].sequence)} skips {sequences.write(skipped)}: {decision}"
   })
 }
 
@@ -148,12 +148,12 @@ test "a shortcut to fix stays when its attempt is withdrawn, until it's fixed or
     (Event { id: competition_id, ann, bo }, id) = open_route()
     for sequence in ["1 2 3 4 5 6 7 8", "1 9 8"] { _ = climb(bo, id, sequence) }
     answer_first(ann, id, :to_fix)
-    bo.send(Server.attempts.withdraw(id, findings_for(bo, id).methods[0].attempts[0].id))
+    bo.send(Server.attempts.withdraw(id, methods_for(bo, id)[0].attempts[0].id))
     expect ann.send(Server.board.routes(competition_id))[0].status == :to_fix
     tab = ann.open_tab("/routes/{id}")
     expect tab.texts(css("h3")) == ["Skips holds 4, 5 and 6", "As planned"]
-    expect tab.texts(css(".tally"))
-      == ["Topped · No attempt on it counts now", "Topped · 1 attempt"]
+    expect tab.texts(css(".totals, .tally"))
+      == ["1 method · No attempt on it counts now", "Topped", "Topped · 1 attempt"]
 
     if each(true, false) {
       move_hold(ann, id, 9)
@@ -161,7 +161,7 @@ test "a shortcut to fix stays when its attempt is withdrawn, until it's fixed or
       tab.click("Allow it: skips holds 4, 5 and 6, by 1 9 8")
     }
 
-    expect findings_for(ann, id).methods.size == 1 and alerted(ann).is_empty()
+    expect methods_for(ann, id).size == 1 and alerted(ann).is_empty()
     expect ann.send(Server.board.routes(competition_id))[0].status == :clear
   })
 }

@@ -98,7 +98,7 @@ view ChangeForm(route: RoutePage, hold: PlacedHold, on.put: Spot, on.cancel) {
 
   live is_new = route.next_hold == @number
   live is_planned = route.findings?.sequence.has(@number) == true
-  live ended = (route.findings?.methods else [])
+  live ended = route_screen.all_methods(route)
     .filter(method => method.sequence.has(@number))
     .sum(method => method.attempts.size)
   var is_taken_off = false

@@ -3,6 +3,7 @@ import icons { Icon }
 import ../../share/sequences { HoldNumber }
 import ../../src/findings { ShownMethod }
 import ../../src/route_page { RoutePage }
+import ./bypass_cards { BypassCards }
 import ./history { Changes, OutOfDate }
 import ./layout { BackLink }
 import ./method_card { MethodCard }
@@ -14,19 +15,22 @@ import ./wall_drawing { Marks, WallDrawing, WallKey }
 // plan.
 view RouteScreen(id: Text, edit draw: Text? = none) at "/routes/{id}" in Shell {
   live route = await Server.route_page.get(id)
-  live methods = @route.findings?.methods else []
-  live shortcuts = @methods.filter(method => method.bypass is not none)
-  live others = @methods.filter(method => method.bypass is none)
+  live methods = all_methods(@route)
+  live bypasses = @route.findings?.bypasses else []
+  live others = @route.findings?.other_methods else []
   live drawn =
     @methods.first_where(method => @draw is none or @draw == sequences.write(method.sequence))
   live marks = Marks {
     ..plan_marks(@route),
     climbed: @drawn?.sequence else [],
-    skipped: @drawn?.bypass?.skipped else [],
+    skipped: @bypasses.first_where(
+      card => card.methods.any(it => it.sequence == @drawn?.sequence)
+    )?.seen.skipped else [],
   }
 
+  // Picking the method that's already drawn takes it off.
   fn pick(sequence: List<HoldNumber>) {
-    @draw = if sequence.is_empty() { "plan" } else { sequences.write(sequence) }
+    @draw = if sequence == @marks.climbed { "plan" } else { sequences.write(sequence) }
     Window.scroll_into_view("wall")
   }
 
@@ -47,16 +51,17 @@ view RouteScreen(id: Text, edit draw: Text? = none) at "/routes/{id}" in Shell {
   </header>
 
   // On a phone, the shortcuts come before even the wall.
-  <div class="beside-wall" class.with-lead={not @shortcuts.is_empty()}>
-    if not @shortcuts.is_empty() {
-      <Methods
-        id="shortcuts"
-        title="Shortcuts"
-        route={@route}
-        methods={@shortcuts}
-        drawn={@marks.climbed}
-        on.draw={pick(value)}
-      />
+  <div class="beside-wall" class.with-lead={not @bypasses.is_empty()}>
+    if not @bypasses.is_empty() {
+      <Cards id="shortcuts" title="Shortcuts" count={@bypasses.size}>
+        <BypassCards
+          route_id={id}
+          may_answer={@route.may_set}
+          cards={@bypasses}
+          drawn={@marks.climbed}
+          on.draw={pick(value)}
+        />
+      </Cards>
     }
     <aside id="wall">
       <WallDrawing holds={@route.holds} color={@route.color} marks={@marks}/>
@@ -69,15 +74,17 @@ view RouteScreen(id: Text, edit draw: Text? = none) at "/routes/{id}" in Shell {
           <PlainSteps sequence={findings.sequence} required={findings.required}/>
         </section>
         if not @others.is_empty() {
-          title = if @shortcuts.is_empty() { "Methods" } else { "Other methods" }
-          <Methods
-            id="methods"
-            title={title}
-            route={@route}
-            methods={@others}
-            drawn={@marks.climbed}
-            on.draw={pick(value)}
-          />
+          title = if @bypasses.is_empty() { "Methods" } else { "Other methods" }
+          <Cards id="methods" title={title} count={@others.size}>
+            for method in @others key sequences.write(method.sequence) {
+              <MethodCard
+                route_id={id}
+                method={method}
+                is_drawn={method.sequence == @marks.climbed}
+                on.draw={pick(method.sequence)}
+              />
+            }
+          </Cards>
         }
         if @methods.is_empty() {
           <p class="empty">"Nobody has tried this route as it is now."</p>
@@ -95,27 +102,17 @@ view RouteScreen(id: Text, edit draw: Text? = none) at "/routes/{id}" in Shell {
   </div>
 }
 
-view Methods(
-  title: Str,
-  route: RoutePage,
-  methods: [ShownMethod],
-  drawn: [HoldNumber],
-  on.draw: List<HoldNumber>,
-  ...section,
-) {
+view Cards(title: Str, count: Int, children: view(), ...section) {
   <section class="stack" tabindex="-1" ...>
-    <h2>{title} " " <span class="badge">"{methods.size}"</span></h2>
-    for method in methods key sequences.write(method.sequence) {
-      is_drawn = method.sequence == drawn
-      <MethodCard
-        route_id={route.id}
-        may_answer={route.may_set}
-        method={method}
-        is_drawn={is_drawn}
-        on.draw={on.draw(if is_drawn { [] } else { method.sequence })}
-      />
-    }
+    <h2>{title} " " <span class="badge">"{count}"</span></h2>
+    children()
   </section>
+}
+
+// In the order of the page.
+pub fn all_methods(route: RoutePage) -> List<ShownMethod> {
+  findings = route.findings else return []
+  findings.bypasses.flat_map(card => card.methods) + findings.other_methods
 }
 
 // As much of the plan as this person may see.

@@ -1,0 +1,10 @@
+.bypass { --gap: 0.625rem; --attempts-rule: none; padding: 1rem }
+.bypass.drawn { border-color: var(--destructive) }
+.bypass.closed { --comment-lines: 3 }
+h3, p { margin: 0 }
+h3 { font-size: 1.0625rem; color: var(--destructive) }
+.about { gap: 0 0.75rem; align-items: baseline }
+.totals { font-size: 0.8125rem }
+.decision { outline: none }
+.methods { display: grid; gap: 0.75rem; margin: 0; padding: 0; list-style: none }
+.methods > li { margin: 0; padding-top: 0.5rem; border-top: 1px solid var(--border) }

@@ -1,0 +1,147 @@
+// A card for each way round the hard section, with its answer and the methods that take it.
+import calls
+import icons { Icon }
+import ../../share/sequences { HoldNumber }
+import ../../src/findings { SeenBypass, ShownBypass }
+import ../../src/route { Verdict }
+import ../../src/shortcuts
+import ./method_card { Method }
+import ./wording
+
+pub view BypassCards(
+  route_id: Text,
+  may_answer: Bool,
+  cards: [ShownBypass],
+  drawn: [HoldNumber],
+  on.draw: List<HoldNumber>,
+) {
+  // An alert's link may draw a method that isn't its card's first.
+  var opened = Set.of(
+    cards.filter(card => card.methods[1..].any(it => it.sequence == drawn)).map(it => name(it.seen))
+  )
+
+  for card in cards key earliest(card) {
+    <BypassCard
+      route_id={route_id}
+      may_answer={may_answer}
+      card={card}
+      drawn={drawn}
+      is_open={@opened.has(name(card.seen))}
+      on.open={
+        if value { @opened.add(name(card.seen)) } else { @opened.swap_remove(name(card.seen)) }
+      }
+      on.draw={on.draw(value)}
+    />
+  }
+}
+
+// A card goes by the method that found it. So it's the same card if an edit changes what it skips,
+// and a setter who presses its button just then is stopped and told.
+fn earliest(card: ShownBypass) -> Text {
+  found = card.methods.min_by(method => method.attempts.first()?.id else "")
+  sequences.write(found?.sequence else panic("a card has a method"))
+}
+
+view BypassCard(
+  route_id: Text,
+  may_answer: Bool,
+  card: ShownBypass,
+  drawn: [HoldNumber],
+  is_open: Bool,
+  on.open: Bool,
+  on.draw: List<HoldNumber>,
+) {
+  live more = card.methods.size - 1
+  live shown = if is_open { card.methods } else { card.methods[..1] }
+
+  <article
+    class="card stack bypass"
+    class.drawn={card.methods.any(method => method.sequence == drawn)}
+    class.closed={@more > 0 and not is_open}
+  >
+    <div>
+      <h3>"Skips {wording.holds(card.seen.skipped)}"</h3>
+      <p class="row about">
+        <span class="crossing">"By {sequences.write(card.seen.crossing)}"</span>
+        <span class="muted totals">{totals(card)}</span>
+      </p>
+    </div>
+    <Decision
+      route_id={route_id}
+      bypass={card.seen}
+      answered_by={card.answered_by else ""}
+      may_answer={may_answer}
+    />
+    <ul class="methods">
+      for method in @shown key sequences.write(method.sequence) {
+        <li>
+          <Method
+            route_id={route_id}
+            method={method}
+            is_drawn={method.sequence == drawn}
+            on.draw={on.draw(method.sequence)}
+          />
+        </li>
+      }
+    </ul>
+    if @more > 0 {
+      <button class="ghost small" aria-expanded={is_open} on.click={on.open(not is_open)}>
+        <Icon name={if is_open { icons.chevron_up } else { icons.chevron_down }}/>
+        if is_open {
+          "Show only the first method"
+        } else {
+          "Show {@more.with_noun("more method", "more methods")}"
+        }
+      </button>
+    }
+  </article>
+}
+
+view Decision(route_id: Text, bypass: SeenBypass, answered_by: Str, may_answer: Bool) {
+  live decision = calls.deciding_on(bypass)
+
+  fn answer(verdict: Verdict) {
+    await Server.shortcuts.answer(route_id, @decision.seen, verdict)
+  }
+
+  <div class="row decision" tabindex="-1">
+    match bypass.verdict {
+      none => <span class="status danger">"Not answered yet"</span>
+      some(:to_fix) => <span class="status warning">"{answered_by} marked it to fix"</span>
+      some(:allowed) => <span class="status success">"{answered_by} allowed it"</span>
+    }
+    if may_answer {
+      <div class="row end">
+        if bypass.verdict != :to_fix {
+          <button
+            class="small"
+            aria-label="Mark to fix: {name(bypass)}"
+            on.click={await answer(:to_fix)}
+          >
+            "Mark to fix"
+          </button>
+        }
+        if bypass.verdict != :allowed {
+          <button
+            class="small"
+            aria-label="Allow it: {name(bypass)}"
+            on.click={await answer(:allowed)}
+          >
+            "Allow it"
+          </button>
+        }
+      </div>
+    }
+  </div>
+}
+
+fn name(bypass: SeenBypass) -> Text {
+  "skips {wording.holds(bypass.skipped)}, by {sequences.write(bypass.crossing)}"
+}
+
+fn totals(card: ShownBypass) -> Text {
+  methods = card.methods.size.with_noun("method", "methods")
+  attempts = card.methods.sum(method => method.attempts.size)
+  if attempts == 0 { return "{methods} · No attempt on it counts now" }
+  "{methods} · {attempts.with_noun("attempt", "attempts")}"
+}
