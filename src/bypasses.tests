@@ -1,15 +1,17 @@
 // Shortcuts that take the same way round are gathered, and answered once.
 import test_tabs { BrowserTab, css }
-import server/scenarios
+import server/scenarios { kill, start }
 import ./allowances { Scene, watched }
 import ./attempts { climb, findings_for, methods_for }
+import ./crew { Event }
 import ./holds { move_hold }
 import ./main { play }
 import ./setting { replan }
 import ./shortcuts { answer_first, first_bypass }
 import ../share/sequences
+import ../share/spots { Spot }
 import ./board
-import ./route
+import ./route { Verdict }
 import ./route_page
 
 with scenarios, test_tabs
@@ -196,9 +198,122 @@ test "a setter is told of a bypass that an edit had emptied, but not when an edi
   })
 }
 
+// ## Answers
+
+const skips_all = "Skips holds 4, 5 and 6"
+const allow_3_9_7 = "Allow it: skips holds 4, 5 and 6, by 3 9 7"
+
+fn Scene.status(self) -> Text { @cy.send(Server.board.routes(@event.id))[0].status.label }
+
+test "a method that joins a bypass shares its answer, and one by another crossing doesn't" {
+  play(() => {
+    scene = watched()
+    scene.climb(["1 2 3 9 7 8"])
+    expect scene.told() == told_of_4_5_and_6
+    scene.tab.click(allow_3_9_7)
+    scene.climb(["2 3 9 7 8"])
+    expect scene.told() == [] and scene.alerts() == []
+    expect scene.cards() == ["{skips_all} | By 3 9 7 | 2 methods · 2 attempts | Ann allowed it"]
+
+    for sequence in ["1 2 3 7 8", "1 2 9 3 7 8", "1 2 3 9 8", "7 8", "1 2 3 5 7 8"] {
+      scene.climb([sequence])
+      expect scene.told().size == 1
+    }
+
+    expect scene.alerts() == [
+      "holds 4 and 6 By 3 5 7 1 2 3 5 7 8",
+      "holds 4, 5 and 6 By 7 7 8",
+      "holds 4, 5 and 6 By 3 9 8 1 2 3 9 8",
+      "holds 4, 5 and 6 By 9 3 7 1 2 9 3 7 8",
+      "holds 4, 5 and 6 By 3 7 1 2 3 7 8",
+    ]
+  })
+}
+
+test "a bypass to fix stays, even with no attempt that counts, until its crossing changes" {
+  play(() => {
+    scene = watched()
+    (ann, id) = (scene.event.ann, scene.id)
+    scene.climb(["1 3 9 7 8"])
+    answer_first(ann, id, :to_fix)
+    move_hold(ann, id, 8, to: Spot { x: 50, y: 50 })
+    scene.climb(["1 2 3 4 5 6 7 8"])
+    expect scene.cards()
+      == ["{skips_all} | By 3 9 7 | 1 method · No attempt on it counts now | Ann marked it to fix"]
+    expect scene.status() == "Shortcut to fix"
+    scene.climb(["1 3 9 7 8"])
+    expect scene.alerts() == []
+    expect scene.cards() == ["{skips_all} | By 3 9 7 | 1 method · 1 attempt | Ann marked it to fix"]
+
+    move_hold(ann, id, 9)
+    expect scene.cards() == [] and scene.status() == "Topped, nothing to fix"
+    scene.climb(["1 3 9 7 8"])
+    expect scene.told() == told_of_4_5_and_6 and scene.alerts().size == 1
+    scene.make_hard([2])
+    expect scene.cards() == ["Skips hold 2 | By 1 3 | 1 method · 1 attempt | Not answered yet"]
+  })
+}
+
+test "an allowance outlasts its attempts and a restart, but not a change in its crossing" {
+  play(() => {
+    scene = watched()
+    (Event { ann, bo, .. }, id) = (scene.event, scene.id)
+    scene.climb(["1 2 3 9 7 8"])
+    answer_first(ann, id, :allowed)
+    move_hold(ann, id, 2)
+    expect scene.cards() == []
+    kill()
+    start([])
+    scene.climb(["1 3 9 7 8"])
+    expect scene.cards() == ["{skips_all} | By 3 9 7 | 1 method · 1 attempt | Ann allowed it"]
+    expect scene.alerts() == []
+
+    move_hold(ann, id, 7, to: Spot { x: 50, y: 60 })
+    _ = bo.send(Server.attempts.post(id, 1, "1 3 9 7 8", "Before hold 7 was turned"))
+    expect scene.cards() == [] and scene.alerts() == []
+    scene.climb(["1 3 9 7 8"])
+    expect scene.cards() == ["{skips_all} | By 3 9 7 | 1 method · 1 attempt | Not answered yet"]
+    expect scene.alerts().size == 1
+  })
+}
+
+test "answers follow their methods as edits part a bypass and join it again" {
+  play(() => {
+    scene = watched(hard: [4])
+    scene.climb(["1 2 3 5 6 7 8", "1 2 3 5 7 8"])
+    expect scene.cards() == ["Skips hold 4 | By 3 5 | 2 methods · 2 attempts | Not answered yet"]
+    for _ in 0..2 {
+      answer_first(scene.event.ann, scene.id, :allowed)
+      scene.make_hard([4, 6])
+      expect scene.told() == ["New shortcut on Slab: it skips holds 4 and 6."]
+      expect scene.alerts() == ["holds 4 and 6 By 3 5 7 1 2 3 5 7 8"]
+      expect scene.cards() == [
+        "Skips holds 4 and 6 | By 3 5 7 | 1 method · 1 attempt | Not answered yet",
+        "Skips hold 4 | By 3 5 | 1 method · 1 attempt | Ann allowed it",
+      ]
+
+      answer_first(scene.cy, scene.id, :to_fix)
+      scene.make_hard([4])
+      expect scene.cards()
+        == ["Skips hold 4 | By 3 5 | 2 methods · 2 attempts | Cy marked it to fix"]
+    }
+  })
+}
+
+test "a method that joined a bypass after its answer doesn't take that with it" {
+  play(() => {
+    scene = watched()
+    scene.climb(["1 2 3 9 7 8"])
+    answer_first(scene.cy, scene.id, each(Verdict.to_fix, Verdict.allowed))
+    scene.climb(["1 3 9 7 8"])
+    replan(scene.cy, scene.id, "1 2 4 5 6 3 7 8", [4, 5, 6])
+    expect scene.alerts().size == 1 and scene.cards()[0].starts_with("{skips_all} | By 1 3 |")
+  })
+}
+
 // ## Answering from a screen that's behind
 
-fn Scene.verdicts(self) -> List<route.Verdict?> {
+fn Scene.verdicts(self) -> List<Verdict?> {
   findings_for(@cy, @id).bypasses.flat_map(card => card.methods.map(_ => card.seen.verdict))
 }
 

@@ -249,7 +249,17 @@ type Happening =
 // Each turn has a post, or most stories would have too few attempts to tell anything.
 data Turn { tester: Person, beta: BetaIndex, is_screen_old: Bool, then: Happening }
 
-data Story { competition_id: Text, id: Text, crew: List<TestClient>, model: Model }
+// The ids that a setter's open page has had. `over` has those whose alerts an answer or an edit has
+// ended, which mustn't come back.
+data Heard { latest: Map<Way, Text> = Map(), all: Set<Text> = Set(), over: Set<Text> = Set() }
+
+data Story {
+  competition_id: Text,
+  id: Text,
+  crew: List<TestClient>,
+  model: Model,
+  heard: Heard = Heard {},
+}
 
 fn Story.client(self, person: Person) -> read TestClient { @crew[Int(person)] }
 
@@ -413,6 +423,34 @@ fn Story.compare(self) {
   expect (@client(:bo).send(Server.route_page.get(@id)).findings is not none) == has_posted
 }
 
+// A setter is told of an alert if its id is new. `step` is none after a post.
+fn Story.listen(edit self, step: Happening?) {
+  alerts = Map.of(
+    alerts_for(@client(:cy)),
+    alert => (
+      Way { crossing: alert.bypass.crossing, skipped: alert.bypass.skipped.sorted() },
+      alert.id,
+    ),
+  )
+
+  for way, id in alerts {
+    expect not @heard.over.has(id)
+    if @heard.latest.get(way) is some(earlier) {
+      expect id == earlier
+    } else if step is not none {
+      expect not @heard.all.has(id)
+    }
+
+    @heard.all.add(id)
+  }
+
+  if step is some(:answer(_, _, _) | :edit_plan(_, _) | :edit_hard_section(_)) {
+    @heard.over.extend(@heard.latest.filter((way, _) => not alerts.has(way)).values())
+  }
+
+  @heard.latest = alerts
+}
+
 fn play_story(turns: [Turn]) {
   play(() => {
     (event, id) = open_route()
@@ -421,8 +459,10 @@ fn play_story(turns: [Turn]) {
     for i, turn in turns {
       story.post(turn, "Go {i}")
       story.compare()
+      story.listen(none)
       story.take_step(turn.then)
       story.compare()
+      story.listen(turn.then)
     }
   })
 }
@@ -430,6 +470,38 @@ fn play_story(turns: [Turn]) {
 test "a route matches a plain model, whatever order things happen in" (turns: [Turn; 14]) {
   set_time_limit(3m)
   play_story(turns)
+}
+
+// Which of these share a bypass depends on the hard section.
+const close_betas: List<BetaIndex> = [0, 7, 2, 3, 8, 9, 10]
+
+type CloseIndex = Int where 0 <= it <= 6
+type Upset = turn(Choice) | withdraw(Choice) | answer(Choice, Verdict)
+data Round { beta: CloseIndex, answer: (Choice, Verdict), hard: Choice, upset: Upset }
+
+test "a route matches a plain model as edits part and join its answered bypasses" (
+  rounds: [Round; 6],
+) {
+  set_time_limit(3m)
+  play_story(rounds.flat_map(round => {
+    upset: Happening = match round.upset {
+      :turn(hold) => :turn(hold)
+      :withdraw(attempt) => :withdraw(:bo, attempt)
+      :answer(shortcut, verdict) => :answer(:cy, shortcut, verdict)
+    }
+
+    steps: List<Happening> = [
+      :answer(:ann, round.answer.0, round.answer.1),
+      :edit_plan(0, round.hard),
+      upset,
+    ]
+    List.filled_by(3, i => Turn {
+      tester: :bo,
+      beta: close_betas[(round.beta + i) % close_betas.size],
+      is_screen_old: false,
+      then: steps[i],
+    })
+  }))
 }
 
 // A quick run draws only a few stories, so this one has every kind of step.
