@@ -58,18 +58,26 @@ def fill_with_changes(route):
     expect_refusal("500 changes", "holds/change", **turning(CHANGES))
 
 
-def fill_with_shortcuts(route):
+def own_crossing(number):
+    return [number // 40 + 1, number % 40 + 52]
+
+
+def fill_with_shortcuts(route, crossing):
     """Each attempt is a different way to the top without hold 50 or 51."""
     chance = random.Random(1)
     others = [hold for hold in range(1, HOLDS) if hold not in (50, 51)]
 
-    def attempt():
-        holds = chance.choices(others, k=MOVES - 1) + [HOLDS]
+    def attempt(number):
+        holds = crossing(number) + chance.choices(others, k=MOVES - 3) + [HOLDS]
         return {"route_id": route, "version": 0, "sequence": written(holds), "comment": "c" * 1000}
 
-    for _ in range(ATTEMPTS):
-        assert call("attempts/post", **attempt()) == "new_method"
-    expect_refusal("log is full", "attempts/post", **attempt())
+    for number in range(ATTEMPTS):
+        assert call("attempts/post", **attempt(number)) == "new_method"
+    expect_refusal("log is full", "attempts/post", **attempt(ATTEMPTS))
+
+
+def cards(route):
+    return timed("route_page/get", id=route)["findings"]["bypasses"]
 
 
 def fill_with_repeats(route):
@@ -81,24 +89,25 @@ def fill_with_answers(route):
     """An answer outlasts its attempt, so withdrawing one makes room in the log for another."""
 
     def post(number):
-        holds = [number // 40 + 1, number % 40 + 1, HOLDS]
+        holds = own_crossing(number)
         call("attempts/post", route_id=route, version=0, sequence=written(holds), comment="")
-        return {"sequence": holds, "since": 0, "skipped": [50, 51]}
+        return {"crossing": holds, "since": 0, "skipped": [50, 51]}
 
     for number in range(ANSWERS):
         last = post(number)
         call("shortcuts/answer", route_id=route, seen=last, verdict="allowed")
 
-    oldest = call("route_page/get", id=route)["findings"]["methods"][0]["attempts"][0]
+    oldest = cards(route)[0]["methods"][0]["attempts"][0]
     call("attempts/withdraw", route_id=route, id=oldest["id"])
     expect_refusal("1,000 shortcuts", "shortcuts/answer", route_id=route, seen=post(ANSWERS), verdict="allowed")
     timed("shortcuts/answer", route_id=route, seen={**last, "verdict": "allowed"}, verdict="to_fix")
 
 
-def allow_all_and_edit(route, methods):
+def allow_all_and_edit(route, bypasses):
     """An edit judges every allowance, and this one makes each shortcut skip another hold."""
-    for method in methods:
-        call("shortcuts/answer", route_id=route, seen=method["shortcut"], verdict="allowed")
+    for card in bypasses[1:]:
+        call("shortcuts/answer", route_id=route, seen=card["seen"], verdict="allowed")
+    timed("shortcuts/answer", route_id=route, seen=bypasses[0]["seen"], verdict="allowed")
 
     def make_hard(required):
         was = call("setting/editable", id=route)["details"]
@@ -114,13 +123,21 @@ def check():
     competition = call("competitions/start", details={"name": "Open"})
     route = set_route(competition)
     fill_with_changes(route)
-    fill_with_shortcuts(route)
+    fill_with_shortcuts(route, own_crossing)
 
-    methods = timed("route_page/get", id=route)["findings"]["methods"]
-    assert [method["shortcut"]["skipped"] for method in methods] == [[50, 51]] * ATTEMPTS
+    bypasses = cards(route)
+    assert [card["seen"]["skipped"] for card in bypasses] == [[50, 51]] * ATTEMPTS
     assert timed("shortcuts/alerts")["count"] == ATTEMPTS
     assert timed("board/routes", competition_id=competition)[0]["methods"] == ATTEMPTS
-    allow_all_and_edit(route, methods)
+    allow_all_and_edit(route, bypasses)
+
+    # One answer covers a full log of methods, which the edit then parts.
+    route = set_route(competition)
+    fill_with_changes(route)
+    fill_with_shortcuts(route, lambda _: [1, 52])
+    bypasses = cards(route)
+    assert [len(card["methods"]) for card in bypasses] == [ATTEMPTS]
+    allow_all_and_edit(route, bypasses)
 
     # Each of a setter's screens waits for the alerts, so a tester mustn't be able to make them large.
     fill_with_repeats(set_route(competition))
