@@ -4,7 +4,7 @@ import ./access { Log, Viewer }
 import ./account
 import ./departures { Step }
 import ./plan { Bypass, Plan }
-import ./route { Answer, Attempt, Route, Verdict }
+import ./route { Attempt, Route, Verdict, verdict_on }
 import ./state { State }
 
 pub data Findings {
@@ -34,14 +34,9 @@ pub data SeenBypass {
   verdict: Verdict?,
 }
 
-pub fn SeenBypass.new(route: Route, bypass: Bypass, answer: Answer?) -> SeenBypass {
+pub fn SeenBypass.new(route: Route, bypass: Bypass, verdict: Verdict?) -> SeenBypass {
   Bypass { crossing, skipped } = bypass
-  SeenBypass {
-    crossing,
-    skipped,
-    since: route.wall.settled_since(crossing),
-    verdict: answer?.verdict,
-  }
+  SeenBypass { crossing, skipped, since: route.wall.settled_since(crossing), verdict }
 }
 
 pub fn SeenBypass.bypass(self) -> Bypass { Bypass { crossing: @crossing, skipped: @skipped } }
@@ -68,9 +63,9 @@ pub fn of(db: State, viewer: Viewer, log: Log) -> Findings {
   }
 
   // Nothing that a tester does takes a bypass to fix off the page.
-  claim every bypass, answer in log.route.standing_answers() {
-    if answer.verdict == :to_fix {
-      any card in result.bypasses { card.seen == SeenBypass(log.route, bypass, answer) }
+  claim every bypass: Bypass {
+    if verdict_on(log.route, bypass) == :to_fix {
+      any card in result.bypasses { card.seen.bypass() == bypass }
     }
   }
 
@@ -80,21 +75,48 @@ pub fn of(db: State, viewer: Viewer, log: Log) -> Findings {
   }
 
   (route, attempts) = (log.route, log.attempts.values())
-  standing = route.standing_answers()
-  bypasses = route.listed(attempts).map((bypass, methods) => ShownBypass {
-    seen: SeenBypass(route, bypass, standing.get(bypass)),
-    answered_by: standing.get(bypass).map(answer => account.name_of(db, answer.setter_id)),
-    methods: shown_methods(db, viewer, log, methods),
-  })
-
   others = route.sequences(attempts).filter(sequence => not route.is_shortcut(sequence))
   Findings {
     sequence: route.plan.sequence,
     required: route.plan.holds().filter(hold => route.plan.required.has(hold)),
-    bypasses: bypasses.sorted_by(prominence),
+    bypasses: shown_bypasses(db, viewer, log, route.listed(attempts)),
     other_methods: shown_methods(db, viewer, log, others),
     out_of_date: old_attempts(db, viewer, log).reversed(),
   }
+}
+
+fn shown_bypasses(
+  db: State,
+  viewer: Viewer,
+  log: Log,
+  listed: Map<Bypass, List<Sequence>>,
+) -> List<ShownBypass> {
+  claim has_no_repeats(result)
+  claim every card in result {
+    listed.get(card.seen.bypass()) is some(methods) and shows(card, methods, log)
+  }
+
+  claim every bypass, _ in listed {
+    any card in result { card.seen.bypass() == bypass }
+  }
+
+  standing = log.route.standing_answers()
+  var cards = List<ShownBypass>()
+  for bypass, methods in listed {
+    invariant every card in cards { not _rest.has(card.seen.bypass()) }
+    invariant every card in cards {
+      listed.get(card.seen.bypass()) is some(own) and shows(card, own, log)
+    }
+
+    answer = standing.get(bypass)
+    cards.push(ShownBypass {
+      seen: SeenBypass(log.route, bypass, answer?.verdict),
+      answered_by: answer.map(it => account.name_of(db, it.setter_id)),
+      methods: shown_methods(db, viewer, log, methods),
+    })
+  }
+
+  cards.sorted_by(prominence)
 }
 
 // Those that still need a setter come first. After that they're ordered as methods are.
@@ -110,6 +132,8 @@ fn prominence(card: ShownBypass) -> (Int, Bool, Int) {
 
 // What got someone to the top comes first, and then what was climbed most often.
 fn shown_methods(db: State, viewer: Viewer, log: Log, methods: [Sequence]) -> List<ShownMethod> {
+  claim are_shown(result, methods, log)
+
   methods
     .map(sequence => shown_method(db, viewer, log, sequence))
     .sorted_by(method => (not method.is_topped, -method.attempts.size))
@@ -166,7 +190,8 @@ pub fn shown_attempt(db: State, viewer: Viewer, id: Str, attempt: Attempt) -> Sh
 
 // What's shown of each bypass and each other method comes from this route's plan and answers.
 pub spec fn is_judged_by(found: Findings, route: Route) -> Bool {
-  (every card in found.bypasses { is_card_of(card, route) })
+  has_no_repeats(found.bypasses)
+    and (every card in found.bypasses { is_card_of(card, route) })
     and every method in found.other_methods {
       is_lined_up(method, route.plan) and not route.is_shortcut(method.sequence)
     }
@@ -175,10 +200,30 @@ pub spec fn is_judged_by(found: Findings, route: Route) -> Bool {
 // A card has only the methods of its own bypass, and that one's answer.
 spec fn is_card_of(card: ShownBypass, route: Route) -> Bool {
   bypass = card.seen.bypass()
-  card.seen == SeenBypass(route, bypass, route.standing_answers().get(bypass))
+  card.seen == SeenBypass(route, bypass, verdict_on(route, bypass))
     and every method in card.methods {
       is_lined_up(method, route.plan) and route.plan.bypass_of(method.sequence) == bypass
     }
+}
+
+// No bypass has two cards.
+spec fn has_no_repeats(cards: [ShownBypass]) -> Bool {
+  every bypass: Bypass { cards.count(card => card.seen.bypass() == bypass) <= 1 }
+}
+
+// A card has just these methods, and its own bypass's answer.
+spec fn shows(card: ShownBypass, methods: [Sequence], log: Log) -> Bool {
+  bypass = card.seen.bypass()
+  card.seen == SeenBypass(log.route, bypass, verdict_on(log.route, bypass))
+    and are_shown(card.methods, methods, log)
+}
+
+spec fn are_shown(shown: [ShownMethod], methods: [Sequence], log: Log) -> Bool {
+  (every sequence in methods { has_method(shown, sequence) }) and every method in shown {
+    methods.has(method.sequence)
+      and is_lined_up(method, log.route.plan)
+      and has_its_attempts(method, log)
+  }
 }
 
 spec fn is_lined_up(method: ShownMethod, plan: Plan) -> Bool {

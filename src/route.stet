@@ -81,6 +81,8 @@ fn Route.has_ended(self, answer: Answer) -> Bool {
 // The bypass that an answer has followed its method into. There's none if the answer has ended, or
 // a hold in that bypass's crossing has changed since it was given.
 fn Route.followed_by(self, answer: Answer) -> Bypass? {
+  claim every bypass: Bypass { (result == bypass) == has_followed(self, answer, bypass) }
+
   if @has_ended(answer) { return none }
   bypass = try @plan.bypass_of(answer.sequence)
   if @wall.still_counts(answer.version, bypass.crossing) { bypass } else { none }
@@ -88,6 +90,9 @@ fn Route.followed_by(self, answer: Answer) -> Bypass? {
 
 // The answer that each bypass has as the route is now. With none, a bypass is unanswered.
 pub fn Route.standing_answers(self) -> Map<Bypass, Answer> {
+  claim every bypass, answer in result { @answers.has(answer) and applies(self, answer, bypass) }
+  claim every bypass: Bypass { result.get(bypass)?.verdict == verdict_on(self, bypass) }
+
   var standing = Map<Bypass, Answer>()
   for answer in @answers {
     bypass = @followed_by(answer) else continue
@@ -111,6 +116,15 @@ pub fn Route.with_answer(
   verdict: Verdict,
   setter_id: Str,
 ) -> Route {
+  proved require not methods.is_empty()
+    and every method in methods { @plan.bypass_of(method) == bypass }
+  claim is_answered_with(self, result, bypass, verdict, setter_id)
+  claim every method in methods {
+    any answer in result.answers {
+      answer.sequence == method and is_new_answer(self, answer, bypass, verdict, setter_id)
+    }
+  }
+
   earlier = @answers.filter(answer => @followed_by(answer) == bypass)
   answered = Set.of(methods + earlier.map(answer => answer.sequence))
   Bypass { crossing, skipped } = bypass
@@ -123,12 +137,28 @@ pub fn Route.with_answer(
     setter_id,
   })
 
-  Route { ..self, answers: @answers.filter(other => not answered.has(other.sequence)) + given }
+  prove every sequence in answered { @plan.bypass_of(sequence) == bypass }
+  prove every answer in given { is_new_answer(self, answer, bypass, verdict, setter_id) }
+  prove every sequence in answered {
+    any answer in given { answer.sequence == sequence }
+  }
+
+  kept = @answers.filter(other => not answered.has(other.sequence))
+  prove every answer in kept { not has_followed(self, answer, bypass) }
+  now = Route { ..self, answers: kept + given }
+  prove now.answers.size > 0 and applies(now, now.answers[now.answers.size - 1], bypass)
+  prove every answer in now.answers {
+    if applies(now, answer, bypass) { answer.verdict == verdict }
+  }
+
+  now
 }
 
 // The shortcuts that a setter has marked to fix. Withdrawing an attempt doesn't change the wall, so
 // these don't depend on the attempts.
 pub fn Route.to_fix(self) -> List<Sequence> {
+  claim every sequence: Sequence { result.has(sequence) == awaits_fix(self, sequence) }
+
   @answers
     .filter(answer => answer.verdict == :to_fix and @followed_by(answer) is not none)
     .map(answer => answer.sequence)
@@ -139,8 +169,31 @@ pub fn Route.to_fix(self) -> List<Sequence> {
 // The bypasses that the route's page lists, each with its methods. One to fix that has no attempt
 // left has the methods that were marked.
 pub fn Route.listed(self, attempts: [Attempt]) -> Map<Bypass, List<Sequence>> {
+  claim every bypass, methods in result {
+    not methods.is_empty() and every method in methods {
+      @plan.bypass_of(method) == bypass
+        and (is_known(self, attempts, method) or awaits_fix(self, method))
+    }
+  }
+
+  claim every sequence: Sequence {
+    if @plan.bypass_of(sequence) is some(bypass) {
+      (if awaits_fix(self, sequence) { result.has(bypass) })
+        and if is_known(self, attempts, sequence) {
+          result.get(bypass) is some(methods) and methods.has(sequence)
+        }
+    }
+  }
+
+  claim every bypass: Bypass {
+    if verdict_on(self, bypass) == :to_fix { result.has(bypass) }
+  }
+
   var listed = @plan.gather(@sequences(attempts))
+  spec climbed = listed
   for bypass, marked in @plan.gather(@to_fix()) {
+    invariant every kept, methods in climbed { listed.get(kept) == methods }
+
     if not listed.has(bypass) { listed[bypass] = marked }
   }
 
@@ -149,8 +202,26 @@ pub fn Route.listed(self, attempts: [Attempt]) -> Map<Bypass, List<Sequence>> {
 
 // The bypasses that have an attempt that counts and no answer that stands, with their methods.
 pub fn Route.alerts(self, attempts: [Attempt]) -> Map<Bypass, List<Sequence>> {
+  claim every bypass: Bypass {
+    result.has(bypass) == (is_climbed(self, attempts, bypass) and verdict_on(self, bypass) is none)
+  }
+
+  claim every bypass, methods in result {
+    not methods.is_empty() and every method in methods { @plan.bypass_of(method) == bypass }
+  }
+
   standing = @standing_answers()
-  @plan.gather(@sequences(attempts)).filter((bypass, _) => not standing.has(bypass))
+  climbed = @plan.gather(@sequences(attempts))
+  prove every bypass, methods in climbed {
+    is_known(self, attempts, methods[0]) and @plan.bypass_of(methods[0]) == bypass
+  }
+
+  prove every bypass: Bypass { climbed.has(bypass) == is_climbed(self, attempts, bypass) }
+  prove every bypass, methods in climbed {
+    every method in methods { @plan.bypass_of(method) == bypass }
+  }
+
+  climbed.filter((bypass, _) => not standing.has(bypass))
 }
 
 // That's enough for every attempt in a full log to have left one bypass for another.
@@ -196,6 +267,99 @@ pub proof fn repeat_raises_no_alert(
   }
 }
 
+// Nor does another method by a known bypass change them, whether or not that has been answered.
+pub proof fn joining_raises_no_alert(
+  route: Route,
+  log: [Attempt],
+  longer: [Attempt],
+  joiner: Attempt,
+  known: Bypass,
+) {
+  require longer == log + [joiner] and route.plan.bypass_of(joiner.sequence) == known
+  require is_climbed(route, log, known) or verdict_on(route, known) is not none
+  claim every bypass: Bypass {
+    route.alerts(longer).has(bypass) == route.alerts(log).has(bypass)
+  }
+}
+
+// Changing holds that are in neither its own crossing nor the bypass's leaves an answer applying.
+pub proof fn other_moves_keep_the_answer(
+  route: Route,
+  later: Route,
+  answer: Answer,
+  bypass: Bypass,
+) {
+  require later.wall.continues(route.wall) and later.plan == route.plan
+  require later.wall.still_counts(route.wall.version(), answer.crossing)
+    and later.wall.still_counts(route.wall.version(), bypass.crossing)
+  claim applies(later, answer, bypass) == applies(route, answer, bypass)
+}
+
+// Whatever the plan and the wall are changed to, allowing one bypass never allows another that
+// skips a further hold, or whose crossing has changed since. `without` is the same later route as
+// it would be if the setter hadn't answered.
+pub proof fn allowance_covers_no_other_hold(
+  route: Route,
+  bypass: Bypass,
+  setter_id: Str,
+  answered: Route,
+  later: Route,
+  without: Route,
+  other: Bypass,
+) {
+  require is_answered_with(route, answered, bypass, :allowed, setter_id)
+  require later.answers == answered.answers and without.answers == route.answers
+  require without.plan == later.plan and without.wall == later.wall
+  claim if verdict_on(without, other) is none and verdict_on(later, other) is not none {
+    (every hold in other.skipped { bypass.skipped.has(hold) })
+      and later.wall.still_counts(route.wall.version(), other.crossing)
+  }
+}
+
+// Once a hold in its crossing has changed, no later change or edit brings an answer back.
+pub proof fn answer_ends_for_good(route: Route, later: Route, answer: Answer, bypass: Bypass) {
+  require later.wall.continues(route.wall)
+    and not route.wall.still_counts(answer.version, answer.crossing)
+  claim not applies(later, answer, bypass)
+}
+
+// Where answers that apply meet, a mark to fix wins.
+pub spec fn verdict_on(route: Route, bypass: Bypass) -> Verdict? {
+  if any answer in route.answers { answer.verdict == :to_fix and applies(route, answer, bypass) } {
+    return :to_fix
+  }
+
+  if any answer in route.answers { applies(route, answer, bypass) } { :allowed } else { none }
+}
+
+// An allowance is only for the holds that were skipped when it was given.
+spec fn applies(route: Route, answer: Answer, bypass: Bypass) -> Bool {
+  has_followed(route, answer, bypass)
+    and (answer.verdict == :to_fix or every hold in bypass.skipped { answer.skipped.has(hold) })
+}
+
+// The answer's method is in this bypass now. No hold has changed since it was given, in the
+// crossing that it was for or in this one.
+spec fn has_followed(route: Route, answer: Answer, bypass: Bypass) -> Bool {
+  route.plan.bypass_of(answer.sequence) == bypass
+    and route.wall.still_counts(answer.version, answer.crossing)
+    and route.wall.still_counts(answer.version, bypass.crossing)
+}
+
+// A mark to fix has followed this method into the bypass that it's in now.
+spec fn awaits_fix(route: Route, sequence: Sequence) -> Bool {
+  route.plan.bypass_of(sequence) is some(bypass) and any answer in route.answers {
+    answer.sequence == sequence and answer.verdict == :to_fix and applies(route, answer, bypass)
+  }
+}
+
+// This bypass has an attempt that counts.
+spec fn is_climbed(route: Route, attempts: [Attempt], bypass: Bypass) -> Bool {
+  any attempt in attempts {
+    route.counts(attempt) and route.plan.bypass_of(attempt.sequence) == bypass
+  }
+}
+
 // A setter has allowed a method that now has this crossing to skip all of these holds, and no hold
 // in the crossing has changed since.
 pub spec fn is_allowed(route: Route, bypass: Bypass) -> Bool {
@@ -208,8 +372,8 @@ pub spec fn is_allowed(route: Route, bypass: Bypass) -> Bool {
   }
 }
 
-// `now` has this answer to a bypass, in place of any that those of its methods had. It's otherwise
-// as it was.
+// The bypass has this verdict in `now`, in place of any answers that its methods had. The route is
+// otherwise as it was.
 pub spec fn is_answered_with(
   was: Route,
   now: Route,
@@ -218,6 +382,7 @@ pub spec fn is_answered_with(
   setter_id: Str,
 ) -> Bool {
   now == Route { ..was, answers: now.answers }
+    and verdict_on(now, bypass) == verdict
     and (every answer in now.answers {
       was.answers.has(answer) or is_new_answer(was, answer, bypass, verdict, setter_id)
     })

@@ -8,7 +8,7 @@ import ./access { Log, Viewer }
 import ./departures { Step }
 import ./findings { SeenBypass, ShownAttempt }
 import ./plan { Bypass }
-import ./route { Verdict, is_answered_with }
+import ./route { Verdict, is_answered_with, verdict_on }
 import ./state { State }
 
 // Each of a setter's screens waits for the alerts, so testers mustn't be able to make them large.
@@ -147,7 +147,7 @@ export mutation answer(
   log = access.log(db, viewer, route_id) else panic("a setter sees every route's log")
   listed = route.listed(log.attempts.values())
   methods = listed.get(bypass) else fail not_listed(bypass, listed)
-  seen.check_unchanged(SeenBypass(route, bypass, route.standing_answers().get(bypass)))
+  seen.check_unchanged(SeenBypass(route, bypass, route.standing_answers().get(bypass)?.verdict))
   answered = route.with_answer(bypass, methods, verdict, user.id)
   if answered.answers.size > max(route.answers.size, max_answers) {
     limit = max_answers.with_commas()
@@ -182,7 +182,7 @@ spec fn is_about_its_route(alert: Alert, db: State) -> Bool {
   db.routes.row(alert.route_id)?.owner == alert.competition_id
     and db.saved_route(alert.route_id) is some(route)
     and route.plan.bypass_of(alert.sequence) is some(bypass)
-    and not route.standing_answers().has(bypass)
+    and verdict_on(route, bypass) is none
     and alert.bypass == SeenBypass(route, bypass, none)
     and alert.steps == departures.compare(route.plan, alert.sequence)
 }

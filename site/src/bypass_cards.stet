@@ -39,7 +39,8 @@ pub view BypassCards(
 // and a setter who presses its button just then is stopped and told.
 fn earliest(card: ShownBypass) -> Text {
   found = card.methods.min_by(method => method.attempts.first()?.id else "")
-  sequences.write(found?.sequence else panic("a card has a method"))
+    else panic("a card has a method")
+  sequences.write(found.sequence)
 }
 
 view BypassCard(
