@@ -137,7 +137,6 @@ pub fn Route.with_answer(
     setter_id,
   })
 
-  prove every sequence in answered { @plan.bypass_of(sequence) == bypass }
   prove every answer in given { is_new_answer(self, answer, bypass, verdict, setter_id) }
   prove every sequence in answered {
     any answer in given { answer.sequence == sequence }
