@@ -4,7 +4,8 @@ import server/backend { User }
 import ../share/colors { Color }
 import ./access { Log, Viewer }
 import ./account
-import ./route { is_allowed }
+import ./plan { Bypass }
+import ./route { is_allowed, verdict_on }
 import ./state { State }
 
 // A setter gets the first five, about everyone's attempts. A tester gets the rest, about their own.
@@ -71,7 +72,7 @@ fn row(db: State, viewer: Viewer, id: Str) -> RouteRow {
 }
 
 fn crew_progress(log: Log) -> Progress {
-  // A route is never called clear while a climb that counts skips a hold that nobody allowed it to.
+  // A route is never called clear while a climb that counts takes a bypass that nobody allowed.
   claim if result.status == :clear {
     every _, attempt in log.attempts {
       if log.route.counts(attempt) and log.route.plan.bypass_of(attempt.sequence) is some(bypass) {
@@ -82,12 +83,17 @@ fn crew_progress(log: Log) -> Progress {
 
   (route, attempts) = (log.route, log.attempts.values())
   methods = route.sequences(attempts)
+  (alerts, to_fix) = (route.alerts(attempts), route.to_fix())
+  prove every bypass: Bypass {
+    if to_fix.is_empty() and verdict_on(route, bypass) is not none { is_allowed(route, bypass) }
+  }
+
   Progress {
     attempts: attempts.count(attempt => route.counts(attempt)),
     methods: methods.size,
     status: route_status(
-      has_alert: not route.alerts(attempts).is_empty(),
-      needs_fix: not route.to_fix().is_empty(),
+      has_alert: not alerts.is_empty(),
+      needs_fix: not to_fix.is_empty(),
       is_tried: not methods.is_empty(),
       is_topped: methods.any(sequence => route.plan.is_topped_by(sequence)),
     ),

@@ -35,6 +35,9 @@ pub data SeenBypass {
 }
 
 pub fn SeenBypass.new(route: Route, bypass: Bypass, verdict: Verdict?) -> SeenBypass {
+  claim result.crossing == bypass.crossing and result.skipped == bypass.skipped
+  claim result.verdict == verdict
+
   Bypass { crossing, skipped } = bypass
   SeenBypass { crossing, skipped, since: route.wall.settled_since(crossing), verdict }
 }
@@ -91,7 +94,7 @@ fn shown_bypasses(
   log: Log,
   listed: Map<Bypass, List<Sequence>>,
 ) -> List<ShownBypass> {
-  claim has_no_repeats(result)
+  claim has_one_card_each(result)
   claim every card in result {
     listed.get(card.seen.bypass()) is some(methods) and shows(card, methods, log)
   }
@@ -190,7 +193,7 @@ pub fn shown_attempt(db: State, viewer: Viewer, id: Str, attempt: Attempt) -> Sh
 
 // What's shown of each bypass and each other method comes from this route's plan and answers.
 pub spec fn is_judged_by(found: Findings, route: Route) -> Bool {
-  has_no_repeats(found.bypasses)
+  has_one_card_each(found.bypasses)
     and (every card in found.bypasses { is_card_of(card, route) })
     and every method in found.other_methods {
       is_lined_up(method, route.plan) and not route.is_shortcut(method.sequence)
@@ -206,8 +209,7 @@ spec fn is_card_of(card: ShownBypass, route: Route) -> Bool {
     }
 }
 
-// No bypass has two cards.
-spec fn has_no_repeats(cards: [ShownBypass]) -> Bool {
+spec fn has_one_card_each(cards: [ShownBypass]) -> Bool {
   every bypass: Bypass { cards.count(card => card.seen.bypass() == bypass) <= 1 }
 }
 

@@ -78,6 +78,9 @@ pub fn Plan.gather(self, methods: [Sequence]) -> Map<Bypass, List<Sequence>> {
   }
 
   claim every _, found in result { not found.is_empty() }
+  claim if has_no_repeats(methods) {
+    every _, found in result { has_no_repeats(found) }
+  }
 
   var gathered = Map<Bypass, List<Sequence>>()
   for method in methods {
@@ -179,5 +182,11 @@ pub spec fn got_past(plan: Plan, used: Sequence, hold: HoldNumber) -> Bool {
   holds = plan.sequence
   (used.last() == holds.last() and holds.has(hold)) or any at in 0..holds.size {
     used.has(holds[at]) and not holds[..at].has(holds[at]) and holds[..at].has(hold)
+  }
+}
+
+pub spec fn has_no_repeats(methods: [Sequence]) -> Bool {
+  every i in 0..methods.size {
+    every j in 0..i { methods[i] != methods[j] }
   }
 }

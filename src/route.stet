@@ -3,7 +3,7 @@
 import server/store
 import ../share/colors { Color }
 import ../share/sequences { HoldNumber, Sequence }
-import ./plan { Bypass, Plan, got_past }
+import ./plan { Bypass, Plan, got_past, has_no_repeats }
 import ./wall { Note, Version, Wall }
 
 pub type RouteName = Text
@@ -157,10 +157,10 @@ pub fn Route.with_answer(
 // these don't depend on the attempts.
 pub fn Route.to_fix(self) -> List<Sequence> {
   claim every sequence: Sequence { result.has(sequence) == awaits_fix(self, sequence) }
+  claim has_no_repeats(result)
 
-  @answers
-    .filter(answer => answer.verdict == :to_fix and @followed_by(answer) is not none)
-    .map(answer => answer.sequence)
+  marks = @answers.filter(answer => answer.verdict == :to_fix and @followed_by(answer) is not none)
+  Set.of(marks.map(answer => answer.sequence)).keys()
 }
 
 // ## Bypasses and their alerts
@@ -187,6 +187,8 @@ pub fn Route.listed(self, attempts: [Attempt]) -> Map<Bypass, List<Sequence>> {
   claim every bypass: Bypass {
     if verdict_on(self, bypass) == :to_fix { result.has(bypass) }
   }
+
+  claim every _, methods in result { has_no_repeats(methods) }
 
   var listed = @plan.gather(@sequences(attempts))
   spec climbed = listed
@@ -383,7 +385,8 @@ pub spec fn is_answered_with(
   now == Route { ..was, answers: now.answers }
     and verdict_on(now, bypass) == verdict
     and (every answer in now.answers {
-      was.answers.has(answer) or is_new_answer(was, answer, bypass, verdict, setter_id)
+      is_new_answer(was, answer, bypass, verdict, setter_id)
+        or (was.answers.has(answer) and not has_followed(was, answer, bypass))
     })
     and every answer in was.answers {
       now.answers.has(answer) or any later in now.answers {
@@ -412,12 +415,6 @@ spec fn is_known(route: Route, attempts: [Attempt], sequence: Sequence) -> Bool 
   any attempt in attempts {
     attempt.sequence == sequence
       and every i in attempt.version..changes.size { not sequence.has(changes[i].hold) }
-  }
-}
-
-spec fn has_no_repeats(sequences: [Sequence]) -> Bool {
-  every i in 0..sequences.size {
-    every j in 0..i { sequences[i] != sequences[j] }
   }
 }
 

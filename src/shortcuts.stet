@@ -12,7 +12,7 @@ import ./route { Verdict, is_answered_with, verdict_on }
 import ./state { State }
 
 // Each of a setter's screens waits for the alerts, so testers mustn't be able to make them large.
-// A route's own page has all of its shortcuts, and all of their attempts.
+// A route's own page has all of its bypasses, and all of their attempts.
 const max_listed = 50
 
 // `id` stays the same whichever methods and attempts the bypass gets or loses. It changes when the
