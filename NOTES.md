@@ -97,7 +97,8 @@ Anyone can create an account and start a competition. Each competition has its o
     or else at the climb's first hold. It takes in any holds outside the plan straight before that.
 - A route's page has a card for each bypass that has an attempt that counts, or is to fix. It has
   the skipped holds, the crossing, the numbers of methods and attempts, the answer and the first
-  method, and opens to show the rest.
+  method, and opens to show the rest. While it's closed, comments are cut to three lines. An alert's
+  link opens it if the alert's method isn't the first.
   - Its methods are those with an attempt that counts. A bypass to fix that has none shows those
     that were marked, and says that no attempt on it counts now.
   - Cards are listed with the unanswered first, then those to fix, then the allowed. Within each, in
