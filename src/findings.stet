@@ -106,7 +106,10 @@ fn shown_bypasses(
   standing = log.route.standing_answers()
   var cards = List<ShownBypass>()
   for bypass, methods in listed {
-    invariant every card in cards { not _rest.has(card.seen.bypass()) }
+    invariant every other: Bypass {
+      cards.count(card => card.seen.bypass() == other) <= if _rest.has(other) { 0 } else { 1 }
+    }
+
     invariant every card in cards {
       listed.get(card.seen.bypass()) is some(own) and shows(card, own, log)
     }
@@ -119,6 +122,7 @@ fn shown_bypasses(
     })
   }
 
+  prove has_one_card_each(cards)
   cards.sorted_by(prominence)
 }
 

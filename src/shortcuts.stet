@@ -77,6 +77,10 @@ fn alerts_on(db: State, viewer: Viewer, route_id: Str) -> Alerts {
   log = access.log(db, viewer, route_id) else panic("a setter sees every route's log")
   unanswered = log.route.alerts(log.attempts.values()).into_list()
   latest = unanswered[max(unanswered.size - max_listed, 0)..]
+  prove every (bypass, methods) in latest {
+    log.route.plan.bypass_of(methods[0]) == bypass and verdict_on(log.route, bypass) is none
+  }
+
   Alerts {
     count: unanswered.size,
     newest: latest
