@@ -1,9 +1,10 @@
 # Notes
 
 ## Open questions
-- **Should the limit of 1,000 answered shortcuts count bypasses?** It still counts methods, since an
-  answer is saved with each method that it follows. So one answer to 30 methods uses 30. Only a
-  route whose attempts have been withdrawn to make room for others can reach it.
+- **Should a repeat on a changed hold take just one press?** It doesn't: if one of the method's holds
+  has ever been moved, turned or taken off, "I climbed this too" first asks when they climbed, as the
+  form does. One press would say for them that they climbed after the change, so a climb from before
+  it would count, which a rule below forbids.
 
 ## Rules that must always hold
 
@@ -42,9 +43,14 @@ Anyone can create an account and start a competition. Each competition has its o
   from an old screen, and even if the hold is moved back.
 - An attempt that used none of the moved holds still counts.
 - A tester whose attempt doesn't count is always told why.
-- The form never says, on a tester's behalf, that they climbed after a change.
+- Neither the form nor a repeat ever says, on a tester's behalf, that they climbed after a change.
 - No hold changes without a record, and that record is never rewritten.
 - A plan uses only holds that are on the wall, and its hard section only holds that are in it.
+
+### Repeats
+- A repeat adds one attempt, with exactly the holds of the method that was pressed, in the presser's
+  own name.
+- It never sends, changes or discards an unsent attempt that's kept on the device.
 
 ## Other rules
 - A tester sees the plan only once they've posted an attempt on that route, so that their first try
@@ -63,8 +69,9 @@ Anyone can create an account and start a competition. Each competition has its o
   method doesn't use changes nothing about it.
 - An attempt from an old screen isn't refused. If one of its holds has changed, it's kept in the log
   with its comment and marked out of date, and a notice tells the tester why it doesn't count.
-  - The notice stays until they dismiss it or leave the route's page, and no longer. So there's never
-    more than one, and none over a form.
+  - The notice stays until they dismiss it, leave the route's page or begin a repeat, and no longer.
+    So there's never more than one, and none over a form. If repeats that were being sent together
+    don't count, it names the changed holds of them all.
   - If they had set off for another screen before the reply came, they're taken to the route's page
     all the same. If the reply never comes, there's no notice, and that page's list of attempts that
     no longer count says why.
@@ -86,6 +93,16 @@ Anyone can create an account and start a competition. Each competition has its o
 - A competition's date is only a label. Nothing closes when it has passed.
 - A route has up to 99 holds, 500 changes, 1,000 attempts and 1,000 answered shortcuts, and a
   sequence up to 150 holds.
+
+### "I climbed this too"
+- Every method on a route's page has this button, for everyone who can see it, even on a method of
+  their own, or one to fix that has no attempt left. For a screen reader it also names the holds.
+- It posts a repeat, which is an ordinary attempt with no comment. They're told what the form would
+  tell them, and stay on the page, with the same cards open and the method that they chose still drawn.
+- If one of the holds has changed, a dialog asks when they climbed, afresh for each press. Nothing is
+  posted until they've answered.
+- While a repeat is being sent, another press on that method adds nothing. A press on another method
+  is a repeat of its own.
 
 ### Bypasses
 - Shortcuts with the same skipped holds and the same crossing are one bypass. A crossing is the
