@@ -1,20 +1,18 @@
 // A tester taps or types the holds that they used, and posts them with a comment.
-import calls
 import drafts
 import editing { Draft }
 import icons { Icon }
 import router
-import widgets/toasts
 import ../../share/changes { Answer }
-import ../../share/sequences { HoldNumber }
+import ../../share/sequences
 import ../../src/attempts { Outcome }
 import ../../src/route_page
 import ../../src/wall { Note }
 import ./layout { BackLink, Field }
+import ./posting
 import ./shell { Shell }
 import ./wall_drawing { Marks, WallDrawing }
 import ./when_climbed { WhenClimbed }
-import ./wording
 
 // The answer is part of the draft, so that it can't be left over for another attempt.
 data Entry { sequence: Text, answer: Answer?, comment: Note }
@@ -25,17 +23,14 @@ view AttemptScreen(id: Text) at "/routes/{id}/attempt" in Shell {
   live used = sequences.holds_in(@draft.sequence.text())
 
   fn post(entry: Entry) -> Outcome {
-    holds = sequences.holds_in(entry.sequence)
-    version = changes.version_to_post(@route.changes, @route.version, holds, entry.answer)
-      else fail calls.invalid("Say when you climbed it.", field: "when")
-    await Server.attempts.post(id, version, entry.sequence, entry.comment)
+    await posting.post(@route, entry.sequence, entry.answer, entry.comment)
   }
 
   <title>"Your attempt on {@route.name}"</title>
   <BackLink href="/routes/{id}">{@route.name}</BackLink>
 
   // This screen stays until the route's page has come, and the notice mustn't be over a form.
-  if @notice is not none { return }
+  if posting.has_notice() { return }
   <hgroup>
     <h1>"Which holds did you use?"</h1>
     <p>
@@ -67,7 +62,7 @@ view AttemptScreen(id: Text) at "/routes/{id}/attempt" in Shell {
       on.submit={
         outcome = await post(form)
         form.reset()
-        announce(id, outcome)
+        posting.announce(id, outcome)
         router.push("/routes/{id}")
       }
     >
@@ -99,37 +94,3 @@ view AttemptScreen(id: Text) at "/routes/{id}/attempt" in Shell {
     </form>
   </div>
 }
-
-fn announce(route_id: Text, outcome: Outcome) {
-  match outcome {
-    :new_method => toasts.show("Posted. That's a new method.", kind: :success)
-    :known_method => toasts.show("Posted. That method was already known.", kind: :success)
-    :out_of_date(holds) => @notice = Notice { route_id, holds }
-  }
-}
-
-// An attempt on this route doesn't count, because these holds have changed.
-data Notice { route_id: Text, holds: List<HoldNumber> }
-
-var notice: Notice? = none
-
-// Shows the notice until it's dismissed or its route's page is left. A toast with a button goes
-// when the code that waits for it is stopped, which a plain one doesn't.
-task show_notice {
-  restart on @notice
-
-  Notice { route_id, holds } = @notice else return
-
-  // A form's own push is ignored if the tester has moved on, perhaps to another form.
-  if not is_at_route(route_id) { router.push("/routes/{route_id}") }
-  text = "Your attempt is in the log, but doesn't count, because {wording.holds(holds)} changed after you climbed."
-  await race(
-    () => {
-      _ = await toasts.show_with_button(text, "OK", kind: :warning, duration: 0s)
-    },
-    () => { await until not is_at_route(route_id) },
-  )
-  @notice = none
-}
-
-fn is_at_route(id: Str) -> Bool { router.segments() == ["routes", id] }

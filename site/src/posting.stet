@@ -1,0 +1,53 @@
+// Posting an attempt, and telling its tester what came of it.
+import calls
+import router
+import widgets/toasts
+import ../../share/changes { Answer }
+import ../../share/sequences { HoldNumber }
+import ../../src/attempts { Outcome }
+import ../../src/route_page { RoutePage }
+import ../../src/wall { Note }
+import ./wording
+
+pub fn post(route: RoutePage, typed: Str, answer: Answer?, comment: Note) -> Outcome {
+  holds = sequences.holds_in(typed)
+  version = changes.version_to_post(route.changes, route.version, holds, answer)
+    else fail calls.invalid("Say when you climbed it.", field: "when")
+  await Server.attempts.post(route.id, version, typed, comment)
+}
+
+pub fn announce(route_id: Text, outcome: Outcome) {
+  match outcome {
+    :new_method => toasts.show("Posted. That's a new method.", kind: :success)
+    :known_method => toasts.show("Posted. That method was already known.", kind: :success)
+    :out_of_date(holds) => @notice = Notice { route_id, holds }
+  }
+}
+
+// An attempt on this route doesn't count, because these holds have changed.
+data Notice { route_id: Text, holds: List<HoldNumber> }
+
+var notice: Notice? = none
+
+pub fn has_notice() -> Bool { @notice is not none }
+
+// Shows the notice until it's dismissed or its route's page is left. A toast with a button goes
+// when the code that waits for it is stopped, which a plain one doesn't.
+task show_notice {
+  restart on @notice
+
+  Notice { route_id, holds } = @notice else return
+
+  // A form's own push is ignored if the tester has moved on, perhaps to another form.
+  if not is_at_route(route_id) { router.push("/routes/{route_id}") }
+  text = "Your attempt is in the log, but doesn't count, because {wording.holds(holds)} changed after you climbed."
+  await race(
+    () => {
+      _ = await toasts.show_with_button(text, "OK", kind: :warning, duration: 0s)
+    },
+    () => { await until not is_at_route(route_id) },
+  )
+  @notice = none
+}
+
+fn is_at_route(id: Str) -> Bool { router.segments() == ["routes", id] }
