@@ -94,9 +94,12 @@ test "a card with 30 methods fits on a phone, and opens to show each of them" {
     expect scene.cards()
       == ["Skips holds 4, 5 and 6 | By 3 9 7 | 30 methods · 30 attempts | Not answered yet"]
     expect tab.bounding_box(css(".bypass")).height < 500.0  // The bars take the rest.
-    expect tab.count(css(".bypass .decision button")) == 2
+    expect tab.count(css(".bypass .decision button")) == 2 and tab.count(css(".repeat")) == 1
+    expect not tab.overflows_horizontally(css("html"))
 
     tab.click("Show 29 more methods")
+    expect methods.all(method => tab.is_visible("I climbed this too: {method}"))
+    expect not tab.overflows_horizontally(css("html"))
     expect tab.texts(css(".summary")).count(it => it.starts_with("Leaves the plan")) == 30
     expect tab.texts(css(".tester")) == List.filled(30, Text("Bo"))
     expect tab.texts(css(".comment")).map(comment => Text(comment.cut(':').0)) == methods

@@ -1,7 +1,7 @@
 // A card for each way round the hard section, with its answer and the methods that take it.
 import calls
 import icons { Icon }
-import ../../share/sequences { HoldNumber }
+import ../../share/sequences { HoldNumber, Sequence }
 import ../../src/findings { SeenBypass, ShownBypass }
 import ../../src/route { Verdict }
 import ../../src/shortcuts
@@ -14,6 +14,7 @@ pub view BypassCards(
   cards: [ShownBypass],
   drawn: [HoldNumber],
   on.draw: List<HoldNumber>,
+  on.repeat: Sequence,
 ) {
   // An alert's link may draw a method that isn't its card's first.
   var opened = Set.of(
@@ -31,6 +32,7 @@ pub view BypassCards(
         if value { @opened.add(name(card.seen)) } else { @opened.swap_remove(name(card.seen)) }
       }
       on.draw={on.draw(value)}
+      on.repeat={on.repeat(value)}
     />
   }
 }
@@ -51,6 +53,7 @@ view BypassCard(
   is_open: Bool,
   on.open: Bool,
   on.draw: List<HoldNumber>,
+  on.repeat: Sequence,
 ) {
   live more = card.methods.size - 1
   live shown = if is_open { card.methods } else { card.methods[..1] }
@@ -81,6 +84,7 @@ view BypassCard(
             method={method}
             is_drawn={method.sequence == drawn}
             on.draw={on.draw(method.sequence)}
+            on.repeat={on.repeat(method.sequence)}
           />
         </li>
       }

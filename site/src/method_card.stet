@@ -6,19 +6,33 @@ import widgets/relative_time { RelativeTime }
 import ../../share/sequences
 import ../../src/attempts
 import ../../src/findings { ShownAttempt, ShownMethod }
+import ./repeats { RepeatButton }
 import ./steps { Steps }
 
 // A method that isn't a shortcut.
-pub view MethodCard(route_id: Text, method: ShownMethod, is_drawn: Bool, on.draw) {
+pub view MethodCard(route_id: Text, method: ShownMethod, is_drawn: Bool, on.draw, on.repeat) {
   <article class="card method" class.drawn={is_drawn}>
-    <Method route_id={route_id} method={method} is_drawn={is_drawn} on.draw={on.draw()}>
+    <Method
+      route_id={route_id}
+      method={method}
+      is_drawn={is_drawn}
+      on.draw={on.draw()}
+      on.repeat={on.repeat()}
+    >
       <h3>{title(method)}</h3>
     </Method>
   </article>
 }
 
 // `children` go before the tally, in the heading.
-pub view Method(route_id: Text, method: ShownMethod, is_drawn: Bool, children: view(), on.draw) {
+pub view Method(
+  route_id: Text,
+  method: ShownMethod,
+  is_drawn: Bool,
+  children: view(),
+  on.draw,
+  on.repeat,
+) {
   live summary = steps.summary(method)
 
   <div class="stack details">
@@ -39,6 +53,7 @@ pub view Method(route_id: Text, method: ShownMethod, is_drawn: Bool, children: v
     </div>
     <Steps steps={method.steps}/>
     if not @summary.is_empty() { <p class="muted summary">{@summary}</p> }
+    <RepeatButton sequence={method.sequence} on.press={on.repeat()}/>
     if not method.attempts.is_empty() {
       <ul class="attempts">
         for attempt in method.attempts {

@@ -7,6 +7,7 @@ import ./bypass_cards { BypassCards }
 import ./history { Changes, OutOfDate }
 import ./layout { BackLink }
 import ./method_card { MethodCard }
+import ./repeats
 import ./shell { Shell }
 import ./steps { PlainSteps }
 import ./wall_drawing { Marks, WallDrawing, WallKey }
@@ -60,6 +61,7 @@ view RouteScreen(id: Text, edit draw: Text? = none) at "/routes/{id}" in Shell {
           cards={@bypasses}
           drawn={@marks.climbed}
           on.draw={pick(value)}
+          on.repeat={repeats.send(@route, value)}
         />
       </Cards>
     }
@@ -82,6 +84,7 @@ view RouteScreen(id: Text, edit draw: Text? = none) at "/routes/{id}" in Shell {
                 method={method}
                 is_drawn={method.sequence == @marks.climbed}
                 on.draw={pick(method.sequence)}
+                on.repeat={repeats.send(@route, method.sequence)}
               />
             }
           </Cards>
