@@ -3,9 +3,10 @@ import test_tabs { BrowserTab, css }
 import server/scenarios { TestClient, becomes_true, wait }
 import ../share/sequences
 import ./allowances { watched }
-import ./attempts { climb, methods_for, open_route }
+import ./attempts { climb, findings_for, methods_for, open_route }
 import ./board
 import ./crew { Event }
+import ./holds { before_the_move, move_hold }
 import ./main { play }
 import ./route_page { post_by_form }
 import ./shortcuts { alerted, answer_first }
@@ -179,5 +180,123 @@ test "a repeat is refused when the log is full" {
     expect tab.is_visible("This route's log is full, with 1,000 attempts.")
     expect scenarios.stored_rows("attempts") == saved and tab.count(css(".toast")) == 0
     expect_the_draft(tab)
+  })
+}
+
+// ## Changed holds
+
+const as_it_is_now = "On the wall as it is now"
+const say_when = "Say when you climbed it."
+
+fn doesnt_count(holds: Str) -> Text {
+  "Your attempt is in the log, but doesn't count, because {holds} changed after you climbed."
+}
+
+fn is_asking(tab: BrowserTab) -> Bool { tab.count(css("dialog .when-climbed")) == 1 }
+
+// Hold 9 has moved, and Ann has climbed 1 9 8 since. Bo has climbed 1 2.
+fn after_the_move() -> (Event, Text) {
+  (event, id) = open_route()
+  move_hold(event.ann, id, 9)
+  _ = climb(event.ann, id, "1 9 8")
+  _ = climb(event.bo, id, "1 2")
+  (event, id)
+}
+
+test "a repeat on a changed hold waits until the tester says when they climbed" {
+  play(() => {
+    (Event { bo, .. }, id) = after_the_move()
+    tab = with_a_draft(bo, id)
+    for target in [button("1 9 8"), "Post attempt"] { tab.click(target) }
+    expect tab.is_visible(say_when) and tab.texts(css("dialog .step-changed")) == ["9"]
+    expect logged(bo, id) == ["1 9 8: Ann", "1 2: Bo"]
+
+    was_before = each(true, false)
+    tab.click(if was_before { before_the_move } else { as_it_is_now })
+    tab.click("Post attempt")
+    expect tab.is_visible(if was_before { doesnt_count("hold 9") } else { already_known })
+    expect logged(bo, id)[0] == if was_before { "1 9 8: Ann" } else { "1 9 8: Ann, Bo" }
+    expect findings_for(bo, id).out_of_date.size == if was_before { 1 } else { 0 }
+    expect tab.address() == "/routes/{id}" and tab.is_focused(button("1 9 8"))
+    expect_the_draft(tab)
+  })
+}
+
+test "each press asks afresh, and one on unchanged or added holds doesn't ask" {
+  play(() => {
+    (Event { ann, bo, .. }, id) = after_the_move()
+    move_hold(ann, id, 10)
+    _ = climb(ann, id, "1 10")
+    tab = bo.open_tab("/routes/{id}")
+    is_posted = each(true, false)
+    for target in [button("1 9 8"), as_it_is_now] { tab.click(target) }
+    tab.click(if is_posted { "Post attempt" } else { "Cancel" })
+    wait(10s)
+    for target in [button("1 9 8"), "Post attempt"] { tab.click(target) }
+    expect tab.is_visible(say_when)
+    for target in [Text("Cancel"), button("1 2"), button("1 10")] { tab.click(target) }
+    first = if is_posted { "1 9 8: Ann, Bo" } else { "1 9 8: Ann" }
+    expect logged(bo, id) == [first, "1 2: Bo, Bo", "1 10: Ann, Bo"]
+  })
+}
+
+test "the question outlasts its method, but its answer doesn't outlast another move" {
+  play(() => {
+    (Event { ann, bo, .. }, id) = after_the_move()
+    tab = bo.open_tab("/routes/{id}")
+    for target in [button("1 9 8"), as_it_is_now] { tab.click(target) }
+    move_hold(ann, id, 8)
+    wait(15s)
+    tab.click("Post attempt")
+    expect tab.is_visible(say_when)
+    tab.click("Before hold 8 was moved, on Mar 1, 2027, 9:00 AM")
+    tab.click("Post attempt")
+    expect tab.is_visible(doesnt_count("hold 8")) and logged(bo, id) == ["1 2: Bo"]
+  })
+}
+
+test "a press isn't asked about while the same repeat is being sent" {
+  play(() => {
+    (Event { bo, .. }, id) = after_the_move()
+    tab = bo.open_tab("/routes/{id}")
+    tab.set_network(:lost_reply(3))
+    for target in [button("1 9 8"), as_it_is_now, "Post attempt"] { tab.click(target) }
+    wait(1s)
+    tab.click(button("1 9 8"))
+    expect not is_asking(tab)
+    wait(45s)
+    expect logged(bo, id)[0] == "1 9 8: Ann, Bo"
+  })
+}
+
+test "a repeat from a screen that hasn't heard of a move doesn't count, and the tester is told" {
+  play(() => {
+    (Event { ann, bo, .. }, id) = open_route()
+    _ = climb(bo, id, "1 2 3 9 7 8")
+    tab = bo.open_tab("/routes/{id}")
+    tab.set_network(:offline)
+    move_hold(ann, id, 9)
+    tab.click(button("1 2 3 9 7 8"))
+    tab.set_network(:ok)
+    expect becomes_true(30s, () => tab.is_visible(doesnt_count("hold 9")))
+    expect logged(bo, id) == [] and alerted(ann).is_empty()
+    expect tab.is_visible("2 attempts no longer count")
+  })
+}
+
+test "a method to fix with no attempt left can be repeated, unless a hold of it is gone" {
+  play(() => {
+    (Event { ann, bo, .. }, id) = open_route()
+    _ = climb(bo, id, "9 1 3 7 8")
+    answer_first(ann, id, :to_fix)
+    is_gone = each(true, false)
+    if is_gone { move_hold(ann, id, 9, to: none) } else { move_hold(ann, id, 9) }
+    tab = bo.open_tab("/routes/{id}")
+    for target in [button("9 1 3 7 8"), as_it_is_now, "Post attempt"] { tab.click(target) }
+    expect tab.is_visible(
+      if is_gone { "Hold 9 isn't on the wall." } else { "Posted. That's a new method." }
+    )
+    expect logged(bo, id) == [if is_gone { "9 1 3 7 8: " } else { "9 1 3 7 8: Bo" }]
+    expect alerted(ann).is_empty()
   })
 }

@@ -10,10 +10,14 @@ import ../../src/wall { Note }
 import ./wording
 
 pub fn post(route: RoutePage, typed: Str, answer: Answer?, comment: Note) -> Outcome {
-  holds = sequences.holds_in(typed)
-  version = changes.version_to_post(route.changes, route.version, holds, answer)
-    else fail calls.invalid("Say when you climbed it.", field: "when")
+  version = version_climbed(route, sequences.holds_in(typed), answer)
   await Server.attempts.post(route.id, version, typed, comment)
+}
+
+// Fails if the tester has still to say when they climbed.
+pub fn version_climbed(route: RoutePage, holds: [HoldNumber], answer: Answer?) -> Size {
+  changes.version_to_post(route.changes, route.version, holds, answer)
+    else fail calls.invalid("Say when you climbed it.", field: "when")
 }
 
 pub fn announce(route_id: Text, outcome: Outcome) {

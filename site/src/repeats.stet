@@ -1,8 +1,12 @@
 // "I climbed this too" posts an attempt with a method's holds, and leaves the form's draft alone.
 import icons { Icon }
+import widgets/dialog
+import ../../share/changes { Answer }
 import ../../share/sequences { Sequence }
 import ../../src/route_page { RoutePage }
 import ./posting
+import ./steps { PlainSteps }
+import ./when_climbed { WhenClimbed }
 
 pub view RepeatButton(sequence: Sequence, on.press) {
   // A card may be closed and opened meanwhile, so the button can't keep track of this itself.
@@ -19,9 +23,40 @@ pub view RepeatButton(sequence: Sequence, on.press) {
   </button>
 }
 
-pub action send(route: RoutePage, sequence: Sequence) {
+// A press doesn't say when they climbed, which matters if one of the holds has changed.
+pub fn has_to_ask(route: RoutePage, sequence: Sequence) -> Bool {
+  changes.version_to_post(route.changes, route.version, sequence, none) is none
+}
+
+// The method may leave the page while this is open, so draw it outside the cards.
+pub view RepeatDialog(route: RoutePage, sequence: Sequence, on.close) {
+  var answer: Answer? = none
+
+  <dialog.Dialog aria-label="Repeat {sequences.write(sequence)}" on.close={on.close()}>
+    <form
+      on.submit={
+        _ = posting.version_climbed(route, sequence, @answer)
+        send(route, sequence, @answer)
+        on.close()
+      }
+    >
+      <h2>"I climbed this too"</h2>
+      <PlainSteps
+        sequence={sequence}
+        changed={changes.to_holds(route.changes, sequence).map(it => it.hold)}
+      />
+      <WhenClimbed route={route} used={sequence} answer={@answer} on.answer={@answer = value}/>
+      <footer>
+        <button type="button" on.click={on.close()}>"Cancel"</button>
+        <button class="primary">"Post attempt"</button>
+      </footer>
+    </form>
+  </dialog.Dialog>
+}
+
+pub action send(route: RoutePage, sequence: Sequence, answer: Answer?) {
   skip if running for sequence
 
-  outcome = await posting.post(route, sequences.write(sequence), none, "")
+  outcome = await posting.post(route, sequences.write(sequence), answer, "")
   posting.announce(route.id, outcome)
 }

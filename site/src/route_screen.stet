@@ -1,13 +1,13 @@
 // One route: its wall, and what its testers have found.
 import icons { Icon }
-import ../../share/sequences { HoldNumber }
+import ../../share/sequences { HoldNumber, Sequence }
 import ../../src/findings { ShownMethod }
 import ../../src/route_page { RoutePage }
 import ./bypass_cards { BypassCards }
 import ./history { Changes, OutOfDate }
 import ./layout { BackLink }
 import ./method_card { MethodCard }
-import ./repeats
+import ./repeats { RepeatDialog }
 import ./shell { Shell }
 import ./steps { PlainSteps }
 import ./wall_drawing { Marks, WallDrawing, WallKey }
@@ -29,10 +29,17 @@ view RouteScreen(id: Text, edit draw: Text? = none) at "/routes/{id}" in Shell {
     )?.seen.skipped else [],
   }
 
+  var asked_about: Sequence? = none
+
   // Picking the method that's already drawn takes it off.
   fn pick(sequence: List<HoldNumber>) {
     @draw = if sequence == @marks.climbed { "plan" } else { sequences.write(sequence) }
     Window.scroll_into_view("wall")
+  }
+
+  fn repeat(sequence: Sequence) {
+    @asked_about = if repeats.has_to_ask(@route, sequence) { sequence } else { none }
+    if @asked_about is none { repeats.send(@route, sequence, none) }
   }
 
   <title>{@route.name}</title>
@@ -61,7 +68,7 @@ view RouteScreen(id: Text, edit draw: Text? = none) at "/routes/{id}" in Shell {
           cards={@bypasses}
           drawn={@marks.climbed}
           on.draw={pick(value)}
-          on.repeat={repeats.send(@route, value)}
+          on.repeat={repeat(value)}
         />
       </Cards>
     }
@@ -84,7 +91,7 @@ view RouteScreen(id: Text, edit draw: Text? = none) at "/routes/{id}" in Shell {
                 method={method}
                 is_drawn={method.sequence == @marks.climbed}
                 on.draw={pick(method.sequence)}
-                on.repeat={repeats.send(@route, method.sequence)}
+                on.repeat={repeat(method.sequence)}
               />
             }
           </Cards>
@@ -103,6 +110,9 @@ view RouteScreen(id: Text, edit draw: Text? = none) at "/routes/{id}" in Shell {
       if not @route.changes.is_empty() { <Changes changes={@route.changes}/> }
     </div>
   </div>
+  if @asked_about is some(sequence) {
+    <RepeatDialog route={@route} sequence={sequence} on.close={@asked_about = none}/>
+  }
 }
 
 view Cards(title: Str, count: Int, children: view(), ...section) {
