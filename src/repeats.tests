@@ -300,3 +300,67 @@ test "a method to fix with no attempt left can be repeated, unless a hold of it 
     expect alerted(ann).is_empty()
   })
 }
+
+// ## The notice that an attempt doesn't count
+
+fn notices(tab: BrowserTab) -> Int { tab.screen().split_text("doesn't count").list().size - 1 }
+
+test "the notice doesn't follow the tester into their next repeat" {
+  play(() => {
+    (Event { bo, .. }, id) = after_the_move()
+    tab = bo.open_tab("/routes/{id}")
+    for target in [button("1 9 8"), before_the_move, "Post attempt"] { tab.click(target) }
+    wait(1m)
+    expect notices(tab) == 1
+    tab.click(button("1 9 8"))
+    expect notices(tab) == 0 and is_asking(tab)
+    for target in [before_the_move, "Post attempt"] { tab.click(target) }
+    expect notices(tab) == 1
+    tab.click(button("1 2"))
+    expect notices(tab) == 0 and tab.is_visible(already_known)
+  })
+}
+
+test "of two repeats that are sent together, neither takes away the other's notice" {
+  play(() => {
+    (Event { ann, bo, .. }, id) = open_route()
+    for sequence in ["1 9 8", "1 2 8", "1 3 8"] { _ = climb(bo, id, sequence) }
+    tab = bo.open_tab("/routes/{id}")
+    tab.set_network(:offline)
+    for hold in [9, 2] { move_hold(ann, id, hold) }
+    (second, changed) = each(("1 2 8", "holds 2 and 9"), ("1 3 8", "hold 9"))
+    for sequence in ["1 9 8", second] { tab.click(button(sequence)) }
+    tab.set_network(:ok)
+    wait(1m)
+    expect tab.is_visible(doesnt_count(changed)) and notices(tab) == 1
+  })
+}
+
+test "a notice that comes late isn't shown over the next repeat's question" {
+  play(() => {
+    (Event { ann, bo, .. }, id) = after_the_move()
+    tab = bo.open_tab("/routes/{id}")
+    tab.set_network(:offline)
+    move_hold(ann, id, 2)
+    for sequence in ["1 2", "1 9 8"] { tab.click(button(sequence)) }
+    tab.set_network(:ok)
+    expect becomes_true(30s, () => tab.is_visible(doesnt_count("hold 2"))) and not is_asking(tab)
+    for target in ["OK", as_it_is_now, "Post attempt"] { tab.click(target) }
+    expect logged(bo, id) == ["1 9 8: Ann, Bo"]
+  })
+}
+
+test "a tester who set off for the form is told that a repeat doesn't count, and keeps the draft" {
+  play(() => {
+    (Event { ann, bo, .. }, id) = open_route()
+    _ = climb(bo, id, plan)
+    tab = with_a_draft(bo, id)
+    tab.set_network(:offline)
+    move_hold(ann, id, 5)
+    for target in [button(plan), "Post an attempt"] { tab.click(target) }
+    tab.set_network(:ok)
+    wait(1m)
+    expect tab.address() == "/routes/{id}" and tab.is_visible(doesnt_count("hold 5"))
+    expect_the_draft(tab)
+  })
+}

@@ -24,7 +24,11 @@ pub fn announce(route_id: Text, outcome: Outcome) {
   match outcome {
     :new_method => toasts.show("Posted. That's a new method.", kind: :success)
     :known_method => toasts.show("Posted. That method was already known.", kind: :success)
-    :out_of_date(holds) => @notice = Notice { route_id, holds }
+    :out_of_date(holds) => {
+      // Any notice that's up is for a repeat that was sent along with this one.
+      changed = Set.of(holds + (@notice?.holds else []))
+      @notice = Notice { route_id, holds: changed.keys().sorted() }
+    }
   }
 }
 
@@ -34,6 +38,8 @@ data Notice { route_id: Text, holds: List<HoldNumber> }
 var notice: Notice? = none
 
 pub fn has_notice() -> Bool { @notice is not none }
+
+pub fn end_notice() { @notice = none }
 
 // Shows the notice until it's dismissed or its route's page is left. A toast with a button goes
 // when the code that waits for it is stopped, which a plain one doesn't.

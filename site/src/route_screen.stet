@@ -7,6 +7,7 @@ import ./bypass_cards { BypassCards }
 import ./history { Changes, OutOfDate }
 import ./layout { BackLink }
 import ./method_card { MethodCard }
+import ./posting
 import ./repeats { RepeatDialog }
 import ./shell { Shell }
 import ./steps { PlainSteps }
@@ -38,6 +39,7 @@ view RouteScreen(id: Text, edit draw: Text? = none) at "/routes/{id}" in Shell {
   }
 
   fn repeat(sequence: Sequence) {
+    posting.end_notice()  // It would seem to speak of this attempt.
     @asked_about = if repeats.has_to_ask(@route, sequence) { sequence } else { none }
     if @asked_about is none { repeats.send(@route, sequence, none) }
   }
@@ -110,7 +112,9 @@ view RouteScreen(id: Text, edit draw: Text? = none) at "/routes/{id}" in Shell {
       if not @route.changes.is_empty() { <Changes changes={@route.changes}/> }
     </div>
   </div>
-  if @asked_about is some(sequence) {
+
+  // An earlier repeat's notice may come late, and mustn't be over the form.
+  if @asked_about is some(sequence) and not posting.has_notice() {
     <RepeatDialog route={@route} sequence={sequence} on.close={@asked_about = none}/>
   }
 }
