@@ -168,6 +168,25 @@ test "a repeat neither sends nor disturbs an unsent attempt" {
   })
 }
 
+test "an unsent attempt on the same holds isn't taken to be sent by a repeat" {
+  play(() => {
+    (Event { bo, .. }, id) = open_route()
+    _ = climb(bo, id, plan)
+    tab = bo.open_tab("/routes/{id}/attempt")
+    tab.type("Holds, in order", plan)
+    if each(true, false) {
+      tab.set_network(:offline)
+      tab.click("Post attempt")
+      wait(1m)
+      tab.set_network(:ok)
+      wait(1m)
+    }
+
+    for target in [Text("Slab"), button(plan), "Post an attempt"] { tab.click(target) }
+    expect tab.value("Holds, in order") == plan and logged(bo, id) == ["{plan}: Bo, Bo"]
+  })
+}
+
 test "a repeat is refused when the log is full" {
   set_time_limit(3m)
   play(() => {

@@ -3,6 +3,7 @@ import icons { Icon }
 import widgets/dialog
 import ../../share/changes { Answer }
 import ../../share/sequences { Sequence }
+import ../../src/attempts
 import ../../src/route_page { RoutePage }
 import ./posting
 import ./steps { PlainSteps }
@@ -56,6 +57,12 @@ pub view RepeatDialog(route: RoutePage, sequence: Sequence, on.close) {
 
 pub action send(route: RoutePage, sequence: Sequence, answer: Answer?) {
   skip if running for sequence
+
+  // It posts at most one attempt, on this route, with just these holds and no comment.
+  claim Server.attempts.post.calls.size <= 1
+  claim before Server.attempts.post(route_id: id, sequence: typed, comment: comment) {
+    id == route.id and typed == sequences.write(sequence) and comment == ""
+  }
 
   outcome = await posting.post(route, sequences.write(sequence), answer, "")
   posting.announce(route.id, outcome)
