@@ -1,7 +1,8 @@
 // "I climbed this too" logs a repeat of a method.
-import test_tabs { BrowserTab, css }
+import test_tabs { BrowserTab, css, open_blank_tab }
 import server/scenarios { TestClient, becomes_true, wait }
 import ../share/sequences
+import ./account { sign_in_by_form }
 import ./allowances { watched }
 import ./attempts { climb, findings_for, methods_for, open_route }
 import ./board
@@ -199,6 +200,25 @@ test "a repeat is refused when the log is full" {
     expect tab.is_visible("This route's log is full, with 1,000 attempts.")
     expect scenarios.stored_rows("attempts") == saved and tab.count(css(".toast")) == 0
     expect_the_draft(tab)
+  })
+}
+
+test "a closed card fits on a phone with a touch screen, whose buttons are larger" {
+  play(() => {
+    (Event { bo, .. }, id) = open_route()
+    _ = climb(bo, id, "1 2 1 3 9 7 8 8", "so easy ".repeat(120))
+    for moves in 1..30 { _ = climb(bo, id, "3 9 7{" 8".repeat(moves)}") }
+    tab = open_blank_tab()
+    tab.add_touch_screen()
+    tab.resize(360, 640)
+    tab.visit("/routes/{id}")
+    sign_in_by_form(tab, "Ann", "a-password")
+    for target in [button("1 2 1 3 9 7 8 8"), "Show 29 more methods"] {
+      expect tab.is_visible(target)
+    }
+
+    expect tab.bounding_box(css(".bypass")).height < 500.0  // The bars take the rest.
+    expect not tab.overflows_horizontally(css("html"))
   })
 }
 

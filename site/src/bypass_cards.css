@@ -8,3 +8,8 @@ h3 { font-size: 1.0625rem; color: var(--destructive) }
 .decision { outline: none }
 .methods { display: grid; gap: 0.75rem; margin: 0; padding: 0; list-style: none }
 .methods > li { margin: 0; padding-top: 0.5rem; border-top: 1px solid var(--border) }
+
+/* A closed card has to fit on a phone, whose buttons and text are larger. */
+@media (max-width: 34rem) {
+  .bypass { --gap: 0.375rem; --method-gap: 0.375rem; --attempts-space: 0; padding-block: 0.625rem }
+}
