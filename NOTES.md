@@ -102,7 +102,7 @@ Anyone can create an account and start a competition. Each competition has its o
 - If one of the holds has changed, a dialog asks when they climbed, afresh for each press. Nothing is
   posted until they've answered.
 - While a repeat is being sent, another press on that method adds nothing. A press on another method
-  is a repeat of its own.
+  is a repeat of its own. A double tap is one press, however soon the reply comes.
 
 ### Bypasses
 - Shortcuts with the same skipped holds and the same crossing are one bypass. A crossing is the
