@@ -1,8 +1,8 @@
 // "I climbed this too" logs a repeat of a method.
-import test_tabs { BrowserTab, css, open_blank_tab }
+import test_tabs { BrowserTab, css }
 import server/scenarios { TestClient, becomes_true, wait }
 import ../share/sequences
-import ./account { sign_in_by_form }
+import ./account { on_a_phone }
 import ./allowances { watched }
 import ./attempts { climb, findings_for, methods_for, open_route }
 import ./board
@@ -208,11 +208,7 @@ test "a closed card fits on a phone with a touch screen, whose buttons are large
     (Event { bo, .. }, id) = open_route()
     _ = climb(bo, id, "1 2 1 3 9 7 8 8", "so easy ".repeat(120))
     for moves in 1..30 { _ = climb(bo, id, "3 9 7{" 8".repeat(moves)}") }
-    tab = open_blank_tab()
-    tab.add_touch_screen()
-    tab.resize(360, 640)
-    tab.visit("/routes/{id}")
-    sign_in_by_form(tab, "Ann", "a-password")
+    tab = on_a_phone("Ann", "/routes/{id}")
     for target in [button("1 2 1 3 9 7 8 8"), "Show 29 more methods"] {
       expect tab.is_visible(target)
     }
