@@ -1,11 +1,17 @@
 // An answer moves no card on a page that's open, so a second press can't land on another bypass.
+import calls { Seen }
 import test_tabs { BoundingBox, BrowserTab, css }
 import server/scenarios { wait }
+import ../share/sequences { HoldNumber }
 import ./account { on_a_phone }
-import ./attempts { climb, methods_for, open_route }
+import ./attempts { climb, findings_for, methods_for, open_route }
 import ./board
 import ./crew { Event }
+import ./findings { SeenBypass }
+import ./holds { move_hold }
 import ./main { play }
+import ./route { Verdict }
+import ./setting { replan }
 import ./shortcuts { alerted, answer_first }
 
 with scenarios, test_tabs
@@ -81,5 +87,143 @@ test "allowing a bypass to fix that has no attempt left keeps its card until the
     expect not tab.is_visible(button("Mark to fix", "3 9 7"))
     tab.reload()
     expect cards(tab) == ["By 3 7: Ann marked it to fix"]
+  })
+}
+
+// ## Whatever the card, the button and the screen
+
+// Both cards have the verdict that's given, if any, and the first has the button that's named.
+const presses: List<(Verdict?, Text)> = [
+  (none, "Allow it"),
+  (none, "Mark to fix"),
+  (some(:to_fix), "Allow it"),
+  (some(:allowed), "Mark to fix"),
+]
+
+fn with_both(verdict: Verdict?) -> (Event, Text) {
+  (event, id) = with_two_bypasses()
+  if verdict is some(given) {
+    for _ in 0..2 { answer_first(event.ann, id, given) }
+  }
+
+  (event, id)
+}
+
+test "an answer leaves each card where it was, and no button in the place of the one pressed" {
+  set_time_limit(3m)
+  play(() => {
+    (verdict, label) = each(presses)
+    (_, id) = with_both(verdict)
+    tab = on_a_phone("Ann", "/routes/{id}")
+    tab.resize(each(360, 412, 1280), 640)
+    (places, spot) = (tab.bounding_boxes(css(".bypass")), tab.bounding_box(button(label, "3 9 7")))
+    touch(tab, spot)
+    wait(1s)
+    expect not tab.is_visible(button(label, "3 9 7"))
+    expect tab.bounding_boxes(css(".bypass")) == places
+    expect not tab.bounding_boxes(css("button")).any(box => box.overlaps(spot))
+  })
+}
+
+test "a second press changes no answer, even if a tester's post has put another card there" {
+  set_time_limit(3m)
+  play(() => {
+    (verdict, label) = each(presses)
+    (Event { bo, .. }, id) = with_both(verdict)
+    tab = on_a_phone("Ann", "/routes/{id}")
+    spot = tab.bounding_box(button(label, "3 9 7"))
+    touch(tab, spot)
+    saved = scenarios.stored_rows("routes")
+    (sequence, crossing) = each(("1 2 3 7 8", "3 7"), ("1 2 9 7 8", "2 9 7"))
+    for _ in 0..2 { _ = climb(bo, id, sequence) }
+    wait(1.5s)
+    expect tab.bounding_box(button(label, crossing)) == spot
+    touch(tab, spot)
+    expect scenarios.stored_rows("routes") == saved
+
+    // Later, it's a press of its own.
+    wait(1s)
+    touch(tab, spot)
+    expect scenarios.stored_rows("routes") != saved
+  })
+}
+
+// ## Whatever order things happen in
+
+// Which of these share a bypass depends on the hard section.
+const betas: List<Text> = ["1 2 3 9 7 8", "1 2 3 7 8", "1 2 3 5 7", "1 2 3 5 6 7 8"]
+const hard_sections: List<List<HoldNumber>> = [[4, 5, 6], [4], [4, 6], [5]]
+
+type Choice = Int where 0 <= it <= 3
+type Upset = repeat(Choice) | withdraw_all | edit_hard_section(Choice) | move_hold_9 | reload
+
+data Round { post: Choice, upset: Upset, card: Choice, is_by_ann: Bool, prefers: Verdict }
+
+// Each card's name, and whether it's answered.
+fn shown(tab: BrowserTab) -> List<(Text, Bool)> {
+  tab.texts(css(".bypass :is(h3, .crossing, .status)"))
+    .chunks(3)
+    .map(it => ("{it[0]}, {it[1]}".lower_ascii(), it[2] != "Not answered yet"))
+}
+
+fn name(seen: SeenBypass) -> Text {
+  holds = seen.skipped.map(hold => "{hold}")
+  listed = match holds {
+    [only] => "hold {only}"
+    else => "holds {holds[..holds.size - 1].join(", ")} and {holds[holds.size - 1]}"
+  }
+
+  "skips {listed}, by {sequences.write(seen.crossing)}"
+}
+
+test "no answer moves a card, none that's unanswered is below an old answer, and a reload sorts them" (
+  rounds: [Round; 8],
+) {
+  set_time_limit(3m)
+  play(() => {
+    (event, id) = open_route()
+    (bo, cy, tab) = (event.bo, event.add("Cy", :setter), event.ann.open_tab("/routes/{id}"))
+    var answered_at_opening = List<Text>()
+    for round in rounds {
+      _ = climb(bo, id, betas[round.post])
+      wait(3s)
+      match round.upset {
+        :repeat(choice) => _ = climb(bo, id, betas[choice])
+        :withdraw_all => for attempt in methods_for(cy, id).flat_map(method => method.attempts) {
+          bo.send(Server.attempts.withdraw(id, attempt.id))
+        }
+        :edit_hard_section(choice) => replan(cy, id, "1 2 3 4 5 6 7 8", hard_sections[choice])
+        :move_hold_9 => move_hold(cy, id, 9)
+        :reload => tab.reload()
+      }
+
+      wait(3s)
+      before = shown(tab)
+      listed = findings_for(cy, id).bypasses.map(card => card.seen)
+      usual = listed.map(seen => (name(seen), seen.verdict is not none))
+      expect usual.all(card => before.has(card))
+      if round.upset is :reload {
+        expect before == usual
+        answered_at_opening = before.map(card => card.0)
+      }
+
+      answered_at_opening.retain(it => before.has((it, true)))
+      if before.find_where(card => answered_at_opening.has(card.0)) is some(at) {
+        expect before[at..].all(card => card.1)
+      }
+
+      if listed.is_empty() { continue }
+      seen = listed[round.card % listed.size]
+      verdict =
+        Verdict.all.first_where(it => seen.verdict is some(was) and it != was) else round.prefers
+      if round.is_by_ann {
+        tab.click("{if verdict == :allowed { "Allow it" } else { "Mark to fix" }}: {name(seen)}")
+      } else {
+        cy.send(Server.shortcuts.answer(id, Seen.of(seen), verdict))
+      }
+
+      wait(3s)
+      expect shown(tab).map(card => card.0) == before.map(card => card.0)
+    }
   })
 }
