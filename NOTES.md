@@ -37,6 +37,7 @@ Anyone can create an account and start a competition. Each competition has its o
 - A saved answer changes only when a setter answers again, and never when the route is edited.
 - The holds that are drawn as skipped are exactly those that the shortcut names.
 - Shortcuts come before every other method on a setter's page.
+- A press never answers a bypass that took another's place because of an answer.
 
 ### Moved holds
 - An attempt that used a hold since moved never counts for the current route, even if it's sent
@@ -118,9 +119,18 @@ Anyone can create an account and start a competition. Each competition has its o
   link opens it if the alert's method isn't the first.
   - Its methods are those with an attempt that counts. A bypass to fix that has none shows those
     that were marked, and says that no attempt on it counts now.
-  - Cards are listed with the unanswered first, then those to fix, then the allowed. Within each, in
-    a card, and among the other methods, tops come first, and then the most climbed. A card is a top
-    if any of its methods is.
+  - When the page is opened or reloaded, cards are listed with the unanswered first, then those to
+    fix, then the allowed. Within each, in a card, and among the other methods, tops come first, and
+    then the most climbed. A card is a top if any of its methods is.
+- An answer, whoever gives it, moves no card on a route's page that's open, and doesn't change which
+  method is drawn. The card is still sorted as if it hadn't been given.
+  - A new bypass appears at once among the unanswered, and so does one that loses its answer. That's
+    above any card that was already answered when the page was opened.
+  - A card to fix with no attempt left stays when it's allowed, until a reload or an edit of the plan
+    or the hard section. It can't be marked to fix again until someone climbs it.
+- A second press on the spot of an answer, within two seconds, changes no answer. Each button keeps
+  its own place, so the one that was pressed leaves a gap. If a post, a withdrawal or an edit changes
+  the cards in those two seconds, no answer is taken until they're over, and the setter is told why.
 
 ### Answers
 - A setter answers a whole bypass, even if a method has just joined it, and methods that join later

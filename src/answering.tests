@@ -72,6 +72,22 @@ test "another setter's answer moves no card, and a new bypass goes above one tha
   })
 }
 
+test "a new bypass goes above an old answer, even if it was answered before the page heard of it" {
+  play(() => {
+    (event, id) = open_route()
+    cy = event.add("Cy", :setter)
+    _ = climb(event.bo, id, "1 2 3 9 7 8")
+    answer_first(cy, id, :to_fix)
+    tab = event.ann.open_tab("/routes/{id}")
+    tab.set_network(:offline)
+    _ = climb(event.bo, id, "1 2 3 7 8")
+    answer_first(cy, id, :allowed)
+    tab.set_network(:ok)
+    wait(30s)
+    expect cards(tab) == ["By 3 7: Cy allowed it", "By 3 9 7: Cy marked it to fix"]
+  })
+}
+
 test "allowing a bypass to fix that has no attempt left keeps its card until the page is reloaded" {
   play(() => {
     (Event { ann, bo, .. }, id) = with_two_bypasses()
@@ -84,7 +100,7 @@ test "allowing a bypass to fix that has no attempt left keeps its card until the
     tab.click(button("Allow it", "3 9 7"))
     wait(5s)
     expect cards(tab) == ["By 3 9 7: Ann allowed it", "By 3 7: Ann marked it to fix"]
-    expect not tab.is_visible(button("Mark to fix", "3 9 7"))
+    expect tab.is_disabled(button("Mark to fix", "3 9 7"))
     tab.reload()
     expect cards(tab) == ["By 3 7: Ann marked it to fix"]
   })

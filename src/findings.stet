@@ -11,11 +11,16 @@ pub data Findings {
   sequence: List<HoldNumber>,
   required: List<HoldNumber>,
   bypasses: List<ShownBypass>,
+  unclimbed: List<Allowance>,
   other_methods: List<ShownMethod>,
   out_of_date: List<OldAttempt>,
 }
 
 pub data ShownBypass { seen: SeenBypass, answered_by: Text?, methods: List<ShownMethod> }
+
+// An allowed bypass with no attempt that counts. It has no card, except on a page that was showing
+// it as one to fix.
+pub data Allowance { seen: SeenBypass, answered_by: Text }
 
 pub data ShownMethod {
   sequence: Sequence,
@@ -79,10 +84,12 @@ pub fn of(db: State, viewer: Viewer, log: Log) -> Findings {
 
   (route, attempts) = (log.route, log.attempts.values())
   others = route.sequences(attempts).filter(sequence => not route.is_shortcut(sequence))
+  listed = route.listed(attempts)
   Findings {
     sequence: route.plan.sequence,
     required: route.plan.holds().filter(hold => route.plan.required.has(hold)),
-    bypasses: shown_bypasses(db, viewer, log, route.listed(attempts)),
+    bypasses: shown_bypasses(db, viewer, log, listed),
+    unclimbed: unlisted_allowances(db, route, listed),
     other_methods: shown_methods(db, viewer, log, others),
     out_of_date: old_attempts(db, viewer, log).reversed(),
   }
@@ -124,6 +131,19 @@ fn shown_bypasses(
 
   prove has_one_card_each(cards)
   cards.sorted_by(prominence)
+}
+
+fn unlisted_allowances(
+  db: State,
+  route: Route,
+  listed: Map<Bypass, List<Sequence>>,
+) -> List<Allowance> {
+  route.standing_answers()
+    .filter((bypass, _) => not listed.has(bypass))
+    .map((bypass, answer) => Allowance {
+      seen: SeenBypass(route, bypass, answer.verdict),
+      answered_by: account.name_of(db, answer.setter_id),
+    })
 }
 
 // Those that still need a setter come first. After that they're ordered as methods are.
@@ -199,6 +219,7 @@ pub fn shown_attempt(db: State, viewer: Viewer, id: Str, attempt: Attempt) -> Sh
 pub spec fn is_judged_by(found: Findings, route: Route) -> Bool {
   has_one_card_each(found.bypasses)
     and (every card in found.bypasses { is_card_of(card, route) })
+    and (every it in found.unclimbed { it.seen.verdict == verdict_on(route, it.seen.bypass()) })
     and every method in found.other_methods {
       is_lined_up(method, route.plan) and not route.is_shortcut(method.sequence)
     }

@@ -48,6 +48,12 @@ export query get(user: User, db: State, id: Text) -> RoutePage {
     }
   }
 
+  claim if succeeds and result.findings is some(found) {
+    db.saved_route(id) is some(route) and every it in found.unclimbed {
+      if it.seen.verdict == :allowed { is_allowed(route, it.seen.bypass()) }
+    }
+  }
+
   // A tester gets the plan and the others' attempts only while they have an attempt of their own.
   claim if succeeds and result.findings is not none {
     (db.routes.row(id) is some(stored)

@@ -127,13 +127,16 @@ test "only a setter answers, and not over another's answer that they haven't see
   })
 }
 
-test "a setter answers shortcuts, and those that still need work stay on top" with test_tabs {
+test "a setter answers shortcuts, and a reload puts those that still need work on top"
+    with test_tabs {
   play(() => {
     (Event { ann, bo, .. }, id) = open_route()
     for sequence in ["1 5 6 8", "1 4 6 8", "1 4 5 8"] { _ = climb(bo, id, sequence) }
     tab = ann.open_tab("/routes/{id}")
     tab.click("Allow it: skips hold 4, by 1 5")
     tab.click("Mark to fix: skips hold 5, by 4 6")
+    expect tab.texts(css("h3")) == ["Skips hold 4", "Skips hold 5", "Skips hold 6"]
+    tab.reload()
     expect tab.texts(css("h3")) == ["Skips hold 6", "Skips hold 5", "Skips hold 4"]
     verdicts: List<Text> = ["Not answered yet", "Ann marked it to fix", "Ann allowed it"]
     tester = bo.open_tab("/routes/{id}")

@@ -2,9 +2,10 @@
 import calls
 import icons { Icon }
 import ../../share/sequences { HoldNumber, Sequence }
-import ../../src/findings { SeenBypass, ShownBypass }
+import ../../src/findings { SeenBypass, ShownBypass, ShownMethod }
 import ../../src/route { Verdict }
 import ../../src/shortcuts
+import ./card_order { attempt_count }
 import ./method_card { Method }
 import ./wording
 
@@ -21,16 +22,30 @@ pub view BypassCards(
     cards.filter(card => card.methods[1..].any(it => it.sequence == drawn)).map(it => name(it.seen))
   )
 
+  // A post, a withdrawal or an edit can move the cards between the two halves of a second press.
+  var at_last_press: List<List<ShownMethod>>? = none
+  live has_shifted = @at_last_press is some(was) and was != cards.map(card => card.methods)
+
+  action note_press() {
+    restart if running
+
+    @at_last_press = cards.map(card => card.methods)
+    await sleep(2s)
+    @at_last_press = none
+  }
+
   for card in cards key earliest(card) {
     <BypassCard
       route_id={route_id}
       may_answer={may_answer}
+      has_shifted={@has_shifted}
       card={card}
       drawn={drawn}
       is_open={@opened.has(name(card.seen))}
       on.open={
         if value { @opened.add(name(card.seen)) } else { @opened.swap_remove(name(card.seen)) }
       }
+      on.press={note_press()}
       on.draw={on.draw(value)}
       on.repeat={on.repeat(value)}
     />
@@ -48,10 +63,12 @@ fn earliest(card: ShownBypass) -> Text {
 view BypassCard(
   route_id: Text,
   may_answer: Bool,
+  has_shifted: Bool,
   card: ShownBypass,
   drawn: [HoldNumber],
   is_open: Bool,
   on.open: Bool,
+  on.press,
   on.draw: List<HoldNumber>,
   on.repeat: Sequence,
 ) {
@@ -72,9 +89,10 @@ view BypassCard(
     </div>
     <Decision
       route_id={route_id}
-      bypass={card.seen}
-      answered_by={card.answered_by else ""}
+      card={card}
       may_answer={may_answer}
+      has_shifted={has_shifted}
+      on.press={on.press()}
     />
     <ul class="methods">
       for method in @shown key sequences.write(method.sequence) {
@@ -102,34 +120,42 @@ view BypassCard(
   </article>
 }
 
-view Decision(route_id: Text, bypass: SeenBypass, answered_by: Str, may_answer: Bool) {
-  live decision = calls.deciding_on(bypass)
+view Decision(route_id: Text, card: ShownBypass, may_answer: Bool, has_shifted: Bool, on.press) {
+  live decision = calls.deciding_on(card.seen)
+  live answered_by = card.answered_by else ""
 
   fn answer(verdict: Verdict) {
+    if has_shifted {
+      fail calls.invalid("The cards have just changed. Check them, and answer again.")
+    }
+
+    on.press()
     await Server.shortcuts.answer(route_id, @decision.seen, verdict)
   }
 
-  <div class="row decision" tabindex="-1">
-    match bypass.verdict {
+  <div class="decision" tabindex="-1">
+    match card.seen.verdict {
       none => <span class="status danger">"Not answered yet"</span>
-      some(:to_fix) => <span class="status warning">"{answered_by} marked it to fix"</span>
-      some(:allowed) => <span class="status success">"{answered_by} allowed it"</span>
+      some(:to_fix) => <span class="status warning">"{@answered_by} marked it to fix"</span>
+      some(:allowed) => <span class="status success">"{@answered_by} allowed it"</span>
     }
     if may_answer {
-      <div class="row end">
-        if bypass.verdict != :to_fix {
+      <div class="answers">
+        if card.seen.verdict != :to_fix {
+          // With no attempt left, an allowed bypass has gone, and its card only keeps its place.
           <button
             class="small"
-            aria-label="Mark to fix: {name(bypass)}"
+            aria-label="Mark to fix: {name(card.seen)}"
+            disabled={attempt_count(card) == 0}
             on.click={await answer(:to_fix)}
           >
             "Mark to fix"
           </button>
         }
-        if bypass.verdict != :allowed {
+        if card.seen.verdict != :allowed {
           <button
-            class="small"
-            aria-label="Allow it: {name(bypass)}"
+            class="small allow"
+            aria-label="Allow it: {name(card.seen)}"
             on.click={await answer(:allowed)}
           >
             "Allow it"
@@ -146,7 +172,7 @@ fn name(bypass: SeenBypass) -> Text {
 
 fn totals(card: ShownBypass) -> Text {
   methods = card.methods.size.with_noun("method", "methods")
-  attempts = card.methods.sum(method => method.attempts.size)
+  attempts = attempt_count(card)
   if attempts == 0 { return "{methods} · No attempt on it counts now" }
   "{methods} · {attempts.with_noun("attempt", "attempts")}"
 }

@@ -4,6 +4,7 @@ import ../../share/sequences { HoldNumber, Sequence }
 import ../../src/findings { ShownMethod }
 import ../../src/route_page { RoutePage }
 import ./bypass_cards { BypassCards }
+import ./card_order { CardOrder }
 import ./history { Changes, OutOfDate }
 import ./layout { BackLink }
 import ./method_card { MethodCard }
@@ -17,9 +18,11 @@ import ./wall_drawing { Marks, WallDrawing, WallKey }
 // plan.
 view RouteScreen(id: Text, edit draw: Text? = none) at "/routes/{id}" in Shell {
   live route = await Server.route_page.get(id)
-  live methods = all_methods(@route)
-  live bypasses = @route.findings?.bypasses else []
+  var last_order = CardOrder()
+  live order = @route.findings.map(found => @last_order.following(found)) else CardOrder()
+  live bypasses = @order.cards
   live others = @route.findings?.other_methods else []
+  live methods = @bypasses.flat_map(card => card.methods) + @others
   live drawn =
     @methods.first_where(method => @draw is none or @draw == sequences.write(method.sequence))
   live marks = Marks {
@@ -31,6 +34,12 @@ view RouteScreen(id: Text, edit draw: Text? = none) at "/routes/{id}" in Shell {
   }
 
   var asked_about: Sequence? = none
+
+  task remember_order {
+    restart on @route.findings
+
+    @last_order = @order
+  }
 
   // Picking the method that's already drawn takes it off.
   fn pick(sequence: List<HoldNumber>) {
@@ -126,7 +135,6 @@ view Cards(title: Str, count: Int, children: view(), ...section) {
   </section>
 }
 
-// In the order of the page.
 pub fn all_methods(route: RoutePage) -> List<ShownMethod> {
   findings = route.findings else return []
   findings.bypasses.flat_map(card => card.methods) + findings.other_methods
