@@ -188,6 +188,56 @@ test "an unsent attempt on the same holds isn't taken to be sent by a repeat" {
   })
 }
 
+// Loses every request, or every reply, from this press until the page gives up on it.
+fn press_in_vain(tab: BrowserTab, target: Str, is_saved: Bool) {
+  tab.set_network(if is_saved { :lost_reply(5000) } else { :lost_request(5000) })
+  tab.click(target)
+  expect becomes_true(2m, () => tab.screen().contains("This may or may not have been saved"))
+  tab.set_network(:ok)
+}
+
+// Bo has posted the plan, and can't tell whether the form has posted it again. He then repeats it.
+fn repeat_after_the_form(is_saved: Bool) -> (BrowserTab, TestClient, Text) {
+  (Event { bo, .. }, id) = open_route()
+  _ = climb(bo, id, plan)
+  tab = bo.open_tab("/routes/{id}/attempt")
+  tab.type("Holds, in order", plan)
+  press_in_vain(tab, "Post attempt", is_saved)
+  for target in [Text("Slab"), button(plan)] { tab.click(target) }
+  expect tab.is_visible(already_known) and not tab.screen().contains("earlier try")
+  (tab, bo, id)
+}
+
+test "a repeat is an attempt of its own, though the form's reply was lost on the same holds" {
+  play(() => {
+    (_, bo, id) = repeat_after_the_form(true)
+    expect logged(bo, id) == ["{plan}: Bo, Bo, Bo"]
+  })
+}
+
+test "an attempt whose request was lost comes back to be sent, after a repeat of its holds" {
+  play(() => {
+    (tab, bo, id) = repeat_after_the_form(false)
+    expect logged(bo, id) == ["{plan}: Bo, Bo"]
+    tab.click("Post an attempt")
+    expect tab.value("Holds, in order") == plan
+    expect tab.is_visible("This wasn't saved. Please send it again.")
+    tab.click("Post attempt")
+    expect logged(bo, id) == ["{plan}: Bo, Bo, Bo"]
+  })
+}
+
+test "a repeat that may not have been saved is saved once if it's pressed again" {
+  play(() => {
+    (Event { bo, .. }, id) = open_route()
+    _ = climb(bo, id, plan)
+    tab = bo.open_tab("/routes/{id}")
+    press_in_vain(tab, button(plan), each(true, false))
+    tab.click(button(plan))
+    expect logged(bo, id) == ["{plan}: Bo, Bo"]
+  })
+}
+
 test "a repeat is refused when the log is full" {
   set_time_limit(3m)
   play(() => {
