@@ -238,6 +238,51 @@ test "a repeat that may not have been saved is saved once if it's pressed again"
   })
 }
 
+type Fate = saved | request_lost | reply_lost
+
+fn press_with(tab: BrowserTab, target: Str, fate: Fate) {
+  if fate == :saved { tab.click(target) } else { press_in_vain(tab, target, fate == :reply_lost) }
+}
+
+// Returns what the form then has, and what it says of their attempt.
+fn form_afterwards(tab: BrowserTab, route_id: Str) -> List<Text> {
+  tab.visit("/routes/{route_id}/attempt")
+  wait(15s)
+  [tab.value("Holds, in order"), tab.value("Comment")] + tab.texts(css("main"))
+}
+
+test "whatever becomes of either, the form's attempt fares as it would with no repeat" {
+  set_time_limit(3m)
+  play(() => {
+    (event, id) = open_route()
+    di = event.add("Di", :tester)
+    (of_form, of_repeat, comment) = (each(Fate.all), each(Fate.all), each("", "Easy"))
+    is_repeat_first = each(true, false)
+
+    // Bo and Di do just the same, except that only Bo presses "I climbed this too".
+    var forms = List<List<Text>>()
+    for presses in [true, false] {
+      client = if presses { event.bo } else { di }
+      _ = climb(client, id, plan)
+      tab = client.open_tab("/routes/{id}")
+      if presses and is_repeat_first { press_with(tab, button(plan), of_repeat) }
+      tab.click("Post an attempt")
+      tab.type("Holds, in order", plan)
+      tab.type("Comment", comment)
+      press_with(tab, "Post attempt", of_form)
+      if of_form != :saved { tab.click("Slab") }
+      if presses and not is_repeat_first { press_with(tab, button(plan), of_repeat) }
+      forms.push(form_afterwards(tab, id))
+    }
+
+    expect forms[0] == forms[1]
+    testers = methods_for(di, id)[0].attempts.map(it => it.tester)
+    expect testers.count(it => it == "Di") == if of_form == :request_lost { 1 } else { 2 }
+    expect testers.count(it => it == "Bo") - testers.count(it => it == "Di")
+      == if of_repeat == :request_lost { 0 } else { 1 }
+  })
+}
+
 test "a repeat is refused when the log is full" {
   set_time_limit(3m)
   play(() => {

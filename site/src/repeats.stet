@@ -64,6 +64,10 @@ pub action send(route: RoutePage, sequence: Sequence, answer: Answer?) {
     id == route.id and typed == sequences.write(sequence) and comment == ""
   }
 
+  // The page takes a call that's just like an unanswered one for another try of it. So a repeat
+  // never makes the form's call.
+  claim Server.attempts.post never called
+
   outcome = await posting.post(route, sequences.write(sequence), answer, "")
   posting.announce(route.id, outcome)
 }
