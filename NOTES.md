@@ -51,7 +51,7 @@ Anyone can create an account and start a competition. Each competition has its o
 ### Repeats
 - A repeat adds one attempt, with exactly the holds of the method that was pressed, in the presser's
   own name.
-- It never sends, changes or discards an unsent attempt that's kept on the device.
+- It never sends, changes or discards the form's attempt, even one that may not have been saved.
 
 ## Other rules
 - A tester sees the plan only once they've posted an attempt on that route, so that their first try
@@ -104,6 +104,8 @@ Anyone can create an account and start a competition. Each competition has its o
   posted until they've answered.
 - While a repeat is being sent, another press on that method adds nothing. A press on another method
   is a repeat of its own. A double tap is one press, however soon the reply comes.
+- If a repeat may not have been saved, the next press on that method is another try of it, and it's
+  saved only once. It's never taken for a try of the form's attempt, nor that for a try of it.
 
 ### Bypasses
 - Shortcuts with the same skipped holds and the same crossing are one bypass. A crossing is the

@@ -160,7 +160,7 @@ test "a tester who hasn't posted can't tell which holds are the hard section" wi
         expect event.bo.send(probe) fails e and e.kind is :forbidden
       }
     },
-    except: ["POST /_calls/attempts/post"],
+    except: ["POST /_calls/attempts/post", "POST /_calls/attempts/repeat"],
   )
 }
 
@@ -214,7 +214,8 @@ const not_for_outsiders = """
 
 const not_for_testers = """
   {not_for_outsiders} /_calls/competitions/overview /_calls/crew/list /_calls/crew/leave
-  /_calls/board/routes /_calls/route_page/get /_calls/attempts/post /_calls/attempts/withdraw
+  /_calls/board/routes /_calls/route_page/get /_calls/attempts/post /_calls/attempts/repeat
+  /_calls/attempts/withdraw
   """
 
 // This is called for each of two crews, on one server. Its calls are the test's examples.
@@ -230,6 +231,7 @@ fn set_up_crew(name: Str) -> Customer {
   route_id = set_route(head, id, "{name} slab")
   for climber in [copy head, copy tester, copy leaver] {
     _ = climber.send(Server.attempts.post(route_id, 0, "1 9 8", "{name} went left"))
+    _ = climber.send(Server.attempts.repeat(route_id, 0, "1 9 8"))
   }
 
   move_hold(head, route_id, 2, note: "{name} moved it")

@@ -21,6 +21,7 @@ pub type RouteCall =
   | delete(Seen<SeenRoute>)
   | change(Text, Seen<SeenHold>, Spot?, Note)
   | post(Text, Version, Text, Note)
+  | repeat(Text, Version, Text)
   | withdraw(Text, Text)
   | answer(Text, Seen<SeenBypass>, Verdict)
 
@@ -54,6 +55,7 @@ fn make_call(user: User, edit db: State, edit tx: Tx, call: RouteCall) {
     :change(id, seen, to, note) => holds.change(user, edit db, edit tx, id, seen, to, note)
     :post(id, version, typed, comment) =>
       _ = attempts.post(user, edit db, edit tx, id, version, typed, comment)
+    :repeat(id, version, typed) => _ = attempts.repeat(user, edit db, edit tx, id, version, typed)
     :withdraw(id, attempt_id) => attempts.withdraw(user, edit db, id, attempt_id)
     :answer(id, seen, verdict) => shortcuts.answer(user, edit db, id, seen, verdict)
   }
@@ -62,7 +64,7 @@ fn make_call(user: User, edit db: State, edit tx: Tx, call: RouteCall) {
 spec fn is_from_the_crew(call: RouteCall, db: State, user: User) -> Bool {
   route_id = match call {
     :get(id) | :editable(id) | :update(id, _) | :change(id, _, _, _) => id
-    :post(id, _, _, _) | :withdraw(id, _) | :answer(id, _, _) => id
+    :post(id, _, _, _) | :repeat(id, _, _) | :withdraw(id, _) | :answer(id, _, _) => id
     :delete(seen) => seen.value.id
   }
 

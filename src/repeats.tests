@@ -192,7 +192,8 @@ test "an unsent attempt on the same holds isn't taken to be sent by a repeat" {
 fn press_in_vain(tab: BrowserTab, target: Str, is_saved: Bool) {
   tab.set_network(if is_saved { :lost_reply(5000) } else { :lost_request(5000) })
   tab.click(target)
-  expect becomes_true(2m, () => tab.screen().contains("This may or may not have been saved"))
+  wait(1m)
+  expect tab.screen().contains("This may or may not have been saved")
   tab.set_network(:ok)
 }
 

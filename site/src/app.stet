@@ -29,6 +29,12 @@ claim before Server.attempts.post(version: posted, sequence: typed) {
   }
 }
 
+claim before Server.attempts.repeat(version: posted, sequence: typed) {
+  any changes.version_to_post(used: holds) returned picked {
+    picked == posted and holds == sequences.holds_in(typed)
+  }
+}
+
 // Routes are secret, and a gym's tablet is shared, so a draft doesn't outlast a sign-out.
 const config = site.Config { erase_unsent_at_sign_out: true }
 

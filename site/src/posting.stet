@@ -14,6 +14,11 @@ pub fn post(route: RoutePage, typed: Str, answer: Answer?, comment: Note) -> Out
   await Server.attempts.post(route.id, version, typed, comment)
 }
 
+pub fn repeat(route: RoutePage, typed: Str, answer: Answer?) -> Outcome {
+  version = version_climbed(route, sequences.holds_in(typed), answer)
+  await Server.attempts.repeat(route.id, version, typed)
+}
+
 // Fails if the tester has still to say when they climbed.
 pub fn version_climbed(route: RoutePage, holds: [HoldNumber], answer: Answer?) -> Size {
   changes.version_to_post(route.changes, route.version, holds, answer)

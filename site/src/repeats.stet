@@ -58,16 +58,16 @@ pub view RepeatDialog(route: RoutePage, sequence: Sequence, on.close) {
 pub action send(route: RoutePage, sequence: Sequence, answer: Answer?) {
   skip if running for sequence
 
-  // It posts at most one attempt, on this route, with just these holds and no comment.
-  claim Server.attempts.post.calls.size <= 1
-  claim before Server.attempts.post(route_id: id, sequence: typed, comment: comment) {
-    id == route.id and typed == sequences.write(sequence) and comment == ""
+  // It posts at most one attempt, on this route, with just these holds.
+  claim Server.attempts.repeat.calls.size <= 1
+  claim before Server.attempts.repeat(route_id: id, sequence: typed) {
+    id == route.id and typed == sequences.write(sequence)
   }
 
   // The page takes a call that's just like an unanswered one for another try of it. So a repeat
   // never makes the form's call.
   claim Server.attempts.post never called
 
-  outcome = await posting.post(route, sequences.write(sequence), answer, "")
+  outcome = await posting.repeat(route, sequences.write(sequence), answer)
   posting.announce(route.id, outcome)
 }
