@@ -1,9 +1,12 @@
 import test_tabs { BrowserTab, css, open_tab }
 import server/scenarios { becomes_true, wait }
+import ../share/sequences
 import ./account { sign_in_by_form }
 import ./attempts { climb, findings_for, methods_for, open_route }
 import ./crew { Event, let_in }
 import ./main { play }
+import ./setting { replan }
+import ./shortcuts { alerted }
 
 with scenarios, test_tabs
 
@@ -88,6 +91,23 @@ test "a mistake in the holds is explained, and what was typed stays" {
     expect tab.is_visible("Hold 12 isn't on the wall.") and tab.value("Holds, in order") == "1 2 12"
     post_by_form(tab, "1-8")
     expect tab.is_visible("“1-8” isn't a hold's number. List each hold, as in 1 2 5 6.")
+  })
+}
+
+test "holds with two dots between them are refused, and raise no alert" {
+  play(() => {
+    (Event { ann, bo, .. }, id) = open_route()
+    tab = bo.open_tab("/routes/{id}/attempt")
+    (typed, word) = each(("1 2 3..8", "3..8"), ("1 2 3...8", "3...8"), ("1 2 3 .. 8", ".."))
+    post_by_form(tab, typed)
+    expect methods_for(ann, id).map(method => method.sequence) == [] and alerted(ann).is_empty()
+    expect tab.is_visible("“{word}” isn't a hold's number. List each hold, as in 1 2 5 6.")
+    expect tab.value("Holds, in order") == typed
+    expect replan(ann, id, "1..8", [1]) fails e and e.message.starts_with("“1..8” isn't")
+
+    for dotted in ["1.2.3", "1. 2. 3."] { _ = climb(bo, id, dotted) }
+    expect methods_for(ann, id).map(it => (sequences.write(it.sequence), it.attempts.size))
+      == [("1 2 3", 2)]
   })
 }
 
