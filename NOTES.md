@@ -60,8 +60,9 @@ Anyone can create an account and start a competition. Each competition has its o
 - A required hold is skipped only if the climber got past it, by using a hold that comes later in
   the plan or by ending on the top. So a fall skips none of the holds above it, and someone who
   pulls on above the hard section is shown as a shortcut, which a setter can allow.
-- A sequence may use a hold more than once. It's typed with spaces, commas, dots or arrows between
-  the numbers. "3-6" is refused, since it might mean two holds or four.
+- A sequence may use a hold more than once. It's typed with spaces, commas, single dots or arrows
+  between the numbers. "3-6" is refused in an attempt or a plan, since it might mean two holds or
+  four, and so are two or more dots in a row, as in "3..6".
 - Taking the hard section's holds in another order is a variation, and not a shortcut.
 - Turning a hold in place, or taking it off, ends attempts as moving it does. A change can't be undone.
 - A hold that's in the plan can't be taken off. One that's taken off keeps its number, and an added

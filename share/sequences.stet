@@ -10,8 +10,8 @@ pub type Sequence = List<HoldNumber> where 1 <= it.size <= max_moves
 
 pub data Unreadable { message: Text }
 
-// Reads numbers that have spaces, commas, dots or arrows between them. A dash isn't accepted, since
-// "3-6" might mean two holds or four.
+// Reads numbers that have spaces, commas, single dots or arrows between them. A dash or a row of
+// dots isn't accepted, since "3-6" or "3..6" might mean two holds or four.
 pub fn parse(text: Str) -> Sequence {
   // The form asks about the holds that `holds_in` finds, so those have to be the ones that are
   // saved.
@@ -50,7 +50,13 @@ pub fn without(text: Str, hold: HoldNumber) -> Text {
 
 // A phone's number pad has a comma or a dot, and often no space.
 fn spaced(text: Str) -> Text {
-  text.replace("->", " ").replace("→", " ").replace(">", " ").replace(",", " ").replace(".", " ")
+  var bytes =
+    text.replace("->", " ").replace("→", " ").replace(">", " ").replace(",", " ").into_bytes()
+  for i in 0..bytes.size {
+    if bytes[i] == '.' and bytes.get(i - 1) != '.' and bytes.get(i + 1) != '.' { bytes[i] = ' ' }
+  }
+
+  bytes.utf8() else panic("only a dot was replaced")
 }
 
 fn hold_number(word: Str) -> HoldNumber? { HoldNumber.of(try word.parse_digits(10)) }
