@@ -35,17 +35,19 @@ fn allowed(sequence: Str = "1 2 3 5 7 8", hard: List<HoldNumber> = [4]) -> Scene
 
 pub fn Scene.make_hard(self, holds: List<HoldNumber>) { replan(@cy, @id, "1 2 3 4 5 6 7 8", holds) }
 
-// The toasts that Ann gets, once her page has caught up.
-pub fn Scene.told(self) -> List<Text> {
+pub fn Scene.told(self) -> List<Text> { toasts_on(@tab) }
+
+// The toasts that a page gets, once it has caught up.
+pub fn toasts_on(tab: BrowserTab) -> List<Text> {
   var told = List<Text>()
   for _ in 0..6 {
     wait(5s)
-    for text in @tab.texts(css(".toast")) {
+    for text in tab.texts(css(".toast")) {
       told.push(text.replace("Show", "").replace("×", "").trim())
     }
 
-    while @tab.count(css(".toast")) > 0 {
-      @tab.click(css(".toast:first-of-type [aria-label=Dismiss]"))
+    while tab.count(css(".toast")) > 0 {
+      tab.click(css(".toast:first-of-type [aria-label=Dismiss]"))
     }
   }
 

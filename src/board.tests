@@ -1,6 +1,7 @@
 import calls { Seen }
 import test_tabs { BrowserTab, css }
 import server/scenarios { becomes_true, wait }
+import ./allowances { toasts_on }
 import ./attempts { climb, findings_for, methods_for, open_route }
 import ./competitions { CompetitionDetails }
 import ./crew { Event, let_in, position_of, spring_open }
@@ -144,6 +145,26 @@ test "a setter is shown the newest 50 alerts, and an old one that moves up isn't
     expect tab.texts(css("#alerts strong")).last() == "Roof" and tab.count(css(".toast")) == 0
     _ = climb(event.bo, roof, "1 4 8")
     expect becomes_true(15s, () => tab.count(css(".toast")) == 1)
+  })
+}
+
+fn by_hold_9(times: Int) -> Text { "1 2 3 {"9 ".repeat(times)}7 8" }
+
+test "an alert that was too old to be listed isn't announced when a repeat brings it forward" {
+  play(() => {
+    (event, slab) = open_route()
+    (bo, di, roof) = (event.bo, event.add("Di", :tester), set_route(event.ann, event.id, "Roof"))
+    _ = climb(bo, slab, by_hold_9(1))
+    for times in 1..=50 { _ = climb(bo, roof, by_hold_9(times)) }
+    tab = event.ann.open_tab("/")
+    expect tab.texts(css("nav .badge")) == ["51"]
+
+    _ = climb(di, slab, by_hold_9(1))
+    bo.send(Server.attempts.withdraw(slab, methods_for(bo, slab)[0].attempts[0].id))
+    expect toasts_on(tab) == [] and tab.texts(css("nav .badge")) == ["51"]
+    _ = climb(di, slab, "1 2 3 7 8")
+    expect toasts_on(tab) == ["New shortcut on Slab: it skips holds 4, 5 and 6."]
+    expect tab.texts(css("nav .badge")) == ["52"]
   })
 }
 
