@@ -1,10 +1,12 @@
 import calls { Seen }
 import test_tabs { BrowserTab, css }
-import server/scenarios { becomes_true, wait }
+import server/scenarios { TestClient, becomes_true, wait }
+import ../share/sequences { HoldNumber }
 import ./allowances { toasts_on }
 import ./attempts { climb, findings_for, methods_for, open_route }
 import ./competitions { CompetitionDetails }
 import ./crew { Event, let_in, position_of, spring_open }
+import ./findings { ShownMethod }
 import ./holds { move_hold }
 import ./main { play }
 import ./setting { replan, set_route }
@@ -166,6 +168,63 @@ test "an alert that was too old to be listed isn't announced when a repeat bring
     expect toasts_on(tab) == ["New shortcut on Slab: it skips holds 4, 5 and 6."]
     expect tab.texts(css("nav .badge")) == ["52"]
   })
+}
+
+// Slab's bypasses are older than Roof's, so at first they're the ones that don't fit in the list.
+type Times = Int where 1 <= it <= 3
+type NearTheLimit = Int where 47 <= it <= 52
+type Stir = post(Times) | pass_on(Times) | withdraw(Times) | answer_on_roof | edit_slab | reload
+
+test "a setter is told of just the listed alerts that she hasn't had, however many are open" (
+  on_roof: NearTheLimit,
+  story: [Stir; 8],
+) {
+  set_time_limit(3m)
+  play(() => {
+    (Event { id, ann, bo }, slab) = open_route()
+    roof = set_route(ann, id, "Roof")
+    for sequence in [Text("1 2"), by_hold_9(1), by_hold_9(2)] { _ = climb(bo, slab, sequence) }
+    for times in 1..=on_roof { _ = climb(bo, roof, by_hold_9(times)) }
+    tab = ann.open_tab("/routes/{slab}")
+    var hard: List<HoldNumber> = [4, 5, 6], had = Set.of(open_on(ann, slab))
+    for stir in story {
+      match stir {
+        :post(times) => _ = climb(bo, slab, by_hold_9(times))
+        :withdraw(times) => withdraw_earliest(bo, slab, by_hold_9(times))
+        :pass_on(times) => if methods_for(ann, slab).any(it => is_by(it, by_hold_9(times))) {
+          _ = climb(bo, slab, by_hold_9(times))
+          withdraw_earliest(bo, slab, by_hold_9(times))
+        }
+        :answer_on_roof => answer_first(ann, roof, :allowed)
+        :edit_slab => {
+          hard = if hard.size == 3 { [4, 5] } else { [4, 5, 6] }
+          replan(ann, slab, "1 2 3 4 5 6 7 8", hard)
+          had = Set()
+        }
+        :reload => {
+          tab.reload()
+          had = Set.of(open_on(ann, slab))
+        }
+      }
+
+      listed = ann.send(Server.shortcuts.alerts(none)).newest.filter(it => it.route_id == slab)
+      expect toasts_on(tab).size == listed.count(alert => not had.has(alert.bypass.crossing))
+      had.extend(open_on(ann, slab))
+    }
+  })
+}
+
+fn open_on(setter: TestClient, route_id: Str) -> List<List<HoldNumber>> {
+  findings_for(setter, route_id).bypasses.map(card => card.seen.crossing)
+}
+
+fn is_by(method: ShownMethod, sequence: Str) -> Bool {
+  sequences.write(method.sequence) == sequence
+}
+
+fn withdraw_earliest(tester: TestClient, route_id: Str, sequence: Str) {
+  method = methods_for(tester, route_id).first_where(it => is_by(it, sequence)) else return
+  tester.send(Server.attempts.withdraw(route_id, method.attempts[0].id))
 }
 
 test "a long list of routes comes in pages, and a search looks through them all" {
