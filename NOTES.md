@@ -33,7 +33,8 @@ Anyone can create an account and start a competition. Each competition has its o
 - A bypass is never shown as allowed unless a setter allowed a method that now has its crossing to
   skip all of its skipped holds, and no hold in that crossing has changed since.
 - Repeating a known method, or posting another by a known bypass, never raises a second alert,
-  whether or not the first was answered.
+  whether or not the first was answered. Nor does it tell a setter of the first again, however many
+  are open.
 - A saved answer changes only when a setter answers again, and never when the route is edited.
 - The holds that are drawn as skipped are exactly those that the shortcut names.
 - Shortcuts come before every other method on a setter's page.
@@ -166,4 +167,5 @@ Anyone can create an account and start a competition. Each competition has its o
   leaves it, even if it had none for a while.
   - It's a new one if an edit changes its crossing or skipped holds, even back to what they were, or
     if the bypass was answered and no longer is.
-- A list of alerts shows the newest 50, and says how many there are in all.
+- A list of alerts shows the newest 50, and says how many there are in all. A setter is only told of
+  a new alert if it's among their newest 50 when their page hears of it, and not if it moves up later.

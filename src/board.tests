@@ -6,7 +6,7 @@ import ./allowances { toasts_on }
 import ./attempts { climb, findings_for, methods_for, open_route }
 import ./competitions { CompetitionDetails }
 import ./crew { Event, let_in, position_of, spring_open }
-import ./findings { ShownMethod }
+import ./findings { SeenBypass, ShownMethod }
 import ./holds { move_hold }
 import ./main { play }
 import ./setting { replan, set_route }
@@ -170,6 +170,20 @@ test "an alert that was too old to be listed isn't announced when a repeat bring
   })
 }
 
+test "a setter is told of the listed alerts that an edit makes new, though they're at the bottom" {
+  play(() => {
+    (Event { id, ann, bo }, slab) = open_route()
+    roof = set_route(ann, id, "Roof")
+    for times in 1..=51 {
+      _ = climb(bo, if times <= 4 { slab } else { roof }, by_hold_9(times))
+    }
+
+    tab = ann.open_tab("/")
+    replan(ann, slab, "1 2 3 4 5 6 7 8", [4, 5])
+    expect toasts_on(tab) == List.filled(3, Text("New shortcut on Slab: it skips holds 4 and 5."))
+  })
+}
+
 // Slab's bypasses are older than Roof's, so at first they're the ones that don't fit in the list.
 type Times = Int where 1 <= it <= 3
 type NearTheLimit = Int where 47 <= it <= 52
@@ -199,7 +213,8 @@ test "a setter is told of just the listed alerts that she hasn't had, however ma
         :edit_slab => {
           hard = if hard.size == 3 { [4, 5] } else { [4, 5, 6] }
           replan(ann, slab, "1 2 3 4 5 6 7 8", hard)
-          had = Set()
+          edited = open_on(ann, slab).map(seen => seen.crossing)
+          had.retain(seen => not edited.has(seen.crossing))
         }
         :reload => {
           tab.reload()
@@ -208,14 +223,14 @@ test "a setter is told of just the listed alerts that she hasn't had, however ma
       }
 
       listed = ann.send(Server.shortcuts.alerts(none)).newest.filter(it => it.route_id == slab)
-      expect toasts_on(tab).size == listed.count(alert => not had.has(alert.bypass.crossing))
+      expect toasts_on(tab).size == listed.count(alert => not had.has(alert.bypass))
       had.extend(open_on(ann, slab))
     }
   })
 }
 
-fn open_on(setter: TestClient, route_id: Str) -> List<List<HoldNumber>> {
-  findings_for(setter, route_id).bypasses.map(card => card.seen.crossing)
+fn open_on(setter: TestClient, route_id: Str) -> List<SeenBypass> {
+  findings_for(setter, route_id).bypasses.map(card => card.seen)
 }
 
 fn is_by(method: ShownMethod, sequence: Str) -> Bool {

@@ -1,5 +1,7 @@
 // The alerts that bypasses raise, and setters' answers to them.
 import calls { CallError, Seen }
+import codec
+import sha256
 import server/backend { User }
 import server/private_rows { Private }
 import ../share/colors { Color }
@@ -8,7 +10,7 @@ import ./access { Log, Viewer }
 import ./departures { Step }
 import ./findings { SeenBypass, ShownAttempt }
 import ./plan { Bypass }
-import ./route { Verdict, is_answered_with, verdict_on }
+import ./route { Route, Verdict, is_answered_with, verdict_on }
 import ./state { State }
 
 // Each of a setter's screens waits for the alerts, so testers mustn't be able to make them large.
@@ -17,9 +19,10 @@ const max_listed = 50
 
 // `id` stays the same whichever methods and attempts the bypass gets or loses. It changes when the
 // alert is a new one, so that a setter who was told of the bypass before is told again. `sequence`
-// and `steps` are those of the `first` attempt.
+// and `steps` are those of the `first` attempt. `fingerprint` is a short stand-in for `id`.
 pub data Alert {
   key id: Text,
+  fingerprint: Text,
   competition_id: Text,
   competition_name: Text,
   route_id: Text,
@@ -32,8 +35,9 @@ pub data Alert {
   attempt_count: Int,
 }
 
-// `count` includes those that are too old to be among the `newest`.
-pub data Alerts { count: Int, newest: List<Alert> }
+// `count` and `fingerprints` include those that are too old to be among the `newest`. A withdrawal
+// can bring one of those to any place in the list, and a page has to know that it isn't new.
+pub data Alerts { count: Int, fingerprints: List<Text>, newest: List<Alert> }
 
 // The unanswered bypasses, newest first, in every competition that the user sets for or in one.
 export query alerts(user: User, db: State, competition_id: Text?) -> Alerts {
@@ -44,7 +48,7 @@ export query alerts(user: User, db: State, competition_id: Text?) -> Alerts {
 
   claim if succeeds { result.newest.size <= 50 }
 
-  var count = 0, found = List<Alert>()
+  var count = 0, fingerprints = List<Text>(), found = List<Alert>()
   for viewer in access.setter_viewers(db, user) {
     invariant found.size <= 50 and every alert in found { is_for(alert, db, user) }
 
@@ -52,11 +56,12 @@ export query alerts(user: User, db: State, competition_id: Text?) -> Alerts {
     for route_id in access.route_ids(db, viewer) {
       on_route = alerts_on(db, viewer, route_id)
       count += on_route.count
+      fingerprints.extend(on_route.fingerprints)
       found = newest_of(found + on_route.newest)
     }
   }
 
-  Alerts { count, newest: found }
+  Alerts { count, fingerprints, newest: found }
 }
 
 fn newest_of(alerts: [Alert]) -> List<Alert> {
@@ -83,6 +88,9 @@ fn alerts_on(db: State, viewer: Viewer, route_id: Str) -> Alerts {
 
   Alerts {
     count: unanswered.size,
+    fingerprints: unanswered.map(
+      ((bypass, _)) => fingerprint(alert_id(route_id, log.route, bypass))
+    ),
     newest: latest
       .map(((bypass, methods)) => alert_for(db, viewer, route_id, log, bypass, methods))
       .reversed(),
@@ -106,21 +114,30 @@ fn alert_for(
 
   route = log.route
   counted = log.attempts.filter((_, it) => methods.has(it.sequence) and route.counts(it))
-  (name, seen) = (bypass.name(), SeenBypass(route, bypass, none))
+  id = alert_id(route_id, route, bypass)
   Alert {
-    id: "{route_id} {seen.since}: {name} #{route.renewals.get(name) else 0}",
+    id,
+    fingerprint: fingerprint(id),
     competition_id: viewer.competition_id,
     competition_name: access.competition(db, viewer).name,
     route_id,
     route_name: route.name,
     color: route.color,
-    bypass: seen,
+    bypass: SeenBypass(route, bypass, none),
     sequence: methods[0],
     steps: departures.compare(route.plan, methods[0]),
     first: findings.shown_attempt(db, viewer, counted.key_at(0), counted.value_at(0)),
     attempt_count: counted.size,
   }
 }
+
+fn alert_id(route_id: Str, route: Route, bypass: Bypass) -> Text {
+  (name, since) = (bypass.name(), route.wall.settled_since(bypass.crossing))
+  "{route_id} {since}: {name} #{route.renewals.get(name) else 0}"
+}
+
+// An id spells out its crossing, which a tester can make 150 holds long.
+fn fingerprint(id: Str) -> Text { codec.hex(sha256.sha256(id)[..8]) }
 
 // That's one for each attempt in a full log. An answer is saved with each of its bypass's methods,
 // and is kept when their attempts have gone.

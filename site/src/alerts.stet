@@ -17,7 +17,7 @@ pub view AlertList(alerts: Alerts, names_competition: Bool = false) {
           <AlertCard alert={alert} names_competition={names_competition}/>
         }
       </ul>
-      if is_cut_short(alerts) {
+      if alerts.count > alerts.newest.size {
         <p>"These are the newest {alerts.newest.size}. A route's page has all of its own."</p>
       }
     </div>
@@ -54,28 +54,21 @@ view AlertCard(alert: Alert, names_competition: Bool) {
   </li>
 }
 
-// Shows a toast for each alert that's raised while the page is open, and never for the same one
-// twice.
+// Shows a toast for each listed alert that's raised while the page is open, and never for the same
+// one twice.
 pub view AlertToasts(alerts: Alerts) {
-  var known = Set.of(alerts.newest.map(alert => alert.id))
-  var was_cut_short = is_cut_short(alerts)
+  var known = Set.of(alerts.fingerprints)
 
   task announce_new_alerts {
     restart on alerts
 
-    // When an alert is answered, an old one that didn't fit takes the last place.
-    last_known = alerts.newest.find_last_where(alert => @known.has(alert.id)) else 0
-    for i, alert in alerts.newest {
-      is_old = @was_cut_short and i > last_known
-      if not @known.has(alert.id) and not is_old { announce(alert) }
-      @known.add(alert.id)
+    for alert in alerts.newest {
+      if not @known.has(alert.fingerprint) { announce(alert) }
     }
 
-    @was_cut_short = is_cut_short(alerts)
+    @known.extend(alerts.fingerprints)
   }
 }
-
-fn is_cut_short(alerts: Alerts) -> Bool { alerts.count > alerts.newest.size }
 
 action announce(alert: Alert) {
   overlap if running
