@@ -3,9 +3,12 @@ import test_tabs { css }
 import server/scenarios { TestClient }
 import ./account { on_a_phone }
 import ./attempts { climb, open_route }
-import ./crew { Event, position_of }
+import ./crew { Event, position_of, spring_open }
+import ./holds { move_hold }
 import ./main { play }
 import ./people { invited }
+import ./route { Verdict }
+import ./setting { set_route }
 import ./shortcuts { answer_first }
 import ./state { CrewRole }
 
@@ -31,5 +34,39 @@ test "a long name leaves all of its answer inside the card, on a phone" {
     (card, line) = (tab.bounding_box(css(".bypass")), tab.bounding_box(css(".status")))
     expect line.x >= card.x and line.x + line.width <= card.x + card.width
     expect not tab.overflows_horizontally(css("html, .bypass, .status"))
+  })
+}
+
+const all_that_shows =
+  "html, header, main, main :is(div, p, span, li, td, a, article, strong, small):not(.sr-only)"
+
+test "no name is cut off or makes anything scroll sideways, on any screen that shows one" {
+  set_time_limit(3m)
+  play(() => {
+    stem = each("W".repeat(99), "Fernandez ".repeat(9) + "Fernandez")
+    event = spring_open()
+    setter = event.add_named("setter", "{stem}a", :head_setter)
+    tester = event.add_named("tester", "{stem}b", :tester)
+    _ = event.add_named("newcomer", "{stem}c", :waiting)
+    id = set_route(setter, event.id)
+    for sequence in ["1 2", "1 3", "1 9 8", "1 7 8", "3 7 8"] {
+      _ = climb(tester, id, sequence, "Hi")
+    }
+
+    for verdict in Verdict.all { answer_first(setter, id, verdict) }
+    move_hold(setter, id, 2)
+    _ = climb(setter, id, "1 3")
+
+    tab = on_a_phone("setter", "/")
+    competition: Text = "/competitions/{event.id}"
+    for address in ["/", competition, "{competition}/crew", "/routes/{id}", "/people"] {
+      tab.visit(address)
+      if address == "/routes/{id}" { tab.click("1 attempt no longer counts") }
+      for width in [360, 600, 820, 1280] {
+        tab.resize(width, 640)
+        expect tab.screen().contains(stem)
+        expect not tab.overflows_horizontally(css(all_that_shows))
+      }
+    }
   })
 }
