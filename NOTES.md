@@ -90,6 +90,7 @@ Anyone can create an account and start a competition. Each competition has its o
     not it keeps the 9, or if it drops the 9 and keeps such a hold.
 - An attempt, a new route or an edit of one is kept on the device until it's sent, discarded or
   its author signs out. When an attempt comes back, the tester says again when they climbed.
+- Anyone's name wraps wherever it's shown, even if it's one word, and makes nothing scroll sideways.
 - Everyone on the crew can read the note on a changed hold.
 - Editing the plan or the hard section judges every attempt afresh, and gathers the bypasses afresh.
 - The attempts of someone who leaves or is removed stay in the log.

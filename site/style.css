@@ -14,6 +14,15 @@ main.flow > .back + * { margin-top: 0.5rem }
 .cards a:hover { border-color: var(--ring) }
 h1, h2, h3 { overflow-wrap: anywhere }
 
+/* Put this round any text that has someone's name, which may be one word of 100 letters. */
+.named { min-width: 0; white-space: normal; overflow-wrap: anywhere }
+
+/* The bar grows to hold its account's name. */
+.shell > header { height: auto; min-height: 3.25rem }
+.shell > header > .row { flex: 0 1 auto; min-width: 0; max-width: 28rem }
+.shell > header > .row button { max-width: 100%; text-align: start }
+.shell > header > :is(.brand, nav) { flex-shrink: 0 }
+
 .sign-in { width: 100%; max-width: 24rem; margin-inline: auto }
 .signed-out { visibility: hidden }
 .sign-in-again { width: 26rem; border: 0; background: none; box-shadow: none }
@@ -54,6 +63,7 @@ label.inline input { width: 3.5rem }
 }
 
 .crew > li { align-items: center; gap: 0.5rem 0.75rem }
+.crew > li > .row { flex-wrap: wrap; max-width: 100% }
 
 .findings { --gap: 1.75rem }
 .beside-wall section.stack { --gap: 0.75rem; outline: none }

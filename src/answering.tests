@@ -131,7 +131,8 @@ test "an answer leaves each card where it was, and no button in the place of the
     (verdict, label) = each(presses)
     (_, id) = with_both(verdict)
     tab = on_a_phone("Ann", "/routes/{id}")
-    tab.resize(each(360, 412, 1280), 640)
+    (width, height) = each((360, 640), (412, 640), (820, 1180), (1280, 640))
+    tab.resize(width, height)
     (places, spot) = (tab.bounding_boxes(css(".bypass")), tab.bounding_box(button(label, "3 9 7")))
     touch(tab, spot)
     wait(1s)

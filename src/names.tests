@@ -37,8 +37,11 @@ test "a long name leaves all of its answer inside the card, on a phone" {
   })
 }
 
-const all_that_shows =
-  "html, header, main, main :is(div, p, span, li, td, a, article, strong, small):not(.sr-only)"
+// The wall has no names, and a hold's label may overhang it.
+const all_that_shows = """
+  html, header, main,
+  main :is(div, p, span, li, td, a, article, strong, small):not(.sr-only, #wall *)
+  """
 
 test "no name is cut off or makes anything scroll sideways, on any screen that shows one" {
   set_time_limit(3m)

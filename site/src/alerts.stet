@@ -43,7 +43,7 @@ view AlertCard(alert: Alert, names_competition: Bool) {
       <Steps steps={alert.steps}/>
       if not alert.first.comment.is_blank() { <q>{alert.first.comment}</q> }
       <small class="muted">
-        <span class="finder">"Found by {alert.first.tester}"</span>
+        <span class="finder named">"Found by {alert.first.tester}"</span>
         " "
         <RelativeTime at={alert.first.at} is_past={true}/>
         if @repeats > 0 {

@@ -8,13 +8,14 @@ h3 { font-size: 1.0625rem; color: var(--destructive) }
 .methods { display: grid; gap: 0.75rem; margin: 0; padding: 0; list-style: none }
 .methods > li { margin: 0; padding-top: 0.5rem; border-top: 1px solid var(--border) }
 
-/* Each button keeps its own place, so that a second press on it doesn't land on the other. */
-.decision { display: grid; grid-template-columns: minmax(0, 1fr) auto; gap: 0 0.5rem; align-items: baseline; outline: none }
-.answers { display: grid; grid-template-columns: 6.25rem 5rem; gap: 0.5rem; justify-content: end }
+/* Each button keeps its own place, so that a second press on it doesn't land on the other. Whether
+   they share the answer's line depends only on the card's width. */
+.decision { display: flex; flex-wrap: wrap; gap: 0.375rem 0.5rem; align-items: center; justify-content: end; outline: none }
+.decision > .status { flex: 1 1 15rem }
+.answers { display: grid; grid-template-columns: 6.25rem 5rem; gap: 0.5rem }
 .allow { grid-column: 2 }
 
 /* A closed card has to fit on a phone, whose buttons and text are larger. */
 @media (max-width: 34rem) {
   .bypass { --gap: 0.375rem; --method-gap: 0.375rem; --attempts-space: 0; padding-block: 0.625rem }
-  .decision { grid-template-columns: minmax(0, 1fr); gap: 0.375rem }
 }

@@ -136,8 +136,8 @@ view Decision(route_id: Text, card: ShownBypass, may_answer: Bool, has_shifted: 
   <div class="decision" tabindex="-1">
     match card.seen.verdict {
       none => <span class="status danger">"Not answered yet"</span>
-      some(:to_fix) => <span class="status warning">"{@answered_by} marked it to fix"</span>
-      some(:allowed) => <span class="status success">"{@answered_by} allowed it"</span>
+      some(:to_fix) => <span class="status warning named">"{@answered_by} marked it to fix"</span>
+      some(:allowed) => <span class="status success named">"{@answered_by} allowed it"</span>
     }
     if may_answer {
       <div class="answers">

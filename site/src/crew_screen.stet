@@ -86,7 +86,7 @@ view PersonRow(competition_id: Text, person: Colleague) {
     <Avatar name={person.name}/>
     <div>
       <span class="name">{person.name}</span>
-      if person.email is some(email) { <small>{email}</small> }
+      if person.email is some(email) { <small class="named">{email}</small> }
     </div>
     if @role == :waiting {
       <span class="row">

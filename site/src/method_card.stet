@@ -92,7 +92,7 @@ pub view AttemptLine(route_id: Text, attempt: ShownAttempt) {
   <div class="attempt">
     <Avatar name={attempt.tester}/>
     <div>
-      <strong class="tester">{attempt.tester}</strong>
+      <strong class="tester named">{attempt.tester}</strong>
       <small class="muted">" · " <RelativeTime at={attempt.at} is_past={true}/></small>
       if not attempt.comment.is_blank() { <p class="comment">{attempt.comment}</p> }
     </div>

@@ -58,7 +58,7 @@ view RouteScreen(id: Text, edit draw: Text? = none) at "/routes/{id}" in Shell {
   <header>
     <hgroup>
       <h1>{@route.name}</h1>
-      <p>{description(@route)}</p>
+      <p class="named">{description(@route)}</p>
     </hgroup>
     if @route.may_set {
       <a class="button ghost" href="/routes/{id}/edit"><Icon name={icons.pencil}/>"Edit"</a>

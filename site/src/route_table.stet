@@ -6,7 +6,7 @@ pub view RouteTable(rows: List<RouteRow>, is_setter: Bool) {
   live columns = [
     data_table.column("name", "Route"),
     data_table.column("grade", "Grade"),
-    data_table.column("setter", "Set by"),
+    data_table.column("setter", "Set by", cell_class: "named"),
     data_table.column(
       "attempts",
       if is_setter { "Attempts" } else { "Your attempts" },

@@ -62,7 +62,7 @@ view AccountMenu(name: Str) {
     <menus.Menu class="ghost" aria-label="Account of {name}">
       view label() {
         <Avatar name={name}/>
-        <span class="wide-only">{name}</span>
+        <span class="wide-only named">{name}</span>
       }
       <menus.MenuLink href="/account">"Change password"</menus.MenuLink>
       <menus.MenuItem on.click={Server.sign_out("/")}>"Sign out"</menus.MenuItem>
