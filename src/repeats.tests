@@ -100,6 +100,16 @@ test "a second press adds nothing until the reply has come, whatever the network
   })
 }
 
+test "the button isn't dimmed while no repeat is being sent" {
+  play(() => {
+    (Event { bo, .. }, id) = open_route()
+    _ = climb(bo, id, plan)
+    tab = bo.open_tab("/routes/{id}")
+    wait(5s)
+    expect tab.attribute(button(plan), "aria-busy") is none  // Even "false" gets dimmed.
+  })
+}
+
 test "a double click adds one attempt, even if the reply comes between its halves" {
   play(() => {
     (Event { bo, .. }, id) = open_route()
