@@ -16,7 +16,7 @@ pub view RepeatButton(sequence: Sequence, on.press) {
   <button
     class="small repeat"
     aria-label="I climbed this too: {sequences.write(sequence)}"
-    aria-busy={@is_sending}
+    aria-busy={if @is_sending { true }}
     on.click={if not @is_sending { on.press() }}
   >
     <Icon name={icons.plus}/>
