@@ -26,11 +26,26 @@ export mutation post(
   sequence: Text,
   comment: Note,
 ) -> Outcome {
+  // It saves one attempt, in the caller's name and with the holds and the version that were sent.
   claim if succeeds {
-    adds_attempt(old db, db, route_id, version, sequence, comment)
+    any id: Text {
+      db.saved_attempt(route_id, id) is some(saved)
+        and saved.sequence == sequences.holds_in(sequence)
+        and (saved.version, saved.comment) == (version, comment)
+        and saved.tester_id == user.id
+        and db.attempts.row((route_id, id))?.owner == (old db).routes.row(route_id)?.owner
+        and db.attempts.differs_only_at((old db).attempts, (route_id, id))
+    }
   }
 
-  claim if succeeds { is_told_truly(result, db, route_id, version, sequence) }
+  // Its holds were on the wall then, and the tester is told exactly if it doesn't count.
+  claim if succeeds {
+    holds = sequences.holds_in(sequence)
+    db.saved_route(route_id) is some(route)
+      and version <= route.wall.version()
+      and route.wall.first_missing(version, holds) is none
+      and (result is :out_of_date(_)) == not route.wall.still_counts(version, holds)
+  }
 
   // An attempt isn't refused for being from an old screen.
   claim if may_post(old db, user.id, route_id, version, sequence) { succeeds }
@@ -61,44 +76,24 @@ export mutation repeat(
   version: Version,
   sequence: Text,
 ) -> Outcome {
-  claim if succeeds { adds_attempt(old db, db, route_id, version, sequence, "") }
-  claim if succeeds { is_told_truly(result, db, route_id, version, sequence) }
+  claim if succeeds {
+    any id: Text {
+      db.saved_attempt(route_id, id) is some(saved)
+        and saved.sequence == sequences.holds_in(sequence)
+        and (saved.version, saved.comment) == (version, "")
+        and db.attempts.differs_only_at((old db).attempts, (route_id, id))
+    }
+  }
+
+  claim if succeeds {
+    db.saved_route(route_id) is some(route)
+      and (result is :out_of_date(_))
+        != route.wall.still_counts(version, sequences.holds_in(sequence))
+  }
+
   claim if may_post(old db, user.id, route_id, version, sequence) { succeeds }
 
   post(user, edit db, edit tx, route_id, version, sequence, "")
-}
-
-// It saves one attempt, with the holds and the version that were sent.
-spec fn adds_attempt(
-  was: State,
-  now: State,
-  route_id: Text,
-  version: Version,
-  typed: Str,
-  comment: Str,
-) -> Bool {
-  any id: Text {
-    now.saved_attempt(route_id, id) is some(saved)
-      and saved.sequence == sequences.holds_in(typed)
-      and saved.version == version
-      and saved.comment == comment
-      and now.attempts.differs_only_at(was.attempts, (route_id, id))
-  }
-}
-
-// Its holds were on the wall then, and the tester is told exactly if it doesn't count.
-spec fn is_told_truly(
-  outcome: Outcome,
-  db: State,
-  route_id: Str,
-  version: Version,
-  typed: Str,
-) -> Bool {
-  holds = sequences.holds_in(typed)
-  db.saved_route(route_id) is some(route)
-    and version <= route.wall.version()
-    and route.wall.first_missing(version, holds) is none
-    and (outcome is :out_of_date(_)) == not route.wall.still_counts(version, holds)
 }
 
 spec fn may_post(db: State, user_id: Str, route_id: Str, version: Version, typed: Str) -> Bool {

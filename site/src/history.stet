@@ -15,7 +15,9 @@ pub view Changes(changes: [ShownChange]) {
           <div>
             <strong>"Hold {change.hold} was {wording.change(change.kind)}"</strong>
             if not change.note.is_blank() { <p class="note">{change.note}</p> }
-            <small class="named">"{change.setter} · " <RelativeTime at={change.at} is_past={true}/></small>
+            <small class="named">
+              "{change.setter} · " <RelativeTime at={change.at} is_past={true}/>
+            </small>
           </div>
         </li>
       }
