@@ -81,8 +81,11 @@ def cards(route):
 
 
 def fill_with_repeats(route):
-    for _ in range(ATTEMPTS):
-        call("attempts/post", route_id=route, version=0, sequence=f"1 {HOLDS}", comment="c" * 1000)
+    method = {"route_id": route, "version": 0, "sequence": f"1 {HOLDS}"}
+    for _ in range(ATTEMPTS - 1):
+        call("attempts/post", **method, comment="c" * 1000)
+    assert timed("attempts/repeat", **method) == "known_method"
+    expect_refusal("log is full", "attempts/repeat", **method)
 
 
 def fill_with_answers(route):
@@ -127,7 +130,9 @@ def check():
 
     bypasses = cards(route)
     assert [card["seen"]["skipped"] for card in bypasses] == [[50, 51]] * ATTEMPTS
-    assert timed("shortcuts/alerts")["count"] == ATTEMPTS
+    alerts = timed("shortcuts/alerts")
+    assert alerts["count"] == len(set(alerts["fingerprints"])) == ATTEMPTS
+    assert len(json.dumps(alerts["fingerprints"])) <= 20 * ATTEMPTS
     assert timed("board/routes", competition_id=competition)[0]["methods"] == ATTEMPTS
     allow_all_and_edit(route, bypasses)
 
