@@ -1,10 +1,7 @@
 # Notes
 
 ## Open questions
-- **Should a repeat on a changed hold take just one press?** It doesn't: if one of the method's holds
-  has ever been moved, turned or taken off, "I climbed this too" first asks when they climbed, as the
-  form does. One press would say for them that they climbed after the change, so a climb from before
-  it would count, which a rule below forbids.
+None.
 
 ## Rules that must always hold
 
@@ -20,7 +17,8 @@ Anyone can create an account and start a competition. Each competition has its o
 | The site's staff and admins | Every account's name and email address | Invite and disable accounts. They have no say in a competition |
 
 - Nobody outside a competition's crew learns anything about its routes.
-- Only a head setter lets someone in or changes a role, and a competition always has one.
+- Only a head setter lets someone in or changes a role, and a competition always has one, though
+  their account may be disabled.
 - Only a setter sets or changes a route, or answers an alert.
 - Nobody posts in someone else's name, and a posted attempt is never edited. Only its tester can
   withdraw it, unless its route is deleted.
@@ -70,8 +68,9 @@ Anyone can create an account and start a competition. Each competition has its o
   hold gets the next. If another setter takes that number first, the form moves on to the one after.
 - A sequence is no longer a known method once one of its holds has moved. Moving a hold that the
   method doesn't use changes nothing about it.
-- An attempt from an old screen isn't refused. If one of its holds has changed, it's kept in the log
-  with its comment and marked out of date, and a notice tells the tester why it doesn't count.
+- An attempt from an old screen isn't refused, unless it uses a hold that the screen hasn't heard was
+  added. If one of its holds has changed, it's kept in the log with its comment and marked out of
+  date, and a notice tells the tester why it doesn't count.
   - The notice stays until they dismiss it, leave the route's page or begin a repeat, and no longer.
     So there's never more than one, and none over a form. If repeats that were being sent together
     don't count, it names the changed holds of them all.
@@ -88,8 +87,9 @@ Anyone can create an account and start a competition. Each competition has its o
   - "Before hold 9 was moved" is also before every later change, but says nothing of an earlier move
     of another hold. So the tester is asked again if a correction brings in such a hold, whether or
     not it keeps the 9, or if it drops the 9 and keeps such a hold.
-- An attempt, a new route or an edit of one is kept on the device until it's sent, discarded or
-  its author signs out. When an attempt comes back, the tester says again when they climbed.
+- An attempt, a new route or an edit of one is kept on the device until it's sent or discarded, or
+  its author signs out or their session ends. When an attempt comes back, the tester says again when
+  they climbed.
 - Anyone's name wraps wherever it's shown, even if it's one word, and makes nothing scroll sideways.
 - Everyone on the crew can read the note on a changed hold.
 - Editing the plan or the hard section judges every attempt afresh, and gathers the bypasses afresh.
@@ -121,14 +121,15 @@ Anyone can create an account and start a competition. Each competition has its o
 - A route's page has a card for each bypass that has an attempt that counts, or is to fix. It has
   the skipped holds, the crossing, the numbers of methods and attempts, the answer and the first
   method, and opens to show the rest. While it's closed, comments are cut to three lines. An alert's
-  link opens it if the alert's method isn't the first.
+  link opens it if the alert's method isn't the first, unless that route's page is already open.
   - Its methods are those with an attempt that counts. A bypass to fix that has none shows those
     that were marked, and says that no attempt on it counts now.
   - When the page is opened or reloaded, cards are listed with the unanswered first, then those to
     fix, then the allowed. Within each, in a card, and among the other methods, tops come first, and
     then the most climbed. A card is a top if any of its methods is.
-- An answer, whoever gives it, moves no card on a route's page that's open, and doesn't change which
-  method is drawn. The card is still sorted as if it hadn't been given.
+- An answer, whoever gives it, moves no card on a route's page that's open, apart from making room
+  for a name that wraps, and doesn't change which method is drawn. The card is still sorted as if the
+  answer hadn't been given. Its alert leaves the lists of alerts at once.
   - A new bypass appears at once among the unanswered, and so does one that loses its answer. That's
     above any card that was already answered when the page was opened.
   - A card to fix with no attempt left stays when it's allowed, until a reload or an edit of the plan
@@ -136,8 +137,11 @@ Anyone can create an account and start a competition. Each competition has its o
 - A second press on the spot of an answer, within two seconds, changes no answer. Each button keeps
   its own place, so the one that was pressed leaves a gap. If a post, a withdrawal or an edit changes
   the cards in those two seconds, no answer is taken until they're over, and the setter is told why.
+  - A press that's stopped because its own card has changed gives no answer, so it can be made again
+    at once.
 
 ### Answers
+- An answer can be changed to the other verdict, but can't be taken back.
 - A setter answers a whole bypass, even if a method has just joined it, and methods that join later
   share the answer. It's refused if the bypass has gone since they looked, its verdict has changed,
   or a hold in its crossing has.
@@ -170,3 +174,4 @@ Anyone can create an account and start a competition. Each competition has its o
     if the bypass was answered and no longer is.
 - A list of alerts shows the newest 50, and says how many there are in all. A setter is only told of
   a new alert if it's among their newest 50 when their page hears of it, and not if it moves up later.
+- Someone who is made a setter while their page is open is told of that competition's listed alerts.
