@@ -4,6 +4,7 @@ import test_tabs { BoundingBox, BrowserTab, css }
 import server/scenarios { wait }
 import ../share/sequences { HoldNumber }
 import ./account { on_a_phone }
+import ./allowances { toasts_on }
 import ./attempts { climb, findings_for, methods_for, open_route }
 import ./board
 import ./crew { Event }
@@ -11,7 +12,7 @@ import ./findings { SeenBypass }
 import ./holds { move_hold }
 import ./main { play }
 import ./route { Verdict }
-import ./setting { replan }
+import ./setting { rename, replan }
 import ./shortcuts { alerted, answer_first }
 
 with scenarios, test_tabs
@@ -88,6 +89,23 @@ test "a new bypass goes above an old answer, even if it was answered before the 
   })
 }
 
+test "cards that tie go by their earliest attempts that are left, with or without a reload" {
+  play(() => {
+    (event, id) = open_route()
+    (bo, di) = (event.bo, event.add("Di", :tester))
+    _ = climb(bo, id, "1 2 3 9 7 8")
+    _ = climb(di, id, "1 2 3 7 8")
+    tab = event.ann.open_tab("/routes/{id}")
+    expect tab.texts(css(".crossing")) == ["By 3 9 7", "By 3 7"]
+    _ = climb(di, id, "1 2 3 9 7 8")
+    bo.send(Server.attempts.withdraw(id, methods_for(bo, id)[0].attempts[0].id))
+    expect toasts_on(tab) == []
+    if each(true, false) { tab.reload() }
+    expect tab.texts(css(".crossing, .totals"))
+      == ["By 3 7", "1 method · 1 attempt", "By 3 9 7", "1 method · 1 attempt"]
+  })
+}
+
 test "allowing a bypass to fix that has no attempt left keeps its card until the page is reloaded" {
   play(() => {
     (Event { ann, bo, .. }, id) = with_two_bypasses()
@@ -103,6 +121,62 @@ test "allowing a bypass to fix that has no attempt left keeps its card until the
     expect tab.is_disabled(button("Mark to fix", "3 9 7"))
     tab.reload()
     expect cards(tab) == ["By 3 7: Ann marked it to fix"]
+  })
+}
+
+// Ann has marked Bo's shortcut to fix, he has withdrawn it, and she has allowed it in this tab.
+fn allowed_with_no_attempt() -> (Event, Text, BrowserTab) {
+  (event, id) = open_route()
+  _ = climb(event.bo, id, "1 2 3 9 7 8")
+  answer_first(event.ann, id, :to_fix)
+  event.bo.send(Server.attempts.withdraw(id, methods_for(event.bo, id)[0].attempts[0].id))
+  tab = event.ann.open_tab("/routes/{id}")
+  tab.click(button("Allow it", "3 9 7"))
+  wait(5s)
+  (event, id, tab)
+}
+
+test "an allowed card with no attempt outlasts a new name, but not an edit of the hard section" {
+  play(() => {
+    (event, id, tab) = allowed_with_no_attempt()
+    cy = event.add("Cy", :setter)
+    rename(cy, id, "Roof")
+    wait(5s)
+    expect tab.texts(css("h1, .totals, .status"))
+      == ["Roof", "1 method · No attempt on it counts now", "Ann allowed it"]
+    replan(cy, id, "1 2 3 4 5 6 7 8", [4, 5, 6, 7])
+    wait(5s)
+    expect cards(tab) == [] and tab.is_visible("Nobody has tried this route as it is now.")
+  })
+}
+
+test "an allowed card with no attempt can be marked to fix again once someone repeats it" {
+  play(() => {
+    (event, _, tab) = allowed_with_no_attempt()
+    expect tab.is_disabled(button("Mark to fix", "3 9 7"))
+    tab.click("I climbed this too: 1 2 3 9 7 8")
+    expect tab.texts(css(".totals, .status")) == ["1 method · 1 attempt", "Ann allowed it"]
+    expect alerted(event.ann).is_empty()
+    tab.click(button("Mark to fix", "3 9 7"))
+    expect cards(tab) == ["By 3 9 7: Ann marked it to fix"]
+  })
+}
+
+test "a press just after a post has moved the cards is stopped with a reason, and later works" {
+  play(() => {
+    (event, id) = with_two_bypasses()
+    reason = "The cards have just changed. Check them, and answer again."
+    tab = event.ann.open_tab("/routes/{id}")
+    tab.click(button("Allow it", "3 9 7"))
+    _ = climb(event.bo, id, "1 2 3 7 8")
+    wait(1.5s)
+    tab.click(button("Mark to fix", "3 7"))
+    expect tab.is_visible(reason)
+    expect cards(tab) == ["By 3 7: Not answered yet", "By 3 9 7: Ann allowed it"]
+    wait(1s)
+    tab.click(button("Mark to fix", "3 7"))
+    expect not tab.is_visible(reason)
+    expect cards(tab) == ["By 3 7: Ann marked it to fix", "By 3 9 7: Ann allowed it"]
   })
 }
 

@@ -1,6 +1,6 @@
 import calls { Seen }
 import test_tabs { BrowserTab, css }
-import server/scenarios { TestClient, becomes_true, wait }
+import server/scenarios { TestClient, becomes_true, kill, start, wait }
 import ../share/sequences { HoldNumber }
 import ./allowances { toasts_on }
 import ./attempts { climb, findings_for, methods_for, open_route }
@@ -9,7 +9,7 @@ import ./crew { Event, let_in, position_of, spring_open }
 import ./findings { SeenBypass, ShownMethod }
 import ./holds { move_hold }
 import ./main { play }
-import ./setting { replan, set_route }
+import ./setting { rename, replan, set_route }
 import ./shortcuts { alerted, answer_first }
 
 with scenarios, test_tabs
@@ -64,6 +64,19 @@ test "a shortcut to fix leaves the table once the plan no longer makes it one" {
   })
 }
 
+test "an unanswered shortcut leaves the table when its attempt is withdrawn" {
+  play(() => {
+    (event, id) = open_route()
+    _ = climb(event.add("Di", :tester), id, "1 2 3 4 5 6 7 8")
+    _ = climb(event.bo, id, "1 2 3 9 7 8")
+    tab = event.ann.open_tab("/competitions/{event.id}")
+    expect table_rows(tab, 6) == ["Slab | 6c | Ann | 2 | 2 | New shortcut"]
+    event.bo.send(Server.attempts.withdraw(id, methods_for(event.bo, id)[0].attempts[0].id))
+    wait(5s)
+    expect table_rows(tab, 6) == ["Slab | 6c | Ann | 1 | 1 | Topped, nothing to fix"]
+  })
+}
+
 test "a tester's table is about their own attempts, and says what to try again" {
   play(() => {
     event = spring_open()
@@ -101,6 +114,62 @@ test "a setter who is watching is told of a shortcut once, and not when it's rep
 
     tab.click("Slab: skips holds 5 and 6, by 4 8")
     expect tab.texts(css(".skipped .grip")) == ["5", "6"]
+  })
+}
+
+test "an edit that changes what's skipped tells a setter again, but a restart or a new name doesn't" {
+  play(() => {
+    (event, id) = open_route()
+    (cy, tab) = (event.add("Cy", :setter), event.ann.open_tab("/"))
+    _ = climb(event.bo, id, "1 2 3 9 7 8")
+    expect toasts_on(tab) == ["New shortcut on Slab: it skips holds 4, 5 and 6."]
+    replan(cy, id, "1 2 3 4 5 6 7 8", [4, 5])
+    expect toasts_on(tab) == ["New shortcut on Slab: it skips holds 4 and 5."]
+    kill()
+    start([])
+    expect toasts_on(tab) == []
+    rename(cy, id, "Roof")
+    expect toasts_on(tab) == []
+    replan(cy, id, "1 2 3 4 5 6 7 8", [4, 5, 6])
+    expect toasts_on(tab) == ["New shortcut on Roof: it skips holds 4, 5 and 6."]
+  })
+}
+
+test "a toast's Show opens the card and draws the first find, which a press then takes off" {
+  play(() => {
+    (event, id) = open_route()
+    (di, tab) = (event.add("Di", :tester), event.ann.open_tab("/"))
+    _ = climb(event.bo, id, "1 2 3 9 7", "First find")
+    _ = climb(di, id, "1 2 3 9 7 8")
+    expect becomes_true(15s, () => tab.count(css(".toast")) == 1)
+    tab.click("Show")
+    expect tab.is_visible("Show only the first method") and tab.is_visible("First find")
+    expect tab.name_of(css("[aria-pressed=true]")) == "Draw 1 2 3 9 7 on the wall"
+    expect tab.texts(css(".wall-key li")) == ["Plan", "Hard section", "Climbed", "Skipped"]
+
+    tab.click(css("button", text: "Drawn"))
+    expect tab.count(css("[aria-pressed=true], .wall .skipped")) == 0
+    expect tab.attribute(css(".climb polyline"), "points") == ""
+    expect tab.texts(css(".wall-key li")) == ["Plan", "Hard section"]
+  })
+}
+
+test "a tester who is made a setter gets a toast for each open alert" {
+  play(() => {
+    (event, id) = open_route()
+    for sequence in ["1 2 3 9 7 8", "1 2 3 5 7 8", "1 2 3 7 8"] {
+      _ = climb(event.bo, id, sequence)
+    }
+
+    answer_first(event.ann, id, :allowed)
+    tab = event.add("Di", :tester).open_tab("/")
+    expect toasts_on(tab) == []
+    event.ann.send(Server.crew.set_role(event.id, position_of(event.ann, event.id, "Di"), :setter))
+    expect toasts_on(tab).sorted() == [
+      "New shortcut on Slab: it skips holds 4 and 6.",
+      "New shortcut on Slab: it skips holds 4, 5 and 6.",
+    ]
+    expect tab.texts(css("nav .badge")) == ["2"]
   })
 }
 

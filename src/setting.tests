@@ -28,6 +28,11 @@ pub fn replan(setter: TestClient, route_id: Str, sequence: Str, required: List<H
   _ = setter.send(Server.setting.update(route_id, Edit.of(was, now)))
 }
 
+pub fn rename(setter: TestClient, route_id: Str, name: RouteName) {
+  was = setter.send(Server.setting.editable(route_id)).details
+  _ = setter.send(Server.setting.update(route_id, Edit.of(was, RouteDetails { ..was, name })))
+}
+
 test "a setter sees a route's plan, a tester only its holds, and an outsider nothing" {
   play(() => {
     event = spring_open()
