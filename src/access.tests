@@ -2,16 +2,15 @@ import calls { Edit, ExportCall, Seen }
 import server/access_test { Customer }
 import server/scenarios { TestClient, anonymous }
 import server/two_worlds
+import ../share/bypasses { SeenBypass, Verdict }
 import ../share/sequences { HoldNumber }
 import ./account { joined, signed_in }
 import ./attempts { climb, open_route }
 import ./competitions { CompetitionDetails }
 import ./crew { Event, let_in, position_of, spring_open }
-import ./findings { SeenBypass }
 import ./holds { SeenHold, move_hold }
 import ./main { play, play_with_stray_ids }
 import ./people { invited }
-import ./route { Verdict }
 import ./setting { NewRoute, RouteDetails, set_route, usual_details }
 import ./shortcuts { alerted, answer_first, first_bypass }
 import ./wall { ladder }

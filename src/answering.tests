@@ -2,16 +2,15 @@
 import calls { Seen }
 import test_tabs { BoundingBox, BrowserTab, css }
 import server/scenarios { wait }
+import ../share/bypasses { SeenBypass, Verdict }
 import ../share/sequences { HoldNumber }
 import ./account { on_a_phone }
 import ./allowances { toasts_on }
 import ./attempts { climb, findings_for, methods_for, open_route }
 import ./board
 import ./crew { Event }
-import ./findings { SeenBypass }
 import ./holds { move_hold }
 import ./main { play }
-import ./route { Verdict }
 import ./setting { rename, replan }
 import ./shortcuts { alerted, answer_first }
 

@@ -1,7 +1,8 @@
 import server/scenarios { TestClient, anonymous, kill, start }
+import ../share/cards { ShownMethod }
 import ./account { joined }
 import ./crew { Event, position_of, spring_open }
-import ./findings { Findings, ShownMethod }
+import ./findings { Findings }
 import ./main { play }
 import ./route_page
 import ./setting { set_route }

@@ -1,10 +1,10 @@
 // A competition's routes, and how far the testing of each has got.
 import fields
 import server/backend { User }
+import ../share/bypasses { Bypass }
 import ../share/colors { Color }
 import ./access { Log, Viewer }
 import ./account
-import ./plan { Bypass }
 import ./route { is_allowed, verdict_on }
 import ./state { State }
 

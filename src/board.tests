@@ -1,12 +1,13 @@
 import calls { Seen }
 import test_tabs { BrowserTab, css }
 import server/scenarios { TestClient, becomes_true, kill, start, wait }
+import ../share/bypasses { SeenBypass }
+import ../share/cards { ShownMethod }
 import ../share/sequences { HoldNumber }
 import ./allowances { toasts_on }
 import ./attempts { climb, findings_for, methods_for, open_route }
 import ./competitions { CompetitionDetails }
 import ./crew { Event, let_in, position_of, spring_open }
-import ./findings { SeenBypass, ShownMethod }
 import ./holds { move_hold }
 import ./main { play }
 import ./setting { rename, replan, set_route }

@@ -1,6 +1,7 @@
 // Shortcuts that take the same way round are gathered, and answered once.
 import test_tabs { BrowserTab, css }
 import server/scenarios { kill, start }
+import ../share/bypasses { Verdict }
 import ./allowances { Scene, watched }
 import ./attempts { climb, findings_for, methods_for }
 import ./crew { Event }
@@ -11,7 +12,6 @@ import ./shortcuts { answer_first, first_bypass }
 import ../share/sequences
 import ../share/spots { Spot }
 import ./board
-import ./route { Verdict }
 import ./route_page
 
 with scenarios, test_tabs

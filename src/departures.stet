@@ -1,20 +1,8 @@
 // Lines a sequence up against the plan, to show where the two part.
 import diff
+import ../share/cards { Step, StepKind }
 import ../share/sequences { HoldNumber, Sequence }
 import ./plan { Plan, got_past }
-
-pub table StepKind | is_used: Bool {
-  as_planned       | true
-  added            | true   // The plan doesn't have this hold.
-  reordered        | true   // The plan has it somewhere else.
-  repeated         | true   // It's used more often than the plan says.
-  skipped          | false  // It's required, and the climber got past it.
-  left_out         | false  // The same, for a hold that isn't required.
-  not_repeated     | false  // The plan comes back to it, and the climber didn't.
-  not_reached      | false
-}
-
-pub data Step { hold: HoldNumber, kind: StepKind }
 
 // Every hold that was used, in order, with the plan's unused holds where they would have come.
 pub fn compare(plan: Plan, used: Sequence) -> List<Step> {

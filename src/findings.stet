@@ -1,10 +1,12 @@
 // What a route's attempts show, in the form that its page draws.
+import ../share/bypasses { Bypass, SeenBypass, Verdict }
+import ../share/cards { ShownAttempt, ShownBypass, ShownMethod, Step }
 import ../share/sequences { HoldNumber, Sequence }
 import ./access { Log, Viewer }
 import ./account
-import ./departures { Step }
-import ./plan { Bypass, Plan }
-import ./route { Attempt, Route, Verdict, verdict_on }
+import ./departures
+import ./plan { Plan }
+import ./route { Attempt, Route, verdict_on }
 import ./state { State }
 
 pub data Findings {
@@ -16,40 +18,17 @@ pub data Findings {
   out_of_date: List<OldAttempt>,
 }
 
-pub data ShownBypass { seen: SeenBypass, answered_by: Text?, methods: List<ShownMethod> }
-
 // An allowed bypass with no attempt that counts. It has no card, except on a page that was showing
 // it as one to fix.
 pub data Allowance { seen: SeenBypass, answered_by: Text }
 
-pub data ShownMethod {
-  sequence: Sequence,
-  steps: List<Step>,
-  departs_after: Size?,  // The number of holds, from the start, that were as planned.
-  is_topped: Bool,
-  attempts: List<ShownAttempt>,
-}
-
-// All that a setter's answer depends on, which they pass back with it. A method that joins changes
-// none of it. `since` is the version in which the crossing's holds took their places.
-pub data SeenBypass {
-  crossing: List<HoldNumber>,
-  skipped: List<HoldNumber>,
-  since: Size,
-  verdict: Verdict?,
-}
-
-pub fn SeenBypass.new(route: Route, bypass: Bypass, verdict: Verdict?) -> SeenBypass {
+pub fn as_seen(route: Route, bypass: Bypass, verdict: Verdict?) -> SeenBypass {
   claim result.crossing == bypass.crossing and result.skipped == bypass.skipped
   claim result.verdict == verdict
 
   Bypass { crossing, skipped } = bypass
   SeenBypass { crossing, skipped, since: route.wall.settled_since(crossing), verdict }
 }
-
-pub fn SeenBypass.bypass(self) -> Bypass { Bypass { crossing: @crossing, skipped: @skipped } }
-
-pub data ShownAttempt { key id: Text, tester: Text, comment: Text, at: Moment, is_mine: Bool }
 
 // An attempt that no longer counts, because these of its holds have changed.
 pub data OldAttempt { attempt: ShownAttempt, sequence: List<HoldNumber>, changed: List<HoldNumber> }
@@ -123,14 +102,14 @@ fn shown_bypasses(
 
     answer = standing.get(bypass)
     cards.push(ShownBypass {
-      seen: SeenBypass(log.route, bypass, answer?.verdict),
+      seen: as_seen(log.route, bypass, answer?.verdict),
       answered_by: answer.map(it => account.name_of(db, it.setter_id)),
       methods: shown_methods(db, viewer, log, methods),
     })
   }
 
   prove has_one_card_each(cards)
-  cards.sorted_by(prominence)
+  cards.sorted_by(card => card.rank_as(card.seen.verdict))
 }
 
 fn unlisted_allowances(
@@ -141,20 +120,9 @@ fn unlisted_allowances(
   route.standing_answers()
     .filter((bypass, _) => not listed.has(bypass))
     .map((bypass, answer) => Allowance {
-      seen: SeenBypass(route, bypass, answer.verdict),
+      seen: as_seen(route, bypass, answer.verdict),
       answered_by: account.name_of(db, answer.setter_id),
     })
-}
-
-// Those that still need a setter come first. After that they're ordered as methods are.
-fn prominence(card: ShownBypass) -> (Int, Bool, Int) {
-  urgency = match card.seen.verdict {
-    none => 0
-    some(:to_fix) => 1
-    some(:allowed) => 2
-  }
-
-  (urgency, not card.methods.any(it => it.is_topped), -card.methods.sum(it => it.attempts.size))
 }
 
 // What got someone to the top comes first, and then what was climbed most often.
@@ -228,10 +196,9 @@ pub spec fn is_judged_by(found: Findings, route: Route) -> Bool {
 // A card has only the methods of its own bypass, and that one's answer.
 spec fn is_card_of(card: ShownBypass, route: Route) -> Bool {
   bypass = card.seen.bypass()
-  card.seen == SeenBypass(route, bypass, verdict_on(route, bypass))
-    and every method in card.methods {
-      is_lined_up(method, route.plan) and route.plan.bypass_of(method.sequence) == bypass
-    }
+  card.seen == as_seen(route, bypass, verdict_on(route, bypass)) and every method in card.methods {
+    is_lined_up(method, route.plan) and route.plan.bypass_of(method.sequence) == bypass
+  }
 }
 
 spec fn has_one_card_each(cards: [ShownBypass]) -> Bool {
@@ -241,7 +208,7 @@ spec fn has_one_card_each(cards: [ShownBypass]) -> Bool {
 // A card has just these methods, and its own bypass's answer.
 spec fn shows(card: ShownBypass, methods: [Sequence], log: Log) -> Bool {
   bypass = card.seen.bypass()
-  card.seen == SeenBypass(log.route, bypass, verdict_on(log.route, bypass))
+  card.seen == as_seen(log.route, bypass, verdict_on(log.route, bypass))
     and are_shown(card.methods, methods, log)
 }
 

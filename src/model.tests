@@ -2,13 +2,14 @@
 // step. The model is written from the spec and the notes, and calls none of the server's code.
 import calls { Edit, Seen }
 import server/scenarios { TestClient, kill, start }
+import ../share/bypasses { Verdict }
+import ../share/cards { ShownMethod }
 import ../share/sequences { HoldNumber }
 import ../share/spots { Spot }
 import ./attempts { Outcome, findings_for, methods_for, open_route }
 import ./board { Status }
 import ./holds { move_hold }
 import ./main { play }
-import ./route { Verdict }
 import ./route_page
 import ./setting { replan }
 import ./shortcuts { Alert, alerts_for }
@@ -382,7 +383,7 @@ fn cards_in(found: findings.Findings) -> List<Card> {
   })
 }
 
-fn line_of(method: findings.ShownMethod) -> Line {
+fn line_of(method: ShownMethod) -> Line {
   Line {
     holds: method.sequence,
     is_topped: method.is_topped,

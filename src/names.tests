@@ -1,13 +1,13 @@
 // A name may have 100 characters, and has to fit wherever it's shown.
 import test_tabs { css }
 import server/scenarios { TestClient }
+import ../share/bypasses { Verdict }
 import ./account { on_a_phone }
 import ./attempts { climb, open_route }
 import ./crew { Event, position_of, spring_open }
 import ./holds { move_hold }
 import ./main { play }
 import ./people { invited }
-import ./route { Verdict }
 import ./setting { set_route }
 import ./shortcuts { answer_first }
 import ./state { CrewRole }

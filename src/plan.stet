@@ -1,5 +1,6 @@
 // The way that a route is meant to be climbed, which of its required holds a climber skipped, and
 // how they got past those.
+import ../share/bypasses { Bypass }
 import ../share/sequences { HoldNumber, Sequence }
 
 // `required` has the holds of the hard section.
@@ -56,15 +57,6 @@ pub fn Plan.skipped(self, used: Sequence) -> List<HoldNumber> {
   }
 
   @holds().filter(hold => @required.has(hold) and @is_left_out(hold, used))
-}
-
-// One way round some required holds, which any number of methods may take. `crossing` is the
-// stretch of the climb that gets past them.
-pub data Bypass { crossing: List<HoldNumber>, skipped: List<HoldNumber> }
-
-// Such as "4 5 6 by 3 9 7". It stays the same if an edit only reorders the skipped holds.
-pub fn Bypass.name(self) -> Text {
-  "{sequences.write(@skipped.sorted())} by {sequences.write(@crossing)}"
 }
 
 // The shortcuts among these methods, under their bypasses, all in the order that they came.

@@ -1,12 +1,11 @@
 // Proves that the calls about a route tell an outsider nothing. Nothing calls this code.
 import calls { CallError, Edit, Seen }
 import server/backend { Tx, User }
+import ../share/bypasses { SeenBypass, Verdict }
 import ../share/spots { Spot }
 import ./access { no_route }
 import ./attempts
-import ./findings { SeenBypass }
 import ./holds { SeenHold }
-import ./route { Verdict }
 import ./route_page
 import ./setting { RouteDetails, SeenRoute }
 import ./shortcuts

@@ -1,9 +1,10 @@
 // A route, and what its attempts come to: methods, bypasses and alerts. None of those is saved, so
 // they can't disagree with the wall or the plan, whatever order the changes arrive in.
 import server/store
+import ../share/bypasses { Bypass, Verdict }
 import ../share/colors { Color }
 import ../share/sequences { HoldNumber, Sequence }
-import ./plan { Bypass, Plan, got_past, has_no_repeats }
+import ./plan { Plan, got_past, has_no_repeats }
 import ./wall { Note, Version, Wall }
 
 pub type RouteName = Text
@@ -33,8 +34,6 @@ pub data Attempt {
   comment: Note,
   at: Moment,
 }
-
-pub type Verdict = to_fix | allowed
 
 // What a setter decided about a bypass, on some version of the wall. It's saved once for each of
 // the bypass's methods, since an edit may part them. `crossing` and `skipped` are as they were

@@ -1,7 +1,7 @@
 // The tests behind `State.rules`. Each compares the State before and after one change, which
 // `user_id` made, and looks only at the rows that differ.
 import server/private_rows { Private }
-import ./plan { Bypass }
+import ../share/bypasses { Bypass }
 import ./route { Answer, Route }
 import ./state { State }
 

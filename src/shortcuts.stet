@@ -4,13 +4,14 @@ import codec
 import sha256
 import server/backend { User }
 import server/private_rows { Private }
+import ../share/bypasses { Bypass, SeenBypass, Verdict }
+import ../share/cards { ShownAttempt, Step }
 import ../share/colors { Color }
 import ../share/sequences { Sequence }
 import ./access { Log, Viewer }
-import ./departures { Step }
-import ./findings { SeenBypass, ShownAttempt }
-import ./plan { Bypass }
-import ./route { Route, Verdict, is_answered_with, verdict_on }
+import ./departures
+import ./findings
+import ./route { Route, is_answered_with, verdict_on }
 import ./state { State }
 
 // Each of a setter's screens waits for the alerts, so testers mustn't be able to make them large.
@@ -108,7 +109,7 @@ fn alert_for(
   claim if succeeds {
     (result.competition_id, result.route_id) == (viewer.competition_id, route_id)
       and result.sequence == methods[0]
-      and result.bypass == SeenBypass(log.route, bypass, none)
+      and result.bypass == findings.as_seen(log.route, bypass, none)
       and result.steps == departures.compare(log.route.plan, result.sequence)
   }
 
@@ -123,7 +124,7 @@ fn alert_for(
     route_id,
     route_name: route.name,
     color: route.color,
-    bypass: SeenBypass(route, bypass, none),
+    bypass: findings.as_seen(route, bypass, none),
     sequence: methods[0],
     steps: departures.compare(route.plan, methods[0]),
     first: findings.shown_attempt(db, viewer, counted.key_at(0), counted.value_at(0)),
@@ -168,7 +169,9 @@ export mutation answer(
   log = access.log(db, viewer, route_id) else panic("a setter sees every route's log")
   listed = route.listed(log.attempts.values())
   methods = listed.get(bypass) else fail not_listed(bypass, listed)
-  seen.check_unchanged(SeenBypass(route, bypass, route.standing_answers().get(bypass)?.verdict))
+  seen.check_unchanged(
+    findings.as_seen(route, bypass, route.standing_answers().get(bypass)?.verdict)
+  )
   answered = route.with_answer(bypass, methods, verdict, user.id)
   if answered.answers.size > max(route.answers.size, max_answers) {
     limit = max_answers.with_commas()
@@ -204,6 +207,6 @@ spec fn is_about_its_route(alert: Alert, db: State) -> Bool {
     and db.saved_route(alert.route_id) is some(route)
     and route.plan.bypass_of(alert.sequence) is some(bypass)
     and verdict_on(route, bypass) is none
-    and alert.bypass == SeenBypass(route, bypass, none)
+    and alert.bypass == findings.as_seen(route, bypass, none)
     and alert.steps == departures.compare(route.plan, alert.sequence)
 }

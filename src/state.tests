@@ -1,7 +1,8 @@
 // These tests break each rule in `State.rules` on purpose. The mutations never do, so nothing else
 // would notice if a rule were weakened or removed.
+import ../share/bypasses { Verdict }
 import ./plan { Plan }
-import ./route { Answer, Verdict, climbed, sample_route, with_allowed, with_moved, with_verdict }
+import ./route { Answer, climbed, sample_route, with_allowed, with_moved, with_verdict }
 
 // At the Open, Ann is the head setter, Bo and Flo set, Cy tests and Di is waiting. Ed is a
 // stranger.

@@ -1,11 +1,10 @@
 // A card for each way round the hard section, with its answer and the methods that take it.
 import calls
 import icons { Icon }
+import ../../share/bypasses { SeenBypass, Verdict }
+import ../../share/cards { ShownBypass, ShownMethod }
 import ../../share/sequences { HoldNumber, Sequence }
-import ../../src/findings { SeenBypass, ShownBypass, ShownMethod }
-import ../../src/route { Verdict }
 import ../../src/shortcuts
-import ./card_order { attempt_count }
 import ./method_card { Method }
 import ./wording
 
@@ -146,7 +145,7 @@ view Decision(route_id: Text, card: ShownBypass, may_answer: Bool, has_shifted: 
           <button
             class="small"
             aria-label="Mark to fix: {name(card.seen)}"
-            disabled={attempt_count(card) == 0}
+            disabled={card.attempt_count() == 0}
             on.click={await answer(:to_fix)}
           >
             "Mark to fix"
@@ -172,7 +171,7 @@ fn name(bypass: SeenBypass) -> Text {
 
 fn totals(card: ShownBypass) -> Text {
   methods = card.methods.size.with_noun("method", "methods")
-  attempts = attempt_count(card)
+  attempts = card.attempt_count()
   if attempts == 0 { return "{methods} · No attempt on it counts now" }
   "{methods} · {attempts.with_noun("attempt", "attempts")}"
 }

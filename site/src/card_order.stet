@@ -1,8 +1,9 @@
 // The order of a route's cards while its page is open. The server puts answered bypasses last, but
 // a card that moved as it was answered would leave another one under the setter's finger.
+import ../../share/bypasses { SeenBypass, Verdict }
+import ../../share/cards { Rank, ShownBypass }
 import ../../share/sequences { HoldNumber }
-import ../../src/findings { Findings, SeenBypass, ShownBypass }
-import ../../src/route { Verdict }
+import ../../src/findings { Findings }
 
 pub type CardOrder {
   pub readonly cards: List<ShownBypass> = [],
@@ -39,7 +40,7 @@ pub fn CardOrder.following(self, found: Findings) -> CardOrder {
 // The server stops listing a card to fix once it's allowed, if it has no attempt left.
 fn CardOrder.allowed_since(self, found: Findings) -> List<ShownBypass> {
   allowances = Map.of(found.unclimbed, it => (identity(it.seen), it))
-  @cards.filter(card => attempt_count(card) == 0).filter_map(card => {
+  @cards.filter(card => card.attempt_count() == 0).filter_map(card => {
     allowance = try allowances.get(identity(card.seen))
     ShownBypass { seen: allowance.seen, answered_by: allowance.answered_by, methods: card.methods }
   })
@@ -48,16 +49,8 @@ fn CardOrder.allowed_since(self, found: Findings) -> List<ShownBypass> {
 fn identity(seen: SeenBypass) -> SeenBypass { SeenBypass { ..seen, verdict: none } }
 
 // This is the server's order, but no part of it depends on the answer that a card has now.
-fn place(card: ShownBypass, sorted_as: Map<SeenBypass, Verdict?>) -> (Int, Bool, Int, Text, Int) {
+fn place(card: ShownBypass, sorted_as: Map<SeenBypass, Verdict?>) -> (Rank, Text, Int) {
   known = sorted_as.position(identity(card.seen)) else panic("every card has been noted")
-  urgency = match sorted_as.value_at(known) {
-    none => 0
-    some(:to_fix) => 1
-    some(:allowed) => 2
-  }
-
   earliest = card.methods.filter_map(method => method.attempts.first()?.id).min() else ""
-  (urgency, not card.methods.any(it => it.is_topped), -attempt_count(card), earliest, known)
+  (card.rank_as(sorted_as.value_at(known)), earliest, known)
 }
-
-pub fn attempt_count(card: ShownBypass) -> Int { card.methods.sum(method => method.attempts.size) }

@@ -3,9 +3,9 @@ import avatar { Avatar }
 import icons { Icon }
 import widgets/dialog
 import widgets/relative_time { RelativeTime }
+import ../../share/cards { ShownAttempt, ShownMethod }
 import ../../share/sequences
 import ../../src/attempts
-import ../../src/findings { ShownAttempt, ShownMethod }
 import ./repeats { RepeatButton }
 import ./steps { Steps }
 

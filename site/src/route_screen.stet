@@ -1,7 +1,7 @@
 // One route: its wall, and what its testers have found.
 import icons { Icon }
+import ../../share/cards { ShownMethod }
 import ../../share/sequences { HoldNumber, Sequence }
-import ../../src/findings { ShownMethod }
 import ../../src/route_page { RoutePage }
 import ./bypass_cards { BypassCards }
 import ./card_order { CardOrder }

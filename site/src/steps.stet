@@ -1,7 +1,6 @@
 // A sequence as a row of numbers, marked where it departs from the plan.
+import ../../share/cards { ShownMethod, Step, StepKind }
 import ../../share/sequences { HoldNumber }
-import ../../src/departures { Step, StepKind }
-import ../../src/findings { ShownMethod }
 import ./wording
 
 pub view Steps(steps: [Step]) {
