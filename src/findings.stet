@@ -13,14 +13,14 @@ pub data Findings {
   sequence: List<HoldNumber>,
   required: List<HoldNumber>,
   bypasses: List<ShownBypass>,
-  unclimbed: List<Allowance>,
+  unclimbed: List<Unclimbed>,
   other_methods: List<ShownMethod>,
   out_of_date: List<OldAttempt>,
 }
 
-// An allowed bypass with no attempt that counts. It has no card, except on a page that was showing
-// it as one to fix.
-pub data Allowance { seen: SeenBypass, answered_by: Text }
+// A bypass that's allowed, and has no attempt that counts. It gets no card, but a page that was
+// showing it as one to fix keeps the card that it had.
+pub data Unclimbed { seen: SeenBypass, answered_by: Text }
 
 pub fn as_seen(route: Route, bypass: Bypass, verdict: Verdict?) -> SeenBypass {
   claim result.crossing == bypass.crossing and result.skipped == bypass.skipped
@@ -68,7 +68,7 @@ pub fn of(db: State, viewer: Viewer, log: Log) -> Findings {
     sequence: route.plan.sequence,
     required: route.plan.holds().filter(hold => route.plan.required.has(hold)),
     bypasses: shown_bypasses(db, viewer, log, listed),
-    unclimbed: unlisted_allowances(db, route, listed),
+    unclimbed: unclimbed(db, route, listed),
     other_methods: shown_methods(db, viewer, log, others),
     out_of_date: old_attempts(db, viewer, log).reversed(),
   }
@@ -112,14 +112,14 @@ fn shown_bypasses(
   cards.sorted_by(card => card.rank_as(card.seen.verdict))
 }
 
-fn unlisted_allowances(
+fn unclimbed(
   db: State,
   route: Route,
   listed: Map<Bypass, List<Sequence>>,
-) -> List<Allowance> {
+) -> List<Unclimbed> {
   route.standing_answers()
     .filter((bypass, _) => not listed.has(bypass))
-    .map((bypass, answer) => Allowance {
+    .map((bypass, answer) => Unclimbed {
       seen: as_seen(route, bypass, answer.verdict),
       answered_by: account.name_of(db, answer.setter_id),
     })

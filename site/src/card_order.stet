@@ -8,10 +8,12 @@ import ../../src/findings { Findings }
 pub type CardOrder {
   pub readonly cards: List<ShownBypass> = [],
   plan: (List<HoldNumber>, List<HoldNumber>)? = none,
-
-  // The verdict that each bypass is sorted by, in the order that the page came to know of them.
-  sorted_as: Map<SeenBypass, Verdict?> = Map(),
+  heard: Map<SeenBypass, Heard> = Map(),
 }
+
+// What the page remembers of a bypass that it has heard of. `sorted_as` is the verdict that its card
+// is ranked by, and `arrival` is the number of bypasses that the page had heard of before it.
+data Heard { sorted_as: Verdict?, arrival: Int }
 
 pub fn CardOrder.new() -> CardOrder { CardOrder {} }
 
@@ -19,38 +21,46 @@ pub fn CardOrder.new() -> CardOrder { CardOrder {} }
 pub fn CardOrder.following(self, found: Findings) -> CardOrder {
   plan = (found.sequence, found.required)
   is_same_plan = @plan == plan
-  var sorted_as = @sorted_as
-  for allowance in found.unclimbed {
-    _ = sorted_as.get_or_insert(identity(allowance.seen), :allowed)
+  heard = @heard_after(found, is_same_plan)
+  cards = found.bypasses + if is_same_plan { @unclimbed_cards(found) } else { [] }
+  CardOrder { cards: cards.sorted_by(card => place(card, heard)), plan, heard }
+}
+
+// A bypass goes on being sorted as it was at first, unless it loses its answer.
+fn CardOrder.heard_after(self, found: Findings, is_same_plan: Bool) -> Map<SeenBypass, Heard> {
+  var heard = @heard
+  for unclimbed in found.unclimbed {
+    first = Heard { sorted_as: :allowed, arrival: heard.size }
+    _ = heard.get_or_insert(identity(unclimbed.seen), first)
   }
 
   for card in found.bypasses {
     // Unless an edit made it, a bypass that turns up answered is a new one that was answered soon.
-    edit verdict = sorted_as.get_or_insert(
-      identity(card.seen),
-      if is_same_plan { none } else { card.seen.verdict },
-    )
-    if card.seen.verdict is none { verdict = none }
+    sorted_as = if is_same_plan { none } else { card.seen.verdict }
+    first = Heard { sorted_as, arrival: heard.size }
+    edit remembered = heard.get_or_insert(identity(card.seen), first)
+    if card.seen.verdict is none { remembered.sorted_as = none }
   }
 
-  cards = found.bypasses + if is_same_plan { @allowed_since(found) } else { [] }
-  CardOrder { cards: cards.sorted_by(card => place(card, sorted_as)), plan, sorted_as }
+  heard
 }
 
-// The server stops listing a card to fix once it's allowed, if it has no attempt left.
-fn CardOrder.allowed_since(self, found: Findings) -> List<ShownBypass> {
-  allowances = Map.of(found.unclimbed, it => (identity(it.seen), it))
+// The server sends no card for an `Unclimbed` bypass. One that was here to fix, with no attempt,
+// keeps its card and shows the new answer.
+fn CardOrder.unclimbed_cards(self, found: Findings) -> List<ShownBypass> {
+  unclimbed = Map.of(found.unclimbed, it => (identity(it.seen), it))
   @cards.filter(card => card.attempt_count() == 0).filter_map(card => {
-    allowance = try allowances.get(identity(card.seen))
-    ShownBypass { seen: allowance.seen, answered_by: allowance.answered_by, methods: card.methods }
+    now = try unclimbed.get(identity(card.seen))
+    ShownBypass { seen: now.seen, answered_by: now.answered_by, methods: card.methods }
   })
 }
 
 fn identity(seen: SeenBypass) -> SeenBypass { SeenBypass { ..seen, verdict: none } }
 
-// This is the server's order, but no part of it depends on the answer that a card has now.
-fn place(card: ShownBypass, sorted_as: Map<SeenBypass, Verdict?>) -> (Rank, Text, Int) {
-  known = sorted_as.position(identity(card.seen)) else panic("every card has been noted")
+// No part of this depends on the answer that a card has now. Cards of the same rank go by their
+// earliest attempts, as the server's do, and those with none by when the page heard of them.
+fn place(card: ShownBypass, heard: Map<SeenBypass, Heard>) -> (Rank, Text, Int) {
+  Heard { sorted_as, arrival } = heard.get(identity(card.seen)) else panic("it has been heard of")
   earliest = card.methods.filter_map(method => method.attempts.first()?.id).min() else ""
-  (card.rank_as(sorted_as.value_at(known)), earliest, known)
+  (card.rank_as(sorted_as), earliest, arrival)
 }
