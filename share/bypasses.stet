@@ -5,11 +5,6 @@ import ./sequences { HoldNumber }
 // stretch of the climb that gets past them.
 pub data Bypass { crossing: List<HoldNumber>, skipped: List<HoldNumber> }
 
-// Such as "4 5 6 by 3 9 7". It stays the same if an edit only reorders the skipped holds.
-pub fn Bypass.name(self) -> Text {
-  "{sequences.write(@skipped.sorted())} by {sequences.write(@crossing)}"
-}
-
 pub type Verdict = to_fix | allowed
 
 // All that a setter's answer depends on, which they pass back with it. A method that joins changes

@@ -112,11 +112,7 @@ fn shown_bypasses(
   cards.sorted_by(card => card.rank_as(card.seen.verdict))
 }
 
-fn unclimbed(
-  db: State,
-  route: Route,
-  listed: Map<Bypass, List<Sequence>>,
-) -> List<Unclimbed> {
+fn unclimbed(db: State, route: Route, listed: Map<Bypass, List<Sequence>>) -> List<Unclimbed> {
   route.standing_answers()
     .filter((bypass, _) => not listed.has(bypass))
     .map((bypass, answer) => Unclimbed {

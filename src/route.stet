@@ -1,11 +1,15 @@
 // A route, and what its attempts come to: methods, bypasses and alerts. None of those is saved, so
 // they can't disagree with the wall or the plan, whatever order the changes arrive in.
+import codec
+import sha256
 import server/store
 import ../share/bypasses { Bypass, Verdict }
 import ../share/colors { Color }
 import ../share/sequences { HoldNumber, Sequence }
 import ./plan { Plan, got_past, has_no_repeats }
 import ./wall { Note, Version, Wall }
+
+part route/alert_ids
 
 pub type RouteName = Text
   where not it.is_blank() and it.char_count() <= 60, "Enter a name of up to 60 characters."
@@ -21,8 +25,8 @@ pub data Route {
   plan: Plan,
   answers: List<Answer> = [],  // The latest is last.
 
-  // How often an edit has made each bypass's next alert a new one, by the bypass's name. It only
-  // tells those alerts apart, and has no say in whether there is one.
+  // How often an edit has given each bypass's alert a new id (route/alert_ids.stet). It only tells
+  // alerts apart, and has no say in whether there is one.
   renewals: Map<Text, Int> = Map(),
 } where wall.first_missing(wall.version(), plan.sequence) is none
 
@@ -222,36 +226,6 @@ pub fn Route.alerts(self, attempts: [Attempt]) -> Map<Bypass, List<Sequence>> {
   }
 
   climbed.filter((bypass, _) => not standing.has(bypass))
-}
-
-// That's enough for every attempt in a full log to have left one bypass for another.
-const max_renewals = 2_000
-
-// If the edit moves a method into or out of a bypass, that one's next alert is a new one, unless it
-// has an alert both before and after.
-pub fn Route.with_plan(self, plan: Plan, attempts: [Attempt]) -> Route {
-  claim result == Route { ..self, plan, renewals: result.renewals }
-
-  var edited = Route { ..self, plan }, touched = Set<Text>(), current = Set<Text>()
-  answered = @answers.filter(answer => not @has_ended(answer)).map(answer => answer.sequence)
-  for sequence in Set.of(@sequences(attempts) + answered) {
-    (was, now) = (@plan.bypass_of(sequence)?.name(), plan.bypass_of(sequence)?.name())
-    if was != now { touched.extend([was, now].filter_map(name => name)) }
-    if now is some(name) { current.add(name) }
-  }
-
-  ongoing = @alert_names(attempts).intersection(edited.alert_names(attempts))
-  for name in touched {
-    if not ongoing.has(name) { edited.renewals.increment(name) }
-  }
-
-  // Forgetting a bypass that has gone only matters to a page that's still open when it comes back.
-  if edited.renewals.size > max_renewals { edited.renewals.retain((name, _) => current.has(name)) }
-  edited
-}
-
-fn Route.alert_names(self, attempts: [Attempt]) -> Set<Text> {
-  Set.of(@alerts(attempts).map((bypass, _) => bypass.name()))
 }
 
 // Whoever posts a known method again, and from whichever screen, the alerts stay as they were.

@@ -80,7 +80,10 @@ test "an answer lasts until one of the holds of its crossing moves" {
 
 // Each bypass that has an answer, and what that is.
 fn Route.decisions(self) -> List<Text> {
-  @standing_answers().map((bypass, it) => "{bypass.name()}: {it.verdict.name} by {it.setter_id}")
+  @standing_answers().map((bypass, answer) => {
+    way: Text = "{sequences.write(bypass.skipped)} by {sequences.write(bypass.crossing)}"
+    "{way}: {answer.verdict.name} by {answer.setter_id}"
+  })
 }
 
 fn Route.with_hard(self, required: List<HoldNumber>) -> Route {

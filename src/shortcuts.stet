@@ -1,7 +1,5 @@
 // The alerts that bypasses raise, and setters' answers to them.
 import calls { CallError, Seen }
-import codec
-import sha256
 import server/backend { User }
 import server/private_rows { Private }
 import ../share/bypasses { Bypass, SeenBypass, Verdict }
@@ -18,12 +16,10 @@ import ./state { State }
 // A route's own page has all of its bypasses, and all of their attempts.
 const max_listed = 50
 
-// `id` stays the same whichever methods and attempts the bypass gets or loses. It changes when the
-// alert is a new one, so that a setter who was told of the bypass before is told again. `sequence`
-// and `steps` are those of the `first` attempt. `fingerprint` is a short stand-in for `id`.
+// `id` is from `Route.alert_id`, which says what makes an alert the same one. `sequence` and
+// `steps` are those of the `first` attempt.
 pub data Alert {
   key id: Text,
-  fingerprint: Text,
   competition_id: Text,
   competition_name: Text,
   route_id: Text,
@@ -36,9 +32,9 @@ pub data Alert {
   attempt_count: Int,
 }
 
-// `count` and `fingerprints` include those that are too old to be among the `newest`. A withdrawal
+// `ids` has every open alert's, even those that are too old to be among the `newest`. A withdrawal
 // can bring one of those to any place in the list, and a page has to know that it isn't new.
-pub data Alerts { count: Int, fingerprints: List<Text>, newest: List<Alert> }
+pub data Alerts { ids: List<Text>, newest: List<Alert> }
 
 // The unanswered bypasses, newest first, in every competition that the user sets for or in one.
 export query alerts(user: User, db: State, competition_id: Text?) -> Alerts {
@@ -49,20 +45,19 @@ export query alerts(user: User, db: State, competition_id: Text?) -> Alerts {
 
   claim if succeeds { result.newest.size <= 50 }
 
-  var count = 0, fingerprints = List<Text>(), found = List<Alert>()
+  var ids = List<Text>(), found = List<Alert>()
   for viewer in access.setter_viewers(db, user) {
     invariant found.size <= 50 and every alert in found { is_for(alert, db, user) }
 
     if competition_id is some(only) and viewer.competition_id != only { continue }
     for route_id in access.route_ids(db, viewer) {
       on_route = alerts_on(db, viewer, route_id)
-      count += on_route.count
-      fingerprints.extend(on_route.fingerprints)
+      ids.extend(on_route.ids)
       found = newest_of(found + on_route.newest)
     }
   }
 
-  Alerts { count, fingerprints, newest: found }
+  Alerts { ids, newest: found }
 }
 
 fn newest_of(alerts: [Alert]) -> List<Alert> {
@@ -88,10 +83,7 @@ fn alerts_on(db: State, viewer: Viewer, route_id: Str) -> Alerts {
   }
 
   Alerts {
-    count: unanswered.size,
-    fingerprints: unanswered.map(
-      ((bypass, _)) => fingerprint(alert_id(route_id, log.route, bypass))
-    ),
+    ids: unanswered.map(((bypass, _)) => log.route.alert_id(route_id, bypass)),
     newest: latest
       .map(((bypass, methods)) => alert_for(db, viewer, route_id, log, bypass, methods))
       .reversed(),
@@ -115,10 +107,8 @@ fn alert_for(
 
   route = log.route
   counted = log.attempts.filter((_, it) => methods.has(it.sequence) and route.counts(it))
-  id = alert_id(route_id, route, bypass)
   Alert {
-    id,
-    fingerprint: fingerprint(id),
+    id: route.alert_id(route_id, bypass),
     competition_id: viewer.competition_id,
     competition_name: access.competition(db, viewer).name,
     route_id,
@@ -131,14 +121,6 @@ fn alert_for(
     attempt_count: counted.size,
   }
 }
-
-fn alert_id(route_id: Str, route: Route, bypass: Bypass) -> Text {
-  (name, since) = (bypass.name(), route.wall.settled_since(bypass.crossing))
-  "{route_id} {since}: {name} #{route.renewals.get(name) else 0}"
-}
-
-// An id spells out its crossing, which a tester can make 150 holds long.
-fn fingerprint(id: Str) -> Text { codec.hex(sha256.sha256(id)[..8]) }
 
 // That's one for each attempt in a full log. An answer is saved with each of its bypass's methods,
 // and is kept when their attempts have gone.

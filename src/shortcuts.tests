@@ -21,9 +21,8 @@ pub fn answer_first(setter: TestClient, route_id: Str, verdict: Verdict) {
 
 // For a scene with few enough alerts that they're all listed.
 pub fn alerts_for(reader: TestClient) -> List<Alert> {
-  Alerts { count, fingerprints, newest } = reader.send(Server.shortcuts.alerts(none))
-  expect count == newest.size
-  expect fingerprints.sorted() == newest.map(alert => alert.fingerprint).sorted()
+  Alerts { ids, newest } = reader.send(Server.shortcuts.alerts(none))
+  expect ids.sorted() == newest.map(alert => alert.id).sorted()
   newest
 }
 

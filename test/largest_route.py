@@ -115,7 +115,7 @@ def allow_all_and_edit(route, bypasses):
     def make_hard(required):
         was = call("setting/editable", id=route)["details"]
         timed("setting/update", id=route, change={"was": was, "now": {**was, "required": required}})
-        return timed("shortcuts/alerts")["count"]
+        return len(timed("shortcuts/alerts")["ids"])
 
     assert make_hard(list(range(1, HOLDS + 1))) == ATTEMPTS
     assert make_hard([51]) == 0
@@ -131,8 +131,8 @@ def check():
     bypasses = cards(route)
     assert [card["seen"]["skipped"] for card in bypasses] == [[50, 51]] * ATTEMPTS
     alerts = timed("shortcuts/alerts")
-    assert alerts["count"] == len(set(alerts["fingerprints"])) == ATTEMPTS
-    assert len(json.dumps(alerts["fingerprints"])) <= 20 * ATTEMPTS
+    assert len(alerts["ids"]) == len(set(alerts["ids"])) == ATTEMPTS
+    assert len(json.dumps(alerts["ids"])) <= 20 * ATTEMPTS
     assert timed("board/routes", competition_id=competition)[0]["methods"] == ATTEMPTS
     allow_all_and_edit(route, bypasses)
 

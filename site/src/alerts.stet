@@ -9,15 +9,17 @@ import ./steps { Steps }
 import ./wording
 
 pub view AlertList(alerts: Alerts, names_competition: Bool = false) {
-  if alerts.count > 0 {
+  live count = alerts.ids.size
+
+  if @count > 0 {
     <div id="alerts" class="stack">
-      <h2><Icon name={icons.zap}/>{alerts.count.with_noun("new shortcut", "new shortcuts")}</h2>
+      <h2><Icon name={icons.zap}/>{@count.with_noun("new shortcut", "new shortcuts")}</h2>
       <ul class="cards">
         for alert in alerts.newest {
           <AlertCard alert={alert} names_competition={names_competition}/>
         }
       </ul>
-      if alerts.count > alerts.newest.size {
+      if @count > alerts.newest.size {
         <p>"These are the newest {alerts.newest.size}. A route's page has all of its own."</p>
       }
     </div>
@@ -57,16 +59,16 @@ view AlertCard(alert: Alert, names_competition: Bool) {
 // Shows a toast for each listed alert that's raised while the page is open, and never for the same
 // one twice.
 pub view AlertToasts(alerts: Alerts) {
-  var known = Set.of(alerts.fingerprints)
+  var known = Set.of(alerts.ids)
 
   task announce_new_alerts {
     restart on alerts
 
     for alert in alerts.newest {
-      if not @known.has(alert.fingerprint) { announce(alert) }
+      if not @known.has(alert.id) { announce(alert) }
     }
 
-    @known.extend(alerts.fingerprints)
+    @known.extend(alerts.ids)
   }
 }
 

@@ -11,8 +11,8 @@ pub type CardOrder {
   heard: Map<SeenBypass, Heard> = Map(),
 }
 
-// What the page remembers of a bypass that it has heard of. `sorted_as` is the verdict that its card
-// is ranked by, and `arrival` is the number of bypasses that the page had heard of before it.
+// What the page remembers of a bypass that it has heard of. `sorted_as` is the verdict that its
+// card is ranked by, and `arrival` is the number of bypasses that the page had heard of before it.
 data Heard { sorted_as: Verdict?, arrival: Int }
 
 pub fn CardOrder.new() -> CardOrder { CardOrder {} }

@@ -16,6 +16,7 @@ pub view Shell(children: view()) in Layout {
   live name = await Server.account.my_name()
   live is_staff = await Server.account.is_staff()
   live alerts = await Server.shortcuts.alerts(none)
+  live alert_count = @alerts.ids.size
   live section = router.segments().first() else ""
 
   // Shows what the rest of the crew has done meanwhile.
@@ -28,12 +29,12 @@ pub view Shell(children: view()) in Layout {
         <a href="/" aria-current={if @section == "" { "page" }}>
           <Icon name={icons.trophy}/>
           "Competitions"
-          if @alerts.count > 0 {
+          if @alert_count > 0 {
             <span
               class="badge danger"
-              aria-label={@alerts.count.with_noun("new shortcut", "new shortcuts")}
+              aria-label={@alert_count.with_noun("new shortcut", "new shortcuts")}
             >
-              "{@alerts.count}"
+              "{@alert_count}"
             </span>
           }
         </a>
