@@ -1,4 +1,9 @@
 // A way round a route's hard section, and what a setter may decide about one.
+//
+// There are three tests of whether two are the same.
+// - Methods and answers are gathered by `Bypass`, which is a crossing and its skipped holds.
+// - An open page orders its cards by `SeenBypass`, which adds when the crossing last changed.
+// - Toasts go by an alert's id, which adds the edits that renewed it (src/route/alert_ids.stet).
 import ./sequences { HoldNumber }
 
 // One way round some required holds, which any number of methods may take. `crossing` is the
@@ -17,3 +22,5 @@ pub data SeenBypass {
 }
 
 pub fn SeenBypass.bypass(self) -> Bypass { Bypass { crossing: @crossing, skipped: @skipped } }
+
+pub fn SeenBypass.without_verdict(self) -> SeenBypass { SeenBypass { ..self, verdict: none } }

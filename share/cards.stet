@@ -29,6 +29,14 @@ pub data Step { hold: HoldNumber, kind: StepKind }
 
 pub fn ShownBypass.attempt_count(self) -> Int { @methods.sum(method => method.attempts.size) }
 
+// The method of its earliest attempt, or its first method if it has no attempts.
+pub fn ShownBypass.earliest_method(self) -> read ShownMethod {
+  @methods.min_by(method => method.earliest_id()) else panic("a card has a method")
+}
+
+// A later attempt has a greater id. This is "" if there are none.
+pub fn ShownMethod.earliest_id(self) -> Text { @attempts.first()?.id else "" }
+
 // The card with the lowest rank comes first.
 pub type Rank = (Int, Bool, Int)
 

@@ -1,7 +1,7 @@
 // A card for each way round the hard section, with its answer and the methods that take it.
 import calls
 import icons { Icon }
-import ../../share/bypasses { SeenBypass, Verdict }
+import ../../share/bypasses { Bypass, SeenBypass, Verdict }
 import ../../share/cards { ShownBypass, ShownMethod }
 import ../../share/sequences { HoldNumber, Sequence }
 import ../../src/shortcuts
@@ -17,8 +17,10 @@ pub view BypassCards(
   on.repeat: Sequence,
 ) {
   // An alert's link may draw a method that isn't its card's first.
-  var opened = Set.of(
-    cards.filter(card => card.methods[1..].any(it => it.sequence == drawn)).map(it => name(it.seen))
+  var opened: Set<Bypass> = Set.of(
+    cards
+      .filter(card => card.methods[1..].any(it => it.sequence == drawn))
+      .map(it => it.seen.bypass())
   )
 
   // A post, a withdrawal or an edit can move the cards between the two halves of a second press.
@@ -33,30 +35,23 @@ pub view BypassCards(
     @at_last_press = none
   }
 
-  for card in cards key earliest(card) {
+  // The key isn't the bypass, so that the card stays on the screen if an edit changes what it
+  // skips. A setter who presses its button just then is stopped and told.
+  for card in cards key sequences.write(card.earliest_method().sequence) {
+    bypass = card.seen.bypass()
     <BypassCard
       route_id={route_id}
       may_answer={may_answer}
       has_shifted={@has_shifted}
       card={card}
       drawn={drawn}
-      is_open={@opened.has(name(card.seen))}
-      on.open={
-        if value { @opened.add(name(card.seen)) } else { @opened.swap_remove(name(card.seen)) }
-      }
+      is_open={@opened.has(bypass)}
+      on.open={if value { @opened.add(bypass) } else { @opened.swap_remove(bypass) }}
       on.press={note_press()}
       on.draw={on.draw(value)}
       on.repeat={on.repeat(value)}
     />
   }
-}
-
-// A card goes by the method that found it. So it's the same card if an edit changes what it skips,
-// and a setter who presses its button just then is stopped and told.
-fn earliest(card: ShownBypass) -> Text {
-  found = card.methods.min_by(method => method.attempts.first()?.id else "")
-    else panic("a card has a method")
-  sequences.write(found.sequence)
 }
 
 view BypassCard(
@@ -144,7 +139,7 @@ view Decision(route_id: Text, card: ShownBypass, may_answer: Bool, has_shifted: 
           // With no attempt left, an allowed bypass has gone, and its card only keeps its place.
           <button
             class="small"
-            aria-label="Mark to fix: {name(card.seen)}"
+            aria-label="Mark to fix: {label(card.seen)}"
             disabled={card.attempt_count() == 0}
             on.click={await answer(:to_fix)}
           >
@@ -154,7 +149,7 @@ view Decision(route_id: Text, card: ShownBypass, may_answer: Bool, has_shifted: 
         if card.seen.verdict != :allowed {
           <button
             class="small allow"
-            aria-label="Allow it: {name(card.seen)}"
+            aria-label="Allow it: {label(card.seen)}"
             on.click={await answer(:allowed)}
           >
             "Allow it"
@@ -165,7 +160,7 @@ view Decision(route_id: Text, card: ShownBypass, may_answer: Bool, has_shifted: 
   </div>
 }
 
-fn name(bypass: SeenBypass) -> Text {
+fn label(bypass: SeenBypass) -> Text {
   "skips {wording.holds(bypass.skipped)}, by {sequences.write(bypass.crossing)}"
 }
 
