@@ -5,14 +5,18 @@ import server/two_worlds
 import ../share/bypasses { SeenBypass, Verdict }
 import ../share/sequences { HoldNumber }
 import ./account { joined, signed_in }
-import ./attempts { climb, open_route }
+import ./attempts
 import ./competitions { CompetitionDetails }
-import ./crew { Event, let_in, position_of, spring_open }
-import ./holds { SeenHold, move_hold }
+import ./crew
+import ./holds { SeenHold }
 import ./main { play, play_with_stray_ids }
 import ./people { invited }
-import ./setting { NewRoute, RouteDetails, set_route, usual_details }
-import ./shortcuts { alerted, answer_first, first_bypass }
+import ./scenes {
+  Event, alerted, answer_first, climb, first_bypass, let_in, move_hold, open_route, position_of,
+  set_route, spring_open, usual_details,
+}
+import ./setting { NewRoute, RouteDetails }
+import ./shortcuts
 import ./wall { ladder }
 import ./route_page
 import ./board

@@ -3,26 +3,17 @@ import calls { Edit }
 import test_tabs { BrowserTab, css }
 import server/scenarios { TestClient, kill, start, wait }
 import ../share/sequences { HoldNumber }
-import ./attempts { climb, findings_for, methods_for, open_route }
+import ./attempts
 import ./board
-import ./crew { Event }
-import ./holds { move_hold }
 import ./main { play }
-import ./setting { RouteDetails, replan }
-import ./shortcuts { alerted, answer_first, first_bypass }
+import ./scenes {
+  Scene, alerted, answer_first, climb, findings_for, first_bypass, methods_for, move_hold, replan,
+  watched,
+}
+import ./setting { RouteDetails }
+import ./shortcuts
 
 with scenarios, test_tabs
-
-// A route whose plan is 1 to 8, with Ann's page open on it. Cy is another setter.
-pub data Scene { event: Event, id: Text, cy: TestClient, tab: BrowserTab }
-
-pub fn watched(hard: List<HoldNumber> = [4, 5, 6]) -> Scene {
-  (event, id) = open_route()
-  (cy, tab) = (event.add("Cy", :setter), event.ann.open_tab("/routes/{id}"))
-  scene = Scene { event, id, cy, tab }
-  scene.make_hard(hard)
-  scene
-}
 
 // Ann watches as Bo posts a shortcut, and allows it.
 fn allowed(sequence: Str = "1 2 3 5 7 8", hard: List<HoldNumber> = [4]) -> Scene {
@@ -31,27 +22,6 @@ fn allowed(sequence: Str = "1 2 3 5 7 8", hard: List<HoldNumber> = [4]) -> Scene
   expect scene.told() == ["New shortcut on Slab: it skips hold 4."]
   scene.tab.click("Allow it: skips hold 4, by 3 5")
   scene
-}
-
-pub fn Scene.make_hard(self, holds: List<HoldNumber>) { replan(@cy, @id, "1 2 3 4 5 6 7 8", holds) }
-
-pub fn Scene.told(self) -> List<Text> { toasts_on(@tab) }
-
-// The toasts that a page gets, once it has caught up.
-pub fn toasts_on(tab: BrowserTab) -> List<Text> {
-  var told = List<Text>()
-  for _ in 0..6 {
-    wait(5s)
-    for text in tab.texts(css(".toast")) {
-      told.push(text.replace("Show", "").replace("×", "").trim())
-    }
-
-    while tab.count(css(".toast")) > 0 {
-      tab.click(css(".toast:first-of-type [aria-label=Dismiss]"))
-    }
-  }
-
-  told
 }
 
 // What the route's page, the alerts and the table each say.

@@ -5,14 +5,14 @@ import server/scenarios { wait }
 import ../share/bypasses { SeenBypass, Verdict }
 import ../share/sequences { HoldNumber }
 import ./account { on_a_phone }
-import ./allowances { toasts_on }
-import ./attempts { climb, findings_for, methods_for, open_route }
+import ./attempts
 import ./board
-import ./crew { Event }
-import ./holds { move_hold }
 import ./main { play }
-import ./setting { rename, replan }
-import ./shortcuts { alerted, answer_first }
+import ./scenes {
+  Event, alerted, answer_first, climb, findings_for, methods_for, move_hold, open_route, rename,
+  replan, toasts_on,
+}
+import ./shortcuts
 
 with scenarios, test_tabs
 

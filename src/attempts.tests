@@ -1,36 +1,11 @@
 import server/scenarios { TestClient, anonymous, kill, start }
-import ../share/cards { ShownMethod }
 import ./account { joined }
-import ./crew { Event, position_of, spring_open }
-import ./findings { Findings }
+import ./crew
 import ./main { play }
 import ./route_page
-import ./setting { set_route }
+import ./scenes { Event, climb, methods_for, open_route, position_of }
 
 with scenarios
-
-// The Spring Open, and the id of its route with the usual plan.
-pub fn open_route() -> (Event, Text) {
-  event = spring_open()
-  id = set_route(event.ann, event.id)
-  (event, id)
-}
-
-// Posts an attempt on the wall as it is now.
-pub fn climb(tester: TestClient, route_id: Str, sequence: Str, comment: Str = "") -> Outcome {
-  version = tester.send(Server.route_page.get(route_id)).version
-  tester.send(Server.attempts.post(route_id, version, sequence, comment))
-}
-
-pub fn findings_for(reader: TestClient, route_id: Str) -> Findings {
-  reader.send(Server.route_page.get(route_id)).findings else panic("they're hidden")
-}
-
-// In the order of the page.
-pub fn methods_for(reader: TestClient, route_id: Str) -> List<ShownMethod> {
-  found = findings_for(reader, route_id)
-  found.bypasses.flat_map(card => card.methods) + found.other_methods
-}
 
 test "the same holds in the same order are one method, however they're typed" {
   play(() => {

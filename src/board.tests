@@ -4,14 +4,15 @@ import server/scenarios { TestClient, becomes_true, kill, start, wait }
 import ../share/bypasses { SeenBypass }
 import ../share/cards { ShownMethod }
 import ../share/sequences { HoldNumber }
-import ./allowances { toasts_on }
-import ./attempts { climb, findings_for, methods_for, open_route }
+import ./attempts
 import ./competitions { CompetitionDetails }
-import ./crew { Event, let_in, position_of, spring_open }
-import ./holds { move_hold }
+import ./crew
 import ./main { play }
-import ./setting { rename, replan, set_route }
-import ./shortcuts { alerted, answer_first }
+import ./scenes {
+  Event, alerted, answer_first, climb, findings_for, methods_for, move_hold, open_route,
+  position_of, rename, replan, set_route, spring_open, toasts_on,
+}
+import ./shortcuts
 
 with scenarios, test_tabs
 

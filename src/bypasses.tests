@@ -2,13 +2,12 @@
 import test_tabs { BrowserTab, css }
 import server/scenarios { kill, start }
 import ../share/bypasses { Verdict }
-import ./allowances { Scene, watched }
-import ./attempts { climb, findings_for, methods_for }
-import ./crew { Event }
-import ./holds { move_hold }
+import ./attempts
 import ./main { play }
-import ./setting { replan }
-import ./shortcuts { answer_first, first_bypass }
+import ./scenes {
+  Event, Scene, answer_first, climb, first_bypass, methods_for, move_hold, replan, watched,
+}
+import ./shortcuts
 import ../share/sequences
 import ../share/spots { Spot }
 import ./board
@@ -16,30 +15,11 @@ import ./route_page
 
 with scenarios, test_tabs
 
-fn Scene.climb(self, sequences: [Str]) {
-  for sequence in sequences { _ = climb(@event.bo, @id, sequence) }
-}
-
 fn Scene.withdraw(self, sequence: Str) {
   for method in methods_for(@event.bo, @id) {
     if sequences.write(method.sequence) != sequence { continue }
     for attempt in method.attempts { @event.bo.send(Server.attempts.withdraw(@id, attempt.id)) }
   }
-}
-
-// The alerts on Cy's first screen, each with the climb that it shows.
-fn Scene.alerts(self) -> List<Text> {
-  tab = @cy.open_tab("/")
-  climbs = css("#alerts :is(h3, .crossing, .step-as_planned, .step-added)")
-  tab.texts(climbs).join(" ").split_text("Skips ").list()[1..].map(alert => alert.trim())
-}
-
-// The cards on Ann's page, once it has caught up.
-fn Scene.cards(self) -> List<Text> {
-  @tab.reload()
-  @tab.texts(css(".bypass :is(h3, .crossing, .totals, .status)"))
-    .chunks(4)
-    .map(it => it.join(" | "))
 }
 
 // The holds that were climbed, of each method that a tab's cards show.
@@ -206,8 +186,6 @@ test "a setter is told of a bypass that an edit had emptied, but not when an edi
 const skips_all = "Skips holds 4, 5 and 6"
 const allow_3_9_7 = "Allow it: skips holds 4, 5 and 6, by 3 9 7"
 
-fn Scene.status(self) -> Text { @cy.send(Server.board.routes(@event.id))[0].status.label }
-
 test "a method that joins a bypass shares its answer, and one by another crossing doesn't" {
   play(() => {
     scene = watched()
@@ -315,10 +293,6 @@ test "a method that joined a bypass after its answer doesn't take that with it" 
 }
 
 // ## Answering from a screen that's behind
-
-fn Scene.verdicts(self) -> List<Verdict?> {
-  findings_for(@cy, @id).bypasses.flat_map(card => card.methods.map(_ => card.seen.verdict))
-}
 
 test "an answer is for the whole bypass, even if a method has just joined it" {
   play(() => {

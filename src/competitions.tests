@@ -1,10 +1,9 @@
 import test_tabs { css, open_tab }
 import server/scenarios { anonymous, server_log }
 import ./account { join_by_form, joined }
-import ./attempts { climb, open_route }
 import ./main { play }
 import ./route_page
-import ./setting
+import ./scenes { climb, open_route, set_route }
 
 with scenarios
 
@@ -79,7 +78,7 @@ test "only a head setter edits or deletes a competition, and not past a route th
     expect cy.send(Server.competitions.update(event.id, renaming)) fails e and e.kind is :forbidden
     deleting = Server.competitions.delete(Seen.of(summary))
     expect cy.send(deleting) fails e and e.kind is :forbidden
-    _ = setting.set_route(cy, event.id)
+    _ = set_route(cy, event.id)
     expect event.ann.send(deleting) fails e and e.code == "changed_elsewhere"
   })
 }

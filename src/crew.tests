@@ -3,31 +3,9 @@ import test_tabs { css, open_tab }
 import server/scenarios { TestClient, becomes_true }
 import ./account { join_by_form, joined }
 import ./main { play }
+import ./scenes { Event, position_of, spring_open }
 
 with scenarios
-
-// A competition whose head setter is Ann, and whose tester is Bo.
-pub data Event { id: Text, ann: TestClient, bo: TestClient }
-
-pub fn spring_open() -> Event {
-  ann = joined("Ann")
-  id = ann.send(Server.competitions.start(CompetitionDetails { name: "Spring Open", date: none }))
-  Event { id, ann, bo: let_in(ann, id, "Bo", :tester) }
-}
-
-pub fn Event.add(self, name: Str, role: CrewRole) -> TestClient { let_in(@ann, @id, name, role) }
-
-pub fn let_in(head: TestClient, id: Str, name: Str, role: CrewRole) -> TestClient {
-  newcomer = joined(name)
-  newcomer.send(Server.crew.ask_to_join(id))
-  head.send(Server.crew.set_role(id, position_of(head, id, name), role))
-  newcomer
-}
-
-pub fn position_of(head: TestClient, id: Str, name: Str) -> Seen<Position> {
-  people = head.send(Server.crew.list(id)).people
-  Seen.of((people.first_where(person => person.name == name) else panic("not listed")).position)
-}
 
 test "someone follows the crew's link, asks to join, and is let in" with test_tabs {
   play(() => {

@@ -1,27 +1,15 @@
 import tasks
 import test_tabs { BrowserTab, css }
 import server/scenarios { TestClient, becomes_true, kill, start, wait }
-import ./attempts { climb, findings_for, methods_for, open_route }
-import ./crew { Event }
+import ./attempts
 import ./main { play }
-import ./route_page { post_by_form }
-import ./shortcuts { alerted }
+import ./route_page
+import ./scenes {
+  Event, alerted, before_the_move, climb, far_left, findings_for, methods_for, move_hold,
+  open_route, post_by_form,
+}
 
 with scenarios
-
-const far_left = Spot { x: 10, y: 60 }
-
-pub fn move_hold(
-  setter: TestClient,
-  route_id: Str,
-  number: HoldNumber,
-  to: Spot? = far_left,
-  note: Str = "",
-) {
-  changes = setter.send(Server.route_page.get(route_id)).changes
-  seen = SeenHold { number, times_changed: changes.count(change => change.hold == number) }
-  setter.send(Server.holds.change(route_id, Seen.of(seen), to, note))
-}
 
 fn as_first_set(number: HoldNumber) -> Seen<SeenHold> {
   Seen.of(SeenHold { number, times_changed: 0 })
@@ -103,8 +91,6 @@ test "an added hold gets a number that no other has had, and wasn't there before
 }
 
 // ## Through the page
-
-pub const before_the_move = "Before hold 9 was moved, on Mar 1, 2027, 9:00 AM"
 
 test "a setter is told what a move will end, records it, and sees it in the history"
     with test_tabs {

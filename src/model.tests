@@ -6,13 +6,12 @@ import ../share/bypasses { Verdict }
 import ../share/cards { ShownMethod }
 import ../share/sequences { HoldNumber }
 import ../share/spots { Spot }
-import ./attempts { Outcome, findings_for, methods_for, open_route }
+import ./attempts { Outcome }
 import ./board { Status }
-import ./holds { move_hold }
 import ./main { play }
 import ./route_page
-import ./setting { replan }
-import ./shortcuts { Alert, alerts_for }
+import ./scenes { alerts_for, findings_for, methods_for, move_hold, open_route, replan }
+import ./shortcuts { Alert }
 import ./findings
 
 with scenarios

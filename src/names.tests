@@ -3,13 +3,12 @@ import test_tabs { css }
 import server/scenarios { TestClient }
 import ../share/bypasses { Verdict }
 import ./account { on_a_phone }
-import ./attempts { climb, open_route }
-import ./crew { Event, position_of, spring_open }
-import ./holds { move_hold }
+import ./crew
 import ./main { play }
 import ./people { invited }
-import ./setting { set_route }
-import ./shortcuts { answer_first }
+import ./scenes {
+  Event, answer_first, climb, move_hold, open_route, position_of, set_route, spring_open,
+}
 import ./state { CrewRole }
 
 with scenarios, test_tabs

@@ -1,11 +1,8 @@
 // The notice that an attempt doesn't count, and how long it stays.
 import test_tabs { BrowserTab, css }
 import server/scenarios { becomes_true, wait }
-import ./attempts { climb, open_route }
-import ./holds { before_the_move, move_hold }
 import ./main { play }
-import ./route_page { post_by_form }
-import ./setting { set_route }
+import ./scenes { before_the_move, climb, move_hold, open_route, post_by_form, set_route }
 
 with scenarios, test_tabs
 

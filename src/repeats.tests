@@ -3,14 +3,13 @@ import test_tabs { BrowserTab, css }
 import server/scenarios { TestClient, becomes_true, wait }
 import ../share/sequences
 import ./account { on_a_phone }
-import ./allowances { watched }
-import ./attempts { climb, findings_for, methods_for, open_route }
+import ./attempts
 import ./board
-import ./crew { Event }
-import ./holds { before_the_move, move_hold }
 import ./main { play }
-import ./route_page { post_by_form }
-import ./shortcuts { alerted, answer_first }
+import ./scenes {
+  Event, alerted, answer_first, before_the_move, climb, findings_for, methods_for, move_hold,
+  open_route, post_by_form, watched,
+}
 
 with scenarios, test_tabs
 

@@ -2,18 +2,10 @@ import test_tabs { BrowserTab, css, open_tab }
 import server/scenarios { becomes_true, wait }
 import ../share/sequences
 import ./account { sign_in_by_form }
-import ./attempts { climb, findings_for, methods_for, open_route }
-import ./crew { Event, let_in }
 import ./main { play }
-import ./setting { replan }
-import ./shortcuts { alerted }
+import ./scenes { Event, alerted, climb, methods_for, open_route, post_by_form, replan }
 
 with scenarios, test_tabs
-
-pub fn post_by_form(tab: BrowserTab, sequence: Str) {
-  tab.type("Holds, in order", sequence)
-  tab.click("Post attempt")
-}
 
 test "a tester taps their holds, posts them, and only then sees the plan" {
   play(() => {

@@ -1,37 +1,16 @@
 import test_tabs { BrowserTab, css }
 import server/scenarios { TestClient }
 import ./account { joined }
-import ./attempts { climb, open_route }
-import ./crew { Event, let_in, spring_open }
-import ./holds { move_hold }
+import ./attempts
+import ./crew
 import ./main { play }
 import ./route_page
-import ./shortcuts { alerted }
+import ./scenes {
+  Event, alerted, climb, move_hold, open_route, set_route, spring_open, usual_details,
+}
 import ./wall { ladder }
 
 with scenarios
-
-// The plan is holds 1 to 8, of which 4, 5 and 6 are hard.
-pub fn usual_details(name: Str = "Slab") -> RouteDetails {
-  RouteDetails { name, grade: "6c", sequence: "1 2 3 4 5 6 7 8", required: [4, 5, 6] }
-}
-
-// Sets a route with the usual plan and a spare hold 9, and returns its id.
-pub fn set_route(setter: TestClient, competition_id: Str, name: Str = "Slab") -> Text {
-  new = NewRoute { spots: ladder(9).first_spots, details: usual_details(name) }
-  setter.send(Server.setting.add(competition_id, new))
-}
-
-pub fn replan(setter: TestClient, route_id: Str, sequence: Str, required: List<HoldNumber>) {
-  was = setter.send(Server.setting.editable(route_id)).details
-  now = RouteDetails { ..was, sequence, required }
-  _ = setter.send(Server.setting.update(route_id, Edit.of(was, now)))
-}
-
-pub fn rename(setter: TestClient, route_id: Str, name: RouteName) {
-  was = setter.send(Server.setting.editable(route_id)).details
-  _ = setter.send(Server.setting.update(route_id, Edit.of(was, RouteDetails { ..was, name })))
-}
 
 test "a setter sees a route's plan, a tester only its holds, and an outsider nothing" {
   play(() => {

@@ -2,34 +2,15 @@ import tasks
 import test_tabs { css }
 import server/scenarios { TestClient, kill, start }
 import ../share/sequences { HoldNumber }
-import ./attempts { climb, findings_for, methods_for, open_route }
-import ./crew { Event, let_in }
-import ./holds { move_hold }
+import ./attempts
 import ./main { play }
-import ./setting { replan }
 import ./board
+import ./scenes {
+  Event, alerted, alerts_for, answer_first, climb, findings_for, first_bypass, methods_for,
+  move_hold, open_route, replan,
+}
 
 with scenarios
-
-pub fn first_bypass(setter: TestClient, route_id: Str) -> Seen<SeenBypass> {
-  Seen.of(findings_for(setter, route_id).bypasses[0].seen)
-}
-
-pub fn answer_first(setter: TestClient, route_id: Str, verdict: Verdict) {
-  setter.send(Server.shortcuts.answer(route_id, first_bypass(setter, route_id), verdict))
-}
-
-// For a scene with few enough alerts that they're all listed.
-pub fn alerts_for(reader: TestClient) -> List<Alert> {
-  Alerts { ids, newest } = reader.send(Server.shortcuts.alerts(none))
-  expect ids.sorted() == newest.map(alert => alert.id).sorted()
-  newest
-}
-
-// The holds that each of someone's alerts names.
-pub fn alerted(reader: TestClient) -> List<List<HoldNumber>> {
-  alerts_for(reader).map(alert => alert.bypass.skipped)
-}
 
 test "each shortcut alerts every setter once, newest first, and alerts no tester" {
   play(() => {
@@ -102,11 +83,11 @@ test "a shortcut that still works after its hold has moved raises one new alert"
   play(() => {
     (Event { ann, bo, .. }, id) = open_route()
     _ = climb(bo, id, "1 9 8")
-    before_the_move = first_bypass(ann, id)
+    seen_before = first_bypass(ann, id)
     move_hold(ann, id, 9)
     _ = bo.send(Server.attempts.post(id, 0, "1 9 8", "From an old screen"))
     expect alerted(ann).is_empty()
-    allowing = Server.shortcuts.answer(id, before_the_move, :allowed)
+    allowing = Server.shortcuts.answer(id, seen_before, :allowed)
     expect ann.send(allowing) fails e and e.message.starts_with("That's no longer a shortcut.")
 
     for _ in 0..2 { _ = climb(bo, id, "1 9 8") }
