@@ -3,14 +3,11 @@ import calls { Edit }
 import test_tabs { BrowserTab, css }
 import server/scenarios { TestClient, kill, start, wait }
 import ../share/sequences { HoldNumber }
-import ./attempts
-import ./board
 import ./main { play }
 import ./scenes {
-  Scene, alerted, answer_first, climb, findings_for, first_bypass, methods_for, move_hold, replan,
-  watched,
+  Scene, alerted, answer_first, cards_on, climb, findings_for, first_bypass, move_hold, rename,
+  replan, watched, withdraw_all,
 }
-import ./setting { RouteDetails }
 import ./shortcuts
 
 with scenarios, test_tabs
@@ -24,12 +21,12 @@ fn allowed(sequence: Str = "1 2 3 5 7 8", hard: List<HoldNumber> = [4]) -> Scene
   scene
 }
 
-// What the route's page, the alerts and the table each say.
-fn Scene.shown(self) -> Text {
+// What the route's one card, the alerts and the table each say, after a reload.
+fn Scene.outcome(self) -> Text {
   @tab.reload()
-  card = @tab.texts(css("#shortcuts :is(h3, .status)")).join(" | ")
+  [card] = cards_on(@tab) else panic("there isn't just one card")
   alerts = alerted(@event.ann).size.with_noun("alert", "alerts")
-  "{card} | {alerts} | {@cy.send(Server.board.routes(@event.id))[0].status.label}"
+  "{card.title} | {card.answer} | {alerts} | {@status()}"
 }
 
 const as_ann_allowed = "Skips hold 4 | Ann allowed it | 0 alerts | Topped, nothing to fix"
@@ -39,11 +36,11 @@ test "a shortcut that skips another hold is unanswered, until it skips only allo
   play(() => {
     scene = allowed()
     scene.make_hard([4, 6])
-    expect scene.shown() == skips_4_and_6
+    expect scene.outcome() == skips_4_and_6
     _ = climb(scene.event.bo, scene.id, "1 2 3 5 7 8")
-    expect scene.shown() == skips_4_and_6
+    expect scene.outcome() == skips_4_and_6
     scene.make_hard([4])
-    expect scene.shown() == as_ann_allowed
+    expect scene.outcome() == as_ann_allowed
   })
 }
 
@@ -51,27 +48,25 @@ test "allowing a shortcut again replaces the earlier allowance" {
   play(() => {
     scene = allowed()
     scene.make_hard([6])
-    expect scene.shown() == "Skips hold 6 | Not answered yet | 1 alert | New shortcut"
+    expect scene.outcome() == "Skips hold 6 | Not answered yet | 1 alert | New shortcut"
     answer_first(scene.cy, scene.id, :allowed)
     scene.make_hard([4, 6])
-    expect scene.shown() == skips_4_and_6
+    expect scene.outcome() == skips_4_and_6
     answer_first(scene.cy, scene.id, :allowed)
     scene.make_hard([4])
-    expect scene.shown() == "Skips hold 4 | Cy allowed it | 0 alerts | Topped, nothing to fix"
+    expect scene.outcome() == "Skips hold 4 | Cy allowed it | 0 alerts | Topped, nothing to fix"
   })
 }
 
 test "an allowance outlasts a restart, and changes that leave its shortcut skipping the same hold" {
   play(() => {
     scene = allowed()
-    was = scene.cy.send(Server.setting.editable(scene.id)).details
-    renaming = Edit.of(was, RouteDetails { ..was, name: "Roof" })
-    _ = scene.cy.send(Server.setting.update(scene.id, renaming))
+    rename(scene.cy, scene.id, "Roof")
     scene.make_hard([4, 7])
     move_hold(scene.cy, scene.id, 9)
     kill()
     start([])
-    expect scene.shown() == as_ann_allowed
+    expect scene.outcome() == as_ann_allowed
   })
 }
 
@@ -80,7 +75,7 @@ test "a shortcut that's marked to fix stays marked, whichever holds it skips" {
     scene = allowed()
     scene.tab.click("Mark to fix: skips hold 4, by 3 5")
     scene.make_hard([6])
-    expect scene.shown() == "Skips hold 6 | Ann marked it to fix | 0 alerts | Shortcut to fix"
+    expect scene.outcome() == "Skips hold 6 | Ann marked it to fix | 0 alerts | Shortcut to fix"
   })
 }
 
@@ -88,7 +83,7 @@ test "an allowance isn't for a hard hold that its shortcut hadn't got past" {
   play(() => {
     scene = allowed(sequence: "1 2 3 5", hard: [4, 6])
     replan(scene.cy, scene.id, "1 2 3 4 6 5 7 8", [4, 6])
-    expect scene.shown() == skips_4_and_6
+    expect scene.outcome() == skips_4_and_6
   })
 }
 
@@ -99,7 +94,7 @@ test "a setter can't allow holds that an edit has added since they looked" {
     allowing = Server.shortcuts.answer(scene.id, first_bypass(scene.cy, scene.id), :allowed)
     scene.make_hard([4, 6])
     expect scene.event.ann.send(allowing) fails e and e.code == "changed_elsewhere"
-    expect scene.shown() == skips_4_and_6
+    expect scene.outcome() == skips_4_and_6
   })
 }
 
@@ -119,10 +114,7 @@ test "a setter is told once that an allowed shortcut skips another hold" {
     // It's a new alert if it skips other holds, but not if it's withdrawn and posted again.
     scene.make_hard([6])
     expect scene.told() == ["New shortcut on Slab: it skips hold 6."]
-    for attempt in methods_for(bo, id)[0].attempts {
-      bo.send(Server.attempts.withdraw(id, attempt.id))
-    }
-
+    withdraw_all(bo, id)
     expect scene.told() == [] and alerted(scene.cy) == []
     _ = climb(bo, id, "1 2 3 5 7 8")
     expect scene.told() == [] and alerted(scene.cy) == [[6]]
@@ -194,10 +186,7 @@ test "a setter is told once each time that a shortcut outgrows its allowance or 
           watch.attempts += 1
         }
         :withdraw_all => {
-          for attempt in methods_for(scene.cy, id).flat_map(method => method.attempts) {
-            bo.send(Server.attempts.withdraw(id, attempt.id))
-          }
-
+          withdraw_all(bo, id)
           watch.attempts = 0
         }
         :nothing => {}

@@ -5,12 +5,11 @@ import server/scenarios { wait }
 import ../share/bypasses { SeenBypass, Verdict }
 import ../share/sequences { HoldNumber }
 import ./account { on_a_phone }
-import ./attempts
 import ./board
 import ./main { play }
 import ./scenes {
-  Event, alerted, answer_first, climb, findings_for, methods_for, move_hold, open_route, rename,
-  replan, toasts_on,
+  Card, Event, alerted, answer_button, answer_first, cards_on, climb, findings_for, move_hold,
+  open_route, rename, replan, toasts_on, withdraw, withdraw_all,
 }
 import ./shortcuts
 
@@ -22,10 +21,8 @@ fn with_two_bypasses() -> (Event, Text) {
   (event, id)
 }
 
-fn button(label: Str, crossing: Str) -> Text { "{label}: skips holds 4, 5 and 6, by {crossing}" }
-
-fn cards(tab: BrowserTab) -> List<Text> {
-  tab.texts(css(".bypass :is(.crossing, .status)")).chunks(2).map(it => it.join(": "))
+fn answers_on(tab: BrowserTab) -> List<Text> {
+  cards_on(tab).map(card => "{card.crossing}: {card.answer}")
 }
 
 // Touches whatever is now in the middle of this part of the window.
@@ -41,17 +38,17 @@ test "a second press on the same spot leaves the answered card first, and the ne
     (event, id) = with_two_bypasses()
     (label, answer) = each(("Allow it", "Ann allowed it"), ("Mark to fix", "Ann marked it to fix"))
     tab = on_a_phone("Ann", "/routes/{id}")
-    spot = tab.bounding_box(button(label, "3 9 7"))
+    spot = tab.bounding_box(answer_button(label, "3 9 7"))
     for _ in 0..2 {
       touch(tab, spot)
       wait(1s)
     }
 
-    expect cards(tab) == ["By 3 9 7: {answer}", "By 3 7: Not answered yet"]
+    expect answers_on(tab) == ["By 3 9 7: {answer}", "By 3 7: Not answered yet"]
     expect alerted(event.ann).size == 1
     expect event.ann.send(Server.board.routes(event.id))[0].status.label == "New shortcut"
     tab.reload()
-    expect cards(tab) == ["By 3 7: Not answered yet", "By 3 9 7: {answer}"]
+    expect answers_on(tab) == ["By 3 7: Not answered yet", "By 3 9 7: {answer}"]
   })
 }
 
@@ -61,13 +58,13 @@ test "another setter's answer moves no card, and a new bypass goes above one tha
     tab = event.ann.open_tab("/routes/{id}")
     answer_first(event.add("Cy", :setter), id, :allowed)
     wait(5s)
-    expect cards(tab) == ["By 3 9 7: Cy allowed it", "By 3 7: Not answered yet"]
+    expect answers_on(tab) == ["By 3 9 7: Cy allowed it", "By 3 7: Not answered yet"]
     expect tab.name_of(css("[aria-pressed=true]")) == "Draw 1 2 3 9 7 8 on the wall"
     tab.reload()
-    expect cards(tab) == ["By 3 7: Not answered yet", "By 3 9 7: Cy allowed it"]
+    expect answers_on(tab) == ["By 3 7: Not answered yet", "By 3 9 7: Cy allowed it"]
     _ = climb(event.add("Di", :tester), id, "1 2 9 7 8")
     wait(5s)
-    expect cards(tab)
+    expect answers_on(tab)
       == ["By 3 7: Not answered yet", "By 2 9 7: Not answered yet", "By 3 9 7: Cy allowed it"]
   })
 }
@@ -84,7 +81,7 @@ test "a new bypass goes above an old answer, even if it was answered before the 
     answer_first(cy, id, :allowed)
     tab.set_network(:ok)
     wait(30s)
-    expect cards(tab) == ["By 3 7: Cy allowed it", "By 3 9 7: Cy marked it to fix"]
+    expect answers_on(tab) == ["By 3 7: Cy allowed it", "By 3 9 7: Cy marked it to fix"]
   })
 }
 
@@ -97,7 +94,7 @@ test "cards that tie go by their earliest attempts that are left, with or withou
     tab = event.ann.open_tab("/routes/{id}")
     expect tab.texts(css(".crossing")) == ["By 3 9 7", "By 3 7"]
     _ = climb(di, id, "1 2 3 9 7 8")
-    bo.send(Server.attempts.withdraw(id, methods_for(bo, id)[0].attempts[0].id))
+    withdraw(bo, id, "1 2 3 9 7 8")
     expect toasts_on(tab) == []
     if each(true, false) { tab.reload() }
     expect tab.texts(css(".crossing, .totals"))
@@ -109,17 +106,14 @@ test "allowing a bypass to fix that has no attempt left keeps its card until the
   play(() => {
     (Event { ann, bo, .. }, id) = with_two_bypasses()
     for _ in 0..2 { answer_first(ann, id, :to_fix) }
-    for method in methods_for(bo, id) {
-      bo.send(Server.attempts.withdraw(id, method.attempts[0].id))
-    }
-
+    withdraw_all(bo, id)
     tab = ann.open_tab("/routes/{id}")
-    tab.click(button("Allow it", "3 9 7"))
+    tab.click(answer_button("Allow it", "3 9 7"))
     wait(5s)
-    expect cards(tab) == ["By 3 9 7: Ann allowed it", "By 3 7: Ann marked it to fix"]
-    expect tab.is_disabled(button("Mark to fix", "3 9 7"))
+    expect answers_on(tab) == ["By 3 9 7: Ann allowed it", "By 3 7: Ann marked it to fix"]
+    expect tab.is_disabled(answer_button("Mark to fix", "3 9 7"))
     tab.reload()
-    expect cards(tab) == ["By 3 7: Ann marked it to fix"]
+    expect answers_on(tab) == ["By 3 7: Ann marked it to fix"]
   })
 }
 
@@ -128,9 +122,9 @@ fn allowed_with_no_attempt() -> (Event, Text, BrowserTab) {
   (event, id) = open_route()
   _ = climb(event.bo, id, "1 2 3 9 7 8")
   answer_first(event.ann, id, :to_fix)
-  event.bo.send(Server.attempts.withdraw(id, methods_for(event.bo, id)[0].attempts[0].id))
+  withdraw_all(event.bo, id)
   tab = event.ann.open_tab("/routes/{id}")
-  tab.click(button("Allow it", "3 9 7"))
+  tab.click(answer_button("Allow it", "3 9 7"))
   wait(5s)
   (event, id, tab)
 }
@@ -145,19 +139,19 @@ test "an allowed card with no attempt outlasts a new name, but not an edit of th
       == ["Roof", "1 method · No attempt on it counts now", "Ann allowed it"]
     replan(cy, id, "1 2 3 4 5 6 7 8", [4, 5, 6, 7])
     wait(5s)
-    expect cards(tab) == [] and tab.is_visible("Nobody has tried this route as it is now.")
+    expect answers_on(tab) == [] and tab.is_visible("Nobody has tried this route as it is now.")
   })
 }
 
 test "an allowed card with no attempt can be marked to fix again once someone repeats it" {
   play(() => {
     (event, _, tab) = allowed_with_no_attempt()
-    expect tab.is_disabled(button("Mark to fix", "3 9 7"))
+    expect tab.is_disabled(answer_button("Mark to fix", "3 9 7"))
     tab.click("I climbed this too: 1 2 3 9 7 8")
     expect tab.texts(css(".totals, .status")) == ["1 method · 1 attempt", "Ann allowed it"]
     expect alerted(event.ann).is_empty()
-    tab.click(button("Mark to fix", "3 9 7"))
-    expect cards(tab) == ["By 3 9 7: Ann marked it to fix"]
+    tab.click(answer_button("Mark to fix", "3 9 7"))
+    expect answers_on(tab) == ["By 3 9 7: Ann marked it to fix"]
   })
 }
 
@@ -166,16 +160,16 @@ test "a press just after a post has moved the cards is stopped with a reason, an
     (event, id) = with_two_bypasses()
     reason = "The cards have just changed. Check them, and answer again."
     tab = event.ann.open_tab("/routes/{id}")
-    tab.click(button("Allow it", "3 9 7"))
+    tab.click(answer_button("Allow it", "3 9 7"))
     _ = climb(event.bo, id, "1 2 3 7 8")
     wait(1.5s)
-    tab.click(button("Mark to fix", "3 7"))
+    tab.click(answer_button("Mark to fix", "3 7"))
     expect tab.is_visible(reason)
-    expect cards(tab) == ["By 3 7: Not answered yet", "By 3 9 7: Ann allowed it"]
+    expect answers_on(tab) == ["By 3 7: Not answered yet", "By 3 9 7: Ann allowed it"]
     wait(1s)
-    tab.click(button("Mark to fix", "3 7"))
+    tab.click(answer_button("Mark to fix", "3 7"))
     expect not tab.is_visible(reason)
-    expect cards(tab) == ["By 3 7: Ann marked it to fix", "By 3 9 7: Ann allowed it"]
+    expect answers_on(tab) == ["By 3 7: Ann marked it to fix", "By 3 9 7: Ann allowed it"]
   })
 }
 
@@ -206,10 +200,11 @@ test "an answer leaves each card where it was, and no button in the place of the
     tab = on_a_phone("Ann", "/routes/{id}")
     (width, height) = each((360, 640), (412, 640), (820, 1180), (1280, 640))
     tab.resize(width, height)
-    (places, spot) = (tab.bounding_boxes(css(".bypass")), tab.bounding_box(button(label, "3 9 7")))
+    (places, spot) =
+      (tab.bounding_boxes(css(".bypass")), tab.bounding_box(answer_button(label, "3 9 7")))
     touch(tab, spot)
     wait(1s)
-    expect not tab.is_visible(button(label, "3 9 7"))
+    expect not tab.is_visible(answer_button(label, "3 9 7"))
     expect tab.bounding_boxes(css(".bypass")) == places
     expect not tab.bounding_boxes(css("button")).any(box => box.overlaps(spot))
   })
@@ -221,13 +216,13 @@ test "a second press changes no answer, even if a tester's post has put another 
     (verdict, label) = each(presses)
     (Event { bo, .. }, id) = with_both(verdict)
     tab = on_a_phone("Ann", "/routes/{id}")
-    spot = tab.bounding_box(button(label, "3 9 7"))
+    spot = tab.bounding_box(answer_button(label, "3 9 7"))
     touch(tab, spot)
     saved = scenarios.stored_rows("routes")
     (sequence, crossing) = each(("1 2 3 7 8", "3 7"), ("1 2 9 7 8", "2 9 7"))
     for _ in 0..2 { _ = climb(bo, id, sequence) }
     wait(1.5s)
-    expect tab.bounding_box(button(label, crossing)) == spot
+    expect tab.bounding_box(answer_button(label, crossing)) == spot
     touch(tab, spot)
     expect scenarios.stored_rows("routes") == saved
 
@@ -249,11 +244,9 @@ type Upset = repeat(Choice) | withdraw_all | edit_hard_section(Choice) | move_ho
 
 data Round { post: Choice, upset: Upset, card: Choice, is_by_ann: Bool, prefers: Verdict }
 
-// Each card's name, and whether it's answered.
-fn shown(tab: BrowserTab) -> List<(Text, Bool)> {
-  tab.texts(css(".bypass :is(h3, .crossing, .status)"))
-    .chunks(3)
-    .map(it => ("{it[0]}, {it[1]}".lower_ascii(), it[2] != "Not answered yet"))
+// Its name, and whether it's answered.
+fn name_and_state(card: Card) -> (Text, Bool) {
+  ("{card.title}, {card.crossing}".lower_ascii(), card.answer != "Not answered yet")
 }
 
 fn name(seen: SeenBypass) -> Text {
@@ -279,16 +272,14 @@ test "no answer moves a card, none that's unanswered is below an old answer, and
       wait(3s)
       match round.upset {
         :repeat(choice) => _ = climb(bo, id, betas[choice])
-        :withdraw_all => for attempt in methods_for(cy, id).flat_map(method => method.attempts) {
-          bo.send(Server.attempts.withdraw(id, attempt.id))
-        }
+        :withdraw_all => withdraw_all(bo, id)
         :edit_hard_section(choice) => replan(cy, id, "1 2 3 4 5 6 7 8", hard_sections[choice])
         :move_hold_9 => move_hold(cy, id, 9)
         :reload => tab.reload()
       }
 
       wait(3s)
-      before = shown(tab)
+      before = cards_on(tab).map(name_and_state)
       listed = findings_for(cy, id).bypasses.map(card => card.seen)
       usual = listed.map(seen => (name(seen), seen.verdict is not none))
       expect usual.all(card => before.has(card))
@@ -313,7 +304,7 @@ test "no answer moves a card, none that's unanswered is below an old answer, and
       }
 
       wait(3s)
-      expect shown(tab).map(card => card.0) == before.map(card => card.0)
+      expect cards_on(tab).map(name_and_state).map(card => card.0) == before.map(card => card.0)
     }
   })
 }

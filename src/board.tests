@@ -2,15 +2,13 @@ import calls { Seen }
 import test_tabs { BrowserTab, css }
 import server/scenarios { TestClient, becomes_true, kill, start, wait }
 import ../share/bypasses { SeenBypass }
-import ../share/cards { ShownMethod }
 import ../share/sequences { HoldNumber }
-import ./attempts
 import ./competitions { CompetitionDetails }
 import ./crew
 import ./main { play }
 import ./scenes {
-  Event, alerted, answer_first, climb, findings_for, methods_for, move_hold, open_route,
-  position_of, rename, replan, set_route, spring_open, toasts_on,
+  Event, alerted, answer_first, climb, findings_for, method_for, move_hold, open_route, position_of,
+  rename, replan, set_route, spring_open, toasts_on, withdraw,
 }
 import ./shortcuts
 
@@ -73,7 +71,7 @@ test "an unanswered shortcut leaves the table when its attempt is withdrawn" {
     _ = climb(event.bo, id, "1 2 3 9 7 8")
     tab = event.ann.open_tab("/competitions/{event.id}")
     expect table_rows(tab, 6) == ["Slab | 6c | Ann | 2 | 2 | New shortcut"]
-    event.bo.send(Server.attempts.withdraw(id, methods_for(event.bo, id)[0].attempts[0].id))
+    withdraw(event.bo, id, "1 2 3 9 7 8")
     wait(5s)
     expect table_rows(tab, 6) == ["Slab | 6c | Ann | 1 | 1 | Topped, nothing to fix"]
   })
@@ -108,7 +106,7 @@ test "a setter who is watching is told of a shortcut once, and not when it's rep
       and tab.has_text(css(".toast"), "New shortcut on Slab: it skips holds 5 and 6.")
     wait(1m)
 
-    bo.send(Server.attempts.withdraw(id, methods_for(bo, id)[1].attempts[0].id))
+    withdraw(bo, id, "1 4 8")
     expect becomes_true(15s, () => tab.texts(css("nav .badge")) == ["1"])
     for _ in 0..2 { _ = climb(bo, id, "1 4 8") }
     expect becomes_true(15s, () => tab.is_visible("· 1 repeat"))
@@ -233,7 +231,7 @@ test "an alert that was too old to be listed isn't announced when a repeat bring
     expect tab.texts(css("nav .badge")) == ["51"]
 
     _ = climb(di, slab, by_hold_9(1))
-    bo.send(Server.attempts.withdraw(slab, methods_for(bo, slab)[0].attempts[0].id))
+    withdraw(bo, slab, by_hold_9(1))
     expect toasts_on(tab) == [] and tab.texts(css("nav .badge")) == ["51"]
     _ = climb(di, slab, "1 2 3 7 8")
     expect toasts_on(tab) == ["New shortcut on Slab: it skips holds 4, 5 and 6."]
@@ -275,10 +273,12 @@ test "a setter is told of just the listed alerts that she hasn't had, however ma
     for stir in story {
       match stir {
         :post(times) => _ = climb(bo, slab, by_hold_9(times))
-        :withdraw(times) => withdraw_earliest(bo, slab, by_hold_9(times))
-        :pass_on(times) => if methods_for(ann, slab).any(it => is_by(it, by_hold_9(times))) {
+        :withdraw(times) => if method_for(ann, slab, by_hold_9(times)) is not none {
+          withdraw(bo, slab, by_hold_9(times))
+        }
+        :pass_on(times) => if method_for(ann, slab, by_hold_9(times)) is not none {
           _ = climb(bo, slab, by_hold_9(times))
-          withdraw_earliest(bo, slab, by_hold_9(times))
+          withdraw(bo, slab, by_hold_9(times))
         }
         :answer_on_roof => answer_first(ann, roof, :allowed)
         :edit_slab => {
@@ -302,15 +302,6 @@ test "a setter is told of just the listed alerts that she hasn't had, however ma
 
 fn open_on(setter: TestClient, route_id: Str) -> List<SeenBypass> {
   findings_for(setter, route_id).bypasses.map(card => card.seen)
-}
-
-fn is_by(method: ShownMethod, sequence: Str) -> Bool {
-  sequences.write(method.sequence) == sequence
-}
-
-fn withdraw_earliest(tester: TestClient, route_id: Str, sequence: Str) {
-  method = methods_for(tester, route_id).first_where(it => is_by(it, sequence)) else return
-  tester.send(Server.attempts.withdraw(route_id, method.attempts[0].id))
 }
 
 test "a long list of routes comes in pages, and a search looks through them all" {

@@ -5,22 +5,14 @@ import ../share/bypasses { Verdict }
 import ./attempts
 import ./main { play }
 import ./scenes {
-  Event, Scene, answer_first, climb, first_bypass, methods_for, move_hold, replan, watched,
+  Event, answer_button, answer_first, climb, first_bypass, move_hold, replan, watched, withdraw,
 }
 import ./shortcuts
-import ../share/sequences
 import ../share/spots { Spot }
 import ./board
 import ./route_page
 
 with scenarios, test_tabs
-
-fn Scene.withdraw(self, sequence: Str) {
-  for method in methods_for(@event.bo, @id) {
-    if sequences.write(method.sequence) != sequence { continue }
-    for attempt in method.attempts { @event.bo.send(Server.attempts.withdraw(@id, attempt.id)) }
-  }
-}
 
 // The holds that were climbed, of each method that a tab's cards show.
 fn climbs_shown(tab: BrowserTab) -> Text {
@@ -130,7 +122,7 @@ test "a bypass has one alert, and a setter isn't told again when a method joins 
     expect scene.alerts() == ["holds 4, 5 and 6 By 3 9 7 1 2 3 9 7 8"]
     expect scene.told() == told_of_4_5_and_6 and scene.tab.texts(css("nav .badge")) == ["1"]
     expect scene.cy.send(Server.board.routes(scene.event.id))[0].methods == 3
-    scene.withdraw("1 2 3 9 7 8")
+    for _ in 0..2 { withdraw(scene.event.bo, scene.id, "1 2 3 9 7 8") }
     expect scene.alerts() == ["holds 4, 5 and 6 By 3 9 7 1 3 9 7 8"] and scene.told() == []
   })
 }
@@ -184,14 +176,13 @@ test "a setter is told of a bypass that an edit had emptied, but not when an edi
 // ## Answers
 
 const skips_all = "Skips holds 4, 5 and 6"
-const allow_3_9_7 = "Allow it: skips holds 4, 5 and 6, by 3 9 7"
 
 test "a method that joins a bypass shares its answer, and one by another crossing doesn't" {
   play(() => {
     scene = watched()
     scene.climb(["1 2 3 9 7 8"])
     expect scene.told() == told_of_4_5_and_6
-    scene.tab.click(allow_3_9_7)
+    scene.tab.click(answer_button("Allow it", "3 9 7"))
     scene.climb(["2 3 9 7 8"])
     expect scene.told() == [] and scene.alerts() == []
     expect scene.cards() == ["{skips_all} | By 3 9 7 | 2 methods · 2 attempts | Ann allowed it"]

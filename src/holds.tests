@@ -5,8 +5,8 @@ import ./attempts
 import ./main { play }
 import ./route_page
 import ./scenes {
-  Event, alerted, before_the_move, climb, far_left, findings_for, methods_for, move_hold,
-  open_route, post_by_form,
+  Event, alerted, before_the_move, climb, doesnt_count, far_left, findings_for, methods_for,
+  move_hold, open_route, post_by_form,
 }
 
 with scenarios
@@ -196,9 +196,7 @@ test "a tester whose screen hasn't heard of a move is told that the attempt does
     move_hold(ann, id, 9)
     post_by_form(tab, "1 9 8")
     tab.set_network(:ok)
-    told =
-      "Your attempt is in the log, but doesn't count, because hold 9 changed after you climbed."
-    expect becomes_true(30s, () => tab.is_visible(told))
+    expect becomes_true(30s, () => tab.is_visible(doesnt_count("hold 9")))
     expect counted(ann, id).is_empty()
   })
 }

@@ -2,19 +2,14 @@
 import test_tabs { BrowserTab, css }
 import server/scenarios { becomes_true, wait }
 import ./main { play }
-import ./scenes { before_the_move, climb, move_hold, open_route, post_by_form, set_route }
+import ./scenes {
+  after_the_move, before_the_move, climb, doesnt_count, move_hold, notices, open_route,
+  post_by_form, set_route,
+}
 
 with scenarios, test_tabs
 
-const notice =
-  "Your attempt is in the log, but doesn't count, because hold 9 changed after you climbed."
-
-// Hold 9 has moved, and Bo is on the route's page. Returns his tab and its address.
-fn after_the_move() -> (BrowserTab, Text) {
-  (event, id) = open_route()
-  move_hold(event.ann, id, 9)
-  (event.bo.open_tab("/routes/{id}"), "/routes/{id}")
-}
+const of_hold_9: Text = doesnt_count("hold 9")
 
 fn enter_old_climb(tab: BrowserTab, sequence: Str) {
   tab.click("Post an attempt")
@@ -27,54 +22,58 @@ fn post_old_climb(tab: BrowserTab, sequence: Str) {
   tab.click("Post attempt")
 }
 
-fn notices(tab: BrowserTab) -> Int { tab.screen().split_text(notice).list().size - 1 }
-
 test "the notice stays on the route's page, and doesn't follow the tester to the next form" {
   play(() => {
-    (tab, address) = after_the_move()
+    (event, id) = after_the_move()
+    tab = event.bo.open_tab("/routes/{id}")
     post_old_climb(tab, "1 9 8")
     wait(each(1m, 10m))
-    expect tab.address() == address and tab.is_visible(notice)
+    expect tab.address() == "/routes/{id}" and tab.is_visible(of_hold_9)
     enter_old_climb(tab, "1 2 9")
-    expect notices(tab) == 0
+    expect notices(tab) == []
     tab.click("Post attempt")
-    expect notices(tab) == 1
+    expect notices(tab) == [of_hold_9]
     tab.click("Dismiss")
-    expect notices(tab) == 0
+    expect notices(tab) == []
   })
 }
 
 test "a tester who has moved on before the reply comes is brought back and told" {
   play(() => {
-    (tab, address) = after_the_move()
+    (event, id) = after_the_move()
+    tab = event.bo.open_tab("/routes/{id}")
     enter_old_climb(tab, "1 9 8")
     tab.set_network(:lost_reply(50))
     tab.click("Post attempt")
     way_out = each("Slab", "Competitions", "Back")
     if way_out == "Back" { tab.back() } else { tab.click(way_out) }
-    expect notices(tab) == 0
+    expect notices(tab) == []
     tab.set_network(:ok)
-    expect becomes_true(40s, () => tab.is_visible(notice))
+    expect becomes_true(40s, () => tab.is_visible(of_hold_9))
     wait(1m)
-    expect tab.address() == address and notices(tab) == 1 and tab.count(css("form")) == 0
+    expect tab.address() == "/routes/{id}"
+      and notices(tab) == [of_hold_9]
+      and tab.count(css("form")) == 0
     tab.click("Post an attempt")
-    expect notices(tab) == 0 and tab.value("Holds, in order") == ""
+    expect notices(tab) == [] and tab.value("Holds, in order") == ""
   })
 }
 
 test "a tester is told at once, and not over the form, if the route's page is slow to come" {
   play(() => {
-    (tab, _) = after_the_move()
+    (event, id) = after_the_move()
+    tab = event.bo.open_tab("/routes/{id}")
     enter_old_climb(tab, "1 9 8")
     tab.set_network(:lost_request(50), only: "route_page/get")
     tab.click("Post attempt")
     expect not tab.is_visible("Post an attempt")
-    expect notices(tab) == 1 and tab.count(css("form")) == 0
+    expect notices(tab) == [of_hold_9] and tab.count(css("form")) == 0
     if each(true, false) {
       tab.back()
-      expect notices(tab) == 0 and tab.value("Holds, in order") == ""
+      expect notices(tab) == [] and tab.value("Holds, in order") == ""
     } else {
-      expect becomes_true(15s, () => tab.is_visible("Post an attempt")) and notices(tab) == 1
+      expect becomes_true(15s, () => tab.is_visible("Post an attempt"))
+        and notices(tab) == [of_hold_9]
     }
   })
 }
@@ -122,10 +121,10 @@ test "the notice shows just from its post until it's dismissed or its page is le
       }
 
       is_due = move == :post_old or (is_due and move is :draw | :linger)
-      expect notices(tab) == if is_due { 1 } else { 0 }
+      expect notices(tab) == if is_due { [of_hold_9] } else { [] }
       if tab.address().starts_with("/routes/{other}") { tab.click("Spring Open") }
       if tab.address().cut('?').0 != address { tab.click("Slab") }
-      expect notices(tab) == if is_due { 1 } else { 0 }
+      expect notices(tab) == if is_due { [of_hold_9] } else { [] }
     }
   })
 }

@@ -7,16 +7,14 @@ import ./attempts
 import ./board
 import ./main { play }
 import ./scenes {
-  Event, alerted, answer_first, before_the_move, climb, findings_for, methods_for, move_hold,
-  open_route, post_by_form, watched,
+  Event, after_the_move, alerted, answer_first, before_the_move, climb, doesnt_count, findings_for,
+  methods_for, move_hold, notices, open_route, post_by_form, repeat_button, watched,
 }
 
 with scenarios, test_tabs
 
 const plan = "1 2 3 4 5 6 7 8"
 const already_known = "Posted. That method was already known."
-
-fn button(sequence: Str) -> Text { "I climbed this too: {sequence}" }
 
 // Each method in the page's order, with who climbed it and any comments.
 fn logged(reader: TestClient, route_id: Str) -> List<Text> {
@@ -37,7 +35,7 @@ test "a tester who has posted repeats another's shortcut, and no setter is told 
     tab.click("Post an attempt")
     post_by_form(tab, "1 2 3")
     expect tab.texts(css(".repeat")) == ["I climbed this too", "I climbed this too"]
-    tab.click(button("1 2 3 9 7 8"))
+    tab.click(repeat_button("1 2 3 9 7 8"))
 
     expect tab.address() == "/routes/{id}" and tab.is_visible(already_known)
     expect tab.texts(css(".bypass :is(.tester, .comment)")) == ["Bo", "Easy", "Di"]
@@ -55,14 +53,15 @@ test "a card stays open and a method stays drawn, though a repeat makes it the f
     for sequence in ["1 2 3 9 7 8", "1 3 9 7 8"] { _ = climb(bo, id, sequence) }
     answer_first(ann, id, :allowed)
     tab = bo.open_tab("/routes/{id}")
-    for target in ["Show 1 more method", "Draw 1 3 9 7 8 on the wall", button("1 3 9 7 8")] {
+    for target in ["Show 1 more method", "Draw 1 3 9 7 8 on the wall", repeat_button("1 3 9 7 8")] {
       tab.click(target)
     }
 
     expect tab.texts(css(".totals, .bypass .status"))
       == ["2 methods · 3 attempts", "Ann allowed it"]
-    expect tab.name_of(css(".methods > li:first-child .repeat")) == button("1 3 9 7 8")
-    expect tab.is_visible(button("1 2 3 9 7 8")) and tab.is_focused(button("1 3 9 7 8"))
+    expect tab.name_of(css(".methods > li:first-child .repeat")) == repeat_button("1 3 9 7 8")
+    expect tab.is_visible(repeat_button("1 2 3 9 7 8"))
+      and tab.is_focused(repeat_button("1 3 9 7 8"))
     expect tab.name_of(css("[aria-pressed=true]")) == "Draw 1 3 9 7 8 on the wall"
     expect alerted(ann).is_empty()
   })
@@ -73,7 +72,7 @@ test "a setter repeats a fall, and only she can withdraw that" {
     (Event { ann, bo, .. }, id) = open_route()
     _ = climb(bo, id, "1 2 3 3 4")
     tab = ann.open_tab("/routes/{id}")
-    tab.click(button("1 2 3 3 4"))
+    tab.click(repeat_button("1 2 3 3 4"))
     expect tab.texts(css(".tally, .tester")) == ["Ended on hold 4 · 2 attempts", "Bo", "Ann"]
     hers = methods_for(bo, id)[0].attempts[1]
     expect bo.send(Server.attempts.withdraw(id, hers.id)) fails e and e.kind is :forbidden
@@ -88,13 +87,13 @@ test "a second press adds nothing until the reply has come, whatever the network
     _ = climb(bo, id, plan)
     tab = bo.open_tab("/routes/{id}")
     tab.set_network(each(:lost_request(2), :lost_reply(2), :late_request(5s), :late_reply(5s)))
-    tab.click(button(plan))
+    tab.click(repeat_button(plan))
     wait(1s)
-    expect tab.attribute(button(plan), "aria-busy") == "true"
-    tab.click(button(plan))
+    expect tab.attribute(repeat_button(plan), "aria-busy") == "true"
+    tab.click(repeat_button(plan))
     wait(45s)
     expect logged(bo, id) == ["{plan}: Bo, Bo"]
-    tab.click(button(plan))
+    tab.click(repeat_button(plan))
     expect logged(bo, id) == ["{plan}: Bo, Bo, Bo"]
   })
 }
@@ -105,7 +104,7 @@ test "the button isn't dimmed while no repeat is being sent" {
     _ = climb(bo, id, plan)
     tab = bo.open_tab("/routes/{id}")
     wait(5s)
-    expect tab.attribute(button(plan), "aria-busy") is none  // Even "false" gets dimmed.
+    expect tab.attribute(repeat_button(plan), "aria-busy") is none  // Even "false" gets dimmed.
   })
 }
 
@@ -113,7 +112,7 @@ test "a double click adds one attempt, even if the reply comes between its halve
   play(() => {
     (Event { bo, .. }, id) = open_route()
     _ = climb(bo, id, plan)
-    bo.open_tab("/routes/{id}").double_click(button(plan))
+    bo.open_tab("/routes/{id}").double_click(repeat_button(plan))
     expect logged(bo, id) == ["{plan}: Bo, Bo"]
   })
 }
@@ -125,13 +124,17 @@ test "closing a card doesn't let a second press through, and another method's is
     tab = bo.open_tab("/routes/{id}")
     tab.set_network(:lost_reply(50))
     for _ in 0..3 {
-      for target in ["Show 1 more method", button("1 3 9 7 8"), "Show only the first method"] {
+      for target in [
+        "Show 1 more method",
+        repeat_button("1 3 9 7 8"),
+        "Show only the first method",
+      ] {
         tab.click(target)
         wait(1s)
       }
     }
 
-    tab.click(button("3 9 7 8"))
+    tab.click(repeat_button("3 9 7 8"))
     tab.set_network(:ok)
     wait(45s)
     expect logged(bo, id) == ["3 9 7 8: Bo, Bo", "1 3 9 7 8: Bo, Bo"]
@@ -144,7 +147,7 @@ test "people who press at the same time each add their own attempt" {
     _ = climb(bo, id, plan)
     tabs = [ann.open_tab("/routes/{id}"), bo.open_tab("/routes/{id}")]
     for tab in tabs { tab.set_network(:lost_request(1)) }
-    for tab in tabs { tab.click(button(plan)) }
+    for tab in tabs { tab.click(repeat_button(plan)) }
     expect becomes_true(15s, () => tabs.all(tab => tab.is_visible(already_known)))
     expect methods_for(ann, id)[0].attempts.map(it => it.tester).sorted() == ["Ann", "Bo", "Bo"]
   })
@@ -170,7 +173,7 @@ test "a repeat neither sends nor disturbs an unsent attempt" {
     _ = climb(bo, id, plan)
     tab = with_a_draft(bo, id)
     tab.set_network(each(:ok, :lost_reply(1)))
-    tab.click(button(plan))
+    tab.click(repeat_button(plan))
     wait(15s)
     expect logged(bo, id) == ["{plan}: Bo, Bo"]
     if each(true, false) { tab.reload() }
@@ -192,7 +195,7 @@ test "an unsent attempt on the same holds isn't taken to be sent by a repeat" {
       wait(1m)
     }
 
-    for target in [Text("Slab"), button(plan), "Post an attempt"] { tab.click(target) }
+    for target in [Text("Slab"), repeat_button(plan), "Post an attempt"] { tab.click(target) }
     expect tab.value("Holds, in order") == plan and logged(bo, id) == ["{plan}: Bo, Bo"]
   })
 }
@@ -213,7 +216,7 @@ fn repeat_after_the_form(is_saved: Bool) -> (BrowserTab, TestClient, Text) {
   tab = bo.open_tab("/routes/{id}/attempt")
   tab.type("Holds, in order", plan)
   press_in_vain(tab, "Post attempt", is_saved)
-  for target in [Text("Slab"), button(plan)] { tab.click(target) }
+  for target in [Text("Slab"), repeat_button(plan)] { tab.click(target) }
   expect tab.is_visible(already_known) and not tab.screen().contains("earlier try")
   (tab, bo, id)
 }
@@ -242,8 +245,8 @@ test "a repeat that may not have been saved is saved once if it's pressed again"
     (Event { bo, .. }, id) = open_route()
     _ = climb(bo, id, plan)
     tab = bo.open_tab("/routes/{id}")
-    press_in_vain(tab, button(plan), each(true, false))
-    tab.click(button(plan))
+    press_in_vain(tab, repeat_button(plan), each(true, false))
+    tab.click(repeat_button(plan))
     expect logged(bo, id) == ["{plan}: Bo, Bo"]
   })
 }
@@ -275,13 +278,13 @@ test "whatever becomes of either, the form's attempt fares as it would with no r
       client = if presses { event.bo } else { di }
       _ = climb(client, id, plan)
       tab = client.open_tab("/routes/{id}")
-      if presses and is_repeat_first { press_with(tab, button(plan), of_repeat) }
+      if presses and is_repeat_first { press_with(tab, repeat_button(plan), of_repeat) }
       tab.click("Post an attempt")
       tab.type("Holds, in order", plan)
       tab.type("Comment", comment)
       press_with(tab, "Post attempt", of_form)
       if of_form != :saved { tab.click("Slab") }
-      if presses and not is_repeat_first { press_with(tab, button(plan), of_repeat) }
+      if presses and not is_repeat_first { press_with(tab, repeat_button(plan), of_repeat) }
       forms.push(form_afterwards(tab, id))
     }
 
@@ -301,7 +304,7 @@ test "a repeat is refused when the log is full" {
     for _ in 1..1_000 { _ = ann.send(Server.attempts.post(id, 0, "1 2", "")) }
     saved = scenarios.stored_rows("attempts")
     tab = with_a_draft(bo, id)
-    tab.click(button(plan))
+    tab.click(repeat_button(plan))
     expect tab.is_visible("This route's log is full, with 1,000 attempts.")
     expect scenarios.stored_rows("attempts") == saved and tab.count(css(".toast")) == 0
     expect_the_draft(tab)
@@ -314,7 +317,7 @@ test "a closed card fits on a phone with a touch screen, whose buttons are large
     _ = climb(bo, id, "1 2 1 3 9 7 8 8", "so easy ".repeat(120))
     for moves in 1..30 { _ = climb(bo, id, "3 9 7{" 8".repeat(moves)}") }
     tab = on_a_phone("Ann", "/routes/{id}")
-    for target in [button("1 2 1 3 9 7 8 8"), "Show 29 more methods"] {
+    for target in [repeat_button("1 2 1 3 9 7 8 8"), "Show 29 more methods"] {
       expect tab.is_visible(target)
     }
 
@@ -328,16 +331,11 @@ test "a closed card fits on a phone with a touch screen, whose buttons are large
 const as_it_is_now = "On the wall as it is now"
 const say_when = "Say when you climbed it."
 
-fn doesnt_count(holds: Str) -> Text {
-  "Your attempt is in the log, but doesn't count, because {holds} changed after you climbed."
-}
-
 fn is_asking(tab: BrowserTab) -> Bool { tab.count(css("dialog .when-climbed")) == 1 }
 
-// Hold 9 has moved, and Ann has climbed 1 9 8 since. Bo has climbed 1 2.
-fn after_the_move() -> (Event, Text) {
-  (event, id) = open_route()
-  move_hold(event.ann, id, 9)
+// Ann has climbed 1 9 8 since hold 9 was moved, and Bo has climbed 1 2.
+fn with_a_changed_method() -> (Event, Text) {
+  (event, id) = after_the_move()
   _ = climb(event.ann, id, "1 9 8")
   _ = climb(event.bo, id, "1 2")
   (event, id)
@@ -345,9 +343,9 @@ fn after_the_move() -> (Event, Text) {
 
 test "a repeat on a changed hold waits until the tester says when they climbed" {
   play(() => {
-    (Event { bo, .. }, id) = after_the_move()
+    (Event { bo, .. }, id) = with_a_changed_method()
     tab = with_a_draft(bo, id)
-    for target in [button("1 9 8"), "Post attempt"] { tab.click(target) }
+    for target in [repeat_button("1 9 8"), "Post attempt"] { tab.click(target) }
     expect tab.is_visible(say_when) and tab.texts(css("dialog .step-changed")) == ["9"]
     expect logged(bo, id) == ["1 9 8: Ann", "1 2: Bo"]
 
@@ -357,24 +355,27 @@ test "a repeat on a changed hold waits until the tester says when they climbed" 
     expect tab.is_visible(if was_before { doesnt_count("hold 9") } else { already_known })
     expect logged(bo, id)[0] == if was_before { "1 9 8: Ann" } else { "1 9 8: Ann, Bo" }
     expect findings_for(bo, id).out_of_date.size == if was_before { 1 } else { 0 }
-    expect tab.address() == "/routes/{id}" and tab.is_focused(button("1 9 8"))
+    expect tab.address() == "/routes/{id}" and tab.is_focused(repeat_button("1 9 8"))
     expect_the_draft(tab)
   })
 }
 
 test "each press asks afresh, and one on unchanged or added holds doesn't ask" {
   play(() => {
-    (Event { ann, bo, .. }, id) = after_the_move()
+    (Event { ann, bo, .. }, id) = with_a_changed_method()
     move_hold(ann, id, 10)
     _ = climb(ann, id, "1 10")
     tab = bo.open_tab("/routes/{id}")
     is_posted = each(true, false)
-    for target in [button("1 9 8"), as_it_is_now] { tab.click(target) }
+    for target in [repeat_button("1 9 8"), as_it_is_now] { tab.click(target) }
     tab.click(if is_posted { "Post attempt" } else { "Cancel" })
     wait(10s)
-    for target in [button("1 9 8"), "Post attempt"] { tab.click(target) }
+    for target in [repeat_button("1 9 8"), "Post attempt"] { tab.click(target) }
     expect tab.is_visible(say_when)
-    for target in [Text("Cancel"), button("1 2"), button("1 10")] { tab.click(target) }
+    for target in [Text("Cancel"), repeat_button("1 2"), repeat_button("1 10")] {
+      tab.click(target)
+    }
+
     first = if is_posted { "1 9 8: Ann, Bo" } else { "1 9 8: Ann" }
     expect logged(bo, id) == [first, "1 2: Bo, Bo", "1 10: Ann, Bo"]
   })
@@ -382,9 +383,9 @@ test "each press asks afresh, and one on unchanged or added holds doesn't ask" {
 
 test "the question outlasts its method, but its answer doesn't outlast another move" {
   play(() => {
-    (Event { ann, bo, .. }, id) = after_the_move()
+    (Event { ann, bo, .. }, id) = with_a_changed_method()
     tab = bo.open_tab("/routes/{id}")
-    for target in [button("1 9 8"), as_it_is_now] { tab.click(target) }
+    for target in [repeat_button("1 9 8"), as_it_is_now] { tab.click(target) }
     move_hold(ann, id, 8)
     wait(15s)
     tab.click("Post attempt")
@@ -397,12 +398,12 @@ test "the question outlasts its method, but its answer doesn't outlast another m
 
 test "a press isn't asked about while the same repeat is being sent" {
   play(() => {
-    (Event { bo, .. }, id) = after_the_move()
+    (Event { bo, .. }, id) = with_a_changed_method()
     tab = bo.open_tab("/routes/{id}")
     tab.set_network(:lost_reply(3))
-    for target in [button("1 9 8"), as_it_is_now, "Post attempt"] { tab.click(target) }
+    for target in [repeat_button("1 9 8"), as_it_is_now, "Post attempt"] { tab.click(target) }
     wait(1s)
-    tab.click(button("1 9 8"))
+    tab.click(repeat_button("1 9 8"))
     expect not is_asking(tab)
     wait(45s)
     expect logged(bo, id)[0] == "1 9 8: Ann, Bo"
@@ -416,7 +417,7 @@ test "a repeat from a screen that hasn't heard of a move doesn't count, and the 
     tab = bo.open_tab("/routes/{id}")
     tab.set_network(:offline)
     move_hold(ann, id, 9)
-    tab.click(button("1 2 3 9 7 8"))
+    tab.click(repeat_button("1 2 3 9 7 8"))
     tab.set_network(:ok)
     expect becomes_true(30s, () => tab.is_visible(doesnt_count("hold 9")))
     expect logged(bo, id) == [] and alerted(ann).is_empty()
@@ -432,7 +433,7 @@ test "a method to fix with no attempt left can be repeated, unless a hold of it 
     is_gone = each(true, false)
     if is_gone { move_hold(ann, id, 9, to: none) } else { move_hold(ann, id, 9) }
     tab = bo.open_tab("/routes/{id}")
-    for target in [button("9 1 3 7 8"), as_it_is_now, "Post attempt"] { tab.click(target) }
+    for target in [repeat_button("9 1 3 7 8"), as_it_is_now, "Post attempt"] { tab.click(target) }
     expect tab.is_visible(
       if is_gone { "Hold 9 isn't on the wall." } else { "Posted. That's a new method." }
     )
@@ -443,21 +444,19 @@ test "a method to fix with no attempt left can be repeated, unless a hold of it 
 
 // ## The notice that an attempt doesn't count
 
-fn notices(tab: BrowserTab) -> Int { tab.screen().split_text("doesn't count").list().size - 1 }
-
 test "the notice doesn't follow the tester into their next repeat" {
   play(() => {
-    (Event { bo, .. }, id) = after_the_move()
+    (Event { bo, .. }, id) = with_a_changed_method()
     tab = bo.open_tab("/routes/{id}")
-    for target in [button("1 9 8"), before_the_move, "Post attempt"] { tab.click(target) }
+    for target in [repeat_button("1 9 8"), before_the_move, "Post attempt"] { tab.click(target) }
     wait(1m)
-    expect notices(tab) == 1
-    tab.click(button("1 9 8"))
-    expect notices(tab) == 0 and is_asking(tab)
+    expect notices(tab) == [doesnt_count("hold 9")]
+    tab.click(repeat_button("1 9 8"))
+    expect notices(tab) == [] and is_asking(tab)
     for target in [before_the_move, "Post attempt"] { tab.click(target) }
-    expect notices(tab) == 1
-    tab.click(button("1 2"))
-    expect notices(tab) == 0 and tab.is_visible(already_known)
+    expect notices(tab) == [doesnt_count("hold 9")]
+    tab.click(repeat_button("1 2"))
+    expect notices(tab) == [] and tab.is_visible(already_known)
   })
 }
 
@@ -469,20 +468,20 @@ test "of two repeats that are sent together, neither takes away the other's noti
     tab.set_network(:offline)
     for hold in [9, 2] { move_hold(ann, id, hold) }
     (second, changed) = each(("1 2 8", "holds 2 and 9"), ("1 3 8", "hold 9"))
-    for sequence in ["1 9 8", second] { tab.click(button(sequence)) }
+    for sequence in ["1 9 8", second] { tab.click(repeat_button(sequence)) }
     tab.set_network(:ok)
     wait(1m)
-    expect tab.is_visible(doesnt_count(changed)) and notices(tab) == 1
+    expect tab.is_visible(doesnt_count(changed)) and notices(tab) == [doesnt_count(changed)]
   })
 }
 
 test "a notice that comes late isn't shown over the next repeat's question" {
   play(() => {
-    (Event { ann, bo, .. }, id) = after_the_move()
+    (Event { ann, bo, .. }, id) = with_a_changed_method()
     tab = bo.open_tab("/routes/{id}")
     tab.set_network(:offline)
     move_hold(ann, id, 2)
-    for sequence in ["1 2", "1 9 8"] { tab.click(button(sequence)) }
+    for sequence in ["1 2", "1 9 8"] { tab.click(repeat_button(sequence)) }
     tab.set_network(:ok)
     expect becomes_true(30s, () => tab.is_visible(doesnt_count("hold 2"))) and not is_asking(tab)
     for target in ["OK", as_it_is_now, "Post attempt"] { tab.click(target) }
@@ -497,7 +496,7 @@ test "a tester who set off for the form is told that a repeat doesn't count, and
     tab = with_a_draft(bo, id)
     tab.set_network(:offline)
     move_hold(ann, id, 5)
-    for target in [button(plan), "Post an attempt"] { tab.click(target) }
+    for target in [repeat_button(plan), "Post an attempt"] { tab.click(target) }
     tab.set_network(:ok)
     wait(1m)
     expect tab.address() == "/routes/{id}" and tab.is_visible(doesnt_count("hold 5"))

@@ -90,12 +90,34 @@ pub fn move_hold(
   setter.send(Server.holds.change(route_id, Seen.of(seen), to, note))
 }
 
+// As `open_route`, once hold 9 has been moved.
+pub fn after_the_move() -> (Event, Text) {
+  (event, id) = open_route()
+  move_hold(event.ann, id, 9)
+  (event, id)
+}
+
 // ## Attempts
 
 // Posts an attempt on the wall as it is now.
 pub fn climb(tester: TestClient, route_id: Str, sequence: Str, comment: Str = "") -> Outcome {
   version = tester.send(Server.route_page.get(route_id)).version
   tester.send(Server.attempts.post(route_id, version, sequence, comment))
+}
+
+// Withdraws the tester's earliest attempt on these holds.
+pub fn withdraw(tester: TestClient, route_id: Str, sequence: Str) {
+  method = method_for(tester, route_id, sequence) else panic("nobody has climbed that")
+  earliest = method.attempts.first_where(it => it.is_mine) else panic("they haven't climbed that")
+  tester.send(Server.attempts.withdraw(route_id, earliest.id))
+}
+
+// Withdraws all of the tester's attempts that count, if they have any.
+pub fn withdraw_all(tester: TestClient, route_id: Str) {
+  if tester.send(Server.route_page.get(route_id)).findings is none { return }
+  for attempt in methods_for(tester, route_id).flat_map(method => method.attempts) {
+    if attempt.is_mine { tester.send(Server.attempts.withdraw(route_id, attempt.id)) }
+  }
 }
 
 pub fn findings_for(reader: TestClient, route_id: Str) -> Findings {
@@ -106,6 +128,10 @@ pub fn findings_for(reader: TestClient, route_id: Str) -> Findings {
 pub fn methods_for(reader: TestClient, route_id: Str) -> List<ShownMethod> {
   found = findings_for(reader, route_id)
   found.bypasses.flat_map(card => card.methods) + found.other_methods
+}
+
+pub fn method_for(reader: TestClient, route_id: Str, sequence: Str) -> ShownMethod? {
+  methods_for(reader, route_id).first_where(method => sequences.write(method.sequence) == sequence)
 }
 
 // ## Alerts and answers
@@ -138,6 +164,32 @@ pub fn post_by_form(tab: BrowserTab, sequence: Str) {
 }
 
 pub const before_the_move = "Before hold 9 was moved, on Mar 1, 2027, 9:00 AM"
+
+pub fn doesnt_count(holds: Str) -> Text {
+  "Your attempt is in the log, but doesn't count, because {holds} changed after you climbed."
+}
+
+// Each sentence on the screen that says that an attempt doesn't count.
+pub fn notices(tab: BrowserTab) -> List<Text> {
+  pieces = tab.screen().replace("[", "\n").replace("]", "\n")  // Buttons are in brackets.
+  pieces.lines().filter(piece => piece.contains("doesn't count")).map(piece => Text(piece.trim()))
+}
+
+// What a bypass's card reads.
+pub data Card { title: Text, crossing: Text, totals: Text, answer: Text }
+
+pub fn cards_on(tab: BrowserTab) -> List<Card> {
+  tab.texts(css(".bypass :is(h3, .crossing, .totals, .status)"))
+    .chunks(4)
+    .map(it => Card { title: it[0], crossing: it[1], totals: it[2], answer: it[3] })
+}
+
+// The label of a button that answers a bypass of the whole hard section.
+pub fn answer_button(label: Str, crossing: Str) -> Text {
+  "{label}: skips holds 4, 5 and 6, by {crossing}"
+}
+
+pub fn repeat_button(sequence: Str) -> Text { "I climbed this too: {sequence}" }
 
 // The toasts that a page gets, once it has caught up.
 pub fn toasts_on(tab: BrowserTab) -> List<Text> {
@@ -184,12 +236,10 @@ pub fn Scene.alerts(self) -> List<Text> {
   tab.texts(climbs).join(" ").split_text("Skips ").list()[1..].map(alert => alert.trim())
 }
 
-// The cards on Ann's page, once it has caught up.
+// The cards on Ann's page, after a reload.
 pub fn Scene.cards(self) -> List<Text> {
   @tab.reload()
-  @tab.texts(css(".bypass :is(h3, .crossing, .totals, .status)"))
-    .chunks(4)
-    .map(it => it.join(" | "))
+  cards_on(@tab).map(it => "{it.title} | {it.crossing} | {it.totals} | {it.answer}")
 }
 
 pub fn Scene.status(self) -> Text { @cy.send(Server.board.routes(@event.id))[0].status.label }

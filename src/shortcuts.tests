@@ -7,7 +7,7 @@ import ./main { play }
 import ./board
 import ./scenes {
   Event, alerted, alerts_for, answer_first, climb, findings_for, first_bypass, methods_for,
-  move_hold, open_route, replan,
+  move_hold, open_route, replan, withdraw,
 }
 
 with scenarios
@@ -44,7 +44,7 @@ test "an answered shortcut stays quiet through a repeat, a withdrawal, another m
     (Event { ann, bo, .. }, id) = open_route()
     _ = climb(bo, id, "1 9 8")
     answer_first(ann, id, each(Verdict.to_fix, Verdict.allowed))
-    bo.send(Server.attempts.withdraw(id, methods_for(bo, id)[0].attempts[0].id))
+    withdraw(bo, id, "1 9 8")
     move_hold(ann, id, 4)
     kill()
     start([])
@@ -132,7 +132,7 @@ test "a shortcut to fix stays when its attempt is withdrawn, until it's fixed or
     (Event { id: competition_id, ann, bo }, id) = open_route()
     for sequence in ["1 2 3 4 5 6 7 8", "1 9 8"] { _ = climb(bo, id, sequence) }
     answer_first(ann, id, :to_fix)
-    bo.send(Server.attempts.withdraw(id, methods_for(bo, id)[0].attempts[0].id))
+    withdraw(bo, id, "1 9 8")
     expect ann.send(Server.board.routes(competition_id))[0].status == :to_fix
     tab = ann.open_tab("/routes/{id}")
     expect tab.texts(css("h3")) == ["Skips holds 4, 5 and 6", "As planned"]
