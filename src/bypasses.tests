@@ -5,11 +5,11 @@ import ../share/bypasses { Verdict }
 import ./attempts
 import ./main { play }
 import ./scenes {
-  Event, answer_button, answer_first, climb, first_bypass, move_hold, replan, watched, withdraw,
+  Event, answer_button, answer_first, climb, first_bypass, move_hold, replan, told_of_4_5_and_6,
+  watched,
 }
 import ./shortcuts
 import ../share/spots { Spot }
-import ./board
 import ./route_page
 
 with scenarios, test_tabs
@@ -18,8 +18,6 @@ with scenarios, test_tabs
 fn climbs_shown(tab: BrowserTab) -> Text {
   tab.texts(css(".bypass :is(.step-as_planned, .step-added)")).join(" ")
 }
-
-const told_of_4_5_and_6: List<Text> = ["New shortcut on Slab: it skips holds 4, 5 and 6."]
 
 // ## Cards
 
@@ -110,66 +108,6 @@ test "a press is stopped if an edit has just changed what the card skips" {
     expect scene.verdicts() == [none]
     scene.tab.click("Allow it: skips holds 4 and 6, by 3 5 7")
     expect scene.verdicts() == [:allowed]
-  })
-}
-
-// ## Alerts
-
-test "a bypass has one alert, and a setter isn't told again when a method joins or leaves it" {
-  play(() => {
-    scene = watched()
-    scene.climb(["1 2 3 9 7 8", "1 2 3 9 7 8", "1 3 9 7 8", "1 2 3 9 7"])
-    expect scene.alerts() == ["holds 4, 5 and 6 By 3 9 7 1 2 3 9 7 8"]
-    expect scene.told() == told_of_4_5_and_6 and scene.tab.texts(css("nav .badge")) == ["1"]
-    expect scene.cy.send(Server.board.routes(scene.event.id))[0].methods == 3
-    for _ in 0..2 { withdraw(scene.event.bo, scene.id, "1 2 3 9 7 8") }
-    expect scene.alerts() == ["holds 4, 5 and 6 By 3 9 7 1 3 9 7 8"] and scene.told() == []
-  })
-}
-
-test "it's the same alert after a while with no method, whatever else changes meanwhile" {
-  play(() => {
-    scene = watched()
-    scene.climb(["1 2 3 9 7 8"])
-    expect scene.told() == told_of_4_5_and_6
-    move_hold(scene.cy, scene.id, 2)
-    scene.make_hard([4, 5, 6, 7])
-    expect scene.told() == [] and scene.alerts() == []
-    scene.climb(["1 3 9 7 8"])
-    expect scene.told() == [] and scene.alerts().size == 1
-    move_hold(scene.cy, scene.id, 9)
-    scene.climb(["1 3 9 7 8"])
-    expect scene.told() == told_of_4_5_and_6
-  })
-}
-
-test "an edit that changes an alert's crossing makes it a new one, and so does changing it back" {
-  play(() => {
-    scene = watched()
-    scene.climb(["1 2 3 9 7 8"])
-    expect scene.told() == told_of_4_5_and_6
-    for plan in ["1 2 3 9 4 5 6 7 8", "1 2 3 4 5 6 7 8"] {
-      replan(scene.cy, scene.id, plan, [4, 5, 6])
-      expect scene.told() == told_of_4_5_and_6
-    }
-
-    replan(scene.cy, scene.id, "2 1 3 6 5 4 7 8", [4, 5, 6])
-    expect scene.told() == []
-  })
-}
-
-test "a setter is told of a bypass that an edit had emptied, but not when an edit adds to one" {
-  play(() => {
-    scene = watched(hard: [4])
-    told_of_4: List<Text> = ["New shortcut on Slab: it skips hold 4."]
-    scene.climb(["1 2 3 5 7 8"])
-    expect scene.told() == told_of_4
-    scene.make_hard([4, 6])
-    expect scene.told() == ["New shortcut on Slab: it skips holds 4 and 6."]
-    scene.climb(["1 2 3 5 6 7 8"])
-    expect scene.told() == told_of_4
-    scene.make_hard([4])
-    expect scene.told() == [] and scene.alerts() == ["hold 4 By 3 5 1 2 3 5 7 8"]
   })
 }
 

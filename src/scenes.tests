@@ -208,6 +208,8 @@ pub fn toasts_on(tab: BrowserTab) -> List<Text> {
   told
 }
 
+pub const told_of_4_5_and_6: List<Text> = ["New shortcut on Slab: it skips holds 4, 5 and 6."]
+
 // ## A route that a setter is watching
 
 // A route whose plan is 1 to 8, with Ann's page open on it. Cy is another setter.
@@ -218,6 +220,15 @@ pub fn watched(hard: List<HoldNumber> = [4, 5, 6]) -> Scene {
   (cy, tab) = (event.add("Cy", :setter), event.ann.open_tab("/routes/{id}"))
   scene = Scene { event, id, cy, tab }
   scene.make_hard(hard)
+  scene
+}
+
+// Ann watches as Bo posts a shortcut, and allows it.
+pub fn with_an_allowance(sequence: Str = "1 2 3 5 7 8", hard: List<HoldNumber> = [4]) -> Scene {
+  scene = watched(hard: hard)
+  _ = climb(scene.event.bo, scene.id, sequence)
+  expect scene.told() == ["New shortcut on Slab: it skips hold 4."]
+  scene.tab.click("Allow it: skips hold 4, by 3 5")
   scene
 }
 
