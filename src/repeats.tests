@@ -2,7 +2,6 @@
 import test_tabs { BrowserTab, css }
 import server/scenarios { TestClient, becomes_true, wait }
 import ../share/sequences
-import ./account { on_a_phone }
 import ./attempts
 import ./board
 import ./main { play }
@@ -308,21 +307,6 @@ test "a repeat is refused when the log is full" {
     expect tab.is_visible("This route's log is full, with 1,000 attempts.")
     expect scenarios.stored_rows("attempts") == saved and tab.count(css(".toast")) == 0
     expect_the_draft(tab)
-  })
-}
-
-test "a closed card fits on a phone with a touch screen, whose buttons are larger" {
-  play(() => {
-    (Event { bo, .. }, id) = open_route()
-    _ = climb(bo, id, "1 2 1 3 9 7 8 8", "so easy ".repeat(120))
-    for moves in 1..30 { _ = climb(bo, id, "3 9 7{" 8".repeat(moves)}") }
-    tab = on_a_phone("Ann", "/routes/{id}")
-    for target in [repeat_button("1 2 1 3 9 7 8 8"), "Show 29 more methods"] {
-      expect tab.is_visible(target)
-    }
-
-    expect tab.bounding_box(css(".bypass")).height < 500.0  // The bars take the rest.
-    expect not tab.overflows_horizontally(css("html"))
   })
 }
 

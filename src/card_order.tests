@@ -1,4 +1,5 @@
-// An answer moves no card on a page that's open, so a second press can't land on another bypass.
+// The order of a route's cards. An answer moves none on a page that's open, so a second press can't
+// land on another bypass.
 import calls { Seen }
 import test_tabs { BoundingBox, BrowserTab, css }
 import server/scenarios { wait }
@@ -9,7 +10,7 @@ import ./board
 import ./main { play }
 import ./scenes {
   Card, Event, alerted, answer_button, answer_first, cards_on, climb, findings_for, move_hold,
-  open_route, rename, replan, toasts_on, withdraw, withdraw_all,
+  open_route, rename, replan, toasts_on, watched, withdraw, withdraw_all,
 }
 import ./shortcuts
 
@@ -25,30 +26,46 @@ fn answers_on(tab: BrowserTab) -> List<Text> {
   cards_on(tab).map(card => "{card.crossing}: {card.answer}")
 }
 
-// Touches whatever is now in the middle of this part of the window.
-fn touch(tab: BrowserTab, spot: BoundingBox) {
-  page = tab.bounding_box(css("body"))
-  (x, y) = (spot.x + spot.width / 2.0, spot.y + spot.height / 2.0)
-  tab.finger_down(css("body"), x - page.x, y - page.y)
-  tab.finger_up()
+test "a setter answers shortcuts, and a reload puts those that still need work on top" {
+  play(() => {
+    (Event { ann, bo, .. }, id) = open_route()
+    for sequence in ["1 5 6 8", "1 4 6 8", "1 4 5 8"] { _ = climb(bo, id, sequence) }
+    tab = ann.open_tab("/routes/{id}")
+    tab.click("Allow it: skips hold 4, by 1 5")
+    tab.click("Mark to fix: skips hold 5, by 4 6")
+    expect tab.texts(css("h3")) == ["Skips hold 4", "Skips hold 5", "Skips hold 6"]
+    tab.reload()
+    expect tab.texts(css("h3")) == ["Skips hold 6", "Skips hold 5", "Skips hold 4"]
+    verdicts: List<Text> = ["Not answered yet", "Ann marked it to fix", "Ann allowed it"]
+    tester = bo.open_tab("/routes/{id}")
+    expect tab.texts(css(".status")) == verdicts and tester.texts(css(".status")) == verdicts
+    expect tester.count(css(".decision button")) == 0
+  })
 }
 
-test "a second press on the same spot leaves the answered card first, and the next unanswered" {
+test "cards are ordered by their totals, with those that someone topped first" {
   play(() => {
-    (event, id) = with_two_bypasses()
-    (label, answer) = each(("Allow it", "Ann allowed it"), ("Mark to fix", "Ann marked it to fix"))
-    tab = on_a_phone("Ann", "/routes/{id}")
-    spot = tab.bounding_box(answer_button(label, "3 9 7"))
-    for _ in 0..2 {
-      touch(tab, spot)
-      wait(1s)
-    }
+    scene = watched()
+    scene.climb(["2 7", "2 7", "2 7", "2 7", "3 7 8", "3 7 8", "3 9 7", "1 3 9 7", "2 3 9 7 8"])
+    scene.tab.reload()
+    expect scene.tab.texts(css(".crossing")) == ["By 3 9 7", "By 3 7", "By 2 7"]
+  })
+}
 
-    expect answers_on(tab) == ["By 3 9 7: {answer}", "By 3 7: Not answered yet"]
-    expect alerted(event.ann).size == 1
-    expect event.ann.send(Server.board.routes(event.id))[0].status.label == "New shortcut"
-    tab.reload()
-    expect answers_on(tab) == ["By 3 7: Not answered yet", "By 3 9 7: {answer}"]
+test "cards that tie go by their earliest attempts that are left, with or without a reload" {
+  play(() => {
+    (event, id) = open_route()
+    (bo, di) = (event.bo, event.add("Di", :tester))
+    _ = climb(bo, id, "1 2 3 9 7 8")
+    _ = climb(di, id, "1 2 3 7 8")
+    tab = event.ann.open_tab("/routes/{id}")
+    expect tab.texts(css(".crossing")) == ["By 3 9 7", "By 3 7"]
+    _ = climb(di, id, "1 2 3 9 7 8")
+    withdraw(bo, id, "1 2 3 9 7 8")
+    expect toasts_on(tab) == []
+    if each(true, false) { tab.reload() }
+    expect tab.texts(css(".crossing, .totals"))
+      == ["By 3 7", "1 method · 1 attempt", "By 3 9 7", "1 method · 1 attempt"]
   })
 }
 
@@ -85,22 +102,7 @@ test "a new bypass goes above an old answer, even if it was answered before the 
   })
 }
 
-test "cards that tie go by their earliest attempts that are left, with or without a reload" {
-  play(() => {
-    (event, id) = open_route()
-    (bo, di) = (event.bo, event.add("Di", :tester))
-    _ = climb(bo, id, "1 2 3 9 7 8")
-    _ = climb(di, id, "1 2 3 7 8")
-    tab = event.ann.open_tab("/routes/{id}")
-    expect tab.texts(css(".crossing")) == ["By 3 9 7", "By 3 7"]
-    _ = climb(di, id, "1 2 3 9 7 8")
-    withdraw(bo, id, "1 2 3 9 7 8")
-    expect toasts_on(tab) == []
-    if each(true, false) { tab.reload() }
-    expect tab.texts(css(".crossing, .totals"))
-      == ["By 3 7", "1 method · 1 attempt", "By 3 9 7", "1 method · 1 attempt"]
-  })
-}
+// ## A card to fix that's allowed with no attempt left
 
 test "allowing a bypass to fix that has no attempt left keeps its card until the page is reloaded" {
   play(() => {
@@ -155,6 +157,35 @@ test "an allowed card with no attempt can be marked to fix again once someone re
   })
 }
 
+// ## A second press
+
+// Touches whatever is now in the middle of this part of the window.
+fn touch(tab: BrowserTab, spot: BoundingBox) {
+  page = tab.bounding_box(css("body"))
+  (x, y) = (spot.x + spot.width / 2.0, spot.y + spot.height / 2.0)
+  tab.finger_down(css("body"), x - page.x, y - page.y)
+  tab.finger_up()
+}
+
+test "a second press on the same spot leaves the answered card first, and the next unanswered" {
+  play(() => {
+    (event, id) = with_two_bypasses()
+    (label, answer) = each(("Allow it", "Ann allowed it"), ("Mark to fix", "Ann marked it to fix"))
+    tab = on_a_phone("Ann", "/routes/{id}")
+    spot = tab.bounding_box(answer_button(label, "3 9 7"))
+    for _ in 0..2 {
+      touch(tab, spot)
+      wait(1s)
+    }
+
+    expect answers_on(tab) == ["By 3 9 7: {answer}", "By 3 7: Not answered yet"]
+    expect alerted(event.ann).size == 1
+    expect event.ann.send(Server.board.routes(event.id))[0].status.label == "New shortcut"
+    tab.reload()
+    expect answers_on(tab) == ["By 3 7: Not answered yet", "By 3 9 7: {answer}"]
+  })
+}
+
 test "a press just after a post has moved the cards is stopped with a reason, and later works" {
   play(() => {
     (event, id) = with_two_bypasses()
@@ -172,8 +203,6 @@ test "a press just after a post has moved the cards is stopped with a reason, an
     expect answers_on(tab) == ["By 3 7: Ann marked it to fix", "By 3 9 7: Ann allowed it"]
   })
 }
-
-// ## Whatever the card, the button and the screen
 
 // Both cards have the verdict that's given, if any, and the first has the button that's named.
 const presses: List<(Verdict?, Text)> = [
