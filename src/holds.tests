@@ -5,7 +5,7 @@ import ./attempts
 import ./main { play }
 import ./route_page
 import ./scenes {
-  Event, alerted, before_the_move, climb, doesnt_count, far_left, findings_for, methods_for,
+  Event, alerted, as_it_is_now, before_the_move, climb, far_left, findings_for, methods_for,
   move_hold, open_route, post_by_form,
 }
 
@@ -187,32 +187,18 @@ test "a setter's change is recorded as what they did, whatever another records m
   })
 }
 
-test "a tester whose screen hasn't heard of a move is told that the attempt doesn't count"
-    with test_tabs {
-  play(() => {
-    (Event { ann, bo, .. }, id) = open_route()
-    tab = bo.open_tab("/routes/{id}/attempt")
-    tab.set_network(:offline)
-    move_hold(ann, id, 9)
-    post_by_form(tab, "1 9 8")
-    tab.set_network(:ok)
-    expect becomes_true(30s, () => tab.is_visible(doesnt_count("hold 9")))
-    expect counted(ann, id).is_empty()
-  })
-}
-
 test "a tester whose screen has caught up with a move has to say when they climbed" with test_tabs {
   play(() => {
     (Event { ann, bo, .. }, id) = open_route()
     tab = bo.open_tab("/routes/{id}/attempt")
     tab.type("Holds, in order", "1 9 8")
     move_hold(ann, id, 9)
-    expect becomes_true(15s, () => tab.is_visible("On the wall as it is now"))
+    expect becomes_true(15s, () => tab.is_visible(as_it_is_now))
     if each(true, false) { tab.reload() }
     post_by_form(tab, "1 9 8")
     expect tab.is_visible("Say when you climbed it.")
     was_before = each(true, false)
-    tab.click(if was_before { before_the_move } else { "On the wall as it is now" })
+    tab.click(if was_before { before_the_move } else { as_it_is_now })
     tab.click("Post attempt")
     expect tab.address() == "/routes/{id}" and counted(ann, id).is_empty() == was_before
   })
@@ -226,11 +212,11 @@ test "a tester's answer doesn't carry over a later move" with test_tabs {
     tab = bo.open_tab("/routes/{id}/attempt")
     tab.type("Holds, in order", "1 9 8")
     if each(true, false) { tab.click(before_the_move) }
-    tab.click("On the wall as it is now")
-    expect tab.is_checked("On the wall as it is now")
+    tab.click(as_it_is_now)
+    expect tab.is_checked(as_it_is_now)
 
     for hold in each([8][..], [5, 8][..]) { move_hold(ann, id, hold) }
-    expect becomes_true(15s, () => not tab.is_checked("On the wall as it is now"))
+    expect becomes_true(15s, () => not tab.is_checked(as_it_is_now))
     expect ticked(tab).is_empty()
     tab.click("Post attempt")
     expect tab.is_visible("Say when you climbed it.")
@@ -314,7 +300,7 @@ test "a tester is asked about an added hold once it has been moved, turned or ta
     post_by_form(tab, "1 10 8")
     expect tab.is_visible("Say when you climbed it.")
     before = "Before hold 10 was {word}, on Mar 1, 2027, 9:00 AM"
-    expect tab.texts(css(".when-climbed label")) == ["On the wall as it is now", before]
+    expect tab.texts(css(".when-climbed label")) == [as_it_is_now, before]
     tab.click(before)
     tab.click("Post attempt")
     expect counted(ann, id).is_empty()
@@ -331,7 +317,7 @@ test "a tester says when they climbed each attempt, even a repeat" with test_tab
     for posted in 1..=2 {
       tab.type("Holds, in order", "1 2 3 9 7 8")
       expect ticked(tab).is_empty()
-      tab.click("On the wall as it is now")
+      tab.click(as_it_is_now)
       tab.click("Post attempt")
       expect methods_for(ann, id).map(method => method.attempts.size) == [posted]
       expect alerted(ann) == [[4, 5, 6]]
@@ -381,11 +367,11 @@ test "the wall as it is now stays ticked through a correction, and a move of ano
     for hold in [2, 9] { move_hold(ann, id, hold) }
     tab = bo.open_tab("/routes/{id}/attempt")
     tab.type("Holds, in order", "1 9 8")
-    tab.click("On the wall as it is now")
+    tab.click(as_it_is_now)
     tab.type("Holds, in order", "1 2 9 8")
     move_hold(ann, id, 5)
     wait(15s)
-    expect ticked(tab) == ["On the wall as it is now"]
+    expect ticked(tab) == [as_it_is_now]
     tab.click("Post attempt")
     expect counted(ann, id) == [[1, 2, 9, 8]]
   })
@@ -398,7 +384,7 @@ test "the wall as it is now says nothing of a later move that the tester wasn't 
     for hold in [9, 7] { move_hold(ann, id, hold) }  // Bo climbs between the two.
     tab = bo.open_tab("/routes/{id}/attempt")
     for hold in [1, 9] { tab.click("Hold {hold}") }
-    tab.click("On the wall as it is now")
+    tab.click(as_it_is_now)
     for hold in [7, 8] { tab.click("Hold {hold}") }
     expect ticked(tab).is_empty()
     tab.click("Post attempt")
@@ -406,7 +392,7 @@ test "the wall as it is now says nothing of a later move that the tester wasn't 
 
     was_before = each(true, false)
     before = "Before hold 7 was moved, on Mar 1, 2027, 9:00 AM"
-    tab.click(if was_before { before } else { "On the wall as it is now" })
+    tab.click(if was_before { before } else { as_it_is_now })
     tab.click("Post attempt")
     expect tab.address() == "/routes/{id}" and counted(ann, id).is_empty() == was_before
   })
@@ -418,10 +404,10 @@ test "an answer doesn't come back with a draft, or outlast one that's discarded"
     move_hold(ann, id, 9)
     tab = bo.open_tab("/routes/{id}/attempt")
     tab.type("Holds, in order", "1 9 8")
-    tab.click("On the wall as it is now")
+    tab.click(as_it_is_now)
     tab.reload()
     expect tab.value("Holds, in order") == "1 9 8" and ticked(tab).is_empty()
-    tab.click("On the wall as it is now")
+    tab.click(as_it_is_now)
     tab.click("Discard")
     tab.type("Holds, in order", "1 9 7")
     expect ticked(tab).is_empty()

@@ -3,8 +3,9 @@ import test_tabs { BrowserTab, css }
 import server/scenarios { becomes_true, wait }
 import ./main { play }
 import ./scenes {
-  after_the_move, before_the_move, climb, doesnt_count, move_hold, notices, open_route,
-  post_by_form, set_route,
+  Event, after_the_move, already_known, as_it_is_now, before_the_move, climb, doesnt_count,
+  expect_the_draft, is_asking, logged, move_hold, notices, open_route, post_by_form, repeat_button,
+  set_route, with_a_changed_method, with_a_draft,
 }
 
 with scenarios, test_tabs
@@ -35,6 +36,19 @@ test "the notice stays on the route's page, and doesn't follow the tester to the
     expect notices(tab) == [of_hold_9]
     tab.click("Dismiss")
     expect notices(tab) == []
+  })
+}
+
+test "a tester whose screen hasn't heard of a move is told that the attempt doesn't count" {
+  play(() => {
+    (Event { ann, bo, .. }, id) = open_route()
+    tab = bo.open_tab("/routes/{id}/attempt")
+    tab.set_network(:offline)
+    move_hold(ann, id, 9)
+    post_by_form(tab, "1 9 8")
+    tab.set_network(:ok)
+    expect becomes_true(30s, () => tab.is_visible(doesnt_count("hold 9")))
+    expect logged(ann, id) == []
   })
 }
 
@@ -75,6 +89,68 @@ test "a tester is told at once, and not over the form, if the route's page is sl
       expect becomes_true(15s, () => tab.is_visible("Post an attempt"))
         and notices(tab) == [of_hold_9]
     }
+  })
+}
+
+// ## After a repeat
+
+test "the notice doesn't follow the tester into their next repeat" {
+  play(() => {
+    (Event { bo, .. }, id) = with_a_changed_method()
+    tab = bo.open_tab("/routes/{id}")
+    for target in [repeat_button("1 9 8"), before_the_move, "Post attempt"] { tab.click(target) }
+    wait(1m)
+    expect notices(tab) == [of_hold_9]
+    tab.click(repeat_button("1 9 8"))
+    expect notices(tab) == [] and is_asking(tab)
+    for target in [before_the_move, "Post attempt"] { tab.click(target) }
+    expect notices(tab) == [of_hold_9]
+    tab.click(repeat_button("1 2"))
+    expect notices(tab) == [] and tab.is_visible(already_known)
+  })
+}
+
+test "of two repeats that are sent together, neither takes away the other's notice" {
+  play(() => {
+    (Event { ann, bo, .. }, id) = open_route()
+    for sequence in ["1 9 8", "1 2 8", "1 3 8"] { _ = climb(bo, id, sequence) }
+    tab = bo.open_tab("/routes/{id}")
+    tab.set_network(:offline)
+    for hold in [9, 2] { move_hold(ann, id, hold) }
+    (second, changed) = each(("1 2 8", "holds 2 and 9"), ("1 3 8", "hold 9"))
+    for sequence in ["1 9 8", second] { tab.click(repeat_button(sequence)) }
+    tab.set_network(:ok)
+    wait(1m)
+    expect tab.is_visible(doesnt_count(changed)) and notices(tab) == [doesnt_count(changed)]
+  })
+}
+
+test "a notice that comes late isn't shown over the next repeat's question" {
+  play(() => {
+    (Event { ann, bo, .. }, id) = with_a_changed_method()
+    tab = bo.open_tab("/routes/{id}")
+    tab.set_network(:offline)
+    move_hold(ann, id, 2)
+    for sequence in ["1 2", "1 9 8"] { tab.click(repeat_button(sequence)) }
+    tab.set_network(:ok)
+    expect becomes_true(30s, () => tab.is_visible(doesnt_count("hold 2"))) and not is_asking(tab)
+    for target in ["OK", as_it_is_now, "Post attempt"] { tab.click(target) }
+    expect logged(bo, id) == ["1 9 8: Ann, Bo"]
+  })
+}
+
+test "a tester who set off for the form is told that a repeat doesn't count, and keeps the draft" {
+  play(() => {
+    (Event { ann, bo, .. }, id) = open_route()
+    _ = climb(bo, id, "1 2 3 4 5 6 7 8")
+    tab = with_a_draft(bo, id)
+    tab.set_network(:offline)
+    move_hold(ann, id, 5)
+    for target in [repeat_button("1 2 3 4 5 6 7 8"), "Post an attempt"] { tab.click(target) }
+    tab.set_network(:ok)
+    wait(1m)
+    expect tab.address() == "/routes/{id}" and tab.is_visible(doesnt_count("hold 5"))
+    expect_the_draft(tab)
   })
 }
 

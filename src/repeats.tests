@@ -1,27 +1,18 @@
 // "I climbed this too" logs a repeat of a method.
 import test_tabs { BrowserTab, css }
 import server/scenarios { TestClient, becomes_true, wait }
-import ../share/sequences
 import ./attempts
 import ./board
 import ./main { play }
 import ./scenes {
-  Event, after_the_move, alerted, answer_first, before_the_move, climb, doesnt_count, findings_for,
-  methods_for, move_hold, notices, open_route, post_by_form, repeat_button, watched,
+  Event, alerted, already_known, answer_first, as_it_is_now, before_the_move, climb, doesnt_count,
+  expect_the_draft, findings_for, is_asking, logged, methods_for, move_hold, open_route,
+  post_by_form, repeat_button, watched, with_a_changed_method, with_a_draft,
 }
 
 with scenarios, test_tabs
 
 const plan = "1 2 3 4 5 6 7 8"
-const already_known = "Posted. That method was already known."
-
-// Each method in the page's order, with who climbed it and any comments.
-fn logged(reader: TestClient, route_id: Str) -> List<Text> {
-  methods_for(reader, route_id).map(method => {
-    testers = method.attempts.map(it => Text("{it.tester} {it.comment}".trim()))
-    "{sequences.write(method.sequence)}: {testers.join(", ")}"
-  })
-}
 
 test "a tester who has posted repeats another's shortcut, and no setter is told again" {
   play(() => {
@@ -150,20 +141,6 @@ test "people who press at the same time each add their own attempt" {
     expect becomes_true(15s, () => tabs.all(tab => tab.is_visible(already_known)))
     expect methods_for(ann, id)[0].attempts.map(it => it.tester).sorted() == ["Ann", "Bo", "Bo"]
   })
-}
-
-// Bo leaves an attempt unsent, and opens the route's page in a new tab.
-fn with_a_draft(bo: TestClient, route_id: Str) -> BrowserTab {
-  form = bo.open_tab("/routes/{route_id}/attempt")
-  form.type("Holds, in order", "1 2 9")
-  form.type("Comment", "Slipped")
-  form.close()
-  bo.open_tab("/routes/{route_id}")
-}
-
-fn expect_the_draft(tab: BrowserTab) {
-  tab.click("Post an attempt")
-  expect tab.value("Holds, in order") == "1 2 9" and tab.value("Comment") == "Slipped"
 }
 
 test "a repeat neither sends nor disturbs an unsent attempt" {
@@ -312,18 +289,7 @@ test "a repeat is refused when the log is full" {
 
 // ## Changed holds
 
-const as_it_is_now = "On the wall as it is now"
 const say_when = "Say when you climbed it."
-
-fn is_asking(tab: BrowserTab) -> Bool { tab.count(css("dialog .when-climbed")) == 1 }
-
-// Ann has climbed 1 9 8 since hold 9 was moved, and Bo has climbed 1 2.
-fn with_a_changed_method() -> (Event, Text) {
-  (event, id) = after_the_move()
-  _ = climb(event.ann, id, "1 9 8")
-  _ = climb(event.bo, id, "1 2")
-  (event, id)
-}
 
 test "a repeat on a changed hold waits until the tester says when they climbed" {
   play(() => {
@@ -423,67 +389,5 @@ test "a method to fix with no attempt left can be repeated, unless a hold of it 
     )
     expect logged(bo, id) == [if is_gone { "9 1 3 7 8: " } else { "9 1 3 7 8: Bo" }]
     expect alerted(ann).is_empty()
-  })
-}
-
-// ## The notice that an attempt doesn't count
-
-test "the notice doesn't follow the tester into their next repeat" {
-  play(() => {
-    (Event { bo, .. }, id) = with_a_changed_method()
-    tab = bo.open_tab("/routes/{id}")
-    for target in [repeat_button("1 9 8"), before_the_move, "Post attempt"] { tab.click(target) }
-    wait(1m)
-    expect notices(tab) == [doesnt_count("hold 9")]
-    tab.click(repeat_button("1 9 8"))
-    expect notices(tab) == [] and is_asking(tab)
-    for target in [before_the_move, "Post attempt"] { tab.click(target) }
-    expect notices(tab) == [doesnt_count("hold 9")]
-    tab.click(repeat_button("1 2"))
-    expect notices(tab) == [] and tab.is_visible(already_known)
-  })
-}
-
-test "of two repeats that are sent together, neither takes away the other's notice" {
-  play(() => {
-    (Event { ann, bo, .. }, id) = open_route()
-    for sequence in ["1 9 8", "1 2 8", "1 3 8"] { _ = climb(bo, id, sequence) }
-    tab = bo.open_tab("/routes/{id}")
-    tab.set_network(:offline)
-    for hold in [9, 2] { move_hold(ann, id, hold) }
-    (second, changed) = each(("1 2 8", "holds 2 and 9"), ("1 3 8", "hold 9"))
-    for sequence in ["1 9 8", second] { tab.click(repeat_button(sequence)) }
-    tab.set_network(:ok)
-    wait(1m)
-    expect tab.is_visible(doesnt_count(changed)) and notices(tab) == [doesnt_count(changed)]
-  })
-}
-
-test "a notice that comes late isn't shown over the next repeat's question" {
-  play(() => {
-    (Event { ann, bo, .. }, id) = with_a_changed_method()
-    tab = bo.open_tab("/routes/{id}")
-    tab.set_network(:offline)
-    move_hold(ann, id, 2)
-    for sequence in ["1 2", "1 9 8"] { tab.click(repeat_button(sequence)) }
-    tab.set_network(:ok)
-    expect becomes_true(30s, () => tab.is_visible(doesnt_count("hold 2"))) and not is_asking(tab)
-    for target in ["OK", as_it_is_now, "Post attempt"] { tab.click(target) }
-    expect logged(bo, id) == ["1 9 8: Ann, Bo"]
-  })
-}
-
-test "a tester who set off for the form is told that a repeat doesn't count, and keeps the draft" {
-  play(() => {
-    (Event { ann, bo, .. }, id) = open_route()
-    _ = climb(bo, id, plan)
-    tab = with_a_draft(bo, id)
-    tab.set_network(:offline)
-    move_hold(ann, id, 5)
-    for target in [repeat_button(plan), "Post an attempt"] { tab.click(target) }
-    tab.set_network(:ok)
-    wait(1m)
-    expect tab.address() == "/routes/{id}" and tab.is_visible(doesnt_count("hold 5"))
-    expect_the_draft(tab)
   })
 }

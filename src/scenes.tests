@@ -134,6 +134,14 @@ pub fn method_for(reader: TestClient, route_id: Str, sequence: Str) -> ShownMeth
   methods_for(reader, route_id).first_where(method => sequences.write(method.sequence) == sequence)
 }
 
+// Each method in the page's order, with who climbed it and any comments.
+pub fn logged(reader: TestClient, route_id: Str) -> List<Text> {
+  methods_for(reader, route_id).map(method => {
+    testers = method.attempts.map(it => Text("{it.tester} {it.comment}".trim()))
+    "{sequences.write(method.sequence)}: {testers.join(", ")}"
+  })
+}
+
 // ## Alerts and answers
 
 pub fn first_bypass(setter: TestClient, route_id: Str) -> Seen<SeenBypass> {
@@ -164,6 +172,8 @@ pub fn post_by_form(tab: BrowserTab, sequence: Str) {
 }
 
 pub const before_the_move = "Before hold 9 was moved, on Mar 1, 2027, 9:00 AM"
+pub const as_it_is_now = "On the wall as it is now"
+pub const already_known = "Posted. That method was already known."
 
 pub fn doesnt_count(holds: Str) -> Text {
   "Your attempt is in the log, but doesn't count, because {holds} changed after you climbed."
@@ -189,8 +199,6 @@ pub fn answer_button(label: Str, crossing: Str) -> Text {
   "{label}: skips holds 4, 5 and 6, by {crossing}"
 }
 
-pub fn repeat_button(sequence: Str) -> Text { "I climbed this too: {sequence}" }
-
 // The toasts that a page gets, once it has caught up.
 pub fn toasts_on(tab: BrowserTab) -> List<Text> {
   var told = List<Text>()
@@ -209,6 +217,34 @@ pub fn toasts_on(tab: BrowserTab) -> List<Text> {
 }
 
 pub const told_of_4_5_and_6: List<Text> = ["New shortcut on Slab: it skips holds 4, 5 and 6."]
+
+// ## Repeats
+
+pub fn repeat_button(sequence: Str) -> Text { "I climbed this too: {sequence}" }
+
+pub fn is_asking(tab: BrowserTab) -> Bool { tab.count(css("dialog .when-climbed")) == 1 }
+
+// Ann has climbed 1 9 8 since hold 9 was moved, and Bo has climbed 1 2.
+pub fn with_a_changed_method() -> (Event, Text) {
+  (event, id) = after_the_move()
+  _ = climb(event.ann, id, "1 9 8")
+  _ = climb(event.bo, id, "1 2")
+  (event, id)
+}
+
+// Bo leaves an attempt unsent, and opens the route's page in a new tab.
+pub fn with_a_draft(bo: TestClient, route_id: Str) -> BrowserTab {
+  form = bo.open_tab("/routes/{route_id}/attempt")
+  form.type("Holds, in order", "1 2 9")
+  form.type("Comment", "Slipped")
+  form.close()
+  bo.open_tab("/routes/{route_id}")
+}
+
+pub fn expect_the_draft(tab: BrowserTab) {
+  tab.click("Post an attempt")
+  expect tab.value("Holds, in order") == "1 2 9" and tab.value("Comment") == "Slipped"
+}
 
 // ## A route that a setter is watching
 
