@@ -20,23 +20,23 @@ pub fn to_holds(listed: [ShownChange], used: [HoldNumber]) -> List<ShownChange> 
   listed.filter(change => change.kind != :added and used.has(change.hold)).reversed()
 }
 
-// What a tester has said of one attempt. `on_wall` has the version that they were shown, and
-// `before` that of the change that they picked. Both have the holds whose changes they were
+// When a tester says that they climbed one attempt. `on_wall` has the version that they were shown,
+// and `before` that of the change that they picked. Both have the holds whose changes they were
 // offered.
-pub type Answer =
+pub type ClimbTime =
   | on_wall(shown: Size, offered: List<HoldNumber>)
   | before(picked: Size, offered: List<HoldNumber>)
 
 // The version to post, or none if the tester has to say. The holds and the wall may both have
-// changed since they answered.
+// changed since they said.
 pub fn version_to_post(
   listed: [ShownChange],
   latest: Size,
   used: [HoldNumber],
-  answer: Answer?,
+  said: ClimbTime?,
 ) -> Size? {
-  // Until the tester answers, an attempt is held back exactly if one of its holds has changed.
-  claim if answer is none {
+  // Until the tester says, an attempt is held back exactly if one of its holds has changed.
+  claim if said is none {
     (result is none) == (any change in listed { would_end(change, used) })
   }
 
@@ -48,19 +48,19 @@ pub fn version_to_post(
   // It's never posted as coming after a change to one of its holds, unless they said that it did.
   claim every change in listed {
     if would_end(change, used) and result is some(posted) and posted > change.version {
-      answer is some(given) and says_after(listed, given, change)
+      said is some(given) and says_after(listed, given, change)
     }
   }
 
   // "Before" never lets an attempt on a changed hold count, however the holds are corrected.
-  claim if answer is some(:before(_, _))
+  claim if said is some(:before(_, _))
       and result is some(posted)
       and (any change in listed { would_end(change, used) }) {
     any change in listed { would_end(change, used) and change.version >= posted }
   }
 
-  // "On the wall as it is now" lasts while it answers for every change to the holds.
-  claim if answer is some(given)
+  // "On the wall as it is now" lasts while it covers every change to the holds.
+  claim if said is some(given)
       and given is :on_wall(_, _)
       and (every change in listed {
         if would_end(change, used) { says_after(listed, given, change) }
@@ -70,7 +70,7 @@ pub fn version_to_post(
 
   changes = to_holds(listed, used)
   oldest = changes.map(change => change.version).min() else return latest
-  match try answer {
+  match try said {
     :on_wall(shown, offered) => {
       // A climb from after one change is from after every earlier one, but not every later one.
       asked = to_holds(listed, offered).filter(it => it.version < shown)
@@ -96,8 +96,8 @@ spec fn would_end(change: ShownChange, used: [HoldNumber]) -> Bool {
 // "On the wall as it is now" says that the climb came after the changes that were offered, and so
 // after any before those. Picking a change says that it came after the earlier ones offered with
 // it.
-pub spec fn says_after(listed: [ShownChange], answer: Answer, change: ShownChange) -> Bool {
-  match answer {
+pub spec fn says_after(listed: [ShownChange], said: ClimbTime, change: ShownChange) -> Bool {
+  match said {
     :on_wall(shown, offered) => any asked in listed {
       would_end(asked, offered) and change.version <= asked.version < shown
     }

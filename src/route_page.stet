@@ -1,6 +1,6 @@
 // All that a route's screens show.
 import server/backend { User }
-import ../share/changes { Answer, ChangeKind, ShownChange, says_after, version_to_post }
+import ../share/changes { ClimbTime, ChangeKind, ShownChange, says_after, version_to_post }
 import ../share/colors { Color }
 import ../share/sequences { HoldNumber }
 import ../share/spots { PlacedHold }
@@ -122,18 +122,18 @@ pub proof fn old_climb_never_counts(
   climbed: Version,
   shown: Wall,
   listed: [ShownChange],
-  answer: Answer?,
+  said: ClimbTime?,
   later: Wall,
 ) {
   require lists_changes(listed, shown) and later.continues(shown)
   require climbed <= later.version() and later.first_missing(climbed, used) is none
-  require if answer is some(given) {
+  require if said is some(given) {
     every change in listed {
       if used.has(change.hold) and says_after(listed, given, change) { change.version < climbed }
     }
   }
 
-  claim if version_to_post(listed, shown.version(), used, answer) is some(posted)
+  claim if version_to_post(listed, shown.version(), used, said) is some(posted)
       and later.still_counts(posted, used) {
     later.still_counts(climbed, used)
   }

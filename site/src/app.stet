@@ -21,8 +21,8 @@ import ./reset_screens
 import ./route_screen
 import ./welcome { Welcome }
 
-// No screen posts an attempt except for the version that was just worked out from the tester's
-// answer.
+// No screen posts an attempt except for the version that was just worked out from when the tester
+// said that they climbed.
 claim before Server.attempts.post(version: posted, sequence: typed) {
   any changes.version_to_post(used: holds) returned picked {
     picked == posted and holds == sequences.holds_in(typed)

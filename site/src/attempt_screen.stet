@@ -3,7 +3,7 @@ import drafts
 import editing { Draft }
 import icons { Icon }
 import router
-import ../../share/changes { Answer }
+import ../../share/changes { ClimbTime }
 import ../../share/sequences
 import ../../src/attempts { Outcome }
 import ../../src/route_page
@@ -14,8 +14,9 @@ import ./shell { Shell }
 import ./wall_drawing { Marks, WallDrawing }
 import ./when_climbed { WhenClimbed }
 
-// The answer is part of the draft, so that it can't be left over for another attempt.
-data Entry { sequence: Text, answer: Answer?, comment: Note }
+// `said` is when they climbed. It's part of the draft, so that it can't be left over for another
+// attempt.
+data Entry { sequence: Text, said: ClimbTime?, comment: Note }
 
 view AttemptScreen(id: Text) at "/routes/{id}/attempt" in Shell {
   live route = await Server.route_page.get(id)
@@ -23,7 +24,7 @@ view AttemptScreen(id: Text) at "/routes/{id}/attempt" in Shell {
   live used = sequences.holds_in(@draft.sequence.text())
 
   fn post(entry: Entry) -> Outcome {
-    await posting.post(@route, entry.sequence, entry.answer, entry.comment)
+    await posting.post(@route, entry.sequence, entry.said, entry.comment)
   }
 
   <title>"Your attempt on {@route.name}"</title>
@@ -77,8 +78,8 @@ view AttemptScreen(id: Text) at "/routes/{id}/attempt" in Shell {
       <WhenClimbed
         route={@route}
         used={@used}
-        answer={@draft.answer.value()}
-        on.answer={@draft.answer.set(value)}
+        said={@draft.said.value()}
+        on.pick={@draft.said.set(value)}
       />
       <div>
         <label>

@@ -2,26 +2,26 @@
 import calls
 import router
 import widgets/toasts
-import ../../share/changes { Answer }
+import ../../share/changes { ClimbTime }
 import ../../share/sequences { HoldNumber }
 import ../../src/attempts { Outcome }
 import ../../src/route_page { RoutePage }
 import ../../src/wall { Note }
 import ./wording
 
-pub fn post(route: RoutePage, typed: Str, answer: Answer?, comment: Note) -> Outcome {
-  version = version_climbed(route, sequences.holds_in(typed), answer)
+pub fn post(route: RoutePage, typed: Str, said: ClimbTime?, comment: Note) -> Outcome {
+  version = version_climbed(route, sequences.holds_in(typed), said)
   await Server.attempts.post(route.id, version, typed, comment)
 }
 
-pub fn repeat(route: RoutePage, typed: Str, answer: Answer?) -> Outcome {
-  version = version_climbed(route, sequences.holds_in(typed), answer)
+pub fn repeat(route: RoutePage, typed: Str, said: ClimbTime?) -> Outcome {
+  version = version_climbed(route, sequences.holds_in(typed), said)
   await Server.attempts.repeat(route.id, version, typed)
 }
 
 // Fails if the tester has still to say when they climbed.
-pub fn version_climbed(route: RoutePage, holds: [HoldNumber], answer: Answer?) -> Size {
-  changes.version_to_post(route.changes, route.version, holds, answer)
+pub fn version_climbed(route: RoutePage, holds: [HoldNumber], said: ClimbTime?) -> Size {
+  changes.version_to_post(route.changes, route.version, holds, said)
     else fail calls.invalid("Say when you climbed it.", field: "when")
 }
 

@@ -1,7 +1,7 @@
 // "I climbed this too" posts an attempt with a method's holds, and leaves the form's draft alone.
 import icons { Icon }
 import widgets/dialog
-import ../../share/changes { Answer }
+import ../../share/changes { ClimbTime }
 import ../../share/sequences { Sequence }
 import ../../src/attempts
 import ../../src/route_page { RoutePage }
@@ -31,13 +31,13 @@ pub fn has_to_ask(route: RoutePage, sequence: Sequence) -> Bool {
 
 // The method may leave the page while this is open, so draw it outside the cards.
 pub view RepeatDialog(route: RoutePage, sequence: Sequence, on.close) {
-  var answer: Answer? = none
+  var said: ClimbTime? = none
 
   <dialog.Dialog aria-label="Repeat {sequences.write(sequence)}" on.close={on.close()}>
     <form
       on.submit={
-        _ = posting.version_climbed(route, sequence, @answer)
-        send(route, sequence, @answer)
+        _ = posting.version_climbed(route, sequence, @said)
+        send(route, sequence, @said)
         on.close()
       }
     >
@@ -46,7 +46,7 @@ pub view RepeatDialog(route: RoutePage, sequence: Sequence, on.close) {
         sequence={sequence}
         changed={changes.to_holds(route.changes, sequence).map(it => it.hold)}
       />
-      <WhenClimbed route={route} used={sequence} answer={@answer} on.answer={@answer = value}/>
+      <WhenClimbed route={route} used={sequence} said={@said} on.pick={@said = value}/>
       <footer>
         <button type="button" on.click={on.close()}>"Cancel"</button>
         <button class="primary">"Post attempt"</button>
@@ -55,7 +55,7 @@ pub view RepeatDialog(route: RoutePage, sequence: Sequence, on.close) {
   </dialog.Dialog>
 }
 
-pub action send(route: RoutePage, sequence: Sequence, answer: Answer?) {
+pub action send(route: RoutePage, sequence: Sequence, said: ClimbTime?) {
   skip if running for sequence
 
   // It posts at most one attempt, on this route, with just these holds.
@@ -68,6 +68,6 @@ pub action send(route: RoutePage, sequence: Sequence, answer: Answer?) {
   // never makes the form's call.
   claim Server.attempts.post never called
 
-  outcome = await posting.repeat(route, sequences.write(sequence), answer)
+  outcome = await posting.repeat(route, sequences.write(sequence), said)
   posting.announce(route.id, outcome)
 }
