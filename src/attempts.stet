@@ -26,28 +26,11 @@ export mutation post(
   sequence: Text,
   comment: Note,
 ) -> Outcome {
-  // It saves one attempt, in the caller's name and with the holds and the version that were sent.
   claim if succeeds {
-    any id: Text {
-      db.saved_attempt(route_id, id) is some(saved)
-        and saved.sequence == sequences.holds_in(sequence)
-        and (saved.version, saved.comment) == (version, comment)
-        and saved.tester_id == user.id
-        and db.attempts.row((route_id, id))?.owner == (old db).routes.row(route_id)?.owner
-        and db.attempts.differs_only_at((old db).attempts, (route_id, id))
-    }
+    saves_as_sent(old db, db, user.id, route_id, version, sequence, comment)
   }
 
-  // Its holds were on the wall then, and the tester is told exactly if it doesn't count.
-  claim if succeeds {
-    holds = sequences.holds_in(sequence)
-    db.saved_route(route_id) is some(route)
-      and version <= route.wall.version()
-      and route.wall.first_missing(version, holds) is none
-      and (result is :out_of_date(_)) == not route.wall.still_counts(version, holds)
-  }
-
-  // An attempt isn't refused for being from an old screen.
+  claim if succeeds { is_judged_truly(db, route_id, version, sequence, result) }
   claim if may_post(old db, user.id, route_id, version, sequence) { succeeds }
 
   viewer = access.route_viewer(db, user, route_id)
@@ -67,7 +50,7 @@ export mutation post(
 }
 
 // Posts an attempt with no comment. It's a call of its own, since a page takes one that's just like
-// an unanswered call for another try of that.
+// an unanswered call for another try of that. It claims just what `post` does.
 export mutation repeat(
   user: User,
   edit db: State,
@@ -77,25 +60,53 @@ export mutation repeat(
   sequence: Text,
 ) -> Outcome {
   claim if succeeds {
-    any id: Text {
-      db.saved_attempt(route_id, id) is some(saved)
-        and saved.sequence == sequences.holds_in(sequence)
-        and (saved.version, saved.comment) == (version, "")
-        and db.attempts.differs_only_at((old db).attempts, (route_id, id))
-    }
+    saves_as_sent(old db, db, user.id, route_id, version, sequence, "")
   }
 
-  claim if succeeds {
-    db.saved_route(route_id) is some(route)
-      and (result is :out_of_date(_))
-        != route.wall.still_counts(version, sequences.holds_in(sequence))
-  }
-
+  claim if succeeds { is_judged_truly(db, route_id, version, sequence, result) }
   claim if may_post(old db, user.id, route_id, version, sequence) { succeeds }
 
   post(user, edit db, edit tx, route_id, version, sequence, "")
 }
 
+// One attempt is saved, in the caller's name and with the holds and the version that were sent.
+spec fn saves_as_sent(
+  before: State,
+  after: State,
+  user_id: Str,
+  route_id: Str,
+  version: Version,
+  typed: Str,
+  comment: Str,
+) -> Bool {
+  any id: Text {
+    after.saved_attempt(route_id, id) is some(saved)
+      and saved.sequence == sequences.holds_in(typed)
+      and saved.version == version
+      and saved.comment == comment
+      and saved.tester_id == user_id
+      and after.attempts.row((route_id, id))?.owner == before.routes.row(route_id)?.owner
+      and after.attempts.differs_only_at(before.attempts, (route_id, id))
+  }
+}
+
+// Its holds were on the wall then, and the tester is told exactly if it doesn't count.
+spec fn is_judged_truly(
+  db: State,
+  route_id: Str,
+  version: Version,
+  typed: Str,
+  told: Outcome,
+) -> Bool {
+  holds = sequences.holds_in(typed)
+  db.saved_route(route_id) is some(route)
+    and version <= route.wall.version()
+    and route.wall.first_missing(version, holds) is none
+    and (told is :out_of_date(_)) == not route.wall.still_counts(version, holds)
+}
+
+// This asks nothing of how old the version is, so an attempt isn't refused for being from an old
+// screen.
 spec fn may_post(db: State, user_id: Str, route_id: Str, version: Version, typed: Str) -> Bool {
   stored = db.routes.row(route_id) else return false
   route = db.saved_route(route_id) else return false
