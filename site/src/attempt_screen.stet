@@ -9,6 +9,7 @@ import ../../src/attempts { Outcome }
 import ../../src/route_page
 import ../../src/wall { Note }
 import ./layout { BackLink, Field }
+import ./notice
 import ./posting
 import ./shell { Shell }
 import ./wall_drawing { Marks, WallDrawing }
@@ -31,7 +32,7 @@ view AttemptScreen(id: Text) at "/routes/{id}/attempt" in Shell {
   <BackLink href="/routes/{id}">{@route.name}</BackLink>
 
   // This screen stays until the route's page has come, and the notice mustn't be over a form.
-  if posting.has_notice() { return }
+  if notice.is_up() { return }
   <hgroup>
     <h1>"Which holds did you use?"</h1>
     <p>

@@ -24,11 +24,6 @@ pub view RepeatButton(sequence: Sequence, on.press) {
   </button>
 }
 
-// A press doesn't say when they climbed, which matters if one of the holds has changed.
-pub fn has_to_ask(route: RoutePage, sequence: Sequence) -> Bool {
-  changes.version_to_post(route.changes, route.version, sequence, none) is none
-}
-
 // The method may leave the page while this is open, so draw it outside the cards.
 pub view RepeatDialog(route: RoutePage, sequence: Sequence, on.close) {
   var said: ClimbTime? = none
@@ -36,7 +31,8 @@ pub view RepeatDialog(route: RoutePage, sequence: Sequence, on.close) {
   <dialog.Dialog aria-label="Repeat {sequences.write(sequence)}" on.close={on.close()}>
     <form
       on.submit={
-        _ = posting.version_climbed(route, sequence, @said)
+        // This closes without waiting for `send`, whose own refusal would have no form to show it.
+        if posting.has_to_ask(route, sequence, @said) { fail posting.say_when() }
         send(route, sequence, @said)
         on.close()
       }

@@ -8,6 +8,7 @@ import ./card_order { CardOrder }
 import ./history { Changes, OutOfDate }
 import ./layout { BackLink }
 import ./method_card { MethodCard }
+import ./notice
 import ./posting
 import ./repeats { RepeatDialog }
 import ./shell { Shell }
@@ -48,8 +49,8 @@ view RouteScreen(id: Text, edit draw: Text? = none) at "/routes/{id}" in Shell {
   }
 
   fn repeat(sequence: Sequence) {
-    posting.end_notice()  // It would seem to speak of this attempt.
-    @asked_about = if repeats.has_to_ask(@route, sequence) { sequence } else { none }
+    notice.end()  // It would seem to speak of this attempt.
+    @asked_about = if posting.has_to_ask(@route, sequence, none) { sequence } else { none }
     if @asked_about is none { repeats.send(@route, sequence, none) }
   }
 
@@ -123,7 +124,7 @@ view RouteScreen(id: Text, edit draw: Text? = none) at "/routes/{id}" in Shell {
   </div>
 
   // An earlier repeat's notice may come late, and mustn't be over the form.
-  if @asked_about is some(sequence) and not posting.has_notice() {
+  if @asked_about is some(sequence) and not notice.is_up() {
     <RepeatDialog route={@route} sequence={sequence} on.close={@asked_about = none}/>
   }
 }
