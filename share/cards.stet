@@ -37,6 +37,11 @@ pub fn ShownBypass.earliest_method(self) -> read ShownMethod {
 // A later attempt has a greater id. This is "" if there are none.
 pub fn ShownMethod.earliest_id(self) -> Text { @attempts.first()?.id else "" }
 
+// The methods of these bypasses, and then the others, as a route's page lists them.
+pub fn all_methods(bypasses: [ShownBypass], others: [ShownMethod]) -> List<ShownMethod> {
+  bypasses.flat_map(card => card.methods) + others
+}
+
 // The card with the lowest rank comes first.
 pub type Rank = (Int, Bool, Int)
 

@@ -234,6 +234,11 @@ spec fn crews_attempt(db: State, viewer: Viewer, route_id: Str, id: Str) -> Atte
   if is_ours { db.saved_attempt(route_id, id) } else { none }
 }
 
+// For a viewer who has already been found to be a setter.
+pub fn setters_log(db: State, viewer: Viewer, route_id: Str) -> Log {
+  log(db, viewer, route_id) else panic("a setter sees every route's log")
+}
+
 pub fn Viewer.has_posted(self, attempt: Attempt) -> Bool { attempt.tester_id == @id }
 
 pub fn permit_withdrawing(db: State, viewer: Viewer, route_id: Str, id: Str) {

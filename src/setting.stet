@@ -104,7 +104,7 @@ export mutation update(
   saved = access.route_to_change(db, viewer, id)
   details = change.over(RouteDetails(saved))
   RouteDetails { name, grade, color, .. } = details
-  log = access.log(db, viewer, id) else panic("a setter sees every route's log")
+  log = access.setters_log(db, viewer, id)
   replanned = saved.with_plan(plan_on(saved.wall, details), log.attempts.values())
   route = Route { ..replanned, name, grade, color }
   db.routes.put(id, Private(viewer.competition_id, route))

@@ -75,7 +75,7 @@ fn alerts_on(db: State, viewer: Viewer, route_id: Str) -> Alerts {
     }
   }
 
-  log = access.log(db, viewer, route_id) else panic("a setter sees every route's log")
+  log = access.setters_log(db, viewer, route_id)
   unanswered = log.route.alerts(log.attempts.values()).into_list()
   latest = unanswered[max(unanswered.size - max_listed, 0)..]
   prove every (bypass, methods) in latest {
@@ -148,7 +148,7 @@ export mutation answer(
   viewer = access.route_viewer(db, user, route_id)
   route = access.route_to_change(db, viewer, route_id)
   bypass = seen.value.bypass()
-  log = access.log(db, viewer, route_id) else panic("a setter sees every route's log")
+  log = access.setters_log(db, viewer, route_id)
   listed = route.listed(log.attempts.values())
   methods = listed.get(bypass) else fail not_listed(bypass, listed)
   seen.check_unchanged(

@@ -19,11 +19,11 @@ pub type CompetitionName = Text
 pub data Competition { name: CompetitionName, date: time.Date? }
 
 // Someone's role in one competition. Whoever asks to join waits until a head setter lets them in.
-pub table CrewRole | label: Str    | is_setter: Bool {
-  waiting          | "Waiting"     | false
-  tester           | "Tester"      | false
-  setter           | "Setter"      | true
-  head_setter      | "Head setter" | true
+pub table CrewRole | label: Str {
+  waiting          | "Waiting"
+  tester           | "Tester"
+  setter           | "Setter"
+  head_setter      | "Head setter"
 }
 
 // Anyone can choose any name, so a head setter goes by the address, which has been confirmed.

@@ -3,6 +3,7 @@ import calls
 import icons { Icon }
 import router
 import widgets/toasts
+import ../../share/cards { all_methods }
 import ../../share/sequences { HoldNumber }
 import ../../share/spots { Across, Down, PlacedHold, Spot, margin, wall_height, wall_width }
 import ../../src/holds { SeenHold }
@@ -98,9 +99,7 @@ view ChangeForm(route: RoutePage, hold: PlacedHold, on.put: Spot, on.cancel) {
 
   live is_new = route.next_hold == @number
   live is_planned = route.findings?.sequence.has(@number) == true
-  live ended = route_screen.all_methods(route)
-    .filter(method => method.sequence.has(@number))
-    .sum(method => method.attempts.size)
+  live ended = attempts_using(route, @number)
   var is_taken_off = false
 
   fn record(note: Note) {
@@ -147,6 +146,14 @@ view ChangeForm(route: RoutePage, hold: PlacedHold, on.put: Spot, on.cancel) {
       <button class="primary">"Record the change"</button>
     </footer>
   </form>
+}
+
+// Of those that count now.
+fn attempts_using(route: RoutePage, hold: HoldNumber) -> Int {
+  found = route.findings else return 0
+  all_methods(found.bypasses, found.other_methods)
+    .filter(method => method.sequence.has(hold))
+    .sum(method => method.attempts.size)
 }
 
 // For fine adjustments, and for those who use a keyboard.

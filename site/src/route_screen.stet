@@ -1,6 +1,6 @@
 // One route: its wall, and what its testers have found.
 import icons { Icon }
-import ../../share/cards { ShownMethod }
+import ../../share/cards { all_methods }
 import ../../share/sequences { HoldNumber, Sequence }
 import ../../src/route_page { RoutePage }
 import ./bypass_cards { BypassCards }
@@ -23,7 +23,7 @@ view RouteScreen(id: Text, edit draw: Text? = none) at "/routes/{id}" in Shell {
   live order = @route.findings.map(found => @last_order.following(found)) else CardOrder()
   live bypasses = @order.cards
   live others = @route.findings?.other_methods else []
-  live methods = @bypasses.flat_map(card => card.methods) + @others
+  live methods = all_methods(@bypasses, @others)
   live drawn =
     @methods.first_where(method => @draw is none or @draw == sequences.write(method.sequence))
   live marks = Marks {
@@ -134,11 +134,6 @@ view Cards(title: Str, count: Int, children: view(), ...section) {
     <h2>{title} " " <span class="badge">"{count}"</span></h2>
     children()
   </section>
-}
-
-pub fn all_methods(route: RoutePage) -> List<ShownMethod> {
-  findings = route.findings else return []
-  findings.bypasses.flat_map(card => card.methods) + findings.other_methods
 }
 
 // As much of the plan as this person may see.
