@@ -67,8 +67,8 @@ Each competition has its own crew.
 ### Attempts
 - Any attempt shows a tester the plan. Hiding it until then is a help to them, and not a lock.
 - A method is only known while it has an attempt that counts.
-- An attempt that doesn't count is kept in the log with its comment, and is marked out of date. So an
-  old screen's isn't refused. The attempts of someone who leaves or is removed stay in the log too.
+- An attempt that doesn't count isn't refused, but is kept in the log with its comment, and marked
+  out of date. The attempts of someone who leaves or is removed stay in the log too.
 - A notice tells a tester why the attempt that they've posted doesn't count.
   - It stays until they dismiss it, leave the route's page or begin a repeat, and no longer. So
     there's never more than one, and none over a form. If repeats that were being sent together
@@ -77,8 +77,9 @@ Each competition has its own crew.
     all the same. If the reply never comes, there's no notice, and that page's list of attempts that
     no longer count says why.
 - Whenever an attempt or a repeat uses a hold that has been moved, turned or taken off, it waits
-  until the tester says when they climbed. They're asked afresh for each one, and again for one that
-  comes back unsent. What they say lasts while it settles the question, even if they correct the holds.
+  until the tester says when they climbed. They're asked afresh for each such attempt, and again if
+  it comes back unsent, but never about any other. What they say lasts while it settles the question,
+  even if they correct the holds.
   - "On the wall as it is now" covers the changes that the tester was asked about, and any before
     those. So they're asked again if one of the attempt's holds changes again, or if a correction
     brings in a hold that changed later.
